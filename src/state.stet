@@ -1,0 +1,31 @@
+// The stored data, and the rules that every change to it follows.
+import server/saved_state { Tx }
+import server/store
+import ./sun { SunTable }
+
+// The role of the planning office's account, which keeps the description of the district.
+pub const office_role = 1
+
+// The district has one sun table, which is the row under this key.
+pub const sun_key = "district"
+
+pub type State { pub sun: store.Table<Text, SunTable> = store.Table() }
+pub State is store.Tables
+
+pub const database = saved_state.Database<State>.new()
+
+pub State is saved_state.Stored {
+  keeps_members = true
+
+  // Routes refuse these changes themselves. The rules are for the day that one forgets.
+  fn rules(before: State, after: State, edit tx: Tx) {
+    // A new table won't compile until it's listed here.
+    State { sun } = after
+
+    is_district_unchanged = sun.all_changes(before.sun, (_, _, _) => false)
+    tx.guard_rule(
+      "only the office changes the district",
+      tx.role >= office_role or is_district_unchanged,
+    )
+  }
+}
