@@ -1,0 +1,93 @@
+// The shadow of one block under one sun position.
+//
+// A cell is in shade if the line from its center to the sun touches the block. Touching counts, so
+// that no light gets through the seam between two blocks. Only `Ray.of` uses floats, and the rest
+// is exact, in centimeters.
+import ./shapes { Block, Plot, Span }
+import ./sun { Minutes, Position }
+
+// A slope of 1, in the units of `Slope`.
+const unit_slope = 1_000_000
+
+// How far a shadow goes for each unit of height. The lowest sun gives about 5,730.
+pub type Slope = Int where -6_000 * unit_slope <= it <= 6_000 * unit_slope
+
+// A sun position, as the direction in which its shadows fall.
+pub data Ray { east: Slope, north: Slope, minutes: Minutes }
+
+pub fn Ray.of(position: Position) -> Ray {
+  azimuth = radians(position.azimuth)
+  length = 1.0 / radians(position.altitude).tan()
+  Ray {
+    east: slope(-length * azimuth.sin()),
+    north: slope(-length * azimuth.cos()),
+    minutes: position.minutes,
+  }
+}
+
+fn radians(angle: sun.Degrees) -> F64 { (F64(angle.units) / 100.0).to_radians() }
+
+fn slope(ratio: F64) -> Slope {
+  (ratio * F64(unit_slope)).round().to_int() else panic("the sun is above the horizon")
+}
+
+// A shadow is what the block's footprint sweeps over as it slides along the ray. That's the part of
+// a bounding box that lies in a band, whose edges are parallel to the ray.
+pub type Shadow {
+  ray: Ray,
+  columns: Span,
+  rows: Span,
+  // A point (x, y) is in the band if `x * ray.north - y * ray.east` is between these.
+  band_low: Int,
+  band_high: Int,
+}
+
+pub fn Shadow.cast(block: Block, ray: Ray) -> Shadow {
+  (west, east) = (block.x.units, block.x.units + block.width.units)
+  (south, north) = (block.y.units, block.y.units + block.depth.units)
+  Shadow {
+    ray,
+    columns: swept_cells(west, east, block.height.units * ray.east),
+    rows: swept_cells(south, north, block.height.units * ray.north),
+    band_low: min(west * ray.north, east * ray.north) - max(south * ray.east, north * ray.east),
+    band_high: max(west * ray.north, east * ray.north) - min(south * ray.east, north * ray.east),
+  }
+}
+
+// The cells along one axis whose centers are swept as `low..=high` slides by `shift / unit_slope`.
+fn swept_cells(low: Int, high: Int, shift: Int) -> Span {
+  first = (low - 50) * unit_slope + min(shift, 0)
+  last = (high - 50) * unit_slope + max(shift, 0)
+  Span { start: first.ceil_div(100 * unit_slope), end: last.floor_div(100 * unit_slope) + 1 }
+}
+
+// A quick test that rules out most of a district. It may be true of a shadow that misses the plot.
+pub fn Shadow.may_reach(self, plot: Plot) -> Bool {
+  @columns.start < plot.x + plot.width
+    and plot.x < @columns.end
+    and @rows.start < plot.y + plot.depth
+    and plot.y < @rows.end
+}
+
+// The shaded cells of row `y`.
+pub fn Shadow.row(self, y: Int) -> Span {
+  if not @rows.has(y) { return Span { start: 0, end: 0 } }
+
+  offset = (100 * y + 50) * @ray.east - 50 * @ray.north
+  narrow(@columns, 100 * @ray.north, @band_low + offset, @band_high + offset)
+}
+
+// The part of `span` where `low <= x * step <= high`.
+fn narrow(span: Span, step: Int, low: Int, high: Int) -> Span {
+  if step == 0 {
+    return if low <= 0 <= high { span } else { Span { start: 0, end: 0 } }
+  }
+
+  (first, last) = if step > 0 {
+    (low.ceil_div(step), high.floor_div(step))
+  } else {
+    ((-high).ceil_div(-step), (-low).floor_div(-step))
+  }
+
+  Span { start: max(span.start, first), end: min(span.end, last + 1) }
+}

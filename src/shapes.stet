@@ -1,0 +1,31 @@
+// Shapes on the district's grid. The ground is flat, x runs east and y runs north, in meters.
+import json { Json }
+
+pub type Meters = Decimal(2)
+pub type Coordinate = Meters where -100_000 <= it <= 100_000
+pub type Length = Meters where 0 < it <= 1_000
+
+// A box that stands on the ground, with its southwest corner at (x, y).
+pub data Block is Json {
+  x: Coordinate,
+  y: Coordinate,
+  width: Length,
+  depth: Length,
+  height: Length,
+}
+
+pub type Blocks = List<Block> where 1 <= it.size <= 50
+
+// The ground is divided into cells of a square meter, each named by its southwest corner.
+pub type PlotCoordinate = Int where -100_000 <= it <= 100_000
+pub type PlotLength = Int where 1 <= it <= 1_000
+
+// A rectangle of cells, with its southwest corner at (x, y).
+pub data Plot is Json { x: PlotCoordinate, y: PlotCoordinate, width: PlotLength, depth: PlotLength }
+
+pub fn Plot.columns(self) -> Span { Span { start: @x, end: @x + @width } }
+
+// The cells of one row from `start` up to `end`, which is left out. It's empty if `end <= start`.
+pub data Span { start: Int, end: Int }
+
+pub fn Span.has(self, x: Int) -> Bool { @start <= x < @end }
