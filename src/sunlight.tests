@@ -1,0 +1,55 @@
+import ./ray_model { SmallBlock, SmallPlot }
+import ./sun { Position }
+
+const lawn = Plot { x: 0, y: 0, width: 10, depth: 10 }
+const noon = Ray.of(Position { azimuth: 180, altitude: 45, minutes: 60 })
+
+// It stands along the lawn's south edge, and shades one row for each meter of height.
+fn wall(height: shapes.Length) -> Block { Block { x: 0, y: -1, width: 10, depth: 1, height } }
+
+expect open_sky([lawn], [noon, noon]) == 100 * 120
+expect taken([lawn], [noon], [], [wall(3)]) == 30 * 60
+
+test "a cell that several blocks shade loses its time once" {
+  expect taken([lawn], [noon], [], [wall(3), wall(5), wall(5), wall(4)]) == 50 * 60
+}
+
+test "shade that's already there isn't new" {
+  expect taken([lawn], [noon], [wall(3)], [wall(5)]) == 20 * 60
+  expect taken([lawn], [noon], [wall(5)], [wall(3)]) == 0
+}
+
+test "a cell that's shaded at one time can still lose another" {
+  low_sun = Ray.of(Position { azimuth: 180, altitude: 20, minutes: 7 })
+  expect taken([lawn], [noon, low_sun], [wall(4)], [wall(6)]) == 20 * 60
+  expect taken([lawn], [noon, low_sun], [wall(1)], [wall(2)]) == 10 * 60 + 20 * 7
+}
+
+// Visits every cell. A positive margin settles each grazing line toward more new shade.
+fn model(plot: Plot, suns: [Position], standing: [Block], added: [Block], margin: F64) -> Int {
+  var total = 0
+  for sun in suns {
+    for x in plot.x..plot.x + plot.width {
+      for y in plot.y..plot.y + plot.depth {
+        was_lit = not standing.any(block => ray_model.hits(block, sun, x, y, -margin))
+        is_dark = added.any(block => ray_model.hits(block, sun, x, y, margin))
+        if was_lit and is_dark { total += sun.minutes }
+      }
+    }
+  }
+
+  total
+}
+
+test "the total agrees with visiting every cell" (
+  small_plot: SmallPlot,
+  suns: List<Position>,
+  small_standing: List<SmallBlock>,
+  small_added: List<SmallBlock>,
+) {
+  plot = small_plot.plot()
+  (standing, added) = (small_standing.map(b => b.block()), small_added.map(b => b.block()))
+  total = taken([plot], suns.map(sun => Ray.of(sun)), standing, added)
+  expect model(plot, suns, standing, added, -0.001) <= total
+  expect total <= model(plot, suns, standing, added, 0.001)
+}
