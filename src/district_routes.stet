@@ -1,7 +1,12 @@
 // The routes by which the planning office describes the district, and members read about it.
 import error
-import server/http { Request, Response, SignedIn, Staff }
+import json { Json }
+import server/http { Created, Reply, Request, Response, SignedIn, Staff }
+import server/saved_state { Tx }
 import server/verbs { Verbs }
+import ./district { Building, Garden, Name, Percent, Plots }
+import ./paging { Listed, Wanted }
+import ./shapes { Blocks }
 import ./state { database, sun_key }
 import ./sun { SunTable }
 
@@ -10,6 +15,16 @@ pub fn add_routes(edit router: http.Router<Text>) {
 
   // allow(mass-assignment): the office sets the whole table.
   router.write("PUT /sun", set_sun)
+
+  router.read("GET /gardens", list_gardens)
+  router.read("GET /gardens/:id", show_garden)
+  router.write("POST /gardens", add_garden)
+  router.write("PUT /gardens/:id", replace_garden)
+  router.write("DELETE /gardens/:id", remove_garden)
+
+  router.read("GET /buildings", list_buildings)
+  router.write("POST /buildings", add_building)
+  router.write("DELETE /buildings/:id", remove_building)
 }
 
 fn show_sun(_: SignedIn<Text>) -> SunTable { error.found(database.state().sun.get(sun_key)) }
@@ -18,5 +33,93 @@ fn set_sun(office: Staff<Text>, request: Request, sun: SunTable) -> Response {
   database.write(request, office, (state, _) => {
     state.sun.put(sun_key, sun)
     http.json_of(200, sun)
+  })
+}
+
+data NewGarden is Json {
+  name: Name,
+  owner: Text,
+  plots: Plots,
+  allowance: Percent = district.usual_allowance,
+}
+
+data GardenView is Json { id: Text, name: Text, owner: Text, plots: Plots, allowance: Percent }
+
+fn NewGarden.checked(self, tx: Tx) -> Garden {
+  _ = error.check_field("owner", tx.members.get(@owner), "must be a member's id")
+  Garden { name: @name, owner: @owner, plots: @plots, allowance: @allowance }
+}
+
+fn garden_view(id: Str, garden: Garden) -> GardenView {
+  Garden { name, owner, plots, allowance } = garden
+  GardenView { id, name, owner, plots, allowance }
+}
+
+fn list_gardens(_: SignedIn<Text>, request: Request, wanted: Wanted) -> Listed<GardenView> {
+  database.read(request, state => {
+    paging.listed(
+      state.gardens.all().page(wanted.from, wanted.limit, (id, garden) => garden_view(id, garden))
+    )
+  })
+}
+
+fn show_garden(_: SignedIn<Text>, id: Str) -> GardenView {
+  garden_view(id, error.found(database.state().gardens.get(id)))
+}
+
+fn add_garden(office: Staff<Text>, request: Request, new: NewGarden) -> Response {
+  database.write(request, office, (state, tx) => {
+    (id, garden) = (tx.new_id(), new.checked(tx))
+    state.gardens.insert(id, garden)
+    Created(garden_view(id, garden)).respond()
+  })
+}
+
+fn replace_garden(office: Staff<Text>, request: Request, id: Str, new: NewGarden) -> Response {
+  database.write(request, office, (state, tx) => {
+    if not state.gardens.has(id) { fail error.not_found() }
+    garden = new.checked(tx)
+    state.gardens.put(id, garden)
+    http.json_of(200, garden_view(id, garden))
+  })
+}
+
+fn remove_garden(office: Staff<Text>, request: Request, id: Str) -> Response {
+  database.write(request, office, (state, _) => {
+    if not state.gardens.has(id) { fail error.not_found() }
+    state.gardens.remove(id)
+    http.empty(204)
+  })
+}
+
+data NewBuilding is Json { name: Name, blocks: Blocks }
+data BuildingView is Json { id: Text, name: Text, blocks: Blocks }
+
+fn building_view(id: Str, building: Building) -> BuildingView {
+  BuildingView { id, name: building.name, blocks: building.blocks }
+}
+
+fn list_buildings(_: SignedIn<Text>, request: Request, wanted: Wanted) -> Listed<BuildingView> {
+  database.read(request, state => {
+    paging.listed(
+      state.buildings.all()
+        .page(wanted.from, wanted.limit, (id, building) => building_view(id, building))
+    )
+  })
+}
+
+fn add_building(office: Staff<Text>, request: Request, new: NewBuilding) -> Response {
+  database.write(request, office, (state, tx) => {
+    (id, building) = (tx.new_id(), Building { name: new.name, blocks: new.blocks })
+    state.buildings.insert(id, building)
+    Created(building_view(id, building)).respond()
+  })
+}
+
+fn remove_building(office: Staff<Text>, request: Request, id: Str) -> Response {
+  database.write(request, office, (state, _) => {
+    if not state.buildings.has(id) { fail error.not_found() }
+    state.buildings.remove(id)
+    http.empty(204)
   })
 }

@@ -1,5 +1,5 @@
 import server/scenarios { anonymous, kill, start }
-import ./scenes { log_in, noon_sun, sign_up, with_server }
+import ./scenes { create, lawn, log_in, named, wall, noon_sun, sign_up, with_server }
 
 with scenarios
 
@@ -23,5 +23,50 @@ test "a sun table that's empty, or has a sun that isn't up, is refused" {
     for table in [`{"positions":[]}`, noon_sun.replace("45", "0"), noon_sun.replace("60", "0")] {
       expect office.put("/sun", table).status() == 400
     }
+  })
+}
+
+test "the office adds a garden, hands it to another owner and removes it" {
+  with_server(() => {
+    (office, ann, bo) = (log_in("office"), sign_up("ann"), sign_up("bo"))
+    path = "/gardens/{create(office, "/gardens", lawn(ann, 0))}"
+    expect bo.get(path).json_at("allowance") == "20.00"
+    expect ann.put(path, lawn(ann, 50)).status() == 403
+
+    expect office.put(path, lawn(bo, 0)).status() == 200
+    expect ann.get("/gardens").text_at("items.0.owner") == scenes.id_of(bo)
+
+    expect office.delete(path).status() == 204
+    expect ann.get(path).status() == 404
+    expect office.put(path, lawn(bo, 0)).status() == 404
+  })
+}
+
+test "a garden needs a real owner, and plots that are apart and not too large" {
+  with_server(() => {
+    (office, ann) = (log_in("office"), sign_up("ann"))
+    garden = lawn(ann, 0)
+    expect office.post("/gardens", garden.replace(scenes.id_of(ann), "ann")).status() == 400
+    for (plot, status) in [
+      (`{"x":10,"y":0,"width":999,"depth":100}`, 201),
+      (`{"x":10,"y":0,"width":1000,"depth":100}`, 400),
+      (`{"x":9,"y":9,"width":1,"depth":1}`, 400),
+    ] {
+      expect office.post("/gardens", garden.replace("[", "[{plot},")).status() == status
+    }
+  })
+}
+
+test "buildings are listed in pages until they're pulled down" {
+  with_server(() => {
+    office = log_in("office")
+    first = create(office, "/buildings", named([wall(0, 3)]))
+    second = create(office, "/buildings", named([wall(20, 3)]))
+    next = office.get("/buildings?limit=1").text_at("next")
+    expect office.get("/buildings?from={next}").text_at("items.0.id") == second
+
+    expect office.delete("/buildings/{first}").status() == 204
+    expect office.delete("/buildings/{first}").status() == 404
+    expect office.get("/buildings").int_at("items.size") == 1
   })
 }

@@ -2,14 +2,20 @@
 import server/access_test { Customer }
 import server/request_search
 import server/scenarios
-import ./scenes { log_in, noon_sun, sign_up, with_server }
+import ./scenes { create, lawn, log_in, named, wall, noon_sun, sign_up, with_server }
 
 with scenarios
 
 fn set_up_customer(name: Str) -> Customer {
   (member, office) = (sign_up(name), log_in("office"))
   expect office.put("/sun", noon_sun).status() == 200
-  Customer { people: [member], staff: [office], staff_only: ["PUT /sun"] }
+  _ = create(office, "/gardens", lawn(member, 0))
+  _ = create(office, "/buildings", named([wall(0, 1)]))
+  Customer {
+    people: [member],
+    staff: [office],
+    staff_only: ["PUT /sun", "POST PUT DELETE /gardens/*", "POST DELETE /buildings/*"],
+  }
 }
 
 // The register is open to every member, so this is about guests and roles.

@@ -1,5 +1,7 @@
 // What the scenario tests share. They run the real server on a simulated network, disk and clock.
+import json
 import server/scenarios { TestClient, anonymous, as_user }
+import ./shapes { Block, Length, Meters, Plot }
 import ./main
 
 pub fn with_server(scene: fn()) {
@@ -21,3 +23,29 @@ pub fn log_in(name: Str) -> TestClient {
 
 // An hour of sun from due south, under which a shadow is as long as its block is tall.
 pub const noon_sun = `{"positions":[{"azimuth":180,"altitude":45,"minutes":60}]}`
+
+pub fn id_of(member: TestClient) -> Text { member.get("/me").text_at("id") }
+
+// A garden of 10 by 10 meters, whose southwest corner is at (x, 0).
+pub fn lawn(owner: TestClient, x: Int) -> Text {
+  plots: List<Plot> = [Plot { x, y: 0, width: 10, depth: 10 }]
+  json.object().put("name", "Lawn").put("owner", id_of(owner)).put("plots", plots).finish()
+}
+
+// A block along the south edge of the lawn at x. Under `noon_sun`, each meter of its height takes
+// 10% of that lawn's sunlight.
+pub fn wall(x: Int, height: Length) -> Block {
+  Block { x: Meters.units(x * 100), y: -1, width: 10, depth: 1, height }
+}
+
+// The body for a building or a project.
+pub fn named(blocks: List<Block>) -> Text {
+  json.object().put("name", "Mill House").put("blocks", blocks).finish()
+}
+
+// Posts something new, and returns its id.
+pub fn create(client: TestClient, path: Str, body: Str) -> Text {
+  reply = client.post(path, body)
+  expect reply.status() == 201
+  reply.text_at("id")
+}

@@ -23,6 +23,15 @@ pub type PlotLength = Int where 1 <= it <= 1_000
 // A rectangle of cells, with its southwest corner at (x, y).
 pub data Plot is Json { x: PlotCoordinate, y: PlotCoordinate, width: PlotLength, depth: PlotLength }
 
+pub fn Plot.cells(self) -> Int { @width * @depth }
+
+pub fn Plot.overlaps(self, other: Plot) -> Bool {
+  @x < other.x + other.width
+    and other.x < @x + @width
+    and @y < other.y + other.depth
+    and other.y < @y + @depth
+}
+
 pub fn Plot.columns(self) -> Span { Span { start: @x, end: @x + @width } }
 
 // The cells of one row from `start` up to `end`, which is left out. It's empty if `end <= start`.

@@ -1,6 +1,7 @@
 // The stored data, and the rules that every change to it follows.
 import server/saved_state { Tx }
 import server/store
+import ./district { Building, Garden }
 import ./sun { SunTable }
 
 // The role of the planning office's account, which keeps the description of the district.
@@ -9,7 +10,12 @@ pub const office_role = 1
 // The district has one sun table, which is the row under this key.
 pub const sun_key = "district"
 
-pub type State { pub sun: store.Table<Text, SunTable> = store.Table() }
+pub type State {
+  pub sun: store.Table<Text, SunTable> = store.Table(),
+  pub gardens: store.Table<Text, Garden> = store.Table(),
+  pub buildings: store.Table<Text, Building> = store.Table(),
+}
+
 pub State is store.Tables
 
 pub const database = saved_state.Database<State>.new()
@@ -20,9 +26,11 @@ pub State is saved_state.Stored {
   // Routes refuse these changes themselves. The rules are for the day that one forgets.
   fn rules(before: State, after: State, edit tx: Tx) {
     // A new table won't compile until it's listed here.
-    State { sun } = after
+    State { sun, gardens, buildings } = after
 
     is_district_unchanged = sun.all_changes(before.sun, (_, _, _) => false)
+      and gardens.all_changes(before.gardens, (_, _, _) => false)
+      and buildings.all_changes(before.buildings, (_, _, _) => false)
     tx.guard_rule(
       "only the office changes the district",
       tx.role >= office_role or is_district_unchanged,

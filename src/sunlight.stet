@@ -5,7 +5,7 @@ import ./shapes { Block, Plot, Span }
 
 // The sunlight that the plots would get with no buildings at all.
 pub fn open_sky(plots: [Plot], rays: [Ray]) -> Int {
-  plots.sum(plot => plot.width * plot.depth) * rays.sum(ray => ray.minutes)
+  plots.sum(plot => plot.cells()) * rays.sum(ray => ray.minutes)
 }
 
 // The sunlight that the `added` blocks take from the plots, apart from what the `standing` ones
