@@ -1,0 +1,66 @@
+import ./ray_model { SmallBlock, SmallPlot }
+import ./shapes { Plot }
+import ./sun { Position }
+
+const noon = Ray.of(Position { azimuth: 180, altitude: 45, minutes: 60 })
+
+fn garden(plot: Plot, allowance: Percent) -> Garden {
+  Garden { name: "Lawn", owner: "olga", plots: [plot], allowance }
+}
+
+// A lawn of 10 by 10 meters at noon.
+fn site(standing: List<Block>, allowance: Percent = 20) -> Site {
+  lawn = garden(Plot { x: 0, y: 0, width: 10, depth: 10 }, allowance)
+  Site { rays: [noon], gardens: [("lawn", lawn)], standing }
+}
+
+// It shades one row of the lawn for each meter of height.
+fn wall(height: Length) -> Block { Block { x: 0, y: -1, width: 10, depth: 1, height } }
+
+test "new shade is told apart from existing shade, and measured against the light that's left" {
+  loss = losses(site([wall(4)]), [wall(6)])[0]
+  expect (loss.existing_shade, loss.sunlight, loss.new_shade) == (2_400, 3_600, 1_200)
+  expect loss.share() == 33.34
+}
+
+test "a loss of exactly the allowance passes" {
+  expect Study.of(site([]), [wall(2)]).passes()
+  expect not Study.of(site([], allowance: 19.99), [wall(2)]).passes()
+}
+
+test "a garden that's dark already isn't affected" {
+  expect Study.of(site([wall(50)], 0), [wall(90)]) == Study { losses: [], suggested_height: 90 }
+}
+
+test "the suggested height stops just short of the next row of cells" {
+  expect suggested_height(site([]), [wall(8)]) == 2.49
+  expect suggested_height(site([wall(5)]), [wall(8)]) == 6.49
+  expect suggested_height(site([], allowance: 0), [wall(8)]) == 0.49
+}
+
+test "no height is suggested for a design that stands on too much of the garden" {
+  expect suggested_height(site([]), [Block { ..wall(8), depth: 5 }]) is none
+}
+
+test "the suggested height passes, and a centimeter more doesn't" (
+  gardens: List<(SmallPlot, Percent)>,
+  suns: List<Position>,
+  standing: List<SmallBlock>,
+  first: SmallBlock,
+  others: List<SmallBlock>,
+) {
+  crowded = Site {
+    rays: suns.map(sun => Ray.of(sun)),
+    gardens: gardens.map(((small, allowance)) => ("lawn", garden(small.plot(), allowance))),
+    standing: standing.map(small => small.block()),
+  }
+
+  design = others.map(small => small.block()) + [first.block()]
+  passing = suggested_height(crowded, design)
+  if passing is some(height) { expect Study.of(crowded, cut_to(design, height)).passes() }
+
+  next = (passing else 0) + 0.01
+  if design.any(block => block.height >= next) {
+    expect not Study.of(crowded, cut_to(design, next)).passes()
+  }
+}
