@@ -12,10 +12,12 @@ import server/saved_state
 import ./accounts
 import ./district_routes
 import ./state { database, office_role }
+import ./study_routes
 
 fn add_routes(edit router: http.Router<Text>) {
   accounts.add_routes(edit router)
   district_routes.add_routes(edit router)
+  study_routes.add_routes(edit router)
   router.health("/healthz", () => true)
 }
 

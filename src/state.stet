@@ -1,7 +1,11 @@
 // The stored data, and the rules that every change to it follows.
+import error
 import server/saved_state { Tx }
 import server/store
 import ./district { Building, Garden }
+import ./shadow { Ray }
+import ./shapes { Block }
+import ./study { Site }
 import ./sun { SunTable }
 
 // The role of the planning office's account, which keeps the description of the district.
@@ -17,6 +21,21 @@ pub type State {
 }
 
 pub State is store.Tables
+
+// The district as a study sees it.
+pub fn State.site(self) -> Site {
+  table = @sun.get(sun_key)
+    else fail error.conflict("The office hasn't set the sun table yet.", code: "no_sun_table")
+
+  var standing = List<Block>()
+  for row in @buildings.all() { standing.extend(row.value().blocks) }
+
+  Site {
+    rays: table.positions.map(position => Ray.of(position)),
+    gardens: @gardens.all().to_list(),
+    standing,
+  }
+}
 
 pub const database = saved_state.Database<State>.new()
 

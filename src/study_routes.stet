@@ -1,0 +1,55 @@
+// Studies that anyone who's signed in can ask for, and which save nothing.
+import json { Json }
+import server/http { Request, SignedIn }
+import server/verbs { Verbs }
+import ./district { Percent }
+import ./shapes { Blocks, Length }
+import ./state { database }
+import ./study { Loss, Study }
+
+pub fn add_routes(edit router: http.Router<Text>) { router.read("POST /studies", try_design) }
+
+data LossView is Json {
+  garden: Text,
+  name: Text,
+  owner: Text,
+  existing_shade: Int,
+  sunlight_before: Int,
+  new_shade: Int,
+  sunlight_after: Int,
+  percent_lost: Percent,
+  allowance: Percent,
+  significant: Bool,
+}
+
+pub data StudyView { passes: Bool, suggested_height: Length?, losses: List<LossView> }
+pub StudyView is Json { writes_null = true }
+
+fn loss_view(loss: Loss) -> LossView {
+  LossView {
+    garden: loss.garden,
+    name: loss.name,
+    owner: loss.owner,
+    existing_shade: loss.existing_shade,
+    sunlight_before: loss.sunlight,
+    new_shade: loss.new_shade,
+    sunlight_after: loss.sunlight - loss.new_shade,
+    percent_lost: loss.share(),
+    allowance: loss.allowance,
+    significant: loss.is_significant(),
+  }
+}
+
+pub fn study_view(found: Study) -> StudyView {
+  StudyView {
+    passes: found.passes(),
+    suggested_height: found.suggested_height,
+    losses: found.losses.map(loss => loss_view(loss)),
+  }
+}
+
+data Design is Json { blocks: Blocks }
+
+fn try_design(_: SignedIn<Text>, request: Request, design: Design) -> StudyView {
+  database.read(request, state => study_view(Study.of(state.site(), design.blocks)))
+}

@@ -1,0 +1,35 @@
+import json
+import server/scenarios
+import ./scenes { create, lawn, log_in, named, noon_sun, sign_up, wall, with_server }
+import ./shapes { Block }
+
+with scenarios
+
+fn design(blocks: List<Block>) -> Text { json.object().put("blocks", blocks).finish() }
+
+test "a study lists the gardens that lose light, beside the shade that they have already" {
+  with_server(() => {
+    (office, olga) = (log_in("office"), sign_up("olga"))
+    expect office.put("/sun", noon_sun).status() == 200
+    shaded = create(office, "/gardens", lawn(olga, 0))
+    _ = create(office, "/gardens", lawn(olga, 20))
+    _ = create(office, "/buildings", named([wall(0, 2)]))
+
+    report = olga.post("/studies", design([wall(0, 5), wall(0, 4)]))
+    expect report.body
+      == """
+        \{"passes":false,"suggested_height":3.49,"losses":[\{
+          "garden":"{shaded}","name":"Lawn","owner":"{scenes.id_of(olga)}",
+          "existing_shade":1200,"sunlight_before":4800,"new_shade":1800,"sunlight_after":3000,
+          "percent_lost":37.50,"allowance":20.00,"significant":true}]}
+        """
+        .replace("\n", "")
+        .replace(" ", "")
+  })
+}
+
+test "nothing is studied until there's a sun table" {
+  with_server(() => {
+    expect sign_up("ann").post("/studies", design([wall(0, 5)])).text_at("error") == "no_sun_table"
+  })
+}
