@@ -1,0 +1,122 @@
+// One project's way through comment and review. Its methods are the only way to change it, and they
+// take the time and the study as arguments, so they use no ports.
+import server/store
+import ./district { Name, Percent }
+import ./shapes { Blocks }
+import ./study { Loss, Study }
+
+pub const max_revisions = 100
+pub const max_comments_per_period = 20
+
+// A design, with its study of the district as it is at this moment.
+pub data Design { blocks: Blocks, study: Study }
+
+// An owner's chance to comment on what one revision takes from their garden.
+pub data Period { owner: Text, revision: Int, share: Percent, closes_at: Moment, comments: Int = 0 }
+
+pub type Stage = submitted | withdrawn
+
+pub type Project {
+  pub readonly name: Name,
+  pub readonly applicant: Text,
+  pub readonly revision: Int,  // The first design is revision 1.
+  pub readonly design: Design,
+  pub readonly periods: Map<Text, Period>,  // Each garden's latest, by the garden's id.
+  pub readonly stage: Stage,
+}
+
+pub Project is store.Row
+
+pub table Refusal    | message: Literal {
+  wrong_stage        | "The project isn't at a stage that allows that."
+  too_many_revisions | "The project has had too many revisions."
+  no_comment_period  | "You have no open comment period for that garden."
+  too_many_comments  | "You've made too many comments in this period."
+}
+
+// Any comment period that this opens lasts until `closes_at`.
+pub fn Project.submit(
+  name: Name,
+  applicant: Str,
+  take design: Design,
+  closes_at: Moment,
+) -> Project {
+  periods = open_periods(Map(), design.study, earlier: design.study, revision: 1, closes_at)
+  Project { name, applicant, revision: 1, design, periods, stage: :submitted }
+}
+
+pub fn Project.revise(edit self, take design: Design, closes_at: Moment) {
+  if not @is_undecided() { fail Refusal.wrong_stage }
+  if @revision >= max_revisions { fail Refusal.too_many_revisions }
+
+  @revision += 1
+  @periods = open_periods(@periods, design.study, @design.study, @revision, closes_at)
+  @design = design
+  @stage = :submitted
+}
+
+// Adds the periods that a study calls for, when it takes the place of an `earlier` one. No period
+// is dropped or cut short, so a quick second revision can't undo what the first one opened.
+fn open_periods(
+  take periods: Map<Text, Period>,
+  current: Study,
+  earlier: Study,
+  revision: Int,
+  closes_at: Moment,
+) -> Map<Text, Period> {
+  passes = current.passes()
+  for loss in current.losses {
+    if affects(earlier, loss) and (passes or is_consulted(periods, loss, revision)) { continue }
+
+    end = max(closes_at, periods.get(loss.garden)?.closes_at else closes_at)
+    periods[loss.garden] = Period {
+      owner: loss.owner,
+      revision,
+      share: loss.share(),
+      closes_at: end,
+    }
+  }
+
+  periods
+}
+
+// A garden that has changed hands is news to its owner, so it counts as unaffected.
+fn affects(earlier: Study, loss: Loss) -> Bool {
+  earlier.losses.any(other => other.garden == loss.garden and other.owner == loss.owner)
+}
+
+// Whether the owner has been given a period for this revision, and for a loss at least this large.
+fn is_consulted(periods: Map<Text, Period>, loss: Loss, revision: Int) -> Bool {
+  periods.get(loss.garden) is some(period)
+    and period.owner == loss.owner
+    and period.revision == revision
+    and period.share >= loss.share()
+}
+
+pub fn Period.is_open(self, now: Moment) -> Bool { now < @closes_at }
+
+pub fn Project.is_open_for_comment(self, now: Moment) -> Bool {
+  @is_undecided() and @periods.any((_, period) => period.is_open(now))
+}
+
+// The comment's text is kept in the project's history.
+pub fn Project.count_comment(edit self, garden: Str, owner: Str, now: Moment) {
+  if not @is_undecided() { fail Refusal.wrong_stage }
+  period = @periods.get(garden) else fail Refusal.no_comment_period
+  if period.owner != owner or not period.is_open(now) { fail Refusal.no_comment_period }
+  if period.comments >= max_comments_per_period { fail Refusal.too_many_comments }
+
+  @periods[garden] = Period { ..period, comments: period.comments + 1 }
+}
+
+pub fn Project.withdraw(edit self) {
+  if not @is_undecided() { fail Refusal.wrong_stage }
+  @stage = :withdrawn
+}
+
+pub fn Project.is_undecided(self) -> Bool {
+  match @stage {
+    :submitted => true
+    :withdrawn => false
+  }
+}

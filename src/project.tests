@@ -1,0 +1,94 @@
+import ./shapes { Block, Length }
+
+const period_length = 21 * 24h
+
+fn day(number: Int) -> Moment { Moment.epoch() + 24h * number }
+
+// The garden is named after its owner, and may lose 20%.
+fn loss(owner: Str, percent: Int) -> Loss {
+  Loss {
+    garden: "{owner}'s lawn",
+    name: "Lawn",
+    owner,
+    allowance: 20,
+    existing_shade: 0,
+    sunlight: 100,
+    new_shade: percent,
+  }
+}
+
+fn design(losses: List<Loss>, height: Length = 10) -> Design {
+  Design {
+    blocks: [Block { x: 0, y: 0, width: 1, depth: 1, height }],
+    study: Study { losses, suggested_height: none },
+  }
+}
+
+fn submitted(losses: List<Loss>) -> Project {
+  Project.submit("Mill House", "ann", design(losses), day(0) + period_length)
+}
+
+fn Project.revise_on(edit self, number: Int, losses: List<Loss>, height: Length = 10) {
+  @revise(design(losses, height), day(number) + period_length)
+}
+
+// The owners whose periods are open on that day.
+fn Project.commenters(self, number: Int) -> List<Text> {
+  @periods.values().filter(period => period.is_open(day(number))).map(period => period.owner)
+}
+
+test "small losses open no period, and one significant loss opens one for every affected owner" {
+  expect submitted([loss("olga", 20), loss("pat", 1)]).commenters(0) == []
+  project = submitted([loss("olga", 21), loss("pat", 1)])
+  expect project.commenters(20) == ["olga", "pat"]
+  expect project.commenters(21) == []
+}
+
+test "a revision that reaches a new garden opens a period, however little it takes" {
+  var project = submitted([loss("olga", 5)])
+  project.revise_on(30, [loss("olga", 6), loss("pat", 1)])
+  expect project.commenters(50) == ["pat"]
+}
+
+test "so does one that comes back to a garden that the last revision spared" {
+  var project = submitted([loss("olga", 50)])
+  project.revise_on(30, [])
+  project.revise_on(31, [loss("olga", 1)])
+  expect project.commenters(51) == ["olga"]
+}
+
+test "a second revision doesn't end the period that the first one opened" {
+  var project = submitted([])
+  project.revise_on(1, [loss("pat", 1)])
+  project.revise_on(2, each([], [loss("pat", 1)]))
+  expect project.commenters(21) == ["pat"] and project.commenters(22) == []
+}
+
+test "each revision with a significant loss is commented on afresh" {
+  var project = submitted([loss("olga", 50)])
+  project.revise_on(30, [loss("olga", 40)])
+  expect project.commenters(50) == ["olga"]
+}
+
+test "a period isn't cut short when the office shortens new ones" {
+  var project = submitted([loss("olga", 50)])
+  project.revise(design([loss("olga", 40)]), day(2))
+  expect project.commenters(20) == ["olga"]
+}
+
+test "only the owner comments, in time, and not without end" {
+  var project = submitted([loss("olga", 50)])
+  expect project.count_comment("olga's lawn", "pat", day(1)) fails :no_comment_period
+  expect project.count_comment("pat's lawn", "pat", day(1)) fails :no_comment_period
+  expect project.count_comment("olga's lawn", "olga", day(21)) fails :no_comment_period
+  for _ in 0..20 { project.count_comment("olga's lawn", "olga", day(21) - 1ms) }
+  expect project.count_comment("olga's lawn", "olga", day(1)) fails :too_many_comments
+}
+
+test "a project has at most 100 revisions, and none once it's withdrawn" {
+  var project = submitted([])
+  for _ in 2..=100 { project.revise_on(1, []) }
+  expect project.revise_on(1, []) fails :too_many_revisions
+  project.withdraw()
+  expect project.revise_on(1, []) fails :wrong_stage
+}
