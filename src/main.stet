@@ -11,13 +11,16 @@ import server/members
 import server/saved_state
 import ./accounts
 import ./district_routes
+import ./project_routes
 import ./state { database, office_role }
 import ./study_routes
+import ./terms
 
 fn add_routes(edit router: http.Router<Text>) {
   accounts.add_routes(edit router)
   district_routes.add_routes(edit router)
   study_routes.add_routes(edit router)
+  project_routes.add_routes(edit router)
   router.health("/healthz", () => true)
 }
 
@@ -33,7 +36,8 @@ fn main() {
 
   // Check the settings first, since opening the data may upgrade it, and that can't be undone.
   http_config.validate(host)
-  with saved_state.Store = database.open() {
+  office_terms = terms.from_settings()
+  with settings.Given = settings.give(office_terms), saved_state.Store = database.open() {
     members.add_admin_from_env("OFFICE_NAME", "OFFICE_PASSWORD", database, role: office_role)
     cores.each(config.core_count(port), _ => {
       http.serve(

@@ -11,6 +11,7 @@ fn set_up_customer(name: Str) -> Customer {
   expect office.put("/sun", noon_sun).status() == 200
   _ = create(office, "/gardens", lawn(member, 0))
   _ = create(office, "/buildings", named([wall(0, 1)]))
+  _ = create(member, "/projects", named([wall(0, 5)]))
   Customer {
     people: [member],
     staff: [office],

@@ -43,9 +43,40 @@ pub fn named(blocks: List<Block>) -> Text {
   json.object().put("name", "Mill House").put("blocks", blocks).finish()
 }
 
+// The body for a study or a revision.
+pub fn design(blocks: List<Block>) -> Text { json.object().put("blocks", blocks).finish() }
+
 // Posts something new, and returns its id.
 pub fn create(client: TestClient, path: Str, body: Str) -> Text {
   reply = client.post(path, body)
   expect reply.status() == 201
   reply.text_at("id")
+}
+
+// Ann is an applicant. Olga's lawn is at x = 0, and Pat's is at x = 20.
+pub data District {
+  office: TestClient,
+  ann: TestClient,
+  olga: TestClient,
+  pat: TestClient,
+  olgas_lawn: Text,
+  pats_lawn: Text,
+}
+
+pub fn set_up_district() -> District {
+  (office, olga, pat) = (log_in("office"), sign_up("olga"), sign_up("pat"))
+  expect office.put("/sun", noon_sun).status() == 200
+  District {
+    office,
+    ann: sign_up("ann"),
+    olga,
+    pat,
+    olgas_lawn: create(office, "/gardens", lawn(olga, 0)),
+    pats_lawn: create(office, "/gardens", lawn(pat, 20)),
+  }
+}
+
+// Has Ann submit a project, and returns its path.
+pub fn District.submit(self, blocks: List<Block>) -> Text {
+  "/projects/{create(@ann, "/projects", named(blocks))}"
 }

@@ -3,6 +3,8 @@ import error
 import server/saved_state { Tx }
 import server/store
 import ./district { Building, Garden }
+import ./history { Action, Event }
+import ./project { Project }
 import ./shadow { Ray }
 import ./shapes { Block }
 import ./study { Site }
@@ -14,10 +16,20 @@ pub const office_role = 1
 // The district has one sun table, which is the row under this key.
 pub const sun_key = "district"
 
+pub const max_projects_per_applicant = 1_000
+
+pub data ProjectIndexes { applicant: store.Index<Text> }
+
+pub ProjectIndexes is store.Indexes<Text, Project> {
+  fn add_keys(edit self, _id: Text, project: Project) { @applicant.add(project.applicant) }
+}
+
 pub type State {
   pub sun: store.Table<Text, SunTable> = store.Table(),
   pub gardens: store.Table<Text, Garden> = store.Table(),
   pub buildings: store.Table<Text, Building> = store.Table(),
+  pub projects: store.Table<Text, Project, store.InMemory, ProjectIndexes> = store.Table(),
+  pub history: store.Table<(Text, Int), Event> = store.Table(),  // by project, and then in order
 }
 
 pub State is store.Tables
@@ -37,6 +49,12 @@ pub fn State.site(self) -> Site {
   }
 }
 
+pub fn State.save_project(edit self, tx: Tx, id: Str, take project: Project, take action: Action) {
+  event = Event { at: tx.now, by: tx.user_id, revision: project.revision, action }
+  @history.insert((id, @history.count_under(id)), event)
+  @projects.put(id, project)
+}
+
 pub const database = saved_state.Database<State>.new()
 
 pub State is saved_state.Stored {
@@ -45,7 +63,7 @@ pub State is saved_state.Stored {
   // Routes refuse these changes themselves. The rules are for the day that one forgets.
   fn rules(before: State, after: State, edit tx: Tx) {
     // A new table won't compile until it's listed here.
-    State { sun, gardens, buildings } = after
+    State { sun, gardens, buildings, projects, history } = after
 
     is_district_unchanged = sun.all_changes(before.sun, (_, _, _) => false)
       and gardens.all_changes(before.gardens, (_, _, _) => false)
@@ -53,6 +71,40 @@ pub State is saved_state.Stored {
     tx.guard_rule(
       "only the office changes the district",
       tx.role >= office_role or is_district_unchanged,
+    )
+
+    is_by_applicant = projects.all_changes(before.projects, (_, was, now) => {
+      project = now else return false
+      earlier = was else return project.applicant == tx.user_id
+      is_same_design = project.design.blocks == earlier.design.blocks
+      project.applicant == earlier.applicant and (is_same_design or earlier.applicant == tx.user_id)
+    })
+
+    tx.guard_rule(
+      "a project stays its applicant's, and only they change its design",
+      is_by_applicant,
+    )
+
+    is_recorded = history.all_old_rows(before.history, _ => false)
+      and projects.all_changes(
+        before.projects,
+        (id, _, _) => history.count_under(id) > before.history.count_under(id),
+      )
+    tx.guard_rule("every change to a project is added to its history, for good", is_recorded)
+
+    // No route tests this one. It has a message, so it gets 409 and not 500.
+    is_within_quota = projects.all_new_values(
+      before.projects,
+      project => project.applicant,
+      applicant => {
+        projects.count_by(it => it.applicant, applicant) <= max_projects_per_applicant
+      },
+    )
+
+    tx.guard_rule(
+      "an applicant has a quota",
+      is_within_quota,
+      message: "You have too many projects.",
     )
   }
 }

@@ -1,5 +1,7 @@
 // These tests break each rule in `State.rules` on purpose. The routes never do, so nothing else
 // would notice if a rule were weakened or removed.
+import ./project { Design }
+import ./study { Study }
 import ./shapes { Block, Plot }
 import ./sun { Position }
 
@@ -31,4 +33,47 @@ test "only the office changes the district" {
   })
 
   expect allowed == (role == office_role)
+}
+
+fn design(block: Block) -> Design {
+  Design { blocks: [block], study: Study { losses: [], suggested_height: block.height } }
+}
+
+fn State.save(edit self, id: Str, project: Project) {
+  @save_project(saved_state.fake_tx("", Moment.epoch()), id, project, :withdrawn)
+}
+
+fn project_of(applicant: Str) -> Project {
+  Project.submit("Mill House", applicant, design(wall), Moment.epoch())
+}
+
+fn with_anns_project() -> State {
+  var state = State {}
+  state.save("mill", project_of("ann"))
+  state
+}
+
+test "a project stays its applicant's, and only they change its design" {
+  var revised = project_of("ann")
+  revised.revise(design(Block { ..wall, height: 9 }), Moment.epoch())
+  expect is_allowed(with_anns_project(), "ann", 0, state => state.save("mill", revised))
+  expect not is_allowed(with_anns_project(), "bo", 0, state => state.save("mill", revised))
+  expect not is_allowed(with_anns_project(), "bo", 0, state => state.save("mill", project_of("bo")))
+  expect not is_allowed(State {}, "bo", 0, state => state.save("mill", project_of("ann")))
+}
+
+test "every change to a project is added to its history, for good" {
+  expect not is_allowed(State {}, "ann", 0, state => state.projects.put("mill", project_of("ann")))
+  expect not is_allowed(with_anns_project(), "ann", 0, state => state.history.remove(("mill", 0)))
+}
+
+test "an applicant has at most 1,000 projects" {
+  count = each(1_000, 1_001)
+  allowed = is_allowed(
+    State {},
+    "ann",
+    0,
+    state => for i in 0..count { state.save("{i}", project_of("ann")) },
+  )
+  expect allowed == (count == 1_000)
 }

@@ -1,11 +1,7 @@
-import json
 import server/scenarios
-import ./scenes { create, lawn, log_in, named, noon_sun, sign_up, wall, with_server }
-import ./shapes { Block }
+import ./scenes { create, design, lawn, log_in, named, noon_sun, sign_up, wall, with_server }
 
 with scenarios
-
-fn design(blocks: List<Block>) -> Text { json.object().put("blocks", blocks).finish() }
 
 test "a study lists the gardens that lose light, beside the shade that they have already" {
   with_server(() => {

@@ -1,0 +1,63 @@
+// The steps that every route which changes a project shares.
+import error
+import server/http { Request, Response, SignedIn }
+import server/saved_state { Tx }
+import ./history { Action }
+import ./project { Design, Project, Refusal }
+import ./project_view
+import ./shapes { Blocks }
+import ./state { database, State }
+import ./study { Study }
+
+// Edits a project, adds what `act` did to its history, and responds with the project.
+pub fn act_on(
+  edit state: State,
+  tx: Tx,
+  id: Str,
+  act: fn(edit Project) -> Action fails Refusal | error.Error,
+) -> Response {
+  var project = error.found(state.projects.get(id))
+  action = act(edit project) catch Refusal(refusal) {
+    fail error.conflict("{refusal.message}", code: "{refusal}")
+  }
+
+  state.save_project(tx, id, project, action)
+  http.json_of(200, project_view.of(id, project, tx.now))
+}
+
+const max_study_attempts = 3
+
+// Makes a change that needs a study of the blocks that `choose` returns.
+//
+// A study can take seconds, and other writers wait for a change, so it's made first. It's then only
+// used if what it was made from is still the same. Otherwise two projects could each be approved as
+// if the other weren't there.
+pub fn write_with_study(
+  request: Request,
+  caller: SignedIn<Text>,
+  choose: pure fn(State) -> Blocks fails error.Error,
+  change: fn(edit State, edit Tx, Design) -> Response fails error.Error,
+) -> Response {
+  for _ in 0..max_study_attempts {
+    (site, design) = database.read(request, state => {
+      (site, blocks) = (state.site(), choose(state))
+      (site, Design { blocks, study: Study.of(site, blocks) })
+    })
+
+    return database.write(request, caller, (state, tx) => {
+      if state.site() != site or choose(state) != design.blocks {
+        tx.rollback()  // This lets the request write again.
+        fail error.new(423)
+      }
+
+      change(edit state, edit tx, design)
+    }) catch error.Error { status: 423, .. } {
+      continue
+    }
+  }
+
+  fail error.conflict(
+    "The district kept changing during the study. Try again.",
+    code: "district_changed",
+  )
+}

@@ -1,0 +1,11 @@
+// The public record of what has been done to a project. Members are sent these as they're stored.
+import json { Json }
+import ./shapes { Blocks }
+
+// `by` is a member's id, and `revision` is the project's, once the action had been taken.
+pub data Event is Json { at: Moment, by: Text, revision: Int, action: Action }
+
+pub type Action = submitted(Drawing) | revised(Drawing) | withdrawn
+pub Action is Json { tag = :member("type") }
+
+pub data Drawing { blocks: Blocks }

@@ -1,0 +1,60 @@
+// How a project is shown to members.
+import json { Json }
+import ./project { Project }
+import ./shapes { Blocks }
+import ./study_routes { StudyView }
+
+// A project's stage, together with what the passing of time has done to it.
+pub type Status = commenting | in_review | withdrawn
+
+pub fn status(project: Project, now: Moment) -> Status {
+  match project.stage {
+    :submitted => if project.is_open_for_comment(now) { :commenting } else { :in_review }
+    :withdrawn => :withdrawn
+  }
+}
+
+pub data PeriodView { garden: Text, owner: Text, revision: Int, closes_at: Moment }
+
+pub data ProjectView {
+  id: Text,
+  name: Text,
+  applicant: Text,
+  status: Status,
+  revision: Int,
+  blocks: Blocks,
+  study: StudyView,
+  comment_periods: List<PeriodView>,
+}
+
+pub ProjectView is Json { writes_null = true }
+
+pub fn of(id: Str, project: Project, now: Moment) -> ProjectView {
+  ProjectView {
+    id,
+    name: project.name,
+    applicant: project.applicant,
+    status: status(project, now),
+    revision: project.revision,
+    blocks: project.design.blocks,
+    study: study_routes.study_view(project.design.study),
+    comment_periods: project.periods.map((garden, period) => PeriodView {
+      garden,
+      owner: period.owner,
+      revision: period.revision,
+      closes_at: period.closes_at,
+    }),
+  }
+}
+
+pub data Summary is Json { id: Text, name: Text, applicant: Text, status: Status, passes: Bool }
+
+pub fn summary(id: Str, project: Project, now: Moment) -> Summary {
+  Summary {
+    id,
+    name: project.name,
+    applicant: project.applicant,
+    status: status(project, now),
+    passes: project.design.study.passes(),
+  }
+}
