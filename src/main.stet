@@ -10,6 +10,7 @@ import server/http
 import server/members
 import server/saved_state
 import ./accounts
+import ./comment_routes
 import ./district_routes
 import ./project_routes
 import ./state { database, office_role }
@@ -21,6 +22,7 @@ fn add_routes(edit router: http.Router<Text>) {
   district_routes.add_routes(edit router)
   study_routes.add_routes(edit router)
   project_routes.add_routes(edit router)
+  comment_routes.add_routes(edit router)
   router.health("/healthz", () => true)
 }
 

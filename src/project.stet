@@ -99,11 +99,17 @@ pub fn Project.is_open_for_comment(self, now: Moment) -> Bool {
   @is_undecided() and @periods.any((_, period) => period.is_open(now))
 }
 
+pub fn Project.takes_comment(self, garden: Str, owner: Str, now: Moment) -> Bool {
+  @is_undecided()
+    and @periods.get(garden) is some(period)
+    and period.owner == owner
+    and period.is_open(now)
+}
+
 // The comment's text is kept in the project's history.
 pub fn Project.count_comment(edit self, garden: Str, owner: Str, now: Moment) {
-  if not @is_undecided() { fail Refusal.wrong_stage }
-  period = @periods.get(garden) else fail Refusal.no_comment_period
-  if period.owner != owner or not period.is_open(now) { fail Refusal.no_comment_period }
+  if not @takes_comment(garden, owner, now) { fail Refusal.no_comment_period }
+  period = @periods.get(garden) else panic("the period is open")
   if period.comments >= max_comments_per_period { fail Refusal.too_many_comments }
 
   @periods[garden] = Period { ..period, comments: period.comments + 1 }

@@ -16,6 +16,15 @@ pub fn status(project: Project, now: Moment) -> Status {
 
 pub data PeriodView { garden: Text, owner: Text, revision: Int, closes_at: Moment }
 
+pub fn periods(project: Project) -> List<PeriodView> {
+  project.periods.map((garden, period) => PeriodView {
+    garden,
+    owner: period.owner,
+    revision: period.revision,
+    closes_at: period.closes_at,
+  })
+}
+
 pub data ProjectView {
   id: Text,
   name: Text,
@@ -38,12 +47,7 @@ pub fn of(id: Str, project: Project, now: Moment) -> ProjectView {
     revision: project.revision,
     blocks: project.design.blocks,
     study: study_routes.study_view(project.design.study),
-    comment_periods: project.periods.map((garden, period) => PeriodView {
-      garden,
-      owner: period.owner,
-      revision: period.revision,
-      closes_at: period.closes_at,
-    }),
+    comment_periods: periods(project),
   }
 }
 

@@ -18,10 +18,13 @@ pub const sun_key = "district"
 
 pub const max_projects_per_applicant = 1_000
 
-pub data ProjectIndexes { applicant: store.Index<Text> }
+pub data ProjectIndexes { applicant: store.Index<Text>, consulted_owner: store.Index<Text> }
 
 pub ProjectIndexes is store.Indexes<Text, Project> {
-  fn add_keys(edit self, _id: Text, project: Project) { @applicant.add(project.applicant) }
+  fn add_keys(edit self, _id: Text, project: Project) {
+    @applicant.add(project.applicant)
+    for _, period in project.periods { @consulted_owner.add(period.owner) }
+  }
 }
 
 pub type State {
@@ -47,6 +50,10 @@ pub fn State.site(self) -> Site {
     gardens: @gardens.all().to_list(),
     standing,
   }
+}
+
+pub fn State.is_owner(self, member: Str, garden: Str) -> Bool {
+  @gardens.get(garden)?.owner == member
 }
 
 pub fn State.save_project(edit self, tx: Tx, id: Str, take project: Project, take action: Action) {
