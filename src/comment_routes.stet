@@ -1,8 +1,8 @@
 // The routes by which garden owners learn of a project, and comment on it.
-import error
 import json { Json }
 import server/http { Request, Response, SignedIn }
 import server/verbs { Verbs }
+import ./access
 import ./changes
 import ./history { Comment, Words }
 import ./paging { Listed, Wanted }
@@ -37,10 +37,7 @@ data NewComment is Json { garden: Text, text: Words }
 
 fn add_comment(caller: SignedIn<Text>, request: Request, id: Str, new: NewComment) -> Response {
   database.write(request, caller, (state, tx) => {
-    if not state.is_owner(tx.user_id, new.garden) {
-      fail error.forbidden("Only the garden's owner may comment.", code: "not_owner")
-    }
-
+    access.check_owner(state, tx, new.garden)
     changes.act_on(edit state, tx, id, project => {
       project.count_comment(new.garden, tx.user_id, tx.now)
       :commented(Comment { garden: new.garden, text: new.text })

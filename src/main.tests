@@ -15,7 +15,12 @@ fn set_up_customer(name: Str) -> Customer {
   Customer {
     people: [member],
     staff: [office],
-    staff_only: ["PUT /sun", "POST PUT DELETE /gardens/*", "POST DELETE /buildings/*"],
+    staff_only: [
+      "PUT /sun",
+      "PUT /members/*",
+      "POST PUT DELETE /gardens/*",
+      "POST DELETE /buildings/*",
+    ],
   }
 }
 

@@ -14,12 +14,25 @@ pub data Design { blocks: Blocks, study: Study }
 // An owner's chance to comment on what one revision takes from their garden.
 pub data Period { owner: Text, revision: Int, share: Percent, closes_at: Moment, comments: Int = 0 }
 
-pub type Stage = submitted | withdrawn
+pub data Approval { at: Moment, lapses_at: Moment }
+
+pub type Stage =
+  | submitted
+  | returned
+  | before_panel(reviewer: Text)
+  | approved(Approval)
+  | built
+  | withdrawn
+
+// Someone who is about to decide, with the version of the project that they read, and a study of it
+// that was made just now.
+pub data Hearing { member: Text, version: Int, study: Study, now: Moment }
 
 pub type Project {
   pub readonly name: Name,
   pub readonly applicant: Text,
   pub readonly revision: Int,  // The first design is revision 1.
+  pub readonly version: Int,   // It goes up with each revision, and each new study of one.
   pub readonly design: Design,
   pub readonly periods: Map<Text, Period>,  // Each garden's latest, by the garden's id.
   pub readonly stage: Stage,
@@ -32,6 +45,10 @@ pub table Refusal    | message: Literal {
   too_many_revisions | "The project has had too many revisions."
   no_comment_period  | "You have no open comment period for that garden."
   too_many_comments  | "You've made too many comments in this period."
+  has_interest       | "You can't decide on your own project, or on one that shades your garden."
+  wrong_version      | "The project has changed since you read it."
+  study_outdated     | "The district has changed since this study, so the project needs a reassessment."
+  comments_open      | "A comment period is still open."
 }
 
 // Any comment period that this opens lasts until `closes_at`.
@@ -42,16 +59,31 @@ pub fn Project.submit(
   closes_at: Moment,
 ) -> Project {
   periods = open_periods(Map(), design.study, earlier: design.study, revision: 1, closes_at)
-  Project { name, applicant, revision: 1, design, periods, stage: :submitted }
+  Project { name, applicant, revision: 1, version: 1, design, periods, stage: :submitted }
 }
 
 pub fn Project.revise(edit self, take design: Design, closes_at: Moment) {
   if not @is_undecided() { fail Refusal.wrong_stage }
   if @revision >= max_revisions { fail Refusal.too_many_revisions }
 
-  @revision += 1
-  @periods = open_periods(@periods, design.study, @design.study, @revision, closes_at)
+  @replace_design(design, @revision + 1, closes_at)
+}
+
+// Takes up a new study of the same blocks, and returns false if it shows the same losses. Otherwise
+// the project goes back to review, since any recommendation was about other figures.
+pub fn Project.reassess(edit self, take fresh: Study, closes_at: Moment) -> Bool {
+  if @stage is not (:submitted | :before_panel(_)) { fail Refusal.wrong_stage }
+  if fresh.losses == @design.study.losses { return false }
+
+  @replace_design(Design { blocks: @design.blocks, study: fresh }, @revision, closes_at)
+  true
+}
+
+fn Project.replace_design(edit self, take design: Design, revision: Int, closes_at: Moment) {
+  @periods = open_periods(@periods, design.study, @design.study, revision, closes_at)
   @design = design
+  @revision = revision
+  @version += 1
   @stage = :submitted
 }
 
@@ -115,14 +147,55 @@ pub fn Project.count_comment(edit self, garden: Str, owner: Str, now: Moment) {
   @periods[garden] = Period { ..period, comments: period.comments + 1 }
 }
 
-pub fn Project.withdraw(edit self) {
-  if not @is_undecided() { fail Refusal.wrong_stage }
+// What every decision needs, whether it's a reviewer's or the panel's.
+fn Project.check_hearing(self, hearing: Hearing) {
+  member = hearing.member
+  if member == @applicant or hearing.study.losses.any(loss => loss.owner == member) {
+    fail Refusal.has_interest
+  }
+
+  if hearing.version != @version { fail Refusal.wrong_version }
+  if hearing.study.losses != @design.study.losses { fail Refusal.study_outdated }
+  if @is_open_for_comment(hearing.now) { fail Refusal.comments_open }
+}
+
+pub fn Project.return_to_applicant(edit self, hearing: Hearing) {
+  if @stage is not :submitted { fail Refusal.wrong_stage }
+  @check_hearing(hearing)
+  @stage = :returned
+}
+
+// This approves a design that passes, until `lapses_at`, and sends any other to the panel.
+pub fn Project.recommend(edit self, hearing: Hearing, lapses_at: Moment) {
+  if @stage is not :submitted { fail Refusal.wrong_stage }
+  @check_hearing(hearing)
+
+  if @design.study.passes() {
+    @stage = :approved(Approval { at: hearing.now, lapses_at })
+  } else {
+    @stage = :before_panel(hearing.member)
+  }
+}
+
+// Whether the project counts as existing shade for others, though it hasn't been built.
+pub fn Project.has_live_approval(self, now: Moment) -> Bool {
+  @stage is :approved(approval) and now < approval.lapses_at
+}
+
+pub fn Project.complete(edit self, now: Moment) {
+  if not @has_live_approval(now) { fail Refusal.wrong_stage }
+  @stage = :built
+}
+
+// Withdrawing an approved project gives its approval up.
+pub fn Project.withdraw(edit self, now: Moment) {
+  if not @is_undecided() and not @has_live_approval(now) { fail Refusal.wrong_stage }
   @stage = :withdrawn
 }
 
 pub fn Project.is_undecided(self) -> Bool {
   match @stage {
-    :submitted => true
-    :withdrawn => false
+    :submitted | :returned | :before_panel(_) => true
+    :approved(_) | :built | :withdrawn => false
   }
 }

@@ -89,6 +89,72 @@ test "a project has at most 100 revisions, and none once it's withdrawn" {
   var project = submitted([])
   for _ in 2..=100 { project.revise_on(1, []) }
   expect project.revise_on(1, []) fails :too_many_revisions
-  project.withdraw()
+  project.withdraw(day(1))
   expect project.revise_on(1, []) fails :wrong_stage
+}
+
+// A hearing on that day, in a district that hasn't changed.
+fn Project.heard_by(self, member: Str, number: Int) -> Hearing {
+  Hearing { member, version: @version, study: @design.study, now: day(number) }
+}
+
+fn Project.recommend_on(edit self, number: Int) {
+  @recommend(@heard_by("rae", number), lapses_at: day(number + 100))
+}
+
+test "a recommendation approves a design that passes, until the approval lapses" {
+  var project = submitted([loss("olga", 20)])
+  expect not project.has_live_approval(day(0))
+  project.recommend_on(0)
+  expect project.has_live_approval(day(100) - 1ms) and not project.has_live_approval(day(100))
+  expect project.revise_on(1, []) fails :wrong_stage
+  expect project.complete(day(100)) fails :wrong_stage
+
+  project.complete(day(99))
+  expect project.withdraw(day(99)) fails :wrong_stage
+}
+
+test "a significant loss waits for comments, and then goes to the panel" {
+  var project = submitted([loss("olga", 21)])
+  expect project.recommend_on(20) fails :comments_open
+  expect project.return_to_applicant(project.heard_by("rae", 20)) fails :comments_open
+  project.recommend_on(21)
+  expect project.stage == :before_panel("rae")
+}
+
+test "a returned design is reviewed again only once it's revised" {
+  var project = submitted([])
+  project.return_to_applicant(project.heard_by("rae", 0))
+  expect project.recommend_on(0) fails :wrong_stage
+  expect project.reassess(design([loss("olga", 1)]).study, day(21)) fails :wrong_stage
+  project.revise_on(1, [])
+  project.recommend_on(1)
+}
+
+test "neither the applicant nor an affected owner decides" {
+  var project = submitted([loss("olga", 1)])
+  expect project.recommend(project.heard_by(each("ann", "olga"), 0), day(9)) fails :has_interest
+}
+
+test "a reviewer can't approve a revision that they haven't read" {
+  var project = submitted([])
+  hearing = project.heard_by("rae", 0)
+  project.revise_on(0, [], height: 900)
+  expect project.recommend(hearing, day(9)) fails :wrong_version
+}
+
+test "an owner is asked again if a new study shows a larger share, and not for a smaller one" {
+  var project = submitted([loss("olga", 50), loss("pat", 5)])
+  project.recommend_on(21)
+  expect not project.reassess(project.design.study, day(50))
+  expect project.stage is :before_panel(_)
+
+  expect project.reassess(design([loss("olga", 40), loss("pat", 6)]).study, day(50))
+  expect project.stage == :submitted and project.commenters(49) == ["pat"]
+}
+
+test "a garden's new owner gets a period of their own" {
+  var project = submitted([loss("olga", 50)])
+  expect project.reassess(design([Loss { ..loss("olga", 50), owner: "pat" }]).study, day(50))
+  expect project.commenters(49) == ["pat"]
 }

@@ -2,8 +2,8 @@
 import error
 import json { Json }
 import server/http { Created, Reply, Request, Response, SignedIn }
-import server/saved_state { Tx }
 import server/verbs { Verbs }
+import ./access
 import ./changes
 import ./district { Name }
 import ./history { Drawing, Event }
@@ -75,7 +75,7 @@ fn revise(caller: SignedIn<Text>, request: Request, id: Str, revision: Revision)
     _ => revision.blocks,
     (state, tx, design) => {
       changes.act_on(edit state, tx, id, project => {
-        check_applicant(project, tx)
+        access.check_applicant(project, tx)
         project.revise(design, tx.now + terms.current().comment_period)
         :revised(Drawing { blocks: design.blocks })
       })
@@ -86,15 +86,9 @@ fn revise(caller: SignedIn<Text>, request: Request, id: Str, revision: Revision)
 fn withdraw(caller: SignedIn<Text>, request: Request, id: Str) -> Response {
   database.write(request, caller, (state, tx) => {
     changes.act_on(edit state, tx, id, project => {
-      check_applicant(project, tx)
-      project.withdraw()
+      access.check_applicant(project, tx)
+      project.withdraw(tx.now)
       :withdrawn
     })
   })
-}
-
-fn check_applicant(project: Project, tx: Tx) {
-  if project.applicant != tx.user_id {
-    fail error.forbidden("Only the applicant may do that.", code: "not_applicant")
-  }
 }

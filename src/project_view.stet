@@ -5,11 +5,23 @@ import ./shapes { Blocks }
 import ./study_routes { StudyView }
 
 // A project's stage, together with what the passing of time has done to it.
-pub type Status = commenting | in_review | withdrawn
+pub type Status =
+  | commenting
+  | in_review
+  | returned
+  | before_panel
+  | approved
+  | lapsed
+  | built
+  | withdrawn
 
 pub fn status(project: Project, now: Moment) -> Status {
   match project.stage {
     :submitted => if project.is_open_for_comment(now) { :commenting } else { :in_review }
+    :returned => :returned
+    :before_panel(_) => :before_panel
+    :approved(_) => if project.has_live_approval(now) { :approved } else { :lapsed }
+    :built => :built
     :withdrawn => :withdrawn
   }
 }
@@ -31,6 +43,8 @@ pub data ProjectView {
   applicant: Text,
   status: Status,
   revision: Int,
+  version: Int,
+  lapses_at: Moment?,
   blocks: Blocks,
   study: StudyView,
   comment_periods: List<PeriodView>,
@@ -45,6 +59,8 @@ pub fn of(id: Str, project: Project, now: Moment) -> ProjectView {
     applicant: project.applicant,
     status: status(project, now),
     revision: project.revision,
+    version: project.version,
+    lapses_at: if project.stage is :approved(approval) { approval.lapses_at } else { none },
     blocks: project.design.blocks,
     study: study_routes.study_view(project.design.study),
     comment_periods: periods(project),

@@ -13,6 +13,9 @@ import ./sun { SunTable }
 // The role of the planning office's account, which keeps the description of the district.
 pub const office_role = 1
 
+// Any member can apply, and own a garden. The office gives some of them one of the other roles.
+pub type Role = member | reviewer | panel
+
 // The district has one sun table, which is the row under this key.
 pub const sun_key = "district"
 
@@ -28,6 +31,7 @@ pub ProjectIndexes is store.Indexes<Text, Project> {
 }
 
 pub type State {
+  pub roles: store.Table<Text, Role> = store.Table(),  // by member
   pub sun: store.Table<Text, SunTable> = store.Table(),
   pub gardens: store.Table<Text, Garden> = store.Table(),
   pub buildings: store.Table<Text, Building> = store.Table(),
@@ -52,6 +56,8 @@ pub fn State.site(self) -> Site {
   }
 }
 
+pub fn State.role_of(self, member: Str) -> Role { @roles.get(member) else :member }
+
 pub fn State.is_owner(self, member: Str, garden: Str) -> Bool {
   @gardens.get(garden)?.owner == member
 }
@@ -70,7 +76,10 @@ pub State is saved_state.Stored {
   // Routes refuse these changes themselves. The rules are for the day that one forgets.
   fn rules(before: State, after: State, edit tx: Tx) {
     // A new table won't compile until it's listed here.
-    State { sun, gardens, buildings, projects, history } = after
+    State { roles, sun, gardens, buildings, projects, history } = after
+
+    are_roles_unchanged = roles.all_changes(before.roles, (_, _, _) => false)
+    tx.guard_rule("only the office gives roles", tx.role >= office_role or are_roles_unchanged)
 
     is_district_unchanged = sun.all_changes(before.sun, (_, _, _) => false)
       and gardens.all_changes(before.gardens, (_, _, _) => false)

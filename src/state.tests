@@ -23,12 +23,13 @@ const lawn = Garden {
   allowance: 20,
 }
 
-test "only the office changes the district" {
+test "only the office changes the district, or gives roles" {
   role = each(0, office_role)
-  table = each(0..3)
+  table = each(0..4)
   allowed = is_allowed(State {}, "olga", role, state => match table {
     0 => state.sun.put(sun_key, noon)
     1 => state.gardens.put("lawn", lawn)
+    2 => state.roles.put("olga", :panel)
     else => state.buildings.put("wall", Building { name: "Wall", blocks: [wall] })
   })
 

@@ -1,0 +1,25 @@
+// Who may do what. Every member can read the whole register, so this is only about changes. The
+// office's routes take a `Staff` caller, and conflicts of interest are in project.stet.
+import error
+import server/saved_state { Tx }
+import ./project { Project }
+import ./state { Role, State }
+
+// Call it inside the change, so that a role that has just been taken away no longer works.
+pub fn check_role(state: State, tx: Tx, role: Role) {
+  if state.role_of(tx.user_id) != role {
+    fail error.forbidden("That takes the {role} role.", code: "wrong_role")
+  }
+}
+
+pub fn check_applicant(project: Project, tx: Tx) {
+  if project.applicant != tx.user_id {
+    fail error.forbidden("Only the applicant may do that.", code: "not_applicant")
+  }
+}
+
+pub fn check_owner(state: State, tx: Tx, garden: Str) {
+  if not state.is_owner(tx.user_id, garden) {
+    fail error.forbidden("Only the garden's owner may comment.", code: "not_owner")
+  }
+}
