@@ -23,3 +23,9 @@ pub fn check_owner(state: State, tx: Tx, garden: Str) {
     fail error.forbidden("Only the garden's owner may comment.", code: "not_owner")
   }
 }
+
+pub fn check_may_reassess(state: State, tx: Tx, id: Str) {
+  if state.role_of(tx.user_id) == :member {
+    check_applicant(error.found(state.projects.get(id)), tx)
+  }
+}

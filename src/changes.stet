@@ -9,19 +9,20 @@ import ./shapes { Blocks }
 import ./state { database, State }
 import ./study { Study }
 
-// Edits a project, adds what `act` did to its history, and responds with the project.
+// Edits a project, adds what `act` did to its history, and responds with the project. `act` returns
+// none if there was nothing to do.
 pub fn act_on(
   edit state: State,
   tx: Tx,
   id: Str,
-  act: fn(edit Project) -> Action fails Refusal | error.Error,
+  act: fn(edit Project) -> Action? fails Refusal | error.Error,
 ) -> Response {
   var project = error.found(state.projects.get(id))
   action = act(edit project) catch Refusal(refusal) {
     fail error.conflict("{refusal.message}", code: "{refusal}")
   }
 
-  state.save_project(tx, id, project, action)
+  if action is some(taken) { state.save_project(tx, id, project, taken) }
   http.json_of(200, project_view.of(id, project, tx.now))
 }
 
@@ -39,13 +40,14 @@ pub fn write_with_study(
   change: fn(edit State, edit Tx, Design) -> Response fails error.Error,
 ) -> Response {
   for _ in 0..max_study_attempts {
+    now = Clock.now()
     (site, design) = database.read(request, state => {
-      (site, blocks) = (state.site(), choose(state))
+      (site, blocks) = (state.site(now), choose(state))
       (site, Design { blocks, study: Study.of(site, blocks) })
     })
 
     return database.write(request, caller, (state, tx) => {
-      if state.site() != site or choose(state) != design.blocks {
+      if state.site(tx.now) != site or choose(state) != design.blocks {
         tx.rollback()  // This lets the request write again.
         fail error.new(423)
       }

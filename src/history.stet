@@ -5,10 +5,20 @@ import ./shapes { Blocks }
 // `by` is a member's id, and `revision` is the project's, once the action had been taken.
 pub data Event is Json { at: Moment, by: Text, revision: Int, action: Action }
 
-pub type Action = submitted(Drawing) | revised(Drawing) | commented(Comment) | withdrawn
+pub type Action =
+  | submitted(Drawing)
+  | revised(Drawing)
+  | reassessed
+  | commented(Comment)
+  | returned(Reason)
+  | recommended(Reason)
+  | built
+  | withdrawn
+
 pub Action is Json { tag = :member("type") }
 
 pub data Drawing { blocks: Blocks }
 
 pub type Words = Text where 1 <= it.char_count() <= 4_000 and not it.is_blank()
 pub data Comment { garden: Text, text: Words }
+pub data Reason { reason: Words }

@@ -13,6 +13,7 @@ import ./accounts
 import ./comment_routes
 import ./district_routes
 import ./project_routes
+import ./review_routes
 import ./state { database, office_role }
 import ./study_routes
 import ./terms
@@ -23,6 +24,7 @@ fn add_routes(edit router: http.Router<Text>) {
   study_routes.add_routes(edit router)
   project_routes.add_routes(edit router)
   comment_routes.add_routes(edit router)
+  review_routes.add_routes(edit router)
   router.health("/healthz", () => true)
 }
 

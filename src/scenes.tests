@@ -1,6 +1,6 @@
 // What the scenario tests share. They run the real server on a simulated network, disk and clock.
 import json
-import server/scenarios { TestClient, anonymous, as_user }
+import server/scenarios { Reply, TestClient, anonymous, as_user }
 import ./shapes { Block, Length, Meters, Plot }
 import ./main
 
@@ -53,10 +53,17 @@ pub fn create(client: TestClient, path: Str, body: Str) -> Text {
   reply.text_at("id")
 }
 
-// Ann is an applicant. Olga's lawn is at x = 0, and Pat's is at x = 20.
+pub fn appoint(office: TestClient, member: TestClient, role: Str) {
+  expect office.put("/members/{id_of(member)}/role", json.object().put("role", role).finish())
+      .status()
+    == 200
+}
+
+// Ann is an applicant, and Rae is a reviewer. Olga's lawn is at x = 0, and Pat's is at x = 20.
 pub data District {
   office: TestClient,
   ann: TestClient,
+  rae: TestClient,
   olga: TestClient,
   pat: TestClient,
   olgas_lawn: Text,
@@ -66,8 +73,11 @@ pub data District {
 pub fn set_up_district() -> District {
   (office, olga, pat) = (log_in("office"), sign_up("olga"), sign_up("pat"))
   expect office.put("/sun", noon_sun).status() == 200
+  rae = sign_up("rae")
+  appoint(office, rae, "reviewer")
   District {
     office,
+    rae,
     ann: sign_up("ann"),
     olga,
     pat,
@@ -79,4 +89,10 @@ pub fn set_up_district() -> District {
 // Has Ann submit a project, and returns its path.
 pub fn District.submit(self, blocks: List<Block>) -> Text {
   "/projects/{create(@ann, "/projects", named(blocks))}"
+}
+
+// Has Rae read the project and review it.
+pub fn District.review(self, path: Str, decision: Str) -> Reply {
+  body = json.object().put("version", @rae.get(path).int_at("version")).put("decision", decision)
+  @rae.post("{path}/review", body.put("reason", "See my notes.").finish())
 }

@@ -21,12 +21,17 @@ pub const sun_key = "district"
 
 pub const max_projects_per_applicant = 1_000
 
-pub data ProjectIndexes { applicant: store.Index<Text>, consulted_owner: store.Index<Text> }
+pub data ProjectIndexes {
+  applicant: store.Index<Text>,
+  consulted_owner: store.Index<Text>,
+  lapses_at: store.Index<Moment>,
+}
 
 pub ProjectIndexes is store.Indexes<Text, Project> {
   fn add_keys(edit self, _id: Text, project: Project) {
     @applicant.add(project.applicant)
     for _, period in project.periods { @consulted_owner.add(period.owner) }
+    if project.stage is :approved(approval) { @lapses_at.add(approval.lapses_at) }
   }
 }
 
@@ -41,13 +46,16 @@ pub type State {
 
 pub State is store.Tables
 
-// The district as a study sees it.
-pub fn State.site(self) -> Site {
+// The district as a study sees it, with approved projects standing until their approvals lapse.
+pub fn State.site(self, now: Moment) -> Site {
   table = @sun.get(sun_key)
     else fail error.conflict("The office hasn't set the sun table yet.", code: "no_sun_table")
 
   var standing = List<Block>()
   for row in @buildings.all() { standing.extend(row.value().blocks) }
+  for row in @projects.all_by(it => it.lapses_at).after(now) {
+    standing.extend(row.value().design.blocks)
+  }
 
   Site {
     rays: table.positions.map(position => Ray.of(position)),
@@ -100,6 +108,16 @@ pub State is saved_state.Stored {
       "a project stays its applicant's, and only they change its design",
       is_by_applicant,
     )
+
+    is_approved_by_official = projects.all_new_values(
+      before.projects,
+      project => project.stage,
+      stage => {
+        stage is not :approved(_) or before.role_of(tx.user_id) != :member
+      },
+    )
+
+    tx.guard_rule("only a reviewer or the panel approves a project", is_approved_by_official)
 
     is_recorded = history.all_old_rows(before.history, _ => false)
       and projects.all_changes(

@@ -1,6 +1,6 @@
 // These tests break each rule in `State.rules` on purpose. The routes never do, so nothing else
 // would notice if a rule were weakened or removed.
-import ./project { Design }
+import ./project { Design, Hearing }
 import ./study { Study }
 import ./shapes { Block, Plot }
 import ./sun { Position }
@@ -77,4 +77,16 @@ test "an applicant has at most 1,000 projects" {
     state => for i in 0..count { state.save("{i}", project_of("ann")) },
   )
   expect allowed == (count == 1_000)
+}
+
+test "only a reviewer or the panel approves a project" {
+  var before = with_anns_project(), approved = project_of("ann")
+  before.roles.put("rae", :reviewer)
+  now = Moment.epoch()
+  approved.recommend(
+    Hearing { member: "rae", version: 1, study: design(wall).study, now },
+    now + 1h,
+  )
+  expect is_allowed(before, "rae", 0, state => state.save("mill", approved))
+  expect not is_allowed(before, "ann", 0, state => state.save("mill", approved))
 }

@@ -51,5 +51,6 @@ pub fn study_view(found: Study) -> StudyView {
 data Design is Json { blocks: Blocks }
 
 fn try_design(_: SignedIn<Text>, request: Request, design: Design) -> StudyView {
-  database.read(request, state => study_view(Study.of(state.site(), design.blocks)))
+  now = Clock.now()
+  database.read(request, state => study_view(Study.of(state.site(now), design.blocks)))
 }

@@ -3,10 +3,13 @@ import settings
 
 const day = 24h
 
-pub data Terms { comment_period: Duration }
+pub data Terms { comment_period: Duration, approval_term: Duration }
 
 pub fn from_settings() -> Terms {
-  Terms { comment_period: read("COMMENT_PERIOD", usual: day * 21) }
+  Terms {
+    comment_period: read("COMMENT_PERIOD", usual: day * 21),
+    approval_term: read("APPROVAL_TERM", usual: day * 1_095),
+  }
 }
 
 // With no lower limit, a period could close at the moment that it opened.

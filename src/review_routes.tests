@@ -1,0 +1,123 @@
+import tasks
+import server/scenarios { day, move_clock }
+import ./scenes {
+  District, appoint, create, design, lawn, log_in, set_up_district, wall, with_server,
+}
+
+with scenarios
+
+// The existing shade that a new study finds on Olga's lawn, in rows of 10 cells.
+fn rows_in_shade() -> Int {
+  log_in("ann").post("/studies", design([wall(0, 10)])).int_at("losses.0.existing_shade") / 600
+}
+
+fn District.approved(self, height: shapes.Length) -> Text {
+  path = @submit([wall(0, height)])
+  expect @review(path, "recommend").text_at("status") == "approved"
+  path
+}
+
+test "a project counts as existing shade from its approval until that lapses, in three years" {
+  with_server(() => {
+    district = set_up_district()
+    path = district.submit([wall(0, 2)])
+    expect rows_in_shade() == 0
+    expect district.review(path, "recommend").text_at("status") == "approved"
+    expect rows_in_shade() == 2
+
+    move_clock(day * 1_095 - 1m)
+    expect rows_in_shade() == 2
+    move_clock(1m)
+    expect rows_in_shade() == 0
+    expect log_in("ann").get(path).text_at("status") == "lapsed"
+    expect log_in("office").post("{path}/completion", "").text_at("error") == "wrong_stage"
+  })
+}
+
+test "a project that's built counts for good, and one that's withdrawn stops at once" {
+  with_server(() => {
+    district = set_up_district()
+    built = district.approved(2)
+    expect district.ann.post("{built}/completion", "").status() == 403
+    expect district.office.post("{built}/completion", "").text_at("status") == "built"
+
+    given_up = district.approved(3)
+    expect rows_in_shade() == 3
+    expect district.ann.post("{given_up}/withdrawal", "").status() == 200
+    expect rows_in_shade() == 2
+
+    move_clock(day * 2_000)
+    expect rows_in_shade() == 2
+  })
+}
+
+test "a reviewer returns a design after its comment period, and approves the lowered one" {
+  with_server(() => {
+    district = set_up_district()
+    path = district.submit([wall(0, 5)])
+    expect district.review(path, "return").text_at("error") == "comments_open"
+    move_clock(day * 21)
+    expect district.review(path, "return").text_at("status") == "returned"
+    expect district.olga.get("{path}/history").text_at("items.1.action.reason") == "See my notes."
+
+    expect district.ann.post("{path}/revisions", design([wall(0, 2.49)])).text_at("status")
+      == "in_review"
+    expect district.review(path, "recommend").text_at("status") == "approved"
+  })
+}
+
+test "only a reviewer reviews, and not their own project or one that shades their garden" {
+  with_server(() => {
+    district = set_up_district()
+    path = district.submit([wall(0, 1)])
+    body = `{"version":1,"decision":"recommend","reason":"Fine."}`
+    for other in [district.pat, district.office] {
+      expect other.post("{path}/review", body).status() == 403
+    }
+
+    for interested in [district.ann, district.olga] {
+      appoint(district.office, interested, "reviewer")
+      expect interested.post("{path}/review", body).text_at("error") == "has_interest"
+    }
+  })
+}
+
+test "a design that hid in another's shade is measured again when that approval ends" {
+  with_server(() => {
+    district = set_up_district()
+    neighbor = district.approved(2)
+    path = district.submit([wall(0, 3)])
+    expect district.ann.get(path).json_at("study.passes") == "true"
+
+    expect district.ann.post("{neighbor}/withdrawal", "").status() == 200
+    expect district.review(path, "recommend").text_at("error") == "study_outdated"
+    expect district.pat.post("{path}/reassessment", "").status() == 403
+    expect district.rae.post("{path}/reassessment", "").text_at("status") == "commenting"
+    expect district.ann.post("{path}/reassessment", "").int_at("version") == 2
+  })
+}
+
+test "a garden that's registered late still gets its say" {
+  with_server(() => {
+    district = set_up_district()
+    path = district.submit([wall(40, 1)])
+    _ = create(district.office, "/gardens", lawn(district.pat, 40))
+    expect district.review(path, "recommend").text_at("error") == "study_outdated"
+    expect district.ann.post("{path}/reassessment", "").status() == 200
+    expect district.pat.get("/notices").int_at("items.size") == 1
+  })
+}
+
+test "of two projects reviewed at once, the second isn't approved as if the first weren't there" {
+  with_server(() => {
+    district = set_up_district()
+
+    // Each takes 20% of the lawn, but 25% of what the other leaves.
+    west = shapes.Block { ..wall(0, 4), width: 5 }
+    paths = [district.submit([west]), district.submit([shapes.Block { ..west, x: 5 }])]
+    replies =
+      simulate(only: [], () => tasks.map_index(2, i => district.review(paths[i], "recommend")))
+    expect replies.count(reply => reply.status() == 200) == 1
+    expect replies.count(reply => reply.contains("study_outdated")) == 1
+  })
+}
