@@ -1,5 +1,6 @@
 // The public record of what has been done to a project. Members are sent these as they're stored.
 import json { Json }
+import ./exception { Exception }
 import ./shapes { Blocks }
 
 // `by` is a member's id, and `revision` is the project's, once the action had been taken.
@@ -12,6 +13,8 @@ pub type Action =
   | commented(Comment)
   | returned(Reason)
   | recommended(Reason)
+  | granted(Grant)
+  | refused(Reason)
   | built
   | withdrawn
 
@@ -22,3 +25,4 @@ pub data Drawing { blocks: Blocks }
 pub type Words = Text where 1 <= it.char_count() <= 4_000 and not it.is_blank()
 pub data Comment { garden: Text, text: Words }
 pub data Reason { reason: Words }
+pub data Grant { reason: Words, exception: Exception }

@@ -2,6 +2,7 @@
 // take the time and the study as arguments, so they use no ports.
 import server/store
 import ./district { Name, Percent }
+import ./exception { Exception }
 import ./shapes { Blocks }
 import ./study { Loss, Study }
 
@@ -20,8 +21,10 @@ pub type Stage =
   | submitted
   | returned
   | before_panel(reviewer: Text)
+  | over_limits  // It has an exception, but has to be revised to fit it.
   | approved(Approval)
   | built
+  | refused
   | withdrawn
 
 // Someone who is about to decide, with the version of the project that they read, and a study of it
@@ -36,6 +39,7 @@ pub type Project {
   pub readonly design: Design,
   pub readonly periods: Map<Text, Period>,  // Each garden's latest, by the garden's id.
   pub readonly stage: Stage,
+  pub readonly exception: Exception? = none,
 }
 
 pub Project is store.Row
@@ -49,6 +53,9 @@ pub table Refusal    | message: Literal {
   wrong_version      | "The project has changed since you read it."
   study_outdated     | "The district has changed since this study, so the project needs a reassessment."
   comments_open      | "A comment period is still open."
+  own_recommendation | "You recommended this design, so you can't decide on it too."
+  missing_limit      | "An exception needs a limit for each garden with a significant loss."
+  already_lapsed     | "An exception has to lapse in the future."
 }
 
 // Any comment period that this opens lasts until `closes_at`.
@@ -165,16 +172,46 @@ pub fn Project.return_to_applicant(edit self, hearing: Hearing) {
   @stage = :returned
 }
 
-// This approves a design that passes, until `lapses_at`, and sends any other to the panel.
+// This approves a design that passes, until `lapses_at`, or one that fits the project's
+// exception. Any other goes to the panel.
 pub fn Project.recommend(edit self, hearing: Hearing, lapses_at: Moment) {
   if @stage is not :submitted { fail Refusal.wrong_stage }
   @check_hearing(hearing)
 
   if @design.study.passes() {
     @stage = :approved(Approval { at: hearing.now, lapses_at })
+    @exception = none
   } else {
-    @stage = :before_panel(hearing.member)
+    @stage = @approved_by_exception(hearing.now) else :before_panel(hearing.member)
   }
+}
+
+fn Project.approved_by_exception(self, now: Moment) -> Stage? {
+  granted = try @exception
+  if not granted.covers(@design.blocks, @design.study.losses, now) { return none }
+  :approved(Approval { at: now, lapses_at: granted.lapses_at })
+}
+
+fn Project.check_panel_hearing(self, hearing: Hearing) {
+  :before_panel(reviewer) = @stage else fail Refusal.wrong_stage
+  if hearing.member == reviewer { fail Refusal.own_recommendation }
+  @check_hearing(hearing)
+}
+
+// The exception takes the place of any earlier one.
+pub fn Project.grant(edit self, hearing: Hearing, take granted: Exception) {
+  @check_panel_hearing(hearing)
+  if not granted.names_each_significant(@design.study.losses) { fail Refusal.missing_limit }
+  if granted.lapses_at <= hearing.now { fail Refusal.already_lapsed }
+
+  @exception = granted
+  @stage = @approved_by_exception(hearing.now) else :over_limits
+}
+
+pub fn Project.refuse(edit self, hearing: Hearing) {
+  @check_panel_hearing(hearing)
+  @exception = none
+  @stage = :refused
 }
 
 // Whether the project counts as existing shade for others, though it hasn't been built.
@@ -195,7 +232,7 @@ pub fn Project.withdraw(edit self, now: Moment) {
 
 pub fn Project.is_undecided(self) -> Bool {
   match @stage {
-    :submitted | :returned | :before_panel(_) => true
-    :approved(_) | :built | :withdrawn => false
+    :submitted | :returned | :before_panel(_) | :over_limits => true
+    :approved(_) | :built | :refused | :withdrawn => false
   }
 }

@@ -158,3 +158,58 @@ test "a garden's new owner gets a period of their own" {
   expect project.reassess(design([Loss { ..loss("olga", 50), owner: "pat" }]).study, day(50))
   expect project.commenters(49) == ["pat"]
 }
+
+fn limits(max_height: Length, olgas_percent: Percent) -> Exception {
+  Exception {
+    max_height,
+    max_percent_lost: Map.of_pairs([("olga's lawn", olgas_percent)]),
+    lapses_at: day(500),
+  }
+}
+
+// It's 10 meters tall, and takes half of Olga's sunlight.
+fn before_panel() -> Project {
+  var project = submitted([loss("olga", 50)])
+  project.recommend_on(21)
+  project
+}
+
+test "an exception approves a design only if it's within every limit" {
+  (height, percent): (Length, Percent) = (each(9.99, 10), each(49.99, 50))
+  var project = before_panel()
+  project.grant(project.heard_by("pam", 22), limits(height, percent))
+  approved = Stage.approved(Approval { at: day(22), lapses_at: day(500) })
+  expect project.stage == if height == 10 and percent == 50 { approved } else { :over_limits }
+}
+
+test "a revision needs the panel again unless it fits an exception that hasn't lapsed" {
+  cases: List<(List<Loss>, Length, Int, Bool)> = [
+    ([loss("olga", 30)], 8, 499, true),
+    ([loss("olga", 30)], 8, 500, false),
+    ([loss("olga", 31)], 8, 60, false),
+    ([loss("olga", 30)], 9, 60, false),
+    ([loss("olga", 30), loss("pat", 20)], 8, 60, true),
+    ([loss("olga", 30), loss("pat", 21)], 8, 60, false),
+  ]
+
+  for (losses, height, review_day, fits) in cases {
+    var project = before_panel()
+    project.grant(project.heard_by("pam", 22), limits(8, 30))
+    project.revise_on(30, losses, height)
+    project.recommend_on(review_day)
+    expect project.has_live_approval(day(review_day)) == fits
+    expect (project.stage is :before_panel(_)) == not fits
+  }
+}
+
+test "the panel needs a recommendation from someone else, and has to name its limits" {
+  var project = before_panel()
+  expect project.grant(project.heard_by("rae", 22), limits(10, 50)) fails :own_recommendation
+  expect project.refuse(project.heard_by("olga", 22)) fails :has_interest
+  expect project.grant(project.heard_by("pam", 500), limits(10, 50)) fails :already_lapsed
+  blank = Exception { ..limits(10, 50), max_percent_lost: Map() }
+  expect project.grant(project.heard_by("pam", 22), blank) fails :missing_limit
+
+  project.revise_on(22, [loss("olga", 50)])
+  expect project.grant(project.heard_by("pam", 60), limits(10, 50)) fails :wrong_stage
+}

@@ -1,5 +1,6 @@
 // How a project is shown to members.
 import json { Json }
+import ./exception { Exception }
 import ./project { Project }
 import ./shapes { Blocks }
 import ./study_routes { StudyView }
@@ -10,9 +11,11 @@ pub type Status =
   | in_review
   | returned
   | before_panel
+  | over_limits
   | approved
   | lapsed
   | built
+  | refused
   | withdrawn
 
 pub fn status(project: Project, now: Moment) -> Status {
@@ -20,8 +23,10 @@ pub fn status(project: Project, now: Moment) -> Status {
     :submitted => if project.is_open_for_comment(now) { :commenting } else { :in_review }
     :returned => :returned
     :before_panel(_) => :before_panel
+    :over_limits => :over_limits
     :approved(_) => if project.has_live_approval(now) { :approved } else { :lapsed }
     :built => :built
+    :refused => :refused
     :withdrawn => :withdrawn
   }
 }
@@ -45,6 +50,7 @@ pub data ProjectView {
   revision: Int,
   version: Int,
   lapses_at: Moment?,
+  exception: Exception?,
   blocks: Blocks,
   study: StudyView,
   comment_periods: List<PeriodView>,
@@ -61,6 +67,7 @@ pub fn of(id: Str, project: Project, now: Moment) -> ProjectView {
     revision: project.revision,
     version: project.version,
     lapses_at: if project.stage is :approved(approval) { approval.lapses_at } else { none },
+    exception: project.exception,
     blocks: project.design.blocks,
     study: study_routes.study_view(project.design.study),
     comment_periods: periods(project),

@@ -5,16 +5,19 @@ import server/http { Request, Response, SignedIn, Staff }
 import server/verbs { Verbs }
 import ./access
 import ./changes
-import ./district { Building }
-import ./history { Reason, Words }
-import ./project { Hearing }
-import ./shapes { Blocks }
-import ./state { database, State }
+import ./district { Building, Percent }
+import ./exception { Exception }
+import ./history { Action, Grant, Reason, Words }
+import ./project { Hearing, Project, Refusal }
+import ./shapes { Blocks, Length }
+import ./state { database, Role, State }
 import ./terms
 
 pub fn add_routes(edit router: http.Router<Text>) {
   router.write("POST /projects/:id/reassessment", reassess)
   router.write("POST /projects/:id/review", review)
+  router.write("POST /projects/:id/exception", grant)
+  router.write("POST /projects/:id/refusal", refuse)
   router.write("POST /projects/:id/completion", complete)
 }
 
@@ -41,29 +44,65 @@ Advice is Json { send_back as "return" }
 data Review is Json { version: Int, decision: Advice, reason: Words }
 
 fn review(caller: SignedIn<Text>, request: Request, id: Str, given: Review) -> Response {
+  decide(caller, request, id, :reviewer, given.version, (project, hearing) => match given.decision {
+    :recommend => {
+      project.recommend(hearing, lapses_at: hearing.now + terms.current().approval_term)
+      :recommended(Reason { reason: given.reason })
+    }
+    :send_back => {
+      project.return_to_applicant(hearing)
+      :returned(Reason { reason: given.reason })
+    }
+  })
+}
+
+data NewException is Json {
+  version: Int,
+  reason: Words,
+  max_height: Length,
+  max_percent_lost: Map<Text, Percent>,
+  lapses_at: Moment?,
+}
+
+fn grant(caller: SignedIn<Text>, request: Request, id: Str, new: NewException) -> Response {
+  decide(caller, request, id, :panel, new.version, (project, hearing) => {
+    exception = Exception {
+      max_height: new.max_height,
+      max_percent_lost: new.max_percent_lost,
+      lapses_at: new.lapses_at else (hearing.now + terms.current().approval_term),
+    }
+
+    project.grant(hearing, exception)
+    :granted(Grant { reason: new.reason, exception })
+  })
+}
+
+data NewRefusal is Json { version: Int, reason: Words }
+
+fn refuse(caller: SignedIn<Text>, request: Request, id: Str, new: NewRefusal) -> Response {
+  decide(caller, request, id, :panel, new.version, (project, hearing) => {
+    project.refuse(hearing)
+    :refused(Reason { reason: new.reason })
+  })
+}
+
+// Holds a hearing, which takes this role and a new study of the project.
+fn decide(
+  caller: SignedIn<Text>,
+  request: Request,
+  id: Str,
+  role: Role,
+  version: Int,
+  act: fn(edit Project, Hearing) -> Action fails Refusal,
+) -> Response {
   changes.write_with_study(
     request,
     caller,
     state => blocks_of(state, id),
     (state, tx, design) => {
-      access.check_role(state, tx, :reviewer)
-      hearing = Hearing {
-        member: tx.user_id,
-        version: given.version,
-        study: design.study,
-        now: tx.now,
-      }
-
-      changes.act_on(edit state, tx, id, project => match given.decision {
-        :recommend => {
-          project.recommend(hearing, lapses_at: tx.now + terms.current().approval_term)
-          :recommended(Reason { reason: given.reason })
-        }
-        :send_back => {
-          project.return_to_applicant(hearing)
-          :returned(Reason { reason: given.reason })
-        }
-      })
+      access.check_role(state, tx, role)
+      hearing = Hearing { member: tx.user_id, version, study: design.study, now: tx.now }
+      changes.act_on(edit state, tx, id, project => act(edit project, hearing))
     },
   )
 }

@@ -121,3 +121,60 @@ test "of two projects reviewed at once, the second isn't approved as if the firs
     expect replies.count(reply => reply.contains("study_outdated")) == 1
   })
 }
+
+// A project of 5 meters, which takes half of Olga's sunlight.
+fn District.before_panel(self) -> Text {
+  path = @submit([wall(0, 5)])
+  move_clock(day * 21)
+  expect @review(path, "recommend").text_at("status") == "before_panel"
+  path
+}
+
+test "the panel sets limits, and a revision that meets them is approved after comment" {
+  with_server(() => {
+    district = set_up_district()
+    path = district.before_panel()
+    limits = scenes.exception(4, district.olgas_lawn, 40)
+    expect district.rae.post("{path}/exception", limits).status() == 403
+    expect district.pam.post("{path}/exception", limits).text_at("status") == "over_limits"
+    expect rows_in_shade() == 0
+
+    expect district.ann.post("{path}/revisions", design([wall(0, 4)])).text_at("status")
+      == "commenting"
+    move_clock(day * 21)
+    approved = District { ..district, rae: log_in("rae") }.review(path, "recommend")
+    expect approved.text_at("status") == "approved"
+    expect approved.text_at("lapses_at") == approved.text_at("exception.lapses_at")
+    expect rows_in_shade() == 4
+  })
+}
+
+test "when the panel's members grant and refuse at once, only one decision stands" {
+  with_server(() => {
+    district = set_up_district()
+    appoint(district.office, district.pat, "panel")
+    path = district.before_panel()
+    (granted, refused) = simulate(
+      only: [],
+      () => tasks.all(
+        () => district.pam.post("{path}/exception", scenes.exception(5, district.olgas_lawn, 50)),
+        () => district.pat.post("{path}/refusal", `{"version":1,"reason":"Too dark."}`),
+      ),
+    )
+
+    outcome = (granted.status(), refused.status(), district.ann.get(path).text_at("status"))
+    expect outcome == (200, 409, "approved") or outcome == (409, 200, "refused")
+  })
+}
+
+test "a refusal is final" {
+  with_server(() => {
+    district = set_up_district()
+    path = district.before_panel()
+    expect district.pam.post("{path}/refusal", `{"version":1,"reason":"Too dark."}`)
+        .text_at("status")
+      == "refused"
+    expect district.ann.post("{path}/revisions", design([wall(0, 1)])).text_at("error")
+      == "wrong_stage"
+  })
+}

@@ -59,11 +59,13 @@ pub fn appoint(office: TestClient, member: TestClient, role: Str) {
     == 200
 }
 
-// Ann is an applicant, and Rae is a reviewer. Olga's lawn is at x = 0, and Pat's is at x = 20.
+// Ann is an applicant, Rae is a reviewer and Pam is on the panel. Olga's lawn is at x = 0, and
+// Pat's is at x = 20.
 pub data District {
   office: TestClient,
   ann: TestClient,
   rae: TestClient,
+  pam: TestClient,
   olga: TestClient,
   pat: TestClient,
   olgas_lawn: Text,
@@ -73,11 +75,13 @@ pub data District {
 pub fn set_up_district() -> District {
   (office, olga, pat) = (log_in("office"), sign_up("olga"), sign_up("pat"))
   expect office.put("/sun", noon_sun).status() == 200
-  rae = sign_up("rae")
+  (rae, pam) = (sign_up("rae"), sign_up("pam"))
+  appoint(office, pam, "panel")
   appoint(office, rae, "reviewer")
   District {
     office,
     rae,
+    pam,
     ann: sign_up("ann"),
     olga,
     pat,
@@ -95,4 +99,14 @@ pub fn District.submit(self, blocks: List<Block>) -> Text {
 pub fn District.review(self, path: Str, decision: Str) -> Reply {
   body = json.object().put("version", @rae.get(path).int_at("version")).put("decision", decision)
   @rae.post("{path}/review", body.put("reason", "See my notes.").finish())
+}
+
+// The body for an exception to the first version of a project.
+pub fn exception(max_height: Length, garden: Str, max_percent_lost: Int) -> Text {
+  json.object()
+    .put("version", 1)
+    .put("reason", "It's a school.")
+    .put("max_height", max_height)
+    .object("max_percent_lost", json.object().put(garden, max_percent_lost))
+    .finish()
 }

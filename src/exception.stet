@@ -1,0 +1,22 @@
+// The limits under which the panel lets a project take more than a garden's allowance.
+import json { Json }
+import ./district { Percent }
+import ./shapes { Block, Length }
+import ./study { Loss }
+
+pub data Exception is Json {
+  max_height: Length,
+  max_percent_lost: Map<Text, Percent>,  // By garden. Any other keeps its own allowance.
+  lapses_at: Moment,
+}
+
+pub fn Exception.covers(self, blocks: [Block], losses: [Loss], now: Moment) -> Bool {
+  now < @lapses_at
+    and blocks.all(block => block.height <= @max_height)
+    and losses.all(loss => loss.share() <= (@max_percent_lost.get(loss.garden) else loss.allowance))
+}
+
+// The panel has to say what it allows for each garden that the exception is needed for.
+pub fn Exception.names_each_significant(self, losses: [Loss]) -> Bool {
+  losses.all(loss => not loss.is_significant() or @max_percent_lost.has(loss.garden))
+}
