@@ -47,14 +47,18 @@ pub type State {
 pub State is store.Tables
 
 // The district as a study sees it, with approved projects standing until their approvals lapse.
-pub fn State.site(self, now: Moment) -> Site {
+// `apart_from` is the id of a project to leave out, whether it's approved or built.
+pub fn State.site(self, now: Moment, apart_from: Str? = none) -> Site {
   table = @sun.get(sun_key)
     else fail error.conflict("The office hasn't set the sun table yet.", code: "no_sun_table")
 
   var standing = List<Block>()
-  for row in @buildings.all() { standing.extend(row.value().blocks) }
+  for row in @buildings.all() {
+    if row.key() != apart_from { standing.extend(row.value().blocks) }
+  }
+
   for row in @projects.all_by(it => it.lapses_at).after(now) {
-    standing.extend(row.value().design.blocks)
+    if row.key() != apart_from { standing.extend(row.value().design.blocks) }
   }
 
   Site {

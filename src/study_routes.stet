@@ -1,13 +1,18 @@
 // Studies that anyone who's signed in can ask for, and which save nothing.
+import error
 import json { Json }
 import server/http { Request, SignedIn }
 import server/verbs { Verbs }
 import ./district { Percent }
-import ./shapes { Blocks, Length }
+import ./shapes { Blocks, Length, Plot }
 import ./state { database }
 import ./study { Loss, Study }
+import ./sunlight
 
-pub fn add_routes(edit router: http.Router<Text>) { router.read("POST /studies", try_design) }
+pub fn add_routes(edit router: http.Router<Text>) {
+  router.read("POST /studies", try_design)
+  router.read("GET /projects/:id/shade/:garden", show_shade)
+}
 
 data LossView is Json {
   garden: Text,
@@ -53,4 +58,26 @@ data Design is Json { blocks: Blocks }
 fn try_design(_: SignedIn<Text>, request: Request, design: Design) -> StudyView {
   now = Clock.now()
   database.read(request, state => study_view(Study.of(state.site(now), design.blocks)))
+}
+
+// Each grid has a number of minutes for each cell, in rows from south to north.
+data PlotShade { plot: Plot, existing_shade: List<List<Int>>, new_shade: List<List<Int>> }
+data ShadeMap is Json { minutes_of_sun: Int, plots: List<PlotShade> }
+
+// Shows where a project's shade falls, in the district as it is now.
+fn show_shade(_: SignedIn<Text>, request: Request, id: Str, garden: Str) -> ShadeMap {
+  now = Clock.now()
+  database.read(request, state => {
+    blocks = error.found(state.projects.get(id)).design.blocks
+    plots = error.found(state.gardens.get(garden)).plots
+    site = state.site(now, apart_from: id)
+    ShadeMap {
+      minutes_of_sun: site.rays.sum(ray => ray.minutes),
+      plots: plots.map(plot => PlotShade {
+        plot,
+        existing_shade: sunlight.taken_by_cell(plot, site.rays, [], site.standing),
+        new_shade: sunlight.taken_by_cell(plot, site.rays, site.standing, blocks),
+      }),
+    }
+  })
 }

@@ -29,3 +29,22 @@ test "nothing is studied until there's a sun table" {
     expect sign_up("ann").post("/studies", design([wall(0, 5)])).text_at("error") == "no_sun_table"
   })
 }
+
+test "a map shows each cell's shade, and a project is never its own existing shade" {
+  steps = each(0..=2)
+  with_server(() => {
+    district = scenes.set_up_district()
+    _ = create(district.office, "/buildings", named([shapes.Block { ..wall(0, 1), width: 2 }]))
+    path = district.submit([shapes.Block { ..wall(0, 2), width: 3 }])
+    if steps >= 1 { expect district.review(path, "recommend").status() == 200 }
+    if steps == 2 {
+      expect district.office.post("{path}/completion", "").status() == 200
+    }
+
+    map = district.olga.get("{path}/shade/{district.olgas_lawn}")
+    expect map.json_at("plots.0.existing_shade.0") == "[60,60,0,0,0,0,0,0,0,0]"
+    expect map.json_at("plots.0.new_shade.0") == "[0,0,60,0,0,0,0,0,0,0]"
+    expect map.json_at("plots.0.new_shade.1") == "[60,60,60,0,0,0,0,0,0,0]"
+    expect map.json_at("plots.0.new_shade.2") == "[0,0,0,0,0,0,0,0,0,0]"
+  })
+}

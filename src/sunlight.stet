@@ -21,6 +21,34 @@ pub fn taken(plots: [Plot], rays: [Ray], standing: [Block], added: [Block]) -> I
   total
 }
 
+// The same for each cell of one plot, in minutes. The rows go from south to north.
+pub fn taken_by_cell(
+  plot: Plot,
+  rays: [Ray],
+  standing: [Block],
+  added: [Block],
+) -> List<List<Int>> {
+  var rows = List.filled(plot.depth, List.filled(plot.width, 0))
+  for ray in rays {
+    added_shadows = shadows_near(plot, ray, added)
+    if added_shadows.is_empty() { continue }
+
+    standing_shadows = shadows_near(plot, ray, standing)
+    for row in 0..plot.depth {
+      before = spans_in_row(standing_shadows, plot.y + row)
+      after = spans_in_row(added_shadows, plot.y + row)
+      for column in 0..plot.width {
+        x = plot.x + column
+        if after.any(span => span.has(x)) and not before.any(span => span.has(x)) {
+          rows[row][column] += ray.minutes
+        }
+      }
+    }
+  }
+
+  rows
+}
+
 fn newly_shaded_cells(plot: Plot, ray: Ray, standing: [Block], added: [Block]) -> Int {
   added_shadows = shadows_near(plot, ray, added)
   if added_shadows.is_empty() { return 0 }

@@ -49,7 +49,9 @@ test "the total agrees with visiting every cell" (
 ) {
   plot = small_plot.plot()
   (standing, added) = (small_standing.map(b => b.block()), small_added.map(b => b.block()))
-  total = taken([plot], suns.map(sun => Ray.of(sun)), standing, added)
+  rays = suns.map(sun => Ray.of(sun))
+  total = taken([plot], rays, standing, added)
+  expect taken_by_cell(plot, rays, standing, added).sum(row => row.sum()) == total
   expect model(plot, suns, standing, added, -0.001) <= total
   expect total <= model(plot, suns, standing, added, 0.001)
 }
