@@ -1,25 +1,57 @@
 // Tests of the whole server, which find each route by themselves.
 import server/access_test { Customer }
 import server/request_search
-import server/scenarios
-import ./scenes { create, lawn, log_in, named, wall, noon_sun, sign_up, with_server }
+import server/scenarios { wait }
+import ./scenes { District, appoint, create, design, lawn, log_in, named, noon_sun, sign_up, wall }
 
 with scenarios
 
+// Periods are short here, so that the set-up and the search can get past them.
+fn with_server(scene: fn()) {
+  settings = ["OFFICE_NAME=office", "OFFICE_PASSWORD=office password", "COMMENT_PERIOD=2s"]
+  scenarios.run(main, settings: settings, scene)
+}
+
+// Sends each route a request that works. Each customer's garden is far from the others'.
 fn set_up_customer(name: Str) -> Customer {
   (member, office) = (sign_up(name), log_in("office"))
+  (reviewer, panel) = (sign_up("{name}-reviewer"), sign_up("{name}-panel"))
+  appoint(office, reviewer, "reviewer")
+  appoint(office, panel, "panel")
   expect office.put("/sun", noon_sun).status() == 200
-  _ = create(office, "/gardens", lawn(member, 0))
-  _ = create(office, "/buildings", named([wall(0, 1)]))
-  _ = create(member, "/projects", named([wall(0, 5)]))
+
+  x = 100 * office.get("/gardens").int_at("items.size")
+  garden = create(office, "/gardens", lawn(member, x))
+  two_plots = lawn(member, x).replace("[", `[{"x":-50,"y":0,"width":1,"depth":1},`)
+  expect office.put("/gardens/{garden}", two_plots).status() == 200
+  _ = create(office, "/buildings", named([wall(x, 1)]))
+
+  paths = List.filled_by(4, _ => "/projects/{create(member, "/projects", named([wall(x, 5)]))}")
+  comment = `{"text":"Our beans!","garden":"ID"}`.replace("ID", garden)
+  expect member.post("{paths[0]}/comments", comment).status() == 200
+  wait(2s)
+  for path in paths[..3] {
+    body = `{"version":1,"decision":"recommend","reason":"Fine."}`
+    expect reviewer.post("{path}/review", body).status() == 200
+  }
+
+  expect panel.post("{paths[0]}/refusal", `{"version":1,"reason":"Too dark."}`).status() == 200
+  expect panel.post("{paths[1]}/exception", scenes.exception(5, garden, 50)).status() == 200
+  expect office.post("{paths[1]}/completion", "").status() == 200
+  expect member.post("{paths[3]}/revisions", design([wall(x, 9)])).status() == 200
+
   Customer {
     people: [member],
-    staff: [office],
+    staff: [office, reviewer, panel],
     staff_only: [
       "PUT /sun",
       "PUT /members/*",
       "POST PUT DELETE /gardens/*",
       "POST DELETE /buildings/*",
+      "/projects/:id/review",
+      "/projects/:id/exception",
+      "/projects/:id/refusal",
+      "/projects/:id/completion",
     ],
   }
 }
@@ -31,5 +63,6 @@ test "each route refuses those who may not use it" {
 }
 
 test "no sequence of requests breaks a rule or gets a 500" (seed: request_search.Seed) {
+  set_time_limit(5m)
   request_search.run(with_server, seed, set_up_customer)
 }
