@@ -3,7 +3,7 @@
 // A cell is in shade if the line from its center to the sun touches the block. Touching counts, so
 // that no light gets through the seam between two blocks. Only `Ray.of` uses floats, and the rest
 // is exact, in centimeters.
-import ./shapes { Block, Plot, Span }
+import ./shapes { Area, Block, Span }
 import ./sun { Minutes, Position }
 
 // A slope of 1, in the units of `Slope`.
@@ -61,14 +61,6 @@ fn swept_cells(low: Int, high: Int, shift: Int) -> Span {
   Span { start: first.ceil_div(100 * unit_slope), end: last.floor_div(100 * unit_slope) + 1 }
 }
 
-// A quick test that rules out most of a district. It may be true of a shadow that misses the plot.
-pub fn Shadow.may_reach(self, plot: Plot) -> Bool {
-  @columns.start < plot.x + plot.width
-    and plot.x < @columns.end
-    and @rows.start < plot.y + plot.depth
-    and plot.y < @rows.end
-}
-
 // The shaded cells of row `y`.
 pub fn Shadow.row(self, y: Int) -> Span {
   if not @rows.has(y) { return Span { start: 0, end: 0 } }
@@ -90,4 +82,21 @@ fn narrow(span: Span, step: Int, low: Int, high: Int) -> Span {
   }
 
   Span { start: max(span.start, first), end: min(span.end, last + 1) }
+}
+
+// A test with no division, which rules out most of a district before any shadow is cast. It may be
+// true of a shadow that falls between the centers of the area's cells.
+pub fn may_shade(block: Block, ray: Ray, area: Area) -> Bool {
+  // How far a center in the area can be from a point in the footprint, on each axis.
+  west = 100 * area.columns.start - block.x.units - block.width.units
+  east = 100 * area.columns.end - block.x.units
+  south = 100 * area.rows.start - block.y.units - block.depth.units
+  north = 100 * area.rows.end - block.y.units
+  (east_shift, north_shift) = (block.height.units * ray.east, block.height.units * ray.north)
+  west * unit_slope <= max(east_shift, 0)
+    and min(east_shift, 0) <= east * unit_slope
+    and south * unit_slope <= max(north_shift, 0)
+    and min(north_shift, 0) <= north * unit_slope
+    and min(west * ray.north, east * ray.north) <= max(south * ray.east, north * ray.east)
+    and min(south * ray.east, north * ray.east) <= max(west * ray.north, east * ray.north)
 }

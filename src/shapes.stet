@@ -32,9 +32,33 @@ pub fn Plot.overlaps(self, other: Plot) -> Bool {
     and other.y < @y + @depth
 }
 
-pub fn Plot.columns(self) -> Span { Span { start: @x, end: @x + @width } }
+pub fn Plot.area(self) -> Area {
+  Area { columns: Span { start: @x, end: @x + @width }, rows: Span { start: @y, end: @y + @depth } }
+}
 
-// The cells of one row from `start` up to `end`, which is left out. It's empty if `end <= start`.
+// The cells along one axis from `start` up to `end`, which is left out. It's empty if
+// `end <= start`.
 pub data Span { start: Int, end: Int }
 
 pub fn Span.has(self, x: Int) -> Bool { @start <= x < @end }
+
+// Any rectangle of cells.
+pub data Area { columns: Span, rows: Span }
+
+// The smallest area that has all of the plots in it.
+pub fn bounds(plots: [Plot]) -> Area? {
+  var area = (try plots.first()).area()
+  for plot in plots {
+    area.columns = Span {
+      start: min(area.columns.start, plot.x),
+      end: max(area.columns.end, plot.x + plot.width),
+    }
+
+    area.rows = Span {
+      start: min(area.rows.start, plot.y),
+      end: max(area.rows.end, plot.y + plot.depth),
+    }
+  }
+
+  area
+}

@@ -1,7 +1,7 @@
 // Adds up the sunlight that blocks take from the ground. Sunlight is counted in cell-minutes, which
 // are minutes of sun on one square meter.
 import ./shadow { Ray, Shadow }
-import ./shapes { Block, Plot, Span }
+import ./shapes { Area, Block, Plot, Span }
 
 // The sunlight that the plots would get with no buildings at all.
 pub fn open_sky(plots: [Plot], rays: [Ray]) -> Int {
@@ -11,10 +11,15 @@ pub fn open_sky(plots: [Plot], rays: [Ray]) -> Int {
 // The sunlight that the `added` blocks take from the plots, apart from what the `standing` ones
 // have taken already.
 pub fn taken(plots: [Plot], rays: [Ray], standing: [Block], added: [Block]) -> Int {
+  bounds = shapes.bounds(plots) else return 0
   var total = 0
   for ray in rays {
+    added_nearby = nearby(added, ray, bounds)
+    if added_nearby.is_empty() { continue }
+
+    standing_nearby = nearby(standing, ray, bounds)
     for plot in plots {
-      total += ray.minutes * newly_shaded_cells(plot, ray, standing, added)
+      total += ray.minutes * newly_shaded_cells(plot.area(), ray, standing_nearby, added_nearby)
     }
   }
 
@@ -28,15 +33,16 @@ pub fn taken_by_cell(
   standing: [Block],
   added: [Block],
 ) -> List<List<Int>> {
+  area = plot.area()
   var rows = List.filled(plot.depth, List.filled(plot.width, 0))
   for ray in rays {
-    added_shadows = shadows_near(plot, ray, added)
+    added_shadows = shadows_on(area, ray, added)
     if added_shadows.is_empty() { continue }
 
-    standing_shadows = shadows_near(plot, ray, standing)
+    standing_shadows = shadows_on(area, ray, standing)
     for row in 0..plot.depth {
-      before = spans_in_row(standing_shadows, plot.y + row)
-      after = spans_in_row(added_shadows, plot.y + row)
+      before = spans_in_row(standing_shadows, area.columns, plot.y + row)
+      after = spans_in_row(added_shadows, area.columns, plot.y + row)
       for column in 0..plot.width {
         x = plot.x + column
         if after.any(span => span.has(x)) and not before.any(span => span.has(x)) {
@@ -49,32 +55,43 @@ pub fn taken_by_cell(
   rows
 }
 
-fn newly_shaded_cells(plot: Plot, ray: Ray, standing: [Block], added: [Block]) -> Int {
-  added_shadows = shadows_near(plot, ray, added)
+fn newly_shaded_cells(area: Area, ray: Ray, standing: [Block], added: [Block]) -> Int {
+  added_shadows = shadows_on(area, ray, added)
   if added_shadows.is_empty() { return 0 }
 
-  standing_shadows = shadows_near(plot, ray, standing)
+  standing_shadows = shadows_on(area, ray, standing)
   var cells = 0
-  for y in plot.y..plot.y + plot.depth {
-    before = spans_in_row(standing_shadows, y)
-    after = before + spans_in_row(added_shadows, y)
-    cells += covered_cells(plot.columns(), after) - covered_cells(plot.columns(), before)
+  for y in area.rows.start..area.rows.end {
+    added_spans = spans_in_row(added_shadows, area.columns, y)
+    if added_spans.is_empty() { continue }
+
+    standing_spans = spans_in_row(standing_shadows, area.columns, y)
+    cells += covered_cells(area.columns, added_spans + standing_spans)
+      - covered_cells(area.columns, standing_spans)
   }
 
   cells
 }
 
-fn shadows_near(plot: Plot, ray: Ray, blocks: [Block]) -> List<Shadow> {
-  var shadows = List<Shadow>()
-  for block in blocks {
-    shadow = Shadow.cast(block, ray)
-    if shadow.may_reach(plot) { shadows.push(shadow) }
-  }
-
-  shadows
+fn nearby(blocks: [Block], ray: Ray, area: Area) -> List<Block> {
+  blocks.filter(block => shadow.may_shade(block, ray, area))
 }
 
-fn spans_in_row(shadows: [Shadow], y: Int) -> List<Span> { shadows.map(shadow => shadow.row(y)) }
+fn shadows_on(area: Area, ray: Ray, blocks: [Block]) -> List<Shadow> {
+  nearby(blocks, ray, area).map(block => Shadow.cast(block, ray))
+}
+
+// The shade in these columns of row `y`.
+fn spans_in_row(shadows: [Shadow], columns: Span, y: Int) -> List<Span> {
+  var spans = List<Span>()
+  for cast in shadows {
+    span = cast.row(y)
+    if span.start <= columns.start and columns.end <= span.end { return [span] }
+    if max(span.start, columns.start) < min(span.end, columns.end) { spans.push(span) }
+  }
+
+  spans
+}
 
 // How many cells of `row` are in at least one of the spans.
 fn covered_cells(row: Span, take spans: List<Span>) -> Int {

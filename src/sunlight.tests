@@ -42,16 +42,17 @@ fn model(plot: Plot, suns: [Position], standing: [Block], added: [Block], margin
 }
 
 test "the total agrees with visiting every cell" (
-  small_plot: SmallPlot,
+  small_plots: List<SmallPlot>,
   suns: List<Position>,
   small_standing: List<SmallBlock>,
   small_added: List<SmallBlock>,
 ) {
-  plot = small_plot.plot()
+  plots = small_plots.map(small => small.plot())
   (standing, added) = (small_standing.map(b => b.block()), small_added.map(b => b.block()))
   rays = suns.map(sun => Ray.of(sun))
-  total = taken([plot], rays, standing, added)
-  expect taken_by_cell(plot, rays, standing, added).sum(row => row.sum()) == total
-  expect model(plot, suns, standing, added, -0.001) <= total
-  expect total <= model(plot, suns, standing, added, 0.001)
+  total = taken(plots, rays, standing, added)
+  expect plots.sum(plot => model(plot, suns, standing, added, -0.001)) <= total
+  expect total <= plots.sum(plot => model(plot, suns, standing, added, 0.001))
+  expect total
+    == plots.sum(plot => taken_by_cell(plot, rays, standing, added).sum(row => row.sum()))
 }

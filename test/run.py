@@ -1,15 +1,18 @@
 #!/usr/bin/env python3
-# Tries the built server over real sockets and files. It starts in an empty folder, with the
-# program's path in PROGRAM and a free port in PORT.
+# Takes the built server through a review in a large district. It starts in an empty folder, with
+# the program's path in PROGRAM and a free port in PORT.
 import http.client
 import json
+import math
 import os
+import random
 import socket
 import subprocess
 import time
+from concurrent.futures import ThreadPoolExecutor
 
 PORT = int(os.environ["PORT"])
-SETTINGS = {"OFFICE_NAME": "office", "OFFICE_PASSWORD": "office password"}
+SETTINGS = {"OFFICE_NAME": "office", "OFFICE_PASSWORD": "office password", "COMMENT_PERIOD": "1s"}
 
 
 def start():
@@ -42,16 +45,114 @@ def log_in(name):
     return call(None, "POST", "/login", {"name": name, "password": f"{name} password"})["token"]
 
 
+def join(name):
+    login = {"name": name, "password": f"{name} password"}
+    member = call(None, "POST", "/join", login)
+    return member["token"], member["id"]
+
+
+def timed(label, *request):
+    began = time.monotonic()
+    reply = call(*request)
+    print(f"{label}: {time.monotonic() - began:.2f} s", flush=True)
+    return reply
+
+
+def sun_table():
+    """500 positions through the year, at 51 degrees north."""
+    positions, latitude = [], math.radians(51)
+    for day in range(20):
+        declination = math.radians(23.44 * math.cos(math.pi * day / 19))
+        sunset = math.acos(-math.tan(latitude) * math.tan(declination))
+        for step in range(25):
+            hour = sunset * ((step + 0.5) / 12.5 - 1)
+            up = (math.sin(latitude) * math.sin(declination)
+                  + math.cos(latitude) * math.cos(declination) * math.cos(hour))
+            south = math.cos(hour) * math.sin(latitude) - math.tan(declination) * math.cos(latitude)
+            positions.append({
+                "azimuth": round(180 + math.degrees(math.atan2(math.sin(hour), south)), 2),
+                "altitude": round(math.degrees(math.asin(up)), 2),
+                "minutes": round(sunset / math.pi * 1440 / 25),
+            })
+    return {"positions": positions}
+
+
+def block(x, y, side, height):
+    return {"x": x, "y": y, "width": side, "depth": side, "height": height}
+
+
+def build_district(office, owner):
+    """A town 4 km across, of 10,000 blocks and 200 gardens, around a park of the largest size."""
+    rng = random.Random(1)
+    lots = [(x, y) for x in range(-2000, 2200, 40) for y in range(-2000, 2200, 40)
+            if not (-40 < x < 400 and -120 < y < 250)]
+    rng.shuffle(lots)
+    for at in range(0, 10_000, 50):
+        blocks = [block(x, y, 25, rng.randint(6, 30)) for x, y in lots[at:at + 50]]
+        call(office, "POST", "/buildings", {"name": "Houses", "blocks": blocks}, 201)
+    for x, y in lots[10_000:10_199]:
+        plots = [{"x": x, "y": y, "width": 35, "depth": 35}]
+        call(office, "POST", "/gardens", {"name": "Yard", "owner": owner, "plots": plots}, 201)
+
+    plots = [{"x": 40 * (i % 10), "y": 50 * (i // 10), "width": 40, "depth": 50} for i in range(50)]
+    park = {"name": "Park", "owner": owner, "plots": plots, "allowance": 5}
+    return call(office, "POST", "/gardens", park, 201)["id"]
+
+
+def cut_to(blocks, height):
+    return {"blocks": [{**each, "height": min(each["height"], height)} for each in blocks]}
+
+
 server = start()
 try:
     office = log_in("office")
-    sun = {"positions": [{"azimuth": 180, "altitude": 45, "minutes": 60}] * 500}
-    call(office, "PUT", "/sun", sun)
+    (ann, _), (olga, olga_id), (rae, rae_id), (pam, pam_id) = map(join, ["ann", "olga", "rae", "pam"])
+    call(office, "PUT", f"/members/{rae_id}/role", {"role": "reviewer"})
+    call(office, "PUT", f"/members/{pam_id}/role", {"role": "panel"})
+    call(office, "PUT", "/sun", sun_table())
+    park = build_district(office, olga_id)
+
+    towers = [block(16 * (i % 25), -30 - 30 * (i // 25), 15, 50 + 3 * i) for i in range(50)]
+    project = timed("submit 50 towers", ann, "POST", "/projects", {"name": "Towers", "blocks": towers}, 201)
+    path, study = f"/projects/{project['id']}", project["study"]
+    assert project["status"] == "commenting", project["status"]
+    height = study["suggested_height"]
+    assert call(ann, "POST", "/studies", cut_to(towers, height))["passes"]
+    assert not call(ann, "POST", "/studies", cut_to(towers, round(height + 0.01, 2)))["passes"]
+
+    shade = timed("map the park", olga, "GET", f"{path}/shade/{park}")
+    loss = next(loss for loss in study["losses"] if loss["garden"] == park)
+    for kind in ["existing_shade", "new_shade"]:
+        assert sum(sum(row) for plot in shade["plots"] for row in plot[kind]) == loss[kind]
+
+    # A garden that's registered while a revision is being studied isn't left out of it.
+    with ThreadPoolExecutor() as pool:
+        revising = pool.submit(call, ann, "POST", f"{path}/revisions", {"blocks": towers})
+        time.sleep(0.05)
+        plots = [{"x": 0, "y": -10, "width": 5, "depth": 5}]
+        late = call(office, "POST", "/gardens", {"name": "Late", "owner": olga_id, "plots": plots}, 201)
+        project = revising.result()
+    is_studied = any(period["garden"] == late["id"] for period in project["comment_periods"])
+    if not is_studied:  # Then the revision was saved first, and no decision may rest on it.
+        review = {"version": project["version"], "decision": "recommend", "reason": "Fine."}
+        assert call(rae, "POST", f"{path}/review", review, 409)["error"] == "study_outdated"
+        project = call(ann, "POST", f"{path}/reassessment")
+
+    time.sleep(1)
+    decision = {"version": project["version"], "reason": "It's needed."}
+    timed("recommend", rae, "POST", f"{path}/review", {**decision, "decision": "recommend"})
+    limits = {loss["garden"]: loss["percent_lost"] for loss in project["study"]["losses"]}
+    project = call(pam, "POST", f"{path}/exception", {**decision, "max_height": 197, "max_percent_lost": limits})
+    assert project["status"] == "approved", project["status"]
 
     server.kill()
     server.wait()
     server = start()
-    assert call(office, "GET", "/sun") == sun
+    assert call(olga, "GET", path) == project
+    assert call(ann, "POST", "/studies", {"blocks": towers})["losses"] == []
+
+    giants = [block(-2000 + 80 * i, -3100, 1000, 1000 - i) for i in range(50)]
+    timed("study the largest design", ann, "POST", "/studies", {"blocks": giants})
 
     server.terminate()
     assert server.wait(timeout=30) == 0
