@@ -11,9 +11,17 @@ pub data Exception is Json {
 }
 
 pub fn Exception.covers(self, blocks: [Block], losses: [Loss], now: Moment) -> Bool {
+  claim result == (now < @lapses_at and @is_met_by(blocks, losses))
+
   now < @lapses_at
     and blocks.all(block => block.height <= @max_height)
     and losses.all(loss => loss.share() <= (@max_percent_lost.get(loss.garden) else loss.allowance))
+}
+
+pub spec fn Exception.is_met_by(self, blocks: [Block], losses: [Loss]) -> Bool {
+  (every block in blocks { block.height <= @max_height }) and every loss in losses {
+    loss.is_within(@max_percent_lost.get(loss.garden) else loss.allowance)
+  }
 }
 
 // The panel has to say what it allows for each garden that the exception is needed for.

@@ -41,6 +41,36 @@ pub type Project {
   pub readonly stage: Stage,
   pub readonly exception: Exception? = none,
 }
+  // If any loss is significant, every affected owner has been given a period for this revision.
+  claim @design.study.passes()
+    or every loss in @design.study.losses { is_consulted(@periods, loss, @revision) }
+  // A design is only approved once every period has closed.
+  claim if @stage is :approved(approval) {
+    every _, period in @periods { period.closes_at <= approval.at }
+  }
+  // It then passes, or meets the limits of an exception, and lapses when that does.
+  claim if @stage is :approved(approval) {
+    match @exception {
+      none => @design.study.passes()
+      some(granted) => granted.is_met_by(@design.blocks, @design.study.losses)
+        and approval.lapses_at == granted.lapses_at
+    }
+  }
+  // No period is ever dropped or cut short.
+  claim every method { lasts_as_long(old @periods, @periods) }
+
+spec fn lasts_as_long(before: Map<Text, Period>, after: Map<Text, Period>) -> Bool {
+  every garden, was in before {
+    after.get(garden) is some(period) and period.closes_at >= was.closes_at
+  }
+}
+
+// The garden's owner can comment on this loss until `closes_at`, or later.
+spec fn has_period(periods: Map<Text, Period>, loss: Loss, closes_at: Moment) -> Bool {
+  periods.get(loss.garden) is some(period)
+    and period.owner == loss.owner
+    and period.closes_at >= closes_at
+}
 
 pub Project is store.Row
 
@@ -65,11 +95,25 @@ pub fn Project.submit(
   take design: Design,
   closes_at: Moment,
 ) -> Project {
+  claim result.design.study.passes()
+    or every loss in result.design.study.losses { has_period(result.periods, loss, closes_at) }
+
   periods = open_periods(Map(), design.study, earlier: design.study, revision: 1, closes_at)
   Project { name, applicant, revision: 1, version: 1, design, periods, stage: :submitted }
 }
 
 pub fn Project.revise(edit self, take design: Design, closes_at: Moment) {
+  claim succeeds == ((old self).is_undecided() and old @revision < max_revisions)
+  claim if succeeds { @stage == :submitted and @design == old design }
+
+  // A garden that the last design took nothing from always gets a period.
+  claim if succeeds {
+    every loss in @design.study.losses {
+      (any earlier in (old @design).study.losses { earlier.garden == loss.garden })
+        or has_period(@periods, loss, closes_at)
+    }
+  }
+
   if not @is_undecided() { fail Refusal.wrong_stage }
   if @revision >= max_revisions { fail Refusal.too_many_revisions }
 
@@ -103,8 +147,33 @@ fn open_periods(
   revision: Int,
   closes_at: Moment,
 ) -> Map<Text, Period> {
+  claim lasts_as_long(old periods, result)
+  claim every loss in current.losses {
+    affects(earlier, loss) or has_period(result, loss, closes_at)
+  }
+
+  claim current.passes() or every loss in current.losses { is_consulted(result, loss, revision) }
+  claim current.passes() or every loss in current.losses {
+    is_consulted(old periods, loss, revision) or has_period(result, loss, closes_at)
+  }
+
   passes = current.passes()
-  for loss in current.losses {
+  for at, loss in current.losses {
+    invariant lasts_as_long(old periods, periods)
+    invariant every i in at..current.losses.size {
+      periods.get(current.losses[i].garden) == (old periods).get(current.losses[i].garden)
+    }
+
+    invariant every i in 0..at {
+      affects(earlier, current.losses[i]) or has_period(periods, current.losses[i], closes_at)
+    }
+
+    invariant passes or every i in 0..at { is_consulted(periods, current.losses[i], revision) }
+    invariant passes or every i in 0..at {
+      is_consulted(old periods, current.losses[i], revision)
+        or has_period(periods, current.losses[i], closes_at)
+    }
+
     if affects(earlier, loss) and (passes or is_consulted(periods, loss, revision)) { continue }
 
     end = max(closes_at, periods.get(loss.garden)?.closes_at else closes_at)
@@ -154,8 +223,20 @@ pub fn Project.count_comment(edit self, garden: Str, owner: Str, now: Moment) {
   @periods[garden] = Period { ..period, comments: period.comments + 1 }
 }
 
+// Whoever decides has no stake in the project, has read its latest version, and has waited for
+// every comment period. Its figures are still true.
+spec fn Project.is_fair(self, hearing: Hearing) -> Bool {
+  hearing.member != @applicant
+    and (every loss in @design.study.losses { loss.owner != hearing.member })
+    and hearing.version == @version
+    and hearing.study.losses == @design.study.losses
+    and every _, period in @periods { period.closes_at <= hearing.now }
+}
+
 // What every decision needs, whether it's a reviewer's or the panel's.
 fn Project.check_hearing(self, hearing: Hearing) {
+  claim if @is_undecided() { succeeds == @is_fair(hearing) }
+
   member = hearing.member
   if member == @applicant or hearing.study.losses.any(loss => loss.owner == member) {
     fail Refusal.has_interest
@@ -167,6 +248,8 @@ fn Project.check_hearing(self, hearing: Hearing) {
 }
 
 pub fn Project.return_to_applicant(edit self, hearing: Hearing) {
+  claim succeeds == (old @stage == :submitted and (old self).is_fair(hearing))
+
   if @stage is not :submitted { fail Refusal.wrong_stage }
   @check_hearing(hearing)
   @stage = :returned
@@ -175,6 +258,12 @@ pub fn Project.return_to_applicant(edit self, hearing: Hearing) {
 // This approves a design that passes, until `lapses_at`, or one that fits the project's
 // exception. Any other goes to the panel.
 pub fn Project.recommend(edit self, hearing: Hearing, lapses_at: Moment) {
+  claim succeeds == (old @stage == :submitted and (old self).is_fair(hearing))
+  claim @exception is none or identical(@exception, old @exception)
+  claim if succeeds and @design.study.passes() {
+    @stage == :approved(Approval { at: hearing.now, lapses_at })
+  }
+
   if @stage is not :submitted { fail Refusal.wrong_stage }
   @check_hearing(hearing)
 
@@ -200,6 +289,12 @@ fn Project.check_panel_hearing(self, hearing: Hearing) {
 
 // The exception takes the place of any earlier one.
 pub fn Project.grant(edit self, hearing: Hearing, take granted: Exception) {
+  claim if succeeds {
+    (old self).is_fair(hearing)
+      and old @stage is :before_panel(reviewer)
+      and reviewer != hearing.member
+  }
+
   @check_panel_hearing(hearing)
   if not granted.names_each_significant(@design.study.losses) { fail Refusal.missing_limit }
   if granted.lapses_at <= hearing.now { fail Refusal.already_lapsed }
@@ -209,6 +304,11 @@ pub fn Project.grant(edit self, hearing: Hearing, take granted: Exception) {
 }
 
 pub fn Project.refuse(edit self, hearing: Hearing) {
+  claim succeeds
+    == ((old self).is_fair(hearing)
+      and old @stage is :before_panel(reviewer)
+      and reviewer != hearing.member)
+
   @check_panel_hearing(hearing)
   @exception = none
   @stage = :refused

@@ -7,20 +7,31 @@ import ./sunlight
 // Everything that a study depends on, apart from the design. Each garden is beside its id.
 pub data Site { rays: List<Ray>, gardens: List<(Text, Garden)>, standing: List<Block> }
 
-// What a design takes from one garden, in cell-minutes.
+// The largest garden gets about a quarter of this under the longest sun table.
+pub type CellMinutes = Int where 0 <= it <= 100_000_000_000_000
+
+// What a design takes from one garden.
 pub data Loss {
   garden: Text,
   name: Text,
   owner: Text,
   allowance: Percent,
-  existing_shade: Size,
-  sunlight: Size,  // what the garden gets without the design
-  new_shade: Size,
+  existing_shade: CellMinutes,
+  sunlight: CellMinutes,  // what the garden gets without the design
+  new_shade: CellMinutes,
 } where 0 < new_shade <= sunlight
 
 // The share of the garden's sunlight that's lost. It's rounded up, so it's over a limit exactly
 // when the true share is.
-pub fn Loss.share(self) -> Percent { share_of(@new_shade, @sunlight) }
+pub fn Loss.share(self) -> Percent {
+  claim every limit: Percent { (result <= limit) == @is_within(limit) }
+
+  share_of(@new_shade, @sunlight)
+}
+
+pub spec fn Loss.is_within(self, limit: Percent) -> Bool {
+  @new_shade * 10_000 <= limit.units * @sunlight
+}
 
 pub fn Loss.is_significant(self) -> Bool { @share() > @allowance }
 
@@ -28,12 +39,19 @@ fn share_of(part: Int, whole: Int) -> Percent { Percent.units((part * 10_000).ce
 
 // `losses` has the affected gardens, which are those that lose any sunlight at all.
 pub data Study { losses: List<Loss>, suggested_height: Length? }
+  where every i in 0..losses.size {
+    every j in 0..i { losses[i].garden != losses[j].garden }
+  }
 
 pub fn Study.of(site: Site, design: [Block]) -> Study {
   Study { losses: losses(site, design), suggested_height: suggested_height(site, design) }
 }
 
-pub fn Study.passes(self) -> Bool { not @losses.any(loss => loss.is_significant()) }
+pub fn Study.passes(self) -> Bool {
+  claim result == every loss in @losses { loss.is_within(loss.allowance) }
+
+  not @losses.any(loss => loss.is_significant())
+}
 
 pub fn losses(site: Site, design: [Block]) -> List<Loss> {
   site.gardens.filter_map(((id, garden)) => loss_of(site, id, garden, design))

@@ -51,7 +51,7 @@ test "the suggested height passes, and a centimeter more doesn't" (
 ) {
   crowded = Site {
     rays: suns.map(sun => Ray.of(sun)),
-    gardens: gardens.map(((small, allowance)) => ("lawn", garden(small.plot(), allowance))),
+    gardens: List.filled_by(gardens.size, i => ("{i}", garden(gardens[i].0.plot(), gardens[i].1))),
     standing: standing.map(small => small.block()),
   }
 
