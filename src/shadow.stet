@@ -33,6 +33,58 @@ fn slope(ratio: F64) -> Slope {
 
 // A shadow is what the block's footprint sweeps over as it slides along the ray. That's the part of
 // a bounding box that lies in a band, whose edges are parallel to the ray.
+pub spec fn shades(block: Block, ray: Ray, x: Int, y: Int) -> Bool {
+  (west, east) = (block.x.units, block.x.units + block.width.units)
+  (south, north) = (block.y.units, block.y.units + block.depth.units)
+  across = (100 * x + 50) * ray.north - (100 * y + 50) * ray.east
+  is_swept(x, west, east, block.height.units * ray.east)
+    and is_swept(y, south, north, block.height.units * ray.north)
+    and min(west * ray.north, east * ray.north) - max(south * ray.east, north * ray.east) <= across
+    and across <= max(west * ray.north, east * ray.north) - min(south * ray.east, north * ray.east)
+}
+
+spec fn is_swept(cell: Int, low: Int, high: Int, shift: Int) -> Bool {
+  low * unit_slope + min(shift, 0)
+    <= (100 * cell + 50) * unit_slope
+    <= high * unit_slope + max(shift, 0)
+}
+
+// Light can't pass through a block. If the line from a cell's center to the sun is over the
+// footprint when it's `height` centimeters up, and the block is that tall, the cell is in shade.
+pub proof fn blocks_are_solid(block: Block, ray: Ray, x: Int, y: Int, height: Int) {
+  require 0 <= height <= block.height.units
+  require block.x.units * unit_slope
+    <= (100 * x + 50) * unit_slope - height * ray.east
+    <= (block.x.units + block.width.units) * unit_slope
+  require block.y.units * unit_slope
+    <= (100 * y + 50) * unit_slope - height * ray.north
+    <= (block.y.units + block.depth.units) * unit_slope
+  claim shades(block, ray, x, y)
+
+  // The point on the line that's over the footprint, scaled by `unit_slope`.
+  over_x = (100 * x + 50) * unit_slope - height * ray.east
+  over_y = (100 * y + 50) * unit_slope - height * ray.north
+  scaled_between(
+    block.x.units * unit_slope,
+    over_x,
+    (block.x.units + block.width.units) * unit_slope,
+    ray.north,
+  )
+  scaled_between(
+    block.y.units * unit_slope,
+    over_y,
+    (block.y.units + block.depth.units) * unit_slope,
+    ray.east,
+  )
+  scaled_between(0, height, block.height.units, ray.east)
+  scaled_between(0, height, block.height.units, ray.north)
+}
+
+pub proof fn taller_shades_more(low: Block, tall: Block, ray: Ray, x: Int, y: Int) {
+  require low == Block { ..tall, height: low.height } and low.height <= tall.height
+  claim if shades(low, ray, x, y) { shades(tall, ray, x, y) }
+}
+
 pub type Shadow {
   ray: Ray,
   columns: Span,
@@ -42,7 +94,17 @@ pub type Shadow {
   band_high: Int,
 }
 
+pub spec fn Shadow.holds(self, x: Int, y: Int) -> Bool {
+  @columns.start <= x < @columns.end
+    and @rows.start <= y < @rows.end
+    and @band_low <= (100 * x + 50) * @ray.north - (100 * y + 50) * @ray.east <= @band_high
+}
+
 pub fn Shadow.cast(block: Block, ray: Ray) -> Shadow {
+  claim every x: Int {
+    every y: Int { result.holds(x, y) == shades(block, ray, x, y) }
+  }
+
   (west, east) = (block.x.units, block.x.units + block.width.units)
   (south, north) = (block.y.units, block.y.units + block.depth.units)
   Shadow {
@@ -56,6 +118,8 @@ pub fn Shadow.cast(block: Block, ray: Ray) -> Shadow {
 
 // The cells along one axis whose centers are swept as `low..=high` slides by `shift / unit_slope`.
 fn swept_cells(low: Int, high: Int, shift: Int) -> Span {
+  claim every cell: Int { result.has(cell) == is_swept(cell, low, high, shift) }
+
   first = (low - 50) * unit_slope + min(shift, 0)
   last = (high - 50) * unit_slope + max(shift, 0)
   Span { start: first.ceil_div(100 * unit_slope), end: last.floor_div(100 * unit_slope) + 1 }
@@ -63,6 +127,8 @@ fn swept_cells(low: Int, high: Int, shift: Int) -> Span {
 
 // The shaded cells of row `y`.
 pub fn Shadow.row(self, y: Int) -> Span {
+  claim every x: Int { result.has(x) == @holds(x, y) }
+
   if not @rows.has(y) { return Span { start: 0, end: 0 } }
 
   offset = (100 * y + 50) * @ray.east - 50 * @ray.north
@@ -71,6 +137,8 @@ pub fn Shadow.row(self, y: Int) -> Span {
 
 // The part of `span` where `low <= x * step <= high`.
 fn narrow(span: Span, step: Int, low: Int, high: Int) -> Span {
+  claim every x: Int { result.has(x) == (span.has(x) and low <= x * step <= high) }
+
   if step == 0 {
     return if low <= 0 <= high { span } else { Span { start: 0, end: 0 } }
   }
@@ -87,16 +155,62 @@ fn narrow(span: Span, step: Int, low: Int, high: Int) -> Span {
 // A test with no division, which rules out most of a district before any shadow is cast. It may be
 // true of a shadow that falls between the centers of the area's cells.
 pub fn may_shade(block: Block, ray: Ray, area: Area) -> Bool {
+  claim result or every x: Int {
+    every y: Int { not (area.holds(x, y) and shades(block, ray, x, y)) }
+  }
+
   // How far a center in the area can be from a point in the footprint, on each axis.
   west = 100 * area.columns.start - block.x.units - block.width.units
   east = 100 * area.columns.end - block.x.units
   south = 100 * area.rows.start - block.y.units - block.depth.units
   north = 100 * area.rows.end - block.y.units
   (east_shift, north_shift) = (block.height.units * ray.east, block.height.units * ray.north)
+  prove every x in area.columns.start..area.columns.end {
+    every y in area.rows.start..area.rows.end {
+      if shades(block, ray, x, y) {
+        min(west * ray.north, east * ray.north) <= max(south * ray.east, north * ray.east)
+          and min(south * ray.east, north * ray.east) <= max(west * ray.north, east * ray.north)
+      }
+    }
+  } by {
+    offset_bounds(
+      100 * x + 50,
+      100 * area.columns.start,
+      100 * area.columns.end,
+      block.x.units,
+      block.x.units + block.width.units,
+      ray.north,
+    )
+    offset_bounds(
+      100 * y + 50,
+      100 * area.rows.start,
+      100 * area.rows.end,
+      block.y.units,
+      block.y.units + block.depth.units,
+      ray.east,
+    )
+  }
+
   west * unit_slope <= max(east_shift, 0)
     and min(east_shift, 0) <= east * unit_slope
     and south * unit_slope <= max(north_shift, 0)
     and min(north_shift, 0) <= north * unit_slope
     and min(west * ray.north, east * ray.north) <= max(south * ray.east, north * ray.east)
     and min(south * ray.east, north * ray.east) <= max(west * ray.north, east * ray.north)
+}
+
+// Scaling by any slope keeps the distance from a point in `low..=high` to one in `from..=to`
+// between its two extremes.
+proof fn offset_bounds(point: Int, from: Int, to: Int, low: Int, high: Int, factor: Int) {
+  claim if from <= point <= to and low <= high {
+    min((from - high) * factor, (to - low) * factor)
+        <= point * factor - max(low * factor, high * factor)
+      and point * factor - min(low * factor, high * factor)
+        <= max((from - high) * factor, (to - low) * factor)
+  }
+}
+
+proof fn scaled_between(low: Int, middle: Int, high: Int, factor: Int) {
+  require low <= middle <= high
+  claim min(low * factor, high * factor) <= middle * factor <= max(low * factor, high * factor)
 }

@@ -45,8 +45,24 @@ pub fn Span.has(self, x: Int) -> Bool { @start <= x < @end }
 // Any rectangle of cells.
 pub data Area { columns: Span, rows: Span }
 
+pub spec fn Area.holds(self, x: Int, y: Int) -> Bool {
+  @columns.start <= x < @columns.end and @rows.start <= y < @rows.end
+}
+
+pub spec fn Area.surrounds(self, plot: Plot) -> Bool {
+  @columns.start <= plot.x
+    and plot.x + plot.width <= @columns.end
+    and @rows.start <= plot.y
+    and plot.y + plot.depth <= @rows.end
+}
+
 // The smallest area that has all of the plots in it.
 pub fn bounds(plots: [Plot]) -> Area? {
+  claim match result {
+    none => plots.is_empty()
+    some(around) => every plot in plots { around.surrounds(plot) }
+  }
+
   var area = (try plots.first()).area()
   for plot in plots {
     area.columns = Span {

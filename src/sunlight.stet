@@ -1,7 +1,47 @@
 // Adds up the sunlight that blocks take from the ground. Sunlight is counted in cell-minutes, which
 // are minutes of sun on one square meter.
+part proofs/sunlight
+
 import ./shadow { Ray, Shadow }
 import ./shapes { Area, Block, Plot, Span }
+
+// What `taken` means, cell by cell. A cell loses a sun position's minutes once if any of the added
+// blocks shades it, and not at all if a standing one does.
+pub spec fn exactly_taken(plots: [Plot], rays: [Ray], standing: [Block], added: [Block]) -> Int {
+  rays.sum(ray => ray.minutes * lost_in_plots(plots, ray, standing, added))
+}
+
+spec fn lost_in_plots(plots: [Plot], ray: Ray, standing: [Block], added: [Block]) -> Int {
+  plots.sum(plot => lost_in_plot(plot, ray, standing, added))
+}
+
+spec fn lost_in_plot(plot: Plot, ray: Ray, standing: [Block], added: [Block]) -> Int {
+  range_list(plot.y, plot.y + plot.depth).sum(y => lost_in_row(plot, y, ray, standing, added))
+}
+
+spec fn lost_in_row(plot: Plot, y: Int, ray: Ray, standing: [Block], added: [Block]) -> Int {
+  range_list(plot.x, plot.x + plot.width).count(x => is_lost(standing, added, ray, x, y))
+}
+
+spec fn is_lost(standing: [Block], added: [Block], ray: Ray, x: Int, y: Int) -> Bool {
+  is_shaded(added, ray, x, y) and not is_shaded(standing, ray, x, y)
+}
+
+spec fn is_shaded(blocks: [Block], ray: Ray, x: Int, y: Int) -> Bool {
+  any block in blocks { shadow.shades(block, ray, x, y) }
+}
+
+spec fn is_in_shadow(shadows: [Shadow], x: Int, y: Int) -> Bool {
+  any cast in shadows { cast.holds(x, y) }
+}
+
+spec fn is_covered(spans: [Span], x: Int) -> Bool {
+  any span in spans { span.start <= x < span.end }
+}
+
+spec fn count_covered(spans: [Span], from: Int, to: Int) -> Int {
+  range_list(from, to).count(x => is_covered(spans, x))
+}
 
 // The sunlight that the plots would get with no buildings at all.
 pub fn open_sky(plots: [Plot], rays: [Ray]) -> Int {
@@ -11,19 +51,28 @@ pub fn open_sky(plots: [Plot], rays: [Ray]) -> Int {
 // The sunlight that the `added` blocks take from the plots, apart from what the `standing` ones
 // have taken already.
 pub fn taken(plots: [Plot], rays: [Ray], standing: [Block], added: [Block]) -> Int {
-  bounds = shapes.bounds(plots) else return 0
-  var total = 0
-  for ray in rays {
-    added_nearby = nearby(added, ray, bounds)
-    if added_nearby.is_empty() { continue }
+  claim result == exactly_taken(plots, rays, standing, added)
 
-    standing_nearby = nearby(standing, ray, bounds)
-    for plot in plots {
-      total += ray.minutes * newly_shaded_cells(plot.area(), ray, standing_nearby, added_nearby)
-    }
+  rays.sum(ray => ray.minutes * newly_shaded_in_plots(plots, ray, standing, added))
+}
+
+fn newly_shaded_in_plots(plots: [Plot], ray: Ray, standing: [Block], added: [Block]) -> Int {
+  claim result == lost_in_plots(plots, ray, standing, added)
+
+  bounds = shapes.bounds(plots) else return 0
+  added_nearby = nearby(added, ray, bounds)
+  if added_nearby.is_empty() { return 0 }
+
+  standing_nearby = nearby(standing, ray, bounds)
+  prove every plot in plots {
+    lost_in_plot(plot, ray, standing_nearby, added_nearby)
+      == lost_in_plot(plot, ray, standing, added)
+  } by {
+    loses_no_more(plot, ray, standing_nearby, added_nearby, standing, added)
+    loses_no_more(plot, ray, standing, added, standing_nearby, added_nearby)
   }
 
-  total
+  plots.sum(plot => newly_shaded_cells(plot, ray, standing_nearby, added_nearby))
 }
 
 // The same for each cell of one plot, in minutes. The rows go from south to north.
@@ -55,36 +104,70 @@ pub fn taken_by_cell(
   rows
 }
 
-fn newly_shaded_cells(area: Area, ray: Ray, standing: [Block], added: [Block]) -> Int {
+fn newly_shaded_cells(plot: Plot, ray: Ray, standing: [Block], added: [Block]) -> Int {
+  claim result == lost_in_plot(plot, ray, standing, added)
+
+  area = plot.area()
   added_shadows = shadows_on(area, ray, added)
   if added_shadows.is_empty() { return 0 }
 
   standing_shadows = shadows_on(area, ray, standing)
   var cells = 0
-  for y in area.rows.start..area.rows.end {
-    added_spans = spans_in_row(added_shadows, area.columns, y)
-    if added_spans.is_empty() { continue }
+  for y in plot.y..plot.y + plot.depth {
+    invariant cells
+      == range_list(plot.y, y).sum(row => lost_in_row(plot, row, ray, standing, added))
 
-    standing_spans = spans_in_row(standing_shadows, area.columns, y)
-    cells += covered_cells(area.columns, added_spans + standing_spans)
-      - covered_cells(area.columns, standing_spans)
+    added_spans = spans_in_row(added_shadows, area.columns, y)
+    prove every x in plot.x..plot.x + plot.width {
+      is_covered(added_spans, x) == is_shaded(added, ray, x, y)
+    }
+
+    if added_spans.is_empty() {
+      prove lost_in_row(plot, y, ray, standing, added) == 0
+      continue
+    }
+
+    before = spans_in_row(standing_shadows, area.columns, y)
+    after = added_spans + before
+    proof count_difference(before, after, plot.x, plot.x + plot.width, y, ray, standing, added)
+    cells += covered_cells(area.columns, after) - covered_cells(area.columns, before)
   }
 
   cells
 }
 
 fn nearby(blocks: [Block], ray: Ray, area: Area) -> List<Block> {
+  claim every x: Int {
+    every y: Int {
+      if area.holds(x, y) { is_shaded(result, ray, x, y) == is_shaded(blocks, ray, x, y) }
+    }
+  }
+
   blocks.filter(block => shadow.may_shade(block, ray, area))
 }
 
 fn shadows_on(area: Area, ray: Ray, blocks: [Block]) -> List<Shadow> {
+  claim every x: Int {
+    every y: Int {
+      if area.holds(x, y) { is_in_shadow(result, x, y) == is_shaded(blocks, ray, x, y) }
+    }
+  }
+
   nearby(blocks, ray, area).map(block => Shadow.cast(block, ray))
 }
 
 // The shade in these columns of row `y`.
 fn spans_in_row(shadows: [Shadow], columns: Span, y: Int) -> List<Span> {
+  claim every x in columns.start..columns.end {
+    is_covered(result, x) == is_in_shadow(shadows, x, y)
+  }
+
   var spans = List<Span>()
-  for cast in shadows {
+  for at, cast in shadows {
+    invariant every x in columns.start..columns.end {
+      is_covered(spans, x) == is_in_shadow(shadows[..at], x, y)
+    }
+
     span = cast.row(y)
     if span.start <= columns.start and columns.end <= span.end { return [span] }
     if max(span.start, columns.start) < min(span.end, columns.end) { spans.push(span) }
@@ -95,15 +178,25 @@ fn spans_in_row(shadows: [Shadow], columns: Span, y: Int) -> List<Span> {
 
 // How many cells of `row` are in at least one of the spans.
 fn covered_cells(row: Span, take spans: List<Span>) -> Int {
+  claim result == count_covered(old spans, row.start, row.end)
+
   spans.sort_by(span => span.start)
   var cells = 0, counted_to = row.start
-  for span in spans {
+  for at, span in spans {
+    invariant row.start <= counted_to <= max(row.start, row.end)
+    invariant cells == count_covered(spans, row.start, counted_to)
+    invariant every x in counted_to..row.end { not is_covered(spans[..at], x) }
+
     (start, end) = (max(span.start, counted_to), min(span.end, row.end))
     if start < end {
+      proof count_gap_and_run(spans, row.start, counted_to, start, end)
       cells += end - start
       counted_to = end
     }
   }
 
+  spec last = max(row.start, row.end)
+  proof count_gap_and_run(spans, row.start, counted_to, last, last)
+  prove every x in row.start..row.end { is_covered(spans, x) == is_covered(old spans, x) }
   cells
 }

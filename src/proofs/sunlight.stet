@@ -1,0 +1,105 @@
+part of sunlight
+
+// How a count grows over a gap that isn't covered, and then a run that is.
+proof fn count_gap_and_run(spans: [Span], from: Int, gap: Int, start: Int, end: Int) {
+  require from <= gap <= start <= end
+  require every x in gap..start { not is_covered(spans, x) }
+  require every x in start..end { is_covered(spans, x) }
+  claim count_covered(spans, from, end) == count_covered(spans, from, gap) + end - start
+  decreases end - gap
+
+  if end > gap {
+    count_gap_and_run(spans, from, gap, min(start, end - 1), end - 1)
+  }
+}
+
+// The cells that two sets of spans cover, less those that one does, are the newly shaded ones.
+proof fn count_difference(
+  before: [Span],
+  after: [Span],
+  from: Int,
+  to: Int,
+  y: Int,
+  ray: Ray,
+  standing: [Block],
+  added: [Block],
+) {
+  require every x in from..to { is_covered(before, x) == is_shaded(standing, ray, x, y) }
+  require every x in from..to {
+    is_covered(after, x) == (is_covered(before, x) or is_shaded(added, ray, x, y))
+  }
+
+  claim count_covered(after, from, to) - count_covered(before, from, to)
+    == range_list(from, to).count(x => is_lost(standing, added, ray, x, y))
+  decreases to - from
+
+  if to > from {
+    count_difference(before, after, from, to - 1, y, ray, standing, added)
+  }
+}
+
+// A plot loses no more in one scene than in another, if each cell that it loses is lost in both.
+proof fn loses_no_more(
+  plot: Plot,
+  ray: Ray,
+  standing: [Block],
+  added: [Block],
+  other_standing: [Block],
+  other_added: [Block],
+) {
+  require every y in plot.y..plot.y + plot.depth {
+    every x in plot.x..plot.x + plot.width {
+      if is_lost(standing, added, ray, x, y) { is_lost(other_standing, other_added, ray, x, y) }
+    }
+  }
+
+  claim 0
+    <= lost_in_plot(plot, ray, standing, added)
+    <= lost_in_plot(plot, ray, other_standing, other_added)
+
+  prove every y in plot.y..plot.y + plot.depth {
+    0
+      <= lost_in_row(plot, y, ray, standing, added)
+      <= lost_in_row(plot, y, ray, other_standing, other_added)
+  }
+}
+
+// Lowering some of a design's blocks never makes it take more.
+pub proof fn lower_takes_less(
+  plots: [Plot],
+  rays: [Ray],
+  standing: [Block],
+  low: [Block],
+  tall: [Block],
+) {
+  require low.size == tall.size
+  require every i in 0..low.size {
+    low[i] == Block { ..tall[i], height: low[i].height } and low[i].height <= tall[i].height
+  }
+
+  claim 0 <= exactly_taken(plots, rays, standing, low) <= exactly_taken(plots, rays, standing, tall)
+
+  prove every ray in rays {
+    0
+      <= ray.minutes * lost_in_plots(plots, ray, standing, low)
+      <= ray.minutes * lost_in_plots(plots, ray, standing, tall)
+  } by {
+    prove every plot in plots {
+      0 <= lost_in_plot(plot, ray, standing, low) <= lost_in_plot(plot, ray, standing, tall)
+    } by {
+      prove every y in plot.y..plot.y + plot.depth {
+        every x in plot.x..plot.x + plot.width {
+          every i in 0..low.size {
+            if shadow.shades(low[i], ray, x, y) { shadow.shades(tall[i], ray, x, y) }
+          }
+        }
+      } by {
+        shadow.taller_shades_more(low[i], tall[i], ray, x, y)
+      }
+
+      loses_no_more(plot, ray, standing, low, standing, tall)
+    }
+
+    prove 0 <= lost_in_plots(plots, ray, standing, low) <= lost_in_plots(plots, ray, standing, tall)
+  }
+}
