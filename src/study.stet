@@ -44,6 +44,8 @@ pub data Study { losses: List<Loss>, suggested_height: Length? }
   }
 
 pub fn Study.of(site: Site, design: [Block]) -> Study {
+  claim result.passes() == spares_all(design, site)
+
   Study { losses: losses(site, design), suggested_height: suggested_height(site, design) }
 }
 
@@ -53,11 +55,68 @@ pub fn Study.passes(self) -> Bool {
   not @losses.any(loss => loss.is_significant())
 }
 
+spec fn shade_from(design: [Block], site: Site, garden: Garden) -> Int {
+  sunlight.exactly_taken(garden.plots, site.rays, site.standing, design)
+}
+
+spec fn light_of(site: Site, garden: Garden) -> Int {
+  sunlight.exact_open_sky(garden.plots, site.rays)
+    - sunlight.exactly_taken(garden.plots, site.rays, [], site.standing)
+}
+
+// The garden loses nothing, or no more than its allowance.
+spec fn spares(design: [Block], site: Site, garden: Garden) -> Bool {
+  shade = shade_from(design, site, garden)
+  shade == 0 or shade * 10_000 <= garden.allowance.units * light_of(site, garden)
+}
+
+spec fn spares_all(design: [Block], site: Site) -> Bool {
+  every entry in site.gardens { spares(design, site, entry.1) }
+}
+
+spec fn is_true_of(loss: Loss, design: [Block], site: Site, id: Str, garden: Garden) -> Bool {
+  loss.garden == id
+    and loss.owner == garden.owner
+    and loss.allowance == garden.allowance
+    and loss.new_shade == shade_from(design, site, garden)
+    and loss.sunlight == light_of(site, garden)
+    and loss.existing_shade == sunlight.exactly_taken(garden.plots, site.rays, [], site.standing)
+}
+
 pub fn losses(site: Site, design: [Block]) -> List<Loss> {
-  site.gardens.filter_map(((id, garden)) => loss_of(site, id, garden, design))
+  // No garden that loses anything is left out, and no loss is made up.
+  claim every entry in site.gardens {
+    shade_from(design, site, entry.1) == 0
+      or any loss in result { is_true_of(loss, design, site, entry.0, entry.1) }
+  }
+
+  claim every loss in result {
+    any entry in site.gardens { is_true_of(loss, design, site, entry.0, entry.1) }
+  }
+
+  var found = List<Loss>()
+  for at, (id, garden) in site.gardens {
+    invariant every entry in site.gardens[..at] {
+      shade_from(design, site, entry.1) == 0
+        or any loss in found { is_true_of(loss, design, site, entry.0, entry.1) }
+    }
+
+    invariant every loss in found {
+      any entry in site.gardens { is_true_of(loss, design, site, entry.0, entry.1) }
+    }
+
+    found.push(loss_of(site, id, garden, design) else continue)
+  }
+
+  found
 }
 
 fn loss_of(site: Site, id: Str, garden: Garden, design: [Block]) -> Loss? {
+  claim match result {
+    none => shade_from(design, site, garden) == 0
+    some(loss) => is_true_of(loss, design, site, id, garden)
+  }
+
   new_shade = sunlight.taken(garden.plots, site.rays, site.standing, design)
   if new_shade == 0 { return none }
 
@@ -76,14 +135,35 @@ fn loss_of(site: Site, id: Str, garden: Garden, design: [Block]) -> Loss? {
 // The greatest height at which the design passes, once each taller block is cut down to it. It's
 // the design's own height if that passes, and none if no height does.
 pub fn suggested_height(site: Site, design: [Block]) -> Length? {
+  claim if result is some(height) { spares_all(lowered(design, height), site) }
+
+  // No greater height passes, up to the design's own.
+  claim every other: Length {
+    if other > (result else 0) and design.any(block => block.height >= other) {
+      not spares_all(lowered(design, other), site)
+    }
+  }
+
   var height = try design.map(block => block.height).max()
 
   // A lower design never takes more, so a garden that has passed doesn't need another look.
-  for (id, garden) in site.gardens {
-    loss = loss_of(site, id, garden, cut_to(design, height)) else continue
-    if loss.is_significant() {
-      height = try tallest_below(height, site, garden, loss.sunlight, design)
+  for at, (id, garden) in site.gardens {
+    invariant every i in 0..at { spares(lowered(design, height), site, site.gardens[i].1) }
+    invariant every other: Length {
+      if other > height and design.any(block => block.height >= other) {
+        not spares_all(lowered(design, other), site)
+      }
     }
+
+    loss = loss_of(site, id, garden, cut_to(design, height)) else continue
+    if not loss.is_significant() { continue }
+
+    lower = try tallest_below(height, site, garden, loss.sunlight, design)
+    prove every i in 0..at { spares(lowered(design, lower), site, site.gardens[i].1) } by {
+      lower_spares_too(design, site, site.gardens[i].1, lower, height)
+    }
+
+    height = lower
   }
 
   height
@@ -97,17 +177,61 @@ fn tallest_below(
   light: Int,
   design: [Block],
 ) -> Length? {
-  var passing = 0, failing = too_tall.units  // in centimeters
-  while failing - passing > 1 {
-    middle = (passing + failing) / 2
-    lowered = cut_to(design, Meters.units(middle))
-    new_shade = sunlight.taken(garden.plots, site.rays, site.standing, lowered)
+  proved require light == light_of(site, garden) and light > 0
+  proved require not spares(lowered(design, too_tall), site, garden)
+  claim if result is some(height) {
+    height < too_tall and spares(lowered(design, height), site, garden)
+  }
+
+  claim every other: Length {
+    if other > (result else 0) { not spares(lowered(design, other), site, garden) }
+  }
+
+  var passing: Length? = none, failing = too_tall
+  while Length.of(((passing else 0) + failing).div(2, :down)) is some(middle)
+      and middle != passing {
+    invariant not spares(lowered(design, failing), site, garden) and failing <= too_tall
+    invariant if passing is some(height) {
+      height < failing and spares(lowered(design, height), site, garden)
+    }
+
+    new_shade = sunlight.taken(garden.plots, site.rays, site.standing, cut_to(design, middle))
     if share_of(new_shade, light) <= garden.allowance { passing = middle } else { failing = middle }
   }
 
-  Length.of(Meters.units(passing))
+  prove every other: Length {
+    if other >= failing { not spares(lowered(design, other), site, garden) }
+  } by {
+    lower_spares_too(design, site, garden, failing, other)
+  }
+
+  passing
+}
+
+spec fn lowered(design: [Block], height: Length) -> [Block] {
+  design.map(block => Block {
+    ..block,
+    height: if block.height < height { block.height } else { height },
+  })
 }
 
 pub fn cut_to(design: [Block], height: Length) -> List<Block> {
+  claim result == lowered(design, height)
+
   design.map(block => Block { ..block, height: min(block.height, height) })
+}
+
+proof fn lower_spares_too(design: [Block], site: Site, garden: Garden, low: Length, tall: Length) {
+  require low <= tall
+  claim if spares(lowered(design, tall), site, garden) {
+    spares(lowered(design, low), site, garden)
+  }
+
+  sunlight.lower_takes_less(
+    garden.plots,
+    site.rays,
+    site.standing,
+    lowered(design, low),
+    lowered(design, tall),
+  )
 }

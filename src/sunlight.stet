@@ -43,8 +43,14 @@ spec fn count_covered(spans: [Span], from: Int, to: Int) -> Int {
   range_list(from, to).count(x => is_covered(spans, x))
 }
 
+pub spec fn exact_open_sky(plots: [Plot], rays: [Ray]) -> Int {
+  plots.sum(plot => plot.width * plot.depth) * rays.sum(ray => ray.minutes)
+}
+
 // The sunlight that the plots would get with no buildings at all.
 pub fn open_sky(plots: [Plot], rays: [Ray]) -> Int {
+  claim result == exact_open_sky(plots, rays)
+
   plots.sum(plot => plot.cells()) * rays.sum(ray => ray.minutes)
 }
 
