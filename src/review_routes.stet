@@ -65,6 +65,14 @@ data NewException is Json {
 }
 
 fn grant(caller: SignedIn<Text>, request: Request, id: Str, new: NewException) -> Response {
+  // A limit under a mistyped id would protect nothing.
+  saved = database.state()
+  error.check(
+    new.max_percent_lost.all((garden, _) => saved.gardens.has(garden)),
+    "max_percent_lost has an id that isn't a garden's.",
+    code: "unknown_garden",
+  )
+
   decide(caller, request, id, :panel, new.version, (project, hearing) => {
     exception = Exception {
       max_height: new.max_height,

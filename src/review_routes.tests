@@ -136,6 +136,8 @@ test "the panel sets limits, and a revision that meets them is approved after co
     path = district.before_panel()
     limits = scenes.exception(4, district.olgas_lawn, 40)
     expect district.rae.post("{path}/exception", limits).status() == 403
+    mistyped = limits.replace(`:40`, `:40,"lawn":0`)
+    expect district.pam.post("{path}/exception", mistyped).text_at("error") == "unknown_garden"
     expect district.pam.post("{path}/exception", limits).text_at("status") == "over_limits"
     expect rows_in_shade() == 0
 
