@@ -10,8 +10,11 @@ import ./study { Loss, Study }
 import ./sunlight
 
 pub fn add_routes(edit router: http.Router<Text>) {
-  router.read("POST /studies", try_design)
-  router.read("GET /projects/:id/shade/:garden", show_shade)
+  // These can take seconds, so they run behind other work, and no one caller can hold every slot.
+  router.with(http.Options { slow: :cut }, group => {
+    group.read("POST /studies", try_design)
+    group.read("GET /projects/:id/shade/:garden", show_shade)
+  })
 }
 
 data LossView is Json {
