@@ -3,6 +3,8 @@
 // A cell is in shade if the line from its center to the sun touches the block. Touching counts, so
 // that no light gets through the seam between two blocks. Only `Ray.of` uses floats, and the rest
 // is exact, in centimeters.
+part proofs/shadow
+
 import ./shapes { Area, Block, Span }
 import ./sun { Minutes, Position }
 
@@ -47,42 +49,6 @@ spec fn is_swept(cell: Int, low: Int, high: Int, shift: Int) -> Bool {
   low * unit_slope + min(shift, 0)
     <= (100 * cell + 50) * unit_slope
     <= high * unit_slope + max(shift, 0)
-}
-
-// Light can't pass through a block. If the line from a cell's center to the sun is over the
-// footprint when it's `height` centimeters up, and the block is that tall, the cell is in shade.
-pub proof fn blocks_are_solid(block: Block, ray: Ray, x: Int, y: Int, height: Int) {
-  require 0 <= height <= block.height.units
-  require block.x.units * unit_slope
-    <= (100 * x + 50) * unit_slope - height * ray.east
-    <= (block.x.units + block.width.units) * unit_slope
-  require block.y.units * unit_slope
-    <= (100 * y + 50) * unit_slope - height * ray.north
-    <= (block.y.units + block.depth.units) * unit_slope
-  claim shades(block, ray, x, y)
-
-  // The point on the line that's over the footprint, scaled by `unit_slope`.
-  over_x = (100 * x + 50) * unit_slope - height * ray.east
-  over_y = (100 * y + 50) * unit_slope - height * ray.north
-  scaled_between(
-    block.x.units * unit_slope,
-    over_x,
-    (block.x.units + block.width.units) * unit_slope,
-    ray.north,
-  )
-  scaled_between(
-    block.y.units * unit_slope,
-    over_y,
-    (block.y.units + block.depth.units) * unit_slope,
-    ray.east,
-  )
-  scaled_between(0, height, block.height.units, ray.east)
-  scaled_between(0, height, block.height.units, ray.north)
-}
-
-pub proof fn taller_shades_more(low: Block, tall: Block, ray: Ray, x: Int, y: Int) {
-  require low == Block { ..tall, height: low.height } and low.height <= tall.height
-  claim if shades(low, ray, x, y) { shades(tall, ray, x, y) }
 }
 
 pub type Shadow {
@@ -165,6 +131,8 @@ pub fn may_shade(block: Block, ray: Ray, area: Area) -> Bool {
   south = 100 * area.rows.start - block.y.units - block.depth.units
   north = 100 * area.rows.end - block.y.units
   (east_shift, north_shift) = (block.height.units * ray.east, block.height.units * ray.north)
+
+  // A shaded center is in the band, so the band crosses the area. Each axis gives one half of that.
   prove every x in area.columns.start..area.columns.end {
     every y in area.rows.start..area.rows.end {
       if shades(block, ray, x, y) {
@@ -197,20 +165,4 @@ pub fn may_shade(block: Block, ray: Ray, area: Area) -> Bool {
     and min(north_shift, 0) <= north * unit_slope
     and min(west * ray.north, east * ray.north) <= max(south * ray.east, north * ray.east)
     and min(south * ray.east, north * ray.east) <= max(west * ray.north, east * ray.north)
-}
-
-// Scaling by any slope keeps the distance from a point in `low..=high` to one in `from..=to`
-// between its two extremes.
-proof fn offset_bounds(point: Int, from: Int, to: Int, low: Int, high: Int, factor: Int) {
-  claim if from <= point <= to and low <= high {
-    min((from - high) * factor, (to - low) * factor)
-        <= point * factor - max(low * factor, high * factor)
-      and point * factor - min(low * factor, high * factor)
-        <= max((from - high) * factor, (to - low) * factor)
-  }
-}
-
-proof fn scaled_between(low: Int, middle: Int, high: Int, factor: Int) {
-  require low <= middle <= high
-  claim min(low * factor, high * factor) <= middle * factor <= max(low * factor, high * factor)
 }

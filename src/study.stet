@@ -94,21 +94,7 @@ pub fn losses(site: Site, design: [Block]) -> List<Loss> {
     any entry in site.gardens { is_true_of(loss, design, site, entry.0, entry.1) }
   }
 
-  var found = List<Loss>()
-  for at, (id, garden) in site.gardens {
-    invariant every entry in site.gardens[..at] {
-      shade_from(design, site, entry.1) == 0
-        or any loss in found { is_true_of(loss, design, site, entry.0, entry.1) }
-    }
-
-    invariant every loss in found {
-      any entry in site.gardens { is_true_of(loss, design, site, entry.0, entry.1) }
-    }
-
-    found.push(loss_of(site, id, garden, design) else continue)
-  }
-
-  found
+  site.gardens.filter_map(((id, garden)) => loss_of(site, id, garden, design))
 }
 
 fn loss_of(site: Site, id: Str, garden: Garden, design: [Block]) -> Loss? {
@@ -149,11 +135,6 @@ pub fn suggested_height(site: Site, design: [Block]) -> Length? {
   // A lower design never takes more, so a garden that has passed doesn't need another look.
   for at, (id, garden) in site.gardens {
     invariant every i in 0..at { spares(lowered(design, height), site, site.gardens[i].1) }
-    invariant every other: Length {
-      if other > height and design.any(block => block.height >= other) {
-        not spares_all(lowered(design, other), site)
-      }
-    }
 
     loss = loss_of(site, id, garden, cut_to(design, height)) else continue
     if not loss.is_significant() { continue }

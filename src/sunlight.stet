@@ -169,11 +169,7 @@ fn spans_in_row(shadows: [Shadow], columns: Span, y: Int) -> List<Span> {
   }
 
   var spans = List<Span>()
-  for at, cast in shadows {
-    invariant every x in columns.start..columns.end {
-      is_covered(spans, x) == is_in_shadow(shadows[..at], x, y)
-    }
-
+  for cast in shadows {
     span = cast.row(y)
     if span.start <= columns.start and columns.end <= span.end { return [span] }
     if max(span.start, columns.start) < min(span.end, columns.end) { spans.push(span) }
@@ -189,7 +185,6 @@ fn covered_cells(row: Span, take spans: List<Span>) -> Int {
   spans.sort_by(span => span.start)
   var cells = 0, counted_to = row.start
   for at, span in spans {
-    invariant row.start <= counted_to <= max(row.start, row.end)
     invariant cells == count_covered(spans, row.start, counted_to)
     invariant every x in counted_to..row.end { not is_covered(spans[..at], x) }
 

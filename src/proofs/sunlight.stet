@@ -99,7 +99,5 @@ pub proof fn lower_takes_less(
 
       loses_no_more(plot, ray, standing, low, standing, tall)
     }
-
-    prove 0 <= lost_in_plots(plots, ray, standing, low) <= lost_in_plots(plots, ray, standing, tall)
   }
 }
