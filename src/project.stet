@@ -9,7 +9,7 @@ import ./study { Loss, Study }
 pub const max_revisions = 100
 pub const max_comments_per_period = 20
 
-// A design, with its study of the district as it is at this moment.
+// A design, with the latest study of it.
 pub data Design { blocks: Blocks, study: Study }
 
 // An owner's chance to comment on what one revision takes from their garden.
@@ -43,7 +43,8 @@ pub type Project {
 }
   // If any loss is significant, every affected owner has been given a period for this revision.
   claim @design.study.passes()
-    or every loss in @design.study.losses { is_consulted(@periods, loss, @revision) }
+    or every loss in @design.study.losses { was_asked(@periods, loss, @revision) }
+  claim every _, period in @periods { period.revision <= @revision }
   // A design is only approved once every period has closed.
   claim if @stage is :approved(approval) {
     every _, period in @periods { period.closes_at <= approval.at }
@@ -58,6 +59,13 @@ pub type Project {
   }
   // No period is ever dropped or cut short.
   claim every method { lasts_as_long(old @periods, @periods) }
+
+spec fn was_asked(periods: Map<Text, Period>, loss: Loss, revision: Int) -> Bool {
+  periods.get(loss.garden) is some(period)
+    and period.owner == loss.owner
+    and period.revision == revision
+    and loss.is_within(period.share)
+}
 
 spec fn lasts_as_long(before: Map<Text, Period>, after: Map<Text, Period>) -> Bool {
   every garden, was in before {
@@ -106,6 +114,10 @@ pub fn Project.revise(edit self, take design: Design, closes_at: Moment) {
   claim succeeds == ((old self).is_undecided() and old @revision < max_revisions)
   claim if succeeds { @stage == :submitted and @design == old design }
 
+  claim if succeeds and not @design.study.passes() {
+    every loss in @design.study.losses { has_period(@periods, loss, closes_at) }
+  }
+
   // A garden that the last design took nothing from always gets a period.
   claim if succeeds {
     every loss in @design.study.losses {
@@ -131,6 +143,8 @@ pub fn Project.reassess(edit self, take fresh: Study, closes_at: Moment) -> Bool
 }
 
 fn Project.replace_design(edit self, take design: Design, revision: Int, closes_at: Moment) {
+  proved require revision >= @revision
+
   @periods = open_periods(@periods, design.study, @design.study, revision, closes_at)
   @design = design
   @revision = revision
@@ -148,6 +162,10 @@ fn open_periods(
   closes_at: Moment,
 ) -> Map<Text, Period> {
   claim lasts_as_long(old periods, result)
+  claim every garden, period in result {
+    period.revision == revision or (old periods).get(garden) == period
+  }
+
   claim every loss in current.losses {
     affects(earlier, loss) or has_period(result, loss, closes_at)
   }
