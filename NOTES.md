@@ -25,3 +25,33 @@ The spec leaves these open. Each says what was chosen.
    comment period, and the design is within the limits of an exception from the panel.
 6. If I cut my design down to the suggested height, it passes.
 7. Nobody reviews or decides a project that's their own, or that shades their own garden.
+
+## Other rules
+- A cell whose center is exactly on a shadow's edge is in shade, and so is one under a block.
+- A percentage lost is rounded up to two places. A loss of exactly the allowance passes.
+- A design gets no credit for sunlight that it gives back. A building counts until the office removes
+  it, even if the design would replace it.
+- Gardens may overlap, as a playground does a park, and each is judged by itself. One garden's plots
+  may not.
+- A project's study, with its suggested height, is from when it was last submitted, revised or
+  reassessed. Its map of cells is always of the district as it is now.
+- A reassessment opens a period for a garden that's newly affected or has a new owner. If any loss is
+  significant, it also opens one for each owner who hasn't had one for this revision at so large a
+  share. If any figure has changed, a project that was before the panel goes back to review.
+- A design can't be returned until its periods have closed, and an owner can't close one early.
+- Owners find their periods at `GET /notices`. No mail is sent. A former owner can't comment.
+- An exception has to name each garden with a significant loss. Any other keeps its allowance. An
+  approval under an exception lapses when the exception does, which by default is one approval term
+  after it's granted.
+- A revision that passes is approved without its exception, so that exception's limits don't apply.
+- An approved project can't be revised, and a lapsed one can't be recorded as built. Either takes a
+  new project. Lapses and periods go by the machine's clock.
+- A built project becomes a building with the same id.
+- Accounts and projects are never deleted, since the register refers to them.
+- Sizes: 500 sun positions, 50 blocks in a design or a building, 50 plots and 100,000 m² in a garden,
+  1,000 m for any length, and 100 km from the origin. Blocks are given to the centimeter, angles to a
+  hundredth of a degree, and plots in whole meters. A name has up to 120 characters, and a comment or
+  a reason 4,000.
+- Quotas: 1,000 projects for an applicant, 100 revisions for a project, and 20 comments in a period.
+- A request that needs more than 30 s fails and saves nothing. So does one whose district changes
+  during three studies in a row, with 409 `district_changed`.

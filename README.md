@@ -1,4 +1,129 @@
 # Garden Sunlight Review
 
-An HTTP service that works out how much sunlight a proposed building would take from shared gardens,
-and sends significant losses through owner comment and design review.
+An HTTP service that works out how much sunlight a proposed building would take from shared gardens
+and playgrounds. It separates new shade from existing shade, suggests a height that would pass, and
+sends significant losses through owner comment, design review and a panel.
+
+## Running it
+
+    stet build
+    OFFICE_NAME=office OFFICE_PASSWORD='a long password' tmp/main
+
+| Setting | Default | |
+|-|-|-|
+| `HOST`, `PORT` | 127.0.0.1, 8080 | Where it listens |
+| `DATA` | data | The folder for its data |
+| `OFFICE_NAME`, `OFFICE_PASSWORD` | | Creates the planning office's account |
+| `COMMENT_PERIOD` | 21d | How long an owner has to comment |
+| `APPROVAL_TERM` | 1095d | How long an approval lasts if nothing is built |
+
+Then, with curl and jq:
+
+```sh
+api() { curl -s "127.0.0.1:8080$3" -X "$2" -H "Authorization: Bearer $1" ${4:+--json "$4"}; }
+enter() { curl -s "127.0.0.1:8080$1" -d "name=$2&password=a+long+password" | jq -r .token; }
+office=$(enter /login office) olga=$(enter /join olga) ann=$(enter /join ann)
+
+# The office supplies the sun table, and registers Olga's playground.
+api $office PUT /sun '{"positions": [{"azimuth": 135, "altitude": 30, "minutes": 120},
+  {"azimuth": 180, "altitude": 40, "minutes": 120}, {"azimuth": 225, "altitude": 30, "minutes": 120}]}'
+api $office POST /gardens '{"name": "Elm Playground", "owner": '$(api $olga GET /me | jq .id)',
+  "plots": [{"x": 0, "y": 0, "width": 30, "depth": 20}]}'
+
+# Ann proposes a block to the south of it, and Olga is asked to comment.
+api $ann POST /projects '{"name": "Mill House",
+  "blocks": [{"x": 0, "y": -20, "width": 30, "depth": 15, "height": 24}]}' | jq .study
+api $olga GET /notices | jq
+```
+
+## How sunlight is measured
+The ground is flat, with x running east and y north, in meters. A block is a box that's square to
+those axes, with its southwest corner at (x, y). A garden is one or more such rectangles, called
+plots, of 1 m cells. Each row of the sun table has an azimuth (degrees clockwise from north), an
+altitude, and the minutes that it stands for. A cell loses those minutes if the line from its center
+to the sun touches any block.
+
+A study gives each affected garden's figures in cell-minutes. `existing_shade` is from buildings, and
+from approvals that haven't lapsed. `new_shade` is what only the design takes. A loss is
+`significant` if it's more than the garden's `allowance`, as a percentage of `sunlight_before`, and
+a design `passes` if none is. It would pass with its taller blocks cut down to `suggested_height`,
+which is null if no height would do.
+
+## How a project moves
+| Status | What happens next |
+|-|-|
+| `commenting` | Owners comment, until every period has closed |
+| `in_review` | A reviewer returns or recommends it. A recommendation approves a design that passes, or that fits its exception. Any other goes to the panel |
+| `returned` | The applicant revises it |
+| `before_panel` | The panel refuses it, or grants an exception that limits its height, each garden's loss and how long it has to be built. That approves it if it fits |
+| `over_limits` | The applicant revises it to fit the exception |
+| `approved` | It counts as existing shade until the office records it as built, or it lapses or is withdrawn |
+| `built`, `lapsed`, `refused`, `withdrawn` | Nothing |
+
+A design with a significant loss opens a comment period for every affected owner. A revision also
+opens one for any garden that it newly affects, however slightly. The applicant can revise at any
+time until the project is approved or refused, which starts it again from the top.
+
+A decision names the `version` of the project that was read. If the district has changed the
+project's losses since its study, the decision gets 409 `study_outdated`. A reassessment then brings
+the study up to date, and opens any periods that it calls for.
+
+## Routes
+Send the `token` from `/join` or `/login` as a bearer token. Any member can read everything. A list
+has `items` and `next`, and takes `?from=NEXT&limit=50`. An error has an `error` code and a
+`message`. A write that repeats an `Idempotency-Key` header is done only once.
+
+| Route | Who | Body |
+|-|-|-|
+| `POST /join`, `POST /login` | anyone | `name`, `password` |
+| `POST /logout`, `GET /me`, `GET /members/:id` | member | |
+| `PUT /members/:id/role` | office | `role`: member, reviewer or panel |
+| `PUT /sun` | office | `positions`: [`azimuth`, `altitude`, `minutes`] |
+| `POST /gardens`, `PUT /gardens/:id` | office | `name`, `owner` (a member's id), `plots`: [`x`, `y`, `width`, `depth`], and optionally `allowance` (20) |
+| `POST /buildings` | office | `name`, `blocks`: [`x`, `y`, `width`, `depth`, `height`] |
+| `DELETE /gardens/:id`, `DELETE /buildings/:id` | office | |
+| `GET /sun`, `/gardens`, `/gardens/:id`, `/buildings` | member | |
+| `POST /studies` (saves nothing) | member | `blocks` |
+| `POST /projects` | member | `name`, `blocks` |
+| `GET /projects?status=`, `/projects/:id`, `/projects/:id/history` (has the comments) | member | |
+| `GET /projects/:id/shade/:garden` (minutes of shade for each cell) | member | |
+| `POST /projects/:id/revisions` | applicant | `blocks` |
+| `POST /projects/:id/withdrawal` | applicant | |
+| `GET /notices` (what I can comment on now) | owner | |
+| `POST /projects/:id/comments` | owner | `garden`, `text` |
+| `POST /projects/:id/reassessment` | applicant, reviewer, panel | |
+| `POST /projects/:id/review` | reviewer | `version`, `reason`, `decision`: return or recommend |
+| `POST /projects/:id/exception` | panel | `version`, `reason`, `max_height`, `max_percent_lost`: {garden id: percent}, and optionally `lapses_at` |
+| `POST /projects/:id/refusal` | panel | `version`, `reason` |
+| `POST /projects/:id/completion` | office | |
+
+`GET /healthz` needs no token.
+
+## What's proved, and what's tested
+Proved, for any blocks, gardens and directions of the sun that the code is given:
+- A study's figures equal a count of each cell. A cell loses its minutes once however many blocks
+  shade it, and shade that's already there isn't counted as new. No garden that loses light is left
+  out.
+- A design passes exactly when no garden loses more than its allowance. It passes at the suggested
+  height, and at no greater one up to its own.
+- A revision opens a comment period for each garden that the last study didn't affect. If any loss is
+  significant, a submission or a revision opens one for every affected garden. No period is cut short.
+- An approved project's periods had all closed, and it passes or is within its exception's limits.
+- No review or decision is taken from the applicant, from an affected owner, or while a period is
+  open. The panel's decision isn't taken from whoever recommended the design.
+
+Only tested:
+- Turning angles into directions, and that the formula for a shadow is no larger than the real one.
+  Both are compared with a model that follows each line to the sun. The map of cells is compared with
+  the totals.
+- Finding the buildings and approvals that count, so also that an approval stops counting when it
+  lapses.
+- That the routes pass the rules the right caller, time and study, including when requests race or
+  the server crashes. Who may call each route, and who may comment.
+
+Checked on every change: only the office changes roles and the district, only the applicant changes a
+design, only a reviewer or a panel member approves one, and a project's history only grows.
+
+test/run.py takes the built server through a town of 10,000 blocks, 200 gardens and 500 sun
+positions. There, a study of 50 towers beside a 10-hectare park takes about 2 s, and one that shades
+the whole town about 5 s.
