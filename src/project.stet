@@ -103,6 +103,7 @@ pub fn Project.submit(
   take design: Design,
   closes_at: Moment,
 ) -> Project {
+  claim result.applicant == applicant and result.design == old design
   claim result.design.study.passes()
     or every loss in result.design.study.losses { has_period(result.periods, loss, closes_at) }
 
@@ -277,6 +278,7 @@ pub fn Project.return_to_applicant(edit self, hearing: Hearing) {
 // exception. Any other goes to the panel.
 pub fn Project.recommend(edit self, hearing: Hearing, lapses_at: Moment) {
   claim succeeds == (old @stage == :submitted and (old self).is_fair(hearing))
+  claim if succeeds and @stage is :before_panel(reviewer) { reviewer == hearing.member }
   claim @exception is none or identical(@exception, old @exception)
   claim if succeeds and @design.study.passes() {
     @stage == :approved(Approval { at: hearing.now, lapses_at })

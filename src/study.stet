@@ -44,6 +44,8 @@ pub data Study { losses: List<Loss>, suggested_height: Length? }
   }
 
 pub fn Study.of(site: Site, design: [Block]) -> Study {
+  claim result.losses == losses(site, design)
+  claim result.suggested_height == suggested_height(site, design)
   claim result.passes() == spares_all(design, site)
 
   Study { losses: losses(site, design), suggested_height: suggested_height(site, design) }
