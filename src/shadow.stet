@@ -149,6 +149,8 @@ pub fn may_shade(block: Block, ray: Ray, area: Area) -> Bool {
       block.x.units + block.width.units,
       ray.north,
     )
+
+    // The same holds from south to north.
     offset_bounds(
       100 * y + 50,
       100 * area.rows.start,

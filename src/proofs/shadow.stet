@@ -15,6 +15,8 @@ pub proof fn blocks_are_solid(block: Block, ray: Ray, x: Int, y: Int, height: In
   // The point on the line that's over the footprint, scaled by `unit_slope`.
   over_x = (100 * x + 50) * unit_slope - height * ray.east
   over_y = (100 * y + 50) * unit_slope - height * ray.north
+
+  // Being inside the footprint from west to east puts it in one half of the band.
   scaled_between(
     block.x.units * unit_slope,
     over_x,
@@ -30,8 +32,10 @@ pub proof fn blocks_are_solid(block: Block, ray: Ray, x: Int, y: Int, height: In
     ray.east,
   )
 
-  // The footprint has slid only part of the way there.
+  // The footprint has slid only part of the way east.
   scaled_between(0, height, block.height.units, ray.east)
+
+  // The same holds of its way north.
   scaled_between(0, height, block.height.units, ray.north)
 }
 
