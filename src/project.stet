@@ -59,6 +59,19 @@ pub type Project {
   }
   // No period is ever dropped or cut short.
   claim every method { lasts_as_long(old @periods, @periods) }
+  // Once a project has been approved or has ended, its design and its limits are fixed.
+  claim every method {
+    is_pending(old @stage) or (@design == old @design and identical(@exception, old @exception))
+  }
+
+pub spec fn is_pending(stage: Stage) -> Bool {
+  stage is not (:approved(_) | :built | :refused | :withdrawn)
+}
+
+// The project has been approved, and its approval hasn't lapsed or been given up.
+pub spec fn is_live(stage: Stage, now: Moment) -> Bool {
+  stage is :approved(approval) and now < approval.lapses_at
+}
 
 spec fn was_asked(periods: Map<Text, Period>, loss: Loss, revision: Int) -> Bool {
   periods.get(loss.garden) is some(period)
@@ -112,7 +125,7 @@ pub fn Project.submit(
 }
 
 pub fn Project.revise(edit self, take design: Design, closes_at: Moment) {
-  claim succeeds == ((old self).is_undecided() and old @revision < max_revisions)
+  claim succeeds == (is_pending(old @stage) and old @revision < max_revisions)
   claim if succeeds { @stage == :submitted and @design == old design }
 
   claim if succeeds and not @design.study.passes() {
@@ -144,7 +157,7 @@ pub fn Project.reassess(edit self, take fresh: Study, closes_at: Moment) -> Bool
 }
 
 fn Project.replace_design(edit self, take design: Design, revision: Int, closes_at: Moment) {
-  proved require revision >= @revision
+  proved require is_pending(@stage) and revision >= @revision
 
   @periods = open_periods(@periods, design.study, @design.study, revision, closes_at)
   @design = design
@@ -226,7 +239,17 @@ pub fn Project.is_open_for_comment(self, now: Moment) -> Bool {
   @is_undecided() and @periods.any((_, period) => period.is_open(now))
 }
 
+// The garden's period is this owner's, and neither it nor the project has ended.
+pub spec fn Project.is_listening(self, garden: Str, owner: Str, now: Moment) -> Bool {
+  is_pending(@stage)
+    and @periods.get(garden) is some(period)
+    and period.owner == owner
+    and now < period.closes_at
+}
+
 pub fn Project.takes_comment(self, garden: Str, owner: Str, now: Moment) -> Bool {
+  claim result == @is_listening(garden, owner, now)
+
   @is_undecided()
     and @periods.get(garden) is some(period)
     and period.owner == owner
@@ -235,6 +258,23 @@ pub fn Project.takes_comment(self, garden: Str, owner: Str, now: Moment) -> Bool
 
 // The comment's text is kept in the project's history.
 pub fn Project.count_comment(edit self, garden: Str, owner: Str, now: Moment) {
+  claim succeeds
+    == ((old self).is_listening(garden, owner, now)
+      and (old @periods)[garden].comments < max_comments_per_period)
+
+  // A comment is counted against its own period, and changes nothing else.
+  claim identical(self, Project { ..old self, periods: @periods })
+  claim every other: Text {
+    other == garden or @periods.get(other) == (old @periods).get(other)
+  }
+
+  claim if fails {
+    identical(self, old self)
+  } else {
+    (old @periods).get(garden) is some(was)
+      and @periods.get(garden) == Period { ..was, comments: was.comments + 1 }
+  }
+
   if not @takes_comment(garden, owner, now) { fail Refusal.no_comment_period }
   period = @periods.get(garden) else panic("the period is open")
   if period.comments >= max_comments_per_period { fail Refusal.too_many_comments }
@@ -254,7 +294,7 @@ spec fn Project.is_fair(self, hearing: Hearing) -> Bool {
 
 // What every decision needs, whether it's a reviewer's or the panel's.
 fn Project.check_hearing(self, hearing: Hearing) {
-  claim if @is_undecided() { succeeds == @is_fair(hearing) }
+  claim if is_pending(@stage) { succeeds == @is_fair(hearing) }
 
   member = hearing.member
   if member == @applicant or hearing.study.losses.any(loss => loss.owner == member) {
@@ -336,16 +376,24 @@ pub fn Project.refuse(edit self, hearing: Hearing) {
 
 // Whether the project counts as existing shade for others, though it hasn't been built.
 pub fn Project.has_live_approval(self, now: Moment) -> Bool {
+  claim result == is_live(@stage, now)
+
   @stage is :approved(approval) and now < approval.lapses_at
 }
 
 pub fn Project.complete(edit self, now: Moment) {
+  claim succeeds == is_live(old @stage, now)
+  claim identical(self, if succeeds { Project { ..old self, stage: :built } } else { old self })
+
   if not @has_live_approval(now) { fail Refusal.wrong_stage }
   @stage = :built
 }
 
 // Withdrawing an approved project gives its approval up.
 pub fn Project.withdraw(edit self, now: Moment) {
+  claim succeeds == (is_pending(old @stage) or is_live(old @stage, now))
+  claim identical(self, if succeeds { Project { ..old self, stage: :withdrawn } } else { old self })
+
   if not @is_undecided() and not @has_live_approval(now) { fail Refusal.wrong_stage }
   @stage = :withdrawn
 }
