@@ -93,6 +93,19 @@ spec fn has_period(periods: Map<Text, Period>, loss: Loss, closes_at: Moment) ->
     and period.closes_at >= closes_at
 }
 
+// A garden that the earlier study took nothing from gets a period, as does one with a new owner.
+spec fn tells_newly_affected(
+  earlier: Study,
+  current: Study,
+  periods: Map<Text, Period>,
+  closes_at: Moment,
+) -> Bool {
+  every loss in current.losses {
+    (any was in earlier.losses { was.garden == loss.garden and was.owner == loss.owner })
+      or has_period(periods, loss, closes_at)
+  }
+}
+
 pub Project is store.Row
 
 pub table Refusal    | message: Literal {
@@ -126,18 +139,16 @@ pub fn Project.submit(
 
 pub fn Project.revise(edit self, take design: Design, closes_at: Moment) {
   claim succeeds == (is_pending(old @stage) and old @revision < max_revisions)
-  claim if succeeds { @stage == :submitted and @design == old design }
+  claim if succeeds {
+    @stage == :submitted and @design == old design and @version > old @version
+  }
 
   claim if succeeds and not @design.study.passes() {
     every loss in @design.study.losses { has_period(@periods, loss, closes_at) }
   }
 
-  // A garden that the last design took nothing from always gets a period.
   claim if succeeds {
-    every loss in @design.study.losses {
-      (any earlier in (old @design).study.losses { earlier.garden == loss.garden })
-        or has_period(@periods, loss, closes_at)
-    }
+    tells_newly_affected(old @design.study, @design.study, @periods, closes_at)
   }
 
   if not @is_undecided() { fail Refusal.wrong_stage }
@@ -146,11 +157,34 @@ pub fn Project.revise(edit self, take design: Design, closes_at: Moment) {
   @replace_design(design, @revision + 1, closes_at)
 }
 
-// Takes up a new study of the same blocks, and returns false if it shows the same losses. Otherwise
-// the project goes back to review, since any recommendation was about other figures.
+// Takes up a new study of the same blocks, and returns false if it's the same as the last.
+// Otherwise the project goes back to review, since any recommendation was about other figures.
 pub fn Project.reassess(edit self, take fresh: Study, closes_at: Moment) -> Bool {
+  claim succeeds == (old @stage is :submitted | :before_panel(_))
+  claim @design.blocks == old @design.blocks and @revision == old @revision
+  claim if succeeds {
+    @design.study == old fresh and result == (@design != old @design)
+  }
+
+  claim if succeeds and result {
+    @stage == :submitted and @version > old @version
+  } else {
+    identical(self, old self)
+  }
+
+  claim if succeeds {
+    tells_newly_affected(old @design.study, @design.study, @periods, closes_at)
+  }
+
+  // An owner who was only asked about a smaller share is asked again.
+  claim if succeeds and not @design.study.passes() {
+    every loss in @design.study.losses {
+      was_asked(old @periods, loss, @revision) or has_period(@periods, loss, closes_at)
+    }
+  }
+
   if @stage is not (:submitted | :before_panel(_)) { fail Refusal.wrong_stage }
-  if fresh.losses == @design.study.losses { return false }
+  if fresh == @design.study { return false }
 
   @replace_design(Design { blocks: @design.blocks, study: fresh }, @revision, closes_at)
   true

@@ -1,7 +1,7 @@
 import tasks
 import server/scenarios { day, move_clock }
 import ./scenes {
-  District, appoint, create, design, lawn, log_in, set_up_district, wall, with_server,
+  District, appoint, create, design, lawn, log_in, named, set_up_district, wall, with_server,
 }
 
 with scenarios
@@ -94,6 +94,23 @@ test "a design that hid in another's shade is measured again when that approval 
     expect district.pat.post("{path}/reassessment", "").status() == 403
     expect district.rae.post("{path}/reassessment", "").text_at("status") == "commenting"
     expect district.ann.post("{path}/reassessment", "").int_at("version") == 2
+  })
+}
+
+test "a reassessment corrects the suggested height, even if the losses add up as before" {
+  with_server(() => {
+    district = set_up_district()
+    south = create(district.office, "/buildings", named([wall(0, 2)]))
+    path = district.submit([wall(0, 10)])
+    expect district.ann.get(path).json_at("study.suggested_height") == "3.49"
+
+    // Two rows of the lawn are still dark, but a low design can't hide in these.
+    expect district.office.delete("/buildings/{south}").status() == 204
+    _ = create(district.office, "/buildings", named([shapes.Block { ..wall(0, 1), y: 8 }]))
+    reassessed = district.ann.post("{path}/reassessment", "")
+    expect reassessed.json_at("study.suggested_height") == "1.49"
+    expect district.ann.post("{path}/revisions", design([wall(0, 1.49)])).json_at("study.passes")
+      == "true"
   })
 }
 
