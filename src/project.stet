@@ -342,6 +342,7 @@ fn Project.check_hearing(self, hearing: Hearing) {
 
 pub fn Project.return_to_applicant(edit self, hearing: Hearing) {
   claim succeeds == (old @stage == :submitted and (old self).is_fair(hearing))
+  claim identical(self, if succeeds { Project { ..old self, stage: :returned } } else { old self })
 
   if @stage is not :submitted { fail Refusal.wrong_stage }
   @check_hearing(hearing)
@@ -352,10 +353,16 @@ pub fn Project.return_to_applicant(edit self, hearing: Hearing) {
 // exception. Any other goes to the panel.
 pub fn Project.recommend(edit self, hearing: Hearing, lapses_at: Moment) {
   claim succeeds == (old @stage == :submitted and (old self).is_fair(hearing))
-  claim if succeeds and @stage is :before_panel(reviewer) { reviewer == hearing.member }
+  claim identical(self, Project { ..old self, stage: @stage, exception: @exception })
   claim @exception is none or identical(@exception, old @exception)
-  claim if succeeds and @design.study.passes() {
-    @stage == :approved(Approval { at: hearing.now, lapses_at })
+  claim if succeeds {
+    if @design.study.passes() {
+      @stage == :approved(Approval { at: hearing.now, lapses_at })
+    } else if old @exception is some(granted) and @fits(granted, hearing.now) {
+      @stage == :approved(Approval { at: hearing.now, lapses_at: granted.lapses_at })
+    } else {
+      @stage == :before_panel(hearing.member) and identical(@exception, old @exception)
+    }
   }
 
   if @stage is not :submitted { fail Refusal.wrong_stage }
@@ -369,10 +376,18 @@ pub fn Project.recommend(edit self, hearing: Hearing, lapses_at: Moment) {
   }
 }
 
+spec fn Project.fits(self, granted: Exception, now: Moment) -> Bool {
+  now < granted.lapses_at and granted.is_met_by(@design.blocks, @design.study.losses)
+}
+
 fn Project.approved_by_exception(self, now: Moment) -> Stage? {
   granted = try @exception
   if not granted.covers(@design.blocks, @design.study.losses, now) { return none }
   :approved(Approval { at: now, lapses_at: granted.lapses_at })
+}
+
+spec fn Project.is_fair_for_panel(self, hearing: Hearing) -> Bool {
+  @is_fair(hearing) and @stage is :before_panel(reviewer) and reviewer != hearing.member
 }
 
 fn Project.check_panel_hearing(self, hearing: Hearing) {
@@ -383,10 +398,24 @@ fn Project.check_panel_hearing(self, hearing: Hearing) {
 
 // The exception takes the place of any earlier one.
 pub fn Project.grant(edit self, hearing: Hearing, take granted: Exception) {
+  claim succeeds
+    == ((old self).is_fair_for_panel(hearing)
+      and hearing.now < (old granted).lapses_at
+      and every loss in (old @design).study.losses {
+        loss.is_within(loss.allowance) or (old granted).max_percent_lost.has(loss.garden)
+      })
+
+  // The limits are saved just as they were given, and approve the design if it fits them.
   claim if succeeds {
-    (old self).is_fair(hearing)
-      and old @stage is :before_panel(reviewer)
-      and reviewer != hearing.member
+    identical(self, Project { ..old self, stage: @stage, exception: old granted })
+  }
+
+  claim if succeeds {
+    if @fits(old granted, hearing.now) {
+      @stage == :approved(Approval { at: hearing.now, lapses_at: (old granted).lapses_at })
+    } else {
+      @stage == :over_limits
+    }
   }
 
   @check_panel_hearing(hearing)
@@ -398,10 +427,10 @@ pub fn Project.grant(edit self, hearing: Hearing, take granted: Exception) {
 }
 
 pub fn Project.refuse(edit self, hearing: Hearing) {
-  claim succeeds
-    == ((old self).is_fair(hearing)
-      and old @stage is :before_panel(reviewer)
-      and reviewer != hearing.member)
+  claim succeeds == (old self).is_fair_for_panel(hearing)
+  claim if succeeds {
+    identical(self, Project { ..old self, stage: :refused, exception: none })
+  }
 
   @check_panel_hearing(hearing)
   @exception = none
