@@ -30,9 +30,19 @@ pub data ProjectIndexes {
 pub ProjectIndexes is store.Indexes<Text, Project> {
   fn add_keys(edit self, _id: Text, project: Project) {
     @applicant.add(project.applicant)
-    for _, period in project.periods { @consulted_owner.add(period.owner) }
+    add_owners(edit @consulted_owner, project)
     if project.stage is :approved(approval) { @lapses_at.add(approval.lapses_at) }
   }
+}
+
+// With this loop in `add_keys` itself, a proof couldn't tell which rows a walk by `lapses_at` has.
+fn add_owners(edit index: store.Index<Text>, project: Project) {
+  claim every owner: Text {
+    index.has(owner)
+      == ((old index).has(owner) or any _, period in project.periods { period.owner == owner })
+  }
+
+  for _, period in project.periods { index.add(period.owner) }
 }
 
 pub type State {
@@ -49,23 +59,90 @@ pub State is store.Tables
 // The district as a study sees it, with approved projects standing until their approvals lapse.
 // `apart_from` is the id of a project to leave out, whether it's approved or built.
 pub fn State.site(self, now: Moment, apart_from: Str? = none) -> Site {
+  claim succeeds == @sun.has(sun_key)
+  claim if succeeds and @sun.row(sun_key) is some(sun) {
+    result.rays == sun.positions.map(position => Ray.of(position))
+  }
+
+  claim if succeeds { result.gardens == @gardens.entries() }
+  claim if succeeds {
+    every block: Block {
+      result.standing.has(block)
+        == (@is_built(block, apart_from) or @is_approved(block, now, apart_from))
+    }
+  }
+
   table = @sun.get(sun_key)
     else fail error.conflict("The office hasn't set the sun table yet.", code: "no_sun_table")
-
-  var standing = List<Block>()
-  for row in @buildings.all() {
-    if row.key() != apart_from { standing.extend(row.value().blocks) }
-  }
-
-  for row in @projects.all_by(it => it.lapses_at).after(now) {
-    if row.key() != apart_from { standing.extend(row.value().design.blocks) }
-  }
 
   Site {
     rays: table.positions.map(position => Ray.of(position)),
     gardens: @gardens.all().to_list(),
-    standing,
+    standing: @built_blocks(apart_from) + @approved_blocks(now, apart_from),
   }
+}
+
+spec fn State.is_built(self, block: Block, apart_from: Str?) -> Bool {
+  any id: Text {
+    id != apart_from and @buildings.row(id) is some(building) and building.blocks.has(block)
+  }
+}
+
+spec fn State.is_approved(self, block: Block, now: Moment, apart_from: Str?) -> Bool {
+  any id: Text {
+    id != apart_from
+      and @projects.row(id) is some(found)
+      and project.is_live(found.stage, now)
+      and found.design.blocks.has(block)
+  }
+}
+
+fn State.built_blocks(self, apart_from: Str?) -> List<Block> {
+  claim every block in result { @is_built(block, apart_from) }
+  claim every id: Text {
+    if id != apart_from and @buildings.row(id) is some(building) {
+      every block in building.blocks { result.has(block) }
+    }
+  }
+
+  var blocks = List<Block>()
+  for row in @buildings.all() {
+    invariant every block in blocks { @is_built(block, apart_from) }
+    invariant every id: Text {
+      if id != apart_from and @buildings.row(id) is some(building) {
+        _rest.rows_left().has(id) or every block in building.blocks { blocks.has(block) }
+      }
+    }
+
+    if row.key() != apart_from { blocks.extend(row.value().blocks) }
+  }
+
+  blocks
+}
+
+fn State.approved_blocks(self, now: Moment, apart_from: Str?) -> List<Block> {
+  claim every block in result { @is_approved(block, now, apart_from) }
+  claim every id: Text {
+    if id != apart_from and @projects.row(id) is some(found) and project.is_live(found.stage, now) {
+      every block in found.design.blocks { result.has(block) }
+    }
+  }
+
+  var blocks = List<Block>()
+  for row in @projects.all_by(it => it.lapses_at).after(now) {
+    invariant every block in blocks { @is_approved(block, now, apart_from) }
+    invariant every id: Text {
+      if id != apart_from
+          and @projects.row(id) is some(found)
+          and project.is_live(found.stage, now) {
+        _rest.rows_left().has(id) or every block in found.design.blocks { blocks.has(block) }
+      }
+    }
+
+    if row.key() != apart_from { blocks.extend(row.value().design.blocks) }
+  }
+
+  blocks
 }
 
 pub fn State.role_of(self, member: Str) -> Role { @roles.get(member) else :member }

@@ -90,3 +90,15 @@ test "only a reviewer or the panel approves a project" {
   expect is_allowed(before, "rae", 0, state => state.save("mill", approved))
   expect not is_allowed(before, "ann", 0, state => state.save("mill", approved))
 }
+
+// The proof of `State.site` takes the store's word for how an index orders its keys.
+test "an approval stands until the microsecond that it lapses, however far off that is" {
+  lapses_at = Moment.epoch() + each(-1h, 1h, 1h + 500us, 24h * 365 * 8_000)
+  var state = State {}, approved = project_of("ann")
+  hearing = Hearing { member: "rae", version: 1, study: design(wall).study, now: Moment.epoch() }
+  approved.recommend(hearing, lapses_at)
+  state.sun.put(sun_key, noon)
+  state.save("mill", approved)
+  expect state.site(lapses_at - 1us).standing == [wall]
+  expect state.site(lapses_at).standing == []
+}
