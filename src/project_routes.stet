@@ -58,6 +58,8 @@ fn submit(caller: SignedIn<Text>, request: Request, new: NewProject) -> Response
     _ => new.blocks,
     (state, tx, design) => {
       id = tx.new_id()
+      if state.projects.has(id) { panic("a new id isn't in use") }
+
       project =
         Project.submit(new.name, tx.user_id, design, tx.now + terms.current().comment_period)
       state.save_project(tx, id, project, :submitted(Drawing { blocks: design.blocks }))

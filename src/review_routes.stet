@@ -103,6 +103,8 @@ fn decide(
   version: Int,
   act: fn(edit Project, Hearing) -> Action fails Refusal,
 ) -> Response {
+  require role != :member
+
   changes.write_with_study(
     request,
     caller,

@@ -168,15 +168,18 @@ pub State is saved_state.Stored {
     State { roles, sun, gardens, buildings, projects, history } = after
 
     are_roles_unchanged = roles.all_changes(before.roles, (_, _, _) => false)
-    tx.guard_rule("only the office gives roles", tx.role >= office_role or are_roles_unchanged)
+    kept_roles =
+      tx.keeps_rule("only the office gives roles", tx.role >= office_role or are_roles_unchanged)
+    proved require kept_roles
 
     is_district_unchanged = sun.all_changes(before.sun, (_, _, _) => false)
       and gardens.all_changes(before.gardens, (_, _, _) => false)
       and buildings.all_changes(before.buildings, (_, _, _) => false)
-    tx.guard_rule(
+    kept_district = tx.keeps_rule(
       "only the office changes the district",
       tx.role >= office_role or is_district_unchanged,
     )
+    proved require kept_district
 
     is_by_applicant = projects.all_changes(before.projects, (_, was, now) => {
       project = now else return false
@@ -185,10 +188,11 @@ pub State is saved_state.Stored {
       project.applicant == earlier.applicant and (is_same_design or earlier.applicant == tx.user_id)
     })
 
-    tx.guard_rule(
+    kept_applicant = tx.keeps_rule(
       "a project stays its applicant's, and only they change its design",
       is_by_applicant,
     )
+    proved require kept_applicant
 
     is_approved_by_official = projects.all_new_values(
       before.projects,
@@ -198,14 +202,18 @@ pub State is saved_state.Stored {
       },
     )
 
-    tx.guard_rule("only a reviewer or the panel approves a project", is_approved_by_official)
+    kept_official =
+      tx.keeps_rule("only a reviewer or the panel approves a project", is_approved_by_official)
+    proved require kept_official
 
     is_recorded = history.all_old_rows(before.history, _ => false)
       and projects.all_changes(
         before.projects,
         (id, _, _) => history.count_under(id) > before.history.count_under(id),
       )
-    tx.guard_rule("every change to a project is added to its history, for good", is_recorded)
+    kept_history =
+      tx.keeps_rule("every change to a project is added to its history, for good", is_recorded)
+    proved require kept_history
 
     // No route tests this one. It has a message, so it gets 409 and not 500.
     is_within_quota = projects.all_new_values(
