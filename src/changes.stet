@@ -7,7 +7,7 @@ import ./project { Design, Project, Refusal }
 import ./project_view
 import ./shapes { Blocks }
 import ./state { database, State }
-import ./study { Study }
+import ./study { Site, Study }
 
 // Edits a project, adds what `act` did to its history, and responds with the project. `act` returns
 // none if there was nothing to do.
@@ -26,6 +26,21 @@ pub fn act_on(
   http.json_of(200, project_view.of(id, project, tx.now))
 }
 
+// A design, beside the site that it was studied on.
+type Survey { site: Site, design: Design }
+  claim @design.study.is_of(@site, @design.blocks)
+
+fn Survey.of(take site: Site, take blocks: Blocks) -> Survey {
+  Survey { design: Design { study: Study.of(site, blocks), blocks }, site }
+}
+
+fn Survey.is_of(self, site: Site, blocks: Blocks) -> Bool {
+  claim result == (site == @site and blocks == @design.blocks)
+  claim if result { @design.study.is_of(site, blocks) }
+
+  site == @site and blocks == @design.blocks
+}
+
 const max_study_attempts = 3
 
 // Makes a change that needs a study of the blocks that `choose` returns.
@@ -41,18 +56,15 @@ pub fn write_with_study(
 ) -> Response {
   for _ in 0..max_study_attempts {
     now = Clock.now()
-    (site, design) = database.read(request, state => {
-      (site, blocks) = (state.site(now), choose(state))
-      (site, Design { blocks, study: Study.of(site, blocks) })
-    })
+    survey = database.read(request, state => Survey.of(state.site(now), choose(state)))
 
     return database.write(request, caller, (state, tx) => {
-      if state.site(tx.now) != site or choose(state) != design.blocks {
+      if not survey.is_of(state.site(tx.now), choose(state)) {
         tx.rollback()  // This lets the request write again.
         fail error.new(423)
       }
 
-      change(edit state, edit tx, design)
+      change(edit state, edit tx, survey.design)
     }) catch error.Error { status: 423, .. } {
       continue
     }

@@ -4,6 +4,7 @@ import server/saved_state { Tx }
 import server/store
 import ./district { Building, Garden }
 import ./history { Action, Event }
+import ./procedure
 import ./project { Project }
 import ./shadow { Ray }
 import ./shapes { Block }
@@ -214,6 +215,15 @@ pub State is saved_state.Stored {
     kept_history =
       tx.keeps_rule("every change to a project is added to its history, for good", is_recorded)
     proved require kept_history
+
+    // This one is only proved, since making the study again would hold up every other writer.
+    if not tx.skips_proof {
+      proved require every id: Text {
+        if projects.row(id) is some(project) {
+          procedure.has_true_study(before, tx.now, before.projects.row(id), project)
+        }
+      }
+    }
 
     // No route tests this one. It has a message, so it gets 409 and not 500.
     is_within_quota = projects.all_new_values(

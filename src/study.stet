@@ -47,8 +47,14 @@ pub fn Study.of(site: Site, design: [Block]) -> Study {
   claim result.losses == losses(site, design)
   claim result.suggested_height == suggested_height(site, design)
   claim result.passes() == spares_all(design, site)
+  claim result.is_of(site, design)
 
   Study { losses: losses(site, design), suggested_height: suggested_height(site, design) }
+}
+
+// Every figure is right for this design on this site.
+pub spec fn Study.is_of(self, site: Site, design: [Block]) -> Bool {
+  are_true(@losses, site, design) and is_greatest_passing(@suggested_height, site, design)
 }
 
 pub fn Study.passes(self) -> Bool {
@@ -85,16 +91,20 @@ spec fn is_true_of(loss: Loss, design: [Block], site: Site, id: Str, garden: Gar
     and loss.existing_shade == sunlight.exactly_taken(garden.plots, site.rays, [], site.standing)
 }
 
-pub fn losses(site: Site, design: [Block]) -> List<Loss> {
-  // No garden that loses anything is left out, and no loss is made up.
-  claim every entry in site.gardens {
+// No garden that loses anything is left out, and no loss is made up.
+pub spec fn are_true(found: [Loss], site: Site, design: [Block]) -> Bool {
+  opaque
+  (every entry in site.gardens {
     shade_from(design, site, entry.1) == 0
-      or any loss in result { is_true_of(loss, design, site, entry.0, entry.1) }
-  }
+      or any loss in found { is_true_of(loss, design, site, entry.0, entry.1) }
+  })
+    and every loss in found {
+      any entry in site.gardens { is_true_of(loss, design, site, entry.0, entry.1) }
+    }
+}
 
-  claim every loss in result {
-    any entry in site.gardens { is_true_of(loss, design, site, entry.0, entry.1) }
-  }
+pub fn losses(site: Site, design: [Block]) -> List<Loss> {
+  claim are_true(result, site, design)
 
   site.gardens.filter_map(((id, garden)) => loss_of(site, id, garden, design))
 }
@@ -120,17 +130,21 @@ fn loss_of(site: Site, id: Str, garden: Garden, design: [Block]) -> Loss? {
   }
 }
 
+// The design passes at this height, and at no greater one up to its own.
+spec fn is_greatest_passing(suggested: Length?, site: Site, design: [Block]) -> Bool {
+  opaque
+  (if suggested is some(height) { spares_all(lowered(design, height), site) })
+    and every other: Length {
+      if other > (suggested else 0) and design.any(block => block.height >= other) {
+        not spares_all(lowered(design, other), site)
+      }
+    }
+}
+
 // The greatest height at which the design passes, once each taller block is cut down to it. It's
 // the design's own height if that passes, and none if no height does.
 pub fn suggested_height(site: Site, design: [Block]) -> Length? {
-  claim if result is some(height) { spares_all(lowered(design, height), site) }
-
-  // No greater height passes, up to the design's own.
-  claim every other: Length {
-    if other > (result else 0) and design.any(block => block.height >= other) {
-      not spares_all(lowered(design, other), site)
-    }
-  }
+  claim is_greatest_passing(result, site, design)
 
   var height = try design.map(block => block.height).max()
 
