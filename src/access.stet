@@ -5,8 +5,11 @@ import server/saved_state { Tx }
 import ./project { Project }
 import ./state { Role, State }
 
-// Call it inside the change, so that a role that has just been taken away no longer works.
-pub fn check_role(state: State, tx: Tx, role: Role) {
+pub fn check_reviewer(state: State, tx: Tx) { check_role(state, tx, :reviewer) }
+pub fn check_panel(state: State, tx: Tx) { check_role(state, tx, :panel) }
+
+// It's called inside the change, so that a role that has just been taken away no longer works.
+fn check_role(state: State, tx: Tx, role: Role) {
   if state.role_of(tx.user_id) != role {
     fail error.forbidden("That takes the {role} role.", code: "wrong_role")
   }

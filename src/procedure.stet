@@ -1,5 +1,6 @@
 // What every change to a project has to keep to, whichever route makes it. `State.rules` applies
 // these. They call none of Project's methods, so that one slip can't change both.
+import server/saved_state { Tx }
 import ./project { Project }
 import ./state { State }
 import ./study
@@ -22,4 +23,26 @@ pub spec fn has_true_study(before: State, at: Moment, was: Project?, project: Pr
   } else {
     before.site(at) returns site and project.design.study.is_of(site, blocks)
   }
+}
+
+// Whoever decides has the role for it and no stake in the project, and every period has closed.
+pub fn is_fairly_decided(before: State, tx: Tx, was: Project?, project: Project) -> Bool {
+  earlier = was else return project.stage == :submitted and project.exception is none
+  is_granted = project.exception is not none and project.exception != earlier.exception
+  if not is_decision(earlier, project) { return not is_granted }
+
+  member = tx.user_id
+  is_entitled = match earlier.stage {
+    :submitted => before.roles.get(member) == :reviewer
+      and not is_granted
+      and (project.stage is :returned | :approved(_) or project.stage == :before_panel(member))
+    :before_panel(reviewer) => before.roles.get(member) == :panel and member != reviewer
+    :returned | :over_limits | :approved(_) | :built | :refused | :withdrawn => false
+  }
+
+  is_entitled
+    and member != project.applicant
+    and project.design == earlier.design
+    and project.design.study.losses.all(loss => loss.owner != member)
+    and project.periods.all((_, period) => period.closes_at <= tx.now)
 }

@@ -2,6 +2,7 @@
 import error
 import json { Json }
 import server/http { Request, Response, SignedIn, Staff }
+import server/saved_state { Tx }
 import server/verbs { Verbs }
 import ./access
 import ./changes
@@ -10,7 +11,7 @@ import ./exception { Exception }
 import ./history { Action, Grant, Reason, Words }
 import ./project { Hearing, Project, Refusal }
 import ./shapes { Blocks, Length }
-import ./state { database, Role, State }
+import ./state { database, State }
 import ./terms
 
 pub fn add_routes(edit router: http.Router<Text>) {
@@ -44,16 +45,23 @@ Advice is Json { send_back as "return" }
 data Review is Json { version: Int, decision: Advice, reason: Words }
 
 fn review(caller: SignedIn<Text>, request: Request, id: Str, given: Review) -> Response {
-  decide(caller, request, id, :reviewer, given.version, (project, hearing) => match given.decision {
-    :recommend => {
-      project.recommend(hearing, lapses_at: hearing.now + terms.current().approval_term)
-      :recommended(Reason { reason: given.reason })
-    }
-    :send_back => {
-      project.return_to_applicant(hearing)
-      :returned(Reason { reason: given.reason })
-    }
-  })
+  decide(
+    caller,
+    request,
+    id,
+    access.check_reviewer,
+    given.version,
+    (project, hearing) => match given.decision {
+      :recommend => {
+        project.recommend(hearing, lapses_at: hearing.now + terms.current().approval_term)
+        :recommended(Reason { reason: given.reason })
+      }
+      :send_back => {
+        project.return_to_applicant(hearing)
+        :returned(Reason { reason: given.reason })
+      }
+    },
+  )
 }
 
 data NewException is Json {
@@ -73,7 +81,7 @@ fn grant(caller: SignedIn<Text>, request: Request, id: Str, new: NewException) -
     code: "unknown_garden",
   )
 
-  decide(caller, request, id, :panel, new.version, (project, hearing) => {
+  decide(caller, request, id, access.check_panel, new.version, (project, hearing) => {
     exception = Exception {
       max_height: new.max_height,
       max_percent_lost: new.max_percent_lost,
@@ -88,29 +96,28 @@ fn grant(caller: SignedIn<Text>, request: Request, id: Str, new: NewException) -
 data NewRefusal is Json { version: Int, reason: Words }
 
 fn refuse(caller: SignedIn<Text>, request: Request, id: Str, new: NewRefusal) -> Response {
-  decide(caller, request, id, :panel, new.version, (project, hearing) => {
+  decide(caller, request, id, access.check_panel, new.version, (project, hearing) => {
     project.refuse(hearing)
     :refused(Reason { reason: new.reason })
   })
 }
 
-// Holds a hearing, which takes this role and a new study of the project.
+// Holds a hearing, which takes a role and a new study of the project. `check_role` is a function
+// and not a Role so that the proofs of `State.rules` know which role goes with which act.
 fn decide(
   caller: SignedIn<Text>,
   request: Request,
   id: Str,
-  role: Role,
+  check_role: fn(State, Tx) fails error.Error,
   version: Int,
   act: fn(edit Project, Hearing) -> Action fails Refusal,
 ) -> Response {
-  require role != :member
-
   changes.write_with_study(
     request,
     caller,
     state => blocks_of(state, id),
     (state, tx, design) => {
-      access.check_role(state, tx, role)
+      check_role(state, tx)
       hearing = Hearing { member: tx.user_id, version, study: design.study, now: tx.now }
       changes.act_on(edit state, tx, id, project => act(edit project, hearing))
     },

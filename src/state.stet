@@ -207,6 +207,13 @@ pub State is saved_state.Stored {
       tx.keeps_rule("only a reviewer or the panel approves a project", is_approved_by_official)
     proved require kept_official
 
+    is_fair = projects.all_changes(before.projects, (_, was, now) => {
+      now is some(project) and procedure.is_fairly_decided(before, tx, was, project)
+    })
+
+    kept_fair = tx.keeps_rule("a project is only decided at a fair hearing", is_fair)
+    proved require kept_fair
+
     is_recorded = history.all_old_rows(before.history, _ => false)
       and projects.all_changes(
         before.projects,

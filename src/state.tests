@@ -1,16 +1,28 @@
 // These tests break each rule in `State.rules` on purpose. The routes never do, so nothing else
 // would notice if a rule were weakened or removed.
 import ./project { Design, Hearing }
-import ./study { Study }
+import ./exception { Exception }
+import ./study { Loss, Study }
 import ./shapes { Block, Plot }
 import ./sun { Position }
 
-// Returns whether the rules let this user make this edit to `before`.
-fn is_allowed(before: State, user_id: Str, role: Int, make_edit: fn(edit State)) -> Bool {
-  var after = copy before, tx = saved_state.fake_tx(user_id, Moment.epoch(), role)
+// Returns the name of the first rule that this user's edit to `before` breaks.
+fn broken_rule(
+  before: State,
+  user_id: Str,
+  now: Moment,
+  role: Int = 0,
+  make_edit: fn(edit State),
+) -> Text? {
+  var after = copy before, tx = saved_state.fake_tx(user_id, now, role)
   make_edit(edit after)
   saved_state.run_rules(before, after, edit tx)
-  tx.broken_rule is none
+  tx.broken_rule.map(rule => "{rule.text()}")
+}
+
+// Returns whether the rules let this user make this edit to `before`.
+fn is_allowed(before: State, user_id: Str, role: Int, make_edit: fn(edit State)) -> Bool {
+  broken_rule(before, user_id, Moment.epoch(), role, make_edit) is none
 }
 
 const noon = SunTable { positions: [Position { azimuth: 180, altitude: 45, minutes: 60 }] }
@@ -89,6 +101,86 @@ test "only a reviewer or the panel approves a project" {
   )
   expect is_allowed(before, "rae", 0, state => state.save("mill", approved))
   expect not is_allowed(before, "ann", 0, state => state.save("mill", approved))
+}
+
+fn day(number: Int) -> Moment { Moment.epoch() + 24h * number }
+
+// The wall, taking this share of Olga's sunlight.
+fn shading(percent: Int) -> Design {
+  loss = Loss {
+    garden: "lawn",
+    name: "Lawn",
+    owner: "olga",
+    allowance: 20,
+    existing_shade: 0,
+    sunlight: 100,
+    new_shade: percent,
+  }
+
+  Design { blocks: [wall], study: Study { losses: [loss], suggested_height: none } }
+}
+
+fn hearing(member: Str, project: Project, now: Moment) -> Hearing {
+  Hearing { member, version: project.version, study: project.design.study, now }
+}
+
+// A district with Olga's lawn and this project, in which each of `members` has `role`.
+fn district_with(project: Project, members: [Str] = [], role: Role = :member) -> State {
+  var state = State {}
+  state.gardens.put("lawn", lawn)
+  state.save("mill", project)
+  for member in members { state.roles.put(member, role) }
+  state
+}
+
+// The rule that a member breaks by saving `project` in the place of the one in `before`.
+fn broken_by(before: State, member: Str, now: Moment, project: Project) -> Text? {
+  broken_rule(before, member, now, make_edit: state => state.save("mill", project))
+}
+
+const unfair = "a project is only decided at a fair hearing"
+
+test "only a reviewer with no stake returns a design, once every period has closed" {
+  submitted = Project.submit("Mill House", "ann", shading(50), day(21))
+  var returned = copy submitted
+  returned.return_to_applicant(hearing("rae", submitted, day(21)))
+
+  before = district_with(submitted, ["rae", "ann", "olga"], :reviewer)
+  expect broken_by(before, "rae", day(21), returned) is none
+  expect broken_by(before, "rae", day(21) - 1ms, returned) == unfair
+  expect broken_by(before, each("ann", "olga", "bo"), day(21), returned) == unfair
+  expect broken_by(district_with(submitted, ["rae"], :panel), "rae", day(21), returned) == unfair
+}
+
+test "only the panel grants an exception, on someone else's recommendation" {
+  submitted = Project.submit("Mill House", "ann", shading(50), day(21))
+  var recommended = copy submitted
+  recommended.recommend(hearing("rae", submitted, day(21)), day(500))
+  reviewers = district_with(submitted, ["rae", "bo"], :reviewer)
+  expect broken_by(reviewers, "rae", day(21), recommended) is none
+  expect broken_by(reviewers, "bo", day(21), recommended) == unfair
+
+  var granted = copy recommended
+  limits = Map.of_pairs([(Text("lawn"), district.Percent(50))])
+  granted.grant(hearing("pam", recommended, day(21)), Exception {
+    max_height: each(4, 5),
+    max_percent_lost: limits,
+    lapses_at: day(500),
+  })
+
+  panel = district_with(recommended, ["pam", "rae"], :panel)
+  expect broken_by(panel, "pam", day(21), granted) is none
+  expect broken_by(panel, "rae", day(21), granted) == unfair
+  expect broken_by(district_with(recommended, ["pam"], :reviewer), "pam", day(21), granted)
+    == unfair
+  expect broken_by(district_with(submitted, ["pam"], :panel), "pam", day(21), granted) == unfair
+  expect broken_by(reviewers, "rae", day(21), granted) == unfair
+
+  // Nor can an exception come with a revision.
+  if granted.stage is :over_limits {
+    granted.revise(shading(50), day(42))
+    expect broken_by(panel, "ann", day(21), granted) == unfair
+  }
 }
 
 // The proof of `State.site` takes the store's word for how an index orders its keys.
