@@ -1,7 +1,7 @@
 // What every change to a project has to keep to, whichever route makes it. `State.rules` applies
 // these. They call none of Project's methods, so that one slip can't change both.
 import server/saved_state { Tx }
-import ./project { Project }
+import ./project { Period, Project }
 import ./state { State }
 import ./study
 
@@ -45,4 +45,31 @@ pub fn is_fairly_decided(before: State, tx: Tx, was: Project?, project: Project)
     and project.design == earlier.design
     and project.design.study.losses.all(loss => loss.owner != member)
     and project.periods.all((_, period) => period.closes_at <= tx.now)
+}
+
+// A period that opens lasts until `closes_at` or later, and none is ever cut short. A garden that's
+// newly affected, or has a new owner, always gets one.
+pub fn gives_full_periods(was: Project?, project: Project, closes_at: Moment) -> Bool {
+  earlier = was else return project.periods.all((_, period) => period.closes_at >= closes_at)
+
+  is_none_cut_short = earlier.periods.all((garden, old_period) => {
+    project.periods.get(garden) is some(period) and period.closes_at >= old_period.closes_at
+  })
+
+  is_each_new_one_full = project.periods.all((garden, period) => {
+    period.closes_at >= closes_at
+      or (earlier.periods.get(garden) is some(old_period)
+        and period == Period { ..old_period, comments: period.comments })
+  })
+
+  is_each_owner_told = project.design.study.losses.all(loss => {
+    earlier.design.study.losses.any(
+      old_loss => old_loss.garden == loss.garden and old_loss.owner == loss.owner
+    )
+      or (project.periods.get(loss.garden) is some(period)
+        and period.owner == loss.owner
+        and period.closes_at >= closes_at)
+  })
+
+  is_none_cut_short and is_each_new_one_full and is_each_owner_told
 }

@@ -211,7 +211,8 @@ fn open_periods(
 ) -> Map<Text, Period> {
   claim lasts_as_long(old periods, result)
   claim every garden, period in result {
-    period.revision == revision or (old periods).get(garden) == period
+    (period.revision == revision and period.closes_at >= closes_at)
+      or (old periods).get(garden) == period
   }
 
   claim every loss in current.losses {

@@ -10,6 +10,7 @@ import ./shadow { Ray }
 import ./shapes { Block }
 import ./study { Site }
 import ./sun { SunTable }
+import ./terms
 
 // The role of the planning office's account, which keeps the description of the district.
 pub const office_role = 1
@@ -213,6 +214,14 @@ pub State is saved_state.Stored {
 
     kept_fair = tx.keeps_rule("a project is only decided at a fair hearing", is_fair)
     proved require kept_fair
+
+    closes_at = tx.now + terms.current().comment_period
+    has_periods = projects.all_changes(before.projects, (_, was, now) => {
+      now is some(project) and procedure.gives_full_periods(was, project, closes_at)
+    })
+
+    kept_periods = tx.keeps_rule("owners get their comment periods in full", has_periods)
+    proved require kept_periods
 
     is_recorded = history.all_old_rows(before.history, _ => false)
       and projects.all_changes(

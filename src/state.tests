@@ -1,10 +1,14 @@
 // These tests break each rule in `State.rules` on purpose. The routes never do, so nothing else
 // would notice if a rule were weakened or removed.
+import settings
 import ./project { Design, Hearing }
 import ./exception { Exception }
 import ./study { Loss, Study }
 import ./shapes { Block, Plot }
 import ./sun { Position }
+import ./terms { Terms }
+
+with settings.Given = settings.give(Terms { comment_period: 24h * 21, approval_term: 24h * 100 })
 
 // Returns the name of the first rule that this user's edit to `before` breaks.
 fn broken_rule(
@@ -181,6 +185,32 @@ test "only the panel grants an exception, on someone else's recommendation" {
     granted.revise(shading(50), day(42))
     expect broken_by(panel, "ann", day(21), granted) == unfair
   }
+}
+
+const no_full_period = "owners get their comment periods in full"
+
+test "a period that opens is of the length that the office has set" {
+  now = each(day(0), day(0) + 1ms)
+  expected: Text? = if now == day(0) { none } else { no_full_period }
+  submitted = Project.submit("Mill House", "ann", shading(50), day(21))
+  expect broken_by(State {}, "ann", now, submitted) == expected
+
+  // A garden that was affected already is asked again about a significant loss.
+  slight = Project.submit("Mill House", "ann", shading(1), day(21))
+  expect broken_by(district_with(slight), "ann", now, submitted) == expected
+}
+
+test "a newly affected garden can't go without a period, and a period can't be cut short" {
+  slight = Project.submit("Mill House", "ann", shading(1), day(21))
+  expect broken_by(with_anns_project(), "ann", day(0), slight) == no_full_period
+
+  var revised = project_of("ann")
+  revised.revise(shading(1), day(21))
+  expect broken_by(with_anns_project(), "ann", day(0), revised) is none
+  expect broken_by(district_with(revised), "ann", day(0), slight) == no_full_period
+
+  long = district_with(Project.submit("Mill House", "ann", shading(50), day(22)))
+  expect broken_by(long, "ann", day(0), revised) == no_full_period
 }
 
 // The proof of `State.site` takes the store's word for how an index orders its keys.
