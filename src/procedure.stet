@@ -1,7 +1,7 @@
 // What every change to a project has to keep to, whichever route makes it. `State.rules` applies
 // these. They call none of Project's methods, so that one slip can't change both.
 import server/saved_state { Tx }
-import ./project { Period, Project }
+import ./project { Approval, Period, Project }
 import ./state { State }
 import ./study
 
@@ -72,4 +72,33 @@ pub fn gives_full_periods(was: Project?, project: Project, closes_at: Moment) ->
   })
 
   is_none_cut_short and is_each_new_one_full and is_each_owner_told
+}
+
+// An approval lasts until `lapses_at`, or as long as its exception does. Until then the project can
+// be built, or withdrawn by its applicant, and after that it never changes.
+pub fn keeps_approval(
+  after: State,
+  tx: Tx,
+  id: Str,
+  was: Project?,
+  project: Project,
+  lapses_at: Moment,
+) -> Bool {
+  earlier = was else return project.stage == :submitted
+  if project.stage == :withdrawn and tx.user_id != project.applicant { return false }
+
+  match earlier.stage {
+    :submitted | :returned | :before_panel(_) | :over_limits => match project.stage {
+      :approved(approval) => approval
+        == Approval { at: tx.now, lapses_at: project.exception?.lapses_at else lapses_at }
+      :built => false
+      else => true
+    }
+    :approved(approval) => tx.now < approval.lapses_at and match project.stage {
+      :built => after.buildings.get(id)?.blocks == earlier.design.blocks
+      :withdrawn => true
+      else => false
+    }
+    :built | :refused | :withdrawn => false
+  }
 }

@@ -223,6 +223,14 @@ pub State is saved_state.Stored {
     kept_periods = tx.keeps_rule("owners get their comment periods in full", has_periods)
     proved require kept_periods
 
+    lapses_at = tx.now + terms.current().approval_term
+    is_in_term = projects.all_changes(before.projects, (id, was, now) => {
+      now is some(project) and procedure.keeps_approval(after, tx, id, was, project, lapses_at)
+    })
+
+    kept_term = tx.keeps_rule("an approval stands for its term, and no longer", is_in_term)
+    proved require kept_term
+
     is_recorded = history.all_old_rows(before.history, _ => false)
       and projects.all_changes(
         before.projects,

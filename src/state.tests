@@ -101,10 +101,11 @@ test "only a reviewer or the panel approves a project" {
   now = Moment.epoch()
   approved.recommend(
     Hearing { member: "rae", version: 1, study: design(wall).study, now },
-    now + 1h,
+    day(100),
   )
   expect is_allowed(before, "rae", 0, state => state.save("mill", approved))
-  expect not is_allowed(before, "ann", 0, state => state.save("mill", approved))
+  expect broken_by(before, "ann", now, approved)
+    == "only a reviewer or the panel approves a project"
 }
 
 fn day(number: Int) -> Moment { Moment.epoch() + 24h * number }
@@ -211,6 +212,51 @@ test "a newly affected garden can't go without a period, and a period can't be c
 
   long = district_with(Project.submit("Mill House", "ann", shading(50), day(22)))
   expect broken_by(long, "ann", day(0), revised) == no_full_period
+}
+
+const out_of_term = "an approval stands for its term, and no longer"
+
+fn approved_until(lapses_at: Moment) -> Project {
+  var project = project_of("ann")
+  project.recommend(hearing("rae", project, day(0)), lapses_at)
+  project
+}
+
+test "an approval is for the term that the office has set, and can't be changed later" {
+  other = approved_until(day(100) + each(-1ms, 1ms))
+  before = district_with(project_of("ann"), ["rae"], :reviewer)
+  expect broken_by(before, "rae", day(0), other) == out_of_term
+  expect broken_by(district_with(other), "ann", day(0), project_of("ann")) == out_of_term
+}
+
+test "only a live approval is built, and it leaves a building of the same blocks" {
+  approved = approved_until(day(100))
+  var built = copy approved
+  built.complete(day(0))
+
+  (was, now, height) =
+    (each(approved, project_of("ann")), each(day(100) - 1ms, day(100)), each(0, 4, 5))
+  broken = broken_rule(district_with(was), "office", now, office_role, state => {
+    state.save("mill", built)
+    if shapes.Length.of(shapes.Meters.units(height * 100)) is some(tall) {
+      state.buildings.put("mill", Building {
+        name: "Mill House",
+        blocks: [Block { ..wall, height: tall }],
+      })
+    }
+  })
+
+  is_valid = was.stage is :approved(_) and now < day(100) and height == 5
+  expect broken == if is_valid { none } else { some(out_of_term) }
+}
+
+test "only its applicant withdraws a project, and that's final" {
+  was = each(project_of("ann"), approved_until(day(100)))
+  var withdrawn = copy was
+  withdrawn.withdraw(day(0))
+  expect broken_by(district_with(was), "ann", day(0), withdrawn) is none
+  expect broken_by(district_with(was), "bo", day(0), withdrawn) == out_of_term
+  expect broken_by(district_with(withdrawn), "ann", day(0), project_of("ann")) == out_of_term
 }
 
 // The proof of `State.site` takes the store's word for how an index orders its keys.
