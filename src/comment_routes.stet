@@ -1,13 +1,15 @@
 // The routes by which garden owners learn of a project, and comment on it.
 import json { Json }
 import server/http { Request, Response, SignedIn }
+import server/saved_state { Tx }
 import server/verbs { Verbs }
 import ./access
 import ./changes
 import ./history { Comment, Words }
 import ./paging { Listed, Wanted }
+import ./project { max_comments_per_period }
 import ./project_view { PeriodView }
-import ./state { database }
+import ./state { database, State }
 
 pub fn add_routes(edit router: http.Router<Text>) {
   router.read("GET /notices", list_notices)
@@ -36,11 +38,23 @@ fn list_notices(caller: SignedIn<Text>, request: Request, wanted: Wanted) -> Lis
 data NewComment is Json { garden: Text, text: Words }
 
 fn add_comment(caller: SignedIn<Text>, request: Request, id: Str, new: NewComment) -> Response {
-  database.write(request, caller, (state, tx) => {
-    access.check_owner(state, tx, new.garden)
-    changes.act_on(edit state, tx, id, project => {
-      project.count_comment(new.garden, tx.user_id, tx.now)
-      :commented(Comment { garden: new.garden, text: new.text })
-    })
+  comment = Comment { garden: new.garden, text: new.text }
+  database.write(request, caller, (state, tx) => save_comment(edit state, tx, id, comment))
+}
+
+fn save_comment(edit state: State, tx: Tx, id: Str, comment: Comment) -> Response {
+  claim succeeds
+    == ((old state).gardens.row(comment.garden)?.owner == tx.user_id
+      and (old state).projects.row(id) is some(found)
+      and found.is_listening(comment.garden, tx.user_id, tx.now)
+      and found.periods[comment.garden].comments < max_comments_per_period)
+  claim if succeeds {
+    state.history.row((id, (old state).history.count_under(id)))?.action == :commented(comment)
+  }
+
+  access.check_owner(state, tx, comment.garden)
+  changes.act_on(edit state, tx, id, project => {
+    project.count_comment(comment.garden, tx.user_id, tx.now)
+    :commented(comment)
   })
 }

@@ -1,6 +1,7 @@
 // What every change to a project has to keep to, whichever route makes it. `State.rules` applies
 // these. They call none of Project's methods, so that one slip can't change both.
 import server/saved_state { Tx }
+import ./history { Event }
 import ./project { Approval, Period, Project }
 import ./state { State }
 import ./study
@@ -101,4 +102,15 @@ pub fn keeps_approval(
     }
     :built | :refused | :withdrawn => false
   }
+}
+
+// A comment is saved under its author's name, and they own the garden and have an open period.
+pub fn is_from_owner(before: State, tx: Tx, id: Str, event: Event) -> Bool {
+  :commented(comment) = event.action else return true
+  event.by == tx.user_id
+    and before.gardens.get(comment.garden)?.owner == tx.user_id
+    and before.projects.get(id) is some(project)
+    and project.periods.get(comment.garden) is some(period)
+    and period.owner == tx.user_id
+    and tx.now < period.closes_at
 }

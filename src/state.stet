@@ -240,6 +240,13 @@ pub State is saved_state.Stored {
       tx.keeps_rule("every change to a project is added to its history, for good", is_recorded)
     proved require kept_history
 
+    is_by_owner = history.all_changes(before.history, ((id, _), _, now) => {
+      now is some(event) and procedure.is_from_owner(before, tx, id, event)
+    })
+
+    kept_comments = tx.keeps_rule("only a garden's owner comments, in their period", is_by_owner)
+    proved require kept_comments
+
     // This one is only proved, since making the study again would hold up every other writer.
     if not tx.skips_proof {
       proved require every id: Text {

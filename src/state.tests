@@ -1,6 +1,7 @@
 // These tests break each rule in `State.rules` on purpose. The routes never do, so nothing else
 // would notice if a rule were weakened or removed.
 import settings
+import ./history { Comment }
 import ./project { Design, Hearing }
 import ./exception { Exception }
 import ./study { Loss, Study }
@@ -257,6 +258,21 @@ test "only its applicant withdraws a project, and that's final" {
   expect broken_by(district_with(was), "ann", day(0), withdrawn) is none
   expect broken_by(district_with(was), "bo", day(0), withdrawn) == out_of_term
   expect broken_by(district_with(withdrawn), "ann", day(0), project_of("ann")) == out_of_term
+}
+
+test "only a garden's present owner comments, under their own name, in a period of their own" {
+  (member, author, owner) = (each("olga", "bo"), each("olga", "bo"), each("olga", "bo"))
+  now = each(day(21) - 1ms, day(21))
+  project = Project.submit("Mill House", "ann", shading(50), day(21))
+  var before = district_with(project)
+  before.gardens.put("lawn", Garden { ..lawn, owner })
+
+  broken = broken_rule(before, member, now, make_edit: state => {
+    comment = Comment { garden: "lawn", text: "Our beans!" }
+    state.save_project(saved_state.fake_tx(author, now), "mill", project, :commented(comment))
+  })
+
+  expect (broken is none) == ((member, author, owner) == ("olga", "olga", "olga") and now < day(21))
 }
 
 // The proof of `State.site` takes the store's word for how an index orders its keys.
