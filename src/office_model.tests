@@ -1,0 +1,184 @@
+// A plain model of the review, written from NOTES.md and sharing no code with the service. It has
+// two lawns of 10 rows, each with a wall to its south that shades a row for each meter of height.
+// Time goes by in hours. A comment period lasts one, and an approval three.
+
+pub type Lawn = Int where 0 <= it <= 1
+pub type Owner = olga | pat
+pub type Rows = Int where 0 <= it <= 6
+pub type Walls = [Rows; 2]  // by lawn
+
+// The rows of a lawn that were dark already, and those that a design takes.
+pub data Loss { lawn: Lawn, owner: Owner, dark: Int, taken: Int }
+
+fn Loss.is_over(self, percent: Int) -> Bool { @taken * 100 > percent * (10 - @dark) }
+
+fn Loss.is_larger_than(self, other: Loss) -> Bool {
+  @taken * (10 - other.dark) > other.taken * (10 - @dark)
+}
+
+data Period { about: Loss, revision: Int, closes: Int }
+data Limits { height: Int, percent: Int, lapses: Int }  // The percent is for both lawns.
+
+pub type Status =
+  | in_review
+  | returned
+  | before_panel
+  | over_limits
+  | approved
+  | built
+  | refused
+  | withdrawn
+
+pub data Plan {
+  walls: Walls,
+  losses: List<Loss>,
+  revision: Int = 1,
+  status: Status = :in_review,
+  periods: [Period?; 2] = [none, none],
+  limits: Limits? = none,
+  lapses: Int = 0,
+}
+
+pub data Office { hour: Int = 0, owners: [Owner; 2] = [:olga, :pat], plans: List<Plan> = [] }
+
+// The service's code for a request that it has to refuse.
+pub data Refused { code: Text }
+
+fn check(is_allowed: Bool, code: Str) {
+  if not is_allowed { fail Refused { code } }
+}
+
+fn Plan.passes(self) -> Bool { not @losses.any(loss => loss.is_over(20)) }
+
+fn Plan.is_undecided(self) -> Bool {
+  @status is :in_review | :returned | :before_panel | :over_limits
+}
+
+fn Plan.is_live(self, hour: Int) -> Bool { @status is :approved and hour < @lapses }
+
+fn Plan.has_open_period(self, hour: Int) -> Bool {
+  @periods.any(slot => slot is some(period) and hour < period.closes)
+}
+
+pub fn Plan.shown_status(self, hour: Int) -> Text {
+  match @status {
+    :in_review if @has_open_period(hour) => "commenting"
+    :approved if not @is_live(hour) => "lapsed"
+    else => @status.name
+  }
+}
+
+// Takes up a new study, and opens the periods that it calls for.
+fn Plan.restart(edit self, losses: List<Loss>, hour: Int) {
+  earlier = replace(edit @losses, losses)
+  @status = :in_review
+  for loss in losses {
+    is_news = not earlier.any(was => was.lawn == loss.lawn and was.owner == loss.owner)
+    was_asked = @periods[loss.lawn] is some(period)
+      and (period.about.owner, period.revision) == (loss.owner, @revision)
+      and not loss.is_larger_than(period.about)
+    if is_news or not (@passes() or was_asked) {
+      @periods[loss.lawn] = Period { about: loss, revision: @revision, closes: hour + 1 }
+    }
+  }
+}
+
+fn Plan.approve_within_limits(edit self, hour: Int, otherwise: Status) {
+  @status = otherwise
+  limits = @limits else return
+  fits = @walls.all(height => height <= limits.height)
+    and not @losses.any(loss => loss.is_over(limits.percent))
+  if fits and hour < limits.lapses {
+    @status = :approved
+    @lapses = limits.lapses
+  }
+}
+
+pub fn Office.losses(self, walls: Walls) -> List<Loss> {
+  standing = @plans.filter(plan => plan.status is :built or plan.is_live(@hour))
+  var losses = List<Loss>()
+  for lawn in 0..2 {
+    dark = standing.map(plan => plan.walls[lawn]).max() else 0
+    if walls[lawn] > dark {
+      losses.push(Loss { lawn, owner: @owners[lawn], dark, taken: walls[lawn] - dark })
+    }
+  }
+
+  losses
+}
+
+pub fn Office.submit(edit self, walls: Walls) {
+  var plan = Plan { walls, losses: @losses(walls) }
+  plan.restart(@losses(walls), @hour)
+  @plans.push(plan)
+}
+
+pub fn Office.revise(edit self, at: Int, walls: Walls) {
+  check(@plans[at].is_undecided(), "wrong_stage")
+  @plans[at].walls = walls
+  @plans[at].revision += 1
+  @plans[at].restart(@losses(walls), @hour)
+}
+
+pub fn Office.is_outdated(self, at: Int) -> Bool { @losses(@plans[at].walls) != @plans[at].losses }
+
+pub fn Office.reassess(edit self, at: Int) {
+  check(@plans[at].status is :in_review | :before_panel, "wrong_stage")
+  if @is_outdated(at) { @plans[at].restart(@losses(@plans[at].walls), @hour) }
+}
+
+fn Office.hear(self, at: Int, status: Status) {
+  check(@plans[at].status == status, "wrong_stage")
+  check(not @is_outdated(at), "study_outdated")
+  check(not @plans[at].has_open_period(@hour), "comments_open")
+}
+
+pub fn Office.send_back(edit self, at: Int) {
+  @hear(at, :in_review)
+  @plans[at].status = :returned
+}
+
+pub fn Office.recommend(edit self, at: Int) {
+  @hear(at, :in_review)
+  edit plan = @plans[at]
+  if plan.passes() {
+    plan.status = :approved
+    plan.lapses = @hour + 3
+  } else {
+    plan.approve_within_limits(@hour, otherwise: :before_panel)
+  }
+}
+
+pub fn Office.grant(edit self, at: Int, height: Int, percent: Int) {
+  @hear(at, :before_panel)
+  @plans[at].limits = Limits { height, percent, lapses: @hour + 3 }
+  @plans[at].approve_within_limits(@hour, otherwise: :over_limits)
+}
+
+pub fn Office.refuse(edit self, at: Int) {
+  @hear(at, :before_panel)
+  @plans[at].status = :refused
+}
+
+pub fn Office.complete(edit self, at: Int) {
+  check(@plans[at].is_live(@hour), "wrong_stage")
+  @plans[at].status = :built
+}
+
+pub fn Office.withdraw(edit self, at: Int) {
+  check(@plans[at].is_undecided() or @plans[at].is_live(@hour), "wrong_stage")
+  @plans[at].status = :withdrawn
+}
+
+pub fn Office.may_comment(self, at: Int, lawn: Lawn, owner: Owner) -> Bool {
+  @owners[lawn] == owner
+    and @plans[at].is_undecided()
+    and @plans[at].periods[lawn] is some(period)
+    and period.about.owner == owner
+    and @hour < period.closes
+}
+
+pub fn Office.comment(self, at: Int, lawn: Lawn, owner: Owner) {
+  check(@owners[lawn] == owner, "not_owner")
+  check(@may_comment(at, lawn, owner), "no_comment_period")
+}

@@ -1,0 +1,187 @@
+// Takes the real server and the model in office_model.tests through the same steps. The proofs say
+// what the routes never do, and this shows that they do what they're asked.
+import json
+import server/scenarios { Reply, TestClient, kill, move_clock, start }
+import ./main
+import ./office_model { Lawn, Office, Owner, Refused, Rows, Walls }
+import ./scenes { District, design, lawn, named, set_up_district }
+import ./shapes { Block, Meters }
+
+with scenarios
+
+type Kind =
+  | submit
+  | revise
+  | reassess
+  | send_back
+  | recommend
+  | grant
+  | refuse
+  | complete
+  | withdraw
+  | comment
+  | hand_over
+  | pass_time
+  | crash
+
+// Each kind uses the fields that it needs. Steps taken at random seldom get a project far, so one
+// that `follows_on` is whatever its project is waiting for.
+data Step {
+  kind: Kind,
+  follows_on: Bool,
+  is_for_latest: Bool,
+  walls: Walls,
+  lawn: Lawn,
+  owner: Owner,
+  max_height: Rows,
+  max_tenths_lost: Rows,
+}
+
+fn next_for(office: Office, at: Int) -> Kind {
+  match office.plans[at].shown_status(office.hour) {
+    "commenting" | "approved" => :pass_time
+    "in_review" | "before_panel" if office.is_outdated(at) => :reassess
+    "in_review" => :recommend
+    "before_panel" => :grant
+    "returned" | "over_limits" => :revise
+    else => :submit
+  }
+}
+
+// A design needs a block, so each has a shed that's far from both lawns.
+fn blocks(walls: Walls) -> List<Block> {
+  var all: List<Block> = [scenes.wall(500, 1)]
+  for at, height in walls {
+    if height > 0 { all.push(scenes.wall(20 * at, Meters.units(100 * height))) }
+  }
+
+  all
+}
+
+type Trial { district: District, office: Office = Office {}, paths: List<Text> = [] }
+
+fn Trial.client(self, owner: Owner) -> TestClient {
+  if owner is :olga { @district.olga } else { @district.pat }
+}
+
+fn Trial.garden(self, at: Lawn) -> Text {
+  if at == 0 { @district.olgas_lawn } else { @district.pats_lawn }
+}
+
+fn Trial.submit(edit self, walls: Walls) {
+  @paths.push(@district.submit(blocks(walls)))
+  @office.submit(walls)
+}
+
+// The server has to accept just what the model does, and refuse the rest for the same reason.
+fn expect_same(reply: Reply, in_model: fn() fails Refused) {
+  in_model() catch refused {
+    expect reply.text_at("error") == refused.code
+    return
+  }
+
+  expect reply.status() == 200
+}
+
+fn Trial.take_step(edit self, step: Step) {
+  at = if step.is_for_latest { @paths.size - 1 } else { @paths.size - 2 }
+  (path, district) = (@paths[at], @district)
+  decision =
+    json.object().put("version", district.pam.get(path).int_at("version")).put("reason", "So.")
+  match if step.follows_on { next_for(@office, at) } else { step.kind } {
+    :submit => @submit(step.walls)
+    :revise => expect_same(
+      district.ann.post("{path}/revisions", design(blocks(step.walls))),
+      () => @office.revise(at, step.walls),
+    )
+    :reassess =>
+      expect_same(district.ann.post("{path}/reassessment", ""), () => @office.reassess(at))
+    :send_back => expect_same(district.review(path, "return"), () => @office.send_back(at))
+    :recommend => expect_same(district.review(path, "recommend"), () => @office.recommend(at))
+    :grant => {
+      (height, percent) = (step.max_height + 3, 10 * step.max_tenths_lost + 30)
+      limits = json.object().put(@garden(0), percent).put(@garden(1), percent)
+      body = decision.put("max_height", height).object("max_percent_lost", limits).finish()
+      expect_same(
+        district.pam.post("{path}/exception", body),
+        () => @office.grant(at, height, percent),
+      )
+    }
+    :refuse =>
+      expect_same(district.pam.post("{path}/refusal", decision.finish()), () => @office.refuse(at))
+    :complete =>
+      expect_same(district.office.post("{path}/completion", ""), () => @office.complete(at))
+    :withdraw => expect_same(district.ann.post("{path}/withdrawal", ""), () => @office.withdraw(at))
+    :comment => {
+      body = json.object().put("garden", @garden(step.lawn)).put("text", "Our beans!").finish()
+      expect_same(
+        @client(step.owner).post("{path}/comments", body),
+        () => @office.comment(at, step.lawn, step.owner),
+      )
+    }
+    :hand_over => {
+      body = lawn(@client(step.owner), 20 * step.lawn)
+      expect district.office.put("/gardens/{@garden(step.lawn)}", body).status() == 200
+      @office.owners[step.lawn] = step.owner
+    }
+    :pass_time => {
+      move_clock(1h)
+      @office.hour += 1
+    }
+    :crash => {
+      kill()
+      start([])
+    }
+  }
+}
+
+fn expect_losses(reply: Reply, at: Str, losses: [office_model.Loss]) {
+  expect reply.int_at("{at}.size") == losses.size
+  for i, loss in losses {
+    expect reply.int_at("{at}.{i}.existing_shade") == 600 * loss.dark
+    expect reply.int_at("{at}.{i}.new_shade") == 600 * loss.taken
+  }
+}
+
+fn Trial.compare(self) {
+  for at in @paths.size - 2..@paths.size {
+    (shown, plan) = (@district.ann.get(@paths[at]), @office.plans[at])
+    expect shown.text_at("status") == plan.shown_status(@office.hour)
+    expect shown.json_at("blocks") == json.encode(blocks(plan.walls))
+    expect_losses(shown, "study.losses", plan.losses)
+  }
+
+  tallest = @district.ann.post("/studies", design(blocks([6, 6])))
+  expect_losses(tallest, "losses", @office.losses([6, 6]))
+
+  for owner in Owner.all {
+    notices = @client(owner).get("/notices")
+    for at, path in @paths {
+      expect notices.contains(path.trim_prefix("/projects/"))
+        == (@office.may_comment(at, 0, owner) or @office.may_comment(at, 1, owner))
+    }
+  }
+}
+
+test "the server agrees with a plain model of the review" (
+  first: Walls,
+  second: Walls,
+  steps: [Step; 30],
+) {
+  set_time_limit(120s)
+  settings = [
+    "OFFICE_NAME=office",
+    "OFFICE_PASSWORD=office password",
+    "COMMENT_PERIOD=1h",
+    "APPROVAL_TERM=3h",
+  ]
+  scenarios.run(main.main, settings: settings, () => {
+    var trial = Trial { district: set_up_district() }
+    trial.submit(first)
+    trial.submit(second)
+    for step in steps {
+      trial.take_step(step)
+      trial.compare()
+    }
+  })
+}
