@@ -168,6 +168,47 @@ test "the panel sets limits, and a revision that meets them is approved after co
   })
 }
 
+test "an exception is saved as the panel gave it, and lapses when they say" {
+  with_server(() => {
+    district = set_up_district()
+    path = district.before_panel()
+    limits = scenes.exception(6, district.olgas_lawn, 55).trim_suffix("}")
+    past = district.pam.post("{path}/exception", limits + `,"lapses_at":"2027-03-22T00:00:00Z"}`)
+    expect past.text_at("error") == "already_lapsed"
+
+    granted = district.pam.post("{path}/exception", limits + `,"lapses_at":"2027-03-23T09:00:00Z"}`)
+    expect granted.json_at("exception.max_height") == "6.00"
+    expect granted.json_at("exception.max_percent_lost.{district.olgas_lawn}") == "55.00"
+    expect district.ann.get("{path}/history").json_at("items.2.action.exception")
+      == granted.json_at("exception")
+
+    move_clock(day - 1m)
+    expect rows_in_shade() == 5
+    move_clock(1m)
+    expect rows_in_shade() == 0
+  })
+}
+
+test "no decision is taken on a version that has been revised since it was read" {
+  with_server(() => {
+    district = set_up_district()
+    path = district.submit([wall(0, 4)])
+    expect district.ann.post("{path}/revisions", design([wall(0, 5)])).status() == 200
+    move_clock(day * 21)
+    for decision in ["recommend", "return"] {
+      body = `{"version":1,"decision":"WORD","reason":"Fine."}`.replace("WORD", decision)
+      expect district.rae.post("{path}/review", body).text_at("error") == "wrong_version"
+    }
+
+    expect district.review(path, "recommend").text_at("status") == "before_panel"
+    limits = scenes.exception(5, district.olgas_lawn, 50)
+    expect district.pam.post("{path}/exception", limits).text_at("error") == "wrong_version"
+    expect district.pam.post("{path}/refusal", `{"version":1,"reason":"Too dark."}`)
+        .text_at("error")
+      == "wrong_version"
+  })
+}
+
 test "when the panel's members grant and refuse at once, only one decision stands" {
   with_server(() => {
     district = set_up_district()
