@@ -1,10 +1,11 @@
 // What every change to a project has to keep to, whichever route makes it. `State.rules` applies
 // these. They call none of Project's methods, so that one slip can't change both.
 import server/saved_state { Tx }
+import ./district { Garden }
 import ./history { Event }
 import ./project { Approval, Period, Project }
 import ./state { State }
-import ./study
+import ./study { Site }
 
 // The project has been returned, recommended, granted an exception or refused.
 fn is_decision(was: Project, project: Project) -> Bool {
@@ -113,4 +114,39 @@ pub fn is_from_owner(before: State, tx: Tx, id: Str, event: Event) -> Bool {
     and project.periods.get(comment.garden) is some(period)
     and period.owner == tx.user_id
     and tx.now < period.closes_at
+}
+
+// The harm that the rules above are there to prevent, in terms of a garden's cells and not a study.
+// Nobody decides on a design that shades their own garden. None that takes more than a garden's
+// allowance is approved, unless its owner's period is over and the panel has allowed that much.
+spec fn wrongs_no_owner(before: State, tx: Tx, was: Project?, project: Project) -> Bool {
+  if was is some(earlier) and is_decision(earlier, project) {
+    before.site(tx.now) returns site and every (id, garden) in site.gardens {
+      blocks = project.design.blocks
+      has_no_stake = garden.owner != tx.user_id or study.shade_from(blocks, site, garden) == 0
+      has_no_stake
+        and if project.stage is :approved(_) {
+          study.takes_at_most(garden.allowance, blocks, site, garden)
+            or is_excepted(project, tx.now, site, id, garden)
+        }
+    }
+  }
+}
+
+spec fn is_excepted(project: Project, now: Moment, site: Site, id: Str, garden: Garden) -> Bool {
+  project.periods.get(id) is some(period)
+    and period.owner == garden.owner
+    and period.revision == project.revision
+    and period.closes_at <= now
+    and project.exception is some(granted)
+    and granted.max_percent_lost.get(id) is some(limit)
+    and study.takes_at_most(limit, project.design.blocks, site, garden)
+    and every block in project.design.blocks { block.height <= granted.max_height }
+}
+
+// `State.rules` proves both of these conditions of every change.
+pub proof fn rules_protect_owners(before: State, tx: Tx, was: Project?, project: Project) {
+  require has_true_study(before, tx.now, was, project)
+  require is_fairly_decided(before, tx, was, project)
+  claim wrongs_no_owner(before, tx, was, project)
 }

@@ -63,7 +63,7 @@ pub fn Study.passes(self) -> Bool {
   not @losses.any(loss => loss.is_significant())
 }
 
-spec fn shade_from(design: [Block], site: Site, garden: Garden) -> Int {
+pub spec fn shade_from(design: [Block], site: Site, garden: Garden) -> Int {
   sunlight.exactly_taken(garden.plots, site.rays, site.standing, design)
 }
 
@@ -72,10 +72,14 @@ spec fn light_of(site: Site, garden: Garden) -> Int {
     - sunlight.exactly_taken(garden.plots, site.rays, [], site.standing)
 }
 
-// The garden loses nothing, or no more than its allowance.
-spec fn spares(design: [Block], site: Site, garden: Garden) -> Bool {
+// The garden loses nothing, or no more than this share of its sunlight.
+pub spec fn takes_at_most(limit: Percent, design: [Block], site: Site, garden: Garden) -> Bool {
   shade = shade_from(design, site, garden)
-  shade == 0 or shade * 10_000 <= garden.allowance.units * light_of(site, garden)
+  shade == 0 or shade * 10_000 <= limit.units * light_of(site, garden)
+}
+
+spec fn spares(design: [Block], site: Site, garden: Garden) -> Bool {
+  takes_at_most(garden.allowance, design, site, garden)
 }
 
 spec fn spares_all(design: [Block], site: Site) -> Bool {
