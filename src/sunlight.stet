@@ -81,6 +81,14 @@ fn newly_shaded_in_plots(plots: [Plot], ray: Ray, standing: [Block], added: [Blo
   plots.sum(plot => newly_shaded_cells(plot, ray, standing_nearby, added_nearby))
 }
 
+spec fn taken_from_cell(x: Int, y: Int, rays: [Ray], standing: [Block], added: [Block]) -> Int {
+  rays.sum(ray => if is_lost(standing, added, ray, x, y) { ray.minutes } else { 0 })
+}
+
+spec fn is_grid_of(rows: [List<Int>], plot: Plot) -> Bool {
+  rows.size == plot.depth and every row in rows { row.size == plot.width }
+}
+
 // The same for each cell of one plot, in minutes. The rows go from south to north.
 pub fn taken_by_cell(
   plot: Plot,
@@ -88,17 +96,58 @@ pub fn taken_by_cell(
   standing: [Block],
   added: [Block],
 ) -> List<List<Int>> {
+  claim is_grid_of(result, plot)
+  claim every y in 0..plot.depth {
+    every x in 0..plot.width {
+      result[y][x] == taken_from_cell(plot.x + x, plot.y + y, rays, standing, added)
+    }
+  }
+
   area = plot.area()
   var rows = List.filled(plot.depth, List.filled(plot.width, 0))
-  for ray in rays {
+  for at, ray in rays {
+    invariant is_grid_of(rows, plot)
+    invariant every y in 0..plot.depth {
+      every x in 0..plot.width {
+        rows[y][x] == taken_from_cell(plot.x + x, plot.y + y, rays[..at], standing, added)
+      }
+    }
+
     added_shadows = shadows_on(area, ray, added)
     if added_shadows.is_empty() { continue }
 
     standing_shadows = shadows_on(area, ray, standing)
+    spec earlier = rows
     for row in 0..plot.depth {
+      invariant is_grid_of(rows, plot)
+      invariant every y in 0..plot.depth {
+        every x in 0..plot.width {
+          rows[y][x]
+            == earlier[y][x]
+              + if y < row and is_lost(standing, added, ray, plot.x + x, plot.y + y) {
+                ray.minutes
+              } else {
+                0
+              }
+        }
+      }
+
       before = spans_in_row(standing_shadows, area.columns, plot.y + row)
       after = spans_in_row(added_shadows, area.columns, plot.y + row)
+      spec at_row = rows
       for column in 0..plot.width {
+        invariant is_grid_of(rows, plot)
+        invariant every y in 0..plot.depth { y == row or rows[y] == at_row[y] }
+        invariant every i in 0..plot.width {
+          rows[row][i]
+            == at_row[row][i]
+              + if i < column and is_lost(standing, added, ray, plot.x + i, plot.y + row) {
+                ray.minutes
+              } else {
+                0
+              }
+        }
+
         x = plot.x + column
         if after.any(span => span.has(x)) and not before.any(span => span.has(x)) {
           rows[row][column] += ray.minutes
