@@ -22,6 +22,15 @@ fn are_apart(plots: [Plot]) -> Bool {
 // sunlight that one project may take without an exception.
 pub data Garden { name: Name, owner: Text, plots: Plots, allowance: Percent }
 
+// A study adds a garden's plots up, and that counts each of its cells once.
+pub proof fn no_cell_is_in_two_plots(garden: Garden, x: Int, y: Int) {
+  claim every i in 0..garden.plots.size {
+    every j in 0..i {
+      not (garden.plots[i].has(x, y) and garden.plots[j].has(x, y))
+    }
+  }
+}
+
 pub const usual_allowance: Percent = 20
 
 pub data Building { name: Name, blocks: Blocks }

@@ -25,6 +25,10 @@ pub data Plot is Json { x: PlotCoordinate, y: PlotCoordinate, width: PlotLength,
 
 pub fn Plot.cells(self) -> Int { @width * @depth }
 
+pub spec fn Plot.has(self, x: Int, y: Int) -> Bool {
+  @x <= x < @x + @width and @y <= y < @y + @depth
+}
+
 pub fn Plot.overlaps(self, other: Plot) -> Bool {
   @x < other.x + other.width
     and other.x < @x + @width

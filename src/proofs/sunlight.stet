@@ -101,3 +101,48 @@ pub proof fn lower_takes_less(
     }
   }
 }
+
+// Shade that's already there and new shade add up to what all of the blocks take together, so no
+// minute is counted as both. Nor can they take more than the sun gives.
+pub proof fn shade_adds_up(plots: [Plot], rays: [Ray], standing: [Block], added: [Block]) {
+  claim exactly_taken(plots, rays, [], standing) + exactly_taken(plots, rays, standing, added)
+    == exactly_taken(plots, rays, [], standing + added)
+  claim exactly_taken(plots, rays, [], standing + added) <= exact_open_sky(plots, rays)
+
+  spec both = standing + added
+  prove every ray in rays {
+    lost_in_plots(plots, ray, [], standing) + lost_in_plots(plots, ray, standing, added)
+        == lost_in_plots(plots, ray, [], both)
+      and lost_in_plots(plots, ray, [], both) <= plots.sum(plot => plot.width * plot.depth)
+  } by {
+    prove every plot in plots {
+      lost_in_plot(plot, ray, [], standing) + lost_in_plot(plot, ray, standing, added)
+          == lost_in_plot(plot, ray, [], both)
+        and lost_in_plot(plot, ray, [], both) <= plot.width * plot.depth
+    } by {
+      plot_adds_up(plot, ray, standing, added)
+    }
+  }
+
+  prove every ray in rays {
+    ray.minutes * lost_in_plots(plots, ray, [], standing)
+        + ray.minutes * lost_in_plots(plots, ray, standing, added)
+      == ray.minutes * lost_in_plots(plots, ray, [], both)
+  }
+
+  spec cells = plots.sum(plot => plot.width * plot.depth)
+  sum_le(rays, ray => ray.minutes * lost_in_plots(plots, ray, [], both), ray => cells * ray.minutes)
+  sum_scaled(rays, cells, ray => ray.minutes, ray => cells * ray.minutes)
+}
+
+proof fn plot_adds_up(plot: Plot, ray: Ray, standing: [Block], added: [Block]) {
+  claim lost_in_plot(plot, ray, [], standing) + lost_in_plot(plot, ray, standing, added)
+    == lost_in_plot(plot, ray, [], standing + added)
+  claim lost_in_plot(plot, ray, [], standing + added) <= plot.width * plot.depth
+
+  prove every y in plot.y..plot.y + plot.depth {
+    lost_in_row(plot, y, ray, [], standing) + lost_in_row(plot, y, ray, standing, added)
+        == lost_in_row(plot, y, ray, [], standing + added)
+      and lost_in_row(plot, y, ray, [], standing + added) <= plot.width
+  }
+}
