@@ -141,6 +141,7 @@ pub fn may_shade(block: Block, ray: Ray, area: Area) -> Bool {
       }
     }
   } by {
+    // From west to east, the center's offset from the footprint is within the area's.
     offset_bounds(
       100 * x + 50,
       100 * area.columns.start,

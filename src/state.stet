@@ -110,11 +110,6 @@ fn State.built_blocks(self, apart_from: Str?) -> List<Block> {
   var blocks = List<Block>()
   for row in @buildings.all() {
     invariant every block in blocks { @is_built(block, apart_from) }
-    invariant every id: Text {
-      if id != apart_from and @buildings.row(id) is some(building) {
-        _rest.rows_left().has(id) or every block in building.blocks { blocks.has(block) }
-      }
-    }
 
     if row.key() != apart_from { blocks.extend(row.value().blocks) }
   }

@@ -106,7 +106,6 @@ pub fn taken_by_cell(
   area = plot.area()
   var rows = List.filled(plot.depth, List.filled(plot.width, 0))
   for at, ray in rays {
-    invariant is_grid_of(rows, plot)
     invariant every y in 0..plot.depth {
       every x in 0..plot.width {
         rows[y][x] == taken_from_cell(plot.x + x, plot.y + y, rays[..at], standing, added)
@@ -137,7 +136,6 @@ pub fn taken_by_cell(
       spec at_row = rows
       for column in 0..plot.width {
         invariant is_grid_of(rows, plot)
-        invariant every y in 0..plot.depth { y == row or rows[y] == at_row[y] }
         invariant every i in 0..plot.width {
           rows[row][i]
             == at_row[row][i]

@@ -132,7 +132,6 @@ pub proof fn shade_adds_up(plots: [Plot], rays: [Ray], standing: [Block], added:
 
   spec cells = plots.sum(plot => plot.width * plot.depth)
   sum_le(rays, ray => ray.minutes * lost_in_plots(plots, ray, [], both), ray => cells * ray.minutes)
-  sum_scaled(rays, cells, ray => ray.minutes, ray => cells * ray.minutes)
 }
 
 proof fn plot_adds_up(plot: Plot, ray: Ray, standing: [Block], added: [Block]) {
