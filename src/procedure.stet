@@ -64,14 +64,16 @@ pub fn gives_full_periods(was: Project?, project: Project, closes_at: Moment) ->
         and period == Period { ..old_period, comments: period.comments })
   })
 
-  is_each_owner_told = project.design.study.losses.all(loss => {
-    earlier.design.study.losses.any(
-      old_loss => old_loss.garden == loss.garden and old_loss.owner == loss.owner
-    )
-      or (project.periods.get(loss.garden) is some(period)
-        and period.owner == loss.owner
-        and period.closes_at >= closes_at)
-  })
+  // Comparing the studies first spares a comment or a decision the search.
+  is_each_owner_told = project.design.study == earlier.design.study
+    or project.design.study.losses.all(loss => {
+      earlier.design.study.losses.any(
+        old_loss => old_loss.garden == loss.garden and old_loss.owner == loss.owner
+      )
+        or (project.periods.get(loss.garden) is some(period)
+          and period.owner == loss.owner
+          and period.closes_at >= closes_at)
+    })
 
   is_none_cut_short and is_each_new_one_full and is_each_owner_told
 }
