@@ -189,6 +189,16 @@ test "an exception is saved as the panel gave it, and lapses when they say" {
   })
 }
 
+test "a design is held back by either of the panel's limits alone" {
+  (height, percent): (shapes.Length, Int) = (each(4.99, 5), each(49, 50))
+  with_server(() => {
+    district = set_up_district()
+    limits = scenes.exception(height, district.olgas_lawn, percent)
+    expect district.pam.post("{district.before_panel()}/exception", limits).text_at("status")
+      == if height == 5 and percent == 50 { "approved" } else { "over_limits" }
+  })
+}
+
 test "no decision is taken on a version that has been revised since it was read" {
   with_server(() => {
     district = set_up_district()
