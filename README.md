@@ -100,29 +100,61 @@ has `items` and `next`, and takes `?from=NEXT&limit=50`. An error has an `error`
 `GET /healthz` needs no token.
 
 ## What's proved, and what's tested
-Proved, for any blocks, gardens and directions of the sun that the code is given:
-- A study's figures equal a count of each cell. A cell loses its minutes once however many blocks
-  shade it, and shade that's already there isn't counted as new. No garden that loses light is left
-  out.
-- A design passes exactly when no garden loses more than its allowance. It passes at the suggested
-  height, and at no greater one up to its own.
-- A revision opens a comment period for each garden that the last study didn't affect. If any loss is
-  significant, a submission or a revision opens one for every affected garden. No period is cut short.
-- An approved project's periods had all closed, and it passes or is within its exception's limits.
-- No review or decision is taken from the applicant, from an affected owner, or while a period is
-  open. The panel's decision isn't taken from whoever recommended the design.
+The numbers in brackets are those of the rules in NOTES.md.
 
-Only tested:
+**Proved of a study,** for any blocks, gardens and directions of the sun:
+- Its figures, and each cell of the map, equal a count of each cell. A cell loses its minutes once
+  however many blocks shade it, and no cell is in two of a garden's plots [1].
+- Shade that's already there isn't counted as new. The two add up to what all of the blocks take
+  together [2]. No garden that loses light is left out.
+- Existing shade is from every building and every approval that hasn't lapsed, and from nothing
+  else [3]. A project's map leaves out the project itself.
+- A design passes exactly when no garden loses more than its allowance. In the district as it was
+  studied, it passes at the suggested height, and at no greater one up to its own [6].
+
+**Proved of every change that any route saves,** by `State.rules` and src/procedure.stet:
+- A study that's saved is of the project's own blocks, in the district as it is at that change. So are
+  the losses on which a project is decided.
+- A revision or a reassessment opens a period for each garden that the last study didn't affect, or
+  that has a new owner. A period opens for the office's full term, and its end never moves earlier.
+  Nothing is decided while one is open [4].
+- A design that takes more than a garden's allowance is approved only after that owner's period for
+  this revision, and within an exception that names the garden and allows that loss and height [5].
+- Only a reviewer returns or recommends, and only the panel grants or refuses. Neither is the
+  applicant or an affected owner [7], and the panel's member isn't whoever recommended the design.
+- An approval is for the office's term, or for its exception's. Until it lapses, the only changes are
+  its applicant's withdrawal, and its completion, which leaves a building of the same blocks. A
+  project that's lapsed, built, refused or withdrawn never changes again [3].
+- A comment is from the garden's present owner, in an open period of their own.
+- Only the office changes roles and the district, only the applicant changes a design, and a project's
+  history only grows.
+
+All but the first of those also rest on checks that run at each change.
+
+**Proved to be accepted,** by the functions that the routes call:
+- An owner with an open period on an undecided project can comment, up to the quota, and the comment
+  is saved.
+- A fair review, refusal or exception is taken, and only for the project's current version. An
+  exception is saved with the limits that it's given.
+- A recommendation approves a design that passes, or that fits an exception which hasn't lapsed. A new
+  exception approves a design that fits it.
+- A revision, a reassessment, a withdrawal and a completion are taken at just the stages that allow
+  them, and a revision only up to the quota.
+
+The proofs take the store's word for its tables and indexes, and for who is signed in. They go by the
+machine's clock, so setting that back can bring a lapsed approval back.
+
+**Only tested:**
 - Turning angles into directions, and that the formula for a shadow is no larger than the real one.
-  Both are compared with a model that follows each line to the sun. The map of cells is compared with
-  the totals.
-- Finding the buildings and approvals that count, so also that an approval stops counting when it
-  lapses.
-- That the routes pass the rules the right caller, time and study, including when requests race or
-  the server crashes. Who may call each route, and who may comment.
+  Both are compared with a model that follows each line to the sun.
+- That a route accepts a valid request, passes on the blocks, the version and the limits that were
+  sent, and replies with the right status, figures and notices. src/procedure.tests compares the
+  server with a plain model of the review, through generated steps and restarts.
+- Who may ask for a reassessment, and that a guest gets nothing.
+- That a study is made again if the district changes under it, that `district_changed` saves nothing,
+  and that a retried request is done once.
 
-Checked on every change: only the office changes roles and the district, only the applicant changes a
-design, only a reviewer or a panel member approves one, and a project's history only grows.
+**Only checked at run time:** an applicant's quota of projects, and the sizes in a request.
 
 test/run.py takes the built server through a town of 10,000 blocks, 200 gardens and 500 sun
 positions. There, a study of 50 towers beside a 10-hectare park takes about 2 s, and one that shades
