@@ -38,7 +38,9 @@ pub fn is_fairly_decided(before: State, tx: Tx, was: Project?, project: Project)
     :submitted => before.roles.get(member) == :reviewer
       and not is_granted
       and (project.stage is :returned | :approved(_) or project.stage == :before_panel(member))
-    :before_panel(reviewer) => before.roles.get(member) == :panel and member != reviewer
+    :before_panel(reviewer) => before.roles.get(member) == :panel
+      and member != reviewer
+      and project.stage is (:over_limits | :approved(_) | :refused)
     :returned | :over_limits | :approved(_) | :built | :refused | :withdrawn => false
   }
 

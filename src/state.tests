@@ -182,7 +182,12 @@ test "only the panel grants an exception, on someone else's recommendation" {
   expect broken_by(district_with(submitted, ["pam"], :panel), "pam", day(21), granted) == unfair
   expect broken_by(reviewers, "rae", day(21), granted) == unfair
 
-  // Nor can an exception come with a revision.
+  // The panel doesn't do a reviewer's part either.
+  var returned = copy submitted
+  returned.return_to_applicant(hearing("pam", submitted, day(21)))
+  expect broken_by(panel, "pam", day(21), returned) == unfair
+
+  // An exception can't come with a revision.
   if granted.stage is :over_limits {
     granted.revise(shading(50), day(42))
     expect broken_by(panel, "ann", day(21), granted) == unfair
