@@ -108,7 +108,7 @@ The numbers in brackets are those of the rules in NOTES.md.
 - Shade that's already there isn't counted as new. The two add up to what all of the blocks take
   together [2]. No garden that loses light is left out.
 - Existing shade is from every building and every approval that hasn't lapsed, and from nothing
-  else [3]. A project's map leaves out the project itself.
+  else [3].
 - A design passes exactly when no garden loses more than its allowance. In the district as it was
   studied, it passes at the suggested height, and at no greater one up to its own [6].
 
@@ -129,7 +129,7 @@ The numbers in brackets are those of the rules in NOTES.md.
 - Only the office changes roles and the district, only the applicant changes a design, and a project's
   history only grows.
 
-All but the first of those also rest on checks that run at each change.
+Each change is checked against those rules as it's saved too, except that no study is made again.
 
 **Proved to be accepted,** by the functions that the routes call:
 - An owner with an open period on an undecided project can comment, up to the quota, and the comment
@@ -150,7 +150,8 @@ machine's clock, so setting that back can bring a lapsed approval back.
 - That a route accepts a valid request, passes on the blocks, the version and the limits that were
   sent, and replies with the right status, figures and notices. src/procedure.tests compares the
   server with a plain model of the review, through generated steps and restarts.
-- Who may ask for a reassessment, and that a guest gets nothing.
+- Who may ask for a reassessment, that a guest gets nothing, and that a project's map leaves the
+  project out of the existing shade.
 - That a study is made again if the district changes under it, that `district_changed` saves nothing,
   and that a retried request is done once.
 
