@@ -40,6 +40,16 @@ fn set_up_customer(name: Str) -> Customer {
   expect office.post("{paths[1]}/completion", "").status() == 200
   expect member.post("{paths[3]}/revisions", design([wall(x, 9)])).status() == 200
 
+  // That approval has outdated the other studies, so the panel needs new projects to decide on.
+  later = List.filled_by(2, _ => "/projects/{create(member, "/projects", named([wall(x, 7)]))}")
+  wait(2s)
+  for path in later {
+    body = `{"version":1,"decision":"recommend","reason":"Fine."}`
+    expect reviewer.post("{path}/review", body).status() == 200
+  }
+
+  expect panel.post("{later[0]}/exception", scenes.exception(6, garden, 30)).status() == 200
+
   Customer {
     people: [member],
     staff: [office, reviewer, panel],
