@@ -118,7 +118,6 @@ pub fn taken_by_cell(
     standing_shadows = shadows_on(area, ray, standing)
     spec earlier = rows
     for row in 0..plot.depth {
-      invariant is_grid_of(rows, plot)
       invariant every y in 0..plot.depth {
         every x in 0..plot.width {
           rows[y][x]
