@@ -41,6 +41,14 @@ def call(token, method, path, body=None, status=200):
     return json.loads(text) if text else None
 
 
+def send(token, path, body):
+    """Posts a request, and returns its connection without waiting for the response."""
+    connection = http.client.HTTPConnection("127.0.0.1", PORT, timeout=60)
+    headers = {"Content-Type": "application/json", "Authorization": f"Bearer {token}"}
+    connection.request("POST", path, json.dumps(body), headers)
+    return connection
+
+
 def log_in(name):
     return call(None, "POST", "/login", {"name": name, "password": f"{name} password"})["token"]
 
@@ -153,6 +161,14 @@ try:
 
     giants = [block(-2000 + 80 * i, -3100, 1000, 1000 - i) for i in range(50)]
     timed("study the largest design", ann, "POST", "/studies", {"blocks": giants})
+
+    # However many studies one member asks for, another's is made in time. Nor do they delay a shutdown.
+    eve, _ = join("eve")
+    requests = [("/studies", {"blocks": giants}), ("/projects", {"name": "Giants", "blocks": giants})]
+    flood = [send(eve, *request) for request in requests * 100]
+    time.sleep(1)
+    taller = {"name": "Tower", "blocks": [block(150, -100, 50, 400)]}
+    timed("submit beside 200 other studies", ann, "POST", "/projects", taller, 201)
 
     server.terminate()
     assert server.wait(timeout=30) == 0
