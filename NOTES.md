@@ -54,5 +54,7 @@ The spec leaves these open. Each says what was chosen.
   hundredth of a degree, and plots in whole meters. A name has up to 120 characters, and a comment or
   a reason 4,000.
 - Quotas: 1,000 projects for an applicant, 100 revisions for a project, and 20 comments in a period.
+- A member's studies and maps are made one at a time, including those for a submission or a decision.
+  One that has waited 20 s for its turn gets 429 `too_many_studies`, and saves nothing.
 - A request that needs more than 30 s fails and saves nothing. So does one whose district changes
   during three studies in a row, with 409 `district_changed`.

@@ -154,6 +154,8 @@ machine's clock, so setting that back can bring a lapsed approval back.
   project out of the existing shade.
 - That a study is made again if the district changes under it, that `district_changed` saves nothing,
   and that a retried request is done once.
+- That one member's studies leave room for another's. It's proved that every study waits for a turn,
+  but not how turns are given out.
 
 **Only checked at run time:** an applicant's quota of projects, and the sizes in a request.
 

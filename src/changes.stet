@@ -8,6 +8,7 @@ import ./project_view
 import ./shapes { Blocks }
 import ./state { database, State }
 import ./study { Site, Study }
+import ./turns
 
 // Edits a project, adds what `act` did to its history, and responds with the project. `act` returns
 // none if there was nothing to do.
@@ -55,8 +56,7 @@ pub fn write_with_study(
   change: fn(edit State, edit Tx, Design) -> Response fails error.Error,
 ) -> Response {
   for _ in 0..max_study_attempts {
-    now = Clock.now()
-    survey = database.read(request, state => Survey.of(state.site(now), choose(state)))
+    survey = turns.read(request, caller, (state, now) => Survey.of(state.site(now), choose(state)))
 
     return database.write(request, caller, (state, tx) => {
       if not survey.is_of(state.site(tx.now), choose(state)) {

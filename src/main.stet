@@ -9,7 +9,6 @@ import server/config
 import server/http
 import server/members
 import server/saved_state
-import server/slots
 import ./accounts
 import ./comment_routes
 import ./district_routes
@@ -19,9 +18,10 @@ import ./shadow
 import ./state { database, office_role }
 import ./study_routes
 import ./terms
+import ./turns
 
 // Shadows can take seconds of work, so no route looks for one without waiting for a turn.
-claim before shadow.may_shade(_, _, _) inside slots.run_when_free { true }
+claim before shadow.may_shade(_, _, _) inside turns.read { true }
 
 fn add_routes(edit router: http.Router<Text>) {
   accounts.add_routes(edit router)

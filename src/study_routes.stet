@@ -5,12 +5,12 @@ import server/http { Request, SignedIn }
 import server/verbs { Verbs }
 import ./district { Percent }
 import ./shapes { Blocks, Length, Plot }
-import ./state { database }
 import ./study { Loss, Study }
 import ./sunlight
+import ./turns
 
 pub fn add_routes(edit router: http.Router<Text>) {
-  // These can take seconds, so they run behind other work, and no one caller can hold every slot.
+  // These can take seconds, so they run behind other work.
   router.with(http.Options { slow: :cut }, group => {
     group.read("POST /studies", try_design)
     group.read("GET /projects/:id/shade/:garden", show_shade)
@@ -58,9 +58,8 @@ pub fn study_view(found: Study) -> StudyView {
 
 data Design is Json { blocks: Blocks }
 
-fn try_design(_: SignedIn<Text>, request: Request, design: Design) -> StudyView {
-  now = Clock.now()
-  database.read(request, state => study_view(Study.of(state.site(now), design.blocks)))
+fn try_design(caller: SignedIn<Text>, request: Request, design: Design) -> StudyView {
+  turns.read(request, caller, (state, now) => study_view(Study.of(state.site(now), design.blocks)))
 }
 
 // Each grid has a number of minutes for each cell, in rows from south to north.
@@ -68,9 +67,8 @@ data PlotShade { plot: Plot, existing_shade: List<List<Int>>, new_shade: List<Li
 data ShadeMap is Json { minutes_of_sun: Int, plots: List<PlotShade> }
 
 // Shows where a project's shade falls, in the district as it is now.
-fn show_shade(_: SignedIn<Text>, request: Request, id: Str, garden: Str) -> ShadeMap {
-  now = Clock.now()
-  database.read(request, state => {
+fn show_shade(caller: SignedIn<Text>, request: Request, id: Str, garden: Str) -> ShadeMap {
+  turns.read(request, caller, (state, now) => {
     blocks = error.found(state.projects.get(id)).design.blocks
     plots = error.found(state.gardens.get(garden)).plots
     site = state.site(now, apart_from: id)
