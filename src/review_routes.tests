@@ -147,6 +147,20 @@ fn District.before_panel(self) -> Text {
   path
 }
 
+test "a garden's new name doesn't cost a project its recommendation" {
+  with_server(() => {
+    district = set_up_district()
+    path = district.before_panel()
+    renamed = lawn(district.olga, 0).replace("Lawn", "Elm Lawn")
+    expect district.office.put("/gardens/{district.olgas_lawn}", renamed).status() == 200
+
+    expect district.ann.post("{path}/reassessment", "").text_at("status") == "before_panel"
+    expect district.pam.post("{path}/exception", scenes.exception(5, district.olgas_lawn, 50))
+        .text_at("status")
+      == "approved"
+  })
+}
+
 test "the panel sets limits, and a revision that meets them is approved after comment" {
   with_server(() => {
     district = set_up_district()
