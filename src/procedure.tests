@@ -21,6 +21,7 @@ type Kind =
   | withdraw
   | comment
   | hand_over
+  | touch_up
   | pass_time
   | crash
 
@@ -71,6 +72,19 @@ fn Trial.garden(self, at: Lawn) -> Text {
 fn Trial.submit(edit self, walls: Walls) {
   @paths.push(@district.submit(blocks(walls)))
   @office.submit(walls)
+}
+
+// The office changes the district in ways that leave every figure as it was, so the model does
+// nothing.
+fn Trial.touch_up(self, step: Step) {
+  (office, owner) = (@district.office, @client(@office.owners[step.lawn]))
+  renamed = lawn(owner, 20 * step.lawn).replace("Lawn", "Lawn {step.max_height}")
+  expect office.put("/gardens/{@garden(step.lawn)}", renamed).status() == 200
+
+  half = `{"azimuth":180,"altitude":45,"minutes":30}`
+  expect office.put("/sun", "\{\"positions\":[{half},{half}]}").status() == 200
+  _ = scenes.create(office, "/gardens", lawn(owner, 900))
+  _ = scenes.create(office, "/buildings", named([scenes.wall(900, 1)]))
 }
 
 // The server has to accept just what the model does, and refuse the rest for the same reason.
@@ -124,6 +138,7 @@ fn Trial.take_step(edit self, step: Step) {
       expect district.office.put("/gardens/{@garden(step.lawn)}", body).status() == 200
       @office.owners[step.lawn] = step.owner
     }
+    :touch_up => @touch_up(step)
     :pass_time => {
       move_clock(1h)
       @office.hour += 1
