@@ -38,7 +38,8 @@ The spec leaves these open. Each says what was chosen.
 - A reassessment opens a period for a garden that's newly affected or has a new owner. If any loss is
   significant, it also opens one for each owner who hasn't had one for this revision at so large a
   share. If any figure has changed, even just the suggested height, the project gets a new version,
-  and one that was before the panel goes back to review.
+  and one that was before the panel goes back to review. A garden's new name isn't such a change, so a
+  study keeps the name that the garden had when it was made.
 - A design can't be returned until its periods have closed, and an owner can't close one early.
 - Owners find their periods at `GET /notices`. No mail is sent. A former owner can't comment.
 - An exception has to name each garden with a significant loss. Any other keeps its allowance. An

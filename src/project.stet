@@ -157,17 +157,19 @@ pub fn Project.revise(edit self, take design: Design, closes_at: Moment) {
   @replace_design(design, @revision + 1, closes_at)
 }
 
-// Takes up a new study of the same blocks, and returns false if it's the same as the last.
+// Takes up a new study of the same blocks, and returns false if its figures are as before.
 // Otherwise the project goes back to review, since any recommendation was about other figures.
 pub fn Project.reassess(edit self, take fresh: Study, closes_at: Moment) -> Bool {
   claim succeeds == (old @stage is :submitted | :before_panel(_))
   claim @design.blocks == old @design.blocks and @revision == old @revision
   claim if succeeds {
-    @design.study == old fresh and result == (@design != old @design)
+    result
+      != (study.are_alike((old fresh).losses, old @design.study.losses)
+        and (old fresh).suggested_height == old @design.study.suggested_height)
   }
 
   claim if succeeds and result {
-    @stage == :submitted and @version > old @version
+    @design.study == old fresh and @stage == :submitted and @version > old @version
   } else {
     identical(self, old self)
   }
@@ -184,7 +186,10 @@ pub fn Project.reassess(edit self, take fresh: Study, closes_at: Moment) -> Bool
   }
 
   if @stage is not (:submitted | :before_panel(_)) { fail Refusal.wrong_stage }
-  if fresh == @design.study { return false }
+  if fresh.has_losses_of(@design.study)
+      and fresh.suggested_height == @design.study.suggested_height {
+    return false
+  }
 
   @replace_design(Design { blocks: @design.blocks, study: fresh }, @revision, closes_at)
   true
@@ -323,7 +328,7 @@ spec fn Project.is_fair(self, hearing: Hearing) -> Bool {
   hearing.member != @applicant
     and (every loss in @design.study.losses { loss.owner != hearing.member })
     and hearing.version == @version
-    and hearing.study.losses == @design.study.losses
+    and study.are_alike(hearing.study.losses, @design.study.losses)
     and every _, period in @periods { period.closes_at <= hearing.now }
 }
 
@@ -337,7 +342,7 @@ fn Project.check_hearing(self, hearing: Hearing) {
   }
 
   if hearing.version != @version { fail Refusal.wrong_version }
-  if hearing.study.losses != @design.study.losses { fail Refusal.study_outdated }
+  if not hearing.study.has_losses_of(@design.study) { fail Refusal.study_outdated }
   if @is_open_for_comment(hearing.now) { fail Refusal.comments_open }
 }
 

@@ -63,6 +63,28 @@ pub fn Study.passes(self) -> Bool {
   not @losses.any(loss => loss.is_significant())
 }
 
+// Whether two studies found the same losses, whatever the gardens were called at the time.
+pub fn Study.has_losses_of(self, other: Study) -> Bool {
+  claim result == are_alike(@losses, other.losses)
+
+  @losses.map(loss => Loss { ..loss, name: "" })
+    == other.losses.map(loss => Loss { ..loss, name: "" })
+}
+
+pub spec fn are_alike(these: [Loss], those: [Loss]) -> Bool {
+  // So a decision that compares only this much is still taken on true figures.
+  claim if result {
+    every site: Site {
+      every design: List<Block> {
+        are_true(these, site, design) == are_true(those, site, design)
+      }
+    }
+  }
+
+  these.size == those.size
+    and every i in 0..these.size { these[i] == Loss { ..those[i], name: these[i].name } }
+}
+
 pub spec fn shade_from(design: [Block], site: Site, garden: Garden) -> Int {
   sunlight.exactly_taken(garden.plots, site.rays, site.standing, design)
 }
