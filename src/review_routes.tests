@@ -262,3 +262,14 @@ test "a refusal is final" {
       == "wrong_stage"
   })
 }
+
+test "an exception that's sent again is still reported as granted once its garden has gone" {
+  with_server(() => {
+    district = set_up_district()
+    (path, limits) = (district.before_panel(), scenes.exception(5, district.olgas_lawn, 50))
+    pam = district.pam.with_header("idempotency-key", "school")
+    expect pam.post("{path}/exception", limits).status() == 200
+    expect district.office.delete("/gardens/{district.olgas_lawn}").status() == 204
+    expect pam.post("{path}/exception", limits).status() == 200
+  })
+}
