@@ -77,3 +77,28 @@ test "while the district keeps changing, a request saves nothing, and can be sen
     expect stored_rows("projects") != projects and stored_rows("history").size == history.size + 1
   })
 }
+
+test "a repeat gets the first reply, whatever has happened since" {
+  change = each(Change.all)
+  with_server(() => {
+    district = set_up_district()
+    call = district.prepare(change)
+    first = call.send()
+    expect first.status() == if change is :submit { 201 } else { 200 }
+
+    // Take away everything that the request could have relied on.
+    _ = district.ann.post("/projects/{first.text_at("id")}/withdrawal", "")
+    for official in [district.rae, district.pam] {
+      scenes.appoint(district.office, official, "member")
+    }
+
+    for garden in [district.olgas_lawn, district.pats_lawn] {
+      expect district.office.delete("/gardens/{garden}").status() == 204
+    }
+
+    history = stored_rows("history")
+    repeat = call.send()
+    expect (repeat.status(), repeat.body) == (first.status(), first.body)
+    expect stored_rows("history") == history
+  })
+}
