@@ -73,24 +73,34 @@ data NewException is Json {
 }
 
 fn grant(caller: SignedIn<Text>, request: Request, id: Str, new: NewException) -> Response {
+  decide(
+    caller,
+    request,
+    id,
+    (state, tx) => check_grant(state, tx, new),
+    new.version,
+    (project, hearing) => {
+      exception = Exception {
+        max_height: new.max_height,
+        max_percent_lost: new.max_percent_lost,
+        lapses_at: new.lapses_at else (hearing.now + terms.current().approval_term),
+      }
+
+      project.grant(hearing, exception)
+      :granted(Grant { reason: new.reason, exception })
+    },
+  )
+}
+
+fn check_grant(state: State, tx: Tx, new: NewException) {
+  access.check_panel(state, tx)
+
   // A limit under a mistyped id would protect nothing.
-  saved = database.state()
   error.check(
-    new.max_percent_lost.all((garden, _) => saved.gardens.has(garden)),
+    new.max_percent_lost.all((garden, _) => state.gardens.has(garden)),
     "max_percent_lost has an id that isn't a garden's.",
     code: "unknown_garden",
   )
-
-  decide(caller, request, id, access.check_panel, new.version, (project, hearing) => {
-    exception = Exception {
-      max_height: new.max_height,
-      max_percent_lost: new.max_percent_lost,
-      lapses_at: new.lapses_at else (hearing.now + terms.current().approval_term),
-    }
-
-    project.grant(hearing, exception)
-    :granted(Grant { reason: new.reason, exception })
-  })
 }
 
 data NewRefusal is Json { version: Int, reason: Words }
@@ -102,13 +112,14 @@ fn refuse(caller: SignedIn<Text>, request: Request, id: Str, new: NewRefusal) ->
   })
 }
 
-// Holds a hearing, which takes a role and a new study of the project. `check_role` is a function
-// and not a Role so that the proofs of `State.rules` know which role goes with which act.
+// Holds a hearing, which takes a role and a new study of the project. `check_request` runs inside
+// the change, and tests the role itself so that the proofs of `State.rules` know which role goes
+// with which act.
 fn decide(
   caller: SignedIn<Text>,
   request: Request,
   id: Str,
-  check_role: fn(State, Tx) fails error.Error,
+  check_request: fn(State, Tx) fails error.Error,
   version: Int,
   act: fn(edit Project, Hearing) -> Action fails Refusal,
 ) -> Response {
@@ -117,7 +128,7 @@ fn decide(
     caller,
     state => blocks_of(state, id),
     (state, tx, design) => {
-      check_role(state, tx)
+      check_request(state, tx)
       hearing = Hearing { member: tx.user_id, version, study: design.study, now: tx.now }
       changes.act_on(edit state, tx, id, project => act(edit project, hearing))
     },
