@@ -143,6 +143,8 @@ pub fn Project.revise(edit self, take design: Design, closes_at: Moment) {
     @stage == :submitted and @design == old design and @version > old @version
   }
 
+  claim if succeeds { @revision == old @revision + 1 }
+
   claim if succeeds and not @design.study.passes() {
     every loss in @design.study.losses { has_period(@periods, loss, closes_at) }
   }

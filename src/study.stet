@@ -156,10 +156,13 @@ fn loss_of(site: Site, id: Str, garden: Garden, design: [Block]) -> Loss? {
   }
 }
 
-// The design passes at this height, and at no greater one up to its own.
+// This height is no more than the design's own. The design passes at it, and at no greater one up
+// to its own.
 spec fn is_greatest_passing(suggested: Length?, site: Site, design: [Block]) -> Bool {
   opaque
-  (if suggested is some(height) { spares_all(lowered(design, height), site) })
+  (if suggested is some(height) {
+    design.any(block => block.height >= height) and spares_all(lowered(design, height), site)
+  })
     and every other: Length {
       if other > (suggested else 0) and design.any(block => block.height >= other) {
         not spares_all(lowered(design, other), site)
