@@ -3,16 +3,37 @@
 ## Open questions
 The spec leaves these open. Each says what was chosen.
 
+- **May a design hide in the shade of an approval that's never built?** Yes, even the applicant's own,
+  and it stays approved when that one lapses or is withdrawn. Only undecided designs are measured
+  again. So five ever taller designs can each pass, and withdrawing the first four leaves one that
+  takes 60% of a garden whose owner was never asked. And a copy of a design that has an exception
+  passes as a new project, free of the panel's limits. Only a reviewer stands in the way. The
+  alternative is to make a design pass without the unbuilt approvals too.
+- **Who may sign up?** Anyone, and every limit is for one account. Thirty accounts can keep other
+  people's long studies from finishing. One that submits 1,000 designs over 200 gardens stores 90 MB
+  for good, and once memory is full, owners' comments can fail while their periods run on. The
+  alternative is for the office to admit applicants.
 - **What is a significant loss?** More than a garden's allowance, which is 20% of the sunlight that
   it has now, unless the planning office sets another. Several projects can each take just under
   that, one after another. There's no limit on their total.
 - **Does a design with no significant loss need a reviewer?** Yes, though not the panel. Anyone can
   sign up, and an approval counts as existing shade for everyone else, so none is automatic.
 - **What is a "previously unaffected" garden?** One that the project's last study didn't affect, even
-  if an earlier one did.
+  if an earlier one did. A garden that it did affect isn't one, even if its owner was never told, or
+  a neighbor's shade has since covered that loss.
 - **How does the panel decide?** Outside this service. One of its members records the decision.
-- **What if an approval lapses after a neighbor was approved in its shade?** The neighbor's approval
-  stands. Only designs that are still undecided are measured again.
+- **Do the panel's limits bind a revision that passes?** No. It's approved without its exception, even
+  if it's taller than the panel allowed. The alternative is to hold it to them anyway.
+- **How far may an exception reach?** To any date, and to any garden, even one that the design doesn't
+  shade and a panel member's own. A revision can then shade that garden, and after its owner's period
+  a reviewer approves it without the panel. The alternative is to allow only the gardens in the study,
+  and at most one approval term.
+- **When does a garden's new owner get a period?** At the next reassessment or revision, which they
+  can't ask for. Nothing is decided meanwhile. But if the garden goes back to its old owner first,
+  their period counts, though they couldn't comment while it wasn't theirs. The alternative is to
+  reassess at every handover.
+- **Is a lapse final if the machine's clock is set back?** No, the approval comes back. The alternative
+  is to save each lapse, so that a clock that was wrongly ahead would end approvals for good.
 
 ## Rules that must always hold
 1. A patch of my garden that several buildings shade at once loses that time only once.
@@ -45,7 +66,6 @@ The spec leaves these open. Each says what was chosen.
 - An exception has to name each garden with a significant loss. Any other keeps its allowance. An
   approval under an exception lapses when the exception does, which by default is one approval term
   after it's granted.
-- A revision that passes is approved without its exception, so that exception's limits don't apply.
 - An approved project can't be revised, and a lapsed one can't be recorded as built. Either takes a
   new project. Lapses and periods go by the machine's clock.
 - A built project becomes a building with the same id.

@@ -110,7 +110,8 @@ The numbers in brackets are those of the rules in NOTES.md.
 - Existing shade is from every building and every approval that hasn't lapsed, and from nothing
   else [3].
 - A design passes exactly when no garden loses more than its allowance. In the district as it was
-  studied, it passes at the suggested height, and at no greater one up to its own [6].
+  studied, it passes at the suggested height, which is never above its own, and at no height between
+  the two [6].
 
 **Proved of every change that any route saves,** by `State.rules` and src/procedure.stet:
 - A study that's saved is of the project's own blocks, in the district as it is at that change. So are
@@ -130,6 +131,10 @@ The numbers in brackets are those of the rules in NOTES.md.
   history only grows.
 
 Each change is checked against those rules as it's saved too, except that no study is made again.
+
+Rules 5 and 7 go by a design's losses on the day that it's decided. If it stands in the shade of an
+approval that later lapses or is withdrawn, it can come to take more than a garden's allowance, with
+no comment and no exception. NOTES.md puts that to the owner.
 
 **Proved to be accepted,** by the functions that the routes call:
 - An owner with an open period on an undecided project can comment, up to the quota, and the comment
@@ -160,5 +165,6 @@ machine's clock, so setting that back can bring a lapsed approval back.
 **Only checked at run time:** an applicant's quota of projects, and the sizes in a request.
 
 test/run.py takes the built server through a town of 10,000 blocks, 200 gardens and 500 sun
-positions. There, a study of 50 towers beside a 10-hectare park takes about 2 s, and one that shades
-the whole town about 5 s.
+positions. There, a study of 50 towers beside a 10-hectare park takes 2 to 5 s, depending on the
+machine, and one that shades the whole town 5 to 15 s. A park that's drawn as many long, thin plots
+from north to south can take four times as long.
