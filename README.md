@@ -110,8 +110,8 @@ The numbers in brackets are those of the rules in NOTES.md.
 - Existing shade is from every building and every approval that hasn't lapsed, and from nothing
   else [3].
 - A design passes exactly when no garden loses more than its allowance. In the district as it was
-  studied, it passes at the suggested height, which is never above its own, and at no height between
-  the two [6].
+  studied, it passes at the suggested height, and at no greater one up to its own. The suggested
+  height is never above its own [6].
 
 **Proved of every change that any route saves,** by `State.rules` and src/procedure.stet:
 - A study that's saved is of the project's own blocks, in the district as it is at that change. So are
