@@ -1,5 +1,5 @@
 import tasks
-import server/scenarios { day, move_clock }
+import server/scenarios { Reply, day, move_clock }
 import ./scenes {
   District, appoint, create, design, lawn, log_in, named, set_up_district, wall, with_server,
 }
@@ -271,5 +271,107 @@ test "an exception that's sent again is still reported as granted once its garde
     expect pam.post("{path}/exception", limits).status() == 200
     expect district.office.delete("/gardens/{district.olgas_lawn}").status() == 204
     expect pam.post("{path}/exception", limits).status() == 200
+  })
+}
+
+// The half of a wall that starts at x.
+fn half_wall(x: Int, height: shapes.Length) -> shapes.Block {
+  shapes.Block { ..wall(x, height), width: 5 }
+}
+
+// The first loss's `existing_shade`, `new_shade`, `percent_lost` and `percent_lost_alone`.
+fn figures(project: Reply) -> List<Text> {
+  ["existing_shade", "new_shade", "percent_lost", "percent_lost_alone"].map(
+    name => project.json_at("study.losses.0.{name}")
+  )
+}
+
+test "a design can't hide behind an unbuilt approval" {
+  limit = each("29.99", "30")
+  with_server(() => {
+    district = set_up_district()
+    _ = district.approved(2)
+    path = district.submit([wall(0, 3)])
+    shown = district.ann.get(path)
+    expect shown.text_at("status") == "commenting"
+    expect figures(shown) == ["1200", "600", "12.50", "30.00"]
+    expect shown.json_at("study.losses.0.significant") == "true"
+    expect shown.json_at("study.suggested_height") == "2.49"
+
+    move_clock(day * 21)
+    expect district.review(path, "recommend").text_at("status") == "before_panel"
+    limits = scenes.exception(9, district.olgas_lawn, 30).replace(":30}", ":{limit}}")
+    expect district.pam.post("{path}/exception", limits).text_at("status")
+      == if limit == "30" { "approved" } else { "over_limits" }
+  })
+}
+
+test "a copy of a design doesn't shed its exception's limits" {
+  with_server(() => {
+    district = set_up_district()
+    limits = scenes.exception(5, district.olgas_lawn, 50)
+    expect district.pam.post("{district.before_panel()}/exception", limits).text_at("status")
+      == "approved"
+
+    shown = district.ann.get(district.submit([wall(0, 5)]))
+    expect shown.text_at("status") == "commenting"
+    expect figures(shown) == ["3000", "0", "0.00", "50.00"]
+    expect shown.json_at("study.losses.0.significant") == "true"
+    expect shown.json_at("study.suggested_height") == "2.49"
+  })
+}
+
+test "a design isn't blamed for the shade of an approval that has been built" {
+  with_server(() => {
+    district = set_up_district()
+    expect district.office.post("{district.approved(2)}/completion", "").status() == 200
+
+    shown = district.ann.get(district.submit([wall(0, 3)]))
+    expect figures(shown) == ["1200", "600", "12.50", "12.50"]
+    expect shown.json_at("study.passes") == "true"
+    expect shown.json_at("study.suggested_height") == "3.00"
+    expect shown.text_at("status") == "in_review" and shown.int_at("comment_periods.size") == 0
+  })
+}
+
+test "a design that would pass alone is still held to the light that an approval leaves" {
+  with_server(() => {
+    district = set_up_district()
+    expect district.review(district.submit([half_wall(0, 4)]), "recommend").status() == 200
+
+    shown = district.ann.get(district.submit([half_wall(5, 4)]))
+    expect figures(shown) == ["1200", "1200", "25.00", "20.00"]
+    expect shown.json_at("study.losses.0.significant") == "true"
+    expect shown.json_at("study.suggested_height") == "3.49"
+  })
+}
+
+test "a revision that comes out of an approval's shade opens a period" {
+  with_server(() => {
+    district = set_up_district()
+    expect district.review(district.submit([half_wall(0, 2)]), "recommend").status() == 200
+
+    path = district.submit([half_wall(0, 1)])
+    hidden = district.ann.get(path)
+    expect figures(hidden) == ["600", "0", "0.00", "5.00"]
+    expect hidden.json_at("study.passes") == "true" and hidden.int_at("comment_periods.size") == 0
+
+    revised = district.ann.post("{path}/revisions", design([half_wall(0, 3)]))
+    expect figures(revised) == ["600", "300", "5.56", "15.00"]
+    expect revised.json_at("study.passes") == "true"
+    expect district.olga.get("/notices").int_at("items.size") == 1
+  })
+}
+
+test "a study is outdated when just its share alone has changed" {
+  with_server(() => {
+    district = set_up_district()
+    neighbor = district.approved(1)
+    path = district.submit([wall(0, 2)])
+    expect figures(district.ann.get(path)) == ["600", "600", "11.12", "20.00"]
+
+    expect district.office.post("{neighbor}/completion", "").status() == 200
+    expect district.review(path, "recommend").text_at("error") == "study_outdated"
+    expect figures(district.ann.post("{path}/reassessment", "")) == ["600", "600", "11.12", "11.12"]
   })
 }
