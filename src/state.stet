@@ -69,8 +69,8 @@ pub fn State.site(self, now: Moment, apart_from: Str? = none) -> Site {
   claim if succeeds { result.gardens == @gardens.entries() }
   claim if succeeds {
     every block: Block {
-      result.standing.has(block)
-        == (@is_built(block, apart_from) or @is_approved(block, now, apart_from))
+      result.built.has(block) == @is_built(block, apart_from)
+        and result.approved.has(block) == @is_approved(block, now, apart_from)
     }
   }
 
@@ -80,7 +80,8 @@ pub fn State.site(self, now: Moment, apart_from: Str? = none) -> Site {
   Site {
     rays: table.positions.map(position => Ray.of(position)),
     gardens: @gardens.all().to_list(),
-    standing: @built_blocks(apart_from) + @approved_blocks(now, apart_from),
+    built: @built_blocks(apart_from),
+    approved: @approved_blocks(now, apart_from),
   }
 }
 

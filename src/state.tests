@@ -288,6 +288,6 @@ test "an approval stands until the microsecond that it lapses, however far off t
   approved.recommend(hearing, lapses_at)
   state.sun.put(sun_key, noon)
   state.save("mill", approved)
-  expect state.site(lapses_at - 1us).standing == [wall]
-  expect state.site(lapses_at).standing == []
+  expect state.site(lapses_at - 1us).approved == [wall]
+  expect state.site(lapses_at).approved == []
 }

@@ -5,7 +5,15 @@ import ./shapes { Block, Length, Meters }
 import ./sunlight
 
 // Everything that a study depends on, apart from the design. Each garden is beside its id.
-pub data Site { rays: List<Ray>, gardens: List<(Text, Garden)>, standing: List<Block> }
+pub data Site {
+  rays: List<Ray>,
+  gardens: List<(Text, Garden)>,
+  built: List<Block>,
+  approved: List<Block>,  // but not yet built
+}
+
+// The blocks that cast existing shade.
+pub fn Site.standing(self) -> List<Block> { @built + @approved }
 
 // The largest garden gets about a quarter of this under the longest sun table.
 pub type CellMinutes = Int where 0 <= it <= 100_000_000_000_000
@@ -86,12 +94,12 @@ pub spec fn are_alike(these: [Loss], those: [Loss]) -> Bool {
 }
 
 pub spec fn shade_from(design: [Block], site: Site, garden: Garden) -> Int {
-  sunlight.exactly_taken(garden.plots, site.rays, site.standing, design)
+  sunlight.exactly_taken(garden.plots, site.rays, site.built + site.approved, design)
 }
 
 spec fn light_of(site: Site, garden: Garden) -> Int {
   sunlight.exact_open_sky(garden.plots, site.rays)
-    - sunlight.exactly_taken(garden.plots, site.rays, [], site.standing)
+    - sunlight.exactly_taken(garden.plots, site.rays, [], site.built + site.approved)
 }
 
 // The garden loses nothing, or no more than this share of its sunlight.
@@ -114,7 +122,8 @@ spec fn is_true_of(loss: Loss, design: [Block], site: Site, id: Str, garden: Gar
     and loss.allowance == garden.allowance
     and loss.new_shade == shade_from(design, site, garden)
     and loss.sunlight == light_of(site, garden)
-    and loss.existing_shade == sunlight.exactly_taken(garden.plots, site.rays, [], site.standing)
+    and loss.existing_shade
+      == sunlight.exactly_taken(garden.plots, site.rays, [], site.built + site.approved)
 }
 
 // No garden that loses anything is left out, and no loss is made up.
@@ -141,10 +150,10 @@ fn loss_of(site: Site, id: Str, garden: Garden, design: [Block]) -> Loss? {
     some(loss) => is_true_of(loss, design, site, id, garden)
   }
 
-  new_shade = sunlight.taken(garden.plots, site.rays, site.standing, design)
+  new_shade = sunlight.taken(garden.plots, site.rays, site.standing(), design)
   if new_shade == 0 { return none }
 
-  existing_shade = sunlight.taken(garden.plots, site.rays, [], site.standing)
+  existing_shade = sunlight.taken(garden.plots, site.rays, [], site.standing())
   Loss {
     garden: id,
     name: garden.name,
@@ -221,7 +230,7 @@ fn tallest_below(
       height < failing and spares(lowered(design, height), site, garden)
     }
 
-    new_shade = sunlight.taken(garden.plots, site.rays, site.standing, cut_to(design, middle))
+    new_shade = sunlight.taken(garden.plots, site.rays, site.standing(), cut_to(design, middle))
     if share_of(new_shade, light) <= garden.allowance { passing = middle } else { failing = middle }
   }
 
@@ -256,7 +265,7 @@ proof fn lower_spares_too(design: [Block], site: Site, garden: Garden, low: Leng
   sunlight.lower_takes_less(
     garden.plots,
     site.rays,
-    site.standing,
+    site.built + site.approved,
     lowered(design, low),
     lowered(design, tall),
   )

@@ -9,9 +9,9 @@ fn garden(plot: Plot, allowance: Percent) -> Garden {
 }
 
 // A lawn of 10 by 10 meters at noon.
-fn site(standing: List<Block>, allowance: Percent = 20) -> Site {
+fn site(built: List<Block>, allowance: Percent = 20, approved: List<Block> = []) -> Site {
   lawn = garden(Plot { x: 0, y: 0, width: 10, depth: 10 }, allowance)
-  Site { rays: [noon], gardens: [("lawn", lawn)], standing }
+  Site { rays: [noon], gardens: [("lawn", lawn)], built, approved }
 }
 
 // It shades one row of the lawn for each meter of height.
@@ -45,14 +45,16 @@ test "no height is suggested for a design that stands on too much of the garden"
 test "the suggested height passes, and a centimeter more doesn't" (
   gardens: List<(SmallPlot, Percent)>,
   suns: List<Position>,
-  standing: List<SmallBlock>,
+  built: List<SmallBlock>,
+  approved: List<SmallBlock>,
   first: SmallBlock,
   others: List<SmallBlock>,
 ) {
   crowded = Site {
     rays: suns.map(sun => Ray.of(sun)),
     gardens: List.filled_by(gardens.size, i => ("{i}", garden(gardens[i].0.plot(), gardens[i].1))),
-    standing: standing.map(small => small.block()),
+    built: built.map(small => small.block()),
+    approved: approved.map(small => small.block()),
   }
 
   design = others.map(small => small.block()) + [first.block()]

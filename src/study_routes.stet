@@ -72,12 +72,13 @@ fn show_shade(caller: SignedIn<Text>, request: Request, id: Str, garden: Str) ->
     blocks = error.found(state.projects.get(id)).design.blocks
     plots = error.found(state.gardens.get(garden)).plots
     site = state.site(now, apart_from: id)
+    standing = site.standing()
     ShadeMap {
       minutes_of_sun: site.rays.sum(ray => ray.minutes),
       plots: plots.map(plot => PlotShade {
         plot,
-        existing_shade: sunlight.taken_by_cell(plot, site.rays, [], site.standing),
-        new_shade: sunlight.taken_by_cell(plot, site.rays, site.standing, blocks),
+        existing_shade: sunlight.taken_by_cell(plot, site.rays, [], standing),
+        new_shade: sunlight.taken_by_cell(plot, site.rays, standing, blocks),
       }),
     }
   })
