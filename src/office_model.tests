@@ -8,13 +8,16 @@ pub type Rows = Int where 0 <= it <= 6
 pub type Walls = [Rows; 2]  // by lawn
 
 // The rows of a lawn that were dark already, and those that a design takes.
-pub data Loss { lawn: Lawn, owner: Owner, dark: Int, taken: Int }
+pub data Shade { dark: Int, taken: Int }
 
-fn Loss.is_over(self, percent: Int) -> Bool { @taken * 100 > percent * (10 - @dark) }
+// In hundredths of a percent.
+pub fn Shade.share(self) -> Int { (@taken * 10_000).ceil_div(10 - @dark) }
 
-fn Loss.is_larger_than(self, other: Loss) -> Bool {
-  @taken * (10 - other.dark) > other.taken * (10 - @dark)
-}
+// A design is measured beside the buildings and the live approvals, and beside the buildings alone.
+pub data Loss { lawn: Lawn, owner: Owner, beside_all: Shade, alone: Shade }
+
+fn Loss.share(self) -> Int { max(@beside_all.share(), @alone.share()) }
+fn Loss.is_over(self, percent: Int) -> Bool { @share() > 100 * percent }
 
 data Period { about: Loss, revision: Int, closes: Int }
 data Limits { height: Int, percent: Int, lapses: Int }  // The percent is for both lawns.
@@ -73,10 +76,14 @@ fn Plan.restart(edit self, losses: List<Loss>, hour: Int) {
   earlier = replace(edit @losses, losses)
   @status = :in_review
   for loss in losses {
-    is_news = not earlier.any(was => was.lawn == loss.lawn and was.owner == loss.owner)
+    is_news = match earlier.first_where(was => was.lawn == loss.lawn) {
+      none => true
+      some(was) => was.owner != loss.owner or (was.beside_all.taken == 0 and loss.beside_all.taken > 0)
+    }
+
     was_asked = @periods[loss.lawn] is some(period)
       and (period.about.owner, period.revision) == (loss.owner, @revision)
-      and not loss.is_larger_than(period.about)
+      and loss.share() <= period.about.share()
     if is_news or not (@passes() or was_asked) {
       @periods[loss.lawn] = Period { about: loss, revision: @revision, closes: hour + 1 }
     }
@@ -94,13 +101,19 @@ fn Plan.approve_within_limits(edit self, hour: Int, otherwise: Status) {
   }
 }
 
+fn shade_beside(standing: [Plan], walls: Walls, lawn: Lawn) -> Shade {
+  dark = standing.map(plan => plan.walls[lawn]).max() else 0
+  Shade { dark, taken: max(walls[lawn] - dark, 0) }
+}
+
 pub fn Office.losses(self, walls: Walls) -> List<Loss> {
-  standing = @plans.filter(plan => plan.status is :built or plan.is_live(@hour))
+  built = @plans.filter(plan => plan.status is :built)
+  standing = built + @plans.filter(plan => plan.is_live(@hour))
   var losses = List<Loss>()
   for lawn in 0..2 {
-    dark = standing.map(plan => plan.walls[lawn]).max() else 0
-    if walls[lawn] > dark {
-      losses.push(Loss { lawn, owner: @owners[lawn], dark, taken: walls[lawn] - dark })
+    (beside_all, alone) = (shade_beside(standing, walls, lawn), shade_beside(built, walls, lawn))
+    if beside_all.taken > 0 or alone.taken > 0 {
+      losses.push(Loss { lawn, owner: @owners[lawn], beside_all, alone })
     }
   }
 

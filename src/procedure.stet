@@ -123,11 +123,12 @@ pub fn is_from_owner(before: State, tx: Tx, id: Str, event: Event) -> Bool {
 // The harm that the rules above are there to prevent, in terms of a garden's cells and not a study.
 // Nobody decides on a design that shades their own garden. None that takes more than a garden's
 // allowance is approved, unless its owner's period is over and the panel has allowed that much.
+// Both hold even if no other approval is ever built.
 spec fn wrongs_no_owner(before: State, tx: Tx, was: Project?, project: Project) -> Bool {
   if was is some(earlier) and is_decision(earlier, project) {
     before.site(tx.now) returns site and every (id, garden) in site.gardens {
       blocks = project.design.blocks
-      has_no_stake = garden.owner != tx.user_id or study.shade_from(blocks, site, garden) == 0
+      has_no_stake = garden.owner != tx.user_id or study.takes_at_most(0, blocks, site, garden)
       has_no_stake
         and if project.stage is :approved(_) {
           study.takes_at_most(garden.allowance, blocks, site, garden)

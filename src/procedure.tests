@@ -153,8 +153,8 @@ fn Trial.take_step(edit self, step: Step) {
 fn expect_losses(reply: Reply, at: Str, losses: [office_model.Loss]) {
   expect reply.int_at("{at}.size") == losses.size
   for i, loss in losses {
-    expect reply.int_at("{at}.{i}.existing_shade") == 600 * loss.dark
-    expect reply.int_at("{at}.{i}.new_shade") == 600 * loss.taken
+    expect reply.int_at("{at}.{i}.existing_shade") == 600 * loss.beside_all.dark
+    expect reply.int_at("{at}.{i}.new_shade") == 600 * loss.beside_all.taken
   }
 }
 

@@ -102,10 +102,25 @@ spec fn light_of(site: Site, garden: Garden) -> Int {
     - sunlight.exactly_taken(garden.plots, site.rays, [], site.built + site.approved)
 }
 
-// The garden loses nothing, or no more than this share of its sunlight.
+// The same two figures if the buildings stood, and no unbuilt approval did.
+pub spec fn shade_alone_from(design: [Block], site: Site, garden: Garden) -> Int {
+  sunlight.exactly_taken(garden.plots, site.rays, site.built, design)
+}
+
+spec fn light_alone_of(site: Site, garden: Garden) -> Int {
+  sunlight.exact_open_sky(garden.plots, site.rays)
+    - sunlight.exactly_taken(garden.plots, site.rays, [], site.built)
+}
+
+spec fn is_at_most(limit: Percent, shade: Int, light: Int) -> Bool {
+  shade == 0 or shade * 10_000 <= limit.units * light
+}
+
+// The garden loses no more than this share of its sunlight, whether all of the approvals are built
+// or none is.
 pub spec fn takes_at_most(limit: Percent, design: [Block], site: Site, garden: Garden) -> Bool {
-  shade = shade_from(design, site, garden)
-  shade == 0 or shade * 10_000 <= limit.units * light_of(site, garden)
+  is_at_most(limit, shade_from(design, site, garden), light_of(site, garden))
+    and is_at_most(limit, shade_alone_from(design, site, garden), light_alone_of(site, garden))
 }
 
 spec fn spares(design: [Block], site: Site, garden: Garden) -> Bool {
