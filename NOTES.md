@@ -3,12 +3,6 @@
 ## Open questions
 The spec leaves these open. Each says what was chosen.
 
-- **May a design hide in the shade of an approval that's never built?** Yes, even the applicant's own,
-  and it stays approved when that one lapses or is withdrawn. Only undecided designs are measured
-  again. So five ever taller designs can each pass, and withdrawing the first four leaves one that
-  takes 60% of a garden whose owner was never asked. And a copy of a design that has an exception
-  passes as a new project, free of the panel's limits. Only a reviewer stands in the way. The
-  alternative is to make a design pass without the unbuilt approvals too.
 - **Who may sign up?** Anyone, and every limit is for one account. Thirty accounts can keep other
   people's long studies from finishing. One that submits 1,000 designs over 200 gardens stores 90 MB
   for good, and once memory is full, owners' comments can fail while their periods run on. The
@@ -37,30 +31,35 @@ The spec leaves these open. Each says what was chosen.
 
 ## Rules that must always hold
 1. A patch of my garden that several buildings shade at once loses that time only once.
-2. I'm never blamed for shade that's already there.
+2. I'm never blamed for shade that's already there. A building's is in neither of my shares, and an
+   approval's is never my new shade.
 3. An approved project counts as existing shade until its approval lapses, and not after, unless it's
    been built.
-4. If a revision takes any sunlight from my garden, and the design before it took none, I get a
-   comment period. Nothing is decided while my period is open.
+4. If a revision takes any sunlight from my garden, with or without the unbuilt approvals, and the
+   design before it took none, I get a comment period. Nothing is decided while my period is open.
 5. No design that takes a significant share of my garden's sunlight is approved unless I've had my
    comment period, and the design is within the limits of an exception from the panel.
 6. If I cut my design down to the suggested height, it passes.
 7. Nobody reviews or decides a project that's their own, or that shades their own garden.
+8. Even if no other approval is ever built, an approved design takes no more of my garden, as it was
+   studied, than my allowance or the panel's limit. Approvals from before `percent_lost_alone` stand.
 
 ## Other rules
 - A cell whose center is exactly on a shadow's edge is in shade, and so is one under a block.
 - A percentage lost is rounded up to two places. A loss of exactly the allowance passes.
+- A study that was saved before `percent_lost_alone` shows its `percent_lost` for both. If the true
+  share is another, an undecided project needs a reassessment or a revision before it's decided.
 - A design gets no credit for sunlight that it gives back. A building counts until the office removes
   it, even if the design would replace it.
 - Gardens may overlap, as a playground does a park, and each is judged by itself. One garden's plots
   may not.
 - A project's study, with its suggested height, is from when it was last submitted, revised or
   reassessed. Its map of cells is always of the district as it is now.
-- A reassessment opens a period for a garden that's newly affected or has a new owner. If any loss is
-  significant, it also opens one for each owner who hasn't had one for this revision at so large a
-  share. If any figure has changed, even just the suggested height, the project gets a new version,
-  and one that was before the panel goes back to review. A garden's new name isn't such a change, so a
-  study keeps the name that the garden had when it was made.
+- A reassessment opens a period for a garden that's newly listed, has new shade where it had none, or
+  has a new owner. If any loss is significant, it also opens one for each owner who hasn't had one for
+  this revision at so large a share. If any figure has changed, even just the suggested height, the
+  project gets a new version, and one that was before the panel goes back to review. A garden's new
+  name isn't such a change, so a study keeps the name that the garden had when it was made.
 - A design can't be returned until its periods have closed, and an owner can't close one early.
 - Owners find their periods at `GET /notices`. No mail is sent. A former owner can't comment.
 - An exception has to name each garden with a significant loss. Any other keeps its allowance. An

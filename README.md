@@ -44,10 +44,14 @@ altitude, and the minutes that it stands for. A cell loses those minutes if the 
 to the sun touches any block.
 
 A study gives each affected garden's figures in cell-minutes. `existing_shade` is from buildings, and
-from approvals that haven't lapsed. `new_shade` is what only the design takes. A loss is
-`significant` if it's more than the garden's `allowance`, as a percentage of `sunlight_before`, and
-a design `passes` if none is. It would pass with its taller blocks cut down to `suggested_height`,
-which is null if no height would do.
+from approvals that haven't lapsed. `new_shade` is what only the design takes, and `percent_lost` is
+that as a share of `sunlight_before`. An approval may never be built, so `percent_lost_alone` is the
+share that the design would take if the buildings stood and no unbuilt approval did. A garden is
+affected if it loses any light either way, and its loss is always judged by the larger share.
+
+A loss is `significant` if that's more than the garden's `allowance`, and a design `passes` if none
+is. It would pass with its taller blocks cut down to `suggested_height`, which is null if no height
+would do.
 
 ## How a project moves
 | Status | What happens next |
@@ -61,8 +65,9 @@ which is null if no height would do.
 | `built`, `lapsed`, `refused`, `withdrawn` | Nothing |
 
 A design with a significant loss opens a comment period for every affected owner. A revision also
-opens one for any garden that it newly affects, however slightly. The applicant can revise at any
-time until the project is approved or refused, which starts it again from the top.
+opens one for any garden that it newly affects, however slightly, or whose `new_shade` was 0 and no
+longer is. The applicant can revise at any time until the project is approved or refused, which
+starts it again from the top.
 
 A decision names the `version` of the project that was read. If the district has changed the
 project's losses since its study, the decision gets 409 `study_outdated`. A reassessment then brings
@@ -106,21 +111,22 @@ The numbers in brackets are those of the rules in NOTES.md.
 - Its figures, and each cell of the map, equal a count of each cell. A cell loses its minutes once
   however many blocks shade it, and no cell is in two of a garden's plots [1].
 - Shade that's already there isn't counted as new. The two add up to what all of the blocks take
-  together [2]. No garden that loses light is left out.
+  together [2]. No garden that loses light, with or without the unbuilt approvals, is left out.
 - Existing shade is from every building and every approval that hasn't lapsed, and from nothing
-  else [3].
-- A design passes exactly when no garden loses more than its allowance. In the district as it was
-  studied, it passes at the suggested height, and at no greater one up to its own. The suggested
-  height is never above its own [6].
+  else [3]. The share alone is measured beside every building, and nothing else.
+- A design passes exactly when no garden loses more than its allowance either way. In the district as
+  it was studied, it passes at the suggested height, and at no greater one up to its own. The
+  suggested height is never above its own [6].
 
 **Proved of every change that any route saves,** by `State.rules` and src/procedure.stet:
 - A study that's saved is of the project's own blocks, in the district as it is at that change. So are
   the losses on which a project is decided.
-- A revision or a reassessment opens a period for each garden that the last study didn't affect, or
-  that has a new owner. A period opens for the office's full term, and its end never moves earlier.
-  Nothing is decided while one is open [4].
+- A revision or a reassessment opens a period for each garden that the last study didn't list, that
+  has new shade where it had none, or that has a new owner. A period opens for the office's full term,
+  and its end never moves earlier. Nothing is decided while one is open [4].
 - A design that takes more than a garden's allowance is approved only after that owner's period for
   this revision, and within an exception that names the garden and allows that loss and height [5].
+  That holds with all of the unbuilt approvals standing, and with none of them [8].
 - Only a reviewer returns or recommends, and only the panel grants or refuses. Neither is the
   applicant or an affected owner [7], and the panel's member isn't whoever recommended the design.
 - An approval is for the office's term, or for its exception's. Until it lapses, the only changes are
@@ -132,9 +138,8 @@ The numbers in brackets are those of the rules in NOTES.md.
 
 Each change is checked against those rules as it's saved too, except that no study is made again.
 
-Rules 5 and 7 go by a design's losses on the day that it's decided. If it stands in the shade of an
-approval that later lapses or is withdrawn, it can come to take more than a garden's allowance, with
-no comment and no exception. NOTES.md puts that to the owner.
+Rules 5, 7 and 8 go by the district on the day that a design is decided. Its share can still grow if
+a building is pulled down or put up, or if just some of the approvals around it are built.
 
 **Proved to be accepted,** by the functions that the routes call:
 - An owner with an open period on an undecided project can comment, up to the quota, and the comment
@@ -157,6 +162,7 @@ machine's clock, so setting that back can bring a lapsed approval back.
   server with a plain model of the review, through generated steps and restarts.
 - Who may ask for a reassessment, that a guest gets nothing, and that a project's map leaves the
   project out of the existing shade.
+- That a study which was saved with one share has it for both.
 - That a study is made again if the district changes under it, that `district_changed` saves nothing,
   and that a retried request is done once.
 - That one member's studies leave room for another's. It's proved that every study waits for a turn,

@@ -78,7 +78,8 @@ fn Plan.restart(edit self, losses: List<Loss>, hour: Int) {
   for loss in losses {
     is_news = match earlier.first_where(was => was.lawn == loss.lawn) {
       none => true
-      some(was) => was.owner != loss.owner or (was.beside_all.taken == 0 and loss.beside_all.taken > 0)
+      some(was) =>
+        was.owner != loss.owner or (was.beside_all.taken == 0 and loss.beside_all.taken > 0)
     }
 
     was_asked = @periods[loss.lawn] is some(period)

@@ -52,7 +52,7 @@ pub fn is_fairly_decided(before: State, tx: Tx, was: Project?, project: Project)
 }
 
 // A period that opens lasts until `closes_at` or later, and none is ever cut short. A garden that's
-// newly affected, or has a new owner, always gets one.
+// newly listed, has a new owner, or has new shade where it had none, always gets one.
 pub fn gives_full_periods(was: Project?, project: Project, closes_at: Moment) -> Bool {
   earlier = was else return project.periods.all((_, period) => period.closes_at >= closes_at)
 
@@ -70,7 +70,9 @@ pub fn gives_full_periods(was: Project?, project: Project, closes_at: Moment) ->
   is_each_owner_told = project.design.study == earlier.design.study
     or project.design.study.losses.all(loss => {
       earlier.design.study.losses.any(
-        old_loss => old_loss.garden == loss.garden and old_loss.owner == loss.owner
+        old_loss => old_loss.garden == loss.garden
+          and old_loss.owner == loss.owner
+          and (old_loss.new_shade > 0 or loss.new_shade == 0)
       )
         or (project.periods.get(loss.garden) is some(period)
           and period.owner == loss.owner
@@ -128,7 +130,7 @@ spec fn wrongs_no_owner(before: State, tx: Tx, was: Project?, project: Project) 
   if was is some(earlier) and is_decision(earlier, project) {
     before.site(tx.now) returns site and every (id, garden) in site.gardens {
       blocks = project.design.blocks
-      has_no_stake = garden.owner != tx.user_id or study.takes_at_most(0, blocks, site, garden)
+      has_no_stake = garden.owner != tx.user_id or study.takes_nothing(blocks, site, garden)
       has_no_stake
         and if project.stage is :approved(_) {
           study.takes_at_most(garden.allowance, blocks, site, garden)

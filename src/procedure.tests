@@ -2,6 +2,7 @@
 // what the routes never do, and this shows that they do what they're asked.
 import json
 import server/scenarios { Reply, TestClient, kill, move_clock, start }
+import ./district { Percent }
 import ./main
 import ./office_model { Lawn, Office, Owner, Refused, Rows, Walls }
 import ./scenes { District, design, lawn, named, set_up_district }
@@ -155,6 +156,8 @@ fn expect_losses(reply: Reply, at: Str, losses: [office_model.Loss]) {
   for i, loss in losses {
     expect reply.int_at("{at}.{i}.existing_shade") == 600 * loss.beside_all.dark
     expect reply.int_at("{at}.{i}.new_shade") == 600 * loss.beside_all.taken
+    expect reply.json_at("{at}.{i}.percent_lost") == "{Percent.units(loss.beside_all.share())}"
+    expect reply.json_at("{at}.{i}.percent_lost_alone") == "{Percent.units(loss.alone.share())}"
   }
 }
 

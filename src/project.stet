@@ -93,7 +93,8 @@ spec fn has_period(periods: Map<Text, Period>, loss: Loss, closes_at: Moment) ->
     and period.closes_at >= closes_at
 }
 
-// A garden that the earlier study took nothing from gets a period, as does one with a new owner.
+// A garden that the earlier study didn't list gets a period, as does one with a new owner, or with
+// new shade where it had none.
 spec fn tells_newly_affected(
   earlier: Study,
   current: Study,
@@ -101,8 +102,11 @@ spec fn tells_newly_affected(
   closes_at: Moment,
 ) -> Bool {
   every loss in current.losses {
-    (any was in earlier.losses { was.garden == loss.garden and was.owner == loss.owner })
-      or has_period(periods, loss, closes_at)
+    (any was in earlier.losses {
+      was.garden == loss.garden
+        and was.owner == loss.owner
+        and (was.new_shade > 0 or loss.new_shade == 0)
+    }) or has_period(periods, loss, closes_at)
   }
 }
 
@@ -262,9 +266,14 @@ fn open_periods(
   periods
 }
 
-// A garden that has changed hands is news to its owner, so it counts as unaffected.
+// A garden that has changed hands is news to its owner, so it counts as unaffected. So does one
+// whose loss was all in an approval's shade, and no longer is.
 fn affects(earlier: Study, loss: Loss) -> Bool {
-  earlier.losses.any(other => other.garden == loss.garden and other.owner == loss.owner)
+  earlier.losses.any(other => {
+    other.garden == loss.garden
+      and other.owner == loss.owner
+      and (other.new_shade > 0 or loss.new_shade == 0)
+  })
 }
 
 // Whether the owner has been given a period for this revision, and for a loss at least this large.

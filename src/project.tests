@@ -14,6 +14,7 @@ fn loss(owner: Str, percent: Int) -> Loss {
     existing_shade: 0,
     sunlight: 100,
     new_shade: percent,
+    percent_lost_alone: Percent.units(100 * percent),
   }
 }
 
@@ -55,6 +56,15 @@ test "so does one that comes back to a garden that the last revision spared" {
   project.revise_on(30, [])
   project.revise_on(31, [loss("olga", 1)])
   expect project.commenters(51) == ["olga"]
+}
+
+test "so does new shade where there was none, but not a loss that stays in an approval's shade" {
+  hidden = Loss { ..loss("olga", 5), new_shade: 0 }
+  var project = submitted([hidden])
+  project.revise_on(1, [Loss { ..hidden, percent_lost_alone: 20 }])
+  expect project.commenters(1) == []
+  expect project.reassess(design([loss("olga", 1)]).study, day(22))
+  expect project.commenters(21) == ["olga"]
 }
 
 test "a second revision doesn't end the period that the first one opened" {

@@ -82,14 +82,14 @@ test "only a reviewer reviews, and not their own project or one that shades thei
   })
 }
 
-test "a design that hid in another's shade is measured again when that approval ends" {
+test "a design that hid in a building's shade is measured again when that's pulled down" {
   with_server(() => {
     district = set_up_district()
-    neighbor = district.approved(2)
+    neighbor = create(district.office, "/buildings", named([wall(0, 2)]))
     path = district.submit([wall(0, 3)])
     expect district.ann.get(path).json_at("study.passes") == "true"
 
-    expect district.ann.post("{neighbor}/withdrawal", "").status() == 200
+    expect district.office.delete("/buildings/{neighbor}").status() == 204
     expect district.review(path, "recommend").text_at("error") == "study_outdated"
     expect district.pat.post("{path}/reassessment", "").status() == 403
     expect district.rae.post("{path}/reassessment", "").text_at("status") == "commenting"
@@ -363,15 +363,23 @@ test "a revision that comes out of an approval's shade opens a period" {
   })
 }
 
-test "a study is outdated when just its share alone has changed" {
+test "a study is outdated when either of its shares has changed" {
+  is_built = each(true, false)
   with_server(() => {
     district = set_up_district()
     neighbor = district.approved(1)
     path = district.submit([wall(0, 2)])
     expect figures(district.ann.get(path)) == ["600", "600", "11.12", "20.00"]
 
-    expect district.office.post("{neighbor}/completion", "").status() == 200
+    ended = if is_built {
+      district.office.post("{neighbor}/completion", "")
+    } else {
+      district.ann.post("{neighbor}/withdrawal", "")
+    }
+
+    expect ended.status() == 200
     expect district.review(path, "recommend").text_at("error") == "study_outdated"
-    expect figures(district.ann.post("{path}/reassessment", "")) == ["600", "600", "11.12", "11.12"]
+    expect figures(district.ann.post("{path}/reassessment", ""))
+      == if is_built { ["600", "600", "11.12", "11.12"] } else { ["0", "1200", "20.00", "20.00"] }
   })
 }

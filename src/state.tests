@@ -1,6 +1,7 @@
 // These tests break each rule in `State.rules` on purpose. The routes never do, so nothing else
 // would notice if a rule were weakened or removed.
 import settings
+import ./district { Percent }
 import ./history { Comment }
 import ./project { Design, Hearing }
 import ./exception { Exception }
@@ -121,6 +122,7 @@ fn shading(percent: Int) -> Design {
     existing_shade: 0,
     sunlight: 100,
     new_shade: percent,
+    percent_lost_alone: Percent.units(100 * percent),
   }
 
   Design { blocks: [wall], study: Study { losses: [loss], suggested_height: none } }
@@ -167,7 +169,7 @@ test "only the panel grants an exception, on someone else's recommendation" {
   expect broken_by(reviewers, "bo", day(21), recommended) == unfair
 
   var granted = copy recommended
-  limits = Map.of_pairs([(Text("lawn"), district.Percent(50))])
+  limits = Map.of_pairs([(Text("lawn"), Percent(50))])
   granted.grant(hearing("pam", recommended, day(21)), Exception {
     max_height: each(4, 5),
     max_percent_lost: limits,
@@ -210,6 +212,11 @@ test "a period that opens is of the length that the office has set" {
 test "a newly affected garden can't go without a period, and a period can't be cut short" {
   slight = Project.submit("Mill House", "ann", shading(1), day(21))
   expect broken_by(with_anns_project(), "ann", day(0), slight) == no_full_period
+
+  var hidden = shading(1)
+  hidden.study = Study { ..hidden.study, losses: [Loss { ..hidden.study.losses[0], new_shade: 0 }] }
+  in_shade = district_with(Project.submit("Mill House", "ann", hidden, day(21)))
+  expect broken_by(in_shade, "ann", day(0), slight) == no_full_period
 
   var revised = project_of("ann")
   revised.revise(shading(1), day(21))

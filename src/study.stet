@@ -1,4 +1,5 @@
 // A sunlight study: what a design would take from each garden, and how tall it could be and pass.
+import server/store
 import ./district { Garden, Percent }
 import ./shadow { Ray }
 import ./shapes { Block, Length, Meters }
@@ -27,25 +28,66 @@ pub data Loss {
   existing_shade: CellMinutes,
   sunlight: CellMinutes,  // what the garden gets without the design
   new_shade: CellMinutes,
+  percent_lost_alone: Percent,  // if the buildings stood, and no unbuilt approval did
+} where new_shade <= sunlight and percent_lost_alone > 0
+
+pub Loss is store.Row {
+  version = 2
+  fn upgrade(take old: LossV1) -> Loss {
+    Loss {
+      garden: old.garden,
+      name: old.name,
+      owner: old.owner,
+      allowance: old.allowance,
+      existing_shade: old.existing_shade,
+      sunlight: old.sunlight,
+      new_shade: old.new_shade,
+      percent_lost_alone: share_of(old.new_shade, old.sunlight),
+    }
+  }
+}
+
+// A loss that was saved before designs were also measured alone.
+data LossV1 {
+  garden: Text,
+  name: Text,
+  owner: Text,
+  allowance: Percent,
+  existing_shade: CellMinutes,
+  sunlight: CellMinutes,
+  new_shade: CellMinutes,
 } where 0 < new_shade <= sunlight
 
-// The share of the garden's sunlight that's lost. It's rounded up, so it's over a limit exactly
-// when the true share is.
-pub fn Loss.share(self) -> Percent {
-  claim every limit: Percent { (result <= limit) == @is_within(limit) }
+pub LossV1 is store.Row
+
+pub fn Loss.percent_lost(self) -> Percent {
+  claim every limit: Percent {
+    (result <= limit) == is_at_most(limit, @new_shade, @sunlight)
+  }
 
   share_of(@new_shade, @sunlight)
 }
 
+// The share by which the loss is judged.
+pub fn Loss.share(self) -> Percent {
+  claim every limit: Percent { (result <= limit) == @is_within(limit) }
+
+  max(@percent_lost(), @percent_lost_alone)
+}
+
 pub spec fn Loss.is_within(self, limit: Percent) -> Bool {
-  @new_shade * 10_000 <= limit.units * @sunlight
+  is_at_most(limit, @new_shade, @sunlight) and @percent_lost_alone <= limit
 }
 
 pub fn Loss.is_significant(self) -> Bool { @share() > @allowance }
 
-fn share_of(part: Int, whole: Int) -> Percent { Percent.units((part * 10_000).ceil_div(whole)) }
+// It's rounded up, so it's over a limit exactly when the true share is.
+fn share_of(shade: Int, light: Int) -> Percent {
+  if shade == 0 { 0 } else { Percent.units((shade * 10_000).ceil_div(light)) }
+}
 
-// `losses` has the affected gardens, which are those that lose any sunlight at all.
+// `losses` has the affected gardens, which are those that lose any sunlight at all, with or without
+// the unbuilt approvals.
 pub data Study { losses: List<Loss>, suggested_height: Length? }
   where every i in 0..losses.size {
     every j in 0..i { losses[i].garden != losses[j].garden }
@@ -93,7 +135,7 @@ pub spec fn are_alike(these: [Loss], those: [Loss]) -> Bool {
     and every i in 0..these.size { these[i] == Loss { ..those[i], name: these[i].name } }
 }
 
-pub spec fn shade_from(design: [Block], site: Site, garden: Garden) -> Int {
+spec fn shade_from(design: [Block], site: Site, garden: Garden) -> Int {
   sunlight.exactly_taken(garden.plots, site.rays, site.built + site.approved, design)
 }
 
@@ -103,7 +145,7 @@ spec fn light_of(site: Site, garden: Garden) -> Int {
 }
 
 // The same two figures if the buildings stood, and no unbuilt approval did.
-pub spec fn shade_alone_from(design: [Block], site: Site, garden: Garden) -> Int {
+spec fn shade_alone_from(design: [Block], site: Site, garden: Garden) -> Int {
   sunlight.exactly_taken(garden.plots, site.rays, site.built, design)
 }
 
@@ -123,6 +165,10 @@ pub spec fn takes_at_most(limit: Percent, design: [Block], site: Site, garden: G
     and is_at_most(limit, shade_alone_from(design, site, garden), light_alone_of(site, garden))
 }
 
+pub spec fn takes_nothing(design: [Block], site: Site, garden: Garden) -> Bool {
+  shade_from(design, site, garden) == 0 and shade_alone_from(design, site, garden) == 0
+}
+
 spec fn spares(design: [Block], site: Site, garden: Garden) -> Bool {
   takes_at_most(garden.allowance, design, site, garden)
 }
@@ -139,13 +185,17 @@ spec fn is_true_of(loss: Loss, design: [Block], site: Site, id: Str, garden: Gar
     and loss.sunlight == light_of(site, garden)
     and loss.existing_shade
       == sunlight.exactly_taken(garden.plots, site.rays, [], site.built + site.approved)
+    and every limit: Percent {
+      (loss.percent_lost_alone <= limit)
+        == is_at_most(limit, shade_alone_from(design, site, garden), light_alone_of(site, garden))
+    }
 }
 
 // No garden that loses anything is left out, and no loss is made up.
 pub spec fn are_true(found: [Loss], site: Site, design: [Block]) -> Bool {
   opaque
   (every entry in site.gardens {
-    shade_from(design, site, entry.1) == 0
+    takes_nothing(design, site, entry.1)
       or any loss in found { is_true_of(loss, design, site, entry.0, entry.1) }
   })
     and every loss in found {
@@ -161,23 +211,67 @@ pub fn losses(site: Site, design: [Block]) -> List<Loss> {
 
 fn loss_of(site: Site, id: Str, garden: Garden, design: [Block]) -> Loss? {
   claim match result {
-    none => shade_from(design, site, garden) == 0
+    none => takes_nothing(design, site, garden)
     some(loss) => is_true_of(loss, design, site, id, garden)
   }
 
-  new_shade = sunlight.taken(garden.plots, site.rays, site.standing(), design)
-  if new_shade == 0 { return none }
+  alone = shade_alone(design, site, garden)
+  if alone == 0 { return none }
 
-  existing_shade = sunlight.taken(garden.plots, site.rays, [], site.standing())
+  light = Light.of(site, garden)
   Loss {
     garden: id,
     name: garden.name,
     owner: garden.owner,
     allowance: garden.allowance,
-    existing_shade,
-    sunlight: sunlight.open_sky(garden.plots, site.rays) - existing_shade,
-    new_shade,
+    existing_shade: sunlight.open_sky(garden.plots, site.rays) - light.left,
+    sunlight: light.left,
+    new_shade: new_shade(design, site, garden, light, alone),
+    percent_lost_alone: share_of(alone, light.alone),
   }
+}
+
+// What a garden gets under the buildings alone, and what the approvals leave of that.
+data Light { alone: Int, left: Int }
+
+spec fn Light.is_of(self, site: Site, garden: Garden) -> Bool {
+  @alone == light_alone_of(site, garden) and @left == light_of(site, garden)
+}
+
+fn Light.of(site: Site, garden: Garden) -> Light {
+  claim result.is_of(site, garden)
+
+  proof sunlight.shade_adds_up(garden.plots, site.rays, site.built, site.approved)
+  alone = sunlight.open_sky(garden.plots, site.rays)
+    - sunlight.taken(garden.plots, site.rays, [], site.built)
+  Light { alone, left: alone - sunlight.taken(garden.plots, site.rays, site.built, site.approved) }
+}
+
+fn shade_alone(design: [Block], site: Site, garden: Garden) -> Int {
+  claim result == shade_alone_from(design, site, garden)
+  claim 0 <= shade_from(design, site, garden) <= result
+
+  proof sunlight.hides_at_most_its_own(garden.plots, site.rays, site.built, site.approved, design)
+  sunlight.taken(garden.plots, site.rays, site.built, design)
+}
+
+// `alone` is the design's `shade_alone`, which is the answer if no approval shades the garden.
+fn new_shade(design: [Block], site: Site, garden: Garden, light: Light, alone: Int) -> Int {
+  proved require light.is_of(site, garden) and alone == shade_alone_from(design, site, garden)
+  claim result == shade_from(design, site, garden)
+
+  proof sunlight.shade_adds_up(garden.plots, site.rays, site.built, site.approved)
+  proof sunlight.hides_at_most_its_own(garden.plots, site.rays, site.built, site.approved, design)
+  if light.left == light.alone { return alone }
+  sunlight.taken(garden.plots, site.rays, site.standing(), design)
+}
+
+fn is_spared(design: [Block], site: Site, garden: Garden, light: Light, alone: Int) -> Bool {
+  proved require light.is_of(site, garden) and alone == shade_alone_from(design, site, garden)
+  claim result == spares(design, site, garden)
+
+  share_of(alone, light.alone) <= garden.allowance
+    and share_of(new_shade(design, site, garden, light, alone), light.left) <= garden.allowance
 }
 
 // This height is no more than the design's own. The design passes at it, and at no greater one up
@@ -202,13 +296,17 @@ pub fn suggested_height(site: Site, design: [Block]) -> Length? {
   var height = try design.map(block => block.height).max()
 
   // A lower design never takes more, so a garden that has passed doesn't need another look.
-  for at, (id, garden) in site.gardens {
+  for at, (_, garden) in site.gardens {
     invariant every i in 0..at { spares(lowered(design, height), site, site.gardens[i].1) }
 
-    loss = loss_of(site, id, garden, cut_to(design, height)) else continue
-    if not loss.is_significant() { continue }
+    cut = cut_to(design, height)
+    alone = shade_alone(cut, site, garden)
+    if alone == 0 { continue }
 
-    lower = try tallest_below(height, site, garden, loss.sunlight, design)
+    light = Light.of(site, garden)
+    if is_spared(cut, site, garden, light, alone) { continue }
+
+    lower = try tallest_below(height, site, garden, light, design)
     prove every i in 0..at { spares(lowered(design, lower), site, site.gardens[i].1) } by {
       lower_spares_too(design, site, site.gardens[i].1, lower, height)
     }
@@ -224,10 +322,10 @@ fn tallest_below(
   too_tall: Length,
   site: Site,
   garden: Garden,
-  light: Int,
+  light: Light,
   design: [Block],
 ) -> Length? {
-  proved require light == light_of(site, garden) and light > 0
+  proved require light.is_of(site, garden)
   proved require not spares(lowered(design, too_tall), site, garden)
   claim if result is some(height) {
     height < too_tall and spares(lowered(design, height), site, garden)
@@ -245,8 +343,9 @@ fn tallest_below(
       height < failing and spares(lowered(design, height), site, garden)
     }
 
-    new_shade = sunlight.taken(garden.plots, site.rays, site.standing(), cut_to(design, middle))
-    if share_of(new_shade, light) <= garden.allowance { passing = middle } else { failing = middle }
+    cut = cut_to(design, middle)
+    alone = shade_alone(cut, site, garden)
+    if is_spared(cut, site, garden, light, alone) { passing = middle } else { failing = middle }
   }
 
   prove every other: Length {
@@ -277,11 +376,8 @@ proof fn lower_spares_too(design: [Block], site: Site, garden: Garden, low: Leng
     spares(lowered(design, low), site, garden)
   }
 
-  sunlight.lower_takes_less(
-    garden.plots,
-    site.rays,
-    site.built + site.approved,
-    lowered(design, low),
-    lowered(design, tall),
-  )
+  spec lower = lowered(design, low)
+  spec taller = lowered(design, tall)
+  sunlight.lower_takes_less(garden.plots, site.rays, site.built + site.approved, lower, taller)
+  sunlight.lower_takes_less(garden.plots, site.rays, site.built, lower, taller)
 }

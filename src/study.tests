@@ -32,6 +32,28 @@ test "a garden that's dark already isn't affected" {
   expect Study.of(site([wall(50)], 0), [wall(90)]) == Study { losses: [], suggested_height: 90 }
 }
 
+test "a garden that only an approval darkens is affected, and loses 0% of nothing" {
+  found = Study.of(site([], approved: [wall(50)]), [wall(90)])
+  loss = found.losses[0]
+  expect (loss.sunlight, loss.new_shade) == (0, 0)
+  expect loss.percent_lost() == 0 and loss.percent_lost_alone == 100
+  expect found.suggested_height == 2.49
+}
+
+test "a loss that was saved with one share has it for both" {
+  saved = LossV1 {
+    garden: "lawn",
+    name: "Lawn",
+    owner: "olga",
+    allowance: 20,
+    existing_shade: 2_400,
+    sunlight: 3_600,
+    new_shade: 1_200,
+  }
+
+  expect Loss.upgrade(saved) == losses(site([wall(4)]), [wall(6)])[0]
+}
+
 test "the suggested height stops just short of the next row of cells" {
   expect suggested_height(site([]), [wall(8)]) == 2.49
   expect suggested_height(site([wall(5)]), [wall(8)]) == 6.49

@@ -26,6 +26,7 @@ data LossView is Json {
   new_shade: Int,
   sunlight_after: Int,
   percent_lost: Percent,
+  percent_lost_alone: Percent,
   allowance: Percent,
   significant: Bool,
 }
@@ -42,7 +43,8 @@ fn loss_view(loss: Loss) -> LossView {
     sunlight_before: loss.sunlight,
     new_shade: loss.new_shade,
     sunlight_after: loss.sunlight - loss.new_shade,
-    percent_lost: loss.share(),
+    percent_lost: loss.percent_lost(),
+    percent_lost_alone: loss.percent_lost_alone,
     allowance: loss.allowance,
     significant: loss.is_significant(),
   }

@@ -17,7 +17,8 @@ test "a study lists the gardens that lose light, beside the shade that they have
         \{"passes":false,"suggested_height":3.49,"losses":[\{
           "garden":"{shaded}","name":"Lawn","owner":"{scenes.id_of(olga)}",
           "existing_shade":1200,"sunlight_before":4800,"new_shade":1800,"sunlight_after":3000,
-          "percent_lost":37.50,"allowance":20.00,"significant":true}]}
+          "percent_lost":37.50,"percent_lost_alone":37.50,
+          "allowance":20.00,"significant":true}]}
         """
         .replace("\n", "")
         .replace(" ", "")

@@ -157,7 +157,9 @@ try:
     server.wait()
     server = start()
     assert call(olga, "GET", path) == project
-    assert call(ann, "POST", "/studies", {"blocks": towers})["losses"] == []
+    again = timed("study a copy of the towers", ann, "POST", "/studies", {"blocks": towers})
+    assert all(loss["new_shade"] == 0 for loss in again["losses"])
+    assert {loss["garden"]: loss["percent_lost_alone"] for loss in again["losses"]} == limits
 
     giants = [block(-2000 + 80 * i, -3100, 1000, 1000 - i) for i in range(50)]
     timed("study the largest design", ann, "POST", "/studies", {"blocks": giants})

@@ -145,3 +145,48 @@ proof fn plot_adds_up(plot: Plot, ray: Ray, standing: [Block], added: [Block]) {
       and lost_in_row(plot, y, ray, [], standing + added) <= plot.width
   }
 }
+
+// When some blocks are put up in `front`, the `added` ones take no more than before, and less by at
+// most what those in front take.
+pub proof fn hides_at_most_its_own(
+  plots: [Plot],
+  rays: [Ray],
+  standing: [Block],
+  front: [Block],
+  added: [Block],
+) {
+  claim 0
+    <= exactly_taken(plots, rays, standing + front, added)
+    <= exactly_taken(plots, rays, standing, added)
+  claim exactly_taken(plots, rays, standing, added)
+    <= exactly_taken(plots, rays, standing + front, added)
+      + exactly_taken(plots, rays, standing, front)
+
+  spec both = standing + front
+  prove every ray in rays {
+    0 <= lost_in_plots(plots, ray, both, added) <= lost_in_plots(plots, ray, standing, added)
+      and lost_in_plots(plots, ray, standing, added)
+        <= lost_in_plots(plots, ray, both, added) + lost_in_plots(plots, ray, standing, front)
+  } by {
+    prove every plot in plots {
+      0 <= lost_in_plot(plot, ray, both, added) <= lost_in_plot(plot, ray, standing, added)
+        and lost_in_plot(plot, ray, standing, added)
+          <= lost_in_plot(plot, ray, both, added) + lost_in_plot(plot, ray, standing, front)
+    } by {
+      loses_no_more(plot, ray, both, added, standing, added)
+      prove every y in plot.y..plot.y + plot.depth {
+        lost_in_row(plot, y, ray, standing, added)
+          <= lost_in_row(plot, y, ray, both, added) + lost_in_row(plot, y, ray, standing, front)
+      }
+    }
+  }
+
+  prove every ray in rays {
+    0
+        <= ray.minutes * lost_in_plots(plots, ray, both, added)
+        <= ray.minutes * lost_in_plots(plots, ray, standing, added)
+      and ray.minutes * lost_in_plots(plots, ray, standing, added)
+        <= ray.minutes * lost_in_plots(plots, ray, both, added)
+          + ray.minutes * lost_in_plots(plots, ray, standing, front)
+  }
+}
