@@ -383,3 +383,29 @@ test "a study is outdated when either of its shares has changed" {
       == if is_built { ["600", "600", "11.12", "11.12"] } else { ["0", "1200", "20.00", "20.00"] }
   })
 }
+
+test "an exception can't name a garden that the study doesn't list, or outlast an approval term" {
+  with_server(() => {
+    district = set_up_district()
+    far_lawn = create(district.office, "/gardens", lawn(district.pam, 100))
+    path = district.before_panel()
+    history = district.ann.get("{path}/history").body
+    limits = scenes.exception(5, district.olgas_lawn, 50)
+
+    too_wide =
+      district.pam.post("{path}/exception", limits.replace(":50}", ":50,\"{far_lawn}\":100}"))
+    expect too_wide.status() == 400 and too_wide.text_at("error") == "unknown_garden"
+    too_long = district.pam.post("{path}/exception", lapsing(limits, day * 1_096))
+    expect too_long.status() == 400 and too_long.text_at("error") == "too_long"
+    expect district.ann.get(path).text_at("status") == "before_panel"
+    expect district.ann.get("{path}/history").body == history
+
+    expect district.pam.post("{path}/exception", lapsing(limits, day * 1_094)).text_at("status")
+      == "approved"
+  })
+}
+
+// The body for the same exception, lapsing this long from now.
+fn lapsing(limits: Str, length: Duration) -> Text {
+  "{limits.trim_suffix("}")},\"lapses_at\":\"{Clock.now() + length}\"}"
+}
