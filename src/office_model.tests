@@ -20,7 +20,9 @@ fn Loss.share(self) -> Int { max(@beside_all.share(), @alone.share()) }
 fn Loss.is_over(self, percent: Int) -> Bool { @share() > 100 * percent }
 
 data Period { about: Loss, revision: Int, closes: Int }
-data Limits { height: Int, percent: Int, lapses: Int }  // The percent is for both lawns.
+
+// The percent is for each of `lawns`.
+pub data Limits { height: Int, lawns: List<Lawn>, percent: Int, lapses: Int }
 
 pub type Status =
   | in_review
@@ -95,7 +97,9 @@ fn Plan.approve_within_limits(edit self, hour: Int, otherwise: Status) {
   @status = otherwise
   limits = @limits else return
   fits = @walls.all(height => height <= limits.height)
-    and not @losses.any(loss => loss.is_over(limits.percent))
+    and not @losses.any(
+      loss => loss.is_over(if limits.lawns.has(loss.lawn) { limits.percent } else { 20 })
+    )
   if fits and hour < limits.lapses {
     @status = :approved
     @lapses = limits.lapses
@@ -163,9 +167,14 @@ pub fn Office.recommend(edit self, at: Int) {
   }
 }
 
-pub fn Office.grant(edit self, at: Int, height: Int, percent: Int) {
+pub fn Office.grant(edit self, at: Int, limits: Limits) {
+  check(
+    limits.lawns.all(lawn => @plans[at].losses.any(loss => loss.lawn == lawn)),
+    "unknown_garden",
+  )
+  check(limits.lapses <= @hour + 3, "too_long")
   @hear(at, :before_panel)
-  @plans[at].limits = Limits { height, percent, lapses: @hour + 3 }
+  @plans[at].limits = limits
   @plans[at].approve_within_limits(@hour, otherwise: :over_limits)
 }
 

@@ -4,7 +4,7 @@ import json
 import server/scenarios { Reply, TestClient, kill, move_clock, start }
 import ./district { Percent }
 import ./main
-import ./office_model { Lawn, Office, Owner, Refused, Rows, Walls }
+import ./office_model { Lawn, Limits, Office, Owner, Refused, Rows, Walls }
 import ./scenes { District, design, lawn, named, set_up_district }
 import ./shapes { Block, Meters }
 
@@ -26,6 +26,8 @@ type Kind =
   | pass_time
   | crash
 
+type Hours = Int where 1 <= it <= 4
+
 // Each kind uses the fields that it needs. Steps taken at random seldom get a project far, so one
 // that `follows_on` is whatever its project is waiting for.
 data Step {
@@ -37,6 +39,8 @@ data Step {
   owner: Owner,
   max_height: Rows,
   max_tenths_lost: Rows,
+  names_both_lawns: Bool,  // and not just those in the study
+  lapses_in: Hours?,
 }
 
 fn next_for(office: Office, at: Int) -> Kind {
@@ -114,13 +118,23 @@ fn Trial.take_step(edit self, step: Step) {
     :send_back => expect_same(district.review(path, "return"), () => @office.send_back(at))
     :recommend => expect_same(district.review(path, "recommend"), () => @office.recommend(at))
     :grant => {
-      (height, percent) = (step.max_height + 3, 10 * step.max_tenths_lost + 30)
-      limits = json.object().put(@garden(0), percent).put(@garden(1), percent)
-      body = decision.put("max_height", height).object("max_percent_lost", limits).finish()
-      expect_same(
-        district.pam.post("{path}/exception", body),
-        () => @office.grant(at, height, percent),
-      )
+      limits = Limits {
+        height: step.max_height + 3,
+        lawns: if step.names_both_lawns {
+          [0, 1]
+        } else {
+          @office.plans[at].losses.map(loss => loss.lawn)
+        },
+        percent: 10 * step.max_tenths_lost + 30,
+        lapses: @office.hour + (step.lapses_in else 3),
+      }
+
+      body = decision
+        .put("max_height", limits.height)
+        .put("max_percent_lost", Map.of(limits.lawns, named => (@garden(named), limits.percent)))
+        .put("lapses_at", step.lapses_in.map(hours => Clock.now() + 1h * hours))
+        .finish()
+      expect_same(district.pam.post("{path}/exception", body), () => @office.grant(at, limits))
     }
     :refuse =>
       expect_same(district.pam.post("{path}/refusal", decision.finish()), () => @office.refuse(at))

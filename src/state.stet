@@ -227,6 +227,14 @@ pub State is saved_state.Stored {
     kept_term = tx.keeps_rule("an approval stands for its term, and no longer", is_in_term)
     proved require kept_term
 
+    is_limited = projects.all_changes(before.projects, (_, was, now) => {
+      now is some(project) and procedure.limits_exception(was, project, lapses_at)
+    })
+
+    kept_limited =
+      tx.keeps_rule("an exception is for its study's gardens, and one term", is_limited)
+    proved require kept_limited
+
     is_recorded = history.all_old_rows(before.history, _ => false)
       and projects.all_changes(
         before.projects,

@@ -173,7 +173,7 @@ test "only the panel grants an exception, on someone else's recommendation" {
   granted.grant(hearing("pam", recommended, day(21)), Exception {
     max_height: each(4, 5),
     max_percent_lost: limits,
-    lapses_at: day(500),
+    lapses_at: day(121),
   })
 
   panel = district_with(recommended, ["pam", "rae"], :panel)
@@ -194,6 +194,30 @@ test "only the panel grants an exception, on someone else's recommendation" {
     granted.revise(shading(50), day(42))
     expect broken_by(panel, "ann", day(21), granted) == unfair
   }
+}
+
+test "an exception is granted for its study's gardens and one term, but an older one stands" {
+  (other, lapses_at) = (each("lawn", "yard"), each(day(121), day(121) + 1ms))
+  var recommended = Project.submit("Mill House", "ann", shading(50), day(21))
+  recommended.recommend(hearing("rae", recommended, day(21)), day(121))
+
+  var granted = copy recommended
+  granted.grant(hearing("pam", recommended, day(21)), Exception {
+    max_height: 4,
+    max_percent_lost: Map.of(["lawn", other], garden => (Text(garden), Percent(50))),
+    lapses_at,
+  })
+
+  expect broken_by(district_with(recommended, ["pam"], :panel), "pam", day(21), granted)
+    == if other == "lawn" and lapses_at == day(121) {
+      none
+    } else {
+      some("an exception is for its study's gardens, and one term")
+    }
+
+  var revised = copy granted
+  revised.revise(shading(40), day(42))
+  expect broken_by(district_with(granted), "ann", day(21), revised) is none
 }
 
 const no_full_period = "owners get their comment periods in full"
