@@ -18,10 +18,6 @@ The spec leaves these open. Each says what was chosen.
 - **How does the panel decide?** Outside this service. One of its members records the decision.
 - **Do the panel's limits bind a revision that passes?** No. It's approved without its exception, even
   if it's taller than the panel allowed. The alternative is to hold it to them anyway.
-- **How far may an exception reach?** To any date, and to any garden, even one that the design doesn't
-  shade and a panel member's own. A revision can then shade that garden, and after its owner's period
-  a reviewer approves it without the panel. The alternative is to allow only the gardens in the study,
-  and at most one approval term.
 - **When does a garden's new owner get a period?** At the next reassessment or revision, which they
   can't ask for. Nothing is decided meanwhile. But if the garden goes back to its old owner first,
   their period counts, though they couldn't comment while it wasn't theirs. The alternative is to
@@ -43,6 +39,7 @@ The spec leaves these open. Each says what was chosen.
 7. Nobody reviews or decides a project that's their own, or that shades their own garden.
 8. Even if no other approval is ever built, an approved design takes no more of my garden, as it was
    studied, than my allowance or the panel's limit. Approvals from before `percent_lost_alone` stand.
+9. Nobody grants a loss on a garden that the study doesn't list.
 
 ## Other rules
 - A cell whose center is exactly on a shadow's edge is in shade, and so is one under a block.
@@ -65,6 +62,9 @@ The spec leaves these open. Each says what was chosen.
 - An exception has to name each garden with a significant loss. Any other keeps its allowance. An
   approval under an exception lapses when the exception does, which by default is one approval term
   after it's granted.
+- An exception gets 400 `unknown_garden` if it names a garden that has been removed, or that the
+  project's study doesn't list, and 400 `too_long` if it would last more than one approval term. Both
+  come before any 409. One that was granted before these limits stands.
 - An approved project can't be revised, and a lapsed one can't be recorded as built. Either takes a
   new project. Lapses and periods go by the machine's clock.
 - A built project becomes a building with the same id.

@@ -98,7 +98,7 @@ has `items` and `next`, and takes `?from=NEXT&limit=50`. An error has an `error`
 | `POST /projects/:id/comments` | owner | `garden`, `text` |
 | `POST /projects/:id/reassessment` | applicant, reviewer, panel | |
 | `POST /projects/:id/review` | reviewer | `version`, `reason`, `decision`: return or recommend |
-| `POST /projects/:id/exception` | panel | `version`, `reason`, `max_height`, `max_percent_lost`: {garden id: percent}, and optionally `lapses_at` |
+| `POST /projects/:id/exception` | panel | `version`, `reason`, `max_height`, `max_percent_lost`: {id of a garden in the study: percent}, and optionally `lapses_at`, within `APPROVAL_TERM` |
 | `POST /projects/:id/refusal` | panel | `version`, `reason` |
 | `POST /projects/:id/completion` | office | |
 
@@ -129,6 +129,8 @@ The numbers in brackets are those of the rules in NOTES.md.
   That holds with all of the unbuilt approvals standing, and with none of them [8].
 - Only a reviewer returns or recommends, and only the panel grants or refuses. Neither is the
   applicant or an affected owner [7], and the panel's member isn't whoever recommended the design.
+- An exception is granted only for gardens that the project's study lists [9], and for at most one
+  approval term.
 - An approval is for the office's term, or for its exception's. Until it lapses, the only changes are
   its applicant's withdrawal, and its completion, which leaves a building of the same blocks. A
   project that's lapsed, built, refused or withdrawn never changes again [3].

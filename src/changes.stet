@@ -20,7 +20,7 @@ pub fn act_on(
 ) -> Response {
   var project = error.found(state.projects.get(id))
   action = act(edit project) catch Refusal(refusal) {
-    fail error.conflict("{refusal.message}", code: "{refusal}")
+    fail error.new(refusal.status, "{refusal.message}", code: "{refusal}")
   }
 
   if action is some(taken) { state.save_project(tx, id, project, taken) }

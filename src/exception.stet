@@ -24,6 +24,11 @@ pub spec fn Exception.is_met_by(self, blocks: [Block], losses: [Loss]) -> Bool {
   }
 }
 
+// A limit for any other garden could be used by a later revision, without the panel.
+pub fn Exception.names_only_listed(self, losses: [Loss]) -> Bool {
+  @max_percent_lost.all((garden, _) => losses.any(loss => loss.garden == garden))
+}
+
 // The panel has to say what it allows for each garden that the exception is needed for.
 pub fn Exception.names_each_significant(self, losses: [Loss]) -> Bool {
   losses.all(loss => not loss.is_significant() or @max_percent_lost.has(loss.garden))

@@ -129,10 +129,11 @@ fn Trial.take_step(edit self, step: Step) {
         lapses: @office.hour + (step.lapses_in else 3),
       }
 
+      now = Moment.from_ms(Clock.now().ms())  // A change is timed to the millisecond.
       body = decision
         .put("max_height", limits.height)
         .put("max_percent_lost", Map.of(limits.lawns, named => (@garden(named), limits.percent)))
-        .put("lapses_at", step.lapses_in.map(hours => Clock.now() + 1h * hours))
+        .put("lapses_at", step.lapses_in.map(hours => now + 1h * hours))
         .finish()
       expect_same(district.pam.post("{path}/exception", body), () => @office.grant(at, limits))
     }

@@ -112,18 +112,20 @@ spec fn tells_newly_affected(
 
 pub Project is store.Row
 
-pub table Refusal    | message: Literal {
-  wrong_stage        | "The project isn't at a stage that allows that."
-  too_many_revisions | "The project has had too many revisions."
-  no_comment_period  | "You have no open comment period for that garden."
-  too_many_comments  | "You've made too many comments in this period."
-  has_interest       | "You can't decide on your own project, or on one that shades your garden."
-  wrong_version      | "The project has changed since you read it."
-  study_outdated     | "The district has changed since this study, so the project needs a reassessment."
-  comments_open      | "A comment period is still open."
-  own_recommendation | "You recommended this design, so you can't decide on it too."
-  missing_limit      | "An exception needs a limit for each garden with a significant loss."
-  already_lapsed     | "An exception has to lapse in the future."
+pub table Refusal    | status: u16 | message: Literal {
+  wrong_stage        | 409         | "The project isn't at a stage that allows that."
+  too_many_revisions | 409         | "The project has had too many revisions."
+  no_comment_period  | 409         | "You have no open comment period for that garden."
+  too_many_comments  | 409         | "You've made too many comments in this period."
+  has_interest       | 409         | "You can't decide on your own project, or on one that shades your garden."
+  wrong_version      | 409         | "The project has changed since you read it."
+  study_outdated     | 409         | "The district has changed since this study, so the project needs a reassessment."
+  comments_open      | 409         | "A comment period is still open."
+  own_recommendation | 409         | "You recommended this design, so you can't decide on it too."
+  missing_limit      | 409         | "An exception needs a limit for each garden with a significant loss."
+  already_lapsed     | 409         | "An exception has to lapse in the future."
+  unknown_garden     | 400         | "An exception can only name gardens that the project's study lists."
+  too_long           | 400         | "An exception can last for one approval term at most."
 }
 
 // Any comment period that this opens lasts until `closes_at`.
@@ -413,11 +415,14 @@ fn Project.check_panel_hearing(self, hearing: Hearing) {
   @check_hearing(hearing)
 }
 
-// The exception takes the place of any earlier one.
-pub fn Project.grant(edit self, hearing: Hearing, take granted: Exception) {
+// The exception takes the place of any earlier one, and has to lapse by `latest`.
+pub fn Project.grant(edit self, hearing: Hearing, take granted: Exception, latest: Moment) {
   claim succeeds
     == ((old self).is_fair_for_panel(hearing)
-      and hearing.now < (old granted).lapses_at
+      and hearing.now < (old granted).lapses_at <= latest
+      and (every garden, _ in (old granted).max_percent_lost {
+        any loss in (old @design).study.losses { loss.garden == garden }
+      })
       and every loss in (old @design).study.losses {
         loss.is_within(loss.allowance) or (old granted).max_percent_lost.has(loss.garden)
       })
@@ -435,6 +440,8 @@ pub fn Project.grant(edit self, hearing: Hearing, take granted: Exception) {
     }
   }
 
+  if not granted.names_only_listed(@design.study.losses) { fail Refusal.unknown_garden }
+  if granted.lapses_at > latest { fail Refusal.too_long }
   @check_panel_hearing(hearing)
   if not granted.names_each_significant(@design.study.losses) { fail Refusal.missing_limit }
   if granted.lapses_at <= hearing.now { fail Refusal.already_lapsed }

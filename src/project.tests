@@ -187,7 +187,7 @@ fn before_panel() -> Project {
 test "an exception approves a design only if it's within every limit" {
   (height, percent): (Length, Percent) = (each(9.99, 10), each(49.99, 50))
   var project = before_panel()
-  project.grant(project.heard_by("pam", 22), limits(height, percent))
+  project.grant(project.heard_by("pam", 22), limits(height, percent), day(500))
   approved = Stage.approved(Approval { at: day(22), lapses_at: day(500) })
   expect project.stage == if height == 10 and percent == 50 { approved } else { :over_limits }
 }
@@ -204,7 +204,7 @@ test "a revision needs the panel again unless it fits an exception that hasn't l
 
   for (losses, height, review_day, fits) in cases {
     var project = before_panel()
-    project.grant(project.heard_by("pam", 22), limits(8, 30))
+    project.grant(project.heard_by("pam", 22), limits(8, 30), day(500))
     project.revise_on(30, losses, height)
     project.recommend_on(review_day)
     expect project.has_live_approval(day(review_day)) == fits
@@ -214,12 +214,26 @@ test "a revision needs the panel again unless it fits an exception that hasn't l
 
 test "the panel needs a recommendation from someone else, and has to name its limits" {
   var project = before_panel()
-  expect project.grant(project.heard_by("rae", 22), limits(10, 50)) fails :own_recommendation
+  expect project.grant(
+    project.heard_by("rae", 22),
+    limits(10, 50),
+    day(500),
+  ) fails :own_recommendation
   expect project.refuse(project.heard_by("olga", 22)) fails :has_interest
-  expect project.grant(project.heard_by("pam", 500), limits(10, 50)) fails :already_lapsed
+  expect project.grant(project.heard_by("pam", 500), limits(10, 50), day(500)) fails :already_lapsed
   blank = Exception { ..limits(10, 50), max_percent_lost: Map() }
-  expect project.grant(project.heard_by("pam", 22), blank) fails :missing_limit
+  expect project.grant(project.heard_by("pam", 22), blank, day(500)) fails :missing_limit
 
   project.revise_on(22, [loss("olga", 50)])
-  expect project.grant(project.heard_by("pam", 60), limits(10, 50)) fails :wrong_stage
+  expect project.grant(project.heard_by("pam", 60), limits(10, 50), day(500)) fails :wrong_stage
+}
+
+test "an exception is for the study's gardens, and for one term at most" {
+  var project = before_panel()
+  (hearing, granted) = (project.heard_by("pam", 22), limits(10, 50))
+  expect project.grant(hearing, granted, latest: day(500) - 1us) fails :too_long
+
+  var wider = copy granted
+  wider.max_percent_lost["pam's lawn"] = each(0, 100)
+  expect project.grant(hearing, wider, day(500)) fails :unknown_garden
 }

@@ -80,13 +80,14 @@ fn grant(caller: SignedIn<Text>, request: Request, id: Str, new: NewException) -
     (state, tx) => check_grant(state, tx, new),
     new.version,
     (project, hearing) => {
+      latest = hearing.now + terms.current().approval_term
       exception = Exception {
         max_height: new.max_height,
         max_percent_lost: new.max_percent_lost,
-        lapses_at: new.lapses_at else (hearing.now + terms.current().approval_term),
+        lapses_at: new.lapses_at else latest,
       }
 
-      project.grant(hearing, exception)
+      project.grant(hearing, exception, latest)
       :granted(Grant { reason: new.reason, exception })
     },
   )

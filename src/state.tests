@@ -170,11 +170,11 @@ test "only the panel grants an exception, on someone else's recommendation" {
 
   var granted = copy recommended
   limits = Map.of_pairs([(Text("lawn"), Percent(50))])
-  granted.grant(hearing("pam", recommended, day(21)), Exception {
-    max_height: each(4, 5),
-    max_percent_lost: limits,
-    lapses_at: day(121),
-  })
+  granted.grant(
+    hearing("pam", recommended, day(21)),
+    Exception { max_height: each(4, 5), max_percent_lost: limits, lapses_at: day(121) },
+    latest: day(121),
+  )
 
   panel = district_with(recommended, ["pam", "rae"], :panel)
   expect broken_by(panel, "pam", day(21), granted) is none
@@ -197,27 +197,26 @@ test "only the panel grants an exception, on someone else's recommendation" {
 }
 
 test "an exception is granted for its study's gardens and one term, but an older one stands" {
-  (other, lapses_at) = (each("lawn", "yard"), each(day(121), day(121) + 1ms))
+  lapses_at = each(day(121), day(121) + 1ms)
   var recommended = Project.submit("Mill House", "ann", shading(50), day(21))
   recommended.recommend(hearing("rae", recommended, day(21)), day(121))
 
   var granted = copy recommended
-  granted.grant(hearing("pam", recommended, day(21)), Exception {
-    max_height: 4,
-    max_percent_lost: Map.of(["lawn", other], garden => (Text(garden), Percent(50))),
-    lapses_at,
-  })
-
+  limits = Map.of_pairs([(Text("lawn"), Percent(50))])
+  exception = Exception { max_height: 4, max_percent_lost: limits, lapses_at }
+  granted.grant(hearing("pam", recommended, day(21)), exception, latest: lapses_at)
   expect broken_by(district_with(recommended, ["pam"], :panel), "pam", day(21), granted)
-    == if other == "lawn" and lapses_at == day(121) {
+    == if lapses_at == day(121) {
       none
     } else {
       some("an exception is for its study's gardens, and one term")
     }
 
+  // This revision's study doesn't list the lawn, so the exception can be kept but not granted.
   var revised = copy granted
-  revised.revise(shading(40), day(42))
+  revised.revise(design(wall), day(42))
   expect broken_by(district_with(granted), "ann", day(21), revised) is none
+  expect not procedure.limits_exception(recommended, revised, lapses_at)
 }
 
 const no_full_period = "owners get their comment periods in full"
