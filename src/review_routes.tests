@@ -1,5 +1,5 @@
 import tasks
-import server/scenarios { Reply, day, move_clock }
+import server/scenarios { Reply, TestClient, day, move_clock }
 import ./scenes {
   District, appoint, create, design, lawn, log_in, named, set_up_district, wall, with_server,
 }
@@ -408,4 +408,38 @@ test "an exception can't name a garden that the study doesn't list, or outlast a
 // The body for the same exception, lapsing this long from now.
 fn lapsing(limits: Str, length: Duration) -> Text {
   "{limits.trim_suffix("}")},\"lapses_at\":\"{Clock.now() + length}\"}"
+}
+
+fn District.give_olgas_lawn_to(self, owner: TestClient) {
+  expect @office.put("/gardens/{@olgas_lawn}", lawn(owner, 0)).status() == 200
+}
+
+test "an owner who gets their garden back gets a full new period" {
+  with_server(() => {
+    district = set_up_district()
+    path = district.submit([wall(0, 5)])
+    district.give_olgas_lawn_to(district.pat)
+    move_clock(day * 21)
+    district.give_olgas_lawn_to(district.olga)
+    refused = district.review(path, "recommend")
+    expect refused.status() == 409 and refused.text_at("error") == "study_outdated"
+
+    reassessed = district.ann.post("{path}/reassessment", "")
+    expect reassessed.text_at("status") == "commenting"
+    move_clock(day * 21 - 1m)
+    expect log_in("ann").post("{path}/reassessment", "").body == reassessed.body
+    comment = `{"garden":"ID","text":"Our beans!"}`.replace("ID", district.olgas_lawn)
+    expect log_in("olga").post("{path}/comments", comment).text_at("status") == "commenting"
+  })
+}
+
+test "saving a garden with its present owner is no handover" {
+  with_server(() => {
+    district = set_up_district()
+    district.give_olgas_lawn_to(district.pat)
+    path = district.submit([wall(0, 5)])
+    district.give_olgas_lawn_to(district.pat)
+    move_clock(day * 21)
+    expect district.review(path, "recommend").text_at("status") == "before_panel"
+  })
 }
