@@ -7,6 +7,9 @@ pub type Owner = olga | pat
 pub type Rows = Int where 0 <= it <= 6
 pub type Walls = [Rows; 2]  // by lawn
 
+// One owner's unbroken time with a lawn. Each has a number that the lawn hasn't had before.
+pub data Tenure { owner: Owner, number: Int = 0 }
+
 // The rows of a lawn that were dark already, and those that a design takes.
 pub data Shade { dark: Int, taken: Int }
 
@@ -14,7 +17,7 @@ pub data Shade { dark: Int, taken: Int }
 pub fn Shade.share(self) -> Int { (@taken * 10_000).ceil_div(10 - @dark) }
 
 // A design is measured beside the buildings and the live approvals, and beside the buildings alone.
-pub data Loss { lawn: Lawn, owner: Owner, beside_all: Shade, alone: Shade }
+pub data Loss { lawn: Lawn, tenure: Tenure, beside_all: Shade, alone: Shade }
 
 fn Loss.share(self) -> Int { max(@beside_all.share(), @alone.share()) }
 fn Loss.is_over(self, percent: Int) -> Bool { @share() > 100 * percent }
@@ -44,7 +47,7 @@ pub data Plan {
   lapses: Int = 0,
 }
 
-pub data Office { hour: Int = 0, owners: [Owner; 2] = [:olga, :pat], plans: List<Plan> = [] }
+pub data Office { hour: Int = 0, tenures: [Tenure; 2] = [Tenure { owner: :olga }, Tenure { owner: :pat }], plans: List<Plan> = [] }
 
 // The service's code for a request that it has to refuse.
 pub data Refused { code: Text }
@@ -81,11 +84,11 @@ fn Plan.restart(edit self, losses: List<Loss>, hour: Int) {
     is_news = match earlier.first_where(was => was.lawn == loss.lawn) {
       none => true
       some(was) =>
-        was.owner != loss.owner or (was.beside_all.taken == 0 and loss.beside_all.taken > 0)
+        was.tenure != loss.tenure or (was.beside_all.taken == 0 and loss.beside_all.taken > 0)
     }
 
     was_asked = @periods[loss.lawn] is some(period)
-      and (period.about.owner, period.revision) == (loss.owner, @revision)
+      and (period.about.tenure, period.revision) == (loss.tenure, @revision)
       and loss.share() <= period.about.share()
     if is_news or not (@passes() or was_asked) {
       @periods[loss.lawn] = Period { about: loss, revision: @revision, closes: hour + 1 }
@@ -118,7 +121,7 @@ pub fn Office.losses(self, walls: Walls) -> List<Loss> {
   for lawn in 0..2 {
     (beside_all, alone) = (shade_beside(standing, walls, lawn), shade_beside(built, walls, lawn))
     if beside_all.taken > 0 or alone.taken > 0 {
-      losses.push(Loss { lawn, owner: @owners[lawn], beside_all, alone })
+      losses.push(Loss { lawn, tenure: @tenures[lawn], beside_all, alone })
     }
   }
 
@@ -193,15 +196,20 @@ pub fn Office.withdraw(edit self, at: Int) {
   @plans[at].status = :withdrawn
 }
 
+pub fn Office.hand_over(edit self, lawn: Lawn, owner: Owner) {
+  was = @tenures[lawn]
+  if was.owner != owner { @tenures[lawn] = Tenure { owner, number: was.number + 1 } }
+}
+
 pub fn Office.may_comment(self, at: Int, lawn: Lawn, owner: Owner) -> Bool {
-  @owners[lawn] == owner
+  @tenures[lawn].owner == owner
     and @plans[at].is_undecided()
     and @plans[at].periods[lawn] is some(period)
-    and period.about.owner == owner
+    and period.about.tenure == @tenures[lawn]
     and @hour < period.closes
 }
 
 pub fn Office.comment(self, at: Int, lawn: Lawn, owner: Owner) {
-  check(@owners[lawn] == owner, "not_owner")
+  check(@tenures[lawn].owner == owner, "not_owner")
   check(@may_comment(at, lawn, owner), "no_comment_period")
 }

@@ -22,6 +22,7 @@ type Kind =
   | withdraw
   | comment
   | hand_over
+  | lend
   | touch_up
   | pass_time
   | crash
@@ -79,10 +80,16 @@ fn Trial.submit(edit self, walls: Walls) {
   @office.submit(walls)
 }
 
+fn Trial.hand_over(edit self, at: Lawn, owner: Owner) {
+  body = lawn(@client(owner), 20 * at)
+  expect @district.office.put("/gardens/{@garden(at)}", body).status() == 200
+  @office.hand_over(at, owner)
+}
+
 // The office changes the district in ways that leave every figure as it was, so the model does
 // nothing.
 fn Trial.touch_up(self, step: Step) {
-  (office, owner) = (@district.office, @client(@office.owners[step.lawn]))
+  (office, owner) = (@district.office, @client(@office.tenures[step.lawn].owner))
   renamed = lawn(owner, 20 * step.lawn).replace("Lawn", "Lawn {step.max_height}")
   expect office.put("/gardens/{@garden(step.lawn)}", renamed).status() == 200
 
@@ -149,10 +156,11 @@ fn Trial.take_step(edit self, step: Step) {
         () => @office.comment(at, step.lawn, step.owner),
       )
     }
-    :hand_over => {
-      body = lawn(@client(step.owner), 20 * step.lawn)
-      expect district.office.put("/gardens/{@garden(step.lawn)}", body).status() == 200
-      @office.owners[step.lawn] = step.owner
+    :hand_over => @hand_over(step.lawn, step.owner)
+    :lend => {
+      lender = @office.tenures[step.lawn].owner
+      @hand_over(step.lawn, step.owner)
+      @hand_over(step.lawn, lender)
     }
     :touch_up => @touch_up(step)
     :pass_time => {
