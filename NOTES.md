@@ -18,10 +18,6 @@ The spec leaves these open. Each says what was chosen.
 - **How does the panel decide?** Outside this service. One of its members records the decision.
 - **Do the panel's limits bind a revision that passes?** No. It's approved without its exception, even
   if it's taller than the panel allowed. The alternative is to hold it to them anyway.
-- **When does a garden's new owner get a period?** At the next reassessment or revision, which they
-  can't ask for. Nothing is decided meanwhile. But if the garden goes back to its old owner first,
-  their period counts, though they couldn't comment while it wasn't theirs. The alternative is to
-  reassess at every handover.
 - **Is a lapse final if the machine's clock is set back?** No, the approval comes back. The alternative
   is to save each lapse, so that a clock that was wrongly ahead would end approvals for good.
 
@@ -40,6 +36,8 @@ The spec leaves these open. Each says what was chosen.
 8. Even if no other approval is ever built, an approved design takes no more of my garden, as it was
    studied, than my allowance or the panel's limit. Approvals from before `percent_lost_alone` stand.
 9. Nobody grants a loss on a garden that the study doesn't list.
+10. If a design takes a significant share of my garden, it's decided only after I've owned the garden
+    through a whole comment period.
 
 ## Other rules
 - A cell whose center is exactly on a shadow's edge is in shade, and so is one under a block.
@@ -57,6 +55,9 @@ The spec leaves these open. Each says what was chosen.
   this revision at so large a share. If any figure has changed, even just the suggested height, the
   project gets a new version, and one that was before the panel goes back to review. A garden's new
   name isn't such a change, so a study keeps the name that the garden had when it was made.
+- Every change of a garden's owner makes a new owner, even a change back. Their period starts at the
+  next reassessment or revision. Until then, nothing is decided on a project that lists the garden, and
+  they can't comment in a period from before. Saving a garden with its present owner is no handover.
 - A design can't be returned until its periods have closed, and an owner can't close one early.
 - Owners find their periods at `GET /notices`. No mail is sent. A former owner can't comment.
 - An exception has to name each garden with a significant loss. Any other keeps its allowance. An

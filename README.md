@@ -70,8 +70,9 @@ longer is. The applicant can revise at any time until the project is approved or
 starts it again from the top.
 
 A decision names the `version` of the project that was read. If the district has changed the
-project's losses since its study, the decision gets 409 `study_outdated`. A reassessment then brings
-the study up to date, and opens any periods that it calls for.
+project's losses since its study, or one of its gardens has changed hands, even there and back, the
+decision gets 409 `study_outdated`. A reassessment then brings the study up to date, and opens any
+periods that it calls for.
 
 ## Routes
 Send the `token` from `/join` or `/login` as a bearer token. Any member can read everything. A list
@@ -124,9 +125,10 @@ The numbers in brackets are those of the rules in NOTES.md.
 - A revision or a reassessment opens a period for each garden that the last study didn't list, that
   has new shade where it had none, or that has a new owner. A period opens for the office's full term,
   and its end never moves earlier. Nothing is decided while one is open [4].
-- A design that takes more than a garden's allowance is approved only after that owner's period for
-  this revision, and within an exception that names the garden and allows that loss and height [5].
-  That holds with all of the unbuilt approvals standing, and with none of them [8].
+- A design that takes more than a garden's allowance is decided only after a period for this revision,
+  since whose opening the garden hasn't changed hands [10]. It's approved only within an exception that
+  names the garden and allows that loss and height [5]. That holds with all of the unbuilt approvals
+  standing, and with none of them [8]. Handovers from before they were counted aren't known.
 - Only a reviewer returns or recommends, and only the panel grants or refuses. Neither is the
   applicant or an affected owner [7], and the panel's member isn't whoever recommended the design.
 - An exception is granted only for gardens that the project's study lists [9], and for at most one
@@ -134,13 +136,14 @@ The numbers in brackets are those of the rules in NOTES.md.
 - An approval is for the office's term, or for its exception's. Until it lapses, the only changes are
   its applicant's withdrawal, and its completion, which leaves a building of the same blocks. A
   project that's lapsed, built, refused or withdrawn never changes again [3].
-- A comment is from the garden's present owner, in an open period of their own.
+- A comment is from the garden's present owner, in an open period from since they last got it.
 - Only the office changes roles and the district, only the applicant changes a design, and a project's
   history only grows.
 
-Each change is checked against those rules as it's saved too, except that no study is made again.
+Each change is checked against those rules as it's saved too, except that no study is made again, and
+no new period is compared with its garden.
 
-Rules 5, 7 and 8 go by the district on the day that a design is decided. Its share can still grow if
+Rules 5, 7, 8 and 10 go by the district on the day that a design is decided. Its share can still grow if
 a building is pulled down or put up, or if just some of the approvals around it are built.
 
 **Proved to be accepted,** by the functions that the routes call:

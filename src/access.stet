@@ -2,6 +2,7 @@
 // office's routes take a `Staff` caller, and conflicts of interest are in project.stet.
 import error
 import server/saved_state { Tx }
+import ./district { Garden }
 import ./project { Project }
 import ./state { Role, State }
 
@@ -21,10 +22,9 @@ pub fn check_applicant(project: Project, tx: Tx) {
   }
 }
 
-pub fn check_owner(state: State, tx: Tx, garden: Str) {
-  if not state.is_owner(tx.user_id, garden) {
-    fail error.forbidden("Only the garden's owner may comment.", code: "not_owner")
-  }
+pub fn own_garden(state: State, tx: Tx, id: Str) -> Garden {
+  if state.gardens.get(id) is some(garden) and garden.owner == tx.user_id { return garden }
+  fail error.forbidden("Only the garden's owner may comment.", code: "not_owner")
 }
 
 pub fn check_may_reassess(state: State, tx: Tx, id: Str) {

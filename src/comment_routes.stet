@@ -25,8 +25,9 @@ fn list_notices(caller: SignedIn<Text>, request: Request, wanted: Wanted) -> Lis
     rows = state.projects.all_with_key(it => it.consulted_owner, caller.id)
     paging.listed(rows.page(wanted.from, wanted.limit, (id, project) => {
       comment_periods = project_view.periods(project).filter(period => {
-        state.is_owner(caller.id, period.garden)
-          and project.takes_comment(period.garden, caller.id, now)
+        state.gardens.get(period.garden) is some(garden)
+          and garden.owner == caller.id
+          and project.takes_comment(period.garden, caller.id, garden.handovers, now)
       })
 
       if comment_periods.is_empty() { return none }
@@ -44,17 +45,18 @@ fn add_comment(caller: SignedIn<Text>, request: Request, id: Str, new: NewCommen
 
 fn save_comment(edit state: State, tx: Tx, id: Str, comment: Comment) -> Response {
   claim succeeds
-    == ((old state).gardens.row(comment.garden)?.owner == tx.user_id
+    == ((old state).gardens.row(comment.garden) is some(garden)
+      and garden.owner == tx.user_id
       and (old state).projects.row(id) is some(found)
-      and found.is_listening(comment.garden, tx.user_id, tx.now)
+      and found.is_listening(comment.garden, tx.user_id, garden.handovers, tx.now)
       and found.periods[comment.garden].comments < max_comments_per_period)
   claim if succeeds {
     state.history.row((id, (old state).history.count_under(id)))?.action == :commented(comment)
   }
 
-  access.check_owner(state, tx, comment.garden)
+  handovers = access.own_garden(state, tx, comment.garden).handovers
   changes.act_on(edit state, tx, id, project => {
-    project.count_comment(comment.garden, tx.user_id, tx.now)
+    project.count_comment(comment.garden, tx.user_id, handovers, tx.now)
     :commented(comment)
   })
 }

@@ -20,7 +20,13 @@ fn are_apart(plots: [Plot]) -> Bool {
 
 // A shared garden or a playground. `owner` is a member's id, and `allowance` is the share of its
 // sunlight that one project may take without an exception.
-pub data Garden { name: Name, owner: Text, plots: Plots, allowance: Percent }
+pub data Garden {
+  name: Name,
+  owner: Text,
+  plots: Plots,
+  allowance: Percent,
+  handovers: Int = 0,  // Its changes of owner so far. An owner who gets it back is a new one.
+}
 
 // A study adds a garden's plots up, and that counts each of its cells once.
 pub proof fn no_cell_is_in_two_plots(garden: Garden, x: Int, y: Int) {

@@ -45,13 +45,13 @@ data NewGarden is Json {
 
 data GardenView is Json { id: Text, name: Text, owner: Text, plots: Plots, allowance: Percent }
 
-fn NewGarden.checked(self, tx: Tx) -> Garden {
+fn NewGarden.checked(self, tx: Tx, handovers: Int) -> Garden {
   _ = error.check_field("owner", tx.members.get(@owner), "must be a member's id")
-  Garden { name: @name, owner: @owner, plots: @plots, allowance: @allowance }
+  Garden { name: @name, owner: @owner, plots: @plots, allowance: @allowance, handovers }
 }
 
 fn garden_view(id: Str, garden: Garden) -> GardenView {
-  Garden { name, owner, plots, allowance } = garden
+  Garden { name, owner, plots, allowance, .. } = garden
   GardenView { id, name, owner, plots, allowance }
 }
 
@@ -69,7 +69,7 @@ fn show_garden(_: SignedIn<Text>, id: Str) -> GardenView {
 
 fn add_garden(office: Staff<Text>, request: Request, new: NewGarden) -> Response {
   database.write(request, office, (state, tx) => {
-    (id, garden) = (tx.new_id(), new.checked(tx))
+    (id, garden) = (tx.new_id(), new.checked(tx, handovers: 0))
     state.gardens.insert(id, garden)
     Created(garden_view(id, garden)).respond()
   })
@@ -77,8 +77,9 @@ fn add_garden(office: Staff<Text>, request: Request, new: NewGarden) -> Response
 
 fn replace_garden(office: Staff<Text>, request: Request, id: Str, new: NewGarden) -> Response {
   database.write(request, office, (state, tx) => {
-    if not state.gardens.has(id) { fail error.not_found() }
-    garden = new.checked(tx)
+    was = error.found(state.gardens.get(id))
+    handovers = was.handovers + if new.owner == was.owner { 0 } else { 1 }
+    garden = new.checked(tx, handovers)
     state.gardens.put(id, garden)
     http.json_of(200, garden_view(id, garden))
   })

@@ -47,7 +47,11 @@ pub data Plan {
   lapses: Int = 0,
 }
 
-pub data Office { hour: Int = 0, tenures: [Tenure; 2] = [Tenure { owner: :olga }, Tenure { owner: :pat }], plans: List<Plan> = [] }
+pub data Office {
+  hour: Int = 0,
+  tenures: [Tenure; 2] = [Tenure { owner: :olga }, Tenure { owner: :pat }],
+  plans: List<Plan> = [],
+}
 
 // The service's code for a request that it has to refuse.
 pub data Refused { code: Text }

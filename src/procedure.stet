@@ -27,6 +27,21 @@ pub spec fn has_true_study(before: State, at: Moment, was: Project?, project: Pr
   }
 }
 
+// A period opens for whoever owns the garden at that moment. So if the garden's count of handovers
+// still matches a period's, that owner has had it throughout.
+pub spec fn asks_present_owners(before: State, was: Project?, project: Project) -> Bool {
+  every id, period in project.periods {
+    (was is some(earlier)
+        and earlier.periods.get(id) is some(old_period)
+        and period == Period { ..old_period, comments: period.comments })
+      or (before.gardens.row(id) is some(garden) and is_owners(period, garden))
+  }
+}
+
+fn is_owners(period: Period, garden: Garden) -> Bool {
+  period.owner == garden.owner and period.handovers == garden.handovers
+}
+
 // Whoever decides has the role for it and no stake in the project, and every period has closed.
 pub fn is_fairly_decided(before: State, tx: Tx, was: Project?, project: Project) -> Bool {
   earlier = was else return project.stage == :submitted and project.exception is none
@@ -72,10 +87,12 @@ pub fn gives_full_periods(was: Project?, project: Project, closes_at: Moment) ->
       earlier.design.study.losses.any(
         old_loss => old_loss.garden == loss.garden
           and old_loss.owner == loss.owner
+          and old_loss.handovers == loss.handovers
           and (old_loss.new_shade > 0 or loss.new_shade == 0)
       )
         or (project.periods.get(loss.garden) is some(period)
           and period.owner == loss.owner
+          and period.handovers == loss.handovers
           and period.closes_at >= closes_at)
     })
 
@@ -127,37 +144,41 @@ pub fn limits_exception(was: Project?, project: Project, lapses_at: Moment) -> B
 pub fn is_from_owner(before: State, tx: Tx, id: Str, event: Event) -> Bool {
   :commented(comment) = event.action else return true
   event.by == tx.user_id
-    and before.gardens.get(comment.garden)?.owner == tx.user_id
+    and before.gardens.get(comment.garden) is some(garden)
+    and garden.owner == tx.user_id
     and before.projects.get(id) is some(project)
     and project.periods.get(comment.garden) is some(period)
-    and period.owner == tx.user_id
+    and is_owners(period, garden)
     and tx.now < period.closes_at
 }
 
 // The harm that the rules above are there to prevent, in terms of a garden's cells and not a study.
 // Nobody decides on a design that shades their own garden. None that takes more than a garden's
-// allowance is approved, unless its owner's period is over and the panel has allowed that much.
-// Both hold even if no other approval is ever built.
+// allowance is decided until the present owner's period is over, or approved unless the panel has
+// allowed that much. All of this holds even if no other approval is ever built.
 spec fn wrongs_no_owner(before: State, tx: Tx, was: Project?, project: Project) -> Bool {
   if was is some(earlier) and is_decision(earlier, project) {
     before.site(tx.now) returns site and every (id, garden) in site.gardens {
       blocks = project.design.blocks
       has_no_stake = garden.owner != tx.user_id or study.takes_nothing(blocks, site, garden)
       has_no_stake
-        and if project.stage is :approved(_) {
-          study.takes_at_most(garden.allowance, blocks, site, garden)
-            or is_excepted(project, tx.now, site, id, garden)
+        and if not study.takes_at_most(garden.allowance, blocks, site, garden) {
+          has_had_period(project, tx.now, id, garden)
+            and if project.stage is :approved(_) { is_excepted(project, site, id, garden) }
         }
     }
   }
 }
 
-spec fn is_excepted(project: Project, now: Moment, site: Site, id: Str, garden: Garden) -> Bool {
+spec fn has_had_period(project: Project, now: Moment, id: Str, garden: Garden) -> Bool {
   project.periods.get(id) is some(period)
-    and period.owner == garden.owner
+    and is_owners(period, garden)
     and period.revision == project.revision
     and period.closes_at <= now
-    and project.exception is some(granted)
+}
+
+spec fn is_excepted(project: Project, site: Site, id: Str, garden: Garden) -> Bool {
+  project.exception is some(granted)
     and granted.max_percent_lost.get(id) is some(limit)
     and study.takes_at_most(limit, project.design.blocks, site, garden)
     and every block in project.design.blocks { block.height <= granted.max_height }

@@ -13,7 +13,14 @@ pub const max_comments_per_period = 20
 pub data Design { blocks: Blocks, study: Study }
 
 // An owner's chance to comment on what one revision takes from their garden.
-pub data Period { owner: Text, revision: Int, share: Percent, closes_at: Moment, comments: Int = 0 }
+pub data Period {
+  owner: Text,
+  revision: Int,
+  share: Percent,
+  closes_at: Moment,
+  comments: Int = 0,
+  handovers: Int = 0,  // the garden's, when the period opened
+}
 
 pub data Approval { at: Moment, lapses_at: Moment }
 
@@ -76,6 +83,7 @@ pub spec fn is_live(stage: Stage, now: Moment) -> Bool {
 spec fn was_asked(periods: Map<Text, Period>, loss: Loss, revision: Int) -> Bool {
   periods.get(loss.garden) is some(period)
     and period.owner == loss.owner
+    and period.handovers == loss.handovers
     and period.revision == revision
     and loss.is_within(period.share)
 }
@@ -90,6 +98,7 @@ spec fn lasts_as_long(before: Map<Text, Period>, after: Map<Text, Period>) -> Bo
 spec fn has_period(periods: Map<Text, Period>, loss: Loss, closes_at: Moment) -> Bool {
   periods.get(loss.garden) is some(period)
     and period.owner == loss.owner
+    and period.handovers == loss.handovers
     and period.closes_at >= closes_at
 }
 
@@ -105,6 +114,7 @@ spec fn tells_newly_affected(
     (any was in earlier.losses {
       was.garden == loss.garden
         and was.owner == loss.owner
+        and was.handovers == loss.handovers
         and (was.new_shade > 0 or loss.new_shade == 0)
     }) or has_period(periods, loss, closes_at)
   }
@@ -228,6 +238,12 @@ fn open_periods(
       or (old periods).get(garden) == period
   }
 
+  claim every garden, period in result {
+    (old periods).get(garden) == period or any loss in current.losses {
+      loss.garden == garden and loss.owner == period.owner and loss.handovers == period.handovers
+    }
+  }
+
   claim every loss in current.losses {
     affects(earlier, loss) or has_period(result, loss, closes_at)
   }
@@ -259,6 +275,7 @@ fn open_periods(
     end = max(closes_at, periods.get(loss.garden)?.closes_at else closes_at)
     periods[loss.garden] = Period {
       owner: loss.owner,
+      handovers: loss.handovers,
       revision,
       share: loss.share(),
       closes_at: end,
@@ -274,6 +291,7 @@ fn affects(earlier: Study, loss: Loss) -> Bool {
   earlier.losses.any(other => {
     other.garden == loss.garden
       and other.owner == loss.owner
+      and other.handovers == loss.handovers
       and (other.new_shade > 0 or loss.new_shade == 0)
   })
 }
@@ -282,6 +300,7 @@ fn affects(earlier: Study, loss: Loss) -> Bool {
 fn is_consulted(periods: Map<Text, Period>, loss: Loss, revision: Int) -> Bool {
   periods.get(loss.garden) is some(period)
     and period.owner == loss.owner
+    and period.handovers == loss.handovers
     and period.revision == revision
     and period.share >= loss.share()
 }
@@ -292,27 +311,36 @@ pub fn Project.is_open_for_comment(self, now: Moment) -> Bool {
   @is_undecided() and @periods.any((_, period) => period.is_open(now))
 }
 
-// The garden's period is this owner's, and neither it nor the project has ended.
-pub spec fn Project.is_listening(self, garden: Str, owner: Str, now: Moment) -> Bool {
+// The garden's period is this owner's, from since its last handover, and neither it nor the project
+// has ended.
+pub spec fn Project.is_listening(
+  self,
+  garden: Str,
+  owner: Str,
+  handovers: Int,
+  now: Moment,
+) -> Bool {
   is_pending(@stage)
     and @periods.get(garden) is some(period)
     and period.owner == owner
+    and period.handovers == handovers
     and now < period.closes_at
 }
 
-pub fn Project.takes_comment(self, garden: Str, owner: Str, now: Moment) -> Bool {
-  claim result == @is_listening(garden, owner, now)
+pub fn Project.takes_comment(self, garden: Str, owner: Str, handovers: Int, now: Moment) -> Bool {
+  claim result == @is_listening(garden, owner, handovers, now)
 
   @is_undecided()
     and @periods.get(garden) is some(period)
     and period.owner == owner
+    and period.handovers == handovers
     and period.is_open(now)
 }
 
 // The comment's text is kept in the project's history.
-pub fn Project.count_comment(edit self, garden: Str, owner: Str, now: Moment) {
+pub fn Project.count_comment(edit self, garden: Str, owner: Str, handovers: Int, now: Moment) {
   claim succeeds
-    == ((old self).is_listening(garden, owner, now)
+    == ((old self).is_listening(garden, owner, handovers, now)
       and (old @periods)[garden].comments < max_comments_per_period)
 
   // A comment is counted against its own period, and changes nothing else.
@@ -328,7 +356,7 @@ pub fn Project.count_comment(edit self, garden: Str, owner: Str, now: Moment) {
       and @periods.get(garden) == Period { ..was, comments: was.comments + 1 }
   }
 
-  if not @takes_comment(garden, owner, now) { fail Refusal.no_comment_period }
+  if not @takes_comment(garden, owner, handovers, now) { fail Refusal.no_comment_period }
   period = @periods.get(garden) else panic("the period is open")
   if period.comments >= max_comments_per_period { fail Refusal.too_many_comments }
 

@@ -88,11 +88,15 @@ test "a period isn't cut short when the office shortens new ones" {
 
 test "only the owner comments, in time, and not without end" {
   var project = submitted([loss("olga", 50)])
-  expect project.count_comment("olga's lawn", "pat", day(1)) fails :no_comment_period
-  expect project.count_comment("pat's lawn", "pat", day(1)) fails :no_comment_period
-  expect project.count_comment("olga's lawn", "olga", day(21)) fails :no_comment_period
-  for _ in 0..20 { project.count_comment("olga's lawn", "olga", day(21) - 1ms) }
-  expect project.count_comment("olga's lawn", "olga", day(1)) fails :too_many_comments
+  expect project.count_comment("olga's lawn", "pat", 0, day(1)) fails :no_comment_period
+  expect project.count_comment("pat's lawn", "pat", 0, day(1)) fails :no_comment_period
+  expect project.count_comment("olga's lawn", "olga", 0, day(21)) fails :no_comment_period
+  expect project.count_comment("olga's lawn", "olga", 2, day(1)) fails :no_comment_period
+  for _ in 0..20 {
+    project.count_comment("olga's lawn", "olga", 0, day(21) - 1ms)
+  }
+
+  expect project.count_comment("olga's lawn", "olga", 0, day(1)) fails :too_many_comments
 }
 
 test "a project has at most 100 revisions, and none once it's withdrawn" {
@@ -167,6 +171,19 @@ test "a garden's new owner gets a period of their own" {
   var project = submitted([loss("olga", 50)])
   expect project.reassess(design([Loss { ..loss("olga", 50), owner: "pat" }]).study, day(50))
   expect project.commenters(49) == ["pat"]
+}
+
+test "so does one who has it back, however little the design takes" {
+  first = loss("olga", each(1, 50))
+  var project = submitted([first])
+  again = design([Loss { ..first, handovers: 2 }])
+  if each(true, false) {
+    project.revise(again, day(50))
+  } else {
+    expect project.reassess(again.study, day(50))
+  }
+
+  project.count_comment("olga's lawn", "olga", 2, day(49))
 }
 
 fn limits(max_height: Length, olgas_percent: Percent) -> Exception {

@@ -145,10 +145,6 @@ fn State.approved_blocks(self, now: Moment, apart_from: Str?) -> List<Block> {
 
 pub fn State.role_of(self, member: Str) -> Role { @roles.get(member) else :member }
 
-pub fn State.is_owner(self, member: Str, garden: Str) -> Bool {
-  @gardens.get(garden)?.owner == member
-}
-
 pub fn State.save_project(edit self, tx: Tx, id: Str, take project: Project, take action: Action) {
   event = Event { at: tx.now, by: tx.user_id, revision: project.revision, action }
   @history.insert((id, @history.count_under(id)), event)
@@ -178,6 +174,16 @@ pub State is saved_state.Stored {
       tx.role >= office_role or is_district_unchanged,
     )
     proved require kept_district
+
+    are_handovers_counted = gardens.all_changes(before.gardens, (_, was, now) => {
+      earlier = was else return true
+      garden = now else return true
+      garden.handovers == earlier.handovers + if garden.owner == earlier.owner { 0 } else { 1 }
+    })
+
+    kept_handovers =
+      tx.keeps_rule("each change of a garden's owner is counted", are_handovers_counted)
+    proved require kept_handovers
 
     is_by_applicant = projects.all_changes(before.projects, (_, was, now) => {
       project = now else return false
@@ -251,11 +257,17 @@ pub State is saved_state.Stored {
     kept_comments = tx.keeps_rule("only a garden's owner comments, in their period", is_by_owner)
     proved require kept_comments
 
-    // This one is only proved, since making the study again would hold up every other writer.
+    // These are only proved, since making the study again would hold up every other writer.
     if not tx.skips_proof {
       proved require every id: Text {
         if projects.row(id) is some(project) {
           procedure.has_true_study(before, tx.now, before.projects.row(id), project)
+        }
+      }
+
+      proved require every id: Text {
+        if projects.row(id) is some(project) {
+          procedure.asks_present_owners(before, before.projects.row(id), project)
         }
       }
     }

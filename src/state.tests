@@ -54,6 +54,17 @@ test "only the office changes the district, or gives roles" {
   expect allowed == (role == office_role)
 }
 
+test "each change of a garden's owner is counted, and nothing else is" {
+  (owner, handovers) = (each("olga", "bo"), each(0..=2))
+  var before = State {}
+  before.gardens.put("lawn", lawn)
+  allowed = is_allowed(before, "office", office_role, state => {
+    state.gardens.put("lawn", Garden { ..lawn, name: "Elm Lawn", owner, handovers })
+  })
+
+  expect allowed == (handovers == if owner == "olga" { 0 } else { 1 })
+}
+
 fn design(block: Block) -> Design {
   Design { blocks: [block], study: Study { losses: [], suggested_height: block.height } }
 }
@@ -297,17 +308,18 @@ test "only its applicant withdraws a project, and that's final" {
 
 test "only a garden's present owner comments, under their own name, in a period of their own" {
   (member, author, owner) = (each("olga", "bo"), each("olga", "bo"), each("olga", "bo"))
-  now = each(day(21) - 1ms, day(21))
+  (handovers, now) = (each(0, 2), each(day(21) - 1ms, day(21)))
   project = Project.submit("Mill House", "ann", shading(50), day(21))
   var before = district_with(project)
-  before.gardens.put("lawn", Garden { ..lawn, owner })
+  before.gardens.put("lawn", Garden { ..lawn, owner, handovers })
 
   broken = broken_rule(before, member, now, make_edit: state => {
     comment = Comment { garden: "lawn", text: "Our beans!" }
     state.save_project(saved_state.fake_tx(author, now), "mill", project, :commented(comment))
   })
 
-  expect (broken is none) == ((member, author, owner) == ("olga", "olga", "olga") and now < day(21))
+  expect (broken is none)
+    == ((member, author, owner) == ("olga", "olga", "olga") and handovers == 0 and now < day(21))
 }
 
 // The proof of `State.site` takes the store's word for how an index orders its keys.

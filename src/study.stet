@@ -29,6 +29,7 @@ pub data Loss {
   sunlight: CellMinutes,  // what the garden gets without the design
   new_shade: CellMinutes,
   percent_lost_alone: Percent,  // if the buildings stood, and no unbuilt approval did
+  handovers: Int = 0,           // the garden's
 } where new_shade <= sunlight and percent_lost_alone > 0
 
 pub Loss is store.Row {
@@ -180,6 +181,7 @@ spec fn spares_all(design: [Block], site: Site) -> Bool {
 spec fn is_true_of(loss: Loss, design: [Block], site: Site, id: Str, garden: Garden) -> Bool {
   loss.garden == id
     and loss.owner == garden.owner
+    and loss.handovers == garden.handovers
     and loss.allowance == garden.allowance
     and loss.new_shade == shade_from(design, site, garden)
     and loss.sunlight == light_of(site, garden)
@@ -223,6 +225,7 @@ fn loss_of(site: Site, id: Str, garden: Garden, design: [Block]) -> Loss? {
     garden: id,
     name: garden.name,
     owner: garden.owner,
+    handovers: garden.handovers,
     allowance: garden.allowance,
     existing_shade: sunlight.open_sky(garden.plots, site.rays) - light.left,
     sunlight: light.left,
