@@ -86,3 +86,24 @@ test "whatever fails, a revision that's retried is saved once, with its period a
     expect ann.get("{path}/history").int_at("items.size") == 2
   })
 }
+
+test "only someone who's been admitted applies, and their project stays theirs afterwards" {
+  with_server(() => {
+    district = set_up_district()
+    (anns, bob, body) = (district.submit([wall(0, 1)]), scenes.sign_up("bob"), named([wall(0, 2)]))
+    for refused in [bob.post("/projects", body), bob.post("/studies", design([wall(0, 2)]))] {
+      expect refused.status() == 403 and refused.text_at("error") == "not_admitted"
+    }
+
+    scenes.appoint(district.office, bob, "applicant")
+    path = "/projects/{create(bob, "/projects", body)}"
+    meddling = bob.post("{anns}/reassessment", "")
+    expect meddling.status() == 403 and meddling.text_at("error") == "not_applicant"
+
+    scenes.appoint(district.office, bob, "member")
+    expect bob.post("/projects", body).status() == 403
+    expect bob.post("{path}/revisions", design([wall(0, 1)])).int_at("revision") == 2
+    expect bob.post("{path}/reassessment", "").status() == 200
+    expect bob.post("{path}/withdrawal", "").text_at("status") == "withdrawn"
+  })
+}
