@@ -83,7 +83,7 @@ has `items` and `next`, and takes `?from=NEXT&limit=50`. An error has an `error`
 |-|-|-|
 | `POST /join`, `POST /login` | anyone | `name`, `password` |
 | `POST /logout`, `GET /me`, `GET /members/:id` | member | |
-| `PUT /members/:id/role` | office | `role`: member, reviewer or panel |
+| `PUT /members/:id/role` | office | `role`: member, applicant, reviewer or panel |
 | `PUT /sun` | office | `positions`: [`azimuth`, `altitude`, `minutes`] |
 | `POST /gardens`, `PUT /gardens/:id` | office | `name`, `owner` (a member's id), `plots`: [`x`, `y`, `width`, `depth`], and optionally `allowance` (20) |
 | `POST /buildings` | office | `name`, `blocks`: [`x`, `y`, `width`, `depth`, `height`] |

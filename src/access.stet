@@ -28,7 +28,7 @@ pub fn own_garden(state: State, tx: Tx, id: Str) -> Garden {
 }
 
 pub fn check_may_reassess(state: State, tx: Tx, id: Str) {
-  if state.role_of(tx.user_id) == :member {
+  if state.role_of(tx.user_id) is not (:reviewer | :panel) {
     check_applicant(error.found(state.projects.get(id)), tx)
   }
 }

@@ -16,6 +16,7 @@ fn with_server(scene: fn()) {
 fn set_up_customer(name: Str) -> Customer {
   (member, office) = (sign_up(name), log_in("office"))
   (reviewer, panel) = (sign_up("{name}-reviewer"), sign_up("{name}-panel"))
+  appoint(office, member, "applicant")
   appoint(office, reviewer, "reviewer")
   appoint(office, panel, "panel")
   expect office.put("/sun", noon_sun).status() == 200

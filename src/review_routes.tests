@@ -443,3 +443,21 @@ test "saving a garden with its present owner is no handover" {
     expect district.review(path, "recommend").text_at("status") == "before_panel"
   })
 }
+
+test "the applicant role gives no say in anyone else's project" {
+  with_server(() => {
+    district = set_up_district()
+    path = district.before_panel()
+    appoint(district.office, district.pat, "applicant")
+    for (route, body, code) in [
+      ("reassessment", Text(""), "not_applicant"),
+      ("withdrawal", "", "not_applicant"),
+      ("revisions", design([wall(0, 1)]), "not_applicant"),
+      ("review", `{"version":1,"decision":"recommend","reason":"Fine."}`, "wrong_role"),
+      ("exception", scenes.exception(5, district.olgas_lawn, 50), "wrong_role"),
+      ("refusal", `{"version":1,"reason":"Too dark."}`, "wrong_role"),
+    ] {
+      expect district.pat.post("{path}/{route}", body).text_at("error") == code
+    }
+  })
+}

@@ -75,14 +75,15 @@ pub data District {
 pub fn set_up_district() -> District {
   (office, olga, pat) = (log_in("office"), sign_up("olga"), sign_up("pat"))
   expect office.put("/sun", noon_sun).status() == 200
-  (rae, pam) = (sign_up("rae"), sign_up("pam"))
+  (ann, rae, pam) = (sign_up("ann"), sign_up("rae"), sign_up("pam"))
+  appoint(office, ann, "applicant")
   appoint(office, pam, "panel")
   appoint(office, rae, "reviewer")
   District {
     office,
     rae,
     pam,
-    ann: sign_up("ann"),
+    ann,
     olga,
     pat,
     olgas_lawn: create(office, "/gardens", lawn(olga, 0)),

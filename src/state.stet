@@ -15,8 +15,8 @@ import ./terms
 // The role of the planning office's account, which keeps the description of the district.
 pub const office_role = 1
 
-// Any member can apply, and own a garden. The office gives some of them one of the other roles.
-pub type Role = member | reviewer | panel
+// Any member can own a garden. The office gives some of them one of the other roles.
+pub type Role = member | reviewer | panel | applicant
 
 // The district has one sun table, which is the row under this key.
 pub const sun_key = "district"
@@ -202,7 +202,7 @@ pub State is saved_state.Stored {
       before.projects,
       project => project.stage,
       stage => {
-        stage is not :approved(_) or before.role_of(tx.user_id) != :member
+        stage is not :approved(_) or before.role_of(tx.user_id) is (:reviewer | :panel)
       },
     )
 

@@ -111,6 +111,7 @@ test "an applicant has at most 1,000 projects" {
 test "only a reviewer or the panel approves a project" {
   var before = with_anns_project(), approved = project_of("ann")
   before.roles.put("rae", :reviewer)
+  before.roles.put("ann", each(:member, :applicant))
   now = Moment.epoch()
   approved.recommend(
     Hearing { member: "rae", version: 1, study: design(wall).study, now },

@@ -114,7 +114,8 @@ def cut_to(blocks, height):
 server = start()
 try:
     office = log_in("office")
-    (ann, _), (olga, olga_id), (rae, rae_id), (pam, pam_id) = map(join, ["ann", "olga", "rae", "pam"])
+    (ann, ann_id), (olga, olga_id), (rae, rae_id), (pam, pam_id) = map(join, ["ann", "olga", "rae", "pam"])
+    call(office, "PUT", f"/members/{ann_id}/role", {"role": "applicant"})
     call(office, "PUT", f"/members/{rae_id}/role", {"role": "reviewer"})
     call(office, "PUT", f"/members/{pam_id}/role", {"role": "panel"})
     call(office, "PUT", "/sun", sun_table())
@@ -165,7 +166,8 @@ try:
     timed("study the largest design", ann, "POST", "/studies", {"blocks": giants})
 
     # However many studies one member asks for, another's is made in time. Nor do they delay a shutdown.
-    eve, _ = join("eve")
+    eve, eve_id = join("eve")
+    call(office, "PUT", f"/members/{eve_id}/role", {"role": "applicant"})
     requests = [("/studies", {"blocks": giants}), ("/projects", {"name": "Giants", "blocks": giants})]
     flood = [send(eve, *request) for request in requests * 100]
     time.sleep(1)
