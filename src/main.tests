@@ -51,8 +51,10 @@ fn set_up_customer(name: Str) -> Customer {
 
   expect panel.post("{later[0]}/exception", scenes.exception(6, garden, 30)).status() == 200
 
+  stranger = sign_up("{name}-stranger")
   Customer {
-    people: [member],
+    people: [member, stranger],
+    refused: [(stranger, "POST /projects"), (stranger, "POST /studies")],
     staff: [office, reviewer, panel],
     staff_only: [
       "PUT /sun",

@@ -257,6 +257,18 @@ pub State is saved_state.Stored {
     kept_comments = tx.keeps_rule("only a garden's owner comments, in their period", is_by_owner)
     proved require kept_comments
 
+    // With the rules above, this covers everything that a plain member could add to any table.
+    is_admitted = tx.role >= office_role or before.role_of(tx.user_id) != :member
+    is_own_business = history.all_changes(before.history, ((id, _), _, now) => {
+      before.projects.get(id)?.applicant == tx.user_id or now?.action is some(:commented(_))
+    })
+
+    kept_admission = tx.keeps_rule(
+      "a plain member only comments, or acts on a project that's already theirs",
+      is_admitted or is_own_business,
+    )
+    proved require kept_admission
+
     // These are only proved, since making the study again would hold up every other writer.
     if not tx.skips_proof {
       proved require every id: Text {

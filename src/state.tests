@@ -77,6 +77,21 @@ fn project_of(applicant: Str) -> Project {
   Project.submit("Mill House", applicant, design(wall), Moment.epoch())
 }
 
+fn with_ann_admitted() -> State {
+  var state = State {}
+  state.roles.put("ann", :applicant)
+  state
+}
+
+test "a plain member can't add a project, or add to the history of anyone else's" {
+  (role, rank) = (each(Role.all), each(0, office_role))
+  var before = with_anns_project()
+  before.roles.put("bo", role)
+  (id, applicant) = each(("barn", "bo"), ("mill", "ann"))
+  expect is_allowed(before, "bo", rank, state => state.save(id, project_of(applicant)))
+    == (role != :member or rank == office_role)
+}
+
 fn with_anns_project() -> State {
   var state = State {}
   state.save("mill", project_of("ann"))
@@ -89,18 +104,23 @@ test "a project stays its applicant's, and only they change its design" {
   expect is_allowed(with_anns_project(), "ann", 0, state => state.save("mill", revised))
   expect not is_allowed(with_anns_project(), "bo", 0, state => state.save("mill", revised))
   expect not is_allowed(with_anns_project(), "bo", 0, state => state.save("mill", project_of("bo")))
-  expect not is_allowed(State {}, "bo", 0, state => state.save("mill", project_of("ann")))
+  expect not is_allowed(State {}, "bo", office_role, state => state.save("mill", project_of("ann")))
 }
 
 test "every change to a project is added to its history, for good" {
-  expect not is_allowed(State {}, "ann", 0, state => state.projects.put("mill", project_of("ann")))
+  expect not is_allowed(
+    with_ann_admitted(),
+    "ann",
+    0,
+    state => state.projects.put("mill", project_of("ann")),
+  )
   expect not is_allowed(with_anns_project(), "ann", 0, state => state.history.remove(("mill", 0)))
 }
 
 test "an applicant has at most 1,000 projects" {
   count = each(1_000, 1_001)
   allowed = is_allowed(
-    State {},
+    with_ann_admitted(),
     "ann",
     0,
     state => for i in 0..count { state.save("{i}", project_of("ann")) },
@@ -237,7 +257,7 @@ test "a period that opens is of the length that the office has set" {
   now = each(day(0), day(0) + 1ms)
   expected: Text? = if now == day(0) { none } else { no_full_period }
   submitted = Project.submit("Mill House", "ann", shading(50), day(21))
-  expect broken_by(State {}, "ann", now, submitted) == expected
+  expect broken_by(with_ann_admitted(), "ann", now, submitted) == expected
 
   // A garden that was affected already is asked again about a significant loss.
   slight = Project.submit("Mill House", "ann", shading(1), day(21))
