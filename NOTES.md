@@ -3,10 +3,6 @@
 ## Open questions
 The spec leaves these open. Each says what was chosen.
 
-- **Who may sign up?** Anyone, and every limit is for one account. Thirty accounts can keep other
-  people's long studies from finishing. One that submits 1,000 designs over 200 gardens stores 90 MB
-  for good, and once memory is full, owners' comments can fail while their periods run on. The
-  alternative is for the office to admit applicants.
 - **What is a significant loss?** More than a garden's allowance, which is 20% of the sunlight that
   it has now, unless the planning office sets another. Several projects can each take just under
   that, one after another. There's no limit on their total.
@@ -69,6 +65,8 @@ The spec leaves these open. Each says what was chosen.
 - An approved project can't be revised, and a lapsed one can't be recorded as built. Either takes a
   new project. Lapses and periods go by the machine's clock.
 - A built project becomes a building with the same id.
+- Someone who's made a plain member again can still revise, reassess and withdraw their own projects.
+  If they repeat an earlier submission under its `Idempotency-Key`, they get its first reply.
 - Accounts and projects are never deleted, since the register refers to them.
 - Sizes: 500 sun positions, 50 blocks in a design or a building, 50 plots and 100,000 m² in a garden,
   1,000 m for any length, and 100 km from the origin. Blocks are given to the centimeter, angles to a

@@ -30,7 +30,8 @@ api $office PUT /sun '{"positions": [{"azimuth": 135, "altitude": 30, "minutes":
 api $office POST /gardens '{"name": "Elm Playground", "owner": '$(api $olga GET /me | jq .id)',
   "plots": [{"x": 0, "y": 0, "width": 30, "depth": 20}]}'
 
-# Ann proposes a block to the south of it, and Olga is asked to comment.
+# It admits Ann, who proposes a block to the south, and Olga is asked to comment.
+api $office PUT /members/$(api $ann GET /me | jq -r .id)/role '{"role": "applicant"}'
 api $ann POST /projects '{"name": "Mill House",
   "blocks": [{"x": 0, "y": -20, "width": 30, "depth": 15, "height": 24}]}' | jq .study
 api $olga GET /notices | jq
@@ -79,6 +80,10 @@ Send the `token` from `/join` or `/login` as a bearer token. Any member can read
 has `items` and `next`, and takes `?from=NEXT&limit=50`. An error has an `error` code and a
 `message`. A write that repeats an `Idempotency-Key` header is done only once.
 
+Only those who are *admitted* may submit a project or try a study: the office, and members to whom it
+has given the role of applicant, reviewer or panel. Others get 403 `not_admitted`. Anyone may still
+sign up and ask for maps, so many accounts together can still slow other people's studies.
+
 | Route | Who | Body |
 |-|-|-|
 | `POST /join`, `POST /login` | anyone | `name`, `password` |
@@ -89,15 +94,15 @@ has `items` and `next`, and takes `?from=NEXT&limit=50`. An error has an `error`
 | `POST /buildings` | office | `name`, `blocks`: [`x`, `y`, `width`, `depth`, `height`] |
 | `DELETE /gardens/:id`, `DELETE /buildings/:id` | office | |
 | `GET /sun`, `/gardens`, `/gardens/:id`, `/buildings` | member | |
-| `POST /studies` (saves nothing) | member | `blocks` |
-| `POST /projects` | member | `name`, `blocks` |
+| `POST /studies` (saves nothing) | admitted | `blocks` |
+| `POST /projects` | admitted | `name`, `blocks` |
 | `GET /projects?status=`, `/projects/:id`, `/projects/:id/history` (has the comments) | member | |
 | `GET /projects/:id/shade/:garden` (minutes of shade for each cell) | member | |
-| `POST /projects/:id/revisions` | applicant | `blocks` |
-| `POST /projects/:id/withdrawal` | applicant | |
+| `POST /projects/:id/revisions` | its applicant | `blocks` |
+| `POST /projects/:id/withdrawal` | its applicant | |
 | `GET /notices` (what I can comment on now) | owner | |
 | `POST /projects/:id/comments` | owner | `garden`, `text` |
-| `POST /projects/:id/reassessment` | applicant, reviewer, panel | |
+| `POST /projects/:id/reassessment` | its applicant, reviewer, panel | |
 | `POST /projects/:id/review` | reviewer | `version`, `reason`, `decision`: return or recommend |
 | `POST /projects/:id/exception` | panel | `version`, `reason`, `max_height`, `max_percent_lost`: {id of a garden in the study: percent}, and optionally `lapses_at`, within `APPROVAL_TERM` |
 | `POST /projects/:id/refusal` | panel | `version`, `reason` |
@@ -139,6 +144,8 @@ The numbers in brackets are those of the rules in NOTES.md.
 - A comment is from the garden's present owner, in an open period from since they last got it.
 - Only the office changes roles and the district, only the applicant changes a design, and a project's
   history only grows.
+- A plain member adds nothing to the register but comments, and changes to a project that's already
+  theirs.
 
 Each change is checked against those rules as it's saved too, except that no study is made again, and
 no new period is compared with its garden.
@@ -167,6 +174,7 @@ machine's clock, so setting that back can bring a lapsed approval back.
   server with a plain model of the review, through generated steps and restarts.
 - Who may ask for a reassessment, that a guest gets nothing, and that a project's map leaves the
   project out of the existing shade.
+- Who may try a study. It's proved that a trial or a submission is studied only after that check.
 - That a study which was saved with one share has it for both.
 - That a study is made again if the district changes under it, that `district_changed` saves nothing,
   and that a retried request is done once.

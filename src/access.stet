@@ -1,10 +1,11 @@
-// Who may do what. Every member can read the whole register, so this is only about changes. The
-// office's routes take a `Staff` caller, and conflicts of interest are in project.stet.
+// Who may do what. Every member can read the whole register, so this is only about changes and
+// studies. The office's routes take a `Staff` caller, and conflicts of interest are in
+// project.stet.
 import error
 import server/saved_state { Tx }
 import ./district { Garden }
 import ./project { Project }
-import ./state { Role, State }
+import ./state { office_role, Role, State }
 
 pub fn check_reviewer(state: State, tx: Tx) { check_role(state, tx, :reviewer) }
 pub fn check_panel(state: State, tx: Tx) { check_role(state, tx, :panel) }
@@ -13,6 +14,13 @@ pub fn check_panel(state: State, tx: Tx) { check_role(state, tx, :panel) }
 fn check_role(state: State, tx: Tx, role: Role) {
   if state.role_of(tx.user_id) != role {
     fail error.forbidden("That takes the {role} role.", code: "wrong_role")
+  }
+}
+
+// `rank` is the role of the member's account, which tells the office from everyone else.
+pub fn check_admitted(state: State, member: Str, rank: Int) {
+  if rank < office_role and state.role_of(member) == :member {
+    fail error.forbidden("The office hasn't admitted you as an applicant.", code: "not_admitted")
   }
 }
 

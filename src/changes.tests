@@ -41,6 +41,23 @@ test "a study is made again if the district changes before it's saved, up to thr
   })
 }
 
+test "an applicant who's dismissed during their study submits nothing" {
+  with_server(() => {
+    district = set_up_district()
+    set_disk_fault(:slow(1s))
+    (_, reply) = tasks.all(
+      () => scenes.appoint(district.office, district.ann, "member"),
+      () => {
+        wait(500ms)
+        expect district.ann.post("/studies", design([wall(0, 1)])).status() == 200
+        district.ann.post("/projects", named([wall(0, 1)]))
+      },
+    )
+
+    expect reply.text_at("error") == "not_admitted" and stored_rows("projects").is_empty()
+  })
+}
+
 type Change = submit | revise | reassess | review | grant | refuse
 
 // Brings a project to where this change can be made, and returns the call that makes it.
@@ -88,8 +105,8 @@ test "a repeat gets the first reply, whatever has happened since" {
 
     // Take away everything that the request could have relied on.
     _ = district.ann.post("/projects/{first.text_at("id")}/withdrawal", "")
-    for official in [district.rae, district.pam] {
-      scenes.appoint(district.office, official, "member")
+    for sender in [district.ann, district.rae, district.pam] {
+      scenes.appoint(district.office, sender, "member")
     }
 
     for garden in [district.olgas_lawn, district.pats_lawn] {

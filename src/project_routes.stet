@@ -52,11 +52,20 @@ fn show_history(_: SignedIn<Text>, request: Request, id: Str, wanted: Wanted) ->
 data NewProject is Json { name: Name, blocks: Blocks }
 
 fn submit(caller: SignedIn<Text>, request: Request, new: NewProject) -> Response {
+  claim before changes.write_with_study(_, _, _, _) { access.check_admitted returned _ }
+
+  // It's refused inside a write, so that a repeat from someone who has since lost their role still
+  // gets its first reply.
+  access.check_admitted(database.state(), caller.id, caller.role) catch refusal {
+    return database.write(request, caller, (_, _) => fail refusal)
+  }
+
   changes.write_with_study(
     request,
     caller,
     _ => new.blocks,
     (state, tx, design) => {
+      access.check_admitted(state, tx.user_id, tx.role)  // The role may have gone during the study.
       id = tx.new_id()
       if state.projects.has(id) { panic("a new id isn't in use") }
 

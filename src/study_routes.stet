@@ -1,10 +1,12 @@
-// Studies that anyone who's signed in can ask for, and which save nothing.
+// Trial studies and maps of shade, which save nothing.
 import error
 import json { Json }
 import server/http { Request, SignedIn }
 import server/verbs { Verbs }
+import ./access
 import ./district { Percent }
 import ./shapes { Blocks, Length, Plot }
+import ./state { database }
 import ./study { Loss, Study }
 import ./sunlight
 import ./turns
@@ -61,6 +63,9 @@ pub fn study_view(found: Study) -> StudyView {
 data Design is Json { blocks: Blocks }
 
 fn try_design(caller: SignedIn<Text>, request: Request, design: Design) -> StudyView {
+  claim before turns.read(_, _, _) { access.check_admitted returned _ }
+
+  access.check_admitted(database.state(), caller.id, caller.role)
   turns.read(request, caller, (state, now) => study_view(Study.of(state.site(now), design.blocks)))
 }
 

@@ -11,7 +11,7 @@ test "a study lists the gardens that lose light, beside the shade that they have
     _ = create(office, "/gardens", lawn(olga, 20))
     _ = create(office, "/buildings", named([wall(0, 2)]))
 
-    report = olga.post("/studies", design([wall(0, 5), wall(0, 4)]))
+    report = office.post("/studies", design([wall(0, 5), wall(0, 4)]))
     expect report.body
       == """
         \{"passes":false,"suggested_height":3.49,"losses":[\{
@@ -27,7 +27,18 @@ test "a study lists the gardens that lose light, beside the shade that they have
 
 test "nothing is studied until there's a sun table" {
   with_server(() => {
-    expect sign_up("ann").post("/studies", design([wall(0, 5)])).text_at("error") == "no_sun_table"
+    expect log_in("office").post("/studies", design([wall(0, 5)])).text_at("error")
+      == "no_sun_table"
+  })
+}
+
+test "the office and every role but a plain member's may study and submit" {
+  with_server(() => {
+    district = scenes.set_up_district()
+    for client in [district.ann, district.rae, district.pam, district.office] {
+      expect client.post("/studies", design([wall(0, 1)])).status() == 200
+      expect client.post("/projects", named([wall(0, 1)])).status() == 201
+    }
   })
 }
 
