@@ -1,21 +1,11 @@
 # Notes
 
 ## Open questions
-The spec leaves these open. Each says what was chosen.
-
-- **What is a significant loss?** More than a garden's allowance, which is 20% of the sunlight that
-  it has now, unless the planning office sets another. Several projects can each take just under
-  that, one after another. There's no limit on their total.
-- **Does a design with no significant loss need a reviewer?** Yes, though not the panel. Anyone can
-  sign up, and an approval counts as existing shade for everyone else, so none is automatic.
-- **What is a "previously unaffected" garden?** One that the project's last study didn't affect, even
-  if an earlier one did. A garden that it did affect isn't one, even if its owner was never told, or
-  a neighbor's shade has since covered that loss.
-- **How does the panel decide?** Outside this service. One of its members records the decision.
-- **Do the panel's limits bind a revision that passes?** No. It's approved without its exception, even
-  if it's taller than the panel allowed. The alternative is to hold it to them anyway.
-- **Is a lapse final if the machine's clock is set back?** No, the approval comes back. The alternative
-  is to save each lapse, so that a clock that was wrongly ahead would end approvals for good.
+- **Should rule 8 hold when just some of the approvals are built?** A design is judged with all of them
+  standing and with none, as the ticket asks. Take two approvals that each shade a tenth of a garden,
+  and a design that covers the first one's tenth and one more. It passes, with 12.5% and 20%. If only
+  the second is built, it takes 22.23%. The alternative is to judge its shade alone against the light
+  that all of the approvals leave, which would also fail some designs that could never take so much.
 
 ## Rules that must always hold
 1. A patch of my garden that several buildings shade at once loses that time only once.
@@ -37,6 +27,8 @@ The spec leaves these open. Each says what was chosen.
 
 ## Other rules
 - A cell whose center is exactly on a shadow's edge is in shade, and so is one under a block.
+- A garden's allowance is 20%, unless the office sets another. It's for each project, and there's no
+  cap on the total of separate ones.
 - A percentage lost is rounded up to two places. A loss of exactly the allowance passes.
 - A study that was saved before `percent_lost_alone` shows its `percent_lost` for both. If the true
   share is another, an undecided project needs a reassessment or a revision before it's decided.
@@ -46,6 +38,8 @@ The spec leaves these open. Each says what was chosen.
   may not.
 - A project's study, with its suggested height, is from when it was last submitted, revised or
   reassessed. Its map of cells is always of the district as it is now.
+- A garden is "previously unaffected" if the project's last study didn't list it, even if an earlier
+  one did. One that it did list isn't, even if its owner was never told.
 - A reassessment opens a period for a garden that's newly listed, has new shade where it had none, or
   has a new owner. If any loss is significant, it also opens one for each owner who hasn't had one for
   this revision at so large a share. If any figure has changed, even just the suggested height, the
@@ -56,6 +50,8 @@ The spec leaves these open. Each says what was chosen.
   they can't comment in a period from before. Saving a garden with its present owner is no handover.
 - A design can't be returned until its periods have closed, and an owner can't close one early.
 - Owners find their periods at `GET /notices`. No mail is sent. A former owner can't comment.
+- Every approval needs a reviewer. The panel decides outside this service, and one member records it.
+- A revision that passes is free of its exception, even if it's taller than the panel allowed.
 - An exception has to name each garden with a significant loss. Any other keeps its allowance. An
   approval under an exception lapses when the exception does, which by default is one approval term
   after it's granted.
@@ -63,7 +59,7 @@ The spec leaves these open. Each says what was chosen.
   project's study doesn't list, and 400 `too_long` if it would last more than one approval term. Both
   come before any 409. One that was granted before these limits stands.
 - An approved project can't be revised, and a lapsed one can't be recorded as built. Either takes a
-  new project. Lapses and periods go by the machine's clock.
+  new project. Lapses and periods go by the machine's clock, so setting that back undoes a lapse.
 - A built project becomes a building with the same id.
 - Someone who's made a plain member again can still revise, reassess and withdraw their own projects.
   If they repeat an earlier submission under its `Idempotency-Key`, they get its first reply.
