@@ -255,7 +255,6 @@ fn open_periods(
 
   passes = current.passes()
   for at, loss in current.losses {
-    invariant lasts_as_long(old periods, periods)
     invariant every i in at..current.losses.size {
       periods.get(current.losses[i].garden) == (old periods).get(current.losses[i].garden)
     }

@@ -173,20 +173,10 @@ pub proof fn hides_at_most_its_own(
         and lost_in_plot(plot, ray, standing, added)
           <= lost_in_plot(plot, ray, both, added) + lost_in_plot(plot, ray, standing, front)
     } by {
-      loses_no_more(plot, ray, both, added, standing, added)
       prove every y in plot.y..plot.y + plot.depth {
         lost_in_row(plot, y, ray, standing, added)
           <= lost_in_row(plot, y, ray, both, added) + lost_in_row(plot, y, ray, standing, front)
       }
     }
-  }
-
-  prove every ray in rays {
-    0
-        <= ray.minutes * lost_in_plots(plots, ray, both, added)
-        <= ray.minutes * lost_in_plots(plots, ray, standing, added)
-      and ray.minutes * lost_in_plots(plots, ray, standing, added)
-        <= ray.minutes * lost_in_plots(plots, ray, both, added)
-          + ray.minutes * lost_in_plots(plots, ray, standing, front)
   }
 }
