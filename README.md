@@ -150,14 +150,15 @@ The numbers in brackets are those of the rules in NOTES.md.
 Each change is checked against those rules as it's saved too, except that no study is made again, and
 no new period is compared with its garden.
 
-Rules 5, 7, 8 and 10 go by the district on the day that a design is decided. Its share can still grow if
-a building is pulled down or put up, or if just some of the approvals around it are built.
+Rules 5, 7, 8 and 10 go by the district on the day that a design is decided. Its share can still grow
+if a building is pulled down or put up, or if just some of the approvals around it are built. NOTES.md
+puts that last case to the owner.
 
 **Proved to be accepted,** by the functions that the routes call:
 - An owner with an open period on an undecided project can comment, up to the quota, and the comment
   is saved.
 - A fair review, refusal or exception is taken, and only for the project's current version. An
-  exception is saved with the limits that it's given.
+  exception that keeps to its study and the term is saved with the limits that it's given.
 - A recommendation approves a design that passes, or that fits an exception which hasn't lapsed. A new
   exception approves a design that fits it.
 - A revision, a reassessment, a withdrawal and a completion are taken at just the stages that allow
@@ -184,6 +185,7 @@ machine's clock, so setting that back can bring a lapsed approval back.
 **Only checked at run time:** an applicant's quota of projects, and the sizes in a request.
 
 test/run.py takes the built server through a town of 10,000 blocks, 200 gardens and 500 sun
-positions. There, a study of 50 towers beside a 10-hectare park takes 2 to 5 s, depending on the
-machine, and one that shades the whole town 5 to 15 s. A park that's drawn as many long, thin plots
-from north to south can take four times as long.
+positions. There, a study of 50 towers beside a 10-hectare park takes 1 to 5 s, depending on the
+machine, and one that shades the whole town 4 to 15 s. A garden that an unbuilt approval shades is
+measured both ways, which added about a fifth. A park that's drawn as many long, thin plots from north
+to south can take four times as long.
