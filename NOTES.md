@@ -1,11 +1,7 @@
 # Notes
 
 ## Open questions
-- **Should rule 8 hold when just some of the approvals are built?** A design is judged with all of them
-  standing and with none, as the ticket asks. Take two approvals that each shade a tenth of a garden,
-  and a design that covers the first one's tenth and one more. It passes, with 12.5% and 20%. If only
-  the second is built, it takes 22.23%. The alternative is to judge its shade alone against the light
-  that all of the approvals leave, which would also fail some designs that could never take so much.
+None.
 
 ## Rules that must always hold
 1. A patch of my garden that several buildings shade at once loses that time only once.
@@ -24,11 +20,22 @@
 9. Nobody grants a loss on a garden that the study doesn't list.
 10. If a design takes a significant share of my garden, it's decided only after I've owned the garden
     through a whole comment period.
+11. However many projects are approved, none takes my garden below its standard, or further below,
+    without my comment period and an exception that allows that area.
+12. At the suggested height, my design breaches no standard.
+13. A garden with no standard passes or fails by its allowance alone.
 
 ## Other rules
+- A design is judged with all of the unbuilt approvals standing and with none, and never with some.
 - A cell whose center is exactly on a shadow's edge is in shade, and so is one under a block.
 - A garden's allowance is 20%, unless the office sets another. It's for each project, and there's no
-  cap on the total of separate ones.
+  cap on the total of separate ones but the garden's standards.
+- A row of the sun table that has no `day` counts only in the totals. A day's name is like any other
+  name, and "March" isn't "march". Replies list days in the order of their names.
+- A loss shows every day of the table, even one on which it takes nothing. A day's shares aren't judged.
+- A garden that the design takes nothing from isn't listed, even if it falls short of a standard.
+- A garden with a standard gets 400 `bad_standard` while there's no sun table. Saving a garden without
+  `standards` removes them. A map for an empty `?day=` gets 400 `unknown_day`.
 - A percentage lost is rounded up to two places. A loss of exactly the allowance passes.
 - A study that was saved before `percent_lost_alone` shows its `percent_lost` for both. If the true
   share is another, an undecided project needs a reassessment or a revision before it's decided.
@@ -41,10 +48,13 @@
 - A garden is "previously unaffected" if the project's last study didn't list it, even if an earlier
   one did. One that it did list isn't, even if its owner was never told.
 - A reassessment opens a period for a garden that's newly listed, has new shade where it had none, or
-  has a new owner. If any loss is significant, it also opens one for each owner who hasn't had one for
-  this revision at so large a share. If any figure has changed, even just the suggested height, the
-  project gets a new version, and one that was before the panel goes back to review. A garden's new
-  name isn't such a change, so a study keeps the name that the garden had when it was made.
+  has a new owner. So it does for a breach that the last study didn't show for the same day, minutes and
+  percent, or that now has a smaller `after` or `after_alone`. If any loss is significant, it also opens
+  one for each owner whose latest period wasn't for this revision at so large a share.
+- If a reassessment changes any figure, even just a day's or the suggested height, the project gets a
+  new version, and one that was before the panel goes back to review. A garden's new name isn't such a
+  change, so a study keeps the name that the garden had when it was made. Nor is the order of the sun
+  table's rows, or of a garden's standards.
 - Every change of a garden's owner makes a new owner, even a change back. Their period starts at the
   next reassessment or revision. Until then, nothing is decided on a project that lists the garden, and
   they can't comment in a period from before. Saving a garden with its present owner is no handover.
@@ -55,9 +65,13 @@
 - An exception has to name each garden with a significant loss. Any other keeps its allowance. An
   approval under an exception lapses when the exception does, which by default is one approval term
   after it's granted.
+- An exception has to name each breached standard in `min_sunlit`. Its figure takes the place of
+  `needed`, even if it's larger, and still does if the office edits that day's standard. A standard that
+  it doesn't name applies in full. An approval that has been given stands, whatever standards come later.
 - An exception gets 400 `unknown_garden` if it names a garden that has been removed, or that the
-  project's study doesn't list, and 400 `too_long` if it would last more than one approval term. Both
-  come before any 409. One that was granted before these limits stands.
+  project's study doesn't list, 400 `unknown_day` for a day on which that study shows the garden no
+  standard, and 400 `too_long` if it would last more than one approval term. They come in that order,
+  and before any 409. One that was granted before these limits stands.
 - An approved project can't be revised, and a lapsed one can't be recorded as built. Either takes a
   new project. Lapses and periods go by the machine's clock, so setting that back undoes a lapse.
 - A built project becomes a building with the same id.
