@@ -13,8 +13,11 @@ import ./sun { SunTable }
 pub fn add_routes(edit router: http.Router<Text>) {
   router.read("GET /sun", show_sun)
 
-  // allow(mass-assignment): the office sets the whole table.
-  router.write("PUT /sun", set_sun)
+  // Each of 500 rows may repeat a day's name, which takes up to 1,440 bytes once it's escaped.
+  router.with(http.Options { max_body: 1 << 20 }, group => {
+    // allow(mass-assignment): the office sets the whole table.
+    group.write("PUT /sun", set_sun)
+  })
 
   router.read("GET /gardens", list_gardens)
   router.read("GET /gardens/:id", show_garden)

@@ -1,5 +1,8 @@
 import server/scenarios { anonymous, kill, start }
-import ./scenes { create, lawn, log_in, named, wall, noon_sun, sign_up, with_server }
+import ./scenes {
+  create, lawn, log_in, named, wall, noon_sun, seasons, sign_up, sun_table, with_server,
+}
+import ./sun { Minutes, Position }
 
 with scenarios
 
@@ -24,6 +27,38 @@ test "a sun table that's empty, or has a sun that isn't up, is refused" {
       expect office.put("/sun", table).status() == 400
     }
   })
+}
+
+fn row(day: Name?, minutes: Minutes) -> Position {
+  Position { azimuth: 180, altitude: 45, minutes, day }
+}
+
+test "a sun table has at most 12 days, each of at most 1,440 minutes" {
+  twelve = List.filled_by(12, i => row("Day {i}", 1_439))
+  with_server(() => {
+    office = log_in("office")
+    expect office.put("/sun", sun_table(seasons)).status() == 200
+    for refused in [
+      twelve + [row("day 0", 1)],
+      twelve + [row("Day 0", 2)],
+      seasons + [row("June", 961)],
+    ] {
+      expect office.put("/sun", sun_table(refused)).status() == 400
+    }
+
+    expect office.put("/sun", sun_table(seasons).replace("June", " ")).status() == 400
+    expect office.get("/sun").body == sun_table(seasons)
+
+    // A row with no day is in none of those counts.
+    fullest = sun_table(twelve + [row("Day 0", 1), row(none, 525_600)])
+    expect office.put("/sun", fullest).body == fullest
+    expect not office.put("/sun", noon_sun).contains("day")
+  })
+}
+
+test "every row of the longest table can have the longest name" {
+  table = sun_table(List.filled(500, row("NAME", 2))).replace("NAME", `\ud83c\udf1e`.repeat(120))
+  with_server(() => { expect log_in("office").put("/sun", table).status() == 200 })
 }
 
 test "the office adds a garden, hands it to another owner and removes it" {

@@ -3,6 +3,7 @@ import json
 import server/scenarios { Reply, TestClient, anonymous, as_user }
 import ./shapes { Block, Length, Meters, Plot }
 import ./main
+import ./sun { Position }
 
 pub fn with_server(scene: fn()) {
   scenarios.run(
@@ -23,6 +24,17 @@ pub fn log_in(name: Str) -> TestClient {
 
 // An hour of sun from due south, under which a shadow is as long as its block is tall.
 pub const noon_sun = `{"positions":[{"azimuth":180,"altitude":45,"minutes":60}]}`
+
+// Only March's first hour casts a shadow beyond a block's footprint.
+pub const seasons: List<Position> = [
+  Position { azimuth: 180, altitude: 45, minutes: 60, day: "March" },
+  Position { azimuth: 180, altitude: 90, minutes: 60, day: "March" },
+  Position { azimuth: 180, altitude: 90, minutes: 480, day: "June" },
+]
+
+pub fn sun_table(positions: List<Position>) -> Text {
+  json.object().put("positions", positions).finish()
+}
 
 pub fn id_of(member: TestClient) -> Text { member.get("/me").text_at("id") }
 

@@ -5,6 +5,7 @@
 // is exact, in centimeters.
 part proofs/shadow
 
+import ./district { Name }
 import ./shapes { Area, Block, Span }
 import ./sun { Minutes, Position }
 
@@ -15,7 +16,7 @@ const unit_slope = 1_000_000
 pub type Slope = Int where -6_000 * unit_slope <= it <= 6_000 * unit_slope
 
 // A sun position, as the direction in which its shadows fall.
-pub data Ray { east: Slope, north: Slope, minutes: Minutes }
+pub data Ray { east: Slope, north: Slope, minutes: Minutes, day: Name? }
 
 pub fn Ray.of(position: Position) -> Ray {
   azimuth = radians(position.azimuth)
@@ -24,6 +25,7 @@ pub fn Ray.of(position: Position) -> Ray {
     east: slope(-length * azimuth.sin()),
     north: slope(-length * azimuth.cos()),
     minutes: position.minutes,
+    day: position.day,
   }
 }
 
@@ -52,10 +54,12 @@ spec fn is_swept(cell: Int, low: Int, high: Int, shift: Int) -> Bool {
 }
 
 pub type Shadow {
-  ray: Ray,
+  // The ray's slopes.
+  east: Slope,
+  north: Slope,
   columns: Span,
   rows: Span,
-  // A point (x, y) is in the band if `x * ray.north - y * ray.east` is between these.
+  // A point (x, y) is in the band if `x * north - y * east` is between these.
   band_low: Int,
   band_high: Int,
 }
@@ -63,7 +67,7 @@ pub type Shadow {
 pub spec fn Shadow.holds(self, x: Int, y: Int) -> Bool {
   @columns.start <= x < @columns.end
     and @rows.start <= y < @rows.end
-    and @band_low <= (100 * x + 50) * @ray.north - (100 * y + 50) * @ray.east <= @band_high
+    and @band_low <= (100 * x + 50) * @north - (100 * y + 50) * @east <= @band_high
 }
 
 pub fn Shadow.cast(block: Block, ray: Ray) -> Shadow {
@@ -74,7 +78,8 @@ pub fn Shadow.cast(block: Block, ray: Ray) -> Shadow {
   (west, east) = (block.x.units, block.x.units + block.width.units)
   (south, north) = (block.y.units, block.y.units + block.depth.units)
   Shadow {
-    ray,
+    east: ray.east,
+    north: ray.north,
     columns: swept_cells(west, east, block.height.units * ray.east),
     rows: swept_cells(south, north, block.height.units * ray.north),
     band_low: min(west * ray.north, east * ray.north) - max(south * ray.east, north * ray.east),
@@ -97,8 +102,8 @@ pub fn Shadow.row(self, y: Int) -> Span {
 
   if not @rows.has(y) { return Span { start: 0, end: 0 } }
 
-  offset = (100 * y + 50) * @ray.east - 50 * @ray.north
-  narrow(@columns, 100 * @ray.north, @band_low + offset, @band_high + offset)
+  offset = (100 * y + 50) * @east - 50 * @north
+  narrow(@columns, 100 * @north, @band_low + offset, @band_high + offset)
 }
 
 // The part of `span` where `low <= x * step <= high`.

@@ -36,7 +36,7 @@ test "the largest block at the edge of the grid, under the lowest sun" {
   giant = Block { x: at, y: at, width: 1_000, depth: 1_000, height: 1_000 }
   shadow = shadow_of(giant, each(0, 45, 90, 135, 180, 225, 270, 315.01), 0.01)
   expect shadow.row(corner).has(corner)
-  expect not shadow.row(-corner).has(corner) or shadow.ray.east == 0
+  expect not shadow.row(-corner).has(corner) or shadow.east == 0
 }
 
 test "a shadow agrees with following the line to the sun" (small: SmallBlock, sun: Position) {

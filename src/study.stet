@@ -16,6 +16,16 @@ pub data Site {
 // The blocks that cast existing shade.
 pub fn Site.standing(self) -> List<Block> { @built + @approved }
 
+// The same blocks under one day's rows of the sun table, for measuring a garden that's given apart.
+pub fn Site.on(self, day: Str) -> Site {
+  Site {
+    rays: @rays.filter(ray => ray.day == day),
+    gardens: [],
+    built: @built,
+    approved: @approved,
+  }
+}
+
 // The largest garden gets about a quarter of this under the longest sun table.
 pub type CellMinutes = Int where 0 <= it <= 100_000_000_000_000
 

@@ -73,12 +73,25 @@ fn try_design(caller: SignedIn<Text>, request: Request, design: Design) -> Study
 data PlotShade { plot: Plot, existing_shade: List<List<Int>>, new_shade: List<List<Int>> }
 data ShadeMap is Json { minutes_of_sun: Int, plots: List<PlotShade> }
 
+// An empty day is an unknown one, and doesn't stand for the whole table.
+data MapQuery { day: Text? }
+MapQuery is http.Query { null_is_none = false }
+
 // Shows where a project's shade falls, in the district as it is now.
-fn show_shade(caller: SignedIn<Text>, request: Request, id: Str, garden: Str) -> ShadeMap {
+fn show_shade(
+  caller: SignedIn<Text>,
+  request: Request,
+  id: Str,
+  garden: Str,
+  query: MapQuery,
+) -> ShadeMap {
   turns.read(request, caller, (state, now) => {
     blocks = error.found(state.projects.get(id)).design.blocks
     plots = error.found(state.gardens.get(garden)).plots
-    site = state.site(now, apart_from: id)
+    whole = state.site(now, apart_from: id)
+    site = if query.day is some(day) { whole.on(day) } else { whole }
+    error.check(not site.rays.is_empty(), "The sun table has no such day.", code: "unknown_day")
+
     standing = site.standing()
     ShadeMap {
       minutes_of_sun: site.rays.sum(ray => ray.minutes),

@@ -1,3 +1,4 @@
+import json
 import server/scenarios
 import ./scenes { create, design, lawn, log_in, named, noon_sun, sign_up, wall, with_server }
 
@@ -58,5 +59,28 @@ test "a map shows each cell's shade, and a project is never its own existing sha
     expect map.json_at("plots.0.new_shade.0") == "[0,0,60,0,0,0,0,0,0,0]"
     expect map.json_at("plots.0.new_shade.1") == "[60,60,60,0,0,0,0,0,0,0]"
     expect map.json_at("plots.0.new_shade.2") == "[0,0,0,0,0,0,0,0,0,0]"
+  })
+}
+
+test "a map for a day uses only that day's rows" {
+  with_server(() => {
+    district = scenes.set_up_district()
+    expect district.office.put("/sun", scenes.sun_table(scenes.seasons)).status() == 200
+    map = "{district.submit([wall(0, 6)])}/shade/{district.olgas_lawn}"
+    for (query, minutes, shaded_rows) in [
+      ("", 600, 6),
+      ("?day=March", 120, 6),
+      ("?day=June", 480, 0),
+    ] {
+      shown = district.olga.get(map + query)
+      expect shown.int_at("minutes_of_sun") == minutes
+      rows = List.filled_by(10, y => List.filled(10, if y < shaded_rows { 60 } else { 0 }))
+      expect shown.json_at("plots.0.new_shade") == json.encode(rows)
+    }
+
+    for day in ["May", "march", ""] {
+      refused = district.olga.get("{map}?day={day}")
+      expect refused.status() == 400 and refused.text_at("error") == "unknown_day"
+    }
   })
 }
