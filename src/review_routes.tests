@@ -461,3 +461,22 @@ test "the applicant role gives no say in anyone else's project" {
     }
   })
 }
+
+test "a study is outdated when a day's figures change, and not by the order of the rows" {
+  with_server(() => {
+    district = set_up_district()
+    district.set_sun(scenes.seasons)
+    path = district.submit([wall(0, 6)])
+    district.set_sun(scenes.seasons.reversed())
+    expect district.ann.post("{path}/reassessment", "").int_at("version") == 1
+
+    // The totals stay as they were.
+    var moved = copy scenes.seasons
+    moved[1].day = "June"
+    district.set_sun(moved)
+    expect district.review(path, "recommend").text_at("error") == "study_outdated"
+    reassessed = district.ann.post("{path}/reassessment", "")
+    expect reassessed.json_at("study.losses.0.days.March.percent_lost") == "60.00"
+    expect district.review(path, "recommend").text_at("status") == "approved"
+  })
+}

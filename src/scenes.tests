@@ -103,6 +103,10 @@ pub fn set_up_district() -> District {
   }
 }
 
+pub fn District.set_sun(self, positions: List<Position>) {
+  expect @office.put("/sun", sun_table(positions)).status() == 200
+}
+
 // Has Ann submit a project, and returns its path.
 pub fn District.submit(self, blocks: List<Block>) -> Text {
   "/projects/{create(@ann, "/projects", named(blocks))}"

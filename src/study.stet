@@ -1,8 +1,9 @@
 // A sunlight study: what a design would take from each garden, and how tall it could be and pass.
 import server/store
-import ./district { Garden, Percent }
+import ./district { Garden, Name, Percent }
 import ./shadow { Ray }
 import ./shapes { Block, Length, Meters }
+import ./sun
 import ./sunlight
 
 // Everything that a study depends on, apart from the design. Each garden is beside its id.
@@ -15,6 +16,16 @@ pub data Site {
 
 // The blocks that cast existing shade.
 pub fn Site.standing(self) -> List<Block> { @built + @approved }
+
+fn Site.days(self) -> List<Name> {
+  claim every day: Name { result.has(day) == @has_day(day) }
+
+  sun.distinct_days(@rays.filter_map(ray => ray.day))
+}
+
+spec fn Site.has_day(self, day: Str) -> Bool {
+  any ray in @rays { ray.day == day }
+}
 
 // The same blocks under one day's rows of the sun table, for measuring a garden that's given apart.
 pub fn Site.on(self, day: Str) -> Site {
@@ -40,7 +51,24 @@ pub data Loss {
   new_shade: CellMinutes,
   percent_lost_alone: Percent,  // if the buildings stood, and no unbuilt approval did
   handovers: Int = 0,           // the garden's
+  days: List<DayLoss> = [],     // in the order of their names
 } where new_shade <= sunlight and percent_lost_alone > 0
+
+// The same figures from one day's rows of the sun table. They're shown, but not judged.
+pub data DayLoss {
+  day: Name,
+  sunlight: CellMinutes,
+  new_shade: CellMinutes,
+  percent_lost_alone: Percent,
+} where new_shade <= sunlight
+
+pub fn DayLoss.percent_lost(self) -> Percent {
+  claim every limit: Percent {
+    (result <= limit) == is_at_most(limit, @new_shade, @sunlight)
+  }
+
+  share_of(@new_shade, @sunlight)
+}
 
 pub Loss is store.Row {
   version = 2
@@ -197,10 +225,28 @@ spec fn is_true_of(loss: Loss, design: [Block], site: Site, id: Str, garden: Gar
     and loss.sunlight == light_of(site, garden)
     and loss.existing_shade
       == sunlight.exactly_taken(garden.plots, site.rays, [], site.built + site.approved)
-    and every limit: Percent {
-      (loss.percent_lost_alone <= limit)
-        == is_at_most(limit, shade_alone_from(design, site, garden), light_alone_of(site, garden))
-    }
+    and is_share_alone(loss.percent_lost_alone, design, site, garden)
+    and are_true_days(loss.days, design, site, garden)
+}
+
+spec fn is_share_alone(share: Percent, design: [Block], site: Site, garden: Garden) -> Bool {
+  every limit: Percent {
+    (share <= limit)
+      == is_at_most(limit, shade_alone_from(design, site, garden), light_alone_of(site, garden))
+  }
+}
+
+// Each day of the sun table is there, and no other, with the figures from its own rows.
+spec fn are_true_days(days: [DayLoss], design: [Block], site: Site, garden: Garden) -> Bool {
+  opaque
+  (every day: Name { days.any(loss => loss.day == day) == site.has_day(day) })
+    and every loss in days { is_true_of_day(loss, design, site.on(loss.day), garden) }
+}
+
+spec fn is_true_of_day(loss: DayLoss, design: [Block], site: Site, garden: Garden) -> Bool {
+  loss.new_shade == shade_from(design, site, garden)
+    and loss.sunlight == light_of(site, garden)
+    and is_share_alone(loss.percent_lost_alone, design, site, garden)
 }
 
 // No garden that loses anything is left out, and no loss is made up.
@@ -238,6 +284,26 @@ fn loss_of(site: Site, id: Str, garden: Garden, design: [Block]) -> Loss? {
     handovers: garden.handovers,
     allowance: garden.allowance,
     existing_shade: sunlight.open_sky(garden.plots, site.rays) - light.left,
+    sunlight: light.left,
+    new_shade: new_shade(design, site, garden, light, alone),
+    percent_lost_alone: share_of(alone, light.alone),
+    days: day_losses(design, site, garden),
+  }
+}
+
+fn day_losses(design: [Block], site: Site, garden: Garden) -> List<DayLoss> {
+  claim are_true_days(result, design, site, garden)
+
+  site.days().map(day => DayLoss.of(day, design, site.on(day), garden))
+}
+
+// `site` has only that day's rows.
+fn DayLoss.of(day: Name, design: [Block], site: Site, garden: Garden) -> DayLoss {
+  claim result.day == day and is_true_of_day(result, design, site, garden)
+
+  (alone, light) = (shade_alone(design, site, garden), Light.of(site, garden))
+  DayLoss {
+    day,
     sunlight: light.left,
     new_shade: new_shade(design, site, garden, light, alone),
     percent_lost_alone: share_of(alone, light.alone),

@@ -88,3 +88,16 @@ test "the suggested height passes, and a centimeter more doesn't" (
     expect not Study.of(crowded, cut_to(design, next)).passes()
   }
 }
+
+test "a row with no day is only in the totals, and a day that's dark already loses 0%" {
+  (march, june) = (Ray { ..noon, day: "March" }, Ray { ..noon, north: 0, day: "June" })
+  roof = Block { ..wall(1), y: 9 }
+  seasons = Site { ..site([wall(10)]), rays: [Ray { ..june, day: none }, march, june] }
+  loss = losses(seasons, [roof])[0]
+  expect (loss.sunlight, loss.new_shade) == (12_000, 1_200)
+  expect loss.days == [
+    DayLoss { day: "June", sunlight: 6_000, new_shade: 600, percent_lost_alone: 10 },
+    DayLoss { day: "March", sunlight: 0, new_shade: 0, percent_lost_alone: 0 },
+  ]
+  expect loss.days[1].percent_lost() == 0
+}

@@ -7,7 +7,7 @@ import ./access
 import ./district { Percent }
 import ./shapes { Blocks, Length, Plot }
 import ./state { database }
-import ./study { Loss, Study }
+import ./study { DayLoss, Loss, Study }
 import ./sunlight
 import ./turns
 
@@ -31,6 +31,14 @@ data LossView is Json {
   percent_lost_alone: Percent,
   allowance: Percent,
   significant: Bool,
+  days: Map<Text, DayView>,
+}
+
+data DayView {
+  sunlight_before: Int,
+  new_shade: Int,
+  percent_lost: Percent,
+  percent_lost_alone: Percent,
 }
 
 pub data StudyView { passes: Bool, suggested_height: Length?, losses: List<LossView> }
@@ -49,6 +57,16 @@ fn loss_view(loss: Loss) -> LossView {
     percent_lost_alone: loss.percent_lost_alone,
     allowance: loss.allowance,
     significant: loss.is_significant(),
+    days: Map.of(loss.days, daily => (daily.day, day_view(daily))),
+  }
+}
+
+fn day_view(loss: DayLoss) -> DayView {
+  DayView {
+    sunlight_before: loss.sunlight,
+    new_shade: loss.new_shade,
+    percent_lost: loss.percent_lost(),
+    percent_lost_alone: loss.percent_lost_alone,
   }
 }
 

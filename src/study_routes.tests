@@ -19,7 +19,7 @@ test "a study lists the gardens that lose light, beside the shade that they have
           "garden":"{shaded}","name":"Lawn","owner":"{scenes.id_of(olga)}",
           "existing_shade":1200,"sunlight_before":4800,"new_shade":1800,"sunlight_after":3000,
           "percent_lost":37.50,"percent_lost_alone":37.50,
-          "allowance":20.00,"significant":true}]}
+          "allowance":20.00,"significant":true,"days":\{}}]}
         """
         .replace("\n", "")
         .replace(" ", "")
@@ -65,7 +65,7 @@ test "a map shows each cell's shade, and a project is never its own existing sha
 test "a map for a day uses only that day's rows" {
   with_server(() => {
     district = scenes.set_up_district()
-    expect district.office.put("/sun", scenes.sun_table(scenes.seasons)).status() == 200
+    district.set_sun(scenes.seasons)
     map = "{district.submit([wall(0, 6)])}/shade/{district.olgas_lawn}"
     for (query, minutes, shaded_rows) in [
       ("", 600, 6),
@@ -82,5 +82,18 @@ test "a map for a day uses only that day's rows" {
       refused = district.olga.get("{map}?day={day}")
       expect refused.status() == 400 and refused.text_at("error") == "unknown_day"
     }
+  })
+}
+
+test "a loss shows each day's figures, which aren't judged" {
+  with_server(() => {
+    district = scenes.set_up_district()
+    district.set_sun(scenes.seasons)
+    report = district.ann.post("/studies", design([wall(0, 6)]))
+    expect report.json_at("losses.0.percent_lost") == "6.00" and report.json_at("passes") == "true"
+    expect report.json_at("losses.0.days.March")
+      == `{"sunlight_before":12000,"new_shade":3600,"percent_lost":30.00,"percent_lost_alone":30.00}`
+    expect report.json_at("losses.0.days.June")
+      == `{"sunlight_before":48000,"new_shade":0,"percent_lost":0.00,"percent_lost_alone":0.00}`
   })
 }

@@ -28,9 +28,12 @@ pub data SunTable is Json { positions: Positions }
     days_of(positions).all(day => minutes_on(positions, day) <= minutes_in_a_day),
     "must have at most 1,440 minutes in a day"
 
-// In the order of their names.
 fn days_of(positions: [Position]) -> List<Name> {
-  var days = positions.filter_map(position => position.day)
+  distinct_days(positions.filter_map(position => position.day))
+}
+
+// They're in the order of their names, so that the order of a table's rows never matters.
+pub fn distinct_days(take days: List<Name>) -> List<Name> {
   days.sort()
   days.dedup()
   days
