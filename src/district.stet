@@ -1,5 +1,6 @@
 // What's on the ground already: the gardens that need sunlight, and the buildings that shade them.
 import ./shapes { Blocks, Plot }
+import ./sun { minutes_in_a_day }
 
 pub type Name = Text where 1 <= it.char_count() <= 120 and not it.is_blank()
 pub type Percent = Decimal(2) where 0 <= it <= 100
@@ -18,6 +19,18 @@ fn are_apart(plots: [Plot]) -> Bool {
   }
 }
 
+pub type StandardMinutes = Int where 1 <= it <= minutes_in_a_day
+pub type StandardPercent = Percent where it > 0
+
+// This percent of a garden's cells should each get these minutes of sun on that day.
+pub data Standard { day: Name, minutes: StandardMinutes, percent: StandardPercent }
+
+pub const max_standards = 4
+
+// They're in the order of their days, so that the order in which they were given never matters.
+pub type Standards = List<Standard>
+  where it.size <= max_standards and every i in 1..it.size { it[i - 1].day < it[i].day }
+
 // A shared garden or a playground. `owner` is a member's id, and `allowance` is the share of its
 // sunlight that one project may take without an exception.
 pub data Garden {
@@ -26,6 +39,14 @@ pub data Garden {
   plots: Plots,
   allowance: Percent,
   handovers: Int = 0,  // Its changes of owner so far. An owner who gets it back is a new one.
+  standards: Standards = [],
+}
+
+// Whether a sun table with these days has the day of each standard, with at least its minutes.
+pub fn Garden.has_sun_for_standards(self, minutes_by_day: Map<Text, Int>) -> Bool {
+  @standards.all(standard => {
+    minutes_by_day.get(standard.day) is some(minutes) and minutes >= standard.minutes
+  })
 }
 
 // A study adds a garden's plots up, and that counts each of its cells once.

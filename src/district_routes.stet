@@ -4,10 +4,12 @@ import json { Json }
 import server/http { Created, Reply, Request, Response, SignedIn, Staff }
 import server/saved_state { Tx }
 import server/verbs { Verbs }
-import ./district { Building, Garden, Name, Percent, Plots }
+import ./district {
+  Building, Garden, Name, Percent, Plots, Standard, StandardMinutes, StandardPercent, max_standards,
+}
 import ./paging { Listed, Wanted }
 import ./shapes { Blocks }
-import ./state { database, sun_key }
+import ./state { database, State, sun_key }
 import ./sun { SunTable }
 
 pub fn add_routes(edit router: http.Router<Text>) {
@@ -35,27 +37,73 @@ fn show_sun(_: SignedIn<Text>) -> SunTable { error.found(database.state().sun.ge
 fn set_sun(office: Staff<Text>, request: Request, sun: SunTable) -> Response {
   database.write(request, office, (state, _) => {
     state.sun.put(sun_key, sun)
+    if not state.has_sun_for_standards() {
+      fail error.conflict(
+        "A garden's standard needs a day, or minutes on it, that this table doesn't have.",
+        code: "day_in_use",
+      )
+    }
+
     http.json_of(200, sun)
   })
 }
+
+// A standard as it's sent and shown, under its day.
+data Target { minutes: StandardMinutes, percent: StandardPercent }
+type Targets = Map<Text, Target> where it.size <= max_standards, "must have at most 4 days"
 
 data NewGarden is Json {
   name: Name,
   owner: Text,
   plots: Plots,
   allowance: Percent = district.usual_allowance,
+  standards: Targets = Map(),
 }
 
-data GardenView is Json { id: Text, name: Text, owner: Text, plots: Plots, allowance: Percent }
+data GardenView is Json {
+  id: Text,
+  name: Text,
+  owner: Text,
+  plots: Plots,
+  allowance: Percent,
+  standards: Map<Name, Target>,
+}
 
-fn NewGarden.checked(self, tx: Tx, handovers: Int) -> Garden {
+fn NewGarden.checked(self, state: State, tx: Tx, handovers: Int) -> Garden {
   _ = error.check_field("owner", tx.members.get(@owner), "must be a member's id")
-  Garden { name: @name, owner: @owner, plots: @plots, allowance: @allowance, handovers }
+  standards = @standards.map((day, target) => Standard {
+    day: Name.of(day) else fail bad_standard(),
+    minutes: target.minutes,
+    percent: target.percent,
+  })
+
+  garden = Garden {
+    name: @name,
+    owner: @owner,
+    plots: @plots,
+    allowance: @allowance,
+    handovers,
+    standards: standards.sorted_by(standard => standard.day[..]),
+  }
+
+  if not garden.has_sun_for_standards(state.days()) { fail bad_standard() }
+  garden
+}
+
+fn bad_standard() -> error.Error {
+  error.bad_request(
+    "A standard's day has to be in the sun table, with at least that many minutes.",
+    code: "bad_standard",
+  )
 }
 
 fn garden_view(id: Str, garden: Garden) -> GardenView {
   Garden { name, owner, plots, allowance, .. } = garden
-  GardenView { id, name, owner, plots, allowance }
+  standards = Map.of(garden.standards, standard => {
+    (standard.day, Target { minutes: standard.minutes, percent: standard.percent })
+  })
+
+  GardenView { id, name, owner, plots, allowance, standards }
 }
 
 fn list_gardens(_: SignedIn<Text>, request: Request, wanted: Wanted) -> Listed<GardenView> {
@@ -72,7 +120,7 @@ fn show_garden(_: SignedIn<Text>, id: Str) -> GardenView {
 
 fn add_garden(office: Staff<Text>, request: Request, new: NewGarden) -> Response {
   database.write(request, office, (state, tx) => {
-    (id, garden) = (tx.new_id(), new.checked(tx, handovers: 0))
+    (id, garden) = (tx.new_id(), new.checked(state, tx, handovers: 0))
     state.gardens.insert(id, garden)
     Created(garden_view(id, garden)).respond()
   })
@@ -82,7 +130,7 @@ fn replace_garden(office: Staff<Text>, request: Request, id: Str, new: NewGarden
   database.write(request, office, (state, tx) => {
     was = error.found(state.gardens.get(id))
     handovers = was.handovers + if new.owner == was.owner { 0 } else { 1 }
-    garden = new.checked(tx, handovers)
+    garden = new.checked(state, tx, handovers)
     state.gardens.put(id, garden)
     http.json_of(200, garden_view(id, garden))
   })

@@ -1,6 +1,8 @@
+import tasks
 import server/scenarios { anonymous, kill, start }
 import ./scenes {
   create, lawn, log_in, named, wall, noon_sun, seasons, sign_up, sun_table, with_server,
+  half_in_march, with_standards,
 }
 import ./sun { Minutes, Position }
 
@@ -89,6 +91,84 @@ test "a garden needs a real owner, and plots that are apart and not too large" {
     ] {
       expect office.post("/gardens", garden.replace("[", "[{plot},")).status() == status
     }
+  })
+}
+
+test "a garden shows its standards, until it's saved without them" {
+  with_server(() => {
+    (office, olga) = (log_in("office"), sign_up("olga"))
+    expect office.put("/sun", sun_table(seasons)).status() == 200
+    both = `{"March":{"minutes":120,"percent":0.01},"June":{"minutes":1,"percent":100}}`
+    path = "/gardens/{create(office, "/gardens", with_standards(lawn(olga, 0), both))}"
+    expect olga.get(path).json_at("standards")
+      == `{"June":{"minutes":1,"percent":100.00},"March":{"minutes":120,"percent":0.01}}`
+
+    expect office.put(path, lawn(olga, 0)).json_at("standards") == `{}`
+    expect office.put("/sun", noon_sun).status() == 200
+  })
+}
+
+test "a garden has at most four standards, each of some minutes for some of its area" {
+  with_server(() => {
+    office = log_in("office")
+    expect office.put("/sun", sun_table(List.filled_by(5, i => row("{i}", 1_440)))).status() == 200
+    for (count, minutes, percent, status) in [
+      (4, 1_440, "100", 201),
+      (5, 1_440, "100", 400),
+      (1, 1_441, "100", 400),
+      (1, 0, "100", 400),
+      (1, 1, "0", 400),
+      (1, 1, "100.01", 400),
+      (1, 1, "50.001", 400),
+    ] {
+      days = List.filled_by(count, i => "\"{i}\":\{\"minutes\":{minutes},\"percent\":{percent}}")
+      garden = with_standards(lawn(office, 0), "\{{days.join(",")}}")
+      expect office.post("/gardens", garden).status() == status
+    }
+  })
+}
+
+test "a standard needs its day and its minutes in the sun table, which then has to keep them" {
+  with_server(() => {
+    office = log_in("office")
+    garden = with_standards(lawn(office, 0), half_in_march)
+    expect office.post("/gardens", garden).text_at("error") == "bad_standard"
+    expect office.put("/sun", sun_table(seasons)).status() == 200
+    path = "/gardens/{create(office, "/gardens", garden)}"
+    gardens = office.get("/gardens").body
+
+    for (right, wrong) in [("March", "May"), ("March", "march"), ("March", ""), (":120", ":121")] {
+      body = garden.replace(right, wrong)
+      for refused in [office.post("/gardens", body), office.put(path, body)] {
+        expect refused.status() == 400 and refused.text_at("error") == "bad_standard"
+      }
+    }
+
+    for first in [1, 2] {
+      refused = office.put("/sun", sun_table(seasons[first..]))
+      expect refused.status() == 409 and refused.text_at("error") == "day_in_use"
+    }
+
+    expect office.put("/sun", sun_table([row("June", 1_441)])).status() == 400
+    expect office.get("/gardens").body == gardens and office.get("/sun").body == sun_table(seasons)
+
+    expect office.put("/sun", sun_table([row("March", 120)])).status() == 200
+    expect office.delete(path).status() == 204
+    expect office.put("/sun", noon_sun).status() == 200
+  })
+}
+
+test "a standard and a table without its day are never both saved" {
+  with_server(() => {
+    office = log_in("office")
+    expect office.put("/sun", sun_table(seasons)).status() == 200
+    garden = with_standards(lawn(office, 0), half_in_march)
+    (added, replaced) = simulate(
+      only: [],
+      () => tasks.all(() => office.post("/gardens", garden), () => office.put("/sun", noon_sun)),
+    )
+
+    expect (added.status(), replaced.status()) is (201, 409) | (400, 200)
   })
 }
 

@@ -2,7 +2,8 @@
 import server/access_test { Customer }
 import server/request_search
 import server/scenarios { wait }
-import ./scenes { District, appoint, create, design, lawn, log_in, named, noon_sun, sign_up, wall }
+import ./scenes { District, appoint, create, design, lawn, log_in, named, sign_up, wall }
+import ./sun { Position }
 
 with scenarios
 
@@ -19,11 +20,15 @@ fn set_up_customer(name: Str) -> Customer {
   appoint(office, member, "applicant")
   appoint(office, reviewer, "reviewer")
   appoint(office, panel, "panel")
-  expect office.put("/sun", noon_sun).status() == 200
+  march = scenes.seasons[0]
+  expect office.put("/sun", scenes.sun_table([march, Position { ..march, day: "June" }])).status()
+    == 200
 
   x = 100 * office.get("/gardens").int_at("items.size")
-  garden = create(office, "/gardens", lawn(member, x))
-  two_plots = lawn(member, x).replace("[", `[{"x":-50,"y":0,"width":1,"depth":1},`)
+  standards = `{"March":{"minutes":60,"percent":10},"June":{"minutes":1,"percent":10}}`
+  one_plot = scenes.with_standards(lawn(member, x), standards)
+  garden = create(office, "/gardens", one_plot)
+  two_plots = one_plot.replace("[", `[{"x":-50,"y":0,"width":1,"depth":1},`)
   expect office.put("/gardens/{garden}", two_plots).status() == 200
   _ = create(office, "/buildings", named([wall(x, 1)]))
 

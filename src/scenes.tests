@@ -44,6 +44,14 @@ pub fn lawn(owner: TestClient, x: Int) -> Text {
   json.object().put("name", "Lawn").put("owner", id_of(owner)).put("plots", plots).finish()
 }
 
+// The same garden, with these standards.
+pub fn with_standards(garden: Str, standards: Str) -> Text {
+  "{garden.trim_suffix("}")},\"standards\":{standards}}"
+}
+
+// Under `seasons`, a cell misses this if it's in any shade at all.
+pub const half_in_march = `{"March":{"minutes":120,"percent":50}}`
+
 // A block along the south edge of the lawn at x. Under `noon_sun`, each meter of its height takes
 // 10% of that lawn's sunlight.
 pub fn wall(x: Int, height: Length) -> Block {

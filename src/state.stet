@@ -9,7 +9,7 @@ import ./project { Project }
 import ./shadow { Ray }
 import ./shapes { Block }
 import ./study { Site }
-import ./sun { SunTable }
+import ./sun { SunTable, minutes_by_day }
 import ./terms
 
 // The role of the planning office's account, which keeps the description of the district.
@@ -143,6 +143,17 @@ fn State.approved_blocks(self, now: Moment, apart_from: Str?) -> List<Block> {
   blocks
 }
 
+// The minutes in each day of the sun table.
+pub fn State.days(self) -> Map<Text, Int> {
+  table = @sun.get(sun_key) else return Map()
+  minutes_by_day(table.positions)
+}
+
+pub fn State.has_sun_for_standards(self) -> Bool {
+  days = @days()
+  @gardens.all().all(row => row.value().has_sun_for_standards(days))
+}
+
 pub fn State.role_of(self, member: Str) -> Role { @roles.get(member) else :member }
 
 pub fn State.save_project(edit self, tx: Tx, id: Str, take project: Project, take action: Action) {
@@ -184,6 +195,18 @@ pub State is saved_state.Stored {
     kept_handovers =
       tx.keeps_rule("each change of a garden's owner is counted", are_handovers_counted)
     proved require kept_handovers
+
+    has_sun = if sun.all_changes(before.sun, (_, _, _) => false) {
+      gardens.all_changes(before.gardens, (_, _, now) => {
+        garden = now else return true
+        garden.has_sun_for_standards(after.days())
+      })
+    } else {
+      after.has_sun_for_standards()
+    }
+
+    kept_sun = tx.keeps_rule("the sun table has the day and the minutes of each standard", has_sun)
+    proved require kept_sun
 
     is_by_applicant = projects.all_changes(before.projects, (_, was, now) => {
       project = now else return false

@@ -1,7 +1,7 @@
 // These tests break each rule in `State.rules` on purpose. The routes never do, so nothing else
 // would notice if a rule were weakened or removed.
 import settings
-import ./district { Percent }
+import ./district { Percent, Standard }
 import ./history { Comment }
 import ./project { Design, Hearing }
 import ./exception { Exception }
@@ -63,6 +63,21 @@ test "each change of a garden's owner is counted, and nothing else is" {
   })
 
   expect allowed == (handovers == if owner == "olga" { 0 } else { 1 })
+}
+
+test "a standard's day is in the sun table with enough minutes, whichever of them changes" {
+  (day_name, minutes) = (each("March", "May"), each(60, 61))
+  table = SunTable { positions: [Position { ..noon.positions[0], day: "March" }] }
+  garden = Garden { ..lawn, standards: [Standard { day: day_name, minutes, percent: 50 }] }
+  var with_table = State {}, with_garden = State {}
+  with_table.sun.put(sun_key, table)
+  with_garden.gardens.put("lawn", garden)
+
+  has_sun = day_name == "March" and minutes == 60
+  expect is_allowed(with_table, "office", office_role, state => state.gardens.put("lawn", garden))
+    == has_sun
+  expect is_allowed(with_garden, "office", office_role, state => state.sun.put(sun_key, table))
+    == has_sun
 }
 
 fn design(block: Block) -> Design {

@@ -3,7 +3,6 @@ import server/store
 import ./district { Garden, Name, Percent }
 import ./shadow { Ray }
 import ./shapes { Block, Length, Meters }
-import ./sun
 import ./sunlight
 
 // Everything that a study depends on, apart from the design. Each garden is beside its id.
@@ -17,10 +16,14 @@ pub data Site {
 // The blocks that cast existing shade.
 pub fn Site.standing(self) -> List<Block> { @built + @approved }
 
+// They're in the order of their names, so that the order of the table's rows never matters.
 fn Site.days(self) -> List<Name> {
   claim every day: Name { result.has(day) == @has_day(day) }
 
-  sun.distinct_days(@rays.filter_map(ray => ray.day))
+  var days = @rays.filter_map(ray => ray.day)
+  days.sort()
+  days.dedup()
+  days
 }
 
 spec fn Site.has_day(self, day: Str) -> Bool {

@@ -24,21 +24,15 @@ pub data Position is Json {
 pub type Positions = List<Position> where 1 <= it.size <= 500
 
 pub data SunTable is Json { positions: Positions }
-  where days_of(positions).size <= max_days, "must have at most 12 days",
-    days_of(positions).all(day => minutes_on(positions, day) <= minutes_in_a_day),
+  where minutes_by_day(positions).size <= max_days, "must have at most 12 days",
+    minutes_by_day(positions).all((_, minutes) => minutes <= minutes_in_a_day),
     "must have at most 1,440 minutes in a day"
 
-fn days_of(positions: [Position]) -> List<Name> {
-  distinct_days(positions.filter_map(position => position.day))
-}
+pub fn minutes_by_day(positions: [Position]) -> Map<Text, Int> {
+  var days = Map<Text, Int>()
+  for position in positions {
+    if position.day is some(day) { days.get_or_insert(day, 0) += position.minutes }
+  }
 
-// They're in the order of their names, so that the order of a table's rows never matters.
-pub fn distinct_days(take days: List<Name>) -> List<Name> {
-  days.sort()
-  days.dedup()
   days
-}
-
-fn minutes_on(positions: [Position], day: Str) -> Int {
-  positions.sum(position => if position.day == day { position.minutes } else { 0 })
 }
