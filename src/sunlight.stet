@@ -130,30 +130,67 @@ pub fn taken_by_cell(
         }
       }
 
-      before = spans_in_row(standing_shadows, area.columns, plot.y + row)
-      after = spans_in_row(added_shadows, area.columns, plot.y + row)
-      spec at_row = rows
-      for column in 0..plot.width {
-        invariant is_grid_of(rows, plot)
-        invariant every i in 0..plot.width {
-          rows[row][i]
-            == at_row[row][i]
-              + if i < column and is_lost(standing, added, ray, plot.x + i, plot.y + row) {
-                ray.minutes
-              } else {
-                0
-              }
-        }
+      added_spans = spans_in_row(added_shadows, area.columns, plot.y + row)
+      if added_spans.is_empty() { continue }
 
-        x = plot.x + column
-        if after.any(span => span.has(x)) and not before.any(span => span.has(x)) {
-          rows[row][column] += ray.minutes
-        }
-      }
+      before = spans_in_row(standing_shadows, area.columns, plot.y + row)
+      add_to_covered(edit rows[row], plot.x, added_spans + before, ray.minutes)
+      add_to_covered(edit rows[row], plot.x, before, -ray.minutes)
     }
   }
 
   rows
+}
+
+// Adds `minutes` once to each cell that's in at least one of the spans. The first is at x = `west`.
+fn add_to_covered(edit cells: [Int], west: Int, take spans: List<Span>, minutes: Int) {
+  claim every i in 0..cells.size {
+    cells[i] == (old cells)[i] + if is_covered(old spans, west + i) { minutes } else { 0 }
+  }
+
+  spans.sort_by(span => span.start)
+  var added_to = 0
+  for span in spans {
+    (start, end) = (max(span.start - west, added_to), min(span.end - west, cells.size))
+    if start < end {
+      for i in start..end { cells[i] += minutes }
+      added_to = end
+    }
+  }
+}
+
+// What `sunlit` means. A cell gets a sun position's minutes if no block shades it, and they needn't
+// be consecutive.
+pub spec fn exactly_sunlit(plots: [Plot], rays: [Ray], minutes: Int, blocks: [Block]) -> Int {
+  plots.sum(plot => sunlit_in_plot(plot, rays, minutes, blocks))
+}
+
+spec fn sunlit_in_plot(plot: Plot, rays: [Ray], minutes: Int, blocks: [Block]) -> Int {
+  range_list(plot.y, plot.y + plot.depth).sum(y => sunlit_in_row(plot, y, rays, minutes, blocks))
+}
+
+spec fn sunlit_in_row(plot: Plot, y: Int, rays: [Ray], minutes: Int, blocks: [Block]) -> Int {
+  range_list(plot.x, plot.x + plot.width).count(x => sun_on_cell(x, y, rays, blocks) >= minutes)
+}
+
+spec fn sun_on_cell(x: Int, y: Int, rays: [Ray], blocks: [Block]) -> Int {
+  rays.sum(ray => if is_shaded(blocks, ray, x, y) { 0 } else { ray.minutes })
+}
+
+// How many of the plots' cells get at least `minutes` of sun beside these blocks.
+pub fn sunlit(plots: [Plot], rays: [Ray], minutes: Int, blocks: [Block]) -> Int {
+  claim result == exactly_sunlit(plots, rays, minutes, blocks)
+
+  bounds = shapes.bounds(plots) else return 0
+  near = blocks.filter(block => rays.any(ray => shadow.may_shade(block, ray, bounds)))
+  plots.sum(plot => sunlit_cells(plot, rays, minutes, near))
+}
+
+fn sunlit_cells(plot: Plot, rays: [Ray], minutes: Int, blocks: [Block]) -> Int {
+  claim result == sunlit_in_plot(plot, rays, minutes, blocks)
+
+  to_spare = rays.sum(ray => ray.minutes) - minutes
+  taken_by_cell(plot, rays, [], blocks).sum(row => row.count(shade => shade <= to_spare))
 }
 
 fn newly_shaded_cells(plot: Plot, ray: Ray, standing: [Block], added: [Block]) -> Int {

@@ -56,3 +56,37 @@ test "the total agrees with visiting every cell" (
   expect total
     == plots.sum(plot => taken_by_cell(plot, rays, standing, added).sum(row => row.sum()))
 }
+
+test "a cell is sunlit if it gets just enough minutes, whenever those are" {
+  overhead = Ray { ..noon, north: 0, minutes: 30 }
+  rays = [overhead, noon, overhead]
+  expect sunlit([lawn], rays, 60, [wall(3), wall(2)]) == 100
+  expect sunlit([lawn], rays, each(61, 120), [wall(3), wall(2)]) == 70
+  expect sunlit([lawn], rays, 121, []) == 0
+}
+
+// Visits every cell. A positive margin settles each grazing line toward more shade.
+fn model_sunlit(plot: Plot, suns: [Position], minutes: Int, blocks: [Block], margin: F64) -> Int {
+  var cells = 0
+  for x in plot.x..plot.x + plot.width {
+    for y in plot.y..plot.y + plot.depth {
+      seen = suns.filter(sun => not blocks.any(block => ray_model.hits(block, sun, x, y, margin)))
+      if seen.sum(sun => sun.minutes) >= minutes { cells += 1 }
+    }
+  }
+
+  cells
+}
+
+test "the sunlit area agrees with visiting every cell" (
+  small_plots: List<SmallPlot>,
+  suns: List<Position>,
+  small_blocks: List<SmallBlock>,
+  rows_needed: ray_model.Side,
+) {
+  (plots, blocks) = (small_plots.map(small => small.plot()), small_blocks.map(b => b.block()))
+  minutes = suns.first_items(rows_needed).sum(sun => sun.minutes)
+  cells = sunlit(plots, suns.map(sun => Ray.of(sun)), minutes, blocks)
+  expect plots.sum(plot => model_sunlit(plot, suns, minutes, blocks, 0.001)) <= cells
+  expect cells <= plots.sum(plot => model_sunlit(plot, suns, minutes, blocks, -0.001))
+}
