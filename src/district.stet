@@ -6,6 +6,7 @@ pub type Name = Text where 1 <= it.char_count() <= 120 and not it.is_blank()
 pub type Percent = Decimal(2) where 0 <= it <= 100
 
 pub const max_garden_cells = 100_000
+pub type Cells = Int where 0 <= it <= max_garden_cells
 
 pub type Plots = List<Plot>
   where 1 <= it.size <= 50,

@@ -16,11 +16,13 @@ pub fn Exception.covers(self, blocks: [Block], losses: [Loss], now: Moment) -> B
   now < @lapses_at
     and blocks.all(block => block.height <= @max_height)
     and losses.all(loss => loss.share() <= (@max_percent_lost.get(loss.garden) else loss.allowance))
+    and losses.all(loss => not loss.standards.any(found => found.is_breached()))
 }
 
 pub spec fn Exception.is_met_by(self, blocks: [Block], losses: [Loss]) -> Bool {
   (every block in blocks { block.height <= @max_height }) and every loss in losses {
     loss.is_within(@max_percent_lost.get(loss.garden) else loss.allowance)
+      and every found in loss.standards { not found.is_breached() }
   }
 }
 

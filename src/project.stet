@@ -451,7 +451,7 @@ pub fn Project.grant(edit self, hearing: Hearing, take granted: Exception, lates
         any loss in (old @design).study.losses { loss.garden == garden }
       })
       and every loss in (old @design).study.losses {
-        loss.is_within(loss.allowance) or (old granted).max_percent_lost.has(loss.garden)
+        loss.is_acceptable() or (old granted).max_percent_lost.has(loss.garden)
       })
 
   // The limits are saved just as they were given, and approve the design if it fits them.

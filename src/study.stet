@@ -3,6 +3,7 @@ import server/store
 import ./district { Garden, Name, Percent }
 import ./shadow { Ray }
 import ./shapes { Block, Length, Meters }
+import ./standards { Finding }
 import ./sunlight
 
 // Everything that a study depends on, apart from the design. Each garden is beside its id.
@@ -32,13 +33,10 @@ spec fn Site.has_day(self, day: Str) -> Bool {
 
 // The same blocks under one day's rows of the sun table, for measuring a garden that's given apart.
 pub fn Site.on(self, day: Str) -> Site {
-  Site {
-    rays: @rays.filter(ray => ray.day == day),
-    gardens: [],
-    built: @built,
-    approved: @approved,
-  }
+  Site { rays: @rays_on(day), gardens: [], built: @built, approved: @approved }
 }
+
+pub fn Site.rays_on(self, day: Str) -> List<Ray> { @rays.filter(ray => ray.day == day) }
 
 // The largest garden gets about a quarter of this under the longest sun table.
 pub type CellMinutes = Int where 0 <= it <= 100_000_000_000_000
@@ -55,6 +53,7 @@ pub data Loss {
   percent_lost_alone: Percent,  // if the buildings stood, and no unbuilt approval did
   handovers: Int = 0,           // the garden's
   days: List<DayLoss> = [],     // in the order of their names
+  standards: List<Finding> = [],
 } where new_shade <= sunlight and percent_lost_alone > 0
 
 // The same figures from one day's rows of the sun table. They're shown, but not judged.
@@ -121,7 +120,15 @@ pub spec fn Loss.is_within(self, limit: Percent) -> Bool {
   is_at_most(limit, @new_shade, @sunlight) and @percent_lost_alone <= limit
 }
 
-pub fn Loss.is_significant(self) -> Bool { @share() > @allowance }
+pub spec fn Loss.is_acceptable(self) -> Bool {
+  @is_within(@allowance) and every found in @standards { not found.is_breached() }
+}
+
+pub fn Loss.is_significant(self) -> Bool {
+  claim result == not @is_acceptable()
+
+  @share() > @allowance or @standards.any(found => found.is_breached())
+}
 
 // It's rounded up, so it's over a limit exactly when the true share is.
 fn share_of(shade: Int, light: Int) -> Percent {
@@ -150,7 +157,7 @@ pub spec fn Study.is_of(self, site: Site, design: [Block]) -> Bool {
 }
 
 pub fn Study.passes(self) -> Bool {
-  claim result == every loss in @losses { loss.is_within(loss.allowance) }
+  claim result == every loss in @losses { loss.is_acceptable() }
 
   not @losses.any(loss => loss.is_significant())
 }
@@ -213,6 +220,7 @@ pub spec fn takes_nothing(design: [Block], site: Site, garden: Garden) -> Bool {
 
 spec fn spares(design: [Block], site: Site, garden: Garden) -> Bool {
   takes_at_most(garden.allowance, design, site, garden)
+    and standards.breaches_none(design, site, garden)
 }
 
 spec fn spares_all(design: [Block], site: Site) -> Bool {
@@ -230,6 +238,7 @@ spec fn is_true_of(loss: Loss, design: [Block], site: Site, id: Str, garden: Gar
       == sunlight.exactly_taken(garden.plots, site.rays, [], site.built + site.approved)
     and is_share_alone(loss.percent_lost_alone, design, site, garden)
     and are_true_days(loss.days, design, site, garden)
+    and standards.are_true(loss.standards, design, site, garden)
 }
 
 spec fn is_share_alone(share: Percent, design: [Block], site: Site, garden: Garden) -> Bool {
@@ -291,6 +300,7 @@ fn loss_of(site: Site, id: Str, garden: Garden, design: [Block]) -> Loss? {
     new_shade: new_shade(design, site, garden, light, alone),
     percent_lost_alone: share_of(alone, light.alone),
     days: day_losses(design, site, garden),
+    standards: standards.findings(design, site, garden, standards.before_design(site, garden)),
   }
 }
 
@@ -348,12 +358,22 @@ fn new_shade(design: [Block], site: Site, garden: Garden, light: Light, alone: I
   sunlight.taken(garden.plots, site.rays, site.standing(), design)
 }
 
-fn is_spared(design: [Block], site: Site, garden: Garden, light: Light, alone: Int) -> Bool {
-  proved require light.is_of(site, garden) and alone == shade_alone_from(design, site, garden)
+// What a garden has without the design, which is measured once for a whole search.
+data Baseline { light: Light, standards: List<Finding> }
+
+spec fn Baseline.is_of(self, site: Site, garden: Garden) -> Bool {
+  @light.is_of(site, garden) and standards.are_true(@standards, [], site, garden)
+}
+
+fn is_spared(design: [Block], site: Site, garden: Garden, before: Baseline, alone: Int) -> Bool {
+  proved require before.is_of(site, garden) and alone == shade_alone_from(design, site, garden)
   claim result == spares(design, site, garden)
 
+  light = before.light
   share_of(alone, light.alone) <= garden.allowance
     and share_of(new_shade(design, site, garden, light, alone), light.left) <= garden.allowance
+    and not standards.findings(design, site, garden, before.standards)
+      .any(found => found.is_breached())
 }
 
 // This height is no more than the design's own. The design passes at it, and at no greater one up
@@ -385,10 +405,14 @@ pub fn suggested_height(site: Site, design: [Block]) -> Length? {
     alone = shade_alone(cut, site, garden)
     if alone == 0 { continue }
 
-    light = Light.of(site, garden)
-    if is_spared(cut, site, garden, light, alone) { continue }
+    before = Baseline {
+      light: Light.of(site, garden),
+      standards: standards.before_design(site, garden),
+    }
 
-    lower = try tallest_below(height, site, garden, light, design)
+    if is_spared(cut, site, garden, before, alone) { continue }
+
+    lower = try tallest_below(height, site, garden, before, design)
     prove every i in 0..at { spares(lowered(design, lower), site, site.gardens[i].1) } by {
       lower_spares_too(design, site, site.gardens[i].1, lower, height)
     }
@@ -399,15 +423,15 @@ pub fn suggested_height(site: Site, design: [Block]) -> Length? {
   height
 }
 
-// Searches by halves for the greatest height at which one garden is within its allowance.
+// Searches by halves for the greatest height at which one garden is spared.
 fn tallest_below(
   too_tall: Length,
   site: Site,
   garden: Garden,
-  light: Light,
+  before: Baseline,
   design: [Block],
 ) -> Length? {
-  proved require light.is_of(site, garden)
+  proved require before.is_of(site, garden)
   proved require not spares(lowered(design, too_tall), site, garden)
   claim if result is some(height) {
     height < too_tall and spares(lowered(design, height), site, garden)
@@ -427,7 +451,7 @@ fn tallest_below(
 
     cut = cut_to(design, middle)
     alone = shade_alone(cut, site, garden)
-    if is_spared(cut, site, garden, light, alone) { passing = middle } else { failing = middle }
+    if is_spared(cut, site, garden, before, alone) { passing = middle } else { failing = middle }
   }
 
   prove every other: Length {

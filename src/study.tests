@@ -1,3 +1,4 @@
+import ./district { Standard, StandardPercent }
 import ./ray_model { SmallBlock, SmallPlot }
 import ./shapes { Plot }
 import ./sun { Position }
@@ -100,4 +101,33 @@ test "a row with no day is only in the totals, and a day that's dark already los
     DayLoss { day: "March", sunlight: 0, new_shade: 0, percent_lost_alone: 0 },
   ]
   expect loss.days[1].percent_lost() == 0
+}
+
+test "at the suggested height no standard is breached, and a centimeter more breaches one" (
+  plot: SmallPlot,
+  suns: List<Position>,
+  rows_needed: ray_model.Side,
+  percent: StandardPercent,
+  built: List<SmallBlock>,
+  approved: List<SmallBlock>,
+  small: SmallBlock,
+) {
+  standard = Standard { day: "March", minutes: 60 * rows_needed, percent }
+  crowded = Site {
+    rays: suns.map(sun => Ray.of(Position { ..sun, minutes: 60, day: "March" })),
+    gardens: [("lawn", Garden { ..garden(plot.plot(), 100), standards: [standard] })],
+    built: built.map(other => other.block()),
+    approved: approved.map(other => other.block()),
+  }
+
+  design: List<Block> = [small.block()]
+  passing = suggested_height(crowded, design)
+  if passing is some(height) { expect not has_breach(crowded, cut_to(design, height)) }
+
+  next = (passing else 0) + 0.01
+  if design[0].height >= next { expect has_breach(crowded, cut_to(design, next)) }
+}
+
+fn has_breach(crowded: Site, design: [Block]) -> Bool {
+  losses(crowded, design).any(loss => loss.standards[0].is_breached())
 }

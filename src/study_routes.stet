@@ -6,6 +6,7 @@ import server/verbs { Verbs }
 import ./access
 import ./district { Percent }
 import ./shapes { Blocks, Length, Plot }
+import ./standards { Finding }
 import ./state { database }
 import ./study { DayLoss, Loss, Study }
 import ./sunlight
@@ -32,6 +33,7 @@ data LossView is Json {
   allowance: Percent,
   significant: Bool,
   days: Map<Text, DayView>,
+  standards: Map<Text, FindingView>,
 }
 
 data DayView {
@@ -39,6 +41,17 @@ data DayView {
   new_shade: Int,
   percent_lost: Percent,
   percent_lost_alone: Percent,
+}
+
+data FindingView {
+  minutes: Int,
+  percent: Percent,
+  needed: Int,
+  before: Int,
+  after: Int,
+  before_alone: Int,
+  after_alone: Int,
+  breached: Bool,
 }
 
 pub data StudyView { passes: Bool, suggested_height: Length?, losses: List<LossView> }
@@ -58,6 +71,7 @@ fn loss_view(loss: Loss) -> LossView {
     allowance: loss.allowance,
     significant: loss.is_significant(),
     days: Map.of(loss.days, daily => (daily.day, day_view(daily))),
+    standards: Map.of(loss.standards, found => (found.standard.day, finding_view(found))),
   }
 }
 
@@ -67,6 +81,19 @@ fn day_view(loss: DayLoss) -> DayView {
     new_shade: loss.new_shade,
     percent_lost: loss.percent_lost(),
     percent_lost_alone: loss.percent_lost_alone,
+  }
+}
+
+fn finding_view(found: Finding) -> FindingView {
+  FindingView {
+    minutes: found.standard.minutes,
+    percent: found.standard.percent,
+    needed: found.needed,
+    before: found.before.with_approvals,
+    after: found.after.with_approvals,
+    before_alone: found.before.alone,
+    after_alone: found.after.alone,
+    breached: found.is_breached(),
   }
 }
 

@@ -19,7 +19,7 @@ test "a study lists the gardens that lose light, beside the shade that they have
           "garden":"{shaded}","name":"Lawn","owner":"{scenes.id_of(olga)}",
           "existing_shade":1200,"sunlight_before":4800,"new_shade":1800,"sunlight_after":3000,
           "percent_lost":37.50,"percent_lost_alone":37.50,
-          "allowance":20.00,"significant":true,"days":\{}}]}
+          "allowance":20.00,"significant":true,"days":\{},"standards":\{}}]}
         """
         .replace("\n", "")
         .replace(" ", "")

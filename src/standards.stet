@@ -1,0 +1,123 @@
+// Measures a design against a garden's standards.
+import ./district { Cells, Garden, Standard }
+import ./shapes { Block }
+import ./study { Site }
+import ./sunlight
+
+// A garden's sunlit cells beside the buildings and the unbuilt approvals, and beside the buildings
+// alone.
+pub data Sunlit { with_approvals: Cells, alone: Cells }
+
+// What a study finds for one standard, without the design and with it.
+pub data Finding { standard: Standard, needed: Cells, before: Sunlit, after: Sunlit }
+
+// A garden that already has less than `area` may lose no more.
+pub fn Finding.keeps(self, area: Int) -> Bool {
+  @after.with_approvals >= min(area, @before.with_approvals)
+    and @after.alone >= min(area, @before.alone)
+}
+
+pub fn Finding.is_breached(self) -> Bool { not @keeps(@needed) }
+
+spec fn sunlit_beside(blocks: [Block], site: Site, garden: Garden, standard: Standard) -> Int {
+  rays = site.rays.filter(ray => ray.day == standard.day)
+  sunlight.exactly_sunlit(garden.plots, rays, standard.minutes, blocks)
+}
+
+// The design doesn't take the garden's sunlit cells below `area`, or further below, whether all of
+// the approvals are built or none is.
+pub spec fn leaves(
+  area: Int,
+  design: [Block],
+  site: Site,
+  garden: Garden,
+  standard: Standard,
+) -> Bool {
+  leaves_beside(site.built + site.approved, area, design, site, garden, standard)
+    and leaves_beside(site.built, area, design, site, garden, standard)
+}
+
+spec fn leaves_beside(
+  standing: [Block],
+  area: Int,
+  design: [Block],
+  site: Site,
+  garden: Garden,
+  standard: Standard,
+) -> Bool {
+  after = sunlit_beside(standing + design, site, garden, standard)
+  not (after < area and after < sunlit_beside(standing, site, garden, standard))
+}
+
+// The fewest cells that are the standard's percent of the garden.
+pub spec fn exactly_needed(garden: Garden, standard: Standard) -> Int {
+  (garden.plots.sum(plot => plot.width * plot.depth) * standard.percent.units).ceil_div(10_000)
+}
+
+pub spec fn breaches_none(design: [Block], site: Site, garden: Garden) -> Bool {
+  every standard in garden.standards {
+    leaves(exactly_needed(garden, standard), design, site, garden, standard)
+  }
+}
+
+spec fn Sunlit.is_of(
+  self,
+  design: [Block],
+  site: Site,
+  garden: Garden,
+  standard: Standard,
+) -> Bool {
+  @with_approvals == sunlit_beside(site.built + site.approved + design, site, garden, standard)
+    and @alone == sunlit_beside(site.built + design, site, garden, standard)
+}
+
+fn Sunlit.of(design: [Block], site: Site, garden: Garden, standard: Standard) -> Sunlit {
+  claim result.is_of(design, site, garden, standard)
+
+  (plots, rays) = (garden.plots, site.rays_on(standard.day))
+  alone = sunlight.sunlit(plots, rays, standard.minutes, site.built + design)
+  if sunlight.taken(plots, rays, [], site.approved) == 0 {
+    return Sunlit { with_approvals: alone, alone }
+  }
+
+  Sunlit {
+    with_approvals: sunlight.sunlit(plots, rays, standard.minutes, site.standing() + design),
+    alone,
+  }
+}
+
+// What each of a garden's standards finds with no design, which a search for a height reuses.
+pub fn before_design(site: Site, garden: Garden) -> List<Finding> {
+  claim are_true(result, [], site, garden)
+
+  cells = garden.plots.sum(plot => plot.cells())
+  garden.standards.map(standard => {
+    before = Sunlit.of([], site, garden, standard)
+    needed = (cells * standard.percent.units).ceil_div(10_000)
+    Finding { standard, needed, before, after: before }
+  })
+}
+
+pub fn findings(
+  design: [Block],
+  site: Site,
+  garden: Garden,
+  baselines: [Finding],
+) -> List<Finding> {
+  proved require are_true(baselines, [], site, garden)
+  claim are_true(result, design, site, garden)
+
+  baselines.map(baseline => {
+    Finding { ..baseline, after: Sunlit.of(design, site, garden, baseline.standard) }
+  })
+}
+
+// There's a finding for each of the garden's standards, and its figures are right.
+pub spec fn are_true(found: [Finding], design: [Block], site: Site, garden: Garden) -> Bool {
+  found.size == garden.standards.size and every i, standard in garden.standards {
+    found[i].standard == standard
+      and found[i].needed == exactly_needed(garden, standard)
+      and found[i].before.is_of([], site, garden, standard)
+      and found[i].after.is_of(design, site, garden, standard)
+  }
+}
