@@ -4,6 +4,7 @@ import server/saved_state { Tx }
 import ./district { Garden }
 import ./history { Event }
 import ./project { Approval, Period, Project }
+import ./standards { Finding }
 import ./state { State }
 import ./study { Site }
 
@@ -67,7 +68,8 @@ pub fn is_fairly_decided(before: State, tx: Tx, was: Project?, project: Project)
 }
 
 // A period that opens lasts until `closes_at` or later, and none is ever cut short. A garden that's
-// newly listed, has a new owner, or has new shade where it had none, always gets one.
+// newly listed, has a new owner, has new shade where it had none, or has a new or a worse breach,
+// always gets one.
 pub fn gives_full_periods(was: Project?, project: Project, closes_at: Moment) -> Bool {
   earlier = was else return project.periods.all((_, period) => period.closes_at >= closes_at)
 
@@ -89,6 +91,7 @@ pub fn gives_full_periods(was: Project?, project: Project, closes_at: Moment) ->
           and old_loss.owner == loss.owner
           and old_loss.handovers == loss.handovers
           and (old_loss.new_shade > 0 or loss.new_shade == 0)
+          and loss.standards.all(found => not is_news(found, old_loss.standards))
       )
         or (project.periods.get(loss.garden) is some(period)
           and period.owner == loss.owner
@@ -97,6 +100,15 @@ pub fn gives_full_periods(was: Project?, project: Project, closes_at: Moment) ->
     })
 
   is_none_cut_short and is_each_new_one_full and is_each_owner_told
+}
+
+fn is_news(found: Finding, earlier: [Finding]) -> Bool {
+  found.is_breached() and earlier.all(was => {
+    was.standard != found.standard
+      or not was.is_breached()
+      or found.after.with_approvals < was.after.with_approvals
+      or found.after.alone < was.after.alone
+  })
 }
 
 // An approval lasts until `lapses_at`, or as long as its exception does. Until then the project can

@@ -4,6 +4,7 @@ import server/store
 import ./district { Name, Percent }
 import ./exception { Exception }
 import ./shapes { Blocks }
+import ./standards
 import ./study { Loss, Study }
 
 pub const max_revisions = 100
@@ -102,8 +103,8 @@ spec fn has_period(periods: Map<Text, Period>, loss: Loss, closes_at: Moment) ->
     and period.closes_at >= closes_at
 }
 
-// A garden that the earlier study didn't list gets a period, as does one with a new owner, or with
-// new shade where it had none.
+// A garden that the earlier study didn't list gets a period, as does one with a new owner, with new
+// shade where it had none, or with a new or a worse breach.
 spec fn tells_newly_affected(
   earlier: Study,
   current: Study,
@@ -116,6 +117,7 @@ spec fn tells_newly_affected(
         and was.owner == loss.owner
         and was.handovers == loss.handovers
         and (was.new_shade > 0 or loss.new_shade == 0)
+        and standards.shows_each_breach(was.standards, loss.standards)
     }) or has_period(periods, loss, closes_at)
   }
 }
@@ -285,13 +287,15 @@ fn open_periods(
 }
 
 // A garden that has changed hands is news to its owner, so it counts as unaffected. So does one
-// whose loss was all in an approval's shade, and no longer is.
+// whose loss was all in an approval's shade, and no longer is, and one with a new or a worse
+// breach.
 fn affects(earlier: Study, loss: Loss) -> Bool {
   earlier.losses.any(other => {
     other.garden == loss.garden
       and other.owner == loss.owner
       and other.handovers == loss.handovers
       and (other.new_shade > 0 or loss.new_shade == 0)
+      and standards.shows_each_breach(other.standards, loss.standards)
   })
 }
 

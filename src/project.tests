@@ -1,4 +1,6 @@
+import ./district { Cells, Standard }
 import ./shapes { Block, Length }
+import ./standards { Finding, Sunlit }
 
 const period_length = 21 * 24h
 
@@ -184,6 +186,40 @@ test "so does one who has it back, however little the design takes" {
   }
 
   project.count_comment("olga's lawn", "olga", 2, day(49))
+}
+
+const half_in_march = Standard { day: "March", minutes: 120, percent: 50 }
+
+// The design leaves this many of a garden's 100 sunlit cells.
+fn leaving(with_approvals: Cells, alone: Cells, standard: Standard = half_in_march) -> Finding {
+  before = Sunlit { with_approvals: 100, alone: 100 }
+  Finding { standard, needed: 50, before, after: Sunlit { with_approvals, alone } }
+}
+
+fn olgas_loss(found: List<Finding>) -> Loss { Loss { ..loss("olga", 50), standards: found } }
+
+test "an owner is asked again about a new or a worse breach, and their neighbor isn't" {
+  dark_before = Finding { ..leaving(40, 45), before: Sunlit { with_approvals: 40, alone: 45 } }
+  june = Standard { ..half_in_march, day: "June" }
+  cases: List<(Finding, List<Finding>, Bool)> = [
+    (leaving(40, 45), [leaving(39, 46)], true),
+    (leaving(40, 45), [leaving(41, 44)], true),
+    (leaving(40, 45), [leaving(40, 45, june), leaving(40, 45)], true),
+    (leaving(40, 45), [leaving(40, 45, Standard { ..half_in_march, minutes: 119 })], true),
+    (leaving(40, 45), [leaving(40, 45, Standard { ..half_in_march, percent: 49.99 })], true),
+    (dark_before, [leaving(40, 45)], true),
+    (leaving(40, 45), [leaving(40, 46)], false),
+    (leaving(40, 45), [leaving(50, 50, june), leaving(40, 45)], false),
+    (leaving(40, 45), [], false),
+    (leaving(60, 60), [leaving(50, 50)], false),
+  ]
+
+  for (earlier, current, is_asked) in cases {
+    var project = submitted([olgas_loss([earlier]), loss("pat", 5)])
+    expect project.reassess(design([olgas_loss(current), loss("pat", 5)]).study, day(50))
+    expected: List<Text> = if is_asked { ["olga"] } else { [] }
+    expect project.commenters(49) == expected
+  }
 }
 
 fn limits(max_height: Length, olgas_percent: Percent) -> Exception {

@@ -19,6 +19,18 @@ pub fn Finding.keeps(self, area: Int) -> Bool {
 
 pub fn Finding.is_breached(self) -> Bool { not @keeps(@needed) }
 
+// Whether an earlier study showed each of these breaches, for the same standard, with no more left.
+pub fn shows_each_breach(earlier: [Finding], current: [Finding]) -> Bool {
+  current.all(
+    found => not found.is_breached() or earlier.any(was => {
+      was.standard == found.standard
+        and was.is_breached()
+        and was.after.with_approvals <= found.after.with_approvals
+        and was.after.alone <= found.after.alone
+    })
+  )
+}
+
 spec fn sunlit_beside(blocks: [Block], site: Site, garden: Garden, standard: Standard) -> Int {
   rays = site.rays.filter(ray => ray.day == standard.day)
   sunlight.exactly_sunlit(garden.plots, rays, standard.minutes, blocks)

@@ -1,8 +1,8 @@
 // Takes the real server through a review of designs beside a garden that has a standard.
 import tasks
-import server/scenarios { Reply }
+import server/scenarios { Reply, day, move_clock }
 import ./scenes {
-  District, create, half_in_march, lawn, named, seasons, with_server, with_standards,
+  District, create, half_in_march, lawn, log_in, named, seasons, with_server, with_standards,
 }
 import ./shapes { Length }
 import ./sun { Position }
@@ -131,5 +131,43 @@ test "an approval that was given before a standard stands" {
     district.save_lawn(half_in_march)
     expect district.ann.get(path).body == approved.body
     expect district.office.post("{path}/completion", "").text_at("status") == "built"
+  })
+}
+
+test "a new standard outdates a study, and its breach opens a full new period" {
+  with_server(() => {
+    district = protected_district()
+    district.save_lawn(`{}`, allowance: 5)
+    path = district.submit([wall(6)])
+    first = district.ann.get(path)
+    expect loss(first, "significant") == "true" and loss(first, "standards") == `{}`
+
+    move_clock(day * 21)
+    district.save_lawn(half_in_march, allowance: 5)
+    refused = district.review(path, "recommend")
+    expect refused.status() == 409 and refused.text_at("error") == "study_outdated"
+
+    reassessed = district.ann.post("{path}/reassessment", "")
+    expect reassessed.text_at("status") == "commenting"
+    expect loss(reassessed, "percent_lost") == "6.00"
+    expect district.ann.post("{path}/reassessment", "").body == reassessed.body
+    district.set_sun(seasons.reversed())
+    expect district.ann.post("{path}/reassessment", "").body == reassessed.body
+
+    move_clock(day * 21 - 1m)
+    expect log_in("olga").get(path).text_at("status") == "commenting"
+    move_clock(1m)
+    expect log_in("olga").get(path).text_at("status") == "in_review"
+  })
+}
+
+test "the order of a garden's standards doesn't outdate a study" {
+  (march, june) = (`"March":{"minutes":1,"percent":50}`, `"June":{"minutes":480,"percent":100}`)
+  with_server(() => {
+    district = protected_district()
+    district.save_lawn("\{{march},{june}}")
+    path = district.submit([wall(6)])
+    district.save_lawn("\{{june},{march}}")
+    expect district.review(path, "recommend").text_at("status") == "approved"
   })
 }

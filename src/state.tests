@@ -7,6 +7,7 @@ import ./project { Design, Hearing }
 import ./exception { Exception }
 import ./study { Loss, Study }
 import ./shapes { Block, Plot }
+import ./standards { Finding, Sunlit }
 import ./sun { Position }
 import ./terms { Terms }
 
@@ -295,6 +296,33 @@ test "a newly affected garden can't go without a period, and a period can't be c
 
   long = district_with(Project.submit("Mill House", "ann", shading(50), day(22)))
   expect broken_by(long, "ann", day(0), revised) == no_full_period
+}
+
+// The wall, leaving this many of the lawn's 100 sunlit cells, of which it needs 50.
+fn leaving(with_approvals: district.Cells, alone: district.Cells) -> Design {
+  found = Finding {
+    standard: Standard { day: "March", minutes: 60, percent: 50 },
+    needed: 50,
+    before: Sunlit { with_approvals: 100, alone: 100 },
+    after: Sunlit { with_approvals, alone },
+  }
+
+  loss = Loss { ..shading(50).study.losses[0], standards: [found] }
+  Design { blocks: [wall], study: Study { losses: [loss], suggested_height: none } }
+}
+
+test "a new or a worse breach can't go without a period" {
+  (was, is_news) = each(
+    (shading(50), true),
+    (leaving(41, 45), true),
+    (leaving(40, 46), true),
+    (leaving(39, 44), false),
+  )
+
+  before = district_with(Project.submit("Mill House", "ann", was, day(21)))
+  same_period = Project.submit("Mill House", "ann", leaving(40, 45), day(21))
+  expect broken_by(before, "ann", day(1), same_period)
+    == if is_news { some(no_full_period) } else { none }
 }
 
 const out_of_term = "an approval stands for its term, and no longer"
