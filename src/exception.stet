@@ -1,13 +1,22 @@
-// The limits under which the panel lets a project take more than a garden's allowance.
+// The limits under which the panel lets a project take more than a garden's allowance, or breach
+// its standards.
 import json { Json }
-import ./district { Percent }
+import ./district { Cells, Percent }
 import ./shapes { Block, Length }
 import ./study { Loss }
+
+// By garden, and then by day. Each figure takes the place of what that day's standard needs.
+pub type SunlitLimits = Map<Text, Map<Text, Cells>>
 
 pub data Exception is Json {
   max_height: Length,
   max_percent_lost: Map<Text, Percent>,  // By garden. Any other keeps its own allowance.
   lapses_at: Moment,
+  min_sunlit: SunlitLimits = Map(),  // Any other standard applies in full.
+}
+
+pub fn Exception.sunlit_limit(self, garden: Str, day: Str) -> Cells? {
+  (try @min_sunlit.get(garden)).get(day)
 }
 
 pub fn Exception.covers(self, blocks: [Block], losses: [Loss], now: Moment) -> Bool {
@@ -15,23 +24,46 @@ pub fn Exception.covers(self, blocks: [Block], losses: [Loss], now: Moment) -> B
 
   now < @lapses_at
     and blocks.all(block => block.height <= @max_height)
-    and losses.all(loss => loss.share() <= (@max_percent_lost.get(loss.garden) else loss.allowance))
-    and losses.all(loss => not loss.standards.any(found => found.is_breached()))
+    and losses.all(loss => @allows(loss))
+}
+
+fn Exception.allows(self, loss: Loss) -> Bool {
+  loss.share() <= (@max_percent_lost.get(loss.garden) else loss.allowance)
+    and loss.standards.all(found => {
+      found.keeps(@sunlit_limit(loss.garden, found.standard.day) else found.needed)
+    })
 }
 
 pub spec fn Exception.is_met_by(self, blocks: [Block], losses: [Loss]) -> Bool {
   (every block in blocks { block.height <= @max_height }) and every loss in losses {
     loss.is_within(@max_percent_lost.get(loss.garden) else loss.allowance)
-      and every found in loss.standards { not found.is_breached() }
+      and every found in loss.standards {
+        found.keeps(@sunlit_limit(loss.garden, found.standard.day) else found.needed)
+      }
   }
 }
 
 // A limit for any other garden could be used by a later revision, without the panel.
 pub fn Exception.names_only_listed(self, losses: [Loss]) -> Bool {
   @max_percent_lost.all((garden, _) => losses.any(loss => loss.garden == garden))
+    and @min_sunlit.all((garden, _) => losses.any(loss => loss.garden == garden))
 }
 
-// The panel has to say what it allows for each garden that the exception is needed for.
+// So could one for any other day, if the office were to set a standard for it.
+pub fn Exception.names_only_shown_days(self, losses: [Loss]) -> Bool {
+  losses.all(loss => {
+    days = @min_sunlit.get(loss.garden) else return true
+    days.all((day, _) => loss.standards.any(found => found.standard.day == day))
+  })
+}
+
+// The panel has to say what it allows for each garden and standard that the exception is needed
+// for.
 pub fn Exception.names_each_significant(self, losses: [Loss]) -> Bool {
-  losses.all(loss => not loss.is_significant() or @max_percent_lost.has(loss.garden))
+  losses.all(loss => {
+    (not loss.is_significant() or @max_percent_lost.has(loss.garden))
+      and loss.standards.all(found => {
+        not found.is_breached() or @sunlit_limit(loss.garden, found.standard.day) is not none
+      })
+  })
 }

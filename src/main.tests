@@ -54,7 +54,9 @@ fn set_up_customer(name: Str) -> Customer {
     expect reviewer.post("{path}/review", body).status() == 200
   }
 
-  expect panel.post("{later[0]}/exception", scenes.exception(6, garden, 30)).status() == 200
+  areas = `,"min_sunlit":{"ID":{"March":5,"June":5}}}`.replace("ID", garden)
+  limits = scenes.exception(6, garden, 30).trim_suffix("}") + areas
+  expect panel.post("{later[0]}/exception", limits).status() == 200
 
   stranger = sign_up("{name}-stranger")
   Customer {

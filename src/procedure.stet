@@ -140,16 +140,21 @@ pub fn keeps_approval(
   }
 }
 
-// An exception that's granted names only gardens that the study lists, and ends by `lapses_at`.
+// An exception that's granted names only gardens and standards that the study lists, and ends by
+// `lapses_at`.
 pub fn limits_exception(was: Project?, project: Project, lapses_at: Moment) -> Bool {
   granted = project.exception else return true
   is_granted = was?.exception != granted
     or (was?.stage is some(:before_panel(_)) and project.stage is (:over_limits | :approved(_)))
   if not is_granted { return true }
 
-  granted.lapses_at <= lapses_at and granted.max_percent_lost.all((garden, _) => {
-    project.design.study.losses.any(loss => loss.garden == garden)
-  })
+  losses = project.design.study.losses
+  granted.lapses_at <= lapses_at
+    and granted.max_percent_lost.all((garden, _) => losses.any(loss => loss.garden == garden))
+    and granted.min_sunlit.all((garden, days) => losses.any(loss => {
+      loss.garden == garden
+        and days.all((day, _) => loss.standards.any(found => found.standard.day == day))
+    }))
 }
 
 // A comment is saved under its author's name, and they own the garden and have an open period.

@@ -134,9 +134,10 @@ pub table Refusal    | status: u16 | message: Literal {
   study_outdated     | 409         | "The district has changed since this study, so the project needs a reassessment."
   comments_open      | 409         | "A comment period is still open."
   own_recommendation | 409         | "You recommended this design, so you can't decide on it too."
-  missing_limit      | 409         | "An exception needs a limit for each garden with a significant loss."
+  missing_limit      | 409         | "An exception needs a limit for each garden with a significant loss, and each breached standard."
   already_lapsed     | 409         | "An exception has to lapse in the future."
   unknown_garden     | 400         | "An exception can only name gardens that the project's study lists."
+  unknown_day        | 400         | "An exception can only name standards that the project's study shows."
   too_long           | 400         | "An exception can last for one approval term at most."
 }
 
@@ -454,8 +455,21 @@ pub fn Project.grant(edit self, hearing: Hearing, take granted: Exception, lates
       and (every garden, _ in (old granted).max_percent_lost {
         any loss in (old @design).study.losses { loss.garden == garden }
       })
+      and (every garden, days in (old granted).min_sunlit {
+        any loss in (old @design).study.losses {
+          loss.garden == garden and every day, _ in days {
+            any found in loss.standards { found.standard.day == day }
+          }
+        }
+      })
       and every loss in (old @design).study.losses {
-        loss.is_acceptable() or (old granted).max_percent_lost.has(loss.garden)
+        (loss.is_acceptable() or (old granted).max_percent_lost.has(loss.garden))
+          and every found in loss.standards {
+            if found.is_breached() {
+              (old granted).min_sunlit.get(loss.garden) is some(days)
+                and days.has(found.standard.day)
+            }
+          }
       })
 
   // The limits are saved just as they were given, and approve the design if it fits them.
@@ -472,6 +486,7 @@ pub fn Project.grant(edit self, hearing: Hearing, take granted: Exception, lates
   }
 
   if not granted.names_only_listed(@design.study.losses) { fail Refusal.unknown_garden }
+  if not granted.names_only_shown_days(@design.study.losses) { fail Refusal.unknown_day }
   if granted.lapses_at > latest { fail Refusal.too_long }
   @check_panel_hearing(hearing)
   if not granted.names_each_significant(@design.study.losses) { fail Refusal.missing_limit }

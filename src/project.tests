@@ -290,3 +290,14 @@ test "an exception is for the study's gardens, and for one term at most" {
   wider.max_percent_lost["pam's lawn"] = each(0, 100)
   expect project.grant(hearing, wider, day(500)) fails :unknown_garden
 }
+
+test "an exception's area holds with the approvals and without, even above what's needed" {
+  (with_approvals, alone, limit): (Cells, Cells, Cells) =
+    (each(40, 60), each(40, 60), each(40, 60, 61))
+  var project = submitted([olgas_loss([leaving(with_approvals, alone)])])
+  project.recommend_on(21)
+  var granted = limits(10, 50)
+  granted.min_sunlit["olga's lawn"] = Map.of_pairs([("March", limit)])
+  project.grant(project.heard_by("pam", 22), granted, day(500))
+  expect project.has_live_approval(day(22)) == (min(with_approvals, alone) >= limit)
+}

@@ -7,7 +7,7 @@ import server/verbs { Verbs }
 import ./access
 import ./changes
 import ./district { Building, Percent }
-import ./exception { Exception }
+import ./exception { Exception, SunlitLimits }
 import ./history { Action, Grant, Reason, Words }
 import ./project { Hearing, Project, Refusal }
 import ./shapes { Blocks, Length }
@@ -69,6 +69,7 @@ data NewException is Json {
   reason: Words,
   max_height: Length,
   max_percent_lost: Map<Text, Percent>,
+  min_sunlit: SunlitLimits = Map(),
   lapses_at: Moment?,
 }
 
@@ -85,6 +86,7 @@ fn grant(caller: SignedIn<Text>, request: Request, id: Str, new: NewException) -
         max_height: new.max_height,
         max_percent_lost: new.max_percent_lost,
         lapses_at: new.lapses_at else latest,
+        min_sunlit: new.min_sunlit,
       }
 
       project.grant(hearing, exception, latest)
@@ -100,6 +102,12 @@ fn check_grant(state: State, tx: Tx, new: NewException) {
   error.check(
     new.max_percent_lost.all((garden, _) => state.gardens.has(garden)),
     "max_percent_lost has an id that isn't a garden's.",
+    code: "unknown_garden",
+  )
+
+  error.check(
+    new.min_sunlit.all((garden, _) => state.gardens.has(garden)),
+    "min_sunlit has an id that isn't a garden's.",
     code: "unknown_garden",
   )
 }

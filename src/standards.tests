@@ -2,7 +2,8 @@
 import tasks
 import server/scenarios { Reply, day, move_clock }
 import ./scenes {
-  District, create, half_in_march, lawn, log_in, named, seasons, with_server, with_standards,
+  District, create, design, half_in_march, lawn, log_in, named, seasons, with_server,
+  with_standards,
 }
 import ./shapes { Length }
 import ./sun { Position }
@@ -169,5 +170,131 @@ test "the order of a garden's standards doesn't outdate a study" {
     path = district.submit([wall(6)])
     district.save_lawn("\{{june},{march}}")
     expect district.review(path, "recommend").text_at("status") == "approved"
+  })
+}
+
+// Submits a wall, and has it recommended once Olga's period has closed.
+fn District.before_panel(self, height: Length) -> Text {
+  path = @submit([wall(height)])
+  move_clock(day * 21)
+  expect @review(path, "recommend").text_at("status") == "before_panel"
+  path
+}
+
+// Has Pam allow 9 meters and 10% of Olga's sunlight. In `min_sunlit`, LAWN stands for her lawn's
+// id.
+fn District.grant(self, path: Str, min_sunlit: Str) -> Reply {
+  limits = scenes.exception(9, @olgas_lawn, 10).trim_suffix("}")
+  @pam.post(
+    "{path}/exception",
+    "{limits},\"min_sunlit\":{min_sunlit.replace("LAWN", @olgas_lawn)}}",
+  )
+}
+
+// Revises the project to a wall, and returns its status once that's been recommended.
+fn District.revise_and_recommend(self, path: Str, height: Length) -> Text {
+  expect_breach(log_in("ann").post("{path}/revisions", design([wall(height)])), "5.49")
+  expect log_in("olga").get("/notices").int_at("items.size") == 1
+  move_clock(day * 21)
+  District { ..self, rae: log_in("rae") }.review(path, "recommend").text_at("status")
+}
+
+test "an exception names each breached standard, and no garden or day that the study doesn't show" {
+  with_server(() => {
+    district = protected_district()
+    path = district.before_panel(6)
+    history = district.ann.get("{path}/history").body
+    unnamed = district.pam.post("{path}/exception", scenes.exception(9, district.olgas_lawn, 10))
+    expect unnamed.status() == 409 and unnamed.text_at("error") == "missing_limit"
+
+    // The share is within the allowance, but the breach makes it significant.
+    no_share = `{"version":1,"reason":"So.","max_height":9,"max_percent_lost":{},`
+      + `"min_sunlit":{"LAWN":{"March":40}}}`.replace("LAWN", district.olgas_lawn)
+    expect district.pam.post("{path}/exception", no_share).text_at("error") == "missing_limit"
+
+    for (min_sunlit, status, code) in [
+      (`{"LAWN":{}}`, 409, "missing_limit"),
+      (`{"LAWN":{"March":40,"June":40}}`, 400, "unknown_day"),
+      (`{"LAWN":{"march":40}}`, 400, "unknown_day"),
+      (`{"LAWN":{"March":40},"PATS":{}}`, 400, "unknown_garden"),
+      (`{"LAWN":{"June":40},"lawn":{"March":40}}`, 400, "unknown_garden"),
+    ] {
+      refused = district.grant(path, min_sunlit.replace("PATS", district.pats_lawn))
+      expect refused.status() == status and refused.text_at("error") == code
+    }
+
+    for cells in ["-1", "100001", "40.5"] {
+      expect district.grant(path, `{"LAWN":{"March":40}}`.replace("40", cells)).status() == 400
+    }
+
+    expect district.ann.get("{path}/history").body == history
+  })
+}
+
+test "an unknown garden or day comes before any conflict" {
+  with_server(() => {
+    district = protected_district()
+    path = district.submit([wall(6)])
+    expect district.grant(path, `{"LAWN":{"March":40}}`).text_at("error") == "wrong_stage"
+    expect district.grant(path, `{"LAWN":{"June":40}}`).text_at("error") == "unknown_day"
+
+    expect district.office.delete("/gardens/{district.olgas_lawn}").status() == 204
+    removed =
+      `{"version":1,"reason":"So.","max_height":9,"max_percent_lost":{},"min_sunlit":{"LAWN":{}}}`
+    expect district.pam.post("{path}/exception", removed.replace("LAWN", district.olgas_lawn))
+        .text_at("error")
+      == "unknown_garden"
+  })
+}
+
+test "an exception approves a breach only down to its area, and a copy doesn't share that" {
+  cells = each(0, 40, 41, 100_000)
+  with_server(() => {
+    district = protected_district()
+    path = district.before_panel(6)
+    study = district.ann.get(path).json_at("study")
+    granted = district.grant(path, `{"LAWN":{"March":40}}`.replace("40", "{cells}"))
+    expect granted.text_at("status") == if cells <= 40 { "approved" } else { "over_limits" }
+    expect granted.int_at("exception.min_sunlit.{district.olgas_lawn}.March") == cells
+    expect granted.json_at("study") == study
+    expect district.ann.get("{path}/history").json_at("items.2.action.exception")
+      == granted.json_at("exception")
+
+    if cells <= 40 {
+      again = district.submitted([wall(6)])
+      expect loss(again, "new_shade") == "0" and areas(again) == [40, 40, 100, 40]
+      expect_breach(again, suggested_height: "5.49")
+    }
+  })
+}
+
+test "a revision that leaves the exception's area is approved after comment, without the panel" {
+  (height, status): (Length, Str) = each((6, "approved"), (8, "before_panel"))
+  with_server(() => {
+    district = protected_district()
+    path = district.before_panel(7)
+    expect district.grant(path, `{"LAWN":{"March":40}}`).text_at("status") == "over_limits"
+    expect district.revise_and_recommend(path, height) == status
+  })
+}
+
+test "an exception's area outlasts an edit of its standard" {
+  with_server(() => {
+    district = protected_district()
+    path = district.before_panel(7)
+    expect district.grant(path, `{"LAWN":{"March":40}}`).text_at("status") == "over_limits"
+    district.save_lawn(`{"March":{"minutes":61,"percent":45}}`)
+    expect district.revise_and_recommend(path, 6) == "approved"
+  })
+}
+
+test "a standard that's set after an exception applies in full" {
+  with_server(() => {
+    district = protected_district()
+    district.save_lawn(`{}`, allowance: 5)
+    path = district.before_panel(10)
+    expect district.grant(path, `{}`).text_at("status") == "over_limits"
+    district.save_lawn(half_in_march, allowance: 20)
+    expect district.revise_and_recommend(path, 6) == "before_panel"
   })
 }

@@ -397,3 +397,18 @@ test "an approval stands until the microsecond that it lapses, however far off t
   expect state.site(lapses_at - 1us).approved == [wall]
   expect state.site(lapses_at).approved == []
 }
+
+test "an exception is granted only for standards that its study shows" {
+  var recommended = Project.submit("Mill House", "ann", leaving(40, 40), day(21))
+  recommended.recommend(hearing("rae", recommended, day(21)), day(121))
+  var exception = Exception { max_height: 4, max_percent_lost: Map(), lapses_at: day(121) }
+  exception.max_percent_lost["lawn"] = 50
+  exception.min_sunlit["lawn"] = Map.of_pairs([("March", 40)])
+  var granted = copy recommended
+  granted.grant(hearing("pam", recommended, day(21)), exception, latest: day(121))
+  expect procedure.limits_exception(recommended, granted, day(121))
+
+  // This revision's study lists the lawn, with no standard.
+  granted.revise(shading(50), day(42))
+  expect not procedure.limits_exception(recommended, granted, day(121))
+}
