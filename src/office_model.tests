@@ -1,6 +1,7 @@
 // A plain model of the review, written from NOTES.md and sharing no code with the service. It has
 // two lawns of 10 rows, each with a wall to its south that shades a row for each meter of height.
-// Time goes by in hours. A comment period lasts one, and an approval three.
+// Time goes by in hours. A comment period lasts one, and an approval three. All of the sun is on
+// one day, and a row that's in shade gets none of it.
 
 pub type Lawn = Int where 0 <= it <= 1
 pub type Owner = olga | pat
@@ -16,16 +17,50 @@ pub data Shade { dark: Int, taken: Int }
 // In hundredths of a percent.
 pub fn Shade.share(self) -> Int { (@taken * 10_000).ceil_div(10 - @dark) }
 
+// The rows that are sunlit without the design, and with it.
+pub fn Shade.before(self) -> Int { 10 - @dark }
+pub fn Shade.after(self) -> Int { @before() - @taken }
+
+// This many rows should get these minutes.
+pub data Standard { minutes: Int, rows: Int }
+
 // A design is measured beside the buildings and the live approvals, and beside the buildings alone.
-pub data Loss { lawn: Lawn, tenure: Tenure, beside_all: Shade, alone: Shade }
+pub data Loss { lawn: Lawn, tenure: Tenure, standard: Standard?, beside_all: Shade, alone: Shade }
 
 fn Loss.share(self) -> Int { max(@beside_all.share(), @alone.share()) }
 fn Loss.is_over(self, percent: Int) -> Bool { @share() > 100 * percent }
 
+fn Loss.falls_below(self, rows: Int) -> Bool {
+  [@beside_all, @alone].any(shade => shade.after() < rows and shade.after() < shade.before())
+}
+
+pub fn Loss.is_breach(self) -> Bool { @standard is some(standard) and @falls_below(standard.rows) }
+
+fn Loss.is_worse_breach_than(self, was: Loss) -> Bool {
+  @is_breach()
+    and (not was.is_breach()
+      or was.standard != @standard
+      or @beside_all.after() < was.beside_all.after()
+      or @alone.after() < was.alone.after())
+}
+
 data Period { about: Loss, revision: Int, closes: Int }
 
-// The percent is for each of `lawns`.
-pub data Limits { height: Int, lawns: List<Lawn>, percent: Int, lapses: Int }
+// The percent is for each of `lawns`, and the rows are for the standard of each of `sunlit_lawns`.
+pub data Limits {
+  height: Int,
+  lawns: List<Lawn>,
+  percent: Int,
+  sunlit_lawns: List<Lawn>,
+  rows: Int,
+  lapses: Int,
+}
+
+fn Limits.are_broken_by(self, loss: Loss) -> Bool {
+  loss.is_over(if @lawns.has(loss.lawn) { @percent } else { 20 })
+    or (loss.standard is some(standard)
+      and loss.falls_below(if @sunlit_lawns.has(loss.lawn) { @rows } else { standard.rows }))
+}
 
 pub type Status =
   | in_review
@@ -50,6 +85,7 @@ pub data Plan {
 pub data Office {
   hour: Int = 0,
   tenures: [Tenure; 2] = [Tenure { owner: :olga }, Tenure { owner: :pat }],
+  standards: [Standard?; 2] = [none, none],
   plans: List<Plan> = [],
 }
 
@@ -60,7 +96,9 @@ fn check(is_allowed: Bool, code: Str) {
   if not is_allowed { fail Refused { code } }
 }
 
-fn Plan.passes(self) -> Bool { not @losses.any(loss => loss.is_over(20)) }
+fn Plan.passes(self) -> Bool {
+  not @losses.any(loss => loss.is_over(20) or loss.is_breach())
+}
 
 fn Plan.is_undecided(self) -> Bool {
   @status is :in_review | :returned | :before_panel | :over_limits
@@ -87,8 +125,9 @@ fn Plan.restart(edit self, losses: List<Loss>, hour: Int) {
   for loss in losses {
     is_news = match earlier.first_where(was => was.lawn == loss.lawn) {
       none => true
-      some(was) =>
-        was.tenure != loss.tenure or (was.beside_all.taken == 0 and loss.beside_all.taken > 0)
+      some(was) => was.tenure != loss.tenure
+        or (was.beside_all.taken == 0 and loss.beside_all.taken > 0)
+        or loss.is_worse_breach_than(was)
     }
 
     was_asked = @periods[loss.lawn] is some(period)
@@ -104,9 +143,7 @@ fn Plan.approve_within_limits(edit self, hour: Int, otherwise: Status) {
   @status = otherwise
   limits = @limits else return
   fits = @walls.all(height => height <= limits.height)
-    and not @losses.any(
-      loss => loss.is_over(if limits.lawns.has(loss.lawn) { limits.percent } else { 20 })
-    )
+    and not @losses.any(loss => limits.are_broken_by(loss))
   if fits and hour < limits.lapses {
     @status = :approved
     @lapses = limits.lapses
@@ -125,7 +162,13 @@ pub fn Office.losses(self, walls: Walls) -> List<Loss> {
   for lawn in 0..2 {
     (beside_all, alone) = (shade_beside(standing, walls, lawn), shade_beside(built, walls, lawn))
     if beside_all.taken > 0 or alone.taken > 0 {
-      losses.push(Loss { lawn, tenure: @tenures[lawn], beside_all, alone })
+      losses.push(Loss {
+        lawn,
+        tenure: @tenures[lawn],
+        standard: @standards[lawn],
+        beside_all,
+        alone,
+      })
     }
   }
 
@@ -175,12 +218,19 @@ pub fn Office.recommend(edit self, at: Int) {
 }
 
 pub fn Office.grant(edit self, at: Int, limits: Limits) {
+  losses = @plans[at].losses
+  named = limits.lawns + limits.sunlit_lawns
+  check(named.all(lawn => losses.any(loss => loss.lawn == lawn)), "unknown_garden")
   check(
-    limits.lawns.all(lawn => @plans[at].losses.any(loss => loss.lawn == lawn)),
-    "unknown_garden",
+    not losses.any(loss => loss.standard is none and limits.sunlit_lawns.has(loss.lawn)),
+    "unknown_day",
   )
   check(limits.lapses <= @hour + 3, "too_long")
   @hear(at, :before_panel)
+  check(
+    losses.all(loss => not loss.is_breach() or limits.sunlit_lawns.has(loss.lawn)),
+    "missing_limit",
+  )
   @plans[at].limits = limits
   @plans[at].approve_within_limits(@hour, otherwise: :over_limits)
 }

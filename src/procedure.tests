@@ -4,9 +4,10 @@ import json
 import server/scenarios { Reply, TestClient, kill, move_clock, start }
 import ./district { Percent }
 import ./main
-import ./office_model { Lawn, Limits, Office, Owner, Refused, Rows, Walls }
+import ./office_model { Lawn, Limits, Office, Owner, Refused, Rows, Standard, Walls }
 import ./scenes { District, design, lawn, named, set_up_district }
 import ./shapes { Block, Meters }
+import ./sun { Position }
 
 with scenarios
 
@@ -23,11 +24,18 @@ type Kind =
   | comment
   | hand_over
   | lend
+  | set_standard
   | touch_up
   | pass_time
   | crash
 
 type Hours = Int where 1 <= it <= 4
+
+// A standard, by the rows that it lets be dark.
+data Wish { dark_rows: Rows, is_for_whole_hour: Bool }
+
+// The lawns whose standards an exception names.
+type Named = breached | with_standards | one_lawn
 
 // Each kind uses the fields that it needs. Steps taken at random seldom get a project far, so one
 // that `follows_on` is whatever its project is waiting for.
@@ -41,7 +49,10 @@ data Step {
   max_height: Rows,
   max_tenths_lost: Rows,
   names_both_lawns: Bool,  // and not just those in the study
+  sunlit_lawns: Named,
+  max_dark_rows: Rows,
   lapses_in: Hours?,
+  wish: Wish?,
 }
 
 fn next_for(office: Office, at: Int) -> Kind {
@@ -80,21 +91,39 @@ fn Trial.submit(edit self, walls: Walls) {
   @office.submit(walls)
 }
 
-fn Trial.hand_over(edit self, at: Lawn, owner: Owner) {
-  body = lawn(@client(owner), 20 * at)
+// Saves a lawn as the model has it.
+fn Trial.save_lawn(self, at: Lawn, name: Str = "Lawn") {
+  var body = lawn(@client(@office.tenures[at].owner), 20 * at).replace("Lawn", name)
+  if @office.standards[at] is some(standard) {
+    target = json.object().put("minutes", standard.minutes).put("percent", 10 * standard.rows)
+    body = scenes.with_standards(body, json.object().object("March", target).finish())
+  }
+
   expect @district.office.put("/gardens/{@garden(at)}", body).status() == 200
-  @office.hand_over(at, owner)
 }
+
+fn Trial.hand_over(edit self, at: Lawn, owner: Owner) {
+  @office.hand_over(at, owner)
+  @save_lawn(at)
+}
+
+fn Trial.set_standard(edit self, at: Lawn, wish: Wish?) {
+  @office.standards[at] = wish.map(it => Standard {
+    minutes: if it.is_for_whole_hour { 60 } else { 1 },
+    rows: 10 - it.dark_rows,
+  })
+
+  @save_lawn(at)
+}
+
+const noon = Position { azimuth: 180, altitude: 45, minutes: 60, day: "March" }
 
 // The office changes the district in ways that leave every figure as it was, so the model does
 // nothing.
 fn Trial.touch_up(self, step: Step) {
   (office, owner) = (@district.office, @client(@office.tenures[step.lawn].owner))
-  renamed = lawn(owner, 20 * step.lawn).replace("Lawn", "Lawn {step.max_height}")
-  expect office.put("/gardens/{@garden(step.lawn)}", renamed).status() == 200
-
-  half = `{"azimuth":180,"altitude":45,"minutes":30}`
-  expect office.put("/sun", "\{\"positions\":[{half},{half}]}").status() == 200
+  @save_lawn(step.lawn, name: "Lawn {step.max_height}")
+  @district.set_sun(List.filled(2, Position { ..noon, minutes: 30 }))
   _ = scenes.create(office, "/gardens", lawn(owner, 900))
   _ = scenes.create(office, "/buildings", named([scenes.wall(900, 1)]))
 }
@@ -125,21 +154,26 @@ fn Trial.take_step(edit self, step: Step) {
     :send_back => expect_same(district.review(path, "return"), () => @office.send_back(at))
     :recommend => expect_same(district.review(path, "recommend"), () => @office.recommend(at))
     :grant => {
+      losses = @office.plans[at].losses
       limits = Limits {
         height: step.max_height + 3,
-        lawns: if step.names_both_lawns {
-          [0, 1]
-        } else {
-          @office.plans[at].losses.map(loss => loss.lawn)
-        },
+        lawns: if step.names_both_lawns { [0, 1] } else { losses.map(loss => loss.lawn) },
         percent: 10 * step.max_tenths_lost + 30,
+        sunlit_lawns: match step.sunlit_lawns {
+          :breached => losses.filter(loss => loss.is_breach()).map(loss => loss.lawn)
+          :with_standards => losses.filter(loss => loss.standard is not none).map(loss => loss.lawn)
+          :one_lawn => [step.lawn]
+        },
+        rows: 10 - step.max_dark_rows,
         lapses: @office.hour + (step.lapses_in else 3),
       }
 
       now = Moment.from_ms(Clock.now().ms())  // A change is timed to the millisecond.
+      march = Map.of_pairs([(Text("March"), 10 * limits.rows)])
       body = decision
         .put("max_height", limits.height)
         .put("max_percent_lost", Map.of(limits.lawns, named => (@garden(named), limits.percent)))
+        .put("min_sunlit", Map.of(limits.sunlit_lawns, named => (@garden(named), march)))
         .put("lapses_at", step.lapses_in.map(hours => now + 1h * hours))
         .finish()
       expect_same(district.pam.post("{path}/exception", body), () => @office.grant(at, limits))
@@ -162,6 +196,7 @@ fn Trial.take_step(edit self, step: Step) {
       @hand_over(step.lawn, step.owner)
       @hand_over(step.lawn, lender)
     }
+    :set_standard => @set_standard(step.lawn, step.wish)
     :touch_up => @touch_up(step)
     :pass_time => {
       move_clock(1h)
@@ -181,7 +216,26 @@ fn expect_losses(reply: Reply, at: Str, losses: [office_model.Loss]) {
     expect reply.int_at("{at}.{i}.new_shade") == 600 * loss.beside_all.taken
     expect reply.json_at("{at}.{i}.percent_lost") == "{Percent.units(loss.beside_all.share())}"
     expect reply.json_at("{at}.{i}.percent_lost_alone") == "{Percent.units(loss.alone.share())}"
+    for name in ["sunlight_before", "new_shade", "percent_lost", "percent_lost_alone"] {
+      expect reply.json_at("{at}.{i}.days.March.{name}") == reply.json_at("{at}.{i}.{name}")
+    }
+
+    expect reply.json_at("{at}.{i}.standards") == shown_standards(loss)
   }
+}
+
+fn shown_standards(loss: office_model.Loss) -> Text {
+  standard = loss.standard else return `{}`
+  finding = json.object()
+    .put("minutes", standard.minutes)
+    .put("percent", Percent.units(1_000 * standard.rows))
+    .put("needed", 10 * standard.rows)
+    .put("before", 10 * loss.beside_all.before())
+    .put("after", 10 * loss.beside_all.after())
+    .put("before_alone", 10 * loss.alone.before())
+    .put("after_alone", 10 * loss.alone.after())
+    .put("breached", loss.is_breach())
+  json.object().object("March", finding).finish()
 }
 
 fn Trial.compare(self) {
@@ -205,6 +259,7 @@ fn Trial.compare(self) {
 }
 
 test "the server agrees with a plain model of the review" (
+  wishes: [Wish?; 2],
   first: Walls,
   second: Walls,
   steps: [Step; 30],
@@ -218,6 +273,8 @@ test "the server agrees with a plain model of the review" (
   ]
   scenarios.run(main.main, settings: settings, () => {
     var trial = Trial { district: set_up_district() }
+    trial.district.set_sun([noon])
+    for at, wish in wishes { trial.set_standard(at, wish) }
     trial.submit(first)
     trial.submit(second)
     for step in steps {
