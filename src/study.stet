@@ -38,6 +38,26 @@ pub fn Site.on(self, day: Str) -> Site {
 
 pub fn Site.rays_on(self, day: Str) -> List<Ray> { @rays.filter(ray => ray.day == day) }
 
+// The same, with only the blocks that may shade this garden. Looking through a large district takes
+// longer than all the rest, so it's done once, and not for each day and standard.
+fn Site.near(self, garden: Garden) -> Site {
+  claim result.is_like(self, garden)
+
+  Site {
+    rays: @rays,
+    gardens: [],
+    built: sunlight.within_reach(garden.plots, @rays, @built),
+    approved: sunlight.within_reach(garden.plots, @rays, @approved),
+  }
+}
+
+// The garden can't tell the two apart.
+pub spec fn Site.is_like(self, other: Site, garden: Garden) -> Bool {
+  @rays == other.rays
+    and sunlight.shade_alike(garden.plots, @rays, @built, other.built)
+    and sunlight.shade_alike(garden.plots, @rays, @approved, other.approved)
+}
+
 // The largest garden gets about a quarter of this under the longest sun table.
 pub type CellMinutes = Int where 0 <= it <= 100_000_000_000_000
 
@@ -288,7 +308,8 @@ fn loss_of(site: Site, id: Str, garden: Garden, design: [Block]) -> Loss? {
   alone = shade_alone(design, site, garden)
   if alone == 0 { return none }
 
-  light = Light.of(site, garden)
+  near = site.near(garden)
+  light = Light.of(near, garden)
   Loss {
     garden: id,
     name: garden.name,
@@ -297,10 +318,10 @@ fn loss_of(site: Site, id: Str, garden: Garden, design: [Block]) -> Loss? {
     allowance: garden.allowance,
     existing_shade: sunlight.open_sky(garden.plots, site.rays) - light.left,
     sunlight: light.left,
-    new_shade: new_shade(design, site, garden, light, alone),
+    new_shade: new_shade(design, near, garden, light, alone),
     percent_lost_alone: share_of(alone, light.alone),
-    days: day_losses(design, site, garden),
-    standards: standards.findings(design, site, garden, standards.before_design(site, garden)),
+    days: day_losses(design, near, garden),
+    standards: standards.findings(design, near, garden, standards.before_design(near, garden)),
   }
 }
 
@@ -405,14 +426,15 @@ pub fn suggested_height(site: Site, design: [Block]) -> Length? {
     alone = shade_alone(cut, site, garden)
     if alone == 0 { continue }
 
+    near = site.near(garden)
     before = Baseline {
-      light: Light.of(site, garden),
-      standards: standards.before_design(site, garden),
+      light: Light.of(near, garden),
+      standards: standards.before_design(near, garden),
     }
 
-    if is_spared(cut, site, garden, before, alone) { continue }
+    if is_spared(cut, near, garden, before, alone) { continue }
 
-    lower = try tallest_below(height, site, garden, before, design)
+    lower = try tallest_below(height, near, garden, before, design)
     prove every i in 0..at { spares(lowered(design, lower), site, site.gardens[i].1) } by {
       lower_spares_too(design, site, site.gardens[i].1, lower, height)
     }

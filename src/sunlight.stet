@@ -181,9 +181,7 @@ spec fn sun_on_cell(x: Int, y: Int, rays: [Ray], blocks: [Block]) -> Int {
 pub fn sunlit(plots: [Plot], rays: [Ray], minutes: Int, blocks: [Block]) -> Int {
   claim result == exactly_sunlit(plots, rays, minutes, blocks)
 
-  bounds = shapes.bounds(plots) else return 0
-  near = blocks.filter(block => rays.any(ray => shadow.may_shade(block, ray, bounds)))
-  plots.sum(plot => sunlit_cells(plot, rays, minutes, near))
+  plots.sum(plot => sunlit_cells(plot, rays, minutes, blocks))
 }
 
 fn sunlit_cells(plot: Plot, rays: [Ray], minutes: Int, blocks: [Block]) -> Int {
@@ -223,6 +221,27 @@ fn newly_shaded_cells(plot: Plot, ray: Ray, standing: [Block], added: [Block]) -
   }
 
   cells
+}
+
+// The two sets of blocks shade the same cells of the plots, under each of the rays.
+pub spec fn shade_alike(plots: [Plot], rays: [Ray], these: [Block], those: [Block]) -> Bool {
+  every ray in rays {
+    every plot in plots {
+      every y in plot.y..plot.y + plot.depth {
+        every x in plot.x..plot.x + plot.width {
+          is_shaded(these, ray, x, y) == is_shaded(those, ray, x, y)
+        }
+      }
+    }
+  }
+}
+
+// Leaves out blocks that can't shade the plots under any of the rays.
+pub fn within_reach(plots: [Plot], rays: [Ray], blocks: [Block]) -> List<Block> {
+  claim shade_alike(plots, rays, result, blocks)
+
+  bounds = shapes.bounds(plots) else return []
+  blocks.filter(block => rays.any(ray => shadow.may_shade(block, ray, bounds)))
 }
 
 fn nearby(blocks: [Block], ray: Ray, area: Area) -> List<Block> {

@@ -90,3 +90,15 @@ test "the sunlit area agrees with visiting every cell" (
   expect plots.sum(plot => model_sunlit(plot, suns, minutes, blocks, 0.001)) <= cells
   expect cells <= plots.sum(plot => model_sunlit(plot, suns, minutes, blocks, -0.001))
 }
+
+test "blocks that are out of reach change nothing" (
+  small_plots: List<SmallPlot>,
+  suns: List<Position>,
+  small_blocks: List<SmallBlock>,
+) {
+  (plots, blocks) = (small_plots.map(small => small.plot()), small_blocks.map(b => b.block()))
+  rays = suns.map(sun => Ray.of(sun))
+  expect taken(plots, rays, within_reach(plots, rays, blocks), blocks) == 0
+}
+
+expect within_reach([lawn], [noon], [Block { ..wall(3), y: 20 }, wall(3)]) == [wall(3)]

@@ -85,6 +85,22 @@ def sun_table():
     return {"positions": positions}
 
 
+def equinox():
+    """48 rows for 21 March, a quarter of an hour apart."""
+    hours = [math.pi * ((step + 0.5) / 48 - 0.5) for step in range(48)]
+    latitude = math.radians(51)
+    return [{
+        "azimuth": round(180 + math.degrees(math.atan2(math.sin(hour), math.cos(hour) * math.sin(latitude))), 2),
+        "altitude": round(math.degrees(math.asin(math.cos(latitude) * math.cos(hour))), 2),
+        "minutes": 15,
+        "day": "March",
+    } for hour in hours]
+
+
+def in_days(positions, count):
+    return [{**position, "minutes": 10, "day": f"Day {i % count}"} for i, position in enumerate(positions)]
+
+
 def block(x, y, side, height):
     return {"x": x, "y": y, "width": side, "depth": side, "height": height}
 
@@ -164,6 +180,37 @@ try:
 
     giants = [block(-2000 + 80 * i, -3100, 1000, 1000 - i) for i in range(50)]
     timed("study the largest design", ann, "POST", "/studies", {"blocks": giants})
+
+    # The park becomes square, and gets a standard. The table has twelve days.
+    year = sun_table()["positions"]
+    call(office, "PUT", "/sun", {"positions": equinox() + in_days(year[:452], 11)})
+    square = {"name": "Park", "owner": olga_id, "plots": [{"x": 0, "y": 0, "width": 316, "depth": 316}],
+              "allowance": 100, "standards": {"March": {"minutes": 360, "percent": 70}}}
+    call(office, "PUT", f"/gardens/{park}", square)
+    call(office, "DELETE", f"/gardens/{late['id']}", status=204)
+
+    def park_loss(study):
+        return next(loss for loss in study["losses"] if loss["garden"] == park)
+
+    study = timed("study the towers against a standard", ann, "POST", "/studies", {"blocks": towers})
+    loss = park_loss(study)
+    assert loss["standards"]["March"]["breached"]
+    assert sum(day["sunlight_before"] for day in loss["days"].values()) == loss["sunlight_before"]
+    lowered = call(ann, "POST", "/studies", cut_to(towers, study["suggested_height"]))
+    assert lowered["passes"] and not park_loss(lowered)["standards"]["March"]["breached"]
+
+    shade = timed("map the park in March", olga, "GET", f"{path}/shade/{park}?day=March")
+    rows = zip(shade["plots"][0]["existing_shade"], shade["plots"][0]["new_shade"])
+    light = [shade["minutes_of_sun"] - old - new for row in rows for old, new in zip(*row)]
+    assert sum(minutes >= 360 for minutes in light) == loss["standards"]["March"]["after"]
+
+    # Every row of the table is in one of the park's four standards.
+    call(office, "PUT", f"/gardens/{park}", {**square, "standards": {}})
+    call(office, "PUT", "/sun", {"positions": in_days(year, 4)})
+    standards = {f"Day {i}": {"minutes": 600, "percent": 70} for i in range(4)}
+    call(office, "PUT", f"/gardens/{park}", {**square, "standards": standards})
+    timed("study the towers against four standards", ann, "POST", "/studies", {"blocks": towers})
+    timed("study the largest design against them", ann, "POST", "/studies", {"blocks": giants})
 
     # However many studies one member asks for, another's is made in time. Nor do they delay a shutdown.
     eve, eve_id = join("eve")
