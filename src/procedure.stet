@@ -187,6 +187,28 @@ spec fn wrongs_no_owner(before: State, tx: Tx, was: Project?, project: Project) 
   }
 }
 
+// No design that takes a garden below a standard, or further below, is decided until the present
+// owner's period is over, or approved unless the panel has allowed the area that it leaves.
+spec fn keeps_every_standard(before: State, tx: Tx, was: Project?, project: Project) -> Bool {
+  if was is some(earlier) and is_decision(earlier, project) {
+    before.site(tx.now) returns site and every (id, garden) in site.gardens {
+      blocks = project.design.blocks
+      every standard in garden.standards {
+        needed = standards.exactly_needed(garden, standard)
+        if not standards.leaves(needed, blocks, site, garden, standard) {
+          has_had_period(project, tx.now, id, garden)
+            and if project.stage is :approved(_) {
+              project.exception is some(granted)
+                and granted.min_sunlit.get(id) is some(days)
+                and days.get(standard.day) is some(area)
+                and standards.leaves(area, blocks, site, garden, standard)
+            }
+        }
+      }
+    }
+  }
+}
+
 spec fn has_had_period(project: Project, now: Moment, id: Str, garden: Garden) -> Bool {
   project.periods.get(id) is some(period)
     and is_owners(period, garden)
@@ -206,4 +228,5 @@ pub proof fn rules_protect_owners(before: State, tx: Tx, was: Project?, project:
   require has_true_study(before, tx.now, was, project)
   require is_fairly_decided(before, tx, was, project)
   claim wrongs_no_owner(before, tx, was, project)
+  claim keeps_every_standard(before, tx, was, project)
 }

@@ -1,4 +1,6 @@
 // Measures a design against a garden's standards.
+part proofs/standards
+
 import ./district { Cells, Garden, Standard }
 import ./shapes { Block }
 import ./study { Site }
@@ -63,7 +65,8 @@ spec fn leaves_beside(
 
 // The fewest cells that are the standard's percent of the garden.
 pub spec fn exactly_needed(garden: Garden, standard: Standard) -> Int {
-  (garden.plots.sum(plot => plot.width * plot.depth) * standard.percent.units).ceil_div(10_000)
+  share = garden.plots.sum(plot => plot.width * plot.depth) * standard.percent.units
+  share.ceil_div(10_000)
 }
 
 pub spec fn breaches_none(design: [Block], site: Site, garden: Garden) -> Bool {
@@ -89,6 +92,7 @@ fn Sunlit.of(design: [Block], site: Site, garden: Garden, standard: Standard) ->
   (plots, rays) = (garden.plots, site.rays_on(standard.day))
   alone = sunlight.sunlit(plots, rays, standard.minutes, site.built + design)
   if sunlight.taken(plots, rays, [], site.approved) == 0 {
+    proof far_approvals_change_nothing(design, site, garden, standard)
     return Sunlit { with_approvals: alone, alone }
   }
 

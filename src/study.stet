@@ -1,4 +1,6 @@
 // A sunlight study: what a design would take from each garden, and how tall it could be and pass.
+part proofs/study
+
 import server/store
 import ./district { Garden, Name, Percent }
 import ./shadow { Ray }
@@ -33,6 +35,9 @@ spec fn Site.has_day(self, day: Str) -> Bool {
 
 // The same blocks under one day's rows of the sun table, for measuring a garden that's given apart.
 pub fn Site.on(self, day: Str) -> Site {
+  claim result.rays == @rays.filter(ray => ray.day == day)
+  claim result.built == @built and result.approved == @approved
+
   Site { rays: @rays_on(day), gardens: [], built: @built, approved: @approved }
 }
 
@@ -168,6 +173,7 @@ pub fn Study.of(site: Site, design: [Block]) -> Study {
   claim result.passes() == spares_all(design, site)
   claim result.is_of(site, design)
 
+  proof passing_is_sparing(losses(site, design), site, design)
   Study { losses: losses(site, design), suggested_height: suggested_height(site, design) }
 }
 
@@ -235,7 +241,9 @@ pub spec fn takes_at_most(limit: Percent, design: [Block], site: Site, garden: G
 }
 
 pub spec fn takes_nothing(design: [Block], site: Site, garden: Garden) -> Bool {
-  shade_from(design, site, garden) == 0 and shade_alone_from(design, site, garden) == 0
+  shade_from(design, site, garden) == 0
+    and shade_alone_from(design, site, garden) == 0
+    and standards.breaches_none(design, site, garden)
 }
 
 spec fn spares(design: [Block], site: Site, garden: Garden) -> Bool {
@@ -306,9 +314,17 @@ fn loss_of(site: Site, id: Str, garden: Garden, design: [Block]) -> Loss? {
   }
 
   alone = shade_alone(design, site, garden)
-  if alone == 0 { return none }
+  if alone == 0 {
+    proof standards.harmless_breaches_none(design, site, garden)
+    return none
+  }
 
   near = site.near(garden)
+  proof like_sites_lose_same(design, near, site, garden)
+  proof standards.like_sites_agree(design, near, site, garden)
+  days = day_losses(design, near, garden)
+  proof like_sites_have_same_days(days, design, near, site, garden)
+
   light = Light.of(near, garden)
   Loss {
     garden: id,
@@ -320,7 +336,7 @@ fn loss_of(site: Site, id: Str, garden: Garden, design: [Block]) -> Loss? {
     sunlight: light.left,
     new_shade: new_shade(design, near, garden, light, alone),
     percent_lost_alone: share_of(alone, light.alone),
-    days: day_losses(design, near, garden),
+    days,
     standards: standards.findings(design, near, garden, standards.before_design(near, garden)),
   }
 }
@@ -411,6 +427,22 @@ spec fn is_greatest_passing(suggested: Length?, site: Site, design: [Block]) -> 
     }
 }
 
+// A design that's cut down to its suggested height breaches no garden's standard.
+pub proof fn suggested_height_keeps_standards(found: Study, site: Site, design: [Block]) {
+  require found.is_of(site, design)
+  claim if found.suggested_height is some(height) {
+    every (_, garden) in site.gardens {
+      standards.breaches_none(lowered(design, height), site, garden)
+    }
+  }
+}
+
+// A garden with no standard is judged by its allowance alone.
+pub proof fn no_standard_changes_nothing(loss: Loss, design: [Block], site: Site, garden: Garden) {
+  require garden.standards.is_empty() and is_true_of(loss, design, site, loss.garden, garden)
+  claim loss.is_significant() == not takes_at_most(garden.allowance, design, site, garden)
+}
+
 // The greatest height at which the design passes, once each taller block is cut down to it. It's
 // the design's own height if that passes, and none if no height does.
 pub fn suggested_height(site: Site, design: [Block]) -> Length? {
@@ -424,9 +456,14 @@ pub fn suggested_height(site: Site, design: [Block]) -> Length? {
 
     cut = cut_to(design, height)
     alone = shade_alone(cut, site, garden)
-    if alone == 0 { continue }
+    if alone == 0 {
+      proof standards.harmless_breaches_none(cut, site, garden)
+      continue
+    }
 
     near = site.near(garden)
+    proof like_sites_lose_same(cut, near, site, garden)
+    proof like_sites_spare_same(design, near, site, garden)
     before = Baseline {
       light: Light.of(near, garden),
       standards: standards.before_design(near, garden),
@@ -496,16 +533,4 @@ pub fn cut_to(design: [Block], height: Length) -> List<Block> {
   claim result == lowered(design, height)
 
   design.map(block => Block { ..block, height: min(block.height, height) })
-}
-
-proof fn lower_spares_too(design: [Block], site: Site, garden: Garden, low: Length, tall: Length) {
-  require low <= tall
-  claim if spares(lowered(design, tall), site, garden) {
-    spares(lowered(design, low), site, garden)
-  }
-
-  spec lower = lowered(design, low)
-  spec taller = lowered(design, tall)
-  sunlight.lower_takes_less(garden.plots, site.rays, site.built + site.approved, lower, taller)
-  sunlight.lower_takes_less(garden.plots, site.rays, site.built, lower, taller)
 }

@@ -150,13 +150,23 @@ fn add_to_covered(edit cells: [Int], west: Int, take spans: List<Span>, minutes:
 
   spans.sort_by(span => span.start)
   var added_to = 0
-  for span in spans {
+  for at, span in spans {
+    invariant 0 <= added_to <= cells.size
+    invariant every i in 0..cells.size {
+      cells[i]
+        == (old cells)[i] + if i < added_to and is_covered(spans, west + i) { minutes } else { 0 }
+    }
+
+    invariant every i in added_to..cells.size { not is_covered(spans[..at], west + i) }
+
     (start, end) = (max(span.start - west, added_to), min(span.end - west, cells.size))
     if start < end {
       for i in start..end { cells[i] += minutes }
       added_to = end
     }
   }
+
+  prove every x in west..west + cells.size { is_covered(spans, x) == is_covered(old spans, x) }
 }
 
 // What `sunlit` means. A cell gets a sun position's minutes if no block shades it, and they needn't
@@ -188,7 +198,19 @@ fn sunlit_cells(plot: Plot, rays: [Ray], minutes: Int, blocks: [Block]) -> Int {
   claim result == sunlit_in_plot(plot, rays, minutes, blocks)
 
   to_spare = rays.sum(ray => ray.minutes) - minutes
-  taken_by_cell(plot, rays, [], blocks).sum(row => row.count(shade => shade <= to_spare))
+  rows = taken_by_cell(plot, rays, [], blocks)
+  prove every y in 0..plot.depth {
+    rows[y].count(shade => shade <= to_spare)
+      == sunlit_in_row(plot, plot.y + y, rays, minutes, blocks)
+  } by {
+    prove every x in 0..plot.width {
+      (rows[y][x] <= to_spare) == (sun_on_cell(plot.x + x, plot.y + y, rays, blocks) >= minutes)
+    } by {
+      sun_and_shade_add_up(plot.x + x, plot.y + y, rays, blocks)
+    }
+  }
+
+  rows.sum(row => row.count(shade => shade <= to_spare))
 }
 
 fn newly_shaded_cells(plot: Plot, ray: Ray, standing: [Block], added: [Block]) -> Int {

@@ -72,11 +72,7 @@ pub proof fn lower_takes_less(
   low: [Block],
   tall: [Block],
 ) {
-  require low.size == tall.size
-  require every i in 0..low.size {
-    low[i] == Block { ..tall[i], height: low[i].height } and low[i].height <= tall[i].height
-  }
-
+  require is_lower(low, tall)
   claim 0 <= exactly_taken(plots, rays, standing, low) <= exactly_taken(plots, rays, standing, tall)
 
   prove every ray in rays {
@@ -179,4 +175,176 @@ pub proof fn hides_at_most_its_own(
       }
     }
   }
+}
+
+// No more cells are sunlit in one scene than in another, if it has all of the other's shade.
+proof fn more_shade_less_sun(
+  plots: [Plot],
+  rays: [Ray],
+  minutes: Int,
+  less: [Block],
+  more: [Block],
+) {
+  require every plot in plots {
+    every y in plot.y..plot.y + plot.depth {
+      every x in plot.x..plot.x + plot.width {
+        every ray in rays {
+          if is_shaded(less, ray, x, y) { is_shaded(more, ray, x, y) }
+        }
+      }
+    }
+  }
+
+  claim exactly_sunlit(plots, rays, minutes, more) <= exactly_sunlit(plots, rays, minutes, less)
+
+  prove every plot in plots {
+    sunlit_in_plot(plot, rays, minutes, more) <= sunlit_in_plot(plot, rays, minutes, less)
+  } by {
+    prove every y in plot.y..plot.y + plot.depth {
+      sunlit_in_row(plot, y, rays, minutes, more) <= sunlit_in_row(plot, y, rays, minutes, less)
+    } by {
+      prove every x in plot.x..plot.x + plot.width {
+        sun_on_cell(x, y, rays, more) <= sun_on_cell(x, y, rays, less)
+      }
+    }
+  }
+}
+
+// Lowering some of a design's blocks never leaves fewer cells sunlit.
+pub proof fn lower_leaves_more(
+  plots: [Plot],
+  rays: [Ray],
+  minutes: Int,
+  standing: [Block],
+  low: [Block],
+  tall: [Block],
+) {
+  require is_lower(low, tall)
+  claim exactly_sunlit(plots, rays, minutes, standing + tall)
+    <= exactly_sunlit(plots, rays, minutes, standing + low)
+
+  prove every x: Int {
+    every y: Int {
+      every ray in rays {
+        every i in 0..low.size {
+          if shadow.shades(low[i], ray, x, y) { shadow.shades(tall[i], ray, x, y) }
+        }
+      }
+    }
+  } by {
+    shadow.taller_shades_more(low[i], tall[i], ray, x, y)
+  }
+
+  more_shade_less_sun(plots, rays, minutes, standing + low, standing + tall)
+}
+
+pub spec fn is_lower(low: [Block], tall: [Block]) -> Bool {
+  low.size == tall.size and every i in 0..low.size {
+    low[i] == Block { ..tall[i], height: low[i].height } and low[i].height <= tall[i].height
+  }
+}
+
+pub proof fn alike_leave_same(
+  plots: [Plot],
+  rays: [Ray],
+  minutes: Int,
+  these: [Block],
+  those: [Block],
+) {
+  require shade_alike(plots, rays, these, those)
+  claim exactly_sunlit(plots, rays, minutes, these) == exactly_sunlit(plots, rays, minutes, those)
+
+  more_shade_less_sun(plots, rays, minutes, these, those)
+  more_shade_less_sun(plots, rays, minutes, those, these)
+}
+
+pub proof fn alike_take_same(
+  plots: [Plot],
+  rays: [Ray],
+  these: [Block],
+  those: [Block],
+  added: [Block],
+) {
+  require shade_alike(plots, rays, these, those)
+  claim exactly_taken(plots, rays, [], these) == exactly_taken(plots, rays, [], those)
+  claim exactly_taken(plots, rays, these, added) == exactly_taken(plots, rays, those, added)
+
+  prove every ray in rays {
+    lost_in_plots(plots, ray, [], these) == lost_in_plots(plots, ray, [], those)
+      and lost_in_plots(plots, ray, these, added) == lost_in_plots(plots, ray, those, added)
+  } by {
+    prove every plot in plots {
+      lost_in_plot(plot, ray, [], these) == lost_in_plot(plot, ray, [], those)
+        and lost_in_plot(plot, ray, these, added) == lost_in_plot(plot, ray, those, added)
+    } by {
+      loses_no_more(plot, ray, [], these, [], those)
+      loses_no_more(plot, ray, [], those, [], these)
+      loses_no_more(plot, ray, these, added, those, added)
+      loses_no_more(plot, ray, those, added, these, added)
+    }
+  }
+}
+
+pub proof fn alike_when_joined(
+  plots: [Plot],
+  rays: [Ray],
+  these: [Block],
+  those: [Block],
+  more_of_these: [Block],
+  more_of_those: [Block],
+) {
+  require shade_alike(plots, rays, these, those)
+  require shade_alike(plots, rays, more_of_these, more_of_those)
+  claim shade_alike(plots, rays, these + more_of_these, those + more_of_those)
+}
+
+// Blocks that take nothing shade no cell that wasn't in shade already.
+pub proof fn nothing_taken_changes_no_cell(
+  plots: [Plot],
+  rays: [Ray],
+  standing: [Block],
+  added: [Block],
+) {
+  require exactly_taken(plots, rays, standing, added) == 0
+  claim shade_alike(plots, rays, standing + added, standing)
+
+  prove every ray in rays { lost_in_plots(plots, ray, standing, added) >= 0 }
+  prove every ray in rays {
+    ray.minutes * lost_in_plots(plots, ray, standing, added) == 0
+  }
+
+  prove every ray in rays {
+    every plot in plots { lost_in_plot(plot, ray, standing, added) == 0 }
+  }
+
+  prove every ray in rays {
+    every plot in plots {
+      every y in plot.y..plot.y + plot.depth {
+        every x in plot.x..plot.x + plot.width { not is_lost(standing, added, ray, x, y) }
+      }
+    }
+  } by {
+    a_lost_cell_counts(plot, ray, standing, added, x, y)
+  }
+}
+
+proof fn a_lost_cell_counts(
+  plot: Plot,
+  ray: Ray,
+  standing: [Block],
+  added: [Block],
+  x: Int,
+  y: Int,
+) {
+  require plot.has(x, y)
+  claim if is_lost(standing, added, ray, x, y) { lost_in_plot(plot, ray, standing, added) > 0 }
+
+  prove range_list(plot.x, plot.x + plot.width)[x - plot.x] == x
+  prove range_list(plot.y, plot.y + plot.depth)[y - plot.y] == y
+  prove if is_lost(standing, added, ray, x, y) { lost_in_row(plot, y, ray, standing, added) > 0 }
+}
+
+proof fn sun_and_shade_add_up(x: Int, y: Int, rays: [Ray], blocks: [Block]) {
+  claim sun_on_cell(x, y, rays, blocks) + taken_from_cell(x, y, rays, [], blocks)
+    == rays.sum(ray => ray.minutes)
 }

@@ -1,0 +1,126 @@
+part of standards
+
+// A design that takes no light beside the buildings changes no sunlit area.
+pub proof fn harmless_breaches_none(design: [Block], site: Site, garden: Garden) {
+  require sunlight.exactly_taken(garden.plots, site.rays, site.built, design) == 0
+  claim breaches_none(design, site, garden)
+
+  spec standing = site.built + site.approved
+  sunlight.hides_at_most_its_own(garden.plots, site.rays, site.built, site.approved, design)
+  sunlight.nothing_taken_changes_no_cell(garden.plots, site.rays, site.built, design)
+  sunlight.nothing_taken_changes_no_cell(garden.plots, site.rays, standing, design)
+  prove every standard in garden.standards {
+    leaves(exactly_needed(garden, standard), design, site, garden, standard)
+  } by {
+    alike_on_each_day(site.built + design, site.built, site, garden, standard)
+    alike_on_each_day(standing + design, standing, site, garden, standard)
+  }
+}
+
+proof fn alike_on_each_day(
+  these: [Block],
+  those: [Block],
+  site: Site,
+  garden: Garden,
+  standard: Standard,
+) {
+  require sunlight.shade_alike(garden.plots, site.rays, these, those)
+  claim sunlit_beside(these, site, garden, standard) == sunlit_beside(those, site, garden, standard)
+
+  spec rays = site.rays.filter(ray => ray.day == standard.day)
+  sunlight.alike_leave_same(garden.plots, rays, standard.minutes, these, those)
+}
+
+pub proof fn lower_breaches_none_too(low: [Block], tall: [Block], site: Site, garden: Garden) {
+  require sunlight.is_lower(low, tall)
+  claim if breaches_none(tall, site, garden) { breaches_none(low, site, garden) }
+
+  prove every standard in garden.standards {
+    if leaves(exactly_needed(garden, standard), tall, site, garden, standard) {
+      leaves(exactly_needed(garden, standard), low, site, garden, standard)
+    }
+  } by {
+    spec rays = site.rays.filter(ray => ray.day == standard.day)
+    sunlight.lower_leaves_more(garden.plots, rays, standard.minutes, site.built, low, tall)
+    sunlight.lower_leaves_more(
+      garden.plots,
+      rays,
+      standard.minutes,
+      site.built + site.approved,
+      low,
+      tall,
+    )
+  }
+}
+
+pub proof fn like_sites_agree(design: [Block], near: Site, site: Site, garden: Garden) {
+  require near.is_like(site, garden)
+  claim breaches_none(design, near, garden) == breaches_none(design, site, garden)
+  claim every found: List<Finding> {
+    are_true(found, design, near, garden) == are_true(found, design, site, garden)
+  }
+
+  prove every standard in garden.standards {
+    leave_same(design, near, site, garden, standard)
+      and leave_same([], near, site, garden, standard)
+  } by {
+    like_sites_leave_same(design, near, site, garden, standard)
+    like_sites_leave_same([], near, site, garden, standard)
+  }
+}
+
+spec fn leave_same(
+  design: [Block],
+  near: Site,
+  site: Site,
+  garden: Garden,
+  standard: Standard,
+) -> Bool {
+  sunlit_beside(near.built + design, near, garden, standard)
+      == sunlit_beside(site.built + design, site, garden, standard)
+    and sunlit_beside(near.built + near.approved + design, near, garden, standard)
+      == sunlit_beside(site.built + site.approved + design, site, garden, standard)
+}
+
+proof fn like_sites_leave_same(
+  design: [Block],
+  near: Site,
+  site: Site,
+  garden: Garden,
+  standard: Standard,
+) {
+  require near.is_like(site, garden)
+  claim leave_same(design, near, site, garden, standard)
+
+  spec plots = garden.plots
+  spec close = near.built + near.approved
+  spec standing = site.built + site.approved
+  sunlight.alike_when_joined(plots, site.rays, near.built, site.built, near.approved, site.approved)
+  sunlight.alike_when_joined(plots, site.rays, near.built, site.built, design, design)
+  sunlight.alike_when_joined(plots, site.rays, close, standing, design, design)
+  alike_on_each_day(near.built + design, site.built + design, site, garden, standard)
+  alike_on_each_day(close + design, standing + design, site, garden, standard)
+}
+
+// Approvals that take nothing from the open sky don't change the sunlit area.
+proof fn far_approvals_change_nothing(
+  design: [Block],
+  site: Site,
+  garden: Garden,
+  standard: Standard,
+) {
+  spec rays = site.rays.filter(ray => ray.day == standard.day)
+  claim if sunlight.exactly_taken(garden.plots, rays, [], site.approved) == 0 {
+    sunlit_beside(site.built + site.approved + design, site, garden, standard)
+      == sunlit_beside(site.built + design, site, garden, standard)
+  }
+
+  spec plots = garden.plots
+  if sunlight.exactly_taken(plots, rays, [], site.approved) == 0 {
+    spec standing = site.built + site.approved
+    sunlight.nothing_taken_changes_no_cell(plots, rays, [], site.approved)
+    sunlight.alike_when_joined(plots, rays, site.built, site.built, site.approved, [])
+    sunlight.alike_when_joined(plots, rays, standing, site.built, design, design)
+    sunlight.alike_leave_same(plots, rays, standard.minutes, standing + design, site.built + design)
+  }
+}
