@@ -151,7 +151,6 @@ fn add_to_covered(edit cells: [Int], west: Int, take spans: List<Span>, minutes:
   spans.sort_by(span => span.start)
   var added_to = 0
   for at, span in spans {
-    invariant 0 <= added_to <= cells.size
     invariant every i in 0..cells.size {
       cells[i]
         == (old cells)[i] + if i < added_to and is_covered(spans, west + i) { minutes } else { 0 }
@@ -165,8 +164,6 @@ fn add_to_covered(edit cells: [Int], west: Int, take spans: List<Span>, minutes:
       added_to = end
     }
   }
-
-  prove every x in west..west + cells.size { is_covered(spans, x) == is_covered(old spans, x) }
 }
 
 // What `sunlit` means. A cell gets a sun position's minutes if no block shades it, and they needn't

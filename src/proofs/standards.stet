@@ -6,13 +6,19 @@ pub proof fn harmless_breaches_none(design: [Block], site: Site, garden: Garden)
   claim breaches_none(design, site, garden)
 
   spec standing = site.built + site.approved
-  sunlight.hides_at_most_its_own(garden.plots, site.rays, site.built, site.approved, design)
+
+  // It darkens no cell beside the buildings.
   sunlight.nothing_taken_changes_no_cell(garden.plots, site.rays, site.built, design)
+
+  // It takes no more beside the approvals too, so it darkens none there.
+  sunlight.hides_at_most_its_own(garden.plots, site.rays, site.built, site.approved, design)
   sunlight.nothing_taken_changes_no_cell(garden.plots, site.rays, standing, design)
   prove every standard in garden.standards {
     leaves(exactly_needed(garden, standard), design, site, garden, standard)
   } by {
     alike_on_each_day(site.built + design, site.built, site, garden, standard)
+
+    // The same holds with the approvals.
     alike_on_each_day(standing + design, standing, site, garden, standard)
   }
 }
@@ -65,6 +71,8 @@ pub proof fn like_sites_agree(design: [Block], near: Site, site: Site, garden: G
       and leave_same([], near, site, garden, standard)
   } by {
     like_sites_leave_same(design, near, site, garden, standard)
+
+    // The areas before the design are those of an empty one.
     like_sites_leave_same([], near, site, garden, standard)
   }
 }
@@ -96,9 +104,10 @@ proof fn like_sites_leave_same(
   spec close = near.built + near.approved
   spec standing = site.built + site.approved
   sunlight.alike_when_joined(plots, site.rays, near.built, site.built, near.approved, site.approved)
-  sunlight.alike_when_joined(plots, site.rays, near.built, site.built, design, design)
   sunlight.alike_when_joined(plots, site.rays, close, standing, design, design)
   alike_on_each_day(near.built + design, site.built + design, site, garden, standard)
+
+  // The same holds with the approvals.
   alike_on_each_day(close + design, standing + design, site, garden, standard)
 }
 
@@ -119,8 +128,6 @@ proof fn far_approvals_change_nothing(
   if sunlight.exactly_taken(plots, rays, [], site.approved) == 0 {
     spec standing = site.built + site.approved
     sunlight.nothing_taken_changes_no_cell(plots, rays, [], site.approved)
-    sunlight.alike_when_joined(plots, rays, site.built, site.built, site.approved, [])
-    sunlight.alike_when_joined(plots, rays, standing, site.built, design, design)
     sunlight.alike_leave_same(plots, rays, standard.minutes, standing + design, site.built + design)
   }
 }

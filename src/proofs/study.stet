@@ -9,6 +9,8 @@ proof fn lower_spares_too(design: [Block], site: Site, garden: Garden, low: Leng
   spec lower = lowered(design, low)
   spec taller = lowered(design, tall)
   sunlight.lower_takes_less(garden.plots, site.rays, site.built + site.approved, lower, taller)
+
+  // The same holds without the approvals, and of the standards.
   sunlight.lower_takes_less(garden.plots, site.rays, site.built, lower, taller)
   standards.lower_breaches_none_too(lower, taller, site, garden)
 }

@@ -83,6 +83,7 @@ pub proof fn lower_takes_less(
     prove every plot in plots {
       0 <= lost_in_plot(plot, ray, standing, low) <= lost_in_plot(plot, ray, standing, tall)
     } by {
+      // Each block shades every cell that it would if it were lower.
       prove every y in plot.y..plot.y + plot.depth {
         every x in plot.x..plot.x + plot.width {
           every i in 0..low.size {
@@ -223,18 +224,6 @@ pub proof fn lower_leaves_more(
   claim exactly_sunlit(plots, rays, minutes, standing + tall)
     <= exactly_sunlit(plots, rays, minutes, standing + low)
 
-  prove every x: Int {
-    every y: Int {
-      every ray in rays {
-        every i in 0..low.size {
-          if shadow.shades(low[i], ray, x, y) { shadow.shades(tall[i], ray, x, y) }
-        }
-      }
-    }
-  } by {
-    shadow.taller_shades_more(low[i], tall[i], ray, x, y)
-  }
-
   more_shade_less_sun(plots, rays, minutes, standing + low, standing + tall)
 }
 
@@ -309,13 +298,6 @@ pub proof fn nothing_taken_changes_no_cell(
   claim shade_alike(plots, rays, standing + added, standing)
 
   prove every ray in rays { lost_in_plots(plots, ray, standing, added) >= 0 }
-  prove every ray in rays {
-    ray.minutes * lost_in_plots(plots, ray, standing, added) == 0
-  }
-
-  prove every ray in rays {
-    every plot in plots { lost_in_plot(plot, ray, standing, added) == 0 }
-  }
 
   prove every ray in rays {
     every plot in plots {
@@ -341,7 +323,6 @@ proof fn a_lost_cell_counts(
 
   prove range_list(plot.x, plot.x + plot.width)[x - plot.x] == x
   prove range_list(plot.y, plot.y + plot.depth)[y - plot.y] == y
-  prove if is_lost(standing, added, ray, x, y) { lost_in_row(plot, y, ray, standing, added) > 0 }
 }
 
 proof fn sun_and_shade_add_up(x: Int, y: Int, rays: [Ray], blocks: [Block]) {
