@@ -81,7 +81,7 @@ None.
 - Sizes: 500 sun positions, 50 blocks in a design or a building, 50 plots and 100,000 m² in a garden,
   1,000 m for any length, and 100 km from the origin. Blocks are given to the centimeter, angles to a
   hundredth of a degree, and plots in whole meters. A name has up to 120 characters, and a comment or
-  a reason 4,000.
+  a reason 4,000. A request has up to 128 KiB, or 1 MiB for a sun table or an exception.
 - Quotas: 1,000 projects for an applicant, 100 revisions for a project, and 20 comments in a period.
 - A member's studies and maps are made one at a time, including those for a submission or a decision.
   One that has waited 20 s for its turn gets 429 `too_many_studies`, and saves nothing.

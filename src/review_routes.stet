@@ -17,7 +17,12 @@ import ./terms
 pub fn add_routes(edit router: http.Router<Text>) {
   router.write("POST /projects/:id/reassessment", reassess)
   router.write("POST /projects/:id/review", review)
-  router.write("POST /projects/:id/exception", grant)
+
+  // An exception has to name every breached standard, and a design may breach four in each garden.
+  router.with(http.Options { max_body: 1 << 20 }, group => {
+    group.write("POST /projects/:id/exception", grant)
+  })
+
   router.write("POST /projects/:id/refusal", refuse)
   router.write("POST /projects/:id/completion", complete)
 }

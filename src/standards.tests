@@ -1,4 +1,5 @@
 // Takes the real server through a review of designs beside a garden that has a standard.
+import json
 import tasks
 import server/scenarios { Reply, day, move_clock }
 import ./scenes {
@@ -296,5 +297,16 @@ test "a standard that's set after an exception applies in full" {
     expect district.grant(path, `{}`).text_at("status") == "over_limits"
     district.save_lawn(half_in_march, allowance: 20)
     expect district.revise_and_recommend(path, 6) == "before_panel"
+  })
+}
+
+test "an exception has room for four standards in each of 3,000 gardens" {
+  days =
+    Map.of(["21 March", "21 June", "21 September", "21 December"], name => (Text(name), 100_000))
+  gardens = Map.of_pairs(List.filled_by(3_000, i => (i.zero_pad(32), days)))
+  with_server(() => {
+    district = protected_district()
+    expect district.grant(district.before_panel(6), json.encode(gardens)).text_at("error")
+      == "unknown_garden"
   })
 }
