@@ -149,7 +149,16 @@ pub fn State.days(self) -> Map<Text, Int> {
   minutes_by_day(table.positions)
 }
 
+spec fn State.minutes_on(self, day: Str) -> Int {
+  table = @sun.row(sun_key) else return 0
+  table.positions.filter(row => row.day == day).sum(row => row.minutes)
+}
+
 pub fn State.has_sun_for_standards(self) -> Bool {
+  claim result == every (_, garden) in @gardens.entries() {
+    every standard in garden.standards { @minutes_on(standard.day) >= standard.minutes }
+  }
+
   days = @days()
   @gardens.all().all(row => row.value().has_sun_for_standards(days))
 }

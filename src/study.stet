@@ -240,6 +240,7 @@ pub spec fn takes_at_most(limit: Percent, design: [Block], site: Site, garden: G
     and is_at_most(limit, shade_alone_from(design, site, garden), light_alone_of(site, garden))
 }
 
+// The garden loses no light either way, and so none of its sunlit area.
 pub spec fn takes_nothing(design: [Block], site: Site, garden: Garden) -> Bool {
   shade_from(design, site, garden) == 0
     and shade_alone_from(design, site, garden) == 0

@@ -29,6 +29,10 @@ pub data SunTable is Json { positions: Positions }
     "must have at most 1,440 minutes in a day"
 
 pub fn minutes_by_day(positions: [Position]) -> Map<Text, Int> {
+  claim every day: Text {
+    (result.get(day) else 0) == positions.filter(row => row.day == day).sum(row => row.minutes)
+  }
+
   var days = Map<Text, Int>()
   for position in positions {
     if position.day is some(day) { days.get_or_insert(day, 0) += position.minutes }
