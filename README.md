@@ -24,11 +24,16 @@ api() { curl -s "127.0.0.1:8080$3" -X "$2" -H "Authorization: Bearer $1" ${4:+--
 enter() { curl -s "127.0.0.1:8080$1" -d "name=$2&password=a+long+password" | jq -r .token; }
 office=$(enter /login office) olga=$(enter /join olga) ann=$(enter /join ann)
 
-# The office supplies the sun table, and registers Olga's playground.
-api $office PUT /sun '{"positions": [{"azimuth": 135, "altitude": 30, "minutes": 120},
-  {"azimuth": 180, "altitude": 40, "minutes": 120}, {"azimuth": 225, "altitude": 30, "minutes": 120}]}'
+# The office supplies the sun table, and registers Olga's playground. Half of it should get four
+# hours of sun on 21 March.
+api $office PUT /sun '{"positions": [
+  {"day": "21 March", "azimuth": 135, "altitude": 30, "minutes": 120},
+  {"day": "21 March", "azimuth": 180, "altitude": 40, "minutes": 120},
+  {"day": "21 March", "azimuth": 225, "altitude": 30, "minutes": 120},
+  {"day": "21 June", "azimuth": 180, "altitude": 62, "minutes": 480}]}'
 api $office POST /gardens '{"name": "Elm Playground", "owner": '$(api $olga GET /me | jq .id)',
-  "plots": [{"x": 0, "y": 0, "width": 30, "depth": 20}]}'
+  "plots": [{"x": 0, "y": 0, "width": 30, "depth": 20}],
+  "standards": {"21 March": {"minutes": 240, "percent": 50}}}'
 
 # It admits Ann, who proposes a block to the south, and Olga is asked to comment.
 api $office PUT /members/$(api $ann GET /me | jq -r .id)/role '{"role": "applicant"}'
@@ -50,9 +55,26 @@ that as a share of `sunlight_before`. An approval may never be built, so `percen
 share that the design would take if the buildings stood and no unbuilt approval did. A garden is
 affected if it loses any light either way, and its loss is always judged by the larger share.
 
-A loss is `significant` if that's more than the garden's `allowance`, and a design `passes` if none
-is. It would pass with its taller blocks cut down to `suggested_height`, which is null if no height
-would do.
+A row may name its `day`. A table has at most 12 days, each of at most 1,440 minutes. The totals use
+every row, and a loss's `days` has `sunlight_before`, `new_shade` and both shares from each day's rows
+alone. Those aren't judged.
+
+A garden may have up to four `standards`, one for a day. Each says what `percent` of its cells should be
+*sunlit*, which is to get at least its `minutes` that day, consecutive or not. A loss's `standards` has
+these areas for each, in cells:
+
+| Area | |
+|-|-|
+| `needed` | That percent of the garden, rounded up |
+| `before`, `after` | Sunlit without and with the design, beside the buildings and the approvals |
+| `before_alone`, `after_alone` | The same without the unbuilt approvals |
+
+A standard is `breached` if `after` is below both `needed` and `before`, or `after_alone` is below both
+`needed` and `before_alone`. So a garden that already falls short may lose no more sunlit area.
+
+A loss is `significant` if its share is more than the garden's `allowance`, or it breaches a standard. A
+design `passes` if no loss is. It would pass with its taller blocks cut down to `suggested_height`, which
+is null if no height would do.
 
 ## How a project moves
 | Status | What happens next |
@@ -60,7 +82,7 @@ would do.
 | `commenting` | Owners comment, until every period has closed |
 | `in_review` | A reviewer returns or recommends it. A recommendation approves a design that passes, or that fits its exception. Any other goes to the panel |
 | `returned` | The applicant revises it |
-| `before_panel` | The panel refuses it, or grants an exception that limits its height, each garden's loss and how long it has to be built. That approves it if it fits |
+| `before_panel` | The panel refuses it, or grants an exception that limits its height, each garden's loss and sunlit area, and how long it has to be built. That approves it if it fits |
 | `over_limits` | The applicant revises it to fit the exception |
 | `approved` | It counts as existing shade until the office records it as built, or it lapses or is withdrawn |
 | `built`, `lapsed`, `refused`, `withdrawn` | Nothing |
@@ -71,9 +93,9 @@ longer is. The applicant can revise at any time until the project is approved or
 starts it again from the top.
 
 A decision names the `version` of the project that was read. If the district has changed the
-project's losses since its study, or one of its gardens has changed hands, even there and back, the
-decision gets 409 `study_outdated`. A reassessment then brings the study up to date, and opens any
-periods that it calls for.
+project's losses since its study, even just their `days` or `standards`, or one of its gardens has
+changed hands, even there and back, the decision gets 409 `study_outdated`. A reassessment then brings
+the study up to date, and opens any periods that it calls for, as for a new or a worse breach.
 
 ## Routes
 Send the `token` from `/join` or `/login` as a bearer token. Any member can read everything. A list
@@ -89,26 +111,30 @@ sign up and ask for maps, so many accounts together can still slow other people'
 | `POST /join`, `POST /login` | anyone | `name`, `password` |
 | `POST /logout`, `GET /me`, `GET /members/:id` | member | |
 | `PUT /members/:id/role` | office | `role`: member, applicant, reviewer or panel |
-| `PUT /sun` | office | `positions`: [`azimuth`, `altitude`, `minutes`] |
-| `POST /gardens`, `PUT /gardens/:id` | office | `name`, `owner` (a member's id), `plots`: [`x`, `y`, `width`, `depth`], and optionally `allowance` (20) |
+| `PUT /sun` | office | `positions`: [`azimuth`, `altitude`, `minutes`, and optionally `day`] |
+| `POST /gardens`, `PUT /gardens/:id` | office | `name`, `owner` (a member's id), `plots`: [`x`, `y`, `width`, `depth`], and optionally `allowance` (20) and `standards`: {day: {`minutes`, `percent`}} |
 | `POST /buildings` | office | `name`, `blocks`: [`x`, `y`, `width`, `depth`, `height`] |
 | `DELETE /gardens/:id`, `DELETE /buildings/:id` | office | |
 | `GET /sun`, `/gardens`, `/gardens/:id`, `/buildings` | member | |
 | `POST /studies` (saves nothing) | admitted | `blocks` |
 | `POST /projects` | admitted | `name`, `blocks` |
 | `GET /projects?status=`, `/projects/:id`, `/projects/:id/history` (has the comments) | member | |
-| `GET /projects/:id/shade/:garden` (minutes of shade for each cell) | member | |
+| `GET /projects/:id/shade/:garden?day=` (minutes of shade for each cell, on that day or in all) | member | |
 | `POST /projects/:id/revisions` | its applicant | `blocks` |
 | `POST /projects/:id/withdrawal` | its applicant | |
 | `GET /notices` (what I can comment on now) | owner | |
 | `POST /projects/:id/comments` | owner | `garden`, `text` |
 | `POST /projects/:id/reassessment` | its applicant, reviewer, panel | |
 | `POST /projects/:id/review` | reviewer | `version`, `reason`, `decision`: return or recommend |
-| `POST /projects/:id/exception` | panel | `version`, `reason`, `max_height`, `max_percent_lost`: {id of a garden in the study: percent}, and optionally `lapses_at`, within `APPROVAL_TERM` |
+| `POST /projects/:id/exception` | panel | `version`, `reason`, `max_height`, `max_percent_lost`: {id of a garden in the study: percent}, `min_sunlit`: {garden's id: {day: cells}} for at least each breached standard, and optionally `lapses_at`, within `APPROVAL_TERM` |
 | `POST /projects/:id/refusal` | panel | `version`, `reason` |
 | `POST /projects/:id/completion` | office | |
 
 `GET /healthz` needs no token.
+
+A standard's day has to be in the sun table, with at least its minutes. A garden that would break that
+gets 400 `bad_standard`, and a table 409 `day_in_use`. A map or an exception for a day that isn't there
+gets 400 `unknown_day`.
 
 ## What's proved, and what's tested
 The numbers in brackets are those of the rules in NOTES.md.
@@ -120,24 +146,33 @@ The numbers in brackets are those of the rules in NOTES.md.
   together [2]. No garden that loses light, with or without the unbuilt approvals, is left out.
 - Existing shade is from every building and every approval that hasn't lapsed, and from nothing
   else [3]. The share alone is measured beside every building, and nothing else.
-- A design passes exactly when no garden loses more than its allowance either way. In the district as
-  it was studied, it passes at the suggested height, and at no greater one up to its own. The
-  suggested height is never above its own [6].
+- A loss has each day of the table and no other, with the figures from that day's rows. It has each of
+  the garden's standards, whose areas equal a count of the cells that get its minutes. A garden that's
+  left out has no standard breached.
+- A design passes exactly when, either way, no garden loses more than its allowance or has a standard
+  breached. So a garden with no standard is judged by its allowance alone [13].
+- In the district as it was studied, a design passes at the suggested height, and so breaches no
+  standard [6, 12]. It passes at no greater height up to its own, and none above its own is suggested.
 
 **Proved of every change that any route saves,** by `State.rules` and src/procedure.stet:
 - A study that's saved is of the project's own blocks, in the district as it is at that change. So are
   the losses on which a project is decided.
 - A revision or a reassessment opens a period for each garden that the last study didn't list, that
-  has new shade where it had none, or that has a new owner. A period opens for the office's full term,
-  and its end never moves earlier. Nothing is decided while one is open [4].
+  has new shade where it had none, that has a new or a worse breach, or that has a new owner. A period
+  opens for the office's full term, and its end never moves earlier. Nothing is decided while one is
+  open [4].
 - A design that takes more than a garden's allowance is decided only after a period for this revision,
   since whose opening the garden hasn't changed hands [10]. It's approved only within an exception that
   names the garden and allows that loss and height [5]. That holds with all of the unbuilt approvals
   standing, and with none of them [8]. Handovers from before they were counted aren't known.
+- A design that takes a garden below a standard, or further below, is decided only after such a period
+  too. It's approved only within an exception that names that garden and day, and allows the area that
+  it leaves [11]. That also holds with all of the unbuilt approvals, and with none.
+- No change leaves a standard without its day and its minutes in the sun table.
 - Only a reviewer returns or recommends, and only the panel grants or refuses. Neither is the
   applicant or an affected owner [7], and the panel's member isn't whoever recommended the design.
-- An exception is granted only for gardens that the project's study lists [9], and for at most one
-  approval term.
+- An exception is granted only for gardens that the project's study lists [9], for standards that it
+  shows, and for at most one approval term.
 - An approval is for the office's term, or for its exception's. Until it lapses, the only changes are
   its applicant's withdrawal, and its completion, which leaves a building of the same blocks. A
   project that's lapsed, built, refused or withdrawn never changes again [3].
@@ -150,9 +185,9 @@ The numbers in brackets are those of the rules in NOTES.md.
 Each change is checked against those rules as it's saved too, except that no study is made again, and
 no new period is compared with its garden.
 
-Rules 5, 7, 8 and 10 go by the district on the day that a design is decided. Its share can still grow
-if a building is pulled down or put up, or if just some of the approvals around it are built. NOTES.md
-puts that last case to the owner.
+Rules 5, 7, 8, 10 and 11 go by the district on the day that a design is decided. It can still come to
+take more light or sunlit area if a building is pulled down or put up, or if just some of the approvals
+around it are built.
 
 **Proved to be accepted,** by the functions that the routes call:
 - An owner with an open period on an undecided project can comment, up to the quota, and the comment
@@ -175,6 +210,8 @@ machine's clock, so setting that back can bring a lapsed approval back.
   server with a plain model of the review, through generated steps and restarts.
 - Who may ask for a reassessment, that a guest gets nothing, and that a project's map leaves the
   project out of the existing shade.
+- That a map uses the day that's asked for, and that the order of rows and standards never outdates a
+  study.
 - Who may try a study. It's proved that a trial or a submission is studied only after that check.
 - That a study which was saved with one share has it for both.
 - That a study is made again if the district changes under it, that `district_changed` saves nothing,
@@ -182,10 +219,13 @@ machine's clock, so setting that back can bring a lapsed approval back.
 - That one member's studies leave room for another's. It's proved that every study waits for a turn,
   but not how turns are given out.
 
-**Only checked at run time:** an applicant's quota of projects, and the sizes in a request.
+**Only checked at run time:** an applicant's quota of projects, and the sizes in a request, which
+include a table's days and their minutes.
 
 test/run.py takes the built server through a town of 10,000 blocks, 200 gardens and 500 sun
-positions. There, a study of 50 towers beside a 10-hectare park takes 1 to 5 s, depending on the
-machine, and one that shades the whole town 4 to 15 s. A garden that an unbuilt approval shades is
-measured both ways, which added about a fifth. A park that's drawn as many long, thin plots from north
-to south can take four times as long.
+positions. There, on a slow machine, a study of 50 towers beside a 10-hectare park takes about 2 s, and
+one that shades the whole town 5 to 7 s, with days or without. A garden that an unbuilt approval shades
+is measured both ways. With a copy of the towers approved, a square park's standard on a day of 48 rows
+brings their study to 5 s, and four standards on all 500 rows to 12 s. A park that's drawn as many long,
+thin plots from north to south takes many times as long, and one of 50 plots of 2 by 1,000 m can need
+more than the 30 s that a request has.
