@@ -91,7 +91,7 @@ pub fn gives_full_periods(was: Project?, project: Project, closes_at: Moment) ->
           and old_loss.owner == loss.owner
           and old_loss.handovers == loss.handovers
           and (old_loss.new_shade > 0 or loss.new_shade == 0)
-          and loss.standards.all(found => not is_news(found, old_loss.standards))
+          and not has_new_breach(old_loss.standards, loss.standards)
       )
         or (project.periods.get(loss.garden) is some(period)
           and period.owner == loss.owner
@@ -102,13 +102,17 @@ pub fn gives_full_periods(was: Project?, project: Project, closes_at: Moment) ->
   is_none_cut_short and is_each_new_one_full and is_each_owner_told
 }
 
-fn is_news(found: Finding, earlier: [Finding]) -> Bool {
-  found.is_breached() and earlier.all(was => {
-    was.standard != found.standard
-      or not was.is_breached()
-      or found.after.with_approvals < was.after.with_approvals
-      or found.after.alone < was.after.alone
-  })
+fn has_new_breach(earlier: [Finding], current: [Finding]) -> Bool {
+  claim result == not standards.are_breaches_known(earlier, current)
+
+  current.any(
+    found => found.is_breached() and earlier.all(was => {
+      was.standard != found.standard
+        or not was.is_breached()
+        or found.after.with_approvals < was.after.with_approvals
+        or found.after.alone < was.after.alone
+    })
+  )
 }
 
 // An approval lasts until `lapses_at`, or as long as its exception does. Until then the project can

@@ -117,8 +117,21 @@ spec fn tells_newly_affected(
         and was.owner == loss.owner
         and was.handovers == loss.handovers
         and (was.new_shade > 0 or loss.new_shade == 0)
-        and standards.shows_each_breach(was.standards, loss.standards)
+        and standards.are_breaches_known(was.standards, loss.standards)
     }) or has_period(periods, loss, closes_at)
+  }
+}
+
+// Each period is as it was, or is for the owner in one of these losses.
+spec fn opens_only_for(
+  losses: [Loss],
+  before: Map<Text, Period>,
+  after: Map<Text, Period>,
+) -> Bool {
+  every garden, period in after {
+    before.get(garden) == period or any loss in losses {
+      loss.garden == garden and loss.owner == period.owner and loss.handovers == period.handovers
+    }
   }
 }
 
@@ -163,6 +176,7 @@ pub fn Project.revise(edit self, take design: Design, closes_at: Moment) {
   }
 
   claim if succeeds { @revision == old @revision + 1 }
+  claim opens_only_for((old design).study.losses, old @periods, @periods)
 
   claim if succeeds and not @design.study.passes() {
     every loss in @design.study.losses { has_period(@periods, loss, closes_at) }
@@ -183,6 +197,7 @@ pub fn Project.revise(edit self, take design: Design, closes_at: Moment) {
 pub fn Project.reassess(edit self, take fresh: Study, closes_at: Moment) -> Bool {
   claim succeeds == (old @stage is :submitted | :before_panel(_))
   claim @design.blocks == old @design.blocks and @revision == old @revision
+  claim opens_only_for((old fresh).losses, old @periods, @periods)
   claim if succeeds {
     result
       != (study.are_alike((old fresh).losses, old @design.study.losses)
@@ -241,11 +256,7 @@ fn open_periods(
       or (old periods).get(garden) == period
   }
 
-  claim every garden, period in result {
-    (old periods).get(garden) == period or any loss in current.losses {
-      loss.garden == garden and loss.owner == period.owner and loss.handovers == period.handovers
-    }
-  }
+  claim opens_only_for(current.losses, old periods, result)
 
   claim every loss in current.losses {
     affects(earlier, loss) or has_period(result, loss, closes_at)

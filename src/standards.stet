@@ -22,7 +22,23 @@ pub fn Finding.keeps(self, area: Int) -> Bool {
 pub fn Finding.is_breached(self) -> Bool { not @keeps(@needed) }
 
 // Whether an earlier study showed each of these breaches, for the same standard, with no more left.
+pub spec fn are_breaches_known(earlier: [Finding], current: [Finding]) -> Bool {
+  opaque
+  every found in current {
+    if found.is_breached() {
+      any was in earlier {
+        was.standard == found.standard
+          and was.is_breached()
+          and was.after.with_approvals <= found.after.with_approvals
+          and was.after.alone <= found.after.alone
+      }
+    }
+  }
+}
+
 pub fn shows_each_breach(earlier: [Finding], current: [Finding]) -> Bool {
+  claim result == are_breaches_known(earlier, current)
+
   current.all(
     found => not found.is_breached() or earlier.any(was => {
       was.standard == found.standard

@@ -293,6 +293,16 @@ spec fn is_true_of_day(loss: DayLoss, design: [Block], site: Site, garden: Garde
 // No garden that loses anything is left out, and no loss is made up.
 pub spec fn are_true(found: [Loss], site: Site, design: [Block]) -> Bool {
   opaque
+
+  // A proof about periods needs only this much, and would get lost in the figures.
+  claim if result {
+    every loss in found {
+      any (id, garden) in site.gardens {
+        loss.garden == id and loss.owner == garden.owner and loss.handovers == garden.handovers
+      }
+    }
+  }
+
   (every entry in site.gardens {
     takes_nothing(design, site, entry.1)
       or any loss in found { is_true_of(loss, design, site, entry.0, entry.1) }
