@@ -1,7 +1,12 @@
 # Notes
 
 ## Open questions
-None.
+- The ticket for minor revisions says that one opens no comment period. Rules 4, 5, 10 and 11 promise
+  periods that this would take away, and the ticket doesn't name them, so they stand. A minor revision
+  still opens a period for just the gardens that they cover (see "Other rules"). Is that what's wanted?
+- Should a minor revision that takes a larger share open a period? It doesn't, if the owner has had one
+  for the base design, since rule 5 only asks for that. So if a neighboring building is pulled down, an
+  applicant who sends the same blocks again avoids the period that a reassessment would open.
 
 ## Rules that must always hold
 1. A patch of my garden that several buildings shade at once loses that time only once.
@@ -24,6 +29,8 @@ None.
     without my comment period and an exception that allows that area.
 12. At the suggested height, my design breaches no standard.
 13. A garden with no standard passes or fails by its allowance alone.
+14. Small steps never add up: a design that's shown as minor is within 0.5 m of its base design.
+15. A minor revision never cuts my open comment period short.
 
 ## Other rules
 - A design is judged with all of the unbuilt approvals standing and with none, and never with some.
@@ -47,17 +54,27 @@ None.
   reassessed. Its map of cells is always of the district as it is now.
 - A garden is "previously unaffected" if the project's last study didn't list it, even if an earlier
   one did. One that it did list isn't, even if its owner was never told.
+- A minor revision opens a period only where a rule above needs one, and is still shown as minor. That's
+  for a garden that's newly listed, or has new shade where it had none (rule 4). It's for a significant
+  loss whose present owner has had no period for the base design or its minor revisions (rules 5 and 10).
+  And it's for a new or a worse breach, unless the owner's period opened on one as bad (rule 11). Such a
+  period is a full new one, even if another was open. The garden's neighbors get none.
+- A period that opened before there were minor revisions didn't record its breaches, so they're only
+  compared with the last study's.
+- The list of projects doesn't show `minor`, just as it doesn't show `revision`.
 - A reassessment opens a period for a garden that's newly listed, has new shade where it had none, or
   has a new owner. So it does for a breach that the last study didn't show for the same day, minutes and
   percent, or that now has a smaller `after` or `after_alone`. If any loss is significant, it also opens
-  one for each owner whose latest period wasn't for this revision at so large a share.
+  one for each owner whose latest period wasn't for the base design, or one of its minor revisions, at so
+  large a share. One that changes no figure opens none.
 - If a reassessment changes any figure, even just a day's or the suggested height, the project gets a
   new version, and one that was before the panel goes back to review. A garden's new name isn't such a
   change, so a study keeps the name that the garden had when it was made. Nor is the order of the sun
   table's rows, or of a garden's standards.
 - Every change of a garden's owner makes a new owner, even a change back. Their period starts at the
   next reassessment or revision. Until then, nothing is decided on a project that lists the garden, and
-  they can't comment in a period from before. Saving a garden with its present owner is no handover.
+  they can't comment in a period from before. Saving a garden with its present owner is no handover. If
+  the revision is minor and their loss isn't significant, it goes on to review with no period for them.
 - A design can't be returned until its periods have closed, and an owner can't close one early.
 - Owners find their periods at `GET /notices`. No mail is sent. A former owner can't comment.
 - Every approval needs a reviewer. The panel decides outside this service, and one member records it.
