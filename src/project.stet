@@ -1,6 +1,7 @@
 // One project's way through comment and review. Its methods are the only way to change it, and they
 // take the time and the study as arguments, so they use no ports.
 import server/store
+import ./base_design { BaseDesign }
 import ./district { Name, Percent }
 import ./exception { Exception }
 import ./shapes { Blocks }
@@ -48,7 +49,10 @@ pub type Project {
   pub readonly periods: Map<Text, Period>,  // Each garden's latest, by the garden's id.
   pub readonly stage: Stage,
   pub readonly exception: Exception? = none,
+  pub readonly minor_of: BaseDesign? = none,  // It's none if the present design is the base design.
 }
+  // A minor design is within half a meter of its base design.
+  claim if @minor_of is some(base) { base.revision < @revision and base.is_near(@design.blocks) }
   // If any loss is significant, every affected owner has been given a period for this revision.
   claim @design.study.passes()
     or every loss in @design.study.losses { was_asked(@periods, loss, @revision) }
@@ -169,6 +173,12 @@ pub fn Project.submit(
   Project { name, applicant, revision: 1, version: 1, design, periods, stage: :submitted }
 }
 
+pub fn Project.is_minor(self) -> Bool { @minor_of is not none }
+
+pub fn Project.base(self) -> BaseDesign {
+  @minor_of else BaseDesign { revision: @revision, blocks: @design.blocks }
+}
+
 pub fn Project.revise(edit self, take design: Design, closes_at: Moment) {
   claim succeeds == (is_pending(old @stage) and old @revision < max_revisions)
   claim if succeeds {
@@ -176,6 +186,11 @@ pub fn Project.revise(edit self, take design: Design, closes_at: Moment) {
   }
 
   claim if succeeds { @revision == old @revision + 1 }
+  claim if succeeds {
+    @minor_of
+      == if (old self).base().is_near(@design.blocks) { some((old self).base()) } else { none }
+  }
+
   claim opens_only_for((old design).study.losses, old @periods, @periods)
 
   claim if succeeds and not @design.study.passes() {
@@ -189,7 +204,9 @@ pub fn Project.revise(edit self, take design: Design, closes_at: Moment) {
   if not @is_undecided() { fail Refusal.wrong_stage }
   if @revision >= max_revisions { fail Refusal.too_many_revisions }
 
-  @replace_design(design, @revision + 1, closes_at)
+  base = @base()
+  minor_of = if base.admits_as_minor(design.blocks) { some(base) } else { none }
+  @replace_design(design, @revision + 1, minor_of, closes_at)
 }
 
 // Takes up a new study of the same blocks, and returns false if its figures are as before.
@@ -197,6 +214,7 @@ pub fn Project.revise(edit self, take design: Design, closes_at: Moment) {
 pub fn Project.reassess(edit self, take fresh: Study, closes_at: Moment) -> Bool {
   claim succeeds == (old @stage is :submitted | :before_panel(_))
   claim @design.blocks == old @design.blocks and @revision == old @revision
+  claim @minor_of == old @minor_of
   claim opens_only_for((old fresh).losses, old @periods, @periods)
   claim if succeeds {
     result
@@ -227,16 +245,26 @@ pub fn Project.reassess(edit self, take fresh: Study, closes_at: Moment) -> Bool
     return false
   }
 
-  @replace_design(Design { blocks: @design.blocks, study: fresh }, @revision, closes_at)
+  @replace_design(Design { blocks: @design.blocks, study: fresh }, @revision, @minor_of, closes_at)
   true
 }
 
-fn Project.replace_design(edit self, take design: Design, revision: Int, closes_at: Moment) {
+fn Project.replace_design(
+  edit self,
+  take design: Design,
+  revision: Int,
+  take minor_of: BaseDesign?,
+  closes_at: Moment,
+) {
   proved require is_pending(@stage) and revision >= @revision
+  proved require if minor_of is some(base) {
+    base.revision < revision and base.is_near(design.blocks)
+  }
 
   @periods = open_periods(@periods, design.study, @design.study, revision, closes_at)
   @design = design
   @revision = revision
+  @minor_of = minor_of
   @version += 1
   @stage = :submitted
 }

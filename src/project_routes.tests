@@ -107,3 +107,25 @@ test "only someone who's been admitted applies, and their project stays theirs a
     expect bob.post("{path}/withdrawal", "").text_at("status") == "withdrawn"
   })
 }
+
+test "a project and its history show which revisions are minor, and small steps don't add up" {
+  with_server(() => {
+    district = set_up_district()
+    path = district.submit([wall(0, 6.2)])
+    expect district.ann.get(path).json_at("minor") == "false"
+
+    steps: List<(shapes.Length, Str)> = [
+      (5.9, "true"),
+      (5.6, "false"),
+      (6.1, "true"),
+      (5.1, "true"),
+    ]
+    for at, (height, minor) in steps {
+      expect district.ann.post("{path}/revisions", design([wall(0, height)])).json_at("minor")
+        == minor
+      expect district.ann.get("{path}/history").json_at("items.{at + 1}.action.minor") == minor
+      kill()
+      start([])
+    }
+  })
+}

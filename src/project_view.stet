@@ -49,6 +49,7 @@ pub data ProjectView {
   status: Status,
   revision: Int,
   version: Int,
+  minor: Bool,
   lapses_at: Moment?,
   exception: Exception?,
   blocks: Blocks,
@@ -66,6 +67,7 @@ pub fn of(id: Str, project: Project, now: Moment) -> ProjectView {
     status: status(project, now),
     revision: project.revision,
     version: project.version,
+    minor: project.is_minor(),
     lapses_at: if project.stage is :approved(approval) { approval.lapses_at } else { none },
     exception: project.exception,
     blocks: project.design.blocks,
