@@ -1,12 +1,24 @@
 // A plain model of the review, written from NOTES.md and sharing no code with the service. It has
-// two lawns of 10 rows, each with a wall to its south that shades a row for each meter of height.
-// Time goes by in hours. A comment period lasts one, and an approval three. All of the sun is on
-// one day, and a row that's in shade gets none of it.
+// two lawns of 10 rows, each with a wall to its south that shades a row for each meter of height,
+// to the nearest meter. Time goes by in hours. A comment period lasts one, and an approval three.
+// All of the sun is on one day, and a row that's in shade gets none of it.
 
 pub type Lawn = Int where 0 <= it <= 1
 pub type Owner = olga | pat
 pub type Rows = Int where 0 <= it <= 6
-pub type Walls = [Rows; 2]  // by lawn
+
+// A wall's height, in quarters of a meter. At 0 there's no wall.
+pub type Quarters = Int where 0 <= it <= 24
+pub type Walls = [Quarters; 2]  // by lawn
+
+fn rows_behind(height: Quarters) -> Int { (height + 2) / 4 }
+
+// The walls are the design's blocks, so a minor revision has the same ones.
+fn is_minor(base: Walls, walls: Walls) -> Bool {
+  [0, 1].all(
+    lawn => (base[lawn] == 0) == (walls[lawn] == 0) and (base[lawn] - walls[lawn]).abs() <= 2
+  )
+}
 
 // One owner's unbroken time with a lawn. Each has a number that the lawn hasn't had before.
 pub data Tenure { owner: Owner, number: Int = 0 }
@@ -36,6 +48,8 @@ fn Loss.falls_below(self, rows: Int) -> Bool {
 
 pub fn Loss.is_breach(self) -> Bool { @standard is some(standard) and @falls_below(standard.rows) }
 
+fn Loss.is_significant(self) -> Bool { @is_over(20) or @is_breach() }
+
 fn Loss.is_worse_breach_than(self, was: Loss) -> Bool {
   @is_breach()
     and (not was.is_breach()
@@ -44,7 +58,8 @@ fn Loss.is_worse_breach_than(self, was: Loss) -> Bool {
       or @alone.after() < was.alone.after())
 }
 
-data Period { about: Loss, revision: Int, closes: Int }
+// `base` is the revision of the base design at the time.
+pub data Period { about: Loss, revision: Int, base: Int, closes: Int }
 
 // The percent is for each of `lawns`, and the rows are for the standard of each of `sunlit_lawns`.
 pub data Limits {
@@ -76,6 +91,8 @@ pub data Plan {
   walls: Walls,
   losses: List<Loss>,
   revision: Int = 1,
+  base_walls: Walls,
+  base: Int = 1,  // the revision of the base design
   status: Status = :in_review,
   periods: [Period?; 2] = [none, none],
   limits: Limits? = none,
@@ -96,9 +113,7 @@ fn check(is_allowed: Bool, code: Str) {
   if not is_allowed { fail Refused { code } }
 }
 
-fn Plan.passes(self) -> Bool {
-  not @losses.any(loss => loss.is_over(20) or loss.is_breach())
-}
+fn Plan.passes(self) -> Bool { not @losses.any(loss => loss.is_significant()) }
 
 fn Plan.is_undecided(self) -> Bool {
   @status is :in_review | :returned | :before_panel | :over_limits
@@ -131,18 +146,39 @@ fn Plan.restart(edit self, losses: List<Loss>, hour: Int) {
     }
 
     was_asked = @periods[loss.lawn] is some(period)
-      and (period.about.tenure, period.revision) == (loss.tenure, @revision)
+      and (period.about.tenure, period.base) == (loss.tenure, @base)
       and loss.share() <= period.about.share()
-    if is_news or not (@passes() or was_asked) {
-      @periods[loss.lawn] = Period { about: loss, revision: @revision, closes: hour + 1 }
-    }
+    if is_news or not (@passes() or was_asked) { @open_period(loss, hour) }
   }
+}
+
+// Takes up the study of a minor revision, which opens a period only to keep a rule.
+fn Plan.carry_on(edit self, losses: List<Loss>, hour: Int) {
+  earlier = replace(edit @losses, losses)
+  @status = :in_review
+  for loss in losses {
+    was = earlier.first_where(it => it.lawn == loss.lawn)
+    if was is some(last) and (last.beside_all.taken > 0 or loss.beside_all.taken == 0) {
+      if not loss.is_significant() { continue }
+      if @periods[loss.lawn] is some(period)
+          and (period.about.tenure, period.base) == (loss.tenure, @base)
+          and not (loss.is_worse_breach_than(last) and loss.is_worse_breach_than(period.about)) {
+        continue
+      }
+    }
+
+    @open_period(loss, hour)
+  }
+}
+
+fn Plan.open_period(edit self, about: Loss, hour: Int) {
+  @periods[about.lawn] = Period { about, revision: @revision, base: @base, closes: hour + 1 }
 }
 
 fn Plan.approve_within_limits(edit self, hour: Int, otherwise: Status) {
   @status = otherwise
   limits = @limits else return
-  fits = @walls.all(height => height <= limits.height)
+  fits = @walls.all(height => height <= 4 * limits.height)
     and not @losses.any(loss => limits.are_broken_by(loss))
   if fits and hour < limits.lapses {
     @status = :approved
@@ -151,8 +187,8 @@ fn Plan.approve_within_limits(edit self, hour: Int, otherwise: Status) {
 }
 
 fn shade_beside(standing: [Plan], walls: Walls, lawn: Lawn) -> Shade {
-  dark = standing.map(plan => plan.walls[lawn]).max() else 0
-  Shade { dark, taken: max(walls[lawn] - dark, 0) }
+  dark = standing.map(plan => rows_behind(plan.walls[lawn])).max() else 0
+  Shade { dark, taken: max(rows_behind(walls[lawn]) - dark, 0) }
 }
 
 pub fn Office.losses(self, walls: Walls) -> List<Loss> {
@@ -176,16 +212,24 @@ pub fn Office.losses(self, walls: Walls) -> List<Loss> {
 }
 
 pub fn Office.submit(edit self, walls: Walls) {
-  var plan = Plan { walls, losses: @losses(walls) }
+  var plan = Plan { walls, base_walls: walls, losses: @losses(walls) }
   plan.restart(@losses(walls), @hour)
   @plans.push(plan)
 }
 
 pub fn Office.revise(edit self, at: Int, walls: Walls) {
   check(@plans[at].is_undecided(), "wrong_stage")
-  @plans[at].walls = walls
-  @plans[at].revision += 1
-  @plans[at].restart(@losses(walls), @hour)
+  losses = @losses(walls)
+  edit plan = @plans[at]
+  plan.walls = walls
+  plan.revision += 1
+  if is_minor(plan.base_walls, walls) {
+    plan.carry_on(losses, @hour)
+  } else {
+    plan.base_walls = walls
+    plan.base = plan.revision
+    plan.restart(losses, @hour)
+  }
 }
 
 pub fn Office.is_outdated(self, at: Int) -> Bool { @losses(@plans[at].walls) != @plans[at].losses }

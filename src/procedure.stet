@@ -6,7 +6,7 @@ import ./history { Event }
 import ./project { Approval, Period, Project }
 import ./standards { Finding }
 import ./state { State }
-import ./study { Site }
+import ./study { Loss, Site }
 
 // The project has been returned, recommended, granted an exception or refused.
 fn is_decision(was: Project, project: Project) -> Bool {
@@ -34,9 +34,14 @@ pub spec fn asks_present_owners(before: State, was: Project?, project: Project) 
   every id, period in project.periods {
     (was is some(earlier)
         and earlier.periods.get(id) is some(old_period)
-        and period == Period { ..old_period, comments: period.comments })
+        and is_same_period(old_period, period))
       or (before.gardens.row(id) is some(garden) and is_owners(period, garden))
   }
+}
+
+// Only its count of comments may have changed.
+fn is_same_period(was: Period, period: Period) -> Bool {
+  period == Period { ..was, comments: period.comments }
 }
 
 fn is_owners(period: Period, garden: Garden) -> Bool {
@@ -69,7 +74,7 @@ pub fn is_fairly_decided(before: State, tx: Tx, was: Project?, project: Project)
 
 // A period that opens lasts until `closes_at` or later, and none is ever cut short. A garden that's
 // newly listed, has a new owner, has new shade where it had none, or has a new or a worse breach,
-// always gets one.
+// always gets one. The only exceptions are for a minor revision.
 pub fn gives_full_periods(was: Project?, project: Project, closes_at: Moment) -> Bool {
   earlier = was else return project.periods.all((_, period) => period.closes_at >= closes_at)
 
@@ -79,9 +84,10 @@ pub fn gives_full_periods(was: Project?, project: Project, closes_at: Moment) ->
 
   is_each_new_one_full = project.periods.all((garden, period) => {
     period.closes_at >= closes_at
-      or (earlier.periods.get(garden) is some(old_period)
-        and period == Period { ..old_period, comments: period.comments })
+      or (earlier.periods.get(garden) is some(old_period) and is_same_period(old_period, period))
   })
+
+  is_minor_revision = project.minor_of is not none and project.revision != earlier.revision
 
   // Comparing the studies first spares a comment or a decision the search.
   is_each_owner_told = project.design.study == earlier.design.study
@@ -93,6 +99,7 @@ pub fn gives_full_periods(was: Project?, project: Project, closes_at: Moment) ->
           and (old_loss.new_shade > 0 or loss.new_shade == 0)
           and not has_new_breach(old_loss.standards, loss.standards)
       )
+        or (is_minor_revision and is_excused_as_minor(earlier, loss))
         or (project.periods.get(loss.garden) is some(period)
           and period.owner == loss.owner
           and period.handovers == loss.handovers
@@ -100,6 +107,19 @@ pub fn gives_full_periods(was: Project?, project: Project, closes_at: Moment) ->
     })
 
   is_none_cut_short and is_each_new_one_full and is_each_owner_told
+}
+
+// The garden was in the design's shade already. Either its loss isn't significant, or its owner's
+// period opened on each of these breaches.
+fn is_excused_as_minor(earlier: Project, loss: Loss) -> Bool {
+  earlier.design.study.losses.any(old_loss => {
+    old_loss.garden == loss.garden and (old_loss.new_shade > 0 or loss.new_shade == 0)
+  })
+    and (not loss.is_significant()
+      or (earlier.periods.get(loss.garden) is some(period)
+        and period.owner == loss.owner
+        and period.handovers == loss.handovers
+        and not has_new_breach(period.standards, loss.standards)))
 }
 
 fn has_new_breach(earlier: [Finding], current: [Finding]) -> Bool {
@@ -216,7 +236,7 @@ spec fn keeps_every_standard(before: State, tx: Tx, was: Project?, project: Proj
 spec fn has_had_period(project: Project, now: Moment, id: Str, garden: Garden) -> Bool {
   project.periods.get(id) is some(period)
     and is_owners(period, garden)
-    and period.revision == project.revision
+    and period.revision >= (project.minor_of?.revision else project.revision)
     and period.closes_at <= now
 }
 

@@ -4,7 +4,7 @@ import json
 import server/scenarios { Reply, TestClient, kill, move_clock, start }
 import ./district { Percent }
 import ./main
-import ./office_model { Lawn, Limits, Office, Owner, Refused, Rows, Standard, Walls }
+import ./office_model { Lawn, Limits, Office, Owner, Quarters, Refused, Rows, Standard, Walls }
 import ./scenes { District, design, lawn, named, set_up_district }
 import ./shapes { Block, Meters }
 import ./sun { Position }
@@ -14,6 +14,7 @@ with scenarios
 type Kind =
   | submit
   | revise
+  | adjust
   | reassess
   | send_back
   | recommend
@@ -31,6 +32,9 @@ type Kind =
 
 type Hours = Int where 1 <= it <= 4
 
+// In quarters of a meter.
+type Nudge = Int where -3 <= it <= 3
+
 // A standard, by the rows that it lets be dark.
 data Wish { dark_rows: Rows, is_for_whole_hour: Bool }
 
@@ -44,6 +48,8 @@ data Step {
   follows_on: Bool,
   is_for_latest: Bool,
   walls: Walls,
+  nudges: [Nudge; 2],
+  is_slight: Bool,  // A revision that follows on only adjusts the walls.
   lawn: Lawn,
   owner: Owner,
   max_height: Rows,
@@ -55,13 +61,13 @@ data Step {
   wish: Wish?,
 }
 
-fn next_for(office: Office, at: Int) -> Kind {
+fn next_for(office: Office, at: Int, is_slight: Bool) -> Kind {
   match office.plans[at].shown_status(office.hour) {
     "commenting" | "approved" => :pass_time
     "in_review" | "before_panel" if office.is_outdated(at) => :reassess
     "in_review" => :recommend
     "before_panel" => :grant
-    "returned" | "over_limits" => :revise
+    "returned" | "over_limits" => if is_slight { :adjust } else { :revise }
     else => :submit
   }
 }
@@ -70,7 +76,7 @@ fn next_for(office: Office, at: Int) -> Kind {
 fn blocks(walls: Walls) -> List<Block> {
   var all: List<Block> = [scenes.wall(500, 1)]
   for at, height in walls {
-    if height > 0 { all.push(scenes.wall(20 * at, Meters.units(100 * height))) }
+    if height > 0 { all.push(scenes.wall(20 * at, Meters.units(25 * height))) }
   }
 
   all
@@ -138,17 +144,28 @@ fn expect_same(reply: Reply, in_model: fn() fails Refused) {
   expect reply.status() == 200
 }
 
+fn Trial.revise(edit self, at: Int, walls: Walls) {
+  reply = @district.ann.post("{@paths[at]}/revisions", design(blocks(walls)))
+  expect_same(reply, () => @office.revise(at, walls))
+}
+
+// It neither adds a wall nor takes one away.
+fn nudged(height: Quarters, by: Nudge) -> Quarters {
+  if height == 0 { 0 } else { (height + by).clamp(1, 24) }
+}
+
 fn Trial.take_step(edit self, step: Step) {
   at = if step.is_for_latest { @paths.size - 1 } else { @paths.size - 2 }
   (path, district) = (@paths[at], @district)
   decision =
     json.object().put("version", district.pam.get(path).int_at("version")).put("reason", "So.")
-  match if step.follows_on { next_for(@office, at) } else { step.kind } {
+  match if step.follows_on { next_for(@office, at, step.is_slight) } else { step.kind } {
     :submit => @submit(step.walls)
-    :revise => expect_same(
-      district.ann.post("{path}/revisions", design(blocks(step.walls))),
-      () => @office.revise(at, step.walls),
-    )
+    :revise => @revise(at, step.walls)
+    :adjust => {
+      walls = @office.plans[at].walls
+      @revise(at, [nudged(walls[0], step.nudges[0]), nudged(walls[1], step.nudges[1])])
+    }
     :reassess =>
       expect_same(district.ann.post("{path}/reassessment", ""), () => @office.reassess(at))
     :send_back => expect_same(district.review(path, "return"), () => @office.send_back(at))
@@ -243,11 +260,20 @@ fn Trial.compare(self) {
     (shown, plan) = (@district.ann.get(@paths[at]), @office.plans[at])
     expect shown.text_at("status") == plan.shown_status(@office.hour)
     expect shown.json_at("blocks") == json.encode(blocks(plan.walls))
+    expect shown.json_at("minor") == "{plan.base != plan.revision}"
     expect_losses(shown, "study.losses", plan.losses)
+
+    periods = plan.periods.filter_map(slot => slot)
+    expect shown.int_at("comment_periods.size") == periods.size
+    for i in 0..periods.size {
+      garden = shown.text_at("comment_periods.{i}.garden")
+      expect periods.first_where(period => @garden(period.about.lawn) == garden)?.revision
+        == shown.int_at("comment_periods.{i}.revision")
+    }
   }
 
-  tallest = @district.ann.post("/studies", design(blocks([6, 6])))
-  expect_losses(tallest, "losses", @office.losses([6, 6]))
+  tallest = @district.ann.post("/studies", design(blocks([24, 24])))
+  expect_losses(tallest, "losses", @office.losses([24, 24]))
 
   for owner in Owner.all {
     notices = @client(owner).get("/notices")

@@ -5,7 +5,7 @@ import ./base_design { BaseDesign }
 import ./district { Name, Percent }
 import ./exception { Exception }
 import ./shapes { Blocks }
-import ./standards
+import ./standards { Finding }
 import ./study { Loss, Study }
 
 pub const max_revisions = 100
@@ -21,7 +21,8 @@ pub data Period {
   share: Percent,
   closes_at: Moment,
   comments: Int = 0,
-  handovers: Int = 0,  // the garden's, when the period opened
+  handovers: Int = 0,             // the garden's, when the period opened
+  standards: List<Finding> = [],  // as the study showed them then
 }
 
 pub data Approval { at: Moment, lapses_at: Moment }
@@ -53,9 +54,16 @@ pub type Project {
 }
   // A minor design is within half a meter of its base design.
   claim if @minor_of is some(base) { base.revision < @revision and base.is_near(@design.blocks) }
-  // If any loss is significant, every affected owner has been given a period for this revision.
-  claim @design.study.passes()
+  // If a base design has a significant loss, every affected owner has been given a period for it.
+  claim @minor_of is not none
+    or @design.study.passes()
     or every loss in @design.study.losses { was_asked(@periods, loss, @revision) }
+  // If a minor design has one, that garden's owner has been given a period since the base design.
+  claim if @minor_of is some(base) {
+    every loss in @design.study.losses {
+      loss.is_acceptable() or has_period_since(@periods, loss, base.revision)
+    }
+  }
   claim every _, period in @periods { period.revision <= @revision }
   // A design is only approved once every period has closed.
   claim if @stage is :approved(approval) {
@@ -85,12 +93,16 @@ pub spec fn is_live(stage: Stage, now: Moment) -> Bool {
   stage is :approved(approval) and now < approval.lapses_at
 }
 
-spec fn was_asked(periods: Map<Text, Period>, loss: Loss, revision: Int) -> Bool {
+// The garden's owner has been given a period for this revision, or for a later one.
+spec fn has_period_since(periods: Map<Text, Period>, loss: Loss, revision: Int) -> Bool {
   periods.get(loss.garden) is some(period)
     and period.owner == loss.owner
     and period.handovers == loss.handovers
-    and period.revision == revision
-    and loss.is_within(period.share)
+    and period.revision >= revision
+}
+
+spec fn was_asked(periods: Map<Text, Period>, loss: Loss, revision: Int) -> Bool {
+  has_period_since(periods, loss, revision) and loss.is_within(periods[loss.garden].share)
 }
 
 spec fn lasts_as_long(before: Map<Text, Period>, after: Map<Text, Period>) -> Bool {
@@ -124,6 +136,45 @@ spec fn tells_newly_affected(
         and standards.are_breaches_known(was.standards, loss.standards)
     }) or has_period(periods, loss, closes_at)
   }
+}
+
+// Even a minor revision can't go without this owner's period: it brings shade to a garden that had
+// none, or its loss is significant and they haven't been asked about this building or this breach.
+spec fn needs_own_period(
+  earlier: Study,
+  loss: Loss,
+  periods: Map<Text, Period>,
+  base_revision: Int,
+) -> Bool {
+  is_newly_shaded = every was in earlier.losses {
+    was.garden != loss.garden or (was.new_shade == 0 and loss.new_shade > 0)
+  }
+
+  has_had_say = has_period_since(periods, loss, base_revision)
+    and (standards.are_breaches_known(periods[loss.garden].standards, loss.standards)
+      or any was in earlier.losses {
+        was.garden == loss.garden and standards.are_breaches_known(was.standards, loss.standards)
+      })
+
+  is_newly_shaded or not (loss.is_acceptable() or has_had_say)
+}
+
+spec fn opens_just_needed(
+  earlier: Study,
+  current: Study,
+  before: Map<Text, Period>,
+  after: Map<Text, Period>,
+  base_revision: Int,
+  closes_at: Moment,
+) -> Bool {
+  (every loss in current.losses {
+    if needs_own_period(earlier, loss, before, base_revision) { has_period(after, loss, closes_at) }
+  })
+    and every garden, period in after {
+      before.get(garden) == period or any loss in current.losses {
+        loss.garden == garden and needs_own_period(earlier, loss, before, base_revision)
+      }
+    }
 }
 
 // Each period is as it was, or is for the owner in one of these losses.
@@ -169,7 +220,8 @@ pub fn Project.submit(
   claim result.design.study.passes()
     or every loss in result.design.study.losses { has_period(result.periods, loss, closes_at) }
 
-  periods = open_periods(Map(), design.study, earlier: design.study, revision: 1, closes_at)
+  periods =
+    open_periods(Map(), design.study, design.study, revision: 1, base_revision: 1, closes_at)
   Project { name, applicant, revision: 1, version: 1, design, periods, stage: :submitted }
 }
 
@@ -193,20 +245,44 @@ pub fn Project.revise(edit self, take design: Design, closes_at: Moment) {
 
   claim opens_only_for((old design).study.losses, old @periods, @periods)
 
-  claim if succeeds and not @design.study.passes() {
+  claim if succeeds and not @is_minor() and not @design.study.passes() {
     every loss in @design.study.losses { has_period(@periods, loss, closes_at) }
   }
 
-  claim if succeeds {
+  claim if succeeds and not @is_minor() {
     tells_newly_affected(old @design.study, @design.study, @periods, closes_at)
+  }
+
+  // A minor revision opens the periods that it can't go without, and leaves the rest as they were.
+  claim if succeeds and @minor_of is some(base) {
+    opens_just_needed(
+      old @design.study,
+      @design.study,
+      old @periods,
+      @periods,
+      base.revision,
+      closes_at,
+    )
   }
 
   if not @is_undecided() { fail Refusal.wrong_stage }
   if @revision >= max_revisions { fail Refusal.too_many_revisions }
 
   base = @base()
-  minor_of = if base.admits_as_minor(design.blocks) { some(base) } else { none }
-  @replace_design(design, @revision + 1, minor_of, closes_at)
+  (current, earlier, revision) = (design.study, @design.study, @revision + 1)
+  if base.admits_as_minor(design.blocks) {
+    @periods = open_owed_periods(@periods, current, earlier, revision, base.revision, closes_at)
+    @minor_of = base
+  } else {
+    @periods =
+      open_periods(@periods, current, earlier, revision, base_revision: revision, closes_at)
+    @minor_of = none
+  }
+
+  @design = design
+  @revision = revision
+  @version += 1
+  @stage = :submitted
 }
 
 // Takes up a new study of the same blocks, and returns false if its figures are as before.
@@ -233,9 +309,9 @@ pub fn Project.reassess(edit self, take fresh: Study, closes_at: Moment) -> Bool
   }
 
   // An owner who was only asked about a smaller share is asked again.
-  claim if succeeds and not @design.study.passes() {
+  claim if succeeds and (result or not @is_minor()) and not @design.study.passes() {
     every loss in @design.study.losses {
-      was_asked(old @periods, loss, @revision) or has_period(@periods, loss, closes_at)
+      was_asked(old @periods, loss, @base().revision) or has_period(@periods, loss, closes_at)
     }
   }
 
@@ -245,28 +321,11 @@ pub fn Project.reassess(edit self, take fresh: Study, closes_at: Moment) -> Bool
     return false
   }
 
-  @replace_design(Design { blocks: @design.blocks, study: fresh }, @revision, @minor_of, closes_at)
-  true
-}
-
-fn Project.replace_design(
-  edit self,
-  take design: Design,
-  revision: Int,
-  take minor_of: BaseDesign?,
-  closes_at: Moment,
-) {
-  proved require is_pending(@stage) and revision >= @revision
-  proved require if minor_of is some(base) {
-    base.revision < revision and base.is_near(design.blocks)
-  }
-
-  @periods = open_periods(@periods, design.study, @design.study, revision, closes_at)
-  @design = design
-  @revision = revision
-  @minor_of = minor_of
+  @periods = open_periods(@periods, fresh, @design.study, @revision, @base().revision, closes_at)
+  @design.study = fresh
   @version += 1
   @stage = :submitted
+  true
 }
 
 // Adds the periods that a study calls for, when it takes the place of an `earlier` one. No period
@@ -276,8 +335,10 @@ fn open_periods(
   current: Study,
   earlier: Study,
   revision: Int,
+  base_revision: Int,
   closes_at: Moment,
 ) -> Map<Text, Period> {
+  proved require base_revision <= revision
   claim lasts_as_long(old periods, result)
   claim every garden, period in result {
     (period.revision == revision and period.closes_at >= closes_at)
@@ -290,9 +351,10 @@ fn open_periods(
     affects(earlier, loss) or has_period(result, loss, closes_at)
   }
 
-  claim current.passes() or every loss in current.losses { is_consulted(result, loss, revision) }
+  claim current.passes()
+    or every loss in current.losses { is_consulted(result, loss, base_revision) }
   claim current.passes() or every loss in current.losses {
-    is_consulted(old periods, loss, revision) or has_period(result, loss, closes_at)
+    is_consulted(old periods, loss, base_revision) or has_period(result, loss, closes_at)
   }
 
   passes = current.passes()
@@ -305,25 +367,69 @@ fn open_periods(
       affects(earlier, current.losses[i]) or has_period(periods, current.losses[i], closes_at)
     }
 
-    invariant passes or every i in 0..at { is_consulted(periods, current.losses[i], revision) }
+    invariant passes or every i in 0..at { is_consulted(periods, current.losses[i], base_revision) }
     invariant passes or every i in 0..at {
-      is_consulted(old periods, current.losses[i], revision)
+      is_consulted(old periods, current.losses[i], base_revision)
         or has_period(periods, current.losses[i], closes_at)
     }
 
-    if affects(earlier, loss) and (passes or is_consulted(periods, loss, revision)) { continue }
+    if affects(earlier, loss) and (passes or is_consulted(periods, loss, base_revision)) {
+      continue
+    }
 
-    end = max(closes_at, periods.get(loss.garden)?.closes_at else closes_at)
-    periods[loss.garden] = Period {
-      owner: loss.owner,
-      handovers: loss.handovers,
-      revision,
-      share: loss.share(),
-      closes_at: end,
+    open_period(edit periods, loss, revision, closes_at)
+  }
+
+  periods
+}
+
+// A minor revision doesn't start consultation again. It only opens the periods that owners are owed
+// by NOTES.md's rules 4, 5, 10 and 11.
+fn open_owed_periods(
+  take periods: Map<Text, Period>,
+  current: Study,
+  earlier: Study,
+  revision: Int,
+  base_revision: Int,
+  closes_at: Moment,
+) -> Map<Text, Period> {
+  for loss in current.losses {
+    if is_owed_period(earlier, loss, periods, base_revision) {
+      open_period(edit periods, loss, revision, closes_at)
     }
   }
 
   periods
+}
+
+fn is_owed_period(
+  earlier: Study,
+  loss: Loss,
+  periods: Map<Text, Period>,
+  base_revision: Int,
+) -> Bool {
+  claim result == needs_own_period(earlier, loss, periods, base_revision)
+
+  was = earlier.losses.first_where(other => other.garden == loss.garden) else return true
+  if was.new_shade == 0 and loss.new_shade > 0 { return true }
+  if not loss.is_significant() { return false }
+
+  period = periods.get(loss.garden) else return true
+  is_breach_known = standards.shows_each_breach(was.standards, loss.standards)
+    or standards.shows_each_breach(period.standards, loss.standards)
+  not (period.counts_for(loss, base_revision) and is_breach_known)
+}
+
+fn open_period(edit periods: Map<Text, Period>, loss: Loss, revision: Int, closes_at: Moment) {
+  end = max(closes_at, periods.get(loss.garden)?.closes_at else closes_at)
+  periods[loss.garden] = Period {
+    owner: loss.owner,
+    handovers: loss.handovers,
+    revision,
+    share: loss.share(),
+    standards: loss.standards,
+    closes_at: end,
+  }
 }
 
 // A garden that has changed hands is news to its owner, so it counts as unaffected. So does one
@@ -339,13 +445,16 @@ fn affects(earlier: Study, loss: Loss) -> Bool {
   })
 }
 
-// Whether the owner has been given a period for this revision, and for a loss at least this large.
-fn is_consulted(periods: Map<Text, Period>, loss: Loss, revision: Int) -> Bool {
+// Whether the owner has been given a period that counts, and for a loss at least this large.
+fn is_consulted(periods: Map<Text, Period>, loss: Loss, base_revision: Int) -> Bool {
   periods.get(loss.garden) is some(period)
-    and period.owner == loss.owner
-    and period.handovers == loss.handovers
-    and period.revision == revision
+    and period.counts_for(loss, base_revision)
     and period.share >= loss.share()
+}
+
+// It's the present owner's, and is for the base design or one of its minor revisions.
+fn Period.counts_for(self, loss: Loss, base_revision: Int) -> Bool {
+  @owner == loss.owner and @handovers == loss.handovers and @revision >= base_revision
 }
 
 pub fn Period.is_open(self, now: Moment) -> Bool { now < @closes_at }
@@ -400,10 +509,10 @@ pub fn Project.count_comment(edit self, garden: Str, owner: Str, handovers: Int,
   }
 
   if not @takes_comment(garden, owner, handovers, now) { fail Refusal.no_comment_period }
-  period = @periods.get(garden) else panic("the period is open")
+  edit period = @periods.get(garden) else panic("the period is open")
   if period.comments >= max_comments_per_period { fail Refusal.too_many_comments }
 
-  @periods[garden] = Period { ..period, comments: period.comments + 1 }
+  period.comments += 1
 }
 
 // Whoever decides has no stake in the project, has read its latest version, and has waited for

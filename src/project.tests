@@ -31,8 +31,21 @@ fn submitted(losses: List<Loss>) -> Project {
   Project.submit("Mill House", "ann", design(losses), day(0) + period_length)
 }
 
+// The block is a meter from where it was, so it's not a minor revision.
+fn Project.redesigned(self, losses: List<Loss>, height: Length = 10) -> Design {
+  var moved = design(losses, height)
+  moved.blocks[0].x = @design.blocks[0].x + 1
+  moved
+}
+
 fn Project.revise_on(edit self, number: Int, losses: List<Loss>, height: Length = 10) {
-  @revise(design(losses, height), day(number) + period_length)
+  @revise(@redesigned(losses, height), day(number) + period_length)
+}
+
+// Makes a minor revision.
+fn Project.adjust_on(edit self, number: Int, losses: List<Loss>) {
+  @revise(Design { ..design(losses), blocks: @design.blocks }, day(number) + period_length)
+  expect @is_minor()
 }
 
 // The owners whose periods are open on that day.
@@ -76,7 +89,7 @@ test "a second revision doesn't end the period that the first one opened" {
   expect project.commenters(21) == ["pat"] and project.commenters(22) == []
 }
 
-test "each revision with a significant loss is commented on afresh" {
+test "each new base design with a significant loss is commented on afresh" {
   var project = submitted([loss("olga", 50)])
   project.revise_on(30, [loss("olga", 40)])
   expect project.commenters(50) == ["olga"]
@@ -84,7 +97,7 @@ test "each revision with a significant loss is commented on afresh" {
 
 test "a period isn't cut short when the office shortens new ones" {
   var project = submitted([loss("olga", 50)])
-  project.revise(design([loss("olga", 40)]), day(2))
+  project.revise(project.redesigned([loss("olga", 40)]), day(2))
   expect project.commenters(20) == ["olga"]
 }
 
@@ -178,7 +191,7 @@ test "a garden's new owner gets a period of their own" {
 test "so does one who has it back, however little the design takes" {
   first = loss("olga", each(1, 50))
   var project = submitted([first])
-  again = design([Loss { ..first, handovers: 2 }])
+  again = project.redesigned([Loss { ..first, handovers: 2 }])
   if each(true, false) {
     project.revise(again, day(50))
   } else {
@@ -220,6 +233,68 @@ test "an owner is asked again about a new or a worse breach, and their neighbor 
     expected: List<Text> = if is_asked { ["olga"] } else { [] }
     expect project.commenters(49) == expected
   }
+}
+
+test "a minor revision leaves a period as it was, open or closed, whatever share it takes" {
+  var project = submitted([loss("olga", 50), loss("pat", 5)])
+  project.count_comment("olga's lawn", "olga", 0, day(1))
+  periods = project.periods
+  project.adjust_on(each(2, 30), each([], [loss("olga", each(10, 50, 60)), loss("pat", 30)]))
+  expect project.periods == periods
+}
+
+test "it still opens one for a garden that gets shade where it had none" {
+  hidden = Loss { ..loss("pat", 5), new_shade: 0 }
+  var project = submitted(each([loss("olga", 50)], [loss("olga", 50), hidden]))
+  project.adjust_on(30, [loss("olga", 50), loss("pat", 1)])
+  expect project.commenters(50) == ["pat"]
+}
+
+test "and for a significant loss, if its owner has had no period since the base design" {
+  var project = submitted([loss("olga", each(20, 50)), loss("pat", 5)])
+  project.revise_on(30, [loss("olga", 20), loss("pat", 5)])
+  project.adjust_on(31, [loss("olga", 21), loss("pat", 5)])
+  expect project.commenters(51) == ["olga"]
+
+  project.adjust_on(60, [loss("olga", 22), loss("pat", 5)])
+  expect project.commenters(60) == []
+}
+
+test "and for a new owner, if their loss is significant" {
+  first = loss("olga", each(20, 21))
+  var project = submitted([first])
+  project.adjust_on(30, [Loss { ..first, owner: each("olga", "pat"), handovers: 2 }])
+  expect project.is_open_for_comment(day(50)) == first.is_significant()
+}
+
+test "and for a breach that's new to its owner, or worse than they were asked about" {
+  (found, is_asked) = each(
+    (leaving(40, 45), false),
+    (leaving(39, 45), true),
+    (leaving(40, 44), true),
+    (leaving(40, 45, Standard { ..half_in_march, day: "June" }), true),
+  )
+
+  var project = submitted([olgas_loss([leaving(40, 45)])])
+  project.adjust_on(30, [olgas_loss([each(leaving(40, 45), leaving(45, 48), leaving(60, 60))])])
+  project.adjust_on(31, [olgas_loss([found])])
+  expect project.is_open_for_comment(day(50)) == is_asked
+}
+
+test "a breach is known from the last study, if the period didn't record it" {
+  var project = submitted([olgas_loss([leaving(40, 45)])])
+  project.periods["olga's lawn"].standards = []
+  project.adjust_on(30, [olgas_loss([leaving(41, 45)])])
+  expect project.commenters(30) == []
+}
+
+test "in a reassessment, the base design's period counts for a minor one, up to its share" {
+  percent = each(49, 50, 51)
+  var project = submitted([loss("olga", 50)])
+  project.adjust_on(30, [loss("olga", 55)])
+  expect not project.reassess(project.design.study, day(60))
+  expect project.reassess(design([loss("olga", percent)]).study, day(60))
+  expect project.is_minor() and project.is_open_for_comment(day(59)) == (percent == 51)
 }
 
 fn limits(max_height: Length, olgas_percent: Percent) -> Exception {

@@ -312,17 +312,25 @@ fn leaving(with_approvals: district.Cells, alone: district.Cells) -> Design {
 }
 
 test "a new or a worse breach can't go without a period" {
-  (was, is_news) = each(
-    (shading(50), true),
-    (leaving(41, 45), true),
-    (leaving(40, 46), true),
-    (leaving(39, 44), false),
+  worse = Project.submit("Mill House", "ann", leaving(40, 45), day(21))
+  var better = copy worse
+  expect better.reassess(
+    each(shading(50), leaving(41, 45), leaving(40, 46), leaving(41, 46)).study,
+    day(22),
   )
+  expect better.periods == worse.periods
 
-  before = district_with(Project.submit("Mill House", "ann", was, day(21)))
-  same_period = Project.submit("Mill House", "ann", leaving(40, 45), day(21))
-  expect broken_by(before, "ann", day(1), same_period)
-    == if is_news { some(no_full_period) } else { none }
+  expect broken_by(district_with(better), "ann", day(1), worse) == no_full_period
+  expect broken_by(district_with(worse), "ann", day(1), better) is none
+}
+
+test "not even a minor revision reaches a new garden without a period" {
+  slight = Project.submit("Mill House", "ann", shading(1), day(21))
+  var adjusted = copy slight
+  adjusted.revise(shading(2), day(21))
+  expect adjusted.is_minor() and adjusted.periods.is_empty()
+  expect broken_by(district_with(slight), "ann", day(0), adjusted) is none
+  expect broken_by(with_anns_project(), "ann", day(0), adjusted) == no_full_period
 }
 
 const out_of_term = "an approval stands for its term, and no longer"
