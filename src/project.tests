@@ -1,6 +1,9 @@
+import bytes
+import codec
 import ./district { Cells, Standard }
 import ./shapes { Block, Length }
 import ./standards { Finding, Sunlit }
+import ./history
 
 const period_length = 21 * 24h
 
@@ -375,4 +378,24 @@ test "an exception's area holds with the approvals and without, even above what'
   granted.min_sunlit["olga's lawn"] = Map.of_pairs([("March", limit)])
   project.grant(project.heard_by("pam", 22), granted, day(500))
   expect project.has_live_approval(day(22)) == (min(with_approvals, alone) >= limit)
+}
+
+// These rows were written before there were minor revisions. A block of 6.2 m had been revised to
+// 6 m on day 21, which gave Olga a second period.
+const older_project = "iI4OdxLlGd8w/j7tnY655uhiS29sZ2EncyBsYXduhvFVUYqOubO5N9t09hlwFwACRG9sZ2EAHQDA"
+  + "VeVMA8D2+kNhbm5KTWlsbCBIb3VzZYLOt6TroQWfYP9ui634spj7GGQZWAIAABhkgnKG5OngoQwAAK0QQRMbJKAs3zAV"
+  + "YaNvLXorqLO5N9sCGXAXGDxgAERMYXduYEtvbGdhJ3MgbGF3bhnQBxhkRG9sZ2EA4AIC"
+
+const older_action = "wc1Hgc63oQWfYP9ui634spj7GGQZWAIAABhk"
+
+test "an older revision isn't minor, so it's the base design" {
+  action = bytes.read_row<history.Action>(codec.from_base64(older_action) else panic("it's base64"))
+  expect action is some(:revised(redrawing)) and not redrawing.minor
+
+  row = codec.from_base64(older_project) else panic("it's base64")
+  var project = bytes.read_row<Project>(row) else panic("the row is readable")
+  expect project.revision == 2 and not project.is_minor()
+
+  project.revise(design([loss("olga", 60)], height: 5.6), day(42) + period_length)
+  expect project.is_minor() and project.commenters(42) == []
 }
