@@ -1,6 +1,7 @@
 // What every change to a project has to keep to, whichever route makes it. `State.rules` applies
 // these. They call none of Project's methods, so that one slip can't change both.
 import server/saved_state { Tx }
+import ./base_design { BaseDesign }
 import ./district { Garden }
 import ./history { Event }
 import ./project { Approval, Period, Project }
@@ -133,6 +134,31 @@ fn has_new_breach(earlier: [Finding], current: [Finding]) -> Bool {
         or found.after.alone < was.after.alone
     })
   )
+}
+
+// The base design is the latest one that wasn't minor, and a revision is minor just if it's near
+// that. Only a revision changes the blocks, or whether they're minor.
+pub fn keeps_base_design(was: Project?, project: Project) -> Bool {
+  earlier = was else return project.minor_of is none
+  if project.revision == earlier.revision {
+    return project.minor_of == earlier.minor_of and project.design.blocks == earlier.design.blocks
+  }
+
+  base = earlier.minor_of
+    else BaseDesign { revision: earlier.revision, blocks: earlier.design.blocks }
+  if base.admits_as_minor(project.design.blocks) {
+    project.minor_of == base
+  } else {
+    project.minor_of is none
+  }
+}
+
+// A revision is recorded with the blocks that were saved, and says truly whether they're minor.
+pub fn is_true_redrawing(after: State, id: Str, event: Event) -> Bool {
+  :revised(redrawing) = event.action else return true
+  after.projects.get(id) is some(project)
+    and redrawing.blocks == project.design.blocks
+    and redrawing.minor == (project.minor_of is not none)
 }
 
 // An approval lasts until `lapses_at`, or as long as its exception does. Until then the project can

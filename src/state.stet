@@ -273,6 +273,14 @@ pub State is saved_state.Stored {
       tx.keeps_rule("an exception is for its study's gardens, and one term", is_limited)
     proved require kept_limited
 
+    has_true_base = projects.all_changes(before.projects, (_, was, now) => {
+      now is some(project) and procedure.keeps_base_design(was, project)
+    })
+
+    kept_base =
+      tx.keeps_rule("a revision is minor just if it's near the base design", has_true_base)
+    proved require kept_base
+
     is_recorded = history.all_old_rows(before.history, _ => false)
       and projects.all_changes(
         before.projects,
@@ -281,6 +289,13 @@ pub State is saved_state.Stored {
     kept_history =
       tx.keeps_rule("every change to a project is added to its history, for good", is_recorded)
     proved require kept_history
+
+    shows_minor = history.all_changes(before.history, ((id, _), _, now) => {
+      now is some(event) and procedure.is_true_redrawing(after, id, event)
+    })
+
+    kept_minor = tx.keeps_rule("the history says truly which revisions were minor", shows_minor)
+    proved require kept_minor
 
     is_by_owner = history.all_changes(before.history, ((id, _), _, now) => {
       now is some(event) and procedure.is_from_owner(before, tx, id, event)

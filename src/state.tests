@@ -2,7 +2,7 @@
 // would notice if a rule were weakened or removed.
 import settings
 import ./district { Percent, Standard }
-import ./history { Comment }
+import ./history { Comment, Redrawing }
 import ./project { Design, Hearing }
 import ./exception { Exception }
 import ./study { Loss, Study }
@@ -331,6 +331,35 @@ test "not even a minor revision reaches a new garden without a period" {
   expect adjusted.is_minor() and adjusted.periods.is_empty()
   expect broken_by(district_with(slight), "ann", day(0), adjusted) is none
   expect broken_by(with_anns_project(), "ann", day(0), adjusted) == no_full_period
+}
+
+// Ann's project, after revisions to these heights. Its first design is 5 m tall.
+fn revised_to(heights: [shapes.Length]) -> Project {
+  var project = project_of("ann")
+  for height in heights { project.revise(design(Block { ..wall, height }), day(21)) }
+  project
+}
+
+test "a revision is minor just if it's near the base design" {
+  off_base = "a revision is minor just if it's near the base design"
+  before = district_with(revised_to([5.4]))
+  expect broken_by(before, "ann", day(0), revised_to([5.4, each(5.5, 5.8)])) is none
+
+  // These make 5.8 m minor, 5.5 m a base design, and a change of height no revision.
+  expect broken_by(before, "ann", day(0), revised_to([6, 5.8])) == off_base
+  expect broken_by(before, "ann", day(0), revised_to([9, 5.5])) == off_base
+  expect broken_by(before, "ann", day(0), revised_to([5.3])) == off_base
+}
+
+test "the history says truly which revisions were minor" {
+  (height, minor): (shapes.Length, Bool) = (each(5.5, 6), each(true, false))
+  revised = revised_to([height])
+  allowed = is_allowed(with_anns_project(), "ann", 0, state => {
+    action = Action.revised(Redrawing { blocks: revised.design.blocks, minor })
+    state.save_project(saved_state.fake_tx("ann", day(0)), "mill", revised, action)
+  })
+
+  expect allowed == (minor == (height == 5.5))
 }
 
 const out_of_term = "an approval stands for its term, and no longer"
