@@ -4,6 +4,7 @@ import server/store
 import ./base_design { BaseDesign }
 import ./district { Name, Percent }
 import ./exception { Exception }
+import ./procedure
 import ./shapes { Blocks }
 import ./standards { Finding }
 import ./study { Loss, Study }
@@ -153,7 +154,10 @@ spec fn needs_own_period(
   has_had_say = has_period_since(periods, loss, base_revision)
     and (standards.are_breaches_known(periods[loss.garden].standards, loss.standards)
       or any was in earlier.losses {
-        was.garden == loss.garden and standards.are_breaches_known(was.standards, loss.standards)
+        was.garden == loss.garden
+          and was.owner == loss.owner
+          and was.handovers == loss.handovers
+          and standards.are_breaches_known(was.standards, loss.standards)
       })
 
   is_newly_shaded or not (loss.is_acceptable() or has_had_say)
@@ -264,6 +268,9 @@ pub fn Project.revise(edit self, take design: Design, closes_at: Moment) {
       closes_at,
     )
   }
+
+  // So the proof of `State.rules` needn't work this out from the claims above.
+  claim if succeeds { procedure.gives_full_periods(old self, self, closes_at) }
 
   if not @is_undecided() { fail Refusal.wrong_stage }
   if @revision >= max_revisions { fail Refusal.too_many_revisions }
@@ -393,7 +400,25 @@ fn open_owed_periods(
   base_revision: Int,
   closes_at: Moment,
 ) -> Map<Text, Period> {
-  for loss in current.losses {
+  claim lasts_as_long(old periods, result)
+  claim opens_just_needed(earlier, current, old periods, result, base_revision, closes_at)
+  claim opens_only_for(current.losses, old periods, result)
+  claim every garden, period in result {
+    (period.revision == revision and period.closes_at >= closes_at)
+      or (old periods).get(garden) == period
+  }
+
+  for at, loss in current.losses {
+    invariant every i in at..current.losses.size {
+      periods.get(current.losses[i].garden) == (old periods).get(current.losses[i].garden)
+    }
+
+    invariant every i in 0..at {
+      if needs_own_period(earlier, current.losses[i], old periods, base_revision) {
+        has_period(periods, current.losses[i], closes_at)
+      }
+    }
+
     if is_owed_period(earlier, loss, periods, base_revision) {
       open_period(edit periods, loss, revision, closes_at)
     }
@@ -415,8 +440,8 @@ fn is_owed_period(
   if not loss.is_significant() { return false }
 
   period = periods.get(loss.garden) else return true
-  is_breach_known = standards.shows_each_breach(was.standards, loss.standards)
-    or standards.shows_each_breach(period.standards, loss.standards)
+  is_breach_known =
+    affects(earlier, loss) or standards.shows_each_breach(period.standards, loss.standards)
   not (period.counts_for(loss, base_revision) and is_breach_known)
 }
 
