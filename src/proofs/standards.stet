@@ -10,8 +10,10 @@ pub proof fn harmless_breaches_none(design: [Block], site: Site, garden: Garden)
   // It darkens no cell beside the buildings.
   sunlight.nothing_taken_changes_no_cell(garden.plots, site.rays, site.built, design)
 
-  // It takes no more beside the approvals too, so it darkens none there.
+  // It takes no more beside the approvals too.
   sunlight.hides_at_most_its_own(garden.plots, site.rays, site.built, site.approved, design)
+
+  // So it darkens none there.
   sunlight.nothing_taken_changes_no_cell(garden.plots, site.rays, standing, design)
   prove every standard in garden.standards {
     leaves(exactly_needed(garden, standard), design, site, garden, standard)
@@ -104,6 +106,8 @@ proof fn like_sites_leave_same(
   spec close = near.built + near.approved
   spec standing = site.built + site.approved
   sunlight.alike_when_joined(plots, site.rays, near.built, site.built, near.approved, site.approved)
+
+  // Adding the design to both leaves them alike.
   sunlight.alike_when_joined(plots, site.rays, close, standing, design, design)
   alike_on_each_day(near.built + design, site.built + design, site, garden, standard)
 
