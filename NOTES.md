@@ -3,7 +3,7 @@
 ## Open questions
 - The ticket for minor revisions says that one opens no comment period. Rules 4, 5, 10 and 11 promise
   periods that this would take away, and the ticket doesn't name them, so they stand. A minor revision
-  still opens a period for just the gardens that they cover (see "Other rules"). Is that what's wanted?
+  still opens a period for just the gardens that they cover (README.md lists them). Is that what's wanted?
 - Should a minor revision that takes a larger share open a period? It doesn't, if the owner has had one
   for the base design, since rule 5 only asks for that. So if a neighboring building is pulled down, an
   applicant who sends the same blocks again avoids the period that a reassessment would open.
@@ -54,11 +54,9 @@
   reassessed. Its map of cells is always of the district as it is now.
 - A garden is "previously unaffected" if the project's last study didn't list it, even if an earlier
   one did. One that it did list isn't, even if its owner was never told.
-- A minor revision opens a period only where a rule above needs one, and is still shown as minor. That's
-  for a garden that's newly listed, or has new shade where it had none (rule 4). It's for a significant
-  loss whose present owner has had no period for the base design or its minor revisions (rules 5 and 10).
-  And it's for a new or a worse breach, unless the owner's period opened on one as bad (rule 11). Such a
-  period is a full new one, even if another was open. The garden's neighbors get none.
+- A minor revision opens a period only where rule 4, 5, 10 or 11 needs one, as README.md lists. It's
+  still shown as minor. The period is a full new one, even if another was open, and the garden's
+  neighbors get none.
 - A period that opened before there were minor revisions didn't record its breaches, so they're only
   compared with the last study's.
 - The list of projects doesn't show `minor`, just as it doesn't show `revision`.

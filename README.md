@@ -90,12 +90,31 @@ is null if no height would do.
 A design with a significant loss opens a comment period for every affected owner. A revision also
 opens one for any garden that it newly affects, however slightly, or whose `new_shade` was 0 and no
 longer is. The applicant can revise at any time until the project is approved or refused, which
-starts it again from the top.
+starts it again from the top, unless the revision is minor.
 
 A decision names the `version` of the project that was read. If the district has changed the
 project's losses since its study, even just their `days` or `standards`, or one of its gardens has
 changed hands, even there and back, the decision gets 409 `study_outdated`. A reassessment then brings
 the study up to date, and opens any periods that it calls for, as for a new or a worse breach.
+
+### Minor revisions
+A project's *base design* is its latest design that wasn't minor, and a first design never is. A
+revision is *minor* if it has as many blocks as the base design and, taking them in order, no `x`, `y`,
+`width`, `depth` or `height` differs from the base design's by more than 0.5 m. So after a 6.2 m wall,
+5.9 m is minor, but a further cut to 5.6 m isn't, and becomes the base design. A project shows `minor`
+for its present design, and so does each `revised` action in its history. It's false for any design
+that was saved before there were minor revisions.
+
+A minor revision is studied afresh, gets the next `revision` and `version`, and goes back to review. But
+it doesn't start consultation again, even if it takes a larger share. An open period runs to its
+original end, with its `revision` and its count of comments. If none is open, the project is `in_review`
+at once. In a reassessment, a period for the base design counts for its minor revisions too.
+
+No owner loses their say that way, since a minor revision still opens a full period for a garden:
+- that the last study didn't list, or whose `new_shade` was 0 and no longer is
+- whose loss is significant, if its present owner has had no period since the base design was sent
+- with a breach that's new or worse, compared both with the last study and with the one on which its
+  owner's period opened.
 
 ## Routes
 Send the `token` from `/join` or `/login` as a bearer token. Any member can read everything. A list
@@ -157,14 +176,19 @@ The numbers in brackets are those of the rules in NOTES.md.
 **Proved of every change that any route saves,** by `State.rules` and src/procedure.stet:
 - A study that's saved is of the project's own blocks, in the district as it is at that change. So are
   the losses on which a project is decided.
-- A revision or a reassessment opens a period for each garden that the last study didn't list, that
-  has new shade where it had none, that has a new or a worse breach, or that has a new owner. A period
-  opens for the office's full term, and its end never moves earlier. Nothing is decided while one is
-  open [4].
-- A design that takes more than a garden's allowance is decided only after a period for this revision,
-  since whose opening the garden hasn't changed hands [10]. It's approved only within an exception that
-  names the garden and allows that loss and height [5]. That holds with all of the unbuilt approvals
-  standing, and with none of them [8]. Handovers from before they were counted aren't known.
+- A revision or a reassessment opens a period for each garden that the last study didn't list, or that
+  has new shade where it had none [4]. It opens one for a new or a worse breach, and for a new owner. A
+  minor revision is let off those two only if the loss isn't significant, or the owner's period opened on
+  breaches as bad.
+- A period opens for the office's full term, and its end never moves earlier, whatever the revision [15].
+  Nothing is decided while one is open [4].
+- A revision is minor exactly when it's within 0.5 m of the base design, and only one that isn't takes
+  the base design's place [14]. The history records that truly.
+- A design that takes more than a garden's allowance is decided only after a period for its base design
+  or a minor revision of that, since whose opening the garden hasn't changed hands [10]. It's approved
+  only within an exception that names the garden and allows that loss and height [5]. That holds with
+  all of the unbuilt approvals standing, and with none of them [8]. Handovers from before they were
+  counted aren't known.
 - A design that takes a garden below a standard, or further below, is decided only after such a period
   too. It's approved only within an exception that names that garden and day, and allows the area that
   it leaves [11]. That also holds with all of the unbuilt approvals, and with none.
@@ -198,6 +222,7 @@ around it are built.
   exception approves a design that fits it.
 - A revision, a reassessment, a withdrawal and a completion are taken at just the stages that allow
   them, and a revision only up to the quota.
+- A minor revision opens periods in just the three cases above, and leaves every other period as it was.
 
 The proofs take the store's word for its tables and indexes, and for who is signed in. They go by the
 machine's clock, so setting that back can bring a lapsed approval back.
@@ -206,14 +231,15 @@ machine's clock, so setting that back can bring a lapsed approval back.
 - Turning angles into directions, and that the formula for a shadow is no larger than the real one.
   Both are compared with a model that follows each line to the sun.
 - That a route accepts a valid request, passes on the blocks, the version and the limits that were
-  sent, and replies with the right status, figures and notices. src/procedure.tests compares the
-  server with a plain model of the review, through generated steps and restarts.
+  sent, and replies with the right status, figures, `minor` and notices. src/procedure.tests compares
+  the server with a plain model of the review, through generated steps and restarts.
 - Who may ask for a reassessment, that a guest gets nothing, and that a project's map leaves the
   project out of the existing shade.
 - That a map uses the day that's asked for, and that the order of rows and standards never outdates a
   study.
 - Who may try a study. It's proved that a trial or a submission is studied only after that check.
-- That a study which was saved with one share has it for both.
+- That a reassessment opens no more periods than it has to, as when the base design's period counts.
+- That a study which was saved with one share has it for both, and that an older design isn't minor.
 - That a study is made again if the district changes under it, that `district_changed` saves nothing,
   and that a retried request is done once.
 - That one member's studies leave room for another's. It's proved that every study waits for a turn,

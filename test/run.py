@@ -157,6 +157,7 @@ try:
         plots = [{"x": 0, "y": -10, "width": 5, "depth": 5}]
         late = call(office, "POST", "/gardens", {"name": "Late", "owner": olga_id, "plots": plots}, 201)
         project = revising.result()
+    assert project["minor"]
     is_studied = any(period["garden"] == late["id"] for period in project["comment_periods"])
     if not is_studied:  # Then the revision was saved first, and no decision may rest on it.
         review = {"version": project["version"], "decision": "recommend", "reason": "Fine."}
