@@ -59,7 +59,7 @@ fn Loss.is_worse_breach_than(self, was: Loss) -> Bool {
 }
 
 // `base` is the revision of the base design at the time.
-pub data Period { about: Loss, revision: Int, base: Int, closes: Int }
+pub data Period { about: Loss, revision: Int, base: Int, closes: Int, comments: Int = 0 }
 
 // The percent is for each of `lawns`, and the rows are for the standard of each of `sunlit_lawns`.
 pub data Limits {
@@ -307,7 +307,10 @@ pub fn Office.may_comment(self, at: Int, lawn: Lawn, owner: Owner) -> Bool {
     and @hour < period.closes
 }
 
-pub fn Office.comment(self, at: Int, lawn: Lawn, owner: Owner) {
+pub fn Office.comment(edit self, at: Int, lawn: Lawn, owner: Owner) {
   check(@tenures[lawn].owner == owner, "not_owner")
   check(@may_comment(at, lawn, owner), "no_comment_period")
+  edit period = @plans[at].periods[lawn] else panic("the period is open")
+  check(period.comments < 20, "too_many_comments")
+  period.comments += 1
 }

@@ -284,13 +284,7 @@ fn Trial.compare(self) {
   }
 }
 
-test "the server agrees with a plain model of the review" (
-  wishes: [Wish?; 2],
-  first: Walls,
-  second: Walls,
-  steps: [Step; 30],
-) {
-  set_time_limit(120s)
+fn expect_agreement(wishes: [Wish?; 2], first: Walls, second: Walls, steps: [Step]) {
   settings = [
     "OFFICE_NAME=office",
     "OFFICE_PASSWORD=office password",
@@ -308,4 +302,38 @@ test "the server agrees with a plain model of the review" (
       trial.compare()
     }
   })
+}
+
+test "the server agrees with a plain model of the review" (
+  wishes: [Wish?; 2],
+  first: Walls,
+  second: Walls,
+  steps: [Step; 30],
+) {
+  set_time_limit(120s)
+  expect_agreement(wishes, first, second, steps)
+}
+
+test "they agree that an owner runs out of comments, even across a minor revision" {
+  comment = Step {
+    kind: :comment,
+    follows_on: false,
+    is_for_latest: false,
+    walls: [0, 0],
+    nudges: [0, 0],
+    is_slight: false,
+    lawn: 1,
+    owner: :pat,
+    max_height: 0,
+    max_tenths_lost: 0,
+    names_both_lawns: false,
+    sunlit_lawns: :breached,
+    max_dark_rows: 0,
+    lapses_in: none,
+    wish: none,
+  }
+
+  var steps = List.filled(21, comment)
+  steps.insert(10, Step { ..comment, kind: :adjust })
+  expect_agreement([none, none], [0, 10], [0, 0], steps)
 }
