@@ -87,10 +87,10 @@ is null if no height would do.
 | `approved` | It counts as existing shade until the office records it as built, or it lapses or is withdrawn |
 | `built`, `lapsed`, `refused`, `withdrawn` | Nothing |
 
-A design with a significant loss opens a comment period for every affected owner. A revision also
-opens one for any garden that it newly affects, however slightly, or whose `new_shade` was 0 and no
-longer is. The applicant can revise at any time until the project is approved or refused, which
-starts it again from the top, unless the revision is minor.
+Unless it's a minor revision, a design with a significant loss opens a comment period for every affected
+owner. Any revision opens one for a garden that it newly affects, however slightly, or whose `new_shade`
+was 0 and no longer is. The applicant can revise at any time until the project is approved or refused,
+which starts it again from the top, unless the revision is minor.
 
 A decision names the `version` of the project that was read. If the district has changed the
 project's losses since its study, even just their `days` or `standards`, or one of its gardens has
@@ -108,13 +108,17 @@ that was saved before there were minor revisions.
 A minor revision is studied afresh, gets the next `revision` and `version`, and goes back to review. But
 it doesn't start consultation again, even if it takes a larger share. An open period runs to its
 original end, with its `revision` and its count of comments. If none is open, the project is `in_review`
-at once. In a reassessment, a period for the base design counts for its minor revisions too.
+at once. In a reassessment, a period for the base design counts for its minor revisions too, up to the
+share that it opened on.
 
-No owner loses their say that way, since a minor revision still opens a full period for a garden:
+A minor revision still opens a full period for a garden:
 - that the last study didn't list, or whose `new_shade` was 0 and no longer is
 - whose loss is significant, if its present owner has had no period since the base design was sent
 - with a breach that's new or worse, compared both with the last study and with the one on which its
   owner's period opened.
+
+No other owner gets one. So an owner whose loss isn't significant may never be asked, even if they're a
+new owner, or the design goes to the panel over another garden.
 
 ## Routes
 Send the `token` from `/join` or `/login` as a bearer token. Any member can read everything. A list
@@ -177,24 +181,24 @@ The numbers in brackets are those of the rules in NOTES.md.
 - A study that's saved is of the project's own blocks, in the district as it is at that change. So are
   the losses on which a project is decided.
 - A revision or a reassessment opens a period for each garden that the last study didn't list, or that
-  has new shade where it had none [4]. It opens one for a new or a worse breach, and for a new owner. A
-  minor revision is let off those two only if the loss isn't significant, or the owner's period opened on
-  breaches as bad.
+  has new shade where it had none [4].
+- It opens one for an affected garden's new owner, unless it's a minor revision and their loss isn't
+  significant.
+- It opens one for a new or a worse breach, unless it's a minor revision and the owner's period is on
+  record as having opened on breaches as bad.
 - A period opens for the office's full term, and its end never moves earlier, whatever the revision [15].
   Nothing is decided while one is open [4].
 - A revision is minor exactly when it's within 0.5 m of the base design, and only one that isn't takes
-  the base design's place [14]. The history records that truly.
-- A design that takes more than a garden's allowance is decided only after a period for its base design
-  or a minor revision of that, since whose opening the garden hasn't changed hands [10]. It's approved
-  only within an exception that names the garden and allows that loss and height [5]. That holds with
-  all of the unbuilt approvals standing, and with none of them [8]. Handovers from before they were
-  counted aren't known.
+  the base design's place [14]. Each `revised` action in the history says truly whether it was minor.
+- A design that takes more than a garden's allowance is decided only after the present owner has had a
+  whole period, and has kept the garden since [10]. It's approved only within an exception that names
+  the garden and allows that loss and height [5, 8].
 - A design that takes a garden below a standard, or further below, is decided only after such a period
   too. It's approved only within an exception that names that garden and day, and allows the area that
-  it leaves [11]. That also holds with all of the unbuilt approvals, and with none.
+  it leaves [11].
 - No change leaves a standard without its day and its minutes in the sun table.
 - Only a reviewer returns or recommends, and only the panel grants or refuses. Neither is the
-  applicant or an affected owner [7], and the panel's member isn't whoever recommended the design.
+  applicant or an affected owner [7], and the panel's member isn't whoever sent it to the panel.
 - An exception is granted only for gardens that the project's study lists [9], for standards that it
   shows, and for at most one approval term.
 - An approval is for the office's term, or for its exception's. Until it lapses, the only changes are
@@ -209,9 +213,13 @@ The numbers in brackets are those of the rules in NOTES.md.
 Each change is checked against those rules as it's saved too, except that no study is made again, and
 no new period is compared with its garden.
 
-Rules 5, 7, 8, 10 and 11 go by the district on the day that a design is decided. It can still come to
-take more light or sunlit area if a building is pulled down or put up, or if just some of the approvals
-around it are built.
+Rules 5, 7, 8, 10 and 11 hold with all of the unbuilt approvals standing, and with none, but they have
+these gaps:
+- They go by the district on the day that a design is decided. It can still come to take more light or
+  sunlit area if a building is pulled down or put up, or if just some of the approvals are built.
+- The owner's period may have been for the base design, or for any minor revision of it. The design
+  that's decided can take a much larger share than the one that they were asked about.
+- A change of owner from before the service counted them is missed if the garden was handed back.
 
 **Proved to be accepted,** by the functions that the routes call:
 - An owner with an open period on an undecided project can comment, up to the quota, and the comment
@@ -222,14 +230,19 @@ around it are built.
   exception approves a design that fits it.
 - A revision, a reassessment, a withdrawal and a completion are taken at just the stages that allow
   them, and a revision only up to the quota.
-- A minor revision opens periods in just the three cases above, and leaves every other period as it was.
+- A minor revision opens periods in just the three cases under "Minor revisions", and leaves every other
+  period as it was.
 
 The proofs take the store's word for its tables and indexes, and for who is signed in. They go by the
-machine's clock, so setting that back can bring a lapsed approval back.
+machine's clock, so setting that back can bring a lapsed approval back. They say nothing about speed.
+Each submission, revision, reassessment and decision makes a study, and fails if that needs over 30 s.
 
 **Only tested:**
 - Turning angles into directions, and that the formula for a shadow is no larger than the real one.
   Both are compared with a model that follows each line to the sun.
+- That a study takes each row's minutes and day from the sun table as they were given.
+- That a period keeps a true record of the share and the breaches that it opened on.
+- That the history names each action rightly, as when a revision is recorded as `revised`.
 - That a route accepts a valid request, passes on the blocks, the version and the limits that were
   sent, and replies with the right status, figures, `minor` and notices. src/procedure.tests compares
   the server with a plain model of the review, through generated steps and restarts.
@@ -237,7 +250,8 @@ machine's clock, so setting that back can bring a lapsed approval back.
   project out of the existing shade.
 - That a map uses the day that's asked for, and that the order of rows and standards never outdates a
   study.
-- Who may try a study. It's proved that a trial or a submission is studied only after that check.
+- Who may try a study. It's proved that a trial or a submission is studied only after that check. A
+  revision is studied before its sender is checked, so any member can cause that work.
 - That a reassessment opens no more periods than it has to, as when the base design's period counts.
 - That a study which was saved with one share has it for both, and that an older design isn't minor.
 - That a study is made again if the district changes under it, that `district_changed` saves nothing,
