@@ -68,3 +68,68 @@ README.md or NOTES.md allows each of these, and I saw each happen. A wall is as 
   stop the server refuses that journal, and after a kill it starts and logs what it cut off.
 - Data from three earlier builds (4a77f3f, bf5597c and bb756dd), with projects at six stages. It opens
   with the same figures and history, and the projects can be taken on from there.
+
+## 2027-01-09, at 7724666
+A second review of the same code, which looked where the first didn't. One more bug, which is slowness
+again, on other input. I saw no wrong figure, panic or lost data.
+
+### Bug: in a large city, no building can be proposed beside an allotment site
+**Input.** NOTES.md sets no limit on the number of buildings or gardens. There are no days, standards or
+approvals, and each garden is one small plot.
+- The sun table is test/run.py's `sun_table()`.
+- The city is 16 km across, with 159,970 houses, registered 50 to a building. Each is 25 by 25 and 20
+  high, at every x and y in `range(-8000, 8000, 40)`, except where -40 < x < 200 and -120 < y < 130.
+- That gap has 200 allotments, each a garden of 10 by 12 at (10 i, 12 j), for i below 20 and j below 10.
+- Ann submits one block at (50, -60), 50 by 50 and 100 high.
+
+**The right answer** is 201 within a few seconds, with 200 losses and a `suggested_height` of 7.03. That
+takes 0.9 s with just the houses of `range(-1000, 1000, 40)`. It also takes 0.9 s to study the block in
+the whole city, if the same ground is one garden of 200 by 120. README.md warns only of long, thin plots.
+
+**What it did.** The submission ran for 30 s and got 503 `unavailable`, and a trial study got 504. A block
+only 15 m high (60 by 20, at (50, -30)) got 503 too.
+
+Smaller cities are slow, though the houses that they add change no figure:
+
+| Houses | 2,470 | 9,970 | 39,970 | 89,970 | 122,470 |
+|-|-|-|-|-|-|
+| Submission | 0.9 s | 2.3 s | 7.5 s | 21 s | 27 s |
+
+At the last size, a project from before the city was entered got 503 for its review, its reassessment
+and its revision. With 800 allotments, the block takes 10 s among only 10,000 houses.
+
+### For the owner to decide
+No document rules these out, and I saw each happen. A wall is as in TICKET.md's cases.
+1. **The office's account can't be secured once its password leaks.** No route changes a password. After
+   a restart with a new `OFFICE_PASSWORD`, only the old one works. A new `OFFICE_NAME` adds a second
+   office, which got 200 and `"role": "member"` for making the first a plain member. The first then
+   deleted a garden. `GET /me` shows an office's role as `member` all along.
+2. **An exception outlasts the garden that it was granted for.** The panel allowed a loss of 10%, and 40
+   sunlit cells of a garden's 100, which left a 7 m wall `over_limits`. The office then redrew the garden
+   as 100 by 10, so its standard needed 500 cells. A revision 100 m wide and 9 m high left 100, a tenth
+   of the garden. After the owner's period, a recommendation approved it without the panel. Likewise, a
+   new owner's objection never reached the panel, since the revision fitted the limits from before.
+3. **A mistaken decision can't be corrected.** The panel got 409 `wrong_stage` for a second exception on
+   an `over_limits` project, and for refusing an approved one. Only the applicant can withdraw an
+   approval, so one given in error counts as shade for its whole term.
+4. **Someone who has lost the applicant's role can use up the disk.** A plain member's reassessment of
+   their own project changes nothing, but its reply is stored if it has a new `Idempotency-Key`. With 50
+   gardens and 12 days, 3,000 of them added 264 MB in 9 s, and nothing to the history. The library allows
+   100,000 keys a day, which would be about 9 GB. Comments still worked, but I didn't fill the disk.
+5. **The office's routine work can stop submissions anywhere.** While it added a building 127 km away
+   each second, test/run.py's towers got 409 `district_changed`, which NOTES.md allows.
+6. **A removed garden's period still holds a project up.** After the removal and a reassessment, the study
+   listed no garden and nobody could comment, but a recommendation got 409 `comments_open`.
+
+### What else I tried, and found right
+- A design that shades 8,000 gardens of 300 owners, each with four standards, from submission to
+  exception. No step took over 1.4 s, with no buildings nearby.
+- Notices and the filter by status, with one open project behind 12,000 others, and the 1,001st project.
+- Sixteen applicants' studies at once beside steady reads, 30 of one member's, and 30 callers who hung
+  up. With 48 applicants at once, a few got 503. Of 40 comments at once, just 20 were taken.
+- A logout, a loss of role and a withdrawal, each during a study. Each stopped the write.
+- A journal that couldn't grow (507, and then recovery with nothing lost), and two servers on one folder.
+- Repeated JSON keys, odd comments, days' names in a map's query, the settings, and README.md's example.
+- Nine 10-hectare parks with four standards each, registered from near to far and from far to near.
+
+I didn't try setting the clock back, or a handover from before handovers were counted.
