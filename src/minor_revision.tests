@@ -1,7 +1,7 @@
 // Takes the real server through minor revisions of a wall beside Olga's lawn.
 import json
 import tasks
-import server/scenarios { Reply, day, kill, move_clock, start }
+import server/scenarios { Reply, TestClient, day, kill, move_clock, start }
 import ./scenes { District, design, lawn, log_in, with_server }
 import ./shapes { Block, Length }
 
@@ -160,9 +160,92 @@ test "a returned design that's sent again is minor" {
   })
 }
 
-test "a minor revision may take a larger share without a new period" {
+// The same case, with everyone logged in again, since a session doesn't last for two periods.
+fn Case.refreshed(self) -> Case {
+  Case { ..self, district: District { ..@district, ann: log_in("ann"), olga: log_in("olga") } }
+}
+
+test "a minor revision opens a period for a larger share than its owner was asked about" {
   after_comment(case => {
-    expect summary(case.revise([wall(6.7)])) == ("in_review", true, "70.00")
+    expect summary(case.revise([wall(6.7)])) == ("commenting", true, "70.00")
+    case.expect_full_period(revision: 2)
+
+    later = case.refreshed()
+    periods = later.shown().json_at("comment_periods")
+    expect summary(later.revise([wall(5.7)])) == ("in_review", true, "60.00")
+    expect summary(later.revise([wall(6.6)])) == ("in_review", true, "70.00")
+    expect later.shown().json_at("comment_periods") == periods
+  })
+}
+
+test "so do the same blocks, once the building that they hid behind has gone" {
+  with_server(() => {
+    district = scenes.set_up_district()
+    neighbor = scenes.create(district.office, "/buildings", scenes.named([wall(7)]))
+    case = Case { district, path: district.submit([wall(8)]) }
+    expect summary(case.shown()) == ("commenting", false, "33.34")
+    move_clock(day * 21)
+
+    expect district.office.delete("/buildings/{neighbor}").status() == 204
+    expect summary(case.revise([wall(8)])) == ("commenting", true, "80.00")
+    expect district.olga.get("/notices").int_at("items.size") == 1
+    refused = case.recommend()
+    expect refused.status() == 409 and refused.text_at("error") == "comments_open"
+  })
+}
+
+// It takes 20% of Pat's lawn.
+const shed = Block { ..wall(2), x: 20 }
+
+// The revision that each of a project's periods is for.
+fn revisions_asked(project: Reply) -> List<Int> {
+  count = project.int_at("comment_periods.size")
+  List.filled_by(count, i => project.int_at("comment_periods.{i}.revision"))
+}
+
+fn Case.comment_on_pats_lawn(self, owner: TestClient) -> Reply {
+  body = json.object().put("garden", @district.pats_lawn).put("text", "Our roses!")
+  owner.post("{@path}/comments", body.finish())
+}
+
+test "the neighbors are asked too, when a minor revision makes a loss significant" {
+  with_server(() => {
+    district = scenes.set_up_district()
+    case = Case { district, path: district.submit([wall(2.4), shed]) }
+    expect summary(case.shown()) == ("in_review", false, "20.00")
+    expect revisions_asked(case.revise([wall(2.3), shed])) == []
+
+    revised = case.revise([wall(2.6), shed])
+    expect summary(revised) == ("commenting", true, "30.00")
+    expect revisions_asked(revised) == [3, 3]
+    expect case.comment_on_pats_lawn(district.pat).status() == 200
+    case.expect_full_period(revision: 3)
+  })
+}
+
+test "a new owner with a small loss gets a period, and their neighbor's stays as it was" {
+  with_server(() => {
+    (district, cy) = (scenes.set_up_district(), scenes.sign_up("cy"))
+    case = Case { district, path: district.submit([wall(6.2), shed]) }
+    olgas_period = case.shown().json_at("comment_periods.0")
+    move_clock(day * 5)
+    expect district.office.put("/gardens/{district.pats_lawn}", lawn(cy, 20)).status() == 200
+
+    revised = case.revise([wall(6.2), shed])
+    expect revisions_asked(revised) == [1, 2]
+    expect revised.json_at("comment_periods.0") == olgas_period
+    move_clock(day * 21 - 1m)
+    expect case.comment_on_pats_lawn(cy).status() == 200
+  })
+}
+
+test "a new owner gets a period even if the design passes" {
+  with_wall(1.2, case => {
+    district = case.district
+    expect district.office.put("/gardens/{district.olgas_lawn}", lawn(district.pat, 0)).status()
+      == 200
+    expect summary(case.revise([wall(1.2)])) == ("commenting", true, "10.00")
+    expect district.pat.get("/notices").int_at("items.0.comment_periods.0.revision") == 2
   })
 }
 
