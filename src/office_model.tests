@@ -152,16 +152,19 @@ fn Plan.restart(edit self, losses: List<Loss>, hour: Int) {
   }
 }
 
-// Takes up the study of a minor revision, which opens a period only to keep a rule.
+// Takes up the study of a minor revision, which opens a period only for an owner who's owed one.
 fn Plan.carry_on(edit self, losses: List<Loss>, hour: Int) {
   earlier = replace(edit @losses, losses)
   @status = :in_review
   for loss in losses {
     was = earlier.first_where(it => it.lawn == loss.lawn)
-    if was is some(last) and (last.beside_all.taken > 0 or loss.beside_all.taken == 0) {
-      if not loss.is_significant() { continue }
+    if was is some(last)
+        and (last.beside_all.taken > 0 or loss.beside_all.taken == 0)
+        and last.tenure == loss.tenure {
+      if @passes() { continue }
       if @periods[loss.lawn] is some(period)
           and (period.about.tenure, period.base) == (loss.tenure, @base)
+          and loss.share() <= period.about.share()
           and not (loss.is_worse_breach_than(last) and loss.is_worse_breach_than(period.about)) {
         continue
       }

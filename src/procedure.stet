@@ -29,14 +29,18 @@ pub spec fn has_true_study(before: State, at: Moment, was: Project?, project: Pr
   }
 }
 
-// A period opens for whoever owns the garden at that moment. So if the garden's count of handovers
-// still matches a period's, that owner has had it throughout.
+// A period opens for whoever owns the garden at that moment, on the share that the study shows. So
+// if the garden's count of handovers still matches a period's, that owner has had it throughout.
 pub spec fn asks_present_owners(before: State, was: Project?, project: Project) -> Bool {
   every id, period in project.periods {
     (was is some(earlier)
         and earlier.periods.get(id) is some(old_period)
         and is_same_period(old_period, period))
-      or (before.gardens.row(id) is some(garden) and is_owners(period, garden))
+      or (before.gardens.row(id) is some(garden)
+        and is_owners(period, garden)
+        and any loss in project.design.study.losses {
+          loss.garden == id and loss.share() == period.share
+        })
   }
 }
 
@@ -75,7 +79,7 @@ pub fn is_fairly_decided(before: State, tx: Tx, was: Project?, project: Project)
 
 // A period that opens lasts until `closes_at` or later, and none is ever cut short. A garden that's
 // newly listed, has a new owner, has new shade where it had none, or has a new or a worse breach,
-// always gets one. The only exceptions are for a minor revision.
+// always gets one. The only exception is for a breach that a minor revision brings back.
 pub fn gives_full_periods(was: Project?, project: Project, closes_at: Moment) -> Bool {
   earlier = was else return project.periods.all((_, period) => period.closes_at >= closes_at)
 
@@ -98,9 +102,9 @@ pub fn gives_full_periods(was: Project?, project: Project, closes_at: Moment) ->
           and old_loss.owner == loss.owner
           and old_loss.handovers == loss.handovers
           and (old_loss.new_shade > 0 or loss.new_shade == 0)
-          and not has_new_breach(old_loss.standards, loss.standards)
+          and (not has_new_breach(old_loss.standards, loss.standards)
+            or (is_minor_revision and opened_on_each_breach(earlier, loss)))
       )
-        or (is_minor_revision and is_excused_as_minor(earlier, loss))
         or (project.periods.get(loss.garden) is some(period)
           and period.owner == loss.owner
           and period.handovers == loss.handovers
@@ -110,17 +114,11 @@ pub fn gives_full_periods(was: Project?, project: Project, closes_at: Moment) ->
   is_none_cut_short and is_each_new_one_full and is_each_owner_told
 }
 
-// The garden was in the design's shade already. Either its loss isn't significant, or its owner's
-// period opened on each of these breaches.
-fn is_excused_as_minor(earlier: Project, loss: Loss) -> Bool {
-  earlier.design.study.losses.any(old_loss => {
-    old_loss.garden == loss.garden and (old_loss.new_shade > 0 or loss.new_shade == 0)
-  })
-    and (not loss.is_significant()
-      or (earlier.periods.get(loss.garden) is some(period)
-        and period.owner == loss.owner
-        and period.handovers == loss.handovers
-        and not has_new_breach(period.standards, loss.standards)))
+fn opened_on_each_breach(earlier: Project, loss: Loss) -> Bool {
+  earlier.periods.get(loss.garden) is some(period)
+    and period.owner == loss.owner
+    and period.handovers == loss.handovers
+    and not has_new_breach(period.standards, loss.standards)
 }
 
 fn has_new_breach(earlier: [Finding], current: [Finding]) -> Bool {
@@ -134,6 +132,28 @@ fn has_new_breach(earlier: [Finding], current: [Finding]) -> Bool {
         or found.after.alone < was.after.alone
     })
   )
+}
+
+// No change leaves an owner unasked about what a significant design takes. A project that was saved
+// like that before there was this rule may stay so until its next version.
+pub fn passes_no_owner_over(was: Project?, project: Project) -> Bool {
+  has_asked_everyone(project)
+    or (was is some(earlier)
+      and earlier.version == project.version
+      and not has_asked_everyone(earlier))
+}
+
+// If any loss is significant, each affected owner's latest period is for the base design or one of
+// its minor revisions, and opened on so large a share.
+fn has_asked_everyone(project: Project) -> Bool {
+  losses = project.design.study.losses
+  not losses.any(loss => loss.is_significant()) or losses.all(loss => {
+    project.periods.get(loss.garden) is some(period)
+      and period.owner == loss.owner
+      and period.handovers == loss.handovers
+      and period.revision >= (project.minor_of?.revision else project.revision)
+      and period.share >= loss.share()
+  })
 }
 
 // The base design is the latest one that wasn't minor, and a revision is minor just if it's near
@@ -259,6 +279,20 @@ spec fn keeps_every_standard(before: State, tx: Tx, was: Project?, project: Proj
   }
 }
 
+// A design that takes more than any garden's allowance, or breaches any standard, is decided only
+// once every owner who loses light has had a period on a share at least as large as theirs.
+spec fn takes_only_what_was_asked(before: State, tx: Tx, was: Project?, project: Project) -> Bool {
+  if was is some(earlier) and is_decision(earlier, project) {
+    blocks = project.design.blocks
+    before.site(tx.now) returns site
+      and (study.spares_all(blocks, site) or every (id, garden) in site.gardens {
+        study.takes_nothing(blocks, site, garden)
+          or (has_had_period(project, tx.now, id, garden)
+            and study.takes_at_most(project.periods[id].share, blocks, site, garden))
+      })
+  }
+}
+
 spec fn has_had_period(project: Project, now: Moment, id: Str, garden: Garden) -> Bool {
   project.periods.get(id) is some(period)
     and is_owners(period, garden)
@@ -273,10 +307,16 @@ spec fn is_excepted(project: Project, site: Site, id: Str, garden: Garden) -> Bo
     and every block in project.design.blocks { block.height <= granted.max_height }
 }
 
-// `State.rules` proves both of these conditions of every change.
+// `State.rules` proves each of these conditions of every change.
 pub proof fn rules_protect_owners(before: State, tx: Tx, was: Project?, project: Project) {
   require has_true_study(before, tx.now, was, project)
   require is_fairly_decided(before, tx, was, project)
+  require passes_no_owner_over(was, project)
   claim wrongs_no_owner(before, tx, was, project)
   claim keeps_every_standard(before, tx, was, project)
+
+  // The condition is only false of an older project that hasn't had a new version since.
+  claim if was is some(earlier) and has_asked_everyone(earlier) {
+    takes_only_what_was_asked(before, tx, was, project)
+  }
 }

@@ -257,6 +257,14 @@ pub State is saved_state.Stored {
     kept_periods = tx.keeps_rule("owners get their comment periods in full", has_periods)
     proved require kept_periods
 
+    is_everyone_asked = projects.all_changes(before.projects, (_, was, now) => {
+      now is some(project) and procedure.passes_no_owner_over(was, project)
+    })
+
+    kept_asked =
+      tx.keeps_rule("owners are asked about all that a significant design takes", is_everyone_asked)
+    proved require kept_asked
+
     lapses_at = tx.now + terms.current().approval_term
     is_in_term = projects.all_changes(before.projects, (id, was, now) => {
       now is some(project) and procedure.keeps_approval(after, tx, id, was, project, lapses_at)

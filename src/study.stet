@@ -252,7 +252,7 @@ spec fn spares(design: [Block], site: Site, garden: Garden) -> Bool {
     and standards.breaches_none(design, site, garden)
 }
 
-spec fn spares_all(design: [Block], site: Site) -> Bool {
+pub spec fn spares_all(design: [Block], site: Site) -> Bool {
   every entry in site.gardens { spares(design, site, entry.1) }
 }
 
