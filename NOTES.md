@@ -1,13 +1,5 @@
 # Notes
 
-## Open questions
-- The ticket for minor revisions says that one opens no comment period. Rules 4, 5, 10 and 11 promise
-  periods that this would take away, and the ticket doesn't name them, so they stand. A minor revision
-  still opens a period for just the gardens that they cover (README.md lists them). Is that what's wanted?
-- Should a minor revision that takes a larger share open a period? It doesn't, if the owner has had one
-  for the base design, since rule 5 only asks for that. So if a neighboring building is pulled down, an
-  applicant who sends the same blocks again avoids the period that a reassessment would open.
-
 ## Rules that must always hold
 1. A patch of my garden that several buildings shade at once loses that time only once.
 2. I'm never blamed for shade that's already there. A building's is in neither of my shares, and an
@@ -31,6 +23,9 @@
 13. A garden with no standard passes or fails by its allowance alone.
 14. Small steps never add up: a design that's shown as minor is within 0.5 m of its base design.
 15. A minor revision never cuts my open comment period short.
+16. A design with a significant loss is never decided on a larger share of my garden than I was asked
+    about. A project from before this rule comes under it at its next revision, or reassessment that
+    changes a figure.
 
 ## Other rules
 - A design is judged with all of the unbuilt approvals standing and with none, and never with some.
@@ -54,9 +49,8 @@
   reassessed. Its map of cells is always of the district as it is now.
 - A garden is "previously unaffected" if the project's last study didn't list it, even if an earlier
   one did. One that it did list isn't, even if its owner was never told.
-- A minor revision opens a period only where rule 4, 5, 10 or 11 needs one, as README.md lists. It's
-  still shown as minor. The period is a full new one, even if another was open, and the garden's
-  neighbors get none.
+- A minor revision opens a period only in the cases that README.md lists. It's still shown as minor, and
+  the period is a full new one, even if another was open.
 - A period that opened before there were minor revisions didn't record its breaches, so they're only
   compared with the last study's.
 - The list of projects doesn't show `minor`, just as it doesn't show `revision`.
@@ -71,8 +65,7 @@
   table's rows, or of a garden's standards.
 - Every change of a garden's owner makes a new owner, even a change back. Their period starts at the
   next reassessment or revision. Until then, nothing is decided on a project that lists the garden, and
-  they can't comment in a period from before. Saving a garden with its present owner is no handover. If
-  the revision is minor and their loss isn't significant, it goes on to review with no period for them.
+  they can't comment in a period from before. Saving a garden with its present owner is no handover.
 - A design can't be returned until its periods have closed, and an owner can't close one early.
 - Owners find their periods at `GET /notices`. No mail is sent. A former owner can't comment.
 - Every approval needs a reviewer. The panel decides outside this service, and one member records it.

@@ -106,19 +106,19 @@ for its present design, and so does each `revised` action in its history. It's f
 that was saved before there were minor revisions.
 
 A minor revision is studied afresh, gets the next `revision` and `version`, and goes back to review. But
-it doesn't start consultation again, even if it takes a larger share. An open period runs to its
-original end, with its `revision` and its count of comments. If none is open, the project is `in_review`
-at once. In a reassessment, a period for the base design counts for its minor revisions too, up to the
-share that it opened on.
+it doesn't start consultation again. An open period runs to its original end, with its `revision` and
+its count of comments. If none is open, the project is `in_review` at once. A period for the base design
+counts for its minor revisions too, up to the share that it opened on, and so it does in a reassessment.
 
-A minor revision still opens a full period for a garden:
+A minor revision still opens a full period for a listed garden:
 - that the last study didn't list, or whose `new_shade` was 0 and no longer is
-- whose loss is significant, if its present owner has had no period since the base design was sent
+- that has a new owner since the last study
+- whose present owner's latest period wasn't for the base design, or one of its minor revisions, at so
+  large a share, if any garden's loss is significant
 - with a breach that's new or worse, compared both with the last study and with the one on which its
   owner's period opened.
 
-No other owner gets one. So an owner whose loss isn't significant may never be asked, even if they're a
-new owner, or the design goes to the panel over another garden.
+No other owner gets one. So lowering a block by a minor amount, in an unchanged district, opens none.
 
 ## Routes
 Send the `token` from `/join` or `/login` as a bearer token. Any member can read everything. A list
@@ -182,8 +182,7 @@ The numbers in brackets are those of the rules in NOTES.md.
   the losses on which a project is decided.
 - A revision or a reassessment opens a period for each garden that the last study didn't list, or that
   has new shade where it had none [4].
-- It opens one for an affected garden's new owner, unless it's a minor revision and their loss isn't
-  significant.
+- It opens one for an affected garden's new owner.
 - It opens one for a new or a worse breach, unless it's a minor revision and the owner's period is on
   record as having opened on breaches as bad.
 - A period opens for the office's full term, and its end never moves earlier, whatever the revision [15].
@@ -196,6 +195,9 @@ The numbers in brackets are those of the rules in NOTES.md.
 - A design that takes a garden below a standard, or further below, is decided only after such a period
   too. It's approved only within an exception that names that garden and day, and allows the area that
   it leaves [11].
+- A design with a significant loss is decided only after every owner who loses light has had a whole
+  period, on a share at least as large as it takes [16]. That leaves out a project that had passed an
+  owner over before there was this rule, until its next version.
 - No change leaves a standard without its day and its minutes in the sun table.
 - Only a reviewer returns or recommends, and only the panel grants or refuses. Neither is the
   applicant or an affected owner [7], and the panel's member isn't whoever sent it to the panel.
@@ -211,14 +213,14 @@ The numbers in brackets are those of the rules in NOTES.md.
   theirs.
 
 Each change is checked against those rules as it's saved too, except that no study is made again, and
-no new period is compared with its garden.
+no new period is compared with its garden or its loss.
 
-Rules 5, 7, 8, 10 and 11 hold with all of the unbuilt approvals standing, and with none, but they have
+Rules 5, 7, 8, 10, 11 and 16 hold with all of the unbuilt approvals standing, and with none, but they have
 these gaps:
 - They go by the district on the day that a design is decided. It can still come to take more light or
   sunlit area if a building is pulled down or put up, or if just some of the approvals are built.
 - The owner's period may have been for the base design, or for any minor revision of it. The design
-  that's decided can take a much larger share than the one that they were asked about.
+  that's decided can shade other cells than the one that they were asked about.
 - A change of owner from before the service counted them is missed if the garden was handed back.
 
 **Proved to be accepted,** by the functions that the routes call:
@@ -230,7 +232,7 @@ these gaps:
   exception approves a design that fits it.
 - A revision, a reassessment, a withdrawal and a completion are taken at just the stages that allow
   them, and a revision only up to the quota.
-- A minor revision opens periods in just the three cases under "Minor revisions", and leaves every other
+- A minor revision opens periods in just the four cases under "Minor revisions", and leaves every other
   period as it was.
 
 The proofs take the store's word for its tables and indexes, and for who is signed in. They go by the
@@ -241,7 +243,7 @@ Each submission, revision, reassessment and decision makes a study, and fails if
 - Turning angles into directions, and that the formula for a shadow is no larger than the real one.
   Both are compared with a model that follows each line to the sun.
 - That a study takes each row's minutes and day from the sun table as they were given.
-- That a period keeps a true record of the share and the breaches that it opened on.
+- That a period keeps a true record of the breaches that it opened on.
 - That the history names each action rightly, as when a revision is recorded as `revised`.
 - That a route accepts a valid request, passes on the blocks, the version and the limits that were
   sent, and replies with the right status, figures, `minor` and notices. src/procedure.tests compares

@@ -60,6 +60,7 @@ pub type Project {
     or @design.study.passes()
     or every loss in @design.study.losses { was_asked(@periods, loss, @revision) }
   // If a minor design has one, that garden's owner has been given a period since the base design.
+  // `State.rules` asks for more, which older projects may not have.
   claim if @minor_of is some(base) {
     every loss in @design.study.losses {
       loss.is_acceptable() or has_period_since(@periods, loss, base.revision)
@@ -139,28 +140,30 @@ spec fn tells_newly_affected(
   }
 }
 
-// Even a minor revision can't go without this owner's period: it brings shade to a garden that had
-// none, or its loss is significant and they haven't been asked about this building or this breach.
+// Even a minor revision can't go without this owner's period. The garden or its owner is new to the
+// design's shade, or the design doesn't pass, and they haven't been asked about so large a share or
+// about this breach.
 spec fn needs_own_period(
   earlier: Study,
   loss: Loss,
+  passes: Bool,
   periods: Map<Text, Period>,
   base_revision: Int,
 ) -> Bool {
-  is_newly_shaded = every was in earlier.losses {
-    was.garden != loss.garden or (was.new_shade == 0 and loss.new_shade > 0)
+  is_news = every was in earlier.losses {
+    was.garden != loss.garden
+      or was.owner != loss.owner
+      or was.handovers != loss.handovers
+      or (was.new_shade == 0 and loss.new_shade > 0)
   }
 
-  has_had_say = has_period_since(periods, loss, base_revision)
+  has_had_say = was_asked(periods, loss, base_revision)
     and (standards.are_breaches_known(periods[loss.garden].standards, loss.standards)
       or any was in earlier.losses {
-        was.garden == loss.garden
-          and was.owner == loss.owner
-          and was.handovers == loss.handovers
-          and standards.are_breaches_known(was.standards, loss.standards)
+        was.garden == loss.garden and standards.are_breaches_known(was.standards, loss.standards)
       })
 
-  is_newly_shaded or not (loss.is_acceptable() or has_had_say)
+  is_news or not (passes or has_had_say)
 }
 
 spec fn opens_just_needed(
@@ -171,17 +174,20 @@ spec fn opens_just_needed(
   base_revision: Int,
   closes_at: Moment,
 ) -> Bool {
+  passes = current.passes()
   (every loss in current.losses {
-    if needs_own_period(earlier, loss, before, base_revision) { has_period(after, loss, closes_at) }
+    if needs_own_period(earlier, loss, passes, before, base_revision) {
+      has_period(after, loss, closes_at)
+    }
   })
     and every garden, period in after {
       before.get(garden) == period or any loss in current.losses {
-        loss.garden == garden and needs_own_period(earlier, loss, before, base_revision)
+        loss.garden == garden and needs_own_period(earlier, loss, passes, before, base_revision)
       }
     }
 }
 
-// Each period is as it was, or is for the owner in one of these losses.
+// Each period is as it was, or is for the owner and the share in one of these losses.
 spec fn opens_only_for(
   losses: [Loss],
   before: Map<Text, Period>,
@@ -189,7 +195,10 @@ spec fn opens_only_for(
 ) -> Bool {
   every garden, period in after {
     before.get(garden) == period or any loss in losses {
-      loss.garden == garden and loss.owner == period.owner and loss.handovers == period.handovers
+      loss.garden == garden
+        and loss.owner == period.owner
+        and loss.handovers == period.handovers
+        and loss.share() == period.share
     }
   }
 }
@@ -269,8 +278,9 @@ pub fn Project.revise(edit self, take design: Design, closes_at: Moment) {
     )
   }
 
-  // So the proof of `State.rules` needn't work this out from the claims above.
+  // So the proof of `State.rules` needn't work these out from the claims above.
   claim if succeeds { procedure.gives_full_periods(old self, self, closes_at) }
+  claim if succeeds { procedure.passes_no_owner_over(old self, self) }
 
   if not @is_undecided() { fail Refusal.wrong_stage }
   if @revision >= max_revisions { fail Refusal.too_many_revisions }
@@ -391,7 +401,7 @@ fn open_periods(
 }
 
 // A minor revision doesn't start consultation again. It only opens the periods that owners are owed
-// by NOTES.md's rules 4, 5, 10 and 11.
+// by NOTES.md's rules 4, 5, 10, 11 and 16.
 fn open_owed_periods(
   take periods: Map<Text, Period>,
   current: Study,
@@ -400,6 +410,7 @@ fn open_owed_periods(
   base_revision: Int,
   closes_at: Moment,
 ) -> Map<Text, Period> {
+  proved require base_revision <= revision
   claim lasts_as_long(old periods, result)
   claim opens_just_needed(earlier, current, old periods, result, base_revision, closes_at)
   claim opens_only_for(current.losses, old periods, result)
@@ -408,18 +419,23 @@ fn open_owed_periods(
       or (old periods).get(garden) == period
   }
 
+  claim current.passes() or every loss in current.losses { was_asked(result, loss, base_revision) }
+
+  passes = current.passes()
   for at, loss in current.losses {
     invariant every i in at..current.losses.size {
       periods.get(current.losses[i].garden) == (old periods).get(current.losses[i].garden)
     }
 
     invariant every i in 0..at {
-      if needs_own_period(earlier, current.losses[i], old periods, base_revision) {
+      if needs_own_period(earlier, current.losses[i], passes, old periods, base_revision) {
         has_period(periods, current.losses[i], closes_at)
       }
     }
 
-    if is_owed_period(earlier, loss, periods, base_revision) {
+    invariant passes or every i in 0..at { was_asked(periods, current.losses[i], base_revision) }
+
+    if is_owed_period(earlier, loss, passes, periods, base_revision) {
       open_period(edit periods, loss, revision, closes_at)
     }
   }
@@ -430,19 +446,21 @@ fn open_owed_periods(
 fn is_owed_period(
   earlier: Study,
   loss: Loss,
+  passes: Bool,
   periods: Map<Text, Period>,
   base_revision: Int,
 ) -> Bool {
-  claim result == needs_own_period(earlier, loss, periods, base_revision)
+  claim result == needs_own_period(earlier, loss, passes, periods, base_revision)
 
   was = earlier.losses.first_where(other => other.garden == loss.garden) else return true
+  if was.owner != loss.owner or was.handovers != loss.handovers { return true }
   if was.new_shade == 0 and loss.new_shade > 0 { return true }
-  if not loss.is_significant() { return false }
+  if passes { return false }
 
   period = periods.get(loss.garden) else return true
-  is_breach_known =
-    affects(earlier, loss) or standards.shows_each_breach(period.standards, loss.standards)
-  not (period.counts_for(loss, base_revision) and is_breach_known)
+  is_breach_known = standards.shows_each_breach(was.standards, loss.standards)
+    or standards.shows_each_breach(period.standards, loss.standards)
+  not (is_consulted(periods, loss, base_revision) and is_breach_known)
 }
 
 fn open_period(edit periods: Map<Text, Period>, loss: Loss, revision: Int, closes_at: Moment) {
@@ -470,16 +488,14 @@ fn affects(earlier: Study, loss: Loss) -> Bool {
   })
 }
 
-// Whether the owner has been given a period that counts, and for a loss at least this large.
+// Whether the present owner has been given a period for the base design or one of its minor
+// revisions, and for a loss at least this large.
 fn is_consulted(periods: Map<Text, Period>, loss: Loss, base_revision: Int) -> Bool {
   periods.get(loss.garden) is some(period)
-    and period.counts_for(loss, base_revision)
+    and period.owner == loss.owner
+    and period.handovers == loss.handovers
+    and period.revision >= base_revision
     and period.share >= loss.share()
-}
-
-// It's the present owner's, and is for the base design or one of its minor revisions.
-fn Period.counts_for(self, loss: Loss, base_revision: Int) -> Bool {
-  @owner == loss.owner and @handovers == loss.handovers and @revision >= base_revision
 }
 
 pub fn Period.is_open(self, now: Moment) -> Bool { now < @closes_at }

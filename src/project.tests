@@ -238,12 +238,21 @@ test "an owner is asked again about a new or a worse breach, and their neighbor 
   }
 }
 
-test "a minor revision leaves a period as it was, open or closed, whatever share it takes" {
+test "a minor revision leaves a period as it was, open or closed, up to the share that it's for" {
   var project = submitted([loss("olga", 50), loss("pat", 5)])
   project.count_comment("olga's lawn", "olga", 0, day(1))
   periods = project.periods
-  project.adjust_on(each(2, 30), each([], [loss("olga", each(10, 50, 60)), loss("pat", 30)]))
+  project.adjust_on(each(2, 30), each([], [loss("olga", each(10, 50)), loss("pat", each(4, 5))]))
   expect project.periods == periods
+}
+
+test "it opens one for each larger share, either way, if any loss is significant" {
+  olgas_percent = each(20, 21)
+  larger = each(loss("pat", 6), Loss { ..loss("pat", 5), percent_lost_alone: 5.01 })
+  var project = submitted([loss("olga", 50), loss("pat", 5)])
+  project.adjust_on(30, [loss("olga", olgas_percent), larger])
+  expected: List<Text> = if olgas_percent == 21 { ["pat"] } else { [] }
+  expect project.commenters(50) == expected
 }
 
 test "it still opens one for a garden that gets shade where it had none" {
@@ -253,21 +262,21 @@ test "it still opens one for a garden that gets shade where it had none" {
   expect project.commenters(50) == ["pat"]
 }
 
-test "and for a significant loss, if its owner has had no period since the base design" {
+test "and for every owner who has had no period since the base design, if a loss is significant" {
   var project = submitted([loss("olga", each(20, 50)), loss("pat", 5)])
   project.revise_on(30, [loss("olga", 20), loss("pat", 5)])
   project.adjust_on(31, [loss("olga", 21), loss("pat", 5)])
-  expect project.commenters(51) == ["olga"]
+  expect project.commenters(51) == ["olga", "pat"]
 
-  project.adjust_on(60, [loss("olga", 22), loss("pat", 5)])
+  project.adjust_on(60, [loss("olga", 21), loss("pat", 5)])
   expect project.commenters(60) == []
 }
 
-test "and for a new owner, if their loss is significant" {
-  first = loss("olga", each(20, 21))
+test "and for a new owner, however small their loss" {
+  first = loss("olga", each(1, 21))
   var project = submitted([first])
   project.adjust_on(30, [Loss { ..first, owner: each("olga", "pat"), handovers: 2 }])
-  expect project.is_open_for_comment(day(50)) == first.is_significant()
+  expect project.is_open_for_comment(day(50))
 }
 
 test "and for a breach that's new to its owner, or worse than they were asked about" {
@@ -294,7 +303,7 @@ test "a breach is known from the last study, if the period didn't record it" {
 test "in a reassessment, the base design's period counts for a minor one, up to its share" {
   percent = each(49, 50, 51)
   var project = submitted([loss("olga", 50)])
-  project.adjust_on(30, [loss("olga", 55)])
+  project.adjust_on(30, [loss("olga", 45)])
   expect not project.reassess(project.design.study, day(60))
   expect project.reassess(design([loss("olga", percent)]).study, day(60))
   expect project.is_minor() and project.is_open_for_comment(day(59)) == (percent == 51)
@@ -398,4 +407,33 @@ test "an older revision isn't minor, so it's the base design" {
 
   project.revise(design([loss("olga", 60)], height: 5.6), day(42) + period_length)
   expect project.is_minor() and project.commenters(42) == []
+}
+
+test "an owner who was passed over before is asked at the next revision, or change of a figure" {
+  var passed_over = submitted([loss("olga", 80)])
+  passed_over.adjust_on(30, [loss("olga", 80)])
+  passed_over.periods["olga's lawn"].share = 33.34
+  var row = List<u8>()
+  bytes.write_row(passed_over, edit row)
+  var project = bytes.read_row<Project>(row) else panic("it still opens")
+  expect not project.reassess(project.design.study, day(81))
+  expect procedure.passes_no_owner_over(passed_over, project)
+
+  if each(true, false) {
+    project.adjust_on(60, [loss("olga", 70)])
+  } else {
+    expect project.reassess(design([loss("olga", 70)]).study, day(81))
+  }
+
+  expect project.commenters(80) == ["olga"]
+}
+
+test "a change can't leave an owner unasked, unless it's to the same version of such a project" {
+  asked = submitted([loss("olga", 80)])
+  var unasked = copy asked
+  unasked.adjust_on(30, [loss("olga", 80)])
+  unasked.periods["olga's lawn"].share = 79.99
+  expect not procedure.passes_no_owner_over(each(none, asked), unasked)
+  expect not procedure.passes_no_owner_over(Project { ..asked, version: 2 }, unasked)
+  expect not procedure.passes_no_owner_over(unasked, Project { ..unasked, version: 3 })
 }
