@@ -1,19 +1,26 @@
 // The limits under which the panel lets a project take more than a garden's allowance, or breach
 // its standards.
 import json { Json }
-import ./district { Cells, Percent }
+import server/store
+import ./district { Cells, Percent, Plots }
 import ./shapes { Block, Length }
 import ./study { Loss }
 
 // By garden, and then by day. Each figure takes the place of what that day's standard needs.
 pub type SunlitLimits = Map<Text, Map<Text, Cells>>
 
-pub data Exception is Json {
+pub type PlotsByGarden = Map<Text, Plots>
+
+pub data Exception {
   max_height: Length,
   max_percent_lost: Map<Text, Percent>,  // By garden. Any other keeps its own allowance.
   lapses_at: Moment,
   min_sunlit: SunlitLimits = Map(),  // Any other standard applies in full.
+  plots: PlotsByGarden = Map(),  // its study's gardens at the grant, which an older one didn't keep
 }
+
+pub Exception is Json { skip plots }
+pub Exception is store.Row
 
 pub fn Exception.sunlit_limit(self, garden: Str, day: Str) -> Cells? {
   (try @min_sunlit.get(garden)).get(day)

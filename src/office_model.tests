@@ -23,6 +23,9 @@ fn is_minor(base: Walls, walls: Walls) -> Bool {
 // One owner's unbroken time with a lawn. Each has a number that the lawn hasn't had before.
 pub data Tenure { owner: Owner, number: Int = 0 }
 
+// A lawn is one plot or two. It covers the same ground either way.
+pub type Layout = whole | halved
+
 // The rows of a lawn that were dark already, and those that a design takes.
 pub data Shade { dark: Int, taken: Int }
 
@@ -69,10 +72,12 @@ pub data Limits {
   sunlit_lawns: List<Lawn>,
   rows: Int,
   lapses: Int,
+  layouts: [Layout; 2],  // at the grant
 }
 
-fn Limits.are_broken_by(self, loss: Loss) -> Bool {
-  loss.is_over(if @lawns.has(loss.lawn) { @percent } else { 20 })
+fn Limits.are_broken_by(self, loss: Loss, layout: Layout) -> Bool {
+  ((@lawns + @sunlit_lawns).has(loss.lawn) and layout != @layouts[loss.lawn])
+    or loss.is_over(if @lawns.has(loss.lawn) { @percent } else { 20 })
     or (loss.standard is some(standard)
       and loss.falls_below(if @sunlit_lawns.has(loss.lawn) { @rows } else { standard.rows }))
 }
@@ -103,6 +108,7 @@ pub data Office {
   hour: Int = 0,
   tenures: [Tenure; 2] = [Tenure { owner: :olga }, Tenure { owner: :pat }],
   standards: [Standard?; 2] = [none, none],
+  layouts: [Layout; 2] = [:whole, :whole],
   plans: List<Plan> = [],
 }
 
@@ -178,11 +184,11 @@ fn Plan.open_period(edit self, about: Loss, hour: Int) {
   @periods[about.lawn] = Period { about, revision: @revision, base: @base, closes: hour + 1 }
 }
 
-fn Plan.approve_within_limits(edit self, hour: Int, otherwise: Status) {
+fn Plan.approve_within_limits(edit self, hour: Int, layouts: [Layout; 2], otherwise: Status) {
   @status = otherwise
   limits = @limits else return
   fits = @walls.all(height => height <= 4 * limits.height)
-    and not @losses.any(loss => limits.are_broken_by(loss))
+    and not @losses.any(loss => limits.are_broken_by(loss, layouts[loss.lawn]))
   if fits and hour < limits.lapses {
     @status = :approved
     @lapses = limits.lapses
@@ -260,7 +266,7 @@ pub fn Office.recommend(edit self, at: Int) {
     plan.status = :approved
     plan.lapses = @hour + 3
   } else {
-    plan.approve_within_limits(@hour, otherwise: :before_panel)
+    plan.approve_within_limits(@hour, @layouts, otherwise: :before_panel)
   }
 }
 
@@ -279,7 +285,7 @@ pub fn Office.grant(edit self, at: Int, limits: Limits) {
     "missing_limit",
   )
   @plans[at].limits = limits
-  @plans[at].approve_within_limits(@hour, otherwise: :over_limits)
+  @plans[at].approve_within_limits(@hour, @layouts, otherwise: :over_limits)
 }
 
 pub fn Office.refuse(edit self, at: Int) {

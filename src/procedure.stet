@@ -210,13 +210,17 @@ pub fn keeps_approval(
   }
 }
 
+// Even one with the same limits as the last is granted anew.
+fn is_grant(was: Project?, project: Project) -> Bool {
+  was?.exception != project.exception
+    or (was?.stage is some(:before_panel(_)) and project.stage is (:over_limits | :approved(_)))
+}
+
 // An exception that's granted names only gardens and standards that the study lists, and ends by
 // `lapses_at`.
 pub fn limits_exception(was: Project?, project: Project, lapses_at: Moment) -> Bool {
   granted = project.exception else return true
-  is_granted = was?.exception != granted
-    or (was?.stage is some(:before_panel(_)) and project.stage is (:over_limits | :approved(_)))
-  if not is_granted { return true }
+  if not is_grant(was, project) { return true }
 
   losses = project.design.study.losses
   granted.lapses_at <= lapses_at
@@ -225,6 +229,27 @@ pub fn limits_exception(was: Project?, project: Project, lapses_at: Moment) -> B
       loss.garden == garden
         and days.all((day, _) => loss.standards.any(found => found.standard.day == day))
     }))
+}
+
+// An exception keeps the plots that its study's gardens had when it was granted. It approves no
+// design that shades a garden which it names, unless that has just those plots.
+pub fn keeps_exception_to_its_plots(before: State, was: Project?, project: Project) -> Bool {
+  granted = project.exception else return true
+  losses = project.design.study.losses
+  if is_grant(was, project) {
+    return losses.all(
+      loss => granted.plots.get(loss.garden) == before.gardens.get(loss.garden)?.plots
+    )
+  }
+
+  project.stage is not :approved(_) or losses.all(loss => {
+    is_named = granted.max_percent_lost.has(loss.garden) or granted.min_sunlit.has(loss.garden)
+    plots = granted.plots.get(loss.garden) else return true
+    not is_named
+      or (before.gardens.get(loss.garden) is some(garden)
+        and garden.plots.all(plot => plots.has(plot))
+        and plots.all(plot => garden.plots.has(plot)))
+  })
 }
 
 // A comment is saved under its author's name, and they own the garden and have an open period.

@@ -4,9 +4,11 @@ import json
 import server/scenarios { Reply, TestClient, kill, move_clock, start }
 import ./district { Percent }
 import ./main
-import ./office_model { Lawn, Limits, Office, Owner, Quarters, Refused, Rows, Standard, Walls }
+import ./office_model {
+  Lawn, Layout, Limits, Office, Owner, Quarters, Refused, Rows, Standard, Walls,
+}
 import ./scenes { District, design, lawn, named, set_up_district }
-import ./shapes { Block, Meters }
+import ./shapes { Block, Meters, Plot }
 import ./sun { Position }
 
 with scenarios
@@ -26,6 +28,7 @@ type Kind =
   | hand_over
   | lend
   | set_standard
+  | redraw
   | touch_up
   | pass_time
   | crash
@@ -59,6 +62,7 @@ data Step {
   max_dark_rows: Rows,
   lapses_in: Hours?,
   wish: Wish?,
+  layout: Layout,
 }
 
 fn next_for(office: Office, at: Int, is_slight: Bool) -> Kind {
@@ -97,9 +101,17 @@ fn Trial.submit(edit self, walls: Walls) {
   @office.submit(walls)
 }
 
-// Saves a lawn as the model has it.
+// Saves a lawn as the model has it. Under a new name, its plots are in another order too.
 fn Trial.save_lawn(self, at: Lawn, name: Str = "Lawn") {
-  var body = lawn(@client(@office.tenures[at].owner), 20 * at).replace("Lawn", name)
+  whole = Plot { x: 20 * at, y: 0, width: 10, depth: 10 }
+  var plots: List<Plot> = match @office.layouts[at] {
+    :whole => [whole]
+    :halved => [Plot { ..whole, depth: 5 }, Plot { ..whole, y: 5, depth: 5 }]
+  }
+
+  if name != "Lawn" { plots.reverse() }
+  owner = scenes.id_of(@client(@office.tenures[at].owner))
+  var body = json.object().put("name", name).put("owner", owner).put("plots", plots).finish()
   if @office.standards[at] is some(standard) {
     target = json.object().put("minutes", standard.minutes).put("percent", 10 * standard.rows)
     body = scenes.with_standards(body, json.object().object("March", target).finish())
@@ -183,6 +195,7 @@ fn Trial.take_step(edit self, step: Step) {
         },
         rows: 10 - step.max_dark_rows,
         lapses: @office.hour + (step.lapses_in else 3),
+        layouts: @office.layouts,
       }
 
       now = Moment.from_ms(Clock.now().ms())  // A change is timed to the millisecond.
@@ -214,6 +227,10 @@ fn Trial.take_step(edit self, step: Step) {
       @hand_over(step.lawn, lender)
     }
     :set_standard => @set_standard(step.lawn, step.wish)
+    :redraw => {
+      @office.layouts[step.lawn] = step.layout
+      @save_lawn(step.lawn)
+    }
     :touch_up => @touch_up(step)
     :pass_time => {
       move_clock(1h)
@@ -331,6 +348,7 @@ test "they agree that an owner runs out of comments, even across a minor revisio
     max_dark_rows: 0,
     lapses_in: none,
     wish: none,
+    layout: :whole,
   }
 
   var steps = List.filled(21, comment)

@@ -3,7 +3,7 @@
 import server/store
 import ./base_design { BaseDesign }
 import ./district { Name, Percent }
-import ./exception { Exception }
+import ./exception { Exception, PlotsByGarden }
 import ./procedure
 import ./shapes { Blocks }
 import ./standards { Finding }
@@ -38,9 +38,9 @@ pub type Stage =
   | refused
   | withdrawn
 
-// Someone who is about to decide, with the version of the project that they read, and a study of it
-// that was made just now.
-pub data Hearing { member: Text, version: Int, study: Study, now: Moment }
+// Someone who is about to decide, with the version of the project that they read, a study of it
+// that was made just now, and the present plots of the gardens that it lists.
+pub data Hearing { member: Text, version: Int, study: Study, plots: PlotsByGarden, now: Moment }
 
 pub type Project {
   pub readonly name: Name,

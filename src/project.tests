@@ -127,7 +127,7 @@ test "a project has at most 100 revisions, and none once it's withdrawn" {
 
 // A hearing on that day, in a district that hasn't changed.
 fn Project.heard_by(self, member: Str, number: Int) -> Hearing {
-  Hearing { member, version: @version, study: @design.study, now: day(number) }
+  Hearing { member, version: @version, study: @design.study, plots: Map(), now: day(number) }
 }
 
 fn Project.recommend_on(edit self, number: Int) {

@@ -92,6 +92,7 @@ fn grant(caller: SignedIn<Text>, request: Request, id: Str, new: NewException) -
         max_percent_lost: new.max_percent_lost,
         lapses_at: new.lapses_at else latest,
         min_sunlit: new.min_sunlit,
+        plots: hearing.plots,
       }
 
       project.grant(hearing, exception, latest)
@@ -143,7 +144,8 @@ fn decide(
     state => blocks_of(state, id),
     (state, tx, design) => {
       check_request(state, tx)
-      hearing = Hearing { member: tx.user_id, version, study: design.study, now: tx.now }
+      plots = state.plots_in(design.study)
+      hearing = Hearing { member: tx.user_id, version, study: design.study, plots, now: tx.now }
       changes.act_on(edit state, tx, id, project => act(edit project, hearing))
     },
   )

@@ -3,12 +3,13 @@ import error
 import server/saved_state { Tx }
 import server/store
 import ./district { Building, Garden }
+import ./exception { PlotsByGarden }
 import ./history { Action, Event }
 import ./procedure
 import ./project { Project }
 import ./shadow { Ray }
 import ./shapes { Block }
-import ./study { Site }
+import ./study { Site, Study }
 import ./sun { SunTable, minutes_by_day }
 import ./terms
 
@@ -141,6 +142,18 @@ fn State.approved_blocks(self, now: Moment, apart_from: Str?) -> List<Block> {
   }
 
   blocks
+}
+
+// The present plots of each garden that a study lists.
+pub fn State.plots_in(self, found: Study) -> PlotsByGarden {
+  claim every loss in found.losses { result.get(loss.garden) == @gardens.row(loss.garden)?.plots }
+
+  var plots: PlotsByGarden = Map()
+  for loss in found.losses {
+    if @gardens.get(loss.garden) is some(garden) { plots[loss.garden] = garden.plots }
+  }
+
+  plots
 }
 
 // The minutes in each day of the sun table.
@@ -280,6 +293,14 @@ pub State is saved_state.Stored {
     kept_limited =
       tx.keeps_rule("an exception is for its study's gardens, and one term", is_limited)
     proved require kept_limited
+
+    is_on_own_plots = projects.all_changes(before.projects, (_, was, now) => {
+      now is some(project) and procedure.keeps_exception_to_its_plots(before, was, project)
+    })
+
+    kept_plots =
+      tx.keeps_rule("an exception applies only to the plots that it's for", is_on_own_plots)
+    proved require kept_plots
 
     has_true_base = projects.all_changes(before.projects, (_, was, now) => {
       now is some(project) and procedure.keeps_base_design(was, project)

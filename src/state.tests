@@ -149,10 +149,7 @@ test "only a reviewer or the panel approves a project" {
   before.roles.put("rae", :reviewer)
   before.roles.put("ann", each(:member, :applicant))
   now = Moment.epoch()
-  approved.recommend(
-    Hearing { member: "rae", version: 1, study: design(wall).study, now },
-    day(100),
-  )
+  approved.recommend(hearing("rae", approved, now), day(100))
   expect is_allowed(before, "rae", 0, state => state.save("mill", approved))
   expect broken_by(before, "ann", now, approved)
     == "only a reviewer or the panel approves a project"
@@ -176,8 +173,10 @@ fn shading(percent: Int) -> Design {
   Design { blocks: [wall], study: Study { losses: [loss], suggested_height: none } }
 }
 
+const lawns_plots: PlotsByGarden = Map.of_pairs([("lawn", lawn.plots)])
+
 fn hearing(member: Str, project: Project, now: Moment) -> Hearing {
-  Hearing { member, version: project.version, study: project.design.study, now }
+  Hearing { member, version: project.version, study: project.design.study, plots: lawns_plots, now }
 }
 
 // A district with Olga's lawn and this project, in which each of `members` has `role`.
@@ -220,7 +219,12 @@ test "only the panel grants an exception, on someone else's recommendation" {
   limits = Map.of_pairs([(Text("lawn"), Percent(50))])
   granted.grant(
     hearing("pam", recommended, day(21)),
-    Exception { max_height: each(4, 5), max_percent_lost: limits, lapses_at: day(121) },
+    Exception {
+      max_height: each(4, 5),
+      max_percent_lost: limits,
+      lapses_at: day(121),
+      plots: lawns_plots,
+    },
     latest: day(121),
   )
 
@@ -251,7 +255,7 @@ test "an exception is granted for its study's gardens and one term, but an older
 
   var granted = copy recommended
   limits = Map.of_pairs([(Text("lawn"), Percent(50))])
-  exception = Exception { max_height: 4, max_percent_lost: limits, lapses_at }
+  exception = Exception { max_height: 4, max_percent_lost: limits, lapses_at, plots: lawns_plots }
   granted.grant(hearing("pam", recommended, day(21)), exception, latest: lapses_at)
   expect broken_by(district_with(recommended, ["pam"], :panel), "pam", day(21), granted)
     == if lapses_at == day(121) {
@@ -265,6 +269,31 @@ test "an exception is granted for its study's gardens and one term, but an older
   revised.revise(design(wall), day(42))
   expect broken_by(district_with(granted), "ann", day(21), revised) is none
   expect not procedure.limits_exception(recommended, revised, lapses_at)
+}
+
+test "an exception keeps its gardens' plots, and approves nothing once they've been redrawn" {
+  off_plots = "an exception applies only to the plots that it's for"
+  var recommended = Project.submit("Mill House", "ann", shading(50), day(21))
+  recommended.recommend(hearing("rae", recommended, day(21)), day(121))
+  limits = Map.of_pairs([(Text("lawn"), Percent(40))])
+  plots = each(lawns_plots, Map())
+  var granted = copy recommended
+  granted.grant(
+    hearing("pam", recommended, day(21)),
+    Exception { max_height: 5, max_percent_lost: limits, lapses_at: day(121), plots },
+    latest: day(121),
+  )
+  expect broken_by(district_with(recommended, ["pam"], :panel), "pam", day(21), granted)
+    == if plots.is_empty() { some(off_plots) } else { none }
+
+  // One that has no plots is from before they were kept, and stands.
+  granted.revise(shading(40), day(42))
+  var approved = copy granted, before = district_with(granted, ["rae"], :reviewer)
+  approved.recommend(hearing("rae", granted, day(21)), day(121))
+  expect approved.stage is :approved(_) and broken_by(before, "rae", day(21), approved) is none
+  before.gardens.put("lawn", Garden { ..lawn, plots: [Plot { ..lawn.plots[0], width: 100 }] })
+  expect broken_by(before, "rae", day(21), approved)
+    == if plots.is_empty() { none } else { some(off_plots) }
 }
 
 const no_full_period = "owners get their comment periods in full"
@@ -427,8 +456,7 @@ test "only a garden's present owner comments, under their own name, in a period 
 test "an approval stands until the microsecond that it lapses, however far off that is" {
   lapses_at = Moment.epoch() + each(-1h, 1h, 1h + 500us, 24h * 365 * 8_000)
   var state = State {}, approved = project_of("ann")
-  hearing = Hearing { member: "rae", version: 1, study: design(wall).study, now: Moment.epoch() }
-  approved.recommend(hearing, lapses_at)
+  approved.recommend(hearing("rae", approved, Moment.epoch()), lapses_at)
   state.sun.put(sun_key, noon)
   state.save("mill", approved)
   expect state.site(lapses_at - 1us).approved == [wall]
