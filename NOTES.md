@@ -26,6 +26,8 @@
 16. A design with a significant loss is never decided on a larger share of my garden than I was asked
     about. A project from before this rule comes under it at its next revision, or reassessment that
     changes a figure.
+17. An exception's limits apply only to the plots that they were granted for. Exceptions from before
+    this rule stand.
 
 ## Other rules
 - A design is judged with all of the unbuilt approvals standing and with none, and never with some.
@@ -76,6 +78,8 @@
 - An exception has to name each breached standard in `min_sunlit`. Its figure takes the place of
   `needed`, even if it's larger, and still does if the office edits that day's standard. A standard that
   it doesn't name applies in full. An approval that has been given stands, whatever standards come later.
+- A garden is redrawn if its list of plots has changed, even to cover the same ground. One that's been
+  drawn back as it was at the grant isn't. A redrawing that changes no figure doesn't outdate a study.
 - An exception gets 400 `unknown_garden` if it names a garden that has been removed, or that the
   project's study doesn't list, 400 `unknown_day` for a day on which that study shows the garden no
   standard, and 400 `too_long` if it would last more than one approval term. They come in that order,

@@ -92,6 +92,11 @@ owner. Any revision opens one for a garden that it newly affects, however slight
 was 0 and no longer is. The applicant can revise at any time until the project is approved or refused,
 which starts it again from the top, unless the revision is minor.
 
+An exception is for the plots that its gardens had when it was granted. If the study lists a garden that
+it names, and that garden now has other plots, the design doesn't fit it, so a recommendation sends it to
+the panel again unless it passes. A new name, a new owner or another order of the same plots makes no
+difference, and an approval that has been given stands.
+
 A decision names the `version` of the project that was read. If the district has changed the
 project's losses since its study, even just their `days` or `standards`, or one of its gardens has
 changed hands, even there and back, the decision gets 409 `study_outdated`. A reassessment then brings
@@ -203,6 +208,8 @@ The numbers in brackets are those of the rules in NOTES.md.
   applicant or an affected owner [7], and the panel's member isn't whoever sent it to the panel.
 - An exception is granted only for gardens that the project's study lists [9], for standards that it
   shows, and for at most one approval term.
+- An exception keeps the plots that its gardens had at the grant, and approves no design that shades a
+  garden which it names, unless that has the same plots [17]. Older exceptions kept none, and are left out.
 - An approval is for the office's term, or for its exception's. Until it lapses, the only changes are
   its applicant's withdrawal, and its completion, which leaves a building of the same blocks. A
   project that's lapsed, built, refused or withdrawn never changes again [3].

@@ -26,12 +26,38 @@ pub fn Exception.sunlit_limit(self, garden: Str, day: Str) -> Cells? {
   (try @min_sunlit.get(garden)).get(day)
 }
 
-pub fn Exception.covers(self, blocks: [Block], losses: [Loss], now: Moment) -> Bool {
-  claim result == (now < @lapses_at and @is_met_by(blocks, losses))
+// `plots` has each garden's as they are now.
+pub fn Exception.covers(
+  self,
+  blocks: [Block],
+  losses: [Loss],
+  plots: PlotsByGarden,
+  now: Moment,
+) -> Bool {
+  claim result == (now < @lapses_at and @is_met_by(blocks, losses) and @is_for(losses, plots))
 
   now < @lapses_at
     and blocks.all(block => block.height <= @max_height)
-    and losses.all(loss => @allows(loss))
+    and losses.all(loss => @allows(loss) and not @is_redrawn(loss.garden, plots))
+}
+
+fn Exception.is_redrawn(self, garden: Str, plots: PlotsByGarden) -> Bool {
+  if not @max_percent_lost.has(garden) and not @min_sunlit.has(garden) { return false }
+  granted = @plots.get(garden) else return false
+  present = plots.get(garden) else return true
+  granted.any(plot => not present.has(plot)) or present.any(plot => not granted.has(plot))
+}
+
+// Each listed garden that the exception names has the plots that it had at the grant, in any order.
+pub spec fn Exception.is_for(self, losses: [Loss], plots: PlotsByGarden) -> Bool {
+  every loss in losses {
+    if (@max_percent_lost.has(loss.garden) or @min_sunlit.has(loss.garden))
+        and @plots.get(loss.garden) is some(granted) {
+      plots.get(loss.garden) is some(present)
+        and (every plot in granted { present.has(plot) })
+        and every plot in present { granted.has(plot) }
+    }
+  }
 }
 
 fn Exception.allows(self, loss: Loss) -> Bool {

@@ -66,7 +66,8 @@ test "a design goes back to the panel once its exception's garden has been redra
     expect revised.int_at("study.losses.0.standards.March.after") == 100
 
     expect case.recommend_after_period() == "before_panel"
-    expect case.grant(max_height: 9, cells: 100).text_at("status") == "approved"
+    granted = case.grant(max_height: 9, cells: 100)
+    expect granted.text_at("status") == "approved" and not granted.contains("plots")
   })
 }
 

@@ -598,7 +598,7 @@ pub fn Project.recommend(edit self, hearing: Hearing, lapses_at: Moment) {
   claim if succeeds {
     if @design.study.passes() {
       @stage == :approved(Approval { at: hearing.now, lapses_at })
-    } else if old @exception is some(granted) and @fits(granted, hearing.now) {
+    } else if old @exception is some(granted) and @fits(granted, hearing) {
       @stage == :approved(Approval { at: hearing.now, lapses_at: granted.lapses_at })
     } else {
       @stage == :before_panel(hearing.member) and identical(@exception, old @exception)
@@ -612,18 +612,23 @@ pub fn Project.recommend(edit self, hearing: Hearing, lapses_at: Moment) {
     @stage = :approved(Approval { at: hearing.now, lapses_at })
     @exception = none
   } else {
-    @stage = @approved_by_exception(hearing.now) else :before_panel(hearing.member)
+    @stage = @approved_by_exception(hearing) else :before_panel(hearing.member)
   }
 }
 
-spec fn Project.fits(self, granted: Exception, now: Moment) -> Bool {
-  now < granted.lapses_at and granted.is_met_by(@design.blocks, @design.study.losses)
+spec fn Project.fits(self, granted: Exception, hearing: Hearing) -> Bool {
+  hearing.now < granted.lapses_at
+    and granted.is_met_by(@design.blocks, @design.study.losses)
+    and granted.is_for(@design.study.losses, hearing.plots)
 }
 
-fn Project.approved_by_exception(self, now: Moment) -> Stage? {
+fn Project.approved_by_exception(self, hearing: Hearing) -> Stage? {
   granted = try @exception
-  if not granted.covers(@design.blocks, @design.study.losses, now) { return none }
-  :approved(Approval { at: now, lapses_at: granted.lapses_at })
+  if not granted.covers(@design.blocks, @design.study.losses, hearing.plots, hearing.now) {
+    return none
+  }
+
+  :approved(Approval { at: hearing.now, lapses_at: granted.lapses_at })
 }
 
 spec fn Project.is_fair_for_panel(self, hearing: Hearing) -> Bool {
@@ -667,7 +672,7 @@ pub fn Project.grant(edit self, hearing: Hearing, take granted: Exception, lates
   }
 
   claim if succeeds {
-    if @fits(old granted, hearing.now) {
+    if @fits(old granted, hearing) {
       @stage == :approved(Approval { at: hearing.now, lapses_at: (old granted).lapses_at })
     } else {
       @stage == :over_limits
@@ -682,7 +687,7 @@ pub fn Project.grant(edit self, hearing: Hearing, take granted: Exception, lates
   if granted.lapses_at <= hearing.now { fail Refusal.already_lapsed }
 
   @exception = granted
-  @stage = @approved_by_exception(hearing.now) else :over_limits
+  @stage = @approved_by_exception(hearing) else :over_limits
 }
 
 pub fn Project.refuse(edit self, hearing: Hearing) {

@@ -1,7 +1,7 @@
 import bytes
 import codec
 import ./district { Cells, Standard }
-import ./shapes { Block, Length }
+import ./shapes { Block, Length, Plot }
 import ./standards { Finding, Sunlit }
 import ./history
 
@@ -350,6 +350,27 @@ test "a revision needs the panel again unless it fits an exception that hasn't l
     expect project.has_live_approval(day(review_day)) == fits
     expect (project.stage is :before_panel(_)) == not fits
   }
+}
+
+test "a redrawing undoes an exception only if it names the garden, and the study lists it" {
+  (west, east) = (Plot { x: 0, y: 0, width: 5, depth: 5 }, Plot { x: 5, y: 0, width: 5, depth: 5 })
+  var granted = limits(8, 30), project = submitted([loss("olga", 50), loss("pat", 5)])
+  granted.plots = Map.of_pairs([("olga's lawn", [west]), ("pat's lawn", [west, east])])
+  (naming, is_listed) = (each("none", "share", "area"), each(true, false))
+  if naming == "share" { granted.max_percent_lost["pat's lawn"] = 20 }
+  if naming == "area" { granted.min_sunlit["pat's lawn"] = Map() }
+  project.recommend_on(21)
+  project.grant(project.heard_by("pam", 22), granted, day(500))
+
+  project.revise_on(
+    30,
+    if is_listed { [loss("olga", 30), loss("pat", 5)] } else { [loss("olga", 30)] },
+    8,
+  )
+  var hearing = Hearing { ..project.heard_by("rae", 60), plots: granted.plots }
+  hearing.plots["pat's lawn"] = each([east], [west, east, Plot { ..east, y: 5 }])
+  project.recommend(hearing, day(500))
+  expect project.has_live_approval(day(60)) == (naming == "none" or not is_listed)
 }
 
 test "the panel needs a recommendation from someone else, and has to name its limits" {
