@@ -304,17 +304,14 @@ spec fn keeps_every_standard(before: State, tx: Tx, was: Project?, project: Proj
   }
 }
 
-// A design that takes more than any garden's allowance, or breaches any standard, is decided only
-// once every owner who loses light has had a period on a share at least as large as theirs.
-spec fn takes_only_what_was_asked(before: State, tx: Tx, was: Project?, project: Project) -> Bool {
-  if was is some(earlier) and is_decision(earlier, project) {
-    blocks = project.design.blocks
-    before.site(tx.now) returns site
-      and (study.spares_all(blocks, site) or every (id, garden) in site.gardens {
-        study.takes_nothing(blocks, site, garden)
-          or (has_had_period(project, tx.now, id, garden)
-            and study.takes_at_most(project.periods[id].share, blocks, site, garden))
-      })
+// If the design takes more than any garden's allowance, or breaches any standard, every owner who
+// loses light has had a period on a share at least as large as theirs.
+spec fn takes_only_what_was_asked(project: Project, site: Site, now: Moment) -> Bool {
+  blocks = project.design.blocks
+  study.spares_all(blocks, site) or every (id, garden) in site.gardens {
+    study.takes_nothing(blocks, site, garden)
+      or (has_had_period(project, now, id, garden)
+        and study.takes_at_most(project.periods[id].share, blocks, site, garden))
   }
 }
 
@@ -332,16 +329,36 @@ spec fn is_excepted(project: Project, site: Site, id: Str, garden: Garden) -> Bo
     and every block in project.design.blocks { block.height <= granted.max_height }
 }
 
-// `State.rules` proves each of these conditions of every change.
+// `State.rules` proves both of these conditions of every change.
 pub proof fn rules_protect_owners(before: State, tx: Tx, was: Project?, project: Project) {
   require has_true_study(before, tx.now, was, project)
   require is_fairly_decided(before, tx, was, project)
-  require passes_no_owner_over(was, project)
   claim wrongs_no_owner(before, tx, was, project)
   claim keeps_every_standard(before, tx, was, project)
+}
 
-  // The condition is only false of an older project that hasn't had a new version since.
-  claim if was is some(earlier) and has_asked_everyone(earlier) {
-    takes_only_what_was_asked(before, tx, was, project)
+// It proves these too. Only an older project, which hasn't had a new version since, can have left
+// an owner unasked.
+pub proof fn rules_keep_to_shares(before: State, tx: Tx, was: Project, project: Project) {
+  require has_true_study(before, tx.now, was, project)
+  require is_fairly_decided(before, tx, was, project)
+  require passes_no_owner_over(was, project)
+  claim if has_asked_everyone(was) and is_decision(was, project) {
+    before.site(tx.now) returns site and takes_only_what_was_asked(project, site, tx.now)
   }
+
+  if has_asked_everyone(was) and is_decision(was, project) and before.site(tx.now) returns site {
+    prove has_asked_everyone(project)
+    prove study.are_true(project.design.study.losses, site, project.design.blocks)
+    asking_covers_every_garden(project, site, tx.now)
+  }
+}
+
+proof fn asking_covers_every_garden(project: Project, site: Site, now: Moment) {
+  require has_asked_everyone(project)
+  require study.are_true(project.design.study.losses, site, project.design.blocks)
+  require every _, period in project.periods { period.closes_at <= now }
+  claim takes_only_what_was_asked(project, site, now)
+
+  study.passing_is_sparing(project.design.study.losses, site, project.design.blocks)
 }

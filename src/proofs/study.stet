@@ -59,7 +59,7 @@ proof fn like_sites_spare_same(design: [Block], near: Site, site: Site, garden: 
   }
 }
 
-proof fn passing_is_sparing(found: [Loss], site: Site, design: [Block]) {
+pub proof fn passing_is_sparing(found: [Loss], site: Site, design: [Block]) {
   require are_true(found, site, design)
   claim (every loss in found { loss.is_acceptable() }) == spares_all(design, site)
 
