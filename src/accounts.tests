@@ -1,4 +1,4 @@
-import server/scenarios { start }
+import server/scenarios { TestClient, anonymous, kill, start }
 import ./scenes { create, design, id_of, named, sign_up, wall, with_server }
 
 with scenarios
@@ -48,6 +48,68 @@ test "a new office takes the place of the old one, which keeps none of its power
       restart_as(name, "another password")
       expect scenes.log_in("office").get("/me").json_at("office") == "false"
       expect second.get("/me").json_at("office") == "true"
+    }
+  })
+}
+
+// Ann signs up as a plain member, and the others only get an account by being made the office.
+type Holder = office | office2 | office3 | ann
+
+type Step = restart(Holder?) | appoint(Holder, Role)
+
+// What an account should have. Its session is from when its powers were last taken away.
+data Account { session: TestClient, id: Text, role: Role = :member }
+
+fn account_of(holder: Holder) -> Account {
+  session = scenes.log_in(holder.name)
+  Account { session, id: id_of(session) }
+}
+
+// It can do what the office and its role allow, and nothing else, and everyone is told so.
+fn Account.expect_powers(self, is_office: Bool, reader: TestClient) {
+  for shown in [@session.get("/me"), reader.get("/members/{@id}")] {
+    expect shown.json_at("office") == "{is_office}" and shown.text_at("role") == @role.name
+  }
+
+  expect @session.put("/sun", scenes.noon_sun).status() == if is_office { 200 } else { 403 }
+  expect @session.post("/studies", design([wall(0, 1)])).status()
+    == if is_office or @role != :member { 200 } else { 403 }
+}
+
+test "whatever the restarts and the roles, the newest office is the only one" (steps: [Step; 8]) {
+  set_time_limit(120s)
+  with_server(() => {
+    ann = sign_up("ann")
+    var office = Holder.office, accounts = Map<Holder, Account>()
+    for holder in [office, :ann] { accounts[holder] = account_of(holder) }
+    expect accounts[office].session.put("/sun", scenes.noon_sun).status() == 200
+
+    for step in steps {
+      match step {
+        :restart(some(holder)) if not accounts.has(holder) => {
+          restart_as(holder.name, "{holder.name} password")
+          kill()
+          start([])
+          expect accounts[office].session.get("/me").status() == 401
+          accounts[office] = account_of(office)
+          accounts[holder] = account_of(holder)
+          office = holder
+        }
+        :restart(holder) => {
+          name = holder.map(it => it.name) else ""
+          restart_as(name, "another password")
+          login = "name={name}&password=another+password"
+          expect name == "" or anonymous().post("/login", login, :form).status() == 401
+        }
+        :appoint(holder, role) => if accounts.has(holder) {
+          path = "/members/{accounts[holder].id}/role"
+          reply = accounts[office].session.put(path, json.object().put("role", role.name).finish())
+          expect reply.json_at("office") == "{holder == office}"
+          accounts[holder].role = role
+        }
+      }
+
+      for holder, account in accounts { account.expect_powers(holder == office, reader: ann) }
     }
   })
 }
