@@ -28,6 +28,7 @@
     changes a figure.
 17. An exception's limits apply only to the plots that they were granted for. Exceptions from before
     this rule stand.
+18. A replaced office keeps none of its powers.
 
 ## Other rules
 - A design is judged with all of the unbuilt approvals standing and with none, and never with some.
@@ -89,6 +90,8 @@
 - A built project becomes a building with the same id.
 - Someone who's made a plain member again can still revise, reassess and withdraw their own projects.
   If they repeat an earlier submission under its `Idempotency-Key`, they get its first reply.
+- A replaced office can still log in as a plain member, and the new office may give it a role. It keeps
+  its own gardens and projects.
 - Accounts and projects are never deleted, since the register refers to them.
 - Sizes: 500 sun positions, 50 blocks in a design or a building, 50 plots and 100,000 m² in a garden,
   1,000 m for any length, and 100 km from the origin. Blocks are given to the centimeter, angles to a

@@ -13,7 +13,7 @@ sends significant losses through owner comment, design review and a panel.
 |-|-|-|
 | `HOST`, `PORT` | 127.0.0.1, 8080 | Where it listens |
 | `DATA` | data | The folder for its data |
-| `OFFICE_NAME`, `OFFICE_PASSWORD` | | Creates the planning office's account |
+| `OFFICE_NAME`, `OFFICE_PASSWORD` | | Creates the planning office's account, if no account has that name |
 | `COMMENT_PERIOD` | 21d | How long an owner has to comment |
 | `APPROVAL_TERM` | 1095d | How long an approval lasts if nothing is built |
 
@@ -41,6 +41,17 @@ api $ann POST /projects '{"name": "Mill House",
   "blocks": [{"x": 0, "y": -20, "width": 30, "depth": 15, "height": 24}]}' | jq .study
 api $olga GET /notices | jq
 ```
+
+### Replacing the office
+If the office's password has leaked or been lost, restart with an `OFFICE_NAME` that no account has, and
+a new `OFFICE_PASSWORD`. That account becomes the only office. Each earlier office becomes a plain member
+with no role, and its sessions end.
+
+Then log in with the new name, and check that `GET /me` shows `"office": true`. Starting with no name, with
+one that's taken, or with a password that isn't accepted changes nobody's powers or password.
+
+What the old office did stays as it is, so look over the gardens, the buildings and the roles that it gave
+to others.
 
 ## How sunlight is measured
 The ground is flat, with x running east and y north, in meters. A block is a box that's square to
@@ -158,7 +169,8 @@ sign up and ask for maps, so many accounts together can still slow other people'
 | `POST /projects/:id/refusal` | panel | `version`, `reason` |
 | `POST /projects/:id/completion` | office | |
 
-`GET /healthz` needs no token.
+`GET /healthz` needs no token. `GET /me`, `GET /members/:id` and the reply to a change of role show
+`office`, true or false, beside the `role`. No change of role makes or unmakes an office.
 
 A standard's day has to be in the sun table, with at least its minutes. A garden that would break that
 gets 400 `bad_standard`, and a table 409 `day_in_use`. A map or an exception for a day that isn't there
@@ -259,6 +271,7 @@ Each submission, revision, reassessment and decision makes a study, and fails if
   project out of the existing shade.
 - That a map uses the day that's asked for, and that the order of rows and standards never outdates a
   study.
+- That a new office is the only one, and a replaced one has no powers, role or sessions [18].
 - Who may try a study. It's proved that a trial or a submission is studied only after that check. A
   revision is studied before its sender is checked, so any member can cause that work.
 - That a reassessment opens no more periods than it has to, as when the base design's period counts.

@@ -57,7 +57,7 @@ type Holder = office | office2 | office3 | ann
 
 type Step = restart(Holder?) | appoint(Holder, Role)
 
-// What an account should have. Its session is from when its powers were last taken away.
+// An account, with a session and the role that it should have.
 data Account { session: TestClient, id: Text, role: Role = :member }
 
 fn account_of(holder: Holder) -> Account {

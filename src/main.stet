@@ -47,7 +47,7 @@ fn main() {
   http_config.validate(host)
   office_terms = terms.from_settings()
   with settings.Given = settings.give(office_terms), saved_state.Store = database.open() {
-    members.add_admin_from_env("OFFICE_NAME", "OFFICE_PASSWORD", database, role: office_role)
+    accounts.install_office()
     cores.each(config.core_count(port), _ => {
       http.serve(
         host,
