@@ -1,44 +1,12 @@
 #!/usr/bin/env python3
-# Takes the built server through a review in a large district. It starts in an empty folder, with
-# the program's path in PROGRAM and a free port in PORT.
+# Takes the built server through a review in a large district.
 import http.client
 import json
 import math
-import os
-import random
-import socket
-import subprocess
 import time
 from concurrent.futures import ThreadPoolExecutor
 
-PORT = int(os.environ["PORT"])
-SETTINGS = {"OFFICE_NAME": "office", "OFFICE_PASSWORD": "office password", "COMMENT_PERIOD": "1s"}
-
-
-def start():
-    """Starts the server, and waits until it's listening."""
-    server = subprocess.Popen([os.environ["PROGRAM"]], env={**os.environ, **SETTINGS})
-    while server.poll() is None:
-        try:
-            socket.create_connection(("127.0.0.1", PORT)).close()
-            return server
-        except ConnectionRefusedError:
-            time.sleep(0.05)
-    raise AssertionError("the server didn't start")
-
-
-def call(token, method, path, body=None, status=200):
-    """Returns the JSON of a response, which has to have this status."""
-    headers = {"Content-Type": "application/json"}
-    if token:
-        headers["Authorization"] = f"Bearer {token}"
-    connection = http.client.HTTPConnection("127.0.0.1", PORT, timeout=60)
-    connection.request(method, path, None if body is None else json.dumps(body), headers)
-    response = connection.getresponse()
-    text = response.read()
-    connection.close()
-    assert response.status == status, (method, path, response.status, text[:300])
-    return json.loads(text) if text else None
+from service import PORT, block, build_town, call, in_days, join, log_in, start, sun_table
 
 
 def send(token, path, body):
@@ -49,40 +17,11 @@ def send(token, path, body):
     return connection
 
 
-def log_in(name):
-    return call(None, "POST", "/login", {"name": name, "password": f"{name} password"})["token"]
-
-
-def join(name):
-    login = {"name": name, "password": f"{name} password"}
-    member = call(None, "POST", "/join", login)
-    return member["token"], member["id"]
-
-
 def timed(label, *request):
     began = time.monotonic()
     reply = call(*request)
     print(f"{label}: {time.monotonic() - began:.2f} s", flush=True)
     return reply
-
-
-def sun_table():
-    """500 positions through the year, at 51 degrees north."""
-    positions, latitude = [], math.radians(51)
-    for day in range(20):
-        declination = math.radians(23.44 * math.cos(math.pi * day / 19))
-        sunset = math.acos(-math.tan(latitude) * math.tan(declination))
-        for step in range(25):
-            hour = sunset * ((step + 0.5) / 12.5 - 1)
-            up = (math.sin(latitude) * math.sin(declination)
-                  + math.cos(latitude) * math.cos(declination) * math.cos(hour))
-            south = math.cos(hour) * math.sin(latitude) - math.tan(declination) * math.cos(latitude)
-            positions.append({
-                "azimuth": round(180 + math.degrees(math.atan2(math.sin(hour), south)), 2),
-                "altitude": round(math.degrees(math.asin(up)), 2),
-                "minutes": round(sunset / math.pi * 1440 / 25),
-            })
-    return {"positions": positions}
 
 
 def equinox():
@@ -97,24 +36,9 @@ def equinox():
     } for hour in hours]
 
 
-def in_days(positions, count):
-    return [{**position, "minutes": 10, "day": f"Day {i % count}"} for i, position in enumerate(positions)]
-
-
-def block(x, y, side, height):
-    return {"x": x, "y": y, "width": side, "depth": side, "height": height}
-
-
 def build_district(office, owner):
     """A town 4 km across, of 10,000 blocks and 200 gardens, around a park of the largest size."""
-    rng = random.Random(1)
-    lots = [(x, y) for x in range(-2000, 2200, 40) for y in range(-2000, 2200, 40)
-            if not (-40 < x < 400 and -120 < y < 250)]
-    rng.shuffle(lots)
-    for at in range(0, 10_000, 50):
-        blocks = [block(x, y, 25, rng.randint(6, 30)) for x, y in lots[at:at + 50]]
-        call(office, "POST", "/buildings", {"name": "Houses", "blocks": blocks}, 201)
-    for x, y in lots[10_000:10_199]:
+    for x, y in build_town(office)[:199]:
         plots = [{"x": x, "y": y, "width": 35, "depth": 35}]
         call(office, "POST", "/gardens", {"name": "Yard", "owner": owner, "plots": plots}, 201)
 
