@@ -1,0 +1,102 @@
+#!/usr/bin/env python3
+# Checks that the study of one block stays quick, however its gardens are drawn and however large
+# the city around them is.
+import tempfile
+import time
+from contextlib import contextmanager
+from types import SimpleNamespace
+
+from service import block, build_town, call, in_days, join, log_in, register, start, sun_table
+
+MAX_SECONDS = 5
+STANDARDS = {f"Day {i}": {"minutes": 600, "percent": 70} for i in range(4)}
+
+
+@contextmanager
+def district(positions):
+    """A new server with this sun table, on which Ann is an applicant and Rae a reviewer."""
+    with tempfile.TemporaryDirectory(dir=".") as data:
+        server = start(data)
+        try:
+            office = log_in("office")
+            (ann, ann_id), (rae, rae_id), (_, owner) = map(join, ["ann", "rae", "olga"])
+            call(office, "PUT", f"/members/{ann_id}/role", {"role": "applicant"})
+            call(office, "PUT", f"/members/{rae_id}/role", {"role": "reviewer"})
+            call(office, "PUT", "/sun", {"positions": positions})
+            yield SimpleNamespace(office=office, ann=ann, rae=rae, owner=owner)
+        finally:
+            server.kill()
+            server.wait()
+
+
+def quickly(label, *request):
+    began = time.monotonic()
+    reply = call(*request)
+    seconds = time.monotonic() - began
+    print(f"{label}: {seconds:.2f} s", flush=True)
+    assert seconds < MAX_SECONDS, f"{label} took {seconds:.1f} s"
+    return reply
+
+
+def plot(x, y, width, depth):
+    return {"x": x, "y": y, "width": width, "depth": depth}
+
+
+def add_garden(people, plots, standards):
+    garden = {"name": "Garden", "owner": people.owner, "plots": plots, "standards": standards}
+    return call(people.office, "POST", "/gardens", garden, 201)["id"]
+
+
+def submit(label, people, design):
+    return quickly(label, people.ann, "POST", "/projects", {"name": "Mill House", "blocks": [design]}, 201)
+
+
+def recommend(label, people, project, status):
+    review = {"version": project["version"], "decision": "recommend", "reason": "Fine."}
+    return quickly(label, people.rae, "POST", f"/projects/{project['id']}/review", review, status)
+
+
+def review_beside(name, plots, new_shade, percent_lost):
+    """One garden of these plots has four standards, in the town of 10,000 houses."""
+    with district(in_days(sun_table()["positions"], 4)) as people:
+        build_town(people.office)
+        add_garden(people, plots, STANDARDS)
+        project = submit(f"submit beside {name}", people, {**block(0, -30, 60, 40), "depth": 20})
+        [loss] = project["study"]["losses"]
+        assert (loss["new_shade"], loss["percent_lost"]) == (new_shade, percent_lost), loss
+        assert project["study"]["suggested_height"] == 5.51
+
+        shed = submit("submit a shed", people, block(-15, 0, 10, 3))
+        assert recommend("approve it", people, shed, 200)["status"] == "approved"
+        time.sleep(1)
+        assert recommend("review the block", people, project, 409)["error"] == "study_outdated"
+        quickly("reassess it", people.ann, "POST", f"/projects/{project['id']}/reassessment")
+
+
+def houses(reach):
+    """A square city, with a gap for the allotments."""
+    lots = range(-reach, reach, 40)
+    return [block(x, y, 25, 20) for x in lots for y in lots if not (-40 < x < 200 and -120 < y < 130)]
+
+
+def is_central(house):
+    return -1000 <= house["x"] < 1000 and -1000 <= house["y"] < 1000
+
+
+def submit_beside_allotments():
+    with district(sun_table()["positions"]) as people:
+        for i in range(200):
+            add_garden(people, [plot(10 * (i % 20), 12 * (i // 20), 10, 12)], {})
+        tower = block(50, -60, 50, 100)
+        register(people.office, houses(1000))
+        study = submit("submit among 2,470 houses", people, tower)["study"]
+        assert len(study["losses"]) == 200 and study["suggested_height"] == 7.03
+
+        register(people.office, [house for house in houses(8000) if not is_central(house)])
+        assert submit("submit among 159,970 houses", people, tower)["study"] == study
+
+
+pockets = [plot(-1895 + 560 * i, -1895 + 560 * j, 15, 15) for i in range(7) for j in range(7)]
+review_beside("pocket parks", [plot(0, 0, 30, 30)] + pockets, 1_740_180, 7.94)
+review_beside("a diagonal park", [plot(40 * i, 40 * i, 50, 40) for i in range(50)], 6_108_900, 4.8)
+submit_beside_allotments()
