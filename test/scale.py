@@ -1,6 +1,8 @@
 #!/usr/bin/env python3
 # Checks that the study of one block stays quick, however its gardens are drawn and however large
 # the city around them is.
+import math
+import random
 import tempfile
 import time
 from contextlib import contextmanager
@@ -96,6 +98,51 @@ def submit_beside_allotments():
         assert submit("submit among 159,970 houses", people, tower)["study"] == study
 
 
+def drawn_plots(rng, shape, spacing):
+    """Up to 50 small plots, of which the first is at (0, 0)."""
+    angle = rng.uniform(0, math.tau)
+    place = {
+        "scatter": lambda i: (rng.randint(-25, 25), rng.randint(-25, 25)),
+        "line": lambda i: (round(i * math.cos(angle)), round(i * math.sin(angle))),
+        "ring": lambda i: (round(8 * math.sin(i / 8)), round(8 - 8 * math.cos(i / 8))),
+    }[shape]
+    spots = dict.fromkeys([(0, 0)] + [place(i) for i in range(1, 50)])
+    return [plot(spacing * i, spacing * j, rng.randint(10, 30), rng.randint(10, 30)) for i, j in spots]
+
+
+def totals(study):
+    """What a design takes from all of the gardens together, in sunlight and in sunlit cells."""
+    findings = [found for loss in study["losses"] for found in loss["standards"].values()]
+    return (sum(loss["new_shade"] for loss in study["losses"]),
+            sum(found["before"] - found["after"] for found in findings),
+            sum(found["before_alone"] - found["after_alone"] for found in findings))
+
+
+def study_drawn_ground(rng):
+    """The same ground is as quick to study, and loses as much, as one garden or as many. One sun is
+    so low that no house in the city is too far off to cast its shadow on a garden."""
+    positions = in_days(sun_table()["positions"], 4)
+    positions[0]["altitude"] = 0.01
+    with district(positions) as people:
+        register(people.office, [{**house, "height": rng.randint(6, 30)} for house in houses(8000)])
+        shed = submit("submit a shed in the city", people, block(-15, 0, 10, 3))
+        assert recommend("approve it", people, shed, 200)["status"] == "approved"
+
+        for shape in ["scatter", "line", "ring"]:
+            for spacing in [rng.randint(30, 60), rng.randint(60, 300)]:
+                plots = drawn_plots(rng, shape, spacing)
+                design = {"blocks": [block(rng.randint(-30, 10), -50, 45, rng.randint(20, 100))]}
+                studies = []
+                for groups in [[plots], [[each] for each in plots]]:
+                    gardens = [add_garden(people, group, STANDARDS) for group in groups]
+                    label = f"study a {shape} of plots {spacing} m apart, as {len(gardens)}"
+                    studies.append(quickly(label, people.ann, "POST", "/studies", design))
+                    for garden in gardens:
+                        call(people.office, "DELETE", f"/gardens/{garden}", status=204)
+                assert totals(studies[0]) == totals(studies[1]) and studies[0]["losses"]
+
+
+study_drawn_ground(random.Random(1))
 pockets = [plot(-1895 + 560 * i, -1895 + 560 * j, 15, 15) for i in range(7) for j in range(7)]
 review_beside("pocket parks", [plot(0, 0, 30, 30)] + pockets, 1_740_180, 7.94)
 review_beside("a diagonal park", [plot(40 * i, 40 * i, 50, 40) for i in range(50)], 6_108_900, 4.8)
