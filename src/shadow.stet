@@ -6,7 +6,7 @@
 part proofs/shadow
 
 import ./district { Name }
-import ./shapes { Area, Block, Span }
+import ./shapes { Area, Block, Envelope, Span }
 import ./sun { Minutes, Position }
 
 // A slope of 1, in the units of `Slope`.
@@ -123,48 +123,34 @@ fn narrow(span: Span, step: Int, low: Int, high: Int) -> Span {
   Span { start: max(span.start, first), end: min(span.end, last + 1) }
 }
 
-// A test with no division, which rules out most of a district before any shadow is cast. It may be
-// true of a shadow that falls between the centers of the area's cells.
-pub fn may_shade(block: Block, ray: Ray, area: Area) -> Bool {
-  claim result or every x: Int {
+pub spec fn misses(block: Block, ray: Ray, area: Area) -> Bool {
+  every x: Int {
     every y: Int { not (area.holds(x, y) and shades(block, ray, x, y)) }
   }
+}
 
-  // How far a center in the area can be from a point in the footprint, on each axis.
-  west = 100 * area.columns.start - block.x.units - block.width.units
-  east = 100 * area.columns.end - block.x.units
-  south = 100 * area.rows.start - block.y.units - block.depth.units
-  north = 100 * area.rows.end - block.y.units
-  (east_shift, north_shift) = (block.height.units * ray.east, block.height.units * ray.north)
+// A test with no division, which rules out all of the blocks in an envelope before any shadow is
+// cast. It may be true of a shadow that falls between the centers of the area's cells.
+pub fn may_shade(around: Envelope, ray: Ray, area: Area) -> Bool {
+  claim result or every block: Block {
+    if around.encloses(block) { misses(block, ray, area) }
+  }
 
-  // A shaded center is in the band, so the band crosses the area. Each axis gives one half of that.
-  prove every x in area.columns.start..area.columns.end {
-    every y in area.rows.start..area.rows.end {
-      if shades(block, ray, x, y) {
-        min(west * ray.north, east * ray.north) <= max(south * ray.east, north * ray.east)
-          and min(south * ray.east, north * ray.east) <= max(west * ray.north, east * ray.north)
+  // How far a center in the area can be from a point in the envelope, on each axis.
+  west = 100 * area.columns.start - around.east
+  east = 100 * area.columns.end - around.west
+  south = 100 * area.rows.start - around.north
+  north = 100 * area.rows.end - around.south
+  (east_shift, north_shift) = (around.height.units * ray.east, around.height.units * ray.north)
+
+  prove every block: Block {
+    every x in area.columns.start..area.columns.end {
+      every y in area.rows.start..area.rows.end {
+        if around.encloses(block) and shades(block, ray, x, y) { reaches(around, ray, area) }
       }
     }
   } by {
-    // From west to east, the center's offset from the footprint is within the area's.
-    offset_bounds(
-      100 * x + 50,
-      100 * area.columns.start,
-      100 * area.columns.end,
-      block.x.units,
-      block.x.units + block.width.units,
-      ray.north,
-    )
-
-    // The same holds from south to north.
-    offset_bounds(
-      100 * y + 50,
-      100 * area.rows.start,
-      100 * area.rows.end,
-      block.y.units,
-      block.y.units + block.depth.units,
-      ray.east,
-    )
+    shade_reaches(block, around, ray, area, x, y)
   }
 
   west * unit_slope <= max(east_shift, 0)

@@ -48,7 +48,11 @@ test "a shadow agrees with following the line to the sun" (small: SmallBlock, su
       if ray_model.hits(block, sun, x, y, margin: -0.001) { expect is_shaded }
       if is_shaded {
         expect ray_model.hits(block, sun, x, y, margin: 0.001)
-        expect may_shade(block, Ray.of(sun), shapes.Plot { x, y, width: 1, depth: 1 }.area())
+        expect may_shade(
+          block.envelope(),
+          Ray.of(sun),
+          shapes.Plot { x, y, width: 1, depth: 1 }.area(),
+        )
       }
     }
   }

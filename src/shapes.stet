@@ -16,6 +16,48 @@ pub data Block is Json {
 
 pub type Blocks = List<Block> where 1 <= it.size <= 50
 
+// In centimeters. A block's far side may be 1 km past the edge of the grid.
+pub type Edge = Int where -10_000_000 <= it <= 10_100_000
+
+// A box around some blocks.
+pub data Envelope { west: Edge, east: Edge, south: Edge, north: Edge, height: Length }
+
+pub spec fn Envelope.encloses(self, block: Block) -> Bool {
+  @west <= block.x.units
+    and block.x.units + block.width.units <= @east
+    and @south <= block.y.units
+    and block.y.units + block.depth.units <= @north
+    and block.height <= @height
+}
+
+pub fn Block.envelope(self) -> Envelope {
+  Envelope {
+    west: @x.units,
+    east: @x.units + @width.units,
+    south: @y.units,
+    north: @y.units + @depth.units,
+    height: @height,
+  }
+}
+
+pub fn Envelope.joined(self, other: Envelope) -> Envelope {
+  Envelope {
+    west: min(@west, other.west),
+    east: max(@east, other.east),
+    south: min(@south, other.south),
+    north: max(@north, other.north),
+    height: max(@height, other.height),
+  }
+}
+
+pub fn envelope(blocks: [Block]) -> Envelope? {
+  claim every block in blocks { result is some(around) and around.encloses(block) }
+
+  var around = (try blocks.first()).envelope()
+  for block in blocks { around = around.joined(block.envelope()) }
+  around
+}
+
 // The ground is divided into cells of a square meter, each named by its southwest corner.
 pub type PlotCoordinate = Int where -100_000 <= it <= 100_000
 pub type PlotLength = Int where 1 <= it <= 1_000

@@ -3,7 +3,8 @@ part proofs/standards
 
 import ./district { Cells, Garden, Standard }
 import ./shapes { Block }
-import ./study { Site }
+import ./skyline { Skyline }
+import ./study { Scene, Site }
 import ./sunlight
 
 // A garden's sunlit cells beside the buildings and the unbuilt approvals, and beside the buildings
@@ -102,45 +103,45 @@ spec fn Sunlit.is_of(
     and @alone == sunlit_beside(site.built + design, site, garden, standard)
 }
 
-fn Sunlit.of(design: [Block], site: Site, garden: Garden, standard: Standard) -> Sunlit {
-  claim result.is_of(design, site, garden, standard)
+fn Sunlit.of(design: Skyline, scene: Scene, garden: Garden, standard: Standard) -> Sunlit {
+  claim result.is_of(design.blocks, scene.site, garden, standard)
 
-  (plots, rays) = (garden.plots, site.rays_on(standard.day))
-  alone = sunlight.sunlit(plots, rays, standard.minutes, site.built + design)
-  if sunlight.taken(plots, rays, [], site.approved) == 0 {
-    proof far_approvals_change_nothing(design, site, garden, standard)
+  (plots, rays) = (garden.plots, scene.on(standard.day).rays)
+  alone = sunlight.sunlit(plots, rays, standard.minutes, scene.built.joined(design))
+  if sunlight.taken(plots, rays, Skyline([]), scene.approved) == 0 {
+    proof far_approvals_change_nothing(design.blocks, scene.site, garden, standard)
     return Sunlit { with_approvals: alone, alone }
   }
 
   Sunlit {
-    with_approvals: sunlight.sunlit(plots, rays, standard.minutes, site.standing() + design),
+    with_approvals: sunlight.sunlit(plots, rays, standard.minutes, scene.standing().joined(design)),
     alone,
   }
 }
 
 // What each of a garden's standards finds with no design, which a search for a height reuses.
-pub fn before_design(site: Site, garden: Garden) -> List<Finding> {
-  claim are_true(result, [], site, garden)
+pub fn before_design(scene: Scene, garden: Garden) -> List<Finding> {
+  claim are_true(result, [], scene.site, garden)
 
   cells = garden.plots.sum(plot => plot.cells())
   garden.standards.map(standard => {
-    before = Sunlit.of([], site, garden, standard)
+    before = Sunlit.of(Skyline([]), scene, garden, standard)
     needed = (cells * standard.percent.units).ceil_div(10_000)
     Finding { standard, needed, before, after: before }
   })
 }
 
 pub fn findings(
-  design: [Block],
-  site: Site,
+  design: Skyline,
+  scene: Scene,
   garden: Garden,
   baselines: [Finding],
 ) -> List<Finding> {
-  proved require are_true(baselines, [], site, garden)
-  claim are_true(result, design, site, garden)
+  proved require are_true(baselines, [], scene.site, garden)
+  claim are_true(result, design.blocks, scene.site, garden)
 
   baselines.map(baseline => {
-    Finding { ..baseline, after: Sunlit.of(design, site, garden, baseline.standard) }
+    Finding { ..baseline, after: Sunlit.of(design, scene, garden, baseline.standard) }
   })
 }
 

@@ -4,7 +4,8 @@ part proofs/study
 import server/store
 import ./district { Garden, Name, Percent }
 import ./shadow { Ray }
-import ./shapes { Block, Length, Meters }
+import ./shapes { Area, Block, Envelope, Length, Meters, Plot }
+import ./skyline { Skyline }
 import ./standards { Finding }
 import ./sunlight
 
@@ -16,12 +17,57 @@ pub data Site {
   approved: List<Block>,  // but not yet built
 }
 
+spec fn Site.has_day(self, day: Str) -> Bool {
+  any ray in @rays { ray.day == day }
+}
+
+// The same blocks under one day's rows of the sun table, for measuring a garden that's given apart.
+pub spec fn Site.on(self, day: Str) -> Site {
+  Site {
+    rays: @rays.filter(ray => ray.day == day),
+    gardens: [],
+    built: @built,
+    approved: @approved,
+  }
+}
+
+// A site's sun and blocks, ready for measuring. A study groups the blocks once, for all its
+// gardens.
+pub type Scene {
+  pub readonly site: ProofOnly<Site>,
+  pub readonly rays: List<Ray>,
+  pub readonly built: Skyline,
+  pub readonly approved: Skyline,
+}
+  claim @rays == @site.rays and @built.blocks == @site.built and @approved.blocks == @site.approved
+
+// It's only quick to measure these plots. Blocks that can't shade them aren't worth grouping.
+pub fn Scene.of(site: Site, plots: [Plot]) -> Scene {
+  claim result.site == site
+
+  bounds = shapes.bounds(plots)
+  Scene {
+    site: proof_only(site),
+    rays: site.rays,
+    built: Skyline.divided(site.built, around => may_reach(around, site.rays, bounds)),
+    approved: Skyline.divided(site.approved, around => may_reach(around, site.rays, bounds)),
+  }
+}
+
+fn may_reach(around: Envelope, rays: [Ray], bounds: Area?) -> Bool {
+  bounds is some(area) and rays.any(ray => shadow.may_shade(around, ray, area))
+}
+
 // The blocks that cast existing shade.
-pub fn Site.standing(self) -> List<Block> { @built + @approved }
+pub fn Scene.standing(self) -> Skyline {
+  claim result.blocks == @site.built + @site.approved
+
+  @built.joined(@approved)
+}
 
 // They're in the order of their names, so that the order of the table's rows never matters.
-fn Site.days(self) -> List<Name> {
-  claim every day: Name { result.has(day) == @has_day(day) }
+fn Scene.days(self) -> List<Name> {
+  claim every day: Name { result.has(day) == @site.has_day(day) }
 
   var days = @rays.filter_map(ray => ray.day)
   days.sort()
@@ -29,38 +75,11 @@ fn Site.days(self) -> List<Name> {
   days
 }
 
-spec fn Site.has_day(self, day: Str) -> Bool {
-  any ray in @rays { ray.day == day }
-}
+pub fn Scene.on(self, day: Str) -> Scene {
+  claim result.site == @site.on(day)
 
-// The same blocks under one day's rows of the sun table, for measuring a garden that's given apart.
-pub fn Site.on(self, day: Str) -> Site {
-  claim result.rays == @rays.filter(ray => ray.day == day)
-  claim result.built == @built and result.approved == @approved
-
-  Site { rays: @rays_on(day), gardens: [], built: @built, approved: @approved }
-}
-
-pub fn Site.rays_on(self, day: Str) -> List<Ray> { @rays.filter(ray => ray.day == day) }
-
-// The same, with only the blocks that may shade this garden. Looking through a large district takes
-// longer than all the rest, so it's done once, and not for each day and standard.
-fn Site.near(self, garden: Garden) -> Site {
-  claim result.is_like(self, garden)
-
-  Site {
-    rays: @rays,
-    gardens: [],
-    built: sunlight.within_reach(garden.plots, @rays, @built),
-    approved: sunlight.within_reach(garden.plots, @rays, @approved),
-  }
-}
-
-// The garden can't tell the two apart.
-pub spec fn Site.is_like(self, other: Site, garden: Garden) -> Bool {
-  @rays == other.rays
-    and sunlight.shade_alike(garden.plots, @rays, @built, other.built)
-    and sunlight.shade_alike(garden.plots, @rays, @approved, other.approved)
+  rays = @rays.filter(ray => ray.day == day)
+  Scene { site: proof_only(@site.on(day)), rays, built: @built, approved: @approved }
 }
 
 // The largest garden gets about a quarter of this under the longest sun table.
@@ -168,13 +187,24 @@ pub data Study { losses: List<Loss>, suggested_height: Length? }
   }
 
 pub fn Study.of(site: Site, design: [Block]) -> Study {
-  claim result.losses == losses(site, design)
-  claim result.suggested_height == suggested_height(site, design)
   claim result.passes() == spares_all(design, site)
   claim result.is_of(site, design)
 
-  proof passing_is_sparing(losses(site, design), site, design)
-  Study { losses: losses(site, design), suggested_height: suggested_height(site, design) }
+  skyline = Skyline(design)
+  scene = Scene.of(site, plots_at_risk(site, skyline))
+  found = losses(site, scene, skyline)
+  proof passing_is_sparing(found, site, design)
+  Study { losses: found, suggested_height: suggested_height(site, scene, design) }
+}
+
+// The plots of each garden that the design may shade.
+fn plots_at_risk(site: Site, design: Skyline) -> List<Plot> {
+  var plots = List<Plot>()
+  for (_, garden) in site.gardens {
+    if sunlight.may_take(garden.plots, site.rays, design) { plots.extend(garden.plots) }
+  }
+
+  plots
 }
 
 // Every figure is right for this design on this site.
@@ -312,61 +342,56 @@ pub spec fn are_true(found: [Loss], site: Site, design: [Block]) -> Bool {
     }
 }
 
-pub fn losses(site: Site, design: [Block]) -> List<Loss> {
-  claim are_true(result, site, design)
+fn losses(site: Site, scene: Scene, design: Skyline) -> List<Loss> {
+  proved require scene.site == site
+  claim are_true(result, site, design.blocks)
 
-  site.gardens.filter_map(((id, garden)) => loss_of(site, id, garden, design))
+  site.gardens.filter_map(((id, garden)) => loss_of(scene, id, garden, design))
 }
 
-fn loss_of(site: Site, id: Str, garden: Garden, design: [Block]) -> Loss? {
+fn loss_of(scene: Scene, id: Str, garden: Garden, design: Skyline) -> Loss? {
   claim match result {
-    none => takes_nothing(design, site, garden)
-    some(loss) => is_true_of(loss, design, site, id, garden)
+    none => takes_nothing(design.blocks, scene.site, garden)
+    some(loss) => is_true_of(loss, design.blocks, scene.site, id, garden)
   }
 
-  alone = shade_alone(design, site, garden)
+  alone = shade_alone(design, scene, garden)
   if alone == 0 {
-    proof standards.harmless_breaches_none(design, site, garden)
+    proof standards.harmless_breaches_none(design.blocks, scene.site, garden)
     return none
   }
 
-  near = site.near(garden)
-  proof like_sites_lose_same(design, near, site, garden)
-  proof standards.like_sites_agree(design, near, site, garden)
-  days = day_losses(design, near, garden)
-  proof like_sites_have_same_days(days, design, near, site, garden)
-
-  light = Light.of(near, garden)
+  light = Light.of(scene, garden)
   Loss {
     garden: id,
     name: garden.name,
     owner: garden.owner,
     handovers: garden.handovers,
     allowance: garden.allowance,
-    existing_shade: sunlight.open_sky(garden.plots, site.rays) - light.left,
+    existing_shade: sunlight.open_sky(garden.plots, scene.rays) - light.left,
     sunlight: light.left,
-    new_shade: new_shade(design, near, garden, light, alone),
+    new_shade: new_shade(design, scene, garden, light, alone),
     percent_lost_alone: share_of(alone, light.alone),
-    days,
-    standards: standards.findings(design, near, garden, standards.before_design(near, garden)),
+    days: day_losses(design, scene, garden),
+    standards: standards.findings(design, scene, garden, standards.before_design(scene, garden)),
   }
 }
 
-fn day_losses(design: [Block], site: Site, garden: Garden) -> List<DayLoss> {
-  claim are_true_days(result, design, site, garden)
+fn day_losses(design: Skyline, scene: Scene, garden: Garden) -> List<DayLoss> {
+  claim are_true_days(result, design.blocks, scene.site, garden)
 
-  site.days().map(day => DayLoss.of(day, design, site.on(day), garden))
+  scene.days().map(day => DayLoss.of(day, design, scene.on(day), garden))
 }
 
-// `site` has only that day's rows.
-fn DayLoss.of(day: Name, design: [Block], site: Site, garden: Garden) -> DayLoss {
-  claim result.day == day and is_true_of_day(result, design, site, garden)
+// `scene` has only that day's rows.
+fn DayLoss.of(day: Name, design: Skyline, scene: Scene, garden: Garden) -> DayLoss {
+  claim result.day == day and is_true_of_day(result, design.blocks, scene.site, garden)
 
-  (alone, light) = (shade_alone(design, site, garden), Light.of(site, garden))
+  (alone, light) = (shade_alone(design, scene, garden), Light.of(scene, garden))
   DayLoss {
     day,
     sunlight: light.left,
-    new_shade: new_shade(design, site, garden, light, alone),
+    new_shade: new_shade(design, scene, garden, light, alone),
     percent_lost_alone: share_of(alone, light.alone),
   }
 }
@@ -378,32 +403,39 @@ spec fn Light.is_of(self, site: Site, garden: Garden) -> Bool {
   @alone == light_alone_of(site, garden) and @left == light_of(site, garden)
 }
 
-fn Light.of(site: Site, garden: Garden) -> Light {
-  claim result.is_of(site, garden)
+fn Light.of(scene: Scene, garden: Garden) -> Light {
+  claim result.is_of(scene.site, garden)
 
-  proof sunlight.shade_adds_up(garden.plots, site.rays, site.built, site.approved)
-  alone = sunlight.open_sky(garden.plots, site.rays)
-    - sunlight.taken(garden.plots, site.rays, [], site.built)
-  Light { alone, left: alone - sunlight.taken(garden.plots, site.rays, site.built, site.approved) }
+  (plots, rays) = (garden.plots, scene.rays)
+  proof sunlight.shade_adds_up(plots, rays, scene.site.built, scene.site.approved)
+  alone = sunlight.open_sky(plots, rays) - sunlight.taken(plots, rays, Skyline([]), scene.built)
+  Light { alone, left: alone - sunlight.taken(plots, rays, scene.built, scene.approved) }
 }
 
-fn shade_alone(design: [Block], site: Site, garden: Garden) -> Int {
-  claim result == shade_alone_from(design, site, garden)
-  claim 0 <= shade_from(design, site, garden) <= result
+fn shade_alone(design: Skyline, scene: Scene, garden: Garden) -> Int {
+  claim result == shade_alone_from(design.blocks, scene.site, garden)
+  claim 0 <= shade_from(design.blocks, scene.site, garden) <= result
 
-  proof sunlight.hides_at_most_its_own(garden.plots, site.rays, site.built, site.approved, design)
-  sunlight.taken(garden.plots, site.rays, site.built, design)
+  spec site = scene.site
+  proof sunlight.hides_at_most_its_own(
+    garden.plots, site.rays, site.built, site.approved, design.blocks,
+  )
+  sunlight.taken(garden.plots, scene.rays, scene.built, design)
 }
 
 // `alone` is the design's `shade_alone`, which is the answer if no approval shades the garden.
-fn new_shade(design: [Block], site: Site, garden: Garden, light: Light, alone: Int) -> Int {
-  proved require light.is_of(site, garden) and alone == shade_alone_from(design, site, garden)
-  claim result == shade_from(design, site, garden)
+fn new_shade(design: Skyline, scene: Scene, garden: Garden, light: Light, alone: Int) -> Int {
+  proved require light.is_of(scene.site, garden)
+  proved require alone == shade_alone_from(design.blocks, scene.site, garden)
+  claim result == shade_from(design.blocks, scene.site, garden)
 
+  spec site = scene.site
   proof sunlight.shade_adds_up(garden.plots, site.rays, site.built, site.approved)
-  proof sunlight.hides_at_most_its_own(garden.plots, site.rays, site.built, site.approved, design)
+  proof sunlight.hides_at_most_its_own(
+    garden.plots, site.rays, site.built, site.approved, design.blocks,
+  )
   if light.left == light.alone { return alone }
-  sunlight.taken(garden.plots, site.rays, site.standing(), design)
+  sunlight.taken(garden.plots, scene.rays, scene.standing(), design)
 }
 
 // What a garden has without the design, which is measured once for a whole search.
@@ -413,14 +445,15 @@ spec fn Baseline.is_of(self, site: Site, garden: Garden) -> Bool {
   @light.is_of(site, garden) and standards.are_true(@standards, [], site, garden)
 }
 
-fn is_spared(design: [Block], site: Site, garden: Garden, before: Baseline, alone: Int) -> Bool {
-  proved require before.is_of(site, garden) and alone == shade_alone_from(design, site, garden)
-  claim result == spares(design, site, garden)
+fn is_spared(design: Skyline, scene: Scene, garden: Garden, before: Baseline, alone: Int) -> Bool {
+  proved require before.is_of(scene.site, garden)
+  proved require alone == shade_alone_from(design.blocks, scene.site, garden)
+  claim result == spares(design.blocks, scene.site, garden)
 
   light = before.light
   share_of(alone, light.alone) <= garden.allowance
-    and share_of(new_shade(design, site, garden, light, alone), light.left) <= garden.allowance
-    and not standards.findings(design, site, garden, before.standards)
+    and share_of(new_shade(design, scene, garden, light, alone), light.left) <= garden.allowance
+    and not standards.findings(design, scene, garden, before.standards)
       .any(found => found.is_breached())
 }
 
@@ -456,38 +489,38 @@ pub proof fn no_standard_changes_nothing(loss: Loss, design: [Block], site: Site
 
 // The greatest height at which the design passes, once each taller block is cut down to it. It's
 // the design's own height if that passes, and none if no height does.
-pub fn suggested_height(site: Site, design: [Block]) -> Length? {
+fn suggested_height(site: Site, scene: Scene, design: [Block]) -> Length? {
+  proved require scene.site == site
   claim is_greatest_passing(result, site, design)
 
   var height = try design.map(block => block.height).max()
+  var cut = Skyline(cut_to(design, height))
 
   // A lower design never takes more, so a garden that has passed doesn't need another look.
   for at, (_, garden) in site.gardens {
+    invariant cut.blocks == lowered(design, height)
     invariant every i in 0..at { spares(lowered(design, height), site, site.gardens[i].1) }
 
-    cut = cut_to(design, height)
-    alone = shade_alone(cut, site, garden)
+    alone = shade_alone(cut, scene, garden)
     if alone == 0 {
-      proof standards.harmless_breaches_none(cut, site, garden)
+      proof standards.harmless_breaches_none(cut.blocks, site, garden)
       continue
     }
 
-    near = site.near(garden)
-    proof like_sites_lose_same(cut, near, site, garden)
-    proof like_sites_spare_same(design, near, site, garden)
     before = Baseline {
-      light: Light.of(near, garden),
-      standards: standards.before_design(near, garden),
+      light: Light.of(scene, garden),
+      standards: standards.before_design(scene, garden),
     }
 
-    if is_spared(cut, near, garden, before, alone) { continue }
+    if is_spared(cut, scene, garden, before, alone) { continue }
 
-    lower = try tallest_below(height, near, garden, before, design)
+    lower = try tallest_below(height, scene, garden, before, design)
     prove every i in 0..at { spares(lowered(design, lower), site, site.gardens[i].1) } by {
       lower_spares_too(design, site, site.gardens[i].1, lower, height)
     }
 
     height = lower
+    cut = Skyline(cut_to(design, height))
   }
 
   height
@@ -496,38 +529,38 @@ pub fn suggested_height(site: Site, design: [Block]) -> Length? {
 // Searches by halves for the greatest height at which one garden is spared.
 fn tallest_below(
   too_tall: Length,
-  site: Site,
+  scene: Scene,
   garden: Garden,
   before: Baseline,
   design: [Block],
 ) -> Length? {
-  proved require before.is_of(site, garden)
-  proved require not spares(lowered(design, too_tall), site, garden)
+  proved require before.is_of(scene.site, garden)
+  proved require not spares(lowered(design, too_tall), scene.site, garden)
   claim if result is some(height) {
-    height < too_tall and spares(lowered(design, height), site, garden)
+    height < too_tall and spares(lowered(design, height), scene.site, garden)
   }
 
   claim every other: Length {
-    if other > (result else 0) { not spares(lowered(design, other), site, garden) }
+    if other > (result else 0) { not spares(lowered(design, other), scene.site, garden) }
   }
 
   var passing: Length? = none, failing = too_tall
   while Length.of(((passing else 0) + failing).div(2, :down)) is some(middle)
       and middle != passing {
-    invariant not spares(lowered(design, failing), site, garden) and failing <= too_tall
+    invariant not spares(lowered(design, failing), scene.site, garden) and failing <= too_tall
     invariant if passing is some(height) {
-      height < failing and spares(lowered(design, height), site, garden)
+      height < failing and spares(lowered(design, height), scene.site, garden)
     }
 
-    cut = cut_to(design, middle)
-    alone = shade_alone(cut, site, garden)
-    if is_spared(cut, site, garden, before, alone) { passing = middle } else { failing = middle }
+    cut = Skyline(cut_to(design, middle))
+    alone = shade_alone(cut, scene, garden)
+    if is_spared(cut, scene, garden, before, alone) { passing = middle } else { failing = middle }
   }
 
   prove every other: Length {
-    if other >= failing { not spares(lowered(design, other), site, garden) }
+    if other >= failing { not spares(lowered(design, other), scene.site, garden) }
   } by {
-    lower_spares_too(design, site, garden, failing, other)
+    lower_spares_too(design, scene.site, garden, failing, other)
   }
 
   passing

@@ -18,8 +18,11 @@ fn site(built: List<Block>, allowance: Percent = 20, approved: List<Block> = [])
 // It shades one row of the lawn for each meter of height.
 fn wall(height: Length) -> Block { Block { x: 0, y: -1, width: 10, depth: 1, height } }
 
+fn losses_on(on: Site, design: [Block]) -> List<Loss> { Study.of(on, design).losses }
+fn height_on(on: Site, design: [Block]) -> Length? { Study.of(on, design).suggested_height }
+
 test "new shade is told apart from existing shade, and measured against the light that's left" {
-  loss = losses(site([wall(4)]), [wall(6)])[0]
+  loss = losses_on(site([wall(4)]), [wall(6)])[0]
   expect (loss.existing_shade, loss.sunlight, loss.new_shade) == (2_400, 3_600, 1_200)
   expect loss.share() == 33.34
 }
@@ -52,17 +55,17 @@ test "a loss that was saved with one share has it for both" {
     new_shade: 1_200,
   }
 
-  expect Loss.upgrade(saved) == losses(site([wall(4)]), [wall(6)])[0]
+  expect Loss.upgrade(saved) == losses_on(site([wall(4)]), [wall(6)])[0]
 }
 
 test "the suggested height stops just short of the next row of cells" {
-  expect suggested_height(site([]), [wall(8)]) == 2.49
-  expect suggested_height(site([wall(5)]), [wall(8)]) == 6.49
-  expect suggested_height(site([], allowance: 0), [wall(8)]) == 0.49
+  expect height_on(site([]), [wall(8)]) == 2.49
+  expect height_on(site([wall(5)]), [wall(8)]) == 6.49
+  expect height_on(site([], allowance: 0), [wall(8)]) == 0.49
 }
 
 test "no height is suggested for a design that stands on too much of the garden" {
-  expect suggested_height(site([]), [Block { ..wall(8), depth: 5 }]) is none
+  expect height_on(site([]), [Block { ..wall(8), depth: 5 }]) is none
 }
 
 test "the suggested height passes, and a centimeter more doesn't" (
@@ -81,7 +84,7 @@ test "the suggested height passes, and a centimeter more doesn't" (
   }
 
   design = others.map(small => small.block()) + [first.block()]
-  passing = suggested_height(crowded, design)
+  passing = height_on(crowded, design)
   if passing is some(height) { expect Study.of(crowded, cut_to(design, height)).passes() }
 
   next = (passing else 0) + 0.01
@@ -94,7 +97,7 @@ test "a row with no day is only in the totals, and a day that's dark already los
   (march, june) = (Ray { ..noon, day: "March" }, Ray { ..noon, north: 0, day: "June" })
   roof = Block { ..wall(1), y: 9 }
   seasons = Site { ..site([wall(10)]), rays: [Ray { ..june, day: none }, march, june] }
-  loss = losses(seasons, [roof])[0]
+  loss = losses_on(seasons, [roof])[0]
   expect (loss.sunlight, loss.new_shade) == (12_000, 1_200)
   expect loss.days == [
     DayLoss { day: "June", sunlight: 6_000, new_shade: 600, percent_lost_alone: 10 },
@@ -121,7 +124,7 @@ test "at the suggested height no standard is breached, and a centimeter more bre
   }
 
   design: List<Block> = [small.block()]
-  passing = suggested_height(crowded, design)
+  passing = height_on(crowded, design)
   if passing is some(height) { expect not has_breach(crowded, cut_to(design, height)) }
 
   next = (passing else 0) + 0.01
@@ -129,5 +132,5 @@ test "at the suggested height no standard is breached, and a centimeter more bre
 }
 
 fn has_breach(crowded: Site, design: [Block]) -> Bool {
-  losses(crowded, design).any(loss => loss.standards[0].is_breached())
+  losses_on(crowded, design).any(loss => loss.standards[0].is_breached())
 }

@@ -6,9 +6,10 @@ import server/verbs { Verbs }
 import ./access
 import ./district { Percent }
 import ./shapes { Blocks, Length, Plot }
+import ./skyline { Skyline }
 import ./standards { Finding }
 import ./state { database }
-import ./study { DayLoss, Loss, Study }
+import ./study { DayLoss, Loss, Scene, Study }
 import ./sunlight
 import ./turns
 
@@ -131,19 +132,19 @@ fn show_shade(
   query: MapQuery,
 ) -> ShadeMap {
   turns.read(request, caller, (state, now) => {
-    blocks = error.found(state.projects.get(id)).design.blocks
+    design = Skyline(error.found(state.projects.get(id)).design.blocks)
     plots = error.found(state.gardens.get(garden)).plots
-    whole = state.site(now, apart_from: id)
-    site = if query.day is some(day) { whole.on(day) } else { whole }
-    error.check(not site.rays.is_empty(), "The sun table has no such day.", code: "unknown_day")
+    whole = Scene.of(state.site(now, apart_from: id), plots)
+    scene = if query.day is some(day) { whole.on(day) } else { whole }
+    error.check(not scene.rays.is_empty(), "The sun table has no such day.", code: "unknown_day")
 
-    standing = site.standing()
+    standing = scene.standing()
     ShadeMap {
-      minutes_of_sun: site.rays.sum(ray => ray.minutes),
+      minutes_of_sun: scene.rays.sum(ray => ray.minutes),
       plots: plots.map(plot => PlotShade {
         plot,
-        existing_shade: sunlight.taken_by_cell(plot, site.rays, [], standing),
-        new_shade: sunlight.taken_by_cell(plot, site.rays, standing, blocks),
+        existing_shade: sunlight.taken_by_cell(plot, scene.rays, Skyline([]), standing),
+        new_shade: sunlight.taken_by_cell(plot, scene.rays, standing, design),
       }),
     }
   })

@@ -4,6 +4,7 @@ part proofs/sunlight
 
 import ./shadow { Ray, Shadow }
 import ./shapes { Area, Block, Plot, Span }
+import ./skyline { Skyline }
 
 // What `taken` means, cell by cell. A cell loses a sun position's minutes once if any of the added
 // blocks shades it, and not at all if a standing one does.
@@ -56,29 +57,33 @@ pub fn open_sky(plots: [Plot], rays: [Ray]) -> Int {
 
 // The sunlight that the `added` blocks take from the plots, apart from what the `standing` ones
 // have taken already.
-pub fn taken(plots: [Plot], rays: [Ray], standing: [Block], added: [Block]) -> Int {
-  claim result == exactly_taken(plots, rays, standing, added)
-
-  rays.sum(ray => ray.minutes * newly_shaded_in_plots(plots, ray, standing, added))
-}
-
-fn newly_shaded_in_plots(plots: [Plot], ray: Ray, standing: [Block], added: [Block]) -> Int {
-  claim result == lost_in_plots(plots, ray, standing, added)
+pub fn taken(plots: [Plot], rays: [Ray], standing: Skyline, added: Skyline) -> Int {
+  claim result == exactly_taken(plots, rays, standing.blocks, added.blocks)
 
   bounds = shapes.bounds(plots) else return 0
-  added_nearby = nearby(added, ray, bounds)
-  if added_nearby.is_empty() { return 0 }
+  rays.sum(ray => ray.minutes * newly_shaded_in_plots(plots, bounds, ray, standing, added))
+}
 
-  standing_nearby = nearby(standing, ray, bounds)
-  prove every plot in plots {
-    lost_in_plot(plot, ray, standing_nearby, added_nearby)
-      == lost_in_plot(plot, ray, standing, added)
-  } by {
-    loses_no_more(plot, ray, standing_nearby, added_nearby, standing, added)
-    loses_no_more(plot, ray, standing, added, standing_nearby, added_nearby)
-  }
+fn newly_shaded_in_plots(
+  plots: [Plot],
+  bounds: Area,
+  ray: Ray,
+  standing: Skyline,
+  added: Skyline,
+) -> Int {
+  proved require every plot in plots { bounds.surrounds(plot) }
+  claim result == lost_in_plots(plots, ray, standing.blocks, added.blocks)
 
-  plots.sum(plot => newly_shaded_cells(plot, ray, standing_nearby, added_nearby))
+  if not added.may_shade(ray, bounds) { return 0 }
+  plots.sum(plot => newly_shaded_cells(plot, ray, standing, added))
+}
+
+// A quick test, which casts no shadow. If it's false, the blocks shade no cell of the plots.
+pub fn may_take(plots: [Plot], rays: [Ray], skyline: Skyline) -> Bool {
+  claim result or shade_alike(plots, rays, skyline.blocks, [])
+
+  bounds = shapes.bounds(plots) else return false
+  rays.any(ray => skyline.may_shade(ray, bounds))
 }
 
 spec fn taken_from_cell(x: Int, y: Int, rays: [Ray], standing: [Block], added: [Block]) -> Int {
@@ -93,13 +98,13 @@ spec fn is_grid_of(rows: [List<Int>], plot: Plot) -> Bool {
 pub fn taken_by_cell(
   plot: Plot,
   rays: [Ray],
-  standing: [Block],
-  added: [Block],
+  standing: Skyline,
+  added: Skyline,
 ) -> List<List<Int>> {
   claim is_grid_of(result, plot)
   claim every y in 0..plot.depth {
     every x in 0..plot.width {
-      result[y][x] == taken_from_cell(plot.x + x, plot.y + y, rays, standing, added)
+      result[y][x] == taken_from_cell(plot.x + x, plot.y + y, rays, standing.blocks, added.blocks)
     }
   }
 
@@ -108,7 +113,8 @@ pub fn taken_by_cell(
   for at, ray in rays {
     invariant every y in 0..plot.depth {
       every x in 0..plot.width {
-        rows[y][x] == taken_from_cell(plot.x + x, plot.y + y, rays[..at], standing, added)
+        rows[y][x]
+          == taken_from_cell(plot.x + x, plot.y + y, rays[..at], standing.blocks, added.blocks)
       }
     }
 
@@ -122,7 +128,7 @@ pub fn taken_by_cell(
         every x in 0..plot.width {
           rows[y][x]
             == earlier[y][x]
-              + if y < row and is_lost(standing, added, ray, plot.x + x, plot.y + y) {
+              + if y < row and is_lost(standing.blocks, added.blocks, ray, plot.x + x, plot.y + y) {
                 ray.minutes
               } else {
                 0
@@ -185,17 +191,18 @@ spec fn sun_on_cell(x: Int, y: Int, rays: [Ray], blocks: [Block]) -> Int {
 }
 
 // How many of the plots' cells get at least `minutes` of sun beside these blocks.
-pub fn sunlit(plots: [Plot], rays: [Ray], minutes: Int, blocks: [Block]) -> Int {
-  claim result == exactly_sunlit(plots, rays, minutes, blocks)
+pub fn sunlit(plots: [Plot], rays: [Ray], minutes: Int, skyline: Skyline) -> Int {
+  claim result == exactly_sunlit(plots, rays, minutes, skyline.blocks)
 
-  plots.sum(plot => sunlit_cells(plot, rays, minutes, blocks))
+  plots.sum(plot => sunlit_cells(plot, rays, minutes, skyline))
 }
 
-fn sunlit_cells(plot: Plot, rays: [Ray], minutes: Int, blocks: [Block]) -> Int {
-  claim result == sunlit_in_plot(plot, rays, minutes, blocks)
+fn sunlit_cells(plot: Plot, rays: [Ray], minutes: Int, skyline: Skyline) -> Int {
+  claim result == sunlit_in_plot(plot, rays, minutes, skyline.blocks)
 
+  spec blocks = skyline.blocks
   to_spare = rays.sum(ray => ray.minutes) - minutes
-  rows = taken_by_cell(plot, rays, [], blocks)
+  rows = taken_by_cell(plot, rays, Skyline([]), skyline)
   prove every y in 0..plot.depth {
     rows[y].count(shade => shade <= to_spare)
       == sunlit_in_row(plot, plot.y + y, rays, minutes, blocks)
@@ -210,8 +217,8 @@ fn sunlit_cells(plot: Plot, rays: [Ray], minutes: Int, blocks: [Block]) -> Int {
   rows.sum(row => row.count(shade => shade <= to_spare))
 }
 
-fn newly_shaded_cells(plot: Plot, ray: Ray, standing: [Block], added: [Block]) -> Int {
-  claim result == lost_in_plot(plot, ray, standing, added)
+fn newly_shaded_cells(plot: Plot, ray: Ray, standing: Skyline, added: Skyline) -> Int {
+  claim result == lost_in_plot(plot, ray, standing.blocks, added.blocks)
 
   area = plot.area()
   added_shadows = shadows_on(area, ray, added)
@@ -220,22 +227,31 @@ fn newly_shaded_cells(plot: Plot, ray: Ray, standing: [Block], added: [Block]) -
   standing_shadows = shadows_on(area, ray, standing)
   var cells = 0
   for y in plot.y..plot.y + plot.depth {
-    invariant cells
-      == range_list(plot.y, y).sum(row => lost_in_row(plot, row, ray, standing, added))
+    invariant cells == range_list(plot.y, y)
+      .sum(row => lost_in_row(plot, row, ray, standing.blocks, added.blocks))
 
     added_spans = spans_in_row(added_shadows, area.columns, y)
     prove every x in plot.x..plot.x + plot.width {
-      is_covered(added_spans, x) == is_shaded(added, ray, x, y)
+      is_covered(added_spans, x) == is_shaded(added.blocks, ray, x, y)
     }
 
     if added_spans.is_empty() {
-      prove lost_in_row(plot, y, ray, standing, added) == 0
+      prove lost_in_row(plot, y, ray, standing.blocks, added.blocks) == 0
       continue
     }
 
     before = spans_in_row(standing_shadows, area.columns, y)
     after = added_spans + before
-    proof count_difference(before, after, plot.x, plot.x + plot.width, y, ray, standing, added)
+    proof count_difference(
+      before,
+      after,
+      plot.x,
+      plot.x + plot.width,
+      y,
+      ray,
+      standing.blocks,
+      added.blocks,
+    )
     cells += covered_cells(area.columns, after) - covered_cells(area.columns, before)
   }
 
@@ -255,32 +271,16 @@ pub spec fn shade_alike(plots: [Plot], rays: [Ray], these: [Block], those: [Bloc
   }
 }
 
-// Leaves out blocks that can't shade the plots under any of the rays.
-pub fn within_reach(plots: [Plot], rays: [Ray], blocks: [Block]) -> List<Block> {
-  claim shade_alike(plots, rays, result, blocks)
-
-  bounds = shapes.bounds(plots) else return []
-  blocks.filter(block => rays.any(ray => shadow.may_shade(block, ray, bounds)))
-}
-
-fn nearby(blocks: [Block], ray: Ray, area: Area) -> List<Block> {
+fn shadows_on(area: Area, ray: Ray, skyline: Skyline) -> List<Shadow> {
   claim every x: Int {
     every y: Int {
-      if area.holds(x, y) { is_shaded(result, ray, x, y) == is_shaded(blocks, ray, x, y) }
+      if area.holds(x, y) {
+        is_in_shadow(result, x, y) == is_shaded(skyline.blocks, ray, x, y)
+      }
     }
   }
 
-  blocks.filter(block => shadow.may_shade(block, ray, area))
-}
-
-fn shadows_on(area: Area, ray: Ray, blocks: [Block]) -> List<Shadow> {
-  claim every x: Int {
-    every y: Int {
-      if area.holds(x, y) { is_in_shadow(result, x, y) == is_shaded(blocks, ray, x, y) }
-    }
-  }
-
-  nearby(blocks, ray, area).map(block => Shadow.cast(block, ray))
+  skyline.nearby(ray, area).map(block => Shadow.cast(block, ray))
 }
 
 // The shade in these columns of row `y`.

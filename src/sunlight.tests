@@ -8,21 +8,26 @@ const noon = Ray.of(Position { azimuth: 180, altitude: 45, minutes: 60 })
 fn wall(height: shapes.Length) -> Block { Block { x: 0, y: -1, width: 10, depth: 1, height } }
 
 expect open_sky([lawn], [noon, noon]) == 100 * 120
-expect taken([lawn], [noon], [], [wall(3)]) == 30 * 60
+
+fn taken_from_lawn(rays: [Ray], standing: [Block], added: [Block]) -> Int {
+  taken([lawn], rays, Skyline(standing), Skyline(added))
+}
+
+expect taken_from_lawn([noon], [], [wall(3)]) == 30 * 60
 
 test "a cell that several blocks shade loses its time once" {
-  expect taken([lawn], [noon], [], [wall(3), wall(5), wall(5), wall(4)]) == 50 * 60
+  expect taken_from_lawn([noon], [], [wall(3), wall(5), wall(5), wall(4)]) == 50 * 60
 }
 
 test "shade that's already there isn't new" {
-  expect taken([lawn], [noon], [wall(3)], [wall(5)]) == 20 * 60
-  expect taken([lawn], [noon], [wall(5)], [wall(3)]) == 0
+  expect taken_from_lawn([noon], [wall(3)], [wall(5)]) == 20 * 60
+  expect taken_from_lawn([noon], [wall(5)], [wall(3)]) == 0
 }
 
 test "a cell that's shaded at one time can still lose another" {
   low_sun = Ray.of(Position { azimuth: 180, altitude: 20, minutes: 7 })
-  expect taken([lawn], [noon, low_sun], [wall(4)], [wall(6)]) == 20 * 60
-  expect taken([lawn], [noon, low_sun], [wall(1)], [wall(2)]) == 10 * 60 + 20 * 7
+  expect taken_from_lawn([noon, low_sun], [wall(4)], [wall(6)]) == 20 * 60
+  expect taken_from_lawn([noon, low_sun], [wall(1)], [wall(2)]) == 10 * 60 + 20 * 7
 }
 
 // Visits every cell. A positive margin settles each grazing line toward more new shade.
@@ -50,19 +55,20 @@ test "the total agrees with visiting every cell" (
   plots = small_plots.map(small => small.plot())
   (standing, added) = (small_standing.map(b => b.block()), small_added.map(b => b.block()))
   rays = suns.map(sun => Ray.of(sun))
-  total = taken(plots, rays, standing, added)
+  total = taken(plots, rays, Skyline(standing), Skyline(added))
   expect plots.sum(plot => model(plot, suns, standing, added, -0.001)) <= total
   expect total <= plots.sum(plot => model(plot, suns, standing, added, 0.001))
-  expect total
-    == plots.sum(plot => taken_by_cell(plot, rays, standing, added).sum(row => row.sum()))
+  expect total == plots.sum(
+    plot => taken_by_cell(plot, rays, Skyline(standing), Skyline(added)).sum(row => row.sum())
+  )
 }
 
 test "a cell is sunlit if it gets just enough minutes, whenever those are" {
   overhead = Ray { ..noon, north: 0, minutes: 30 }
   rays = [overhead, noon, overhead]
-  expect sunlit([lawn], rays, 60, [wall(3), wall(2)]) == 100
-  expect sunlit([lawn], rays, each(61, 120), [wall(3), wall(2)]) == 70
-  expect sunlit([lawn], rays, 121, []) == 0
+  expect sunlit([lawn], rays, 60, Skyline([wall(3), wall(2)])) == 100
+  expect sunlit([lawn], rays, each(61, 120), Skyline([wall(3), wall(2)])) == 70
+  expect sunlit([lawn], rays, 121, Skyline([])) == 0
 }
 
 // Visits every cell. A positive margin settles each grazing line toward more shade.
@@ -86,19 +92,7 @@ test "the sunlit area agrees with visiting every cell" (
 ) {
   (plots, blocks) = (small_plots.map(small => small.plot()), small_blocks.map(b => b.block()))
   minutes = suns.first_items(rows_needed).sum(sun => sun.minutes)
-  cells = sunlit(plots, suns.map(sun => Ray.of(sun)), minutes, blocks)
+  cells = sunlit(plots, suns.map(sun => Ray.of(sun)), minutes, Skyline(blocks))
   expect plots.sum(plot => model_sunlit(plot, suns, minutes, blocks, 0.001)) <= cells
   expect cells <= plots.sum(plot => model_sunlit(plot, suns, minutes, blocks, -0.001))
 }
-
-test "blocks that are out of reach change nothing" (
-  small_plots: List<SmallPlot>,
-  suns: List<Position>,
-  small_blocks: List<SmallBlock>,
-) {
-  (plots, blocks) = (small_plots.map(small => small.plot()), small_blocks.map(b => b.block()))
-  rays = suns.map(sun => Ray.of(sun))
-  expect taken(plots, rays, within_reach(plots, rays, blocks), blocks) == 0
-}
-
-expect within_reach([lawn], [noon], [Block { ..wall(3), y: 20 }, wall(3)]) == [wall(3)]

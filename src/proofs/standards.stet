@@ -61,60 +61,6 @@ pub proof fn lower_breaches_none_too(low: [Block], tall: [Block], site: Site, ga
   }
 }
 
-pub proof fn like_sites_agree(design: [Block], near: Site, site: Site, garden: Garden) {
-  require near.is_like(site, garden)
-  claim breaches_none(design, near, garden) == breaches_none(design, site, garden)
-  claim every found: List<Finding> {
-    are_true(found, design, near, garden) == are_true(found, design, site, garden)
-  }
-
-  prove every standard in garden.standards {
-    leave_same(design, near, site, garden, standard)
-      and leave_same([], near, site, garden, standard)
-  } by {
-    like_sites_leave_same(design, near, site, garden, standard)
-
-    // The areas before the design are those of an empty one.
-    like_sites_leave_same([], near, site, garden, standard)
-  }
-}
-
-spec fn leave_same(
-  design: [Block],
-  near: Site,
-  site: Site,
-  garden: Garden,
-  standard: Standard,
-) -> Bool {
-  sunlit_beside(near.built + design, near, garden, standard)
-      == sunlit_beside(site.built + design, site, garden, standard)
-    and sunlit_beside(near.built + near.approved + design, near, garden, standard)
-      == sunlit_beside(site.built + site.approved + design, site, garden, standard)
-}
-
-proof fn like_sites_leave_same(
-  design: [Block],
-  near: Site,
-  site: Site,
-  garden: Garden,
-  standard: Standard,
-) {
-  require near.is_like(site, garden)
-  claim leave_same(design, near, site, garden, standard)
-
-  spec plots = garden.plots
-  spec close = near.built + near.approved
-  spec standing = site.built + site.approved
-  sunlight.alike_when_joined(plots, site.rays, near.built, site.built, near.approved, site.approved)
-
-  // Adding the design to both leaves them alike.
-  sunlight.alike_when_joined(plots, site.rays, close, standing, design, design)
-  alike_on_each_day(near.built + design, site.built + design, site, garden, standard)
-
-  // The same holds with the approvals.
-  alike_on_each_day(close + design, standing + design, site, garden, standard)
-}
-
 // Approvals that take nothing from the open sky don't change the sunlit area.
 proof fn far_approvals_change_nothing(
   design: [Block],

@@ -247,46 +247,6 @@ pub proof fn alike_leave_same(
   more_shade_less_sun(plots, rays, minutes, those, these)
 }
 
-pub proof fn alike_take_same(
-  plots: [Plot],
-  rays: [Ray],
-  these: [Block],
-  those: [Block],
-  added: [Block],
-) {
-  require shade_alike(plots, rays, these, those)
-  claim exactly_taken(plots, rays, [], these) == exactly_taken(plots, rays, [], those)
-  claim exactly_taken(plots, rays, these, added) == exactly_taken(plots, rays, those, added)
-
-  prove every ray in rays {
-    lost_in_plots(plots, ray, [], these) == lost_in_plots(plots, ray, [], those)
-      and lost_in_plots(plots, ray, these, added) == lost_in_plots(plots, ray, those, added)
-  } by {
-    prove every plot in plots {
-      lost_in_plot(plot, ray, [], these) == lost_in_plot(plot, ray, [], those)
-        and lost_in_plot(plot, ray, these, added) == lost_in_plot(plot, ray, those, added)
-    } by {
-      loses_no_more(plot, ray, [], these, [], those)
-      loses_no_more(plot, ray, [], those, [], these)
-      loses_no_more(plot, ray, these, added, those, added)
-      loses_no_more(plot, ray, those, added, these, added)
-    }
-  }
-}
-
-pub proof fn alike_when_joined(
-  plots: [Plot],
-  rays: [Ray],
-  these: [Block],
-  those: [Block],
-  more_of_these: [Block],
-  more_of_those: [Block],
-) {
-  require shade_alike(plots, rays, these, those)
-  require shade_alike(plots, rays, more_of_these, more_of_those)
-  claim shade_alike(plots, rays, these + more_of_these, those + more_of_those)
-}
-
 // Blocks that take nothing shade no cell that wasn't in shade already.
 pub proof fn nothing_taken_changes_no_cell(
   plots: [Plot],
