@@ -2,7 +2,7 @@
 part proofs/standards
 
 import ./district { Cells, Garden, Standard }
-import ./shapes { Block }
+import ./shapes { Block, Plot }
 import ./skyline { Skyline }
 import ./study { Scene, Site }
 import ./sunlight
@@ -103,54 +103,117 @@ spec fn Sunlit.is_of(
     and @alone == sunlit_beside(site.built + design, site, garden, standard)
 }
 
-fn Sunlit.of(design: Skyline, scene: Scene, garden: Garden, standard: Standard) -> Sunlit {
-  claim result.is_of(design.blocks, scene.site, garden, standard)
+// `day` has only the standard's rows of the sun table.
+spec fn Sunlit.is_of_plot(self, design: [Block], day: Site, plot: Plot, minutes: Int) -> Bool {
+  @with_approvals
+      == sunlight.sunlit_in_plot(plot, day.rays, minutes, day.built + day.approved + design)
+    and @alone == sunlight.sunlit_in_plot(plot, day.rays, minutes, day.built + design)
+}
 
-  (plots, rays) = (garden.plots, scene.on(standard.day).rays)
-  alone = sunlight.sunlit(plots, rays, standard.minutes, scene.built.joined(design))
-  if sunlight.taken(plots, rays, Skyline([]), scene.approved) == 0 {
-    proof far_approvals_change_nothing(design.blocks, scene.site, garden, standard)
+fn Sunlit.of_plot(design: Skyline, day: Scene, plot: Plot, minutes: Int) -> Sunlit {
+  claim result.is_of_plot(design.blocks, day.site, plot, minutes)
+
+  alone = sunlight.sunlit(plot, day.rays, minutes, day.built.joined(design))
+  if not sunlight.may_take([plot], day.rays, day.approved) {
+    proof sunlight.unshaded_plot_keeps_sun(
+      plot, day.rays, minutes, day.site.built, day.site.approved, design.blocks,
+    )
     return Sunlit { with_approvals: alone, alone }
   }
 
-  Sunlit {
-    with_approvals: sunlight.sunlit(plots, rays, standard.minutes, scene.standing().joined(design)),
-    alone,
+  with_approvals = sunlight.sunlit(plot, day.rays, minutes, day.standing().joined(design))
+  Sunlit { with_approvals, alone }
+}
+
+// The same, for a plot that has `before` with no design.
+fn Sunlit.after(before: Sunlit, design: Skyline, day: Scene, plot: Plot, minutes: Int) -> Sunlit {
+  proved require before.is_of_plot([], day.site, plot, minutes)
+  claim result.is_of_plot(design.blocks, day.site, plot, minutes)
+
+  if sunlight.may_take([plot], day.rays, design) {
+    return Sunlit.of_plot(design, day, plot, minutes)
+  }
+
+  // The design changes nothing beside the buildings, or with the approvals too.
+  spec site = day.site
+  proof sunlight.unshaded_plot_keeps_sun(plot, day.rays, minutes, site.built, design.blocks, [])
+  proof sunlight.unshaded_plot_keeps_sun(
+    plot,
+    day.rays,
+    minutes,
+    site.built + site.approved,
+    design.blocks,
+    [],
+  )
+  before
+}
+
+// A standard's sunlit cells in each of a garden's plots. With those from before the design, a
+// search for a height only has to count the plots that it shades.
+pub data Count { standard: Standard, by_plot: List<Sunlit> }
+
+spec fn Count.is_of(self, design: [Block], site: Site, garden: Garden) -> Bool {
+  @by_plot.size == garden.plots.size and every i, plot in garden.plots {
+    @by_plot[i].is_of_plot(design, site.on(@standard.day), plot, @standard.minutes)
   }
 }
 
-// What each of a garden's standards finds with no design, which a search for a height reuses.
-pub fn before_design(scene: Scene, garden: Garden) -> List<Finding> {
-  claim are_true(result, [], scene.site, garden)
+fn Count.total(self) -> Sunlit {
+  Sunlit {
+    with_approvals: @by_plot.sum(area => area.with_approvals),
+    alone: @by_plot.sum(area => area.alone),
+  }
+}
 
-  cells = garden.plots.sum(plot => plot.cells())
+pub spec fn are_before_design(counts: [Count], site: Site, garden: Garden) -> Bool {
+  counts.size == garden.standards.size and every i, standard in garden.standards {
+    counts[i].standard == standard and counts[i].is_of([], site, garden)
+  }
+}
+
+pub fn before_design(scene: Scene, garden: Garden) -> List<Count> {
+  claim are_before_design(result, scene.site, garden)
+
   garden.standards.map(standard => {
-    before = Sunlit.of(Skyline([]), scene, garden, standard)
-    needed = (cells * standard.percent.units).ceil_div(10_000)
-    Finding { standard, needed, before, after: before }
+    day = scene.on(standard.day)
+    by_plot = garden.plots.map(plot => Sunlit.of_plot(Skyline([]), day, plot, standard.minutes))
+    Count { standard, by_plot }
   })
 }
 
-pub fn findings(
-  design: Skyline,
-  scene: Scene,
-  garden: Garden,
-  baselines: [Finding],
-) -> List<Finding> {
-  proved require are_true(baselines, [], scene.site, garden)
+pub fn findings(design: Skyline, scene: Scene, garden: Garden, before: [Count]) -> List<Finding> {
+  proved require are_before_design(before, scene.site, garden)
   claim are_true(result, design.blocks, scene.site, garden)
 
-  baselines.map(baseline => {
-    Finding { ..baseline, after: Sunlit.of(design, scene, garden, baseline.standard) }
+  before.map(count => Finding.of(design, scene, garden, count))
+}
+
+fn Finding.of(design: Skyline, scene: Scene, garden: Garden, before: Count) -> Finding {
+  proved require before.is_of([], scene.site, garden)
+  claim result.standard == before.standard and result.is_of(design.blocks, scene.site, garden)
+
+  (standard, plots) = (before.standard, garden.plots)
+  day = scene.on(standard.day)
+  by_plot = List.filled_by(plots.size, i => {
+    Sunlit.after(before.by_plot[i], design, day, plots[i], standard.minutes)
   })
+
+  after = Count { standard, by_plot }
+  proof plots_add_up(before, [], scene.site, garden)
+  proof plots_add_up(after, design.blocks, scene.site, garden)
+  needed = (plots.sum(plot => plot.cells()) * standard.percent.units).ceil_div(10_000)
+  Finding { standard, needed, before: before.total(), after: after.total() }
+}
+
+spec fn Finding.is_of(self, design: [Block], site: Site, garden: Garden) -> Bool {
+  @needed == exactly_needed(garden, @standard)
+    and @before.is_of([], site, garden, @standard)
+    and @after.is_of(design, site, garden, @standard)
 }
 
 // There's a finding for each of the garden's standards, and its figures are right.
 pub spec fn are_true(found: [Finding], design: [Block], site: Site, garden: Garden) -> Bool {
   found.size == garden.standards.size and every i, standard in garden.standards {
-    found[i].standard == standard
-      and found[i].needed == exactly_needed(garden, standard)
-      and found[i].before.is_of([], site, garden, standard)
-      and found[i].after.is_of(design, site, garden, standard)
+    found[i].standard == standard and found[i].is_of(design, site, garden)
   }
 }

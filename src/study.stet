@@ -6,7 +6,7 @@ import ./district { Garden, Name, Percent }
 import ./shadow { Ray }
 import ./shapes { Area, Block, Envelope, Length, Meters, Plot }
 import ./skyline { Skyline }
-import ./standards { Finding }
+import ./standards { Count, Finding }
 import ./sunlight
 
 // Everything that a study depends on, apart from the design. Each garden is beside its id.
@@ -439,10 +439,10 @@ fn new_shade(design: Skyline, scene: Scene, garden: Garden, light: Light, alone:
 }
 
 // What a garden has without the design, which is measured once for a whole search.
-data Baseline { light: Light, standards: List<Finding> }
+data Baseline { light: Light, standards: List<Count> }
 
 spec fn Baseline.is_of(self, site: Site, garden: Garden) -> Bool {
-  @light.is_of(site, garden) and standards.are_true(@standards, [], site, garden)
+  @light.is_of(site, garden) and standards.are_before_design(@standards, site, garden)
 }
 
 fn is_spared(design: Skyline, scene: Scene, garden: Garden, before: Baseline, alone: Int) -> Bool {

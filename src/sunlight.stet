@@ -178,7 +178,7 @@ pub spec fn exactly_sunlit(plots: [Plot], rays: [Ray], minutes: Int, blocks: [Bl
   plots.sum(plot => sunlit_in_plot(plot, rays, minutes, blocks))
 }
 
-spec fn sunlit_in_plot(plot: Plot, rays: [Ray], minutes: Int, blocks: [Block]) -> Int {
+pub spec fn sunlit_in_plot(plot: Plot, rays: [Ray], minutes: Int, blocks: [Block]) -> Int {
   range_list(plot.y, plot.y + plot.depth).sum(y => sunlit_in_row(plot, y, rays, minutes, blocks))
 }
 
@@ -190,14 +190,8 @@ spec fn sun_on_cell(x: Int, y: Int, rays: [Ray], blocks: [Block]) -> Int {
   rays.sum(ray => if is_shaded(blocks, ray, x, y) { 0 } else { ray.minutes })
 }
 
-// How many of the plots' cells get at least `minutes` of sun beside these blocks.
-pub fn sunlit(plots: [Plot], rays: [Ray], minutes: Int, skyline: Skyline) -> Int {
-  claim result == exactly_sunlit(plots, rays, minutes, skyline.blocks)
-
-  plots.sum(plot => sunlit_cells(plot, rays, minutes, skyline))
-}
-
-fn sunlit_cells(plot: Plot, rays: [Ray], minutes: Int, skyline: Skyline) -> Int {
+// How many of the plot's cells get at least `minutes` of sun beside these blocks.
+pub fn sunlit(plot: Plot, rays: [Ray], minutes: Int, skyline: Skyline) -> Int {
   claim result == sunlit_in_plot(plot, rays, minutes, skyline.blocks)
 
   spec blocks = skyline.blocks

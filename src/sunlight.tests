@@ -66,9 +66,9 @@ test "the total agrees with visiting every cell" (
 test "a cell is sunlit if it gets just enough minutes, whenever those are" {
   overhead = Ray { ..noon, north: 0, minutes: 30 }
   rays = [overhead, noon, overhead]
-  expect sunlit([lawn], rays, 60, Skyline([wall(3), wall(2)])) == 100
-  expect sunlit([lawn], rays, each(61, 120), Skyline([wall(3), wall(2)])) == 70
-  expect sunlit([lawn], rays, 121, Skyline([])) == 0
+  expect sunlit(lawn, rays, 60, Skyline([wall(3), wall(2)])) == 100
+  expect sunlit(lawn, rays, each(61, 120), Skyline([wall(3), wall(2)])) == 70
+  expect sunlit(lawn, rays, 121, Skyline([])) == 0
 }
 
 // Visits every cell. A positive margin settles each grazing line toward more shade.
@@ -92,7 +92,7 @@ test "the sunlit area agrees with visiting every cell" (
 ) {
   (plots, blocks) = (small_plots.map(small => small.plot()), small_blocks.map(b => b.block()))
   minutes = suns.first_items(rows_needed).sum(sun => sun.minutes)
-  cells = sunlit(plots, suns.map(sun => Ray.of(sun)), minutes, Skyline(blocks))
+  cells = plots.sum(plot => sunlit(plot, suns.map(sun => Ray.of(sun)), minutes, Skyline(blocks)))
   expect plots.sum(plot => model_sunlit(plot, suns, minutes, blocks, 0.001)) <= cells
   expect cells <= plots.sum(plot => model_sunlit(plot, suns, minutes, blocks, -0.001))
 }

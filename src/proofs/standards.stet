@@ -61,23 +61,10 @@ pub proof fn lower_breaches_none_too(low: [Block], tall: [Block], site: Site, ga
   }
 }
 
-// Approvals that take nothing from the open sky don't change the sunlit area.
-proof fn far_approvals_change_nothing(
-  design: [Block],
-  site: Site,
-  garden: Garden,
-  standard: Standard,
-) {
-  spec rays = site.rays.filter(ray => ray.day == standard.day)
-  claim if sunlight.exactly_taken(garden.plots, rays, [], site.approved) == 0 {
-    sunlit_beside(site.built + site.approved + design, site, garden, standard)
-      == sunlit_beside(site.built + design, site, garden, standard)
-  }
-
-  spec plots = garden.plots
-  if sunlight.exactly_taken(plots, rays, [], site.approved) == 0 {
-    spec standing = site.built + site.approved
-    sunlight.nothing_taken_changes_no_cell(plots, rays, [], site.approved)
-    sunlight.alike_leave_same(plots, rays, standard.minutes, standing + design, site.built + design)
-  }
+proof fn plots_add_up(count: Count, design: [Block], site: Site, garden: Garden) {
+  require count.is_of(design, site, garden)
+  claim count.by_plot.sum(area => area.with_approvals)
+    == sunlit_beside(site.built + site.approved + design, site, garden, count.standard)
+  claim count.by_plot.sum(area => area.alone)
+    == sunlit_beside(site.built + design, site, garden, count.standard)
 }

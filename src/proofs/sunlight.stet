@@ -247,6 +247,22 @@ pub proof fn alike_leave_same(
   more_shade_less_sun(plots, rays, minutes, those, these)
 }
 
+// Blocks that cast no shade on a plot leave it as many sunlit cells, wherever they are in the list.
+pub proof fn unshaded_plot_keeps_sun(
+  plot: Plot,
+  rays: [Ray],
+  minutes: Int,
+  before: [Block],
+  far: [Block],
+  after: [Block],
+) {
+  require shade_alike([plot], rays, far, [])
+  claim sunlit_in_plot(plot, rays, minutes, before + far + after)
+    == sunlit_in_plot(plot, rays, minutes, before + after)
+
+  alike_leave_same([plot], rays, minutes, before + far + after, before + after)
+}
+
 // Blocks that take nothing shade no cell that wasn't in shade already.
 pub proof fn nothing_taken_changes_no_cell(
   plots: [Plot],
