@@ -348,8 +348,6 @@ pub proof fn rules_keep_to_shares(before: State, tx: Tx, was: Project, project: 
   }
 
   if has_asked_everyone(was) and is_decision(was, project) and before.site(tx.now) returns site {
-    prove has_asked_everyone(project)
-    prove study.are_true(project.design.study.losses, site, project.design.blocks)
     asking_covers_every_garden(project, site, tx.now)
   }
 }

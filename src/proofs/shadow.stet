@@ -85,7 +85,11 @@ proof fn shade_reaches(block: Block, around: Envelope, ray: Ray, area: Area, x: 
     around.north,
     ray.east,
   )
+
+  // The envelope is as tall as the block, so its shadow goes as far east or west.
   scaled_between(0, block.height.units, around.height.units, ray.east)
+
+  // The same holds to the north or the south.
   scaled_between(0, block.height.units, around.height.units, ray.north)
 }
 
