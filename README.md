@@ -284,10 +284,26 @@ Each submission, revision, reassessment and decision makes a study, and fails if
 **Only checked at run time:** an applicant's quota of projects, and the sizes in a request, which
 include a table's days and their minutes.
 
-test/run.py takes the built server through a town of 10,000 blocks, 200 gardens and 500 sun
-positions. There, on a slow machine, a study of 50 towers beside a 10-hectare park takes about 2 s, and
-one that shades the whole town 5 to 7 s, with days or without. A garden that an unbuilt approval shades
-is measured both ways. With a copy of the towers approved, a square park's standard on a day of 48 rows
-brings their study to 5 s, and four standards on all 500 rows to 12 s. A park that's drawn as many long,
-thin plots from north to south takes many times as long, and one of 50 plots of 2 by 1,000 m can need
-more than the 30 s that a request has.
+## How long a study takes
+These times are from a slow machine, with 500 sun positions. They're only measured, by the two scripts
+below or by hand.
+
+Far houses, and the distance between a garden's plots, hardly matter. One block takes 0.2 s beside 200
+allotments among 160,000 houses, and 1 s or less beside 50 pocket parks or a diagonal park with four
+standards. Two million houses add less than half a second. test/scale.py holds such studies to 5 s.
+
+What takes time is the ground that a design shades, and most of all the depth of its plots from north to
+south. A standard adds to that, and so does an unbuilt approval, since the garden is then measured both
+ways. These can take over 5 s:
+
+| Shape or size | One block | 50 tall blocks |
+|-|-|-|
+| A square 10-hectare park, with four standards on all 500 rows | 0.5 to 5 s | 3 s, or 11 s beside an approved copy |
+| One plot of 100 m by 1,000 m deep, with those standards | 9 s | 8 s |
+| 50 plots side by side, each 8 m by 250 m deep, with those standards | 1 s | 9 s |
+| 50 plots side by side, each 2 m by 1,000 m deep | 11 s, or over 30 s with the standards | over 30 s |
+| A design that shades 8,000 allotments, each with the standards | 13 s | 13 s |
+
+Each garden that's shaded adds its own time. So a study passes 5 s at about 3,000 allotments, or at a few
+10-hectare parks, and one that needs more than 30 s fails. test/run.py takes the built server through a
+review beside such a park, in a town of 10,000 blocks and 200 gardens.
