@@ -7,28 +7,22 @@
 3. An approved project counts as existing shade until its approval lapses, and not after, unless it's
    been built.
 4. If a revision takes any sunlight from my garden, with or without the unbuilt approvals, and the
-   design before it took none, I get a comment period. Nothing is decided while my period is open.
-5. No design that takes a significant share of my garden's sunlight is approved unless I've had my
-   comment period, and the design is within the limits of an exception from the panel.
-6. If I cut my design down to the suggested height, it passes.
-7. Nobody reviews or decides a project that's their own, or that shades their own garden.
-8. Even if no other approval is ever built, an approved design takes no more of my garden, as it was
-   studied, than my allowance or the panel's limit. Approvals from before `percent_lost_alone` stand.
-9. Nobody grants a loss on a garden that the study doesn't list.
-10. If a design takes a significant share of my garden, it's decided only after I've owned the garden
-    through a whole comment period.
-11. However many projects are approved, none takes my garden below its standard, or further below,
-    without my comment period and an exception that allows that area.
-12. At the suggested height, my design breaches no standard.
-13. A garden with no standard passes or fails by its allowance alone.
-14. Small steps never add up: a design that's shown as minor is within 0.5 m of its base design.
-15. A minor revision never cuts my open comment period short.
-16. A design with a significant loss is never decided on a larger share of my garden than I was asked
-    about. A project from before this rule comes under it at its next revision, or reassessment that
-    changes a figure.
-17. An exception's limits apply only to the plots that they were granted for. Exceptions from before
-    this rule stand.
-18. A replaced office keeps none of its powers.
+   design before it took none, I get a comment period.
+5. No revision cuts my comment period short, and nothing is decided while it's open.
+6. If my garden's loss is significant, the design is decided only after I've owned the garden
+   through a whole comment period. If anyone's loss is significant, it's never decided on a larger share
+   of my garden than I was asked about. A project that had passed me over before that was a rule comes
+   under it at its next revision, or reassessment that changes a figure.
+7. An approved design takes no more of my garden, as it was studied, than my allowance, and doesn't take
+   it below a standard or further below, unless it's within the limits of an exception from the panel.
+   That holds however many other projects are approved, and even if none of them is ever built.
+   Approvals from before `percent_lost_alone` stand.
+8. Nobody grants a loss on a garden that the study doesn't list, and an exception's limits apply only to
+   the plots that they were granted for. Exceptions from before either rule stand.
+9. If I cut my design down to the suggested height, it passes, and so breaches no standard.
+10. Nobody reviews or decides a project that's their own, or that shades their own garden.
+11. Small steps never add up: a design that's shown as minor is within 0.5 m of its base design.
+12. A replaced office keeps none of its powers.
 
 ## Other rules
 - A design is judged with all of the unbuilt approvals standing and with none, and never with some.

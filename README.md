@@ -190,9 +190,9 @@ The numbers in brackets are those of the rules in NOTES.md.
   the garden's standards, whose areas equal a count of the cells that get its minutes. A garden that's
   left out has no standard breached.
 - A design passes exactly when, either way, no garden loses more than its allowance or has a standard
-  breached. So a garden with no standard is judged by its allowance alone [13].
+  breached. So a garden with no standard is judged by its allowance alone.
 - In the district as it was studied, a design passes at the suggested height, and so breaches no
-  standard [6, 12]. It passes at no greater height up to its own, and none above its own is suggested.
+  standard [9]. It passes at no greater height up to its own, and none above its own is suggested.
 
 **Proved of every change that any route saves,** by `State.rules` and src/procedure.stet:
 - A study that's saved is of the project's own blocks, in the district as it is at that change. So are
@@ -202,26 +202,26 @@ The numbers in brackets are those of the rules in NOTES.md.
 - It opens one for an affected garden's new owner.
 - It opens one for a new or a worse breach, unless it's a minor revision and the owner's period is on
   record as having opened on breaches as bad.
-- A period opens for the office's full term, and its end never moves earlier, whatever the revision [15].
-  Nothing is decided while one is open [4].
+- A period opens for the office's full term, and its end never moves earlier, whatever the revision [5].
+  Nothing is decided while one is open [5].
 - A revision is minor exactly when it's within 0.5 m of the base design, and only one that isn't takes
-  the base design's place [14]. Each `revised` action in the history says truly whether it was minor.
+  the base design's place [11]. Each `revised` action in the history says truly whether it was minor.
 - A design that takes more than a garden's allowance is decided only after the present owner has had a
-  whole period, and has kept the garden since [10]. It's approved only within an exception that names
-  the garden and allows that loss and height [5, 8].
+  whole period, and has kept the garden since [6]. It's approved only within an exception that names
+  the garden and allows that loss and height [7].
 - A design that takes a garden below a standard, or further below, is decided only after such a period
   too. It's approved only within an exception that names that garden and day, and allows the area that
-  it leaves [11].
+  it leaves [6, 7].
 - A design with a significant loss is decided only after every owner who loses light has had a whole
-  period, on a share at least as large as it takes [16]. That leaves out a project that had passed an
+  period, on a share at least as large as it takes [6]. That leaves out a project that had passed an
   owner over before there was this rule, until its next version.
 - No change leaves a standard without its day and its minutes in the sun table.
 - Only a reviewer returns or recommends, and only the panel grants or refuses. Neither is the
-  applicant or an affected owner [7], and the panel's member isn't whoever sent it to the panel.
-- An exception is granted only for gardens that the project's study lists [9], for standards that it
+  applicant or an affected owner [10], and the panel's member isn't whoever sent it to the panel.
+- An exception is granted only for gardens that the project's study lists [8], for standards that it
   shows, and for at most one approval term.
 - An exception keeps the plots that its gardens had at the grant, and approves no design that shades a
-  garden which it names, unless that has the same plots [17]. Older exceptions kept none, and are left out.
+  garden which it names, unless that has the same plots [8]. Older exceptions kept none, and are left out.
 - An approval is for the office's term, or for its exception's. Until it lapses, the only changes are
   its applicant's withdrawal, and its completion, which leaves a building of the same blocks. A
   project that's lapsed, built, refused or withdrawn never changes again [3].
@@ -234,7 +234,7 @@ The numbers in brackets are those of the rules in NOTES.md.
 Each change is checked against those rules as it's saved too, except that no study is made again, and
 no new period is compared with its garden or its loss.
 
-Rules 5, 7, 8, 10, 11 and 16 hold with all of the unbuilt approvals standing, and with none, but they have
+Rules 6, 7 and 10 hold with all of the unbuilt approvals standing, and with none, but they have
 these gaps:
 - They go by the district on the day that a design is decided. It can still come to take more light or
   sunlit area if a building is pulled down or put up, or if just some of the approvals are built.
@@ -271,7 +271,7 @@ Each submission, revision, reassessment and decision makes a study, and fails if
   project out of the existing shade.
 - That a map uses the day that's asked for, and that the order of rows and standards never outdates a
   study.
-- That a new office is the only one, and a replaced one has no powers, role or sessions [18].
+- That a new office is the only one, and a replaced one has no powers, role or sessions [12].
 - Who may try a study. It's proved that a trial or a submission is studied only after that check. A
   revision is studied before its sender is checked, so any member can cause that work.
 - That a reassessment opens no more periods than it has to, as when the base design's period counts.

@@ -401,7 +401,7 @@ fn open_periods(
 }
 
 // A minor revision doesn't start consultation again. It only opens the periods that owners are owed
-// by NOTES.md's rules 4, 5, 10, 11 and 16.
+// by NOTES.md's rules 4 and 6.
 fn open_owed_periods(
   take periods: Map<Text, Period>,
   current: Study,
