@@ -1,5 +1,6 @@
 import server/scenarios { TestClient, anonymous, kill, start }
-import ./scenes { create, design, id_of, named, sign_up, wall, with_server }
+import ./samples { wall }
+import ./scenes { create, design, id_of, named, sign_up, with_server }
 
 with scenarios
 
@@ -39,10 +40,10 @@ test "a new office takes the place of the old one, which keeps none of its power
     expect former.get("/me").text_at("role") == "member"
     expect former.delete(garden).status() == 403
     expect former.put(role, `{"role":"reviewer"}`).status() == 403
-    expect former.post("/studies", design([wall(0, 1)])).status() == 403
+    expect former.post("/studies", design([wall(1)])).status() == 403
     expect second.get("/me").json_at("office") == "true"
     expect second.get(garden).status() == 200
-    _ = create(second, "/buildings", named([wall(0, 1)]))
+    _ = create(second, "/buildings", named([wall(1)]))
 
     for name in ["office", ""] {
       restart_as(name, "another password")
@@ -72,7 +73,7 @@ fn Account.expect_powers(self, is_office: Bool, reader: TestClient) {
   }
 
   expect @session.put("/sun", scenes.noon_sun).status() == if is_office { 200 } else { 403 }
-  expect @session.post("/studies", design([wall(0, 1)])).status()
+  expect @session.post("/studies", design([wall(1)])).status()
     == if is_office or @role != :member { 200 } else { 403 }
 }
 

@@ -2,7 +2,8 @@
 // slow disk, these scenes can change the district between the two.
 import tasks
 import server/scenarios { Reply, day, move_clock, set_disk_fault, stored_rows, wait }
-import ./scenes { District, create, design, named, set_up_district, wall, with_server }
+import ./samples { wall }
+import ./scenes { District, create, design, named, set_up_district, with_server }
 
 with scenarios
 
@@ -13,7 +14,7 @@ fn District.while_building(self, count: Int, x: Int, call: concurrent fn() -> Re
   (_, reply) = tasks.all(
     () => tasks.map_index(count, i => {
       wait(900ms * i)
-      create(@office, "/buildings", named([wall(x, shapes.Meters.units(100 * (i + 1)))]))
+      create(@office, "/buildings", named([wall(shapes.Meters.units(100 * (i + 1)), x)]))
     }),
     () => {
       wait(500ms)
@@ -30,7 +31,7 @@ test "a study is made again if the district changes before it's saved, up to thr
   with_server(() => {
     district = set_up_district()
     reply =
-      district.while_building(count, 0, () => district.ann.post("/projects", named([wall(0, 10)])))
+      district.while_building(count, 0, () => district.ann.post("/projects", named([wall(10)])))
     if count < 3 {
       expect reply.int_at("study.losses.0.existing_shade") == 600 * count
     } else {
@@ -49,8 +50,8 @@ test "an applicant who's dismissed during their study submits nothing" {
       () => scenes.appoint(district.office, district.ann, "member"),
       () => {
         wait(500ms)
-        expect district.ann.post("/studies", design([wall(0, 1)])).status() == 200
-        district.ann.post("/projects", named([wall(0, 1)]))
+        expect district.ann.post("/studies", design([wall(1)])).status() == 200
+        district.ann.post("/projects", named([wall(1)]))
       },
     )
 
@@ -62,14 +63,14 @@ type Change = submit | revise | reassess | review | grant | refuse
 
 // Brings a project to where this change can be made, and returns the call that makes it.
 fn District.prepare(self, change: Change) -> scenarios.Call {
-  path = @submit([wall(0, 5)])
+  path = @submit([wall(5)])
   move_clock(day * 21)
   if change is :grant | :refuse { expect @review(path, "recommend").status() == 200 }
-  if change is :reassess { _ = create(@office, "/buildings", named([wall(0, 1)])) }
+  if change is :reassess { _ = create(@office, "/buildings", named([wall(1)])) }
 
   (client, target, body) = match change {
-    :submit => (@ann, Text("/projects"), named([wall(0, 1)]))
-    :revise => (@ann, "{path}/revisions", design([wall(20, 1)]))
+    :submit => (@ann, Text("/projects"), named([wall(1)]))
+    :revise => (@ann, "{path}/revisions", design([wall(1, x: 20)]))
     :reassess => (@ann, "{path}/reassessment", "")
     :review => (@rae, "{path}/review", `{"version":1,"decision":"recommend","reason":"Fine."}`)
     :grant => (@pam, "{path}/exception", scenes.exception(5, @olgas_lawn, 50))

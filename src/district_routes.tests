@@ -1,8 +1,9 @@
 import tasks
 import server/scenarios { anonymous, kill, start }
+import ./samples { wall }
 import ./scenes {
-  create, lawn, log_in, named, wall, noon_sun, seasons, sign_up, sun_table, with_server,
-  half_in_march, with_standards,
+  create, lawn, log_in, named, noon_sun, seasons, sign_up, sun_table, with_server, half_in_march,
+  with_standards,
 }
 import ./sun { Minutes, Position }
 
@@ -175,8 +176,8 @@ test "a standard and a table without its day are never both saved" {
 test "buildings are listed in pages until they're pulled down" {
   with_server(() => {
     office = log_in("office")
-    first = create(office, "/buildings", named([wall(0, 3)]))
-    second = create(office, "/buildings", named([wall(20, 3)]))
+    first = create(office, "/buildings", named([wall(3)]))
+    second = create(office, "/buildings", named([wall(3, x: 20)]))
     next = office.get("/buildings?limit=1").text_at("next")
     expect office.get("/buildings?from={next}").text_at("items.0.id") == second
 

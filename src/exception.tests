@@ -1,14 +1,12 @@
 // Takes the real server through redrawings of a garden that an exception names.
 import json
 import server/scenarios { Reply, TestClient, day, kill, move_clock, start }
+import ./samples { square, wall }
 import ./scenes { District, design, id_of, log_in, with_server }
 import ./shapes { Plot }
 
 with scenarios
 
-fn wall(height: Length) -> Block { Block { x: 0, y: -5, width: 10, depth: 5, height } }
-
-const square = Plot { x: 0, y: 0, width: 10, depth: 10 }
 const west_half = Plot { ..square, width: 5 }
 const east_half = Plot { ..west_half, x: 5 }
 

@@ -2,7 +2,8 @@
 import server/access_test { Customer }
 import server/request_search
 import server/scenarios { wait }
-import ./scenes { District, appoint, create, design, lawn, log_in, named, sign_up, wall }
+import ./samples { wall }
+import ./scenes { District, appoint, create, design, lawn, log_in, named, sign_up }
 import ./sun { Position }
 
 with scenarios
@@ -30,9 +31,9 @@ fn set_up_customer(name: Str) -> Customer {
   garden = create(office, "/gardens", one_plot)
   two_plots = one_plot.replace("[", `[{"x":-50,"y":0,"width":1,"depth":1},`)
   expect office.put("/gardens/{garden}", two_plots).status() == 200
-  _ = create(office, "/buildings", named([wall(x, 1)]))
+  _ = create(office, "/buildings", named([wall(1, x)]))
 
-  paths = List.filled_by(4, _ => "/projects/{create(member, "/projects", named([wall(x, 5)]))}")
+  paths = List.filled_by(4, _ => "/projects/{create(member, "/projects", named([wall(5, x)]))}")
   comment = `{"text":"Our beans!","garden":"ID"}`.replace("ID", garden)
   expect member.post("{paths[0]}/comments", comment).status() == 200
   wait(2s)
@@ -44,10 +45,10 @@ fn set_up_customer(name: Str) -> Customer {
   expect panel.post("{paths[0]}/refusal", `{"version":1,"reason":"Too dark."}`).status() == 200
   expect panel.post("{paths[1]}/exception", scenes.exception(5, garden, 50)).status() == 200
   expect office.post("{paths[1]}/completion", "").status() == 200
-  expect member.post("{paths[3]}/revisions", design([wall(x, 9)])).status() == 200
+  expect member.post("{paths[3]}/revisions", design([wall(9, x)])).status() == 200
 
   // That approval has outdated the other studies, so the panel needs new projects to decide on.
-  later = List.filled_by(2, _ => "/projects/{create(member, "/projects", named([wall(x, 7)]))}")
+  later = List.filled_by(2, _ => "/projects/{create(member, "/projects", named([wall(7, x)]))}")
   wait(2s)
   for path in later {
     body = `{"version":1,"decision":"recommend","reason":"Fine."}`

@@ -2,12 +2,11 @@
 import json
 import tasks
 import server/scenarios { Reply, TestClient, day, kill, move_clock, start }
+import ./samples { wall }
 import ./scenes { District, design, lawn, log_in, with_server }
 import ./shapes { Block, Length }
 
 with scenarios
-
-fn wall(height: Length) -> Block { Block { x: 0, y: -5, width: 10, depth: 5, height } }
 
 data Case { district: District, path: Text }
 
@@ -195,7 +194,7 @@ test "so do the same blocks, once the building that they hid behind has gone" {
 }
 
 // It takes 20% of Pat's lawn.
-const shed = Block { ..wall(2), x: 20 }
+const shed = wall(2, x: 20)
 
 // The revision that each of a project's periods is for.
 fn revisions_asked(project: Reply) -> List<Int> {

@@ -7,6 +7,7 @@ import ./main
 import ./office_model {
   Lawn, Layout, Limits, Office, Owner, Quarters, Refused, Rows, Standard, Walls,
 }
+import ./samples { square, wall }
 import ./scenes { District, design, lawn, named, set_up_district }
 import ./shapes { Block, Meters, Plot }
 import ./sun { Position }
@@ -78,9 +79,9 @@ fn next_for(office: Office, at: Int, is_slight: Bool) -> Kind {
 
 // A design needs a block, so each has a shed that's far from both lawns.
 fn blocks(walls: Walls) -> List<Block> {
-  var all: List<Block> = [scenes.wall(500, 1)]
+  var all: List<Block> = [wall(1, x: 500)]
   for at, height in walls {
-    if height > 0 { all.push(scenes.wall(20 * at, Meters.units(25 * height))) }
+    if height > 0 { all.push(wall(Meters.units(25 * height), x: 20 * at)) }
   }
 
   all
@@ -103,7 +104,7 @@ fn Trial.submit(edit self, walls: Walls) {
 
 // Saves a lawn as the model has it. Under a new name, its plots are in another order too.
 fn Trial.save_lawn(self, at: Lawn, name: Str = "Lawn") {
-  whole = Plot { x: 20 * at, y: 0, width: 10, depth: 10 }
+  whole = Plot { ..square, x: 20 * at }
   var plots: List<Plot> = match @office.layouts[at] {
     :whole => [whole]
     :halved => [Plot { ..whole, depth: 5 }, Plot { ..whole, y: 5, depth: 5 }]
@@ -134,7 +135,7 @@ fn Trial.set_standard(edit self, at: Lawn, wish: Wish?) {
   @save_lawn(at)
 }
 
-const noon = Position { azimuth: 180, altitude: 45, minutes: 60, day: "March" }
+const noon = Position { ..samples.noon, day: "March" }
 
 // The office changes the district in ways that leave every figure as it was, so the model does
 // nothing.
@@ -143,7 +144,7 @@ fn Trial.touch_up(self, step: Step) {
   @save_lawn(step.lawn, name: "Lawn {step.max_height}")
   @district.set_sun(List.filled(2, Position { ..noon, minutes: 30 }))
   _ = scenes.create(office, "/gardens", lawn(owner, 900))
-  _ = scenes.create(office, "/buildings", named([scenes.wall(900, 1)]))
+  _ = scenes.create(office, "/buildings", named([wall(1, x: 900)]))
 }
 
 // The server has to accept just what the model does, and refuse the rest for the same reason.

@@ -1,27 +1,12 @@
 import bytes
 import codec
 import ./district { Cells, Standard }
+import ./samples { day, half_in_march, leaving, loss }
 import ./shapes { Block, Length, Plot }
 import ./standards { Finding, Sunlit }
 import ./history
 
 const period_length = 21 * 24h
-
-fn day(number: Int) -> Moment { Moment.epoch() + 24h * number }
-
-// The garden is named after its owner, and may lose 20%.
-fn loss(owner: Str, percent: Int) -> Loss {
-  Loss {
-    garden: "{owner}'s lawn",
-    name: "Lawn",
-    owner,
-    allowance: 20,
-    existing_shade: 0,
-    sunlight: 100,
-    new_shade: percent,
-    percent_lost_alone: Percent.units(100 * percent),
-  }
-}
 
 fn design(losses: List<Loss>, height: Length = 10) -> Design {
   Design {
@@ -202,14 +187,6 @@ test "so does one who has it back, however little the design takes" {
   }
 
   project.count_comment("olga's lawn", "olga", 2, day(49))
-}
-
-const half_in_march = Standard { day: "March", minutes: 120, percent: 50 }
-
-// The design leaves this many of a garden's 100 sunlit cells.
-fn leaving(with_approvals: Cells, alone: Cells, standard: Standard = half_in_march) -> Finding {
-  before = Sunlit { with_approvals: 100, alone: 100 }
-  Finding { standard, needed: 50, before, after: Sunlit { with_approvals, alone } }
 }
 
 fn olgas_loss(found: List<Finding>) -> Loss { Loss { ..loss("olga", 50), standards: found } }

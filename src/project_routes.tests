@@ -1,13 +1,14 @@
 import tasks
 import server/scenarios { day, kill, move_clock, start }
-import ./scenes { create, design, lawn, named, set_up_district, wall, with_server }
+import ./samples { wall }
+import ./scenes { create, design, lawn, named, set_up_district, with_server }
 
 with scenarios
 
 test "a significant loss is open for comment for 21 days, and outlasts a crash" {
   with_server(() => {
     district = set_up_district()
-    path = district.submit([wall(0, 5)])
+    path = district.submit([wall(5)])
 
     kill()
     start([])
@@ -26,10 +27,10 @@ test "a significant loss is open for comment for 21 days, and outlasts a crash" 
 test "a revision that takes a little from another garden opens a period for its owner" {
   with_server(() => {
     district = set_up_district()
-    path = district.submit([wall(0, 1)])
+    path = district.submit([wall(1)])
     expect district.ann.get(path).text_at("status") == "in_review"
 
-    revised = district.ann.post("{path}/revisions", design([wall(0, 1), wall(20, 1)]))
+    revised = district.ann.post("{path}/revisions", design([wall(1), wall(1, x: 20)]))
     expect revised.text_at("status") == "commenting" and revised.json_at("study.passes") == "true"
     expect revised.int_at("comment_periods.size") == 1
     expect revised.text_at("comment_periods.0.owner") == scenes.id_of(district.pat)
@@ -43,14 +44,14 @@ test "a revision that takes a little from another garden opens a period for its 
 test "only the applicant revises or withdraws, and a withdrawal is final" {
   with_server(() => {
     district = set_up_district()
-    path = district.submit([wall(0, 5)])
+    path = district.submit([wall(5)])
     for other in [district.olga, district.office] {
-      expect other.post("{path}/revisions", design([wall(0, 1)])).status() == 403
+      expect other.post("{path}/revisions", design([wall(1)])).status() == 403
       expect other.post("{path}/withdrawal", "").status() == 403
     }
 
     expect district.ann.post("{path}/withdrawal", "").text_at("status") == "withdrawn"
-    expect district.ann.post("{path}/revisions", design([wall(0, 1)])).text_at("error")
+    expect district.ann.post("{path}/revisions", design([wall(1)])).text_at("error")
       == "wrong_stage"
   })
 }
@@ -63,7 +64,7 @@ test "a garden that's saved before a project is in its study, however close toge
       only: [],
       () => tasks.all(
         () => create(district.office, "/gardens", body),
-        () => district.ann.post("/projects", named([wall(40, 5)])),
+        () => district.ann.post("/projects", named([wall(5, x: 40)])),
       ),
     )
 
@@ -76,12 +77,12 @@ test "a garden that's saved before a project is in its study, however close toge
 test "whatever fails, a revision that's retried is saved once, with its period and its history" {
   with_server(() => {
     district = set_up_district()
-    path = district.submit([wall(0, 1)])
+    path = district.submit([wall(1)])
     ann = district.ann.with_header("idempotency-key", "second")
-    first_try = simulate(() => ann.post("{path}/revisions", design([wall(20, 1)])))
+    first_try = simulate(() => ann.post("{path}/revisions", design([wall(1, x: 20)])))
     if first_try.end is :status(200) { expect ann.get(path).int_at("revision") == 2 }
 
-    expect ann.post("{path}/revisions", design([wall(20, 1)])).int_at("revision") == 2
+    expect ann.post("{path}/revisions", design([wall(1, x: 20)])).int_at("revision") == 2
     expect ann.get(path).int_at("comment_periods.size") == 1
     expect ann.get("{path}/history").int_at("items.size") == 2
   })
@@ -90,8 +91,8 @@ test "whatever fails, a revision that's retried is saved once, with its period a
 test "only someone who's been admitted applies, and their project stays theirs afterwards" {
   with_server(() => {
     district = set_up_district()
-    (anns, bob, body) = (district.submit([wall(0, 1)]), scenes.sign_up("bob"), named([wall(0, 2)]))
-    for refused in [bob.post("/projects", body), bob.post("/studies", design([wall(0, 2)]))] {
+    (anns, bob, body) = (district.submit([wall(1)]), scenes.sign_up("bob"), named([wall(2)]))
+    for refused in [bob.post("/projects", body), bob.post("/studies", design([wall(2)]))] {
       expect refused.status() == 403 and refused.text_at("error") == "not_admitted"
     }
 
@@ -102,7 +103,7 @@ test "only someone who's been admitted applies, and their project stays theirs a
 
     scenes.appoint(district.office, bob, "member")
     expect bob.post("/projects", body).status() == 403
-    expect bob.post("{path}/revisions", design([wall(0, 1)])).int_at("revision") == 2
+    expect bob.post("{path}/revisions", design([wall(1)])).int_at("revision") == 2
     expect bob.post("{path}/reassessment", "").status() == 200
     expect bob.post("{path}/withdrawal", "").text_at("status") == "withdrawn"
   })
@@ -111,7 +112,7 @@ test "only someone who's been admitted applies, and their project stays theirs a
 test "a project and its history show which revisions are minor, and small steps don't add up" {
   with_server(() => {
     district = set_up_district()
-    path = district.submit([wall(0, 6.2)])
+    path = district.submit([wall(6.2)])
     expect district.ann.get(path).json_at("minor") == "false"
 
     steps: List<(shapes.Length, Str)> = [
@@ -121,8 +122,7 @@ test "a project and its history show which revisions are minor, and small steps 
       (5.1, "true"),
     ]
     for at, (height, minor) in steps {
-      expect district.ann.post("{path}/revisions", design([wall(0, height)])).json_at("minor")
-        == minor
+      expect district.ann.post("{path}/revisions", design([wall(height)])).json_at("minor") == minor
       expect district.ann.get("{path}/history").json_at("items.{at + 1}.action.minor") == minor
       kill()
       start([])

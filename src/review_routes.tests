@@ -1,18 +1,19 @@
 import tasks
 import server/scenarios { Reply, TestClient, day, move_clock }
+import ./samples { wall }
 import ./scenes {
-  District, appoint, create, design, lawn, log_in, named, set_up_district, wall, with_server,
+  District, appoint, create, design, lawn, log_in, named, set_up_district, with_server,
 }
 
 with scenarios
 
 // The existing shade that a new study finds on Olga's lawn, in rows of 10 cells.
 fn rows_in_shade() -> Int {
-  log_in("ann").post("/studies", design([wall(0, 10)])).int_at("losses.0.existing_shade") / 600
+  log_in("ann").post("/studies", design([wall(10)])).int_at("losses.0.existing_shade") / 600
 }
 
 fn District.approved(self, height: shapes.Length) -> Text {
-  path = @submit([wall(0, height)])
+  path = @submit([wall(height)])
   expect @review(path, "recommend").text_at("status") == "approved"
   path
 }
@@ -20,7 +21,7 @@ fn District.approved(self, height: shapes.Length) -> Text {
 test "a project counts as existing shade from its approval until that lapses, in three years" {
   with_server(() => {
     district = set_up_district()
-    path = district.submit([wall(0, 2)])
+    path = district.submit([wall(2)])
     expect rows_in_shade() == 0
     expect district.review(path, "recommend").text_at("status") == "approved"
     expect rows_in_shade() == 2
@@ -54,13 +55,13 @@ test "a project that's built counts for good, and one that's withdrawn stops at 
 test "a reviewer returns a design after its comment period, and approves the lowered one" {
   with_server(() => {
     district = set_up_district()
-    path = district.submit([wall(0, 5)])
+    path = district.submit([wall(5)])
     expect district.review(path, "return").text_at("error") == "comments_open"
     move_clock(day * 21)
     expect district.review(path, "return").text_at("status") == "returned"
     expect district.olga.get("{path}/history").text_at("items.1.action.reason") == "See my notes."
 
-    expect district.ann.post("{path}/revisions", design([wall(0, 2.49)])).text_at("status")
+    expect district.ann.post("{path}/revisions", design([wall(2.49)])).text_at("status")
       == "in_review"
     expect district.review(path, "recommend").text_at("status") == "approved"
   })
@@ -69,7 +70,7 @@ test "a reviewer returns a design after its comment period, and approves the low
 test "only a reviewer reviews, and not their own project or one that shades their garden" {
   with_server(() => {
     district = set_up_district()
-    path = district.submit([wall(0, 1)])
+    path = district.submit([wall(1)])
     body = `{"version":1,"decision":"recommend","reason":"Fine."}`
     for other in [district.pat, district.office] {
       expect other.post("{path}/review", body).status() == 403
@@ -85,8 +86,8 @@ test "only a reviewer reviews, and not their own project or one that shades thei
 test "a design that hid in a building's shade is measured again when that's pulled down" {
   with_server(() => {
     district = set_up_district()
-    neighbor = create(district.office, "/buildings", named([wall(0, 2)]))
-    path = district.submit([wall(0, 3)])
+    neighbor = create(district.office, "/buildings", named([wall(2)]))
+    path = district.submit([wall(3)])
     expect district.ann.get(path).json_at("study.passes") == "true"
 
     expect district.office.delete("/buildings/{neighbor}").status() == 204
@@ -100,16 +101,16 @@ test "a design that hid in a building's shade is measured again when that's pull
 test "a reassessment corrects the suggested height, even if the losses add up as before" {
   with_server(() => {
     district = set_up_district()
-    south = create(district.office, "/buildings", named([wall(0, 2)]))
-    path = district.submit([wall(0, 10)])
+    south = create(district.office, "/buildings", named([wall(2)]))
+    path = district.submit([wall(10)])
     expect district.ann.get(path).json_at("study.suggested_height") == "3.49"
 
     // Two rows of the lawn are still dark, but a low design can't hide in these.
     expect district.office.delete("/buildings/{south}").status() == 204
-    _ = create(district.office, "/buildings", named([shapes.Block { ..wall(0, 1), y: 8 }]))
+    _ = create(district.office, "/buildings", named([shapes.Block { ..wall(1), y: 8, depth: 1 }]))
     reassessed = district.ann.post("{path}/reassessment", "")
     expect reassessed.json_at("study.suggested_height") == "1.49"
-    expect district.ann.post("{path}/revisions", design([wall(0, 1.49)])).json_at("study.passes")
+    expect district.ann.post("{path}/revisions", design([wall(1.49)])).json_at("study.passes")
       == "true"
   })
 }
@@ -117,7 +118,7 @@ test "a reassessment corrects the suggested height, even if the losses add up as
 test "a garden that's registered late still gets its say" {
   with_server(() => {
     district = set_up_district()
-    path = district.submit([wall(40, 1)])
+    path = district.submit([wall(1, x: 40)])
     _ = create(district.office, "/gardens", lawn(district.pat, 40))
     expect district.review(path, "recommend").text_at("error") == "study_outdated"
     expect district.ann.post("{path}/reassessment", "").status() == 200
@@ -130,7 +131,7 @@ test "of two projects reviewed at once, the second isn't approved as if the firs
     district = set_up_district()
 
     // Each takes 20% of the lawn, but 25% of what the other leaves.
-    west = shapes.Block { ..wall(0, 4), width: 5 }
+    west = shapes.Block { ..wall(4), width: 5 }
     paths = [district.submit([west]), district.submit([shapes.Block { ..west, x: 5 }])]
     replies =
       simulate(only: [], () => tasks.map_index(2, i => district.review(paths[i], "recommend")))
@@ -141,7 +142,7 @@ test "of two projects reviewed at once, the second isn't approved as if the firs
 
 // A project of 5 meters, which takes half of Olga's sunlight.
 fn District.before_panel(self) -> Text {
-  path = @submit([wall(0, 5)])
+  path = @submit([wall(5)])
   move_clock(day * 21)
   expect @review(path, "recommend").text_at("status") == "before_panel"
   path
@@ -172,7 +173,7 @@ test "the panel sets limits, and a revision that meets them is approved after co
     expect district.pam.post("{path}/exception", limits).text_at("status") == "over_limits"
     expect rows_in_shade() == 0
 
-    expect district.ann.post("{path}/revisions", design([wall(0, 4)])).text_at("status")
+    expect district.ann.post("{path}/revisions", design([wall(4)])).text_at("status")
       == "commenting"
     move_clock(day * 21)
     approved = District { ..district, rae: log_in("rae") }.review(path, "recommend")
@@ -216,8 +217,8 @@ test "a design is held back by either of the panel's limits alone" {
 test "no decision is taken on a version that has been revised since it was read" {
   with_server(() => {
     district = set_up_district()
-    path = district.submit([wall(0, 4)])
-    expect district.ann.post("{path}/revisions", design([wall(0, 5)])).status() == 200
+    path = district.submit([wall(4)])
+    expect district.ann.post("{path}/revisions", design([wall(5)])).status() == 200
     move_clock(day * 21)
     for decision in ["recommend", "return"] {
       body = `{"version":1,"decision":"WORD","reason":"Fine."}`.replace("WORD", decision)
@@ -258,7 +259,7 @@ test "a refusal is final" {
     expect district.pam.post("{path}/refusal", `{"version":1,"reason":"Too dark."}`)
         .text_at("status")
       == "refused"
-    expect district.ann.post("{path}/revisions", design([wall(0, 1)])).text_at("error")
+    expect district.ann.post("{path}/revisions", design([wall(1)])).text_at("error")
       == "wrong_stage"
   })
 }
@@ -275,8 +276,8 @@ test "an exception that's sent again is still reported as granted once its garde
 }
 
 // The half of a wall that starts at x.
-fn half_wall(x: Int, height: shapes.Length) -> shapes.Block {
-  shapes.Block { ..wall(x, height), width: 5 }
+fn half_wall(height: shapes.Length, x: Int = 0) -> shapes.Block {
+  shapes.Block { ..wall(height, x), width: 5 }
 }
 
 // The first loss's `existing_shade`, `new_shade`, `percent_lost` and `percent_lost_alone`.
@@ -291,7 +292,7 @@ test "a design can't hide behind an unbuilt approval" {
   with_server(() => {
     district = set_up_district()
     _ = district.approved(2)
-    path = district.submit([wall(0, 3)])
+    path = district.submit([wall(3)])
     shown = district.ann.get(path)
     expect shown.text_at("status") == "commenting"
     expect figures(shown) == ["1200", "600", "12.50", "30.00"]
@@ -313,7 +314,7 @@ test "a copy of a design doesn't shed its exception's limits" {
     expect district.pam.post("{district.before_panel()}/exception", limits).text_at("status")
       == "approved"
 
-    shown = district.ann.get(district.submit([wall(0, 5)]))
+    shown = district.ann.get(district.submit([wall(5)]))
     expect shown.text_at("status") == "commenting"
     expect figures(shown) == ["3000", "0", "0.00", "50.00"]
     expect shown.json_at("study.losses.0.significant") == "true"
@@ -326,7 +327,7 @@ test "a design isn't blamed for the shade of an approval that has been built" {
     district = set_up_district()
     expect district.office.post("{district.approved(2)}/completion", "").status() == 200
 
-    shown = district.ann.get(district.submit([wall(0, 3)]))
+    shown = district.ann.get(district.submit([wall(3)]))
     expect figures(shown) == ["1200", "600", "12.50", "12.50"]
     expect shown.json_at("study.passes") == "true"
     expect shown.json_at("study.suggested_height") == "3.00"
@@ -337,9 +338,9 @@ test "a design isn't blamed for the shade of an approval that has been built" {
 test "a design that would pass alone is still held to the light that an approval leaves" {
   with_server(() => {
     district = set_up_district()
-    expect district.review(district.submit([half_wall(0, 4)]), "recommend").status() == 200
+    expect district.review(district.submit([half_wall(4)]), "recommend").status() == 200
 
-    shown = district.ann.get(district.submit([half_wall(5, 4)]))
+    shown = district.ann.get(district.submit([half_wall(4, x: 5)]))
     expect figures(shown) == ["1200", "1200", "25.00", "20.00"]
     expect shown.json_at("study.losses.0.significant") == "true"
     expect shown.json_at("study.suggested_height") == "3.49"
@@ -349,14 +350,14 @@ test "a design that would pass alone is still held to the light that an approval
 test "a revision that comes out of an approval's shade opens a period" {
   with_server(() => {
     district = set_up_district()
-    expect district.review(district.submit([half_wall(0, 2)]), "recommend").status() == 200
+    expect district.review(district.submit([half_wall(2)]), "recommend").status() == 200
 
-    path = district.submit([half_wall(0, 1)])
+    path = district.submit([half_wall(1)])
     hidden = district.ann.get(path)
     expect figures(hidden) == ["600", "0", "0.00", "5.00"]
     expect hidden.json_at("study.passes") == "true" and hidden.int_at("comment_periods.size") == 0
 
-    revised = district.ann.post("{path}/revisions", design([half_wall(0, 3)]))
+    revised = district.ann.post("{path}/revisions", design([half_wall(3)]))
     expect figures(revised) == ["600", "300", "5.56", "15.00"]
     expect revised.json_at("study.passes") == "true"
     expect district.olga.get("/notices").int_at("items.size") == 1
@@ -368,7 +369,7 @@ test "a study is outdated when either of its shares has changed" {
   with_server(() => {
     district = set_up_district()
     neighbor = district.approved(1)
-    path = district.submit([wall(0, 2)])
+    path = district.submit([wall(2)])
     expect figures(district.ann.get(path)) == ["600", "600", "11.12", "20.00"]
 
     ended = if is_built {
@@ -417,7 +418,7 @@ fn District.give_olgas_lawn_to(self, owner: TestClient) {
 test "an owner who gets their garden back gets a full new period" {
   with_server(() => {
     district = set_up_district()
-    path = district.submit([wall(0, 5)])
+    path = district.submit([wall(5)])
     district.give_olgas_lawn_to(district.pat)
     move_clock(day * 21)
     district.give_olgas_lawn_to(district.olga)
@@ -437,7 +438,7 @@ test "saving a garden with its present owner is no handover" {
   with_server(() => {
     district = set_up_district()
     district.give_olgas_lawn_to(district.pat)
-    path = district.submit([wall(0, 5)])
+    path = district.submit([wall(5)])
     district.give_olgas_lawn_to(district.pat)
     move_clock(day * 21)
     expect district.review(path, "recommend").text_at("status") == "before_panel"
@@ -452,7 +453,7 @@ test "the applicant role gives no say in anyone else's project" {
     for (route, body, code) in [
       ("reassessment", Text(""), "not_applicant"),
       ("withdrawal", "", "not_applicant"),
-      ("revisions", design([wall(0, 1)]), "not_applicant"),
+      ("revisions", design([wall(1)]), "not_applicant"),
       ("review", `{"version":1,"decision":"recommend","reason":"Fine."}`, "wrong_role"),
       ("exception", scenes.exception(5, district.olgas_lawn, 50), "wrong_role"),
       ("refusal", `{"version":1,"reason":"Too dark."}`, "wrong_role"),
@@ -466,7 +467,7 @@ test "a study is outdated when a day's figures change, and not by the order of t
   with_server(() => {
     district = set_up_district()
     district.set_sun(scenes.seasons)
-    path = district.submit([wall(0, 6)])
+    path = district.submit([wall(6)])
     district.set_sun(scenes.seasons.reversed())
     expect district.ann.post("{path}/reassessment", "").int_at("version") == 1
 

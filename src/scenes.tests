@@ -1,7 +1,8 @@
 // What the scenario tests share. They run the real server on a simulated network, disk and clock.
 import json
 import server/scenarios { Reply, TestClient, anonymous, as_user }
-import ./shapes { Block, Length, Meters, Plot }
+import ./samples { noon, square }
+import ./shapes { Block, Length, Plot }
 import ./main
 import ./sun { Position }
 
@@ -22,12 +23,12 @@ pub fn log_in(name: Str) -> TestClient {
     .with_login(anonymous().post("/login", "name={name}&password={name}+password", :form))
 }
 
-// An hour of sun from due south, under which a shadow is as long as its block is tall.
+// The body for a sun table of just `samples.noon`.
 pub const noon_sun = `{"positions":[{"azimuth":180,"altitude":45,"minutes":60}]}`
 
 // Only March's first hour casts a shadow beyond a block's footprint.
 pub const seasons: List<Position> = [
-  Position { azimuth: 180, altitude: 45, minutes: 60, day: "March" },
+  Position { ..noon, day: "March" },
   Position { azimuth: 180, altitude: 90, minutes: 60, day: "March" },
   Position { azimuth: 180, altitude: 90, minutes: 480, day: "June" },
 ]
@@ -40,7 +41,7 @@ pub fn id_of(member: TestClient) -> Text { member.get("/me").text_at("id") }
 
 // A garden of 10 by 10 meters, whose southwest corner is at (x, 0).
 pub fn lawn(owner: TestClient, x: Int) -> Text {
-  plots: List<Plot> = [Plot { x, y: 0, width: 10, depth: 10 }]
+  plots: List<Plot> = [Plot { ..square, x }]
   json.object().put("name", "Lawn").put("owner", id_of(owner)).put("plots", plots).finish()
 }
 
@@ -51,12 +52,6 @@ pub fn with_standards(garden: Str, standards: Str) -> Text {
 
 // Under `seasons`, a cell misses this if it's in any shade at all.
 pub const half_in_march = `{"March":{"minutes":120,"percent":50}}`
-
-// A block along the south edge of the lawn at x. Under `noon_sun`, each meter of its height takes
-// 10% of that lawn's sunlight.
-pub fn wall(x: Int, height: Length) -> Block {
-  Block { x: Meters.units(x * 100), y: -1, width: 10, depth: 1, height }
-}
 
 // The body for a building or a project.
 pub fn named(blocks: List<Block>) -> Text {

@@ -2,6 +2,7 @@
 import json
 import tasks
 import server/scenarios { Reply, day, move_clock }
+import ./samples { wall }
 import ./scenes {
   District, create, design, half_in_march, lawn, log_in, named, seasons, with_server,
   with_standards,
@@ -11,7 +12,8 @@ import ./sun { Position }
 
 with scenarios
 
-// Under `seasons`, half of Olga's lawn should get two hours in March.
+// Under `seasons`, half of Olga's lawn should get two hours in March. A wall takes the first hour
+// from one row for each meter of its height.
 fn protected_district() -> District {
   district = scenes.set_up_district()
   district.set_sun(seasons)
@@ -23,9 +25,6 @@ fn District.save_lawn(self, standards: Str, allowance: Int = 20) {
   garden = with_standards(lawn(@olga, 0), "{standards},\"allowance\":{allowance}")
   expect @office.put("/gardens/{@olgas_lawn}", garden).status() == 200
 }
-
-// It takes March's first hour from one row of the lawn for each meter of height.
-fn wall(height: Length) -> Block { Block { x: 0, y: -5, width: 10, depth: 5, height } }
 
 fn District.submitted(self, blocks: List<Block>) -> Reply { @ann.get(@submit(blocks)) }
 

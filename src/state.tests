@@ -5,9 +5,10 @@ import ./district { Percent, Standard }
 import ./history { Comment, Redrawing }
 import ./project { Design, Hearing }
 import ./exception { Exception }
+import ./samples { day, leaving, square, wall }
 import ./study { Loss, Study }
 import ./shapes { Block, Plot }
-import ./standards { Finding, Sunlit }
+import ./standards { Finding }
 import ./sun { Position }
 import ./terms { Terms }
 
@@ -32,15 +33,8 @@ fn is_allowed(before: State, user_id: Str, role: Int, make_edit: fn(edit State))
   broken_rule(before, user_id, Moment.epoch(), role, make_edit) is none
 }
 
-const noon = SunTable { positions: [Position { azimuth: 180, altitude: 45, minutes: 60 }] }
-const wall = Block { x: 0, y: -1, width: 10, depth: 1, height: 5 }
-
-const lawn = Garden {
-  name: "Lawn",
-  owner: "olga",
-  plots: [Plot { x: 0, y: 0, width: 10, depth: 10 }],
-  allowance: 20,
-}
+const noon = SunTable { positions: [samples.noon] }
+const lawn = Garden { name: "Lawn", owner: "olga", plots: [square], allowance: 20 }
 
 test "only the office changes the district, or gives roles" {
   role = each(0, office_role)
@@ -49,7 +43,7 @@ test "only the office changes the district, or gives roles" {
     0 => state.sun.put(sun_key, noon)
     1 => state.gardens.put("lawn", lawn)
     2 => state.roles.put("olga", :panel)
-    else => state.buildings.put("wall", Building { name: "Wall", blocks: [wall] })
+    else => state.buildings.put("wall", Building { name: "Wall", blocks: [wall(5)] })
   })
 
   expect allowed == (role == office_role)
@@ -90,7 +84,7 @@ fn State.save(edit self, id: Str, project: Project) {
 }
 
 fn project_of(applicant: Str) -> Project {
-  Project.submit("Mill House", applicant, design(wall), Moment.epoch())
+  Project.submit("Mill House", applicant, design(wall(5)), Moment.epoch())
 }
 
 fn with_ann_admitted() -> State {
@@ -116,7 +110,7 @@ fn with_anns_project() -> State {
 
 test "a project stays its applicant's, and only they change its design" {
   var revised = project_of("ann")
-  revised.revise(design(Block { ..wall, height: 9 }), Moment.epoch())
+  revised.revise(design(wall(9)), Moment.epoch())
   expect is_allowed(with_anns_project(), "ann", 0, state => state.save("mill", revised))
   expect not is_allowed(with_anns_project(), "bo", 0, state => state.save("mill", revised))
   expect not is_allowed(with_anns_project(), "bo", 0, state => state.save("mill", project_of("bo")))
@@ -155,22 +149,10 @@ test "only a reviewer or the panel approves a project" {
     == "only a reviewer or the panel approves a project"
 }
 
-fn day(number: Int) -> Moment { Moment.epoch() + 24h * number }
-
-// The wall, taking this share of Olga's sunlight.
-fn shading(percent: Int) -> Design {
-  loss = Loss {
-    garden: "lawn",
-    name: "Lawn",
-    owner: "olga",
-    allowance: 20,
-    existing_shade: 0,
-    sunlight: 100,
-    new_shade: percent,
-    percent_lost_alone: Percent.units(100 * percent),
-  }
-
-  Design { blocks: [wall], study: Study { losses: [loss], suggested_height: none } }
+// A wall that takes this share of Olga's sunlight.
+fn shading(percent: Int, standards: List<Finding> = []) -> Design {
+  loss = Loss { ..samples.loss("olga", percent), garden: "lawn", standards }
+  Design { blocks: [wall(5)], study: Study { losses: [loss], suggested_height: none } }
 }
 
 const lawns_plots: PlotsByGarden = Map.of_pairs([("lawn", lawn.plots)])
@@ -266,7 +248,7 @@ test "an exception is granted for its study's gardens and one term, but an older
 
   // This revision's study doesn't list the lawn, so the exception can be kept but not granted.
   var revised = copy granted
-  revised.revise(design(wall), day(42))
+  revised.revise(design(wall(5)), day(42))
   expect broken_by(district_with(granted), "ann", day(21), revised) is none
   expect not procedure.limits_exception(recommended, revised, lapses_at)
 }
@@ -327,24 +309,16 @@ test "a newly affected garden can't go without a period, and a period can't be c
   expect broken_by(long, "ann", day(0), revised) == no_full_period
 }
 
-// The wall, leaving this many of the lawn's 100 sunlit cells, of which it needs 50.
-fn leaving(with_approvals: district.Cells, alone: district.Cells) -> Design {
-  found = Finding {
-    standard: Standard { day: "March", minutes: 60, percent: 50 },
-    needed: 50,
-    before: Sunlit { with_approvals: 100, alone: 100 },
-    after: Sunlit { with_approvals, alone },
-  }
-
-  loss = Loss { ..shading(50).study.losses[0], standards: [found] }
-  Design { blocks: [wall], study: Study { losses: [loss], suggested_height: none } }
-}
-
 test "a new or a worse breach can't go without a period" {
-  worse = Project.submit("Mill House", "ann", leaving(40, 45), day(21))
+  worse = Project.submit("Mill House", "ann", shading(50, [leaving(40, 45)]), day(21))
   var better = copy worse
   expect better.reassess(
-    each(shading(50), leaving(41, 45), leaving(40, 46), leaving(41, 46)).study,
+    each(
+      shading(50),
+      shading(50, [leaving(41, 45)]),
+      shading(50, [leaving(40, 46)]),
+      shading(50, [leaving(41, 46)]),
+    ).study,
     day(22),
   )
   expect better.periods == worse.periods
@@ -365,7 +339,7 @@ test "not even a minor revision reaches a new garden without a period" {
 // Ann's project, after revisions to these heights. Its first design is 5 m tall.
 fn revised_to(heights: [shapes.Length]) -> Project {
   var project = project_of("ann")
-  for height in heights { project.revise(design(Block { ..wall, height }), day(21)) }
+  for height in heights { project.revise(design(wall(height)), day(21)) }
   project
 }
 
@@ -416,10 +390,7 @@ test "only a live approval is built, and it leaves a building of the same blocks
   broken = broken_rule(district_with(was), "office", now, office_role, state => {
     state.save("mill", built)
     if shapes.Length.of(shapes.Meters.units(height * 100)) is some(tall) {
-      state.buildings.put("mill", Building {
-        name: "Mill House",
-        blocks: [Block { ..wall, height: tall }],
-      })
+      state.buildings.put("mill", Building { name: "Mill House", blocks: [wall(tall)] })
     }
   })
 
@@ -459,12 +430,12 @@ test "an approval stands until the microsecond that it lapses, however far off t
   approved.recommend(hearing("rae", approved, Moment.epoch()), lapses_at)
   state.sun.put(sun_key, noon)
   state.save("mill", approved)
-  expect state.site(lapses_at - 1us).approved == [wall]
+  expect state.site(lapses_at - 1us).approved == [wall(5)]
   expect state.site(lapses_at).approved == []
 }
 
 test "an exception is granted only for standards that its study shows" {
-  var recommended = Project.submit("Mill House", "ann", leaving(40, 40), day(21))
+  var recommended = Project.submit("Mill House", "ann", shading(50, [leaving(40, 40)]), day(21))
   recommended.recommend(hearing("rae", recommended, day(21)), day(121))
   var exception = Exception { max_height: 4, max_percent_lost: Map(), lapses_at: day(121) }
   exception.max_percent_lost["lawn"] = 50

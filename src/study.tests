@@ -1,9 +1,10 @@
 import ./district { Standard, StandardPercent }
 import ./ray_model { SmallBlock, SmallPlot }
+import ./samples { square, wall }
 import ./shapes { Plot }
 import ./sun { Position }
 
-const noon = Ray.of(Position { azimuth: 180, altitude: 45, minutes: 60 })
+const noon = Ray.of(samples.noon)
 
 fn garden(plot: Plot, allowance: Percent) -> Garden {
   Garden { name: "Lawn", owner: "olga", plots: [plot], allowance }
@@ -11,12 +12,9 @@ fn garden(plot: Plot, allowance: Percent) -> Garden {
 
 // A lawn of 10 by 10 meters at noon.
 fn site(built: List<Block>, allowance: Percent = 20, approved: List<Block> = []) -> Site {
-  lawn = garden(Plot { x: 0, y: 0, width: 10, depth: 10 }, allowance)
+  lawn = garden(square, allowance)
   Site { rays: [noon], gardens: [("lawn", lawn)], built, approved }
 }
-
-// It shades one row of the lawn for each meter of height.
-fn wall(height: Length) -> Block { Block { x: 0, y: -1, width: 10, depth: 1, height } }
 
 fn losses_on(on: Site, design: [Block]) -> List<Loss> { Study.of(on, design).losses }
 fn height_on(on: Site, design: [Block]) -> Length? { Study.of(on, design).suggested_height }
@@ -65,7 +63,7 @@ test "the suggested height stops just short of the next row of cells" {
 }
 
 test "no height is suggested for a design that stands on too much of the garden" {
-  expect height_on(site([]), [Block { ..wall(8), depth: 5 }]) is none
+  expect height_on(site([]), [Block { ..wall(8), y: -1 }]) is none
 }
 
 test "the suggested height passes, and a centimeter more doesn't" (
@@ -95,7 +93,7 @@ test "the suggested height passes, and a centimeter more doesn't" (
 
 test "a row with no day is only in the totals, and a day that's dark already loses 0%" {
   (march, june) = (Ray { ..noon, day: "March" }, Ray { ..noon, north: 0, day: "June" })
-  roof = Block { ..wall(1), y: 9 }
+  roof = Block { ..wall(1), y: 9, depth: 1 }
   seasons = Site { ..site([wall(10)]), rays: [Ray { ..june, day: none }, march, june] }
   loss = losses_on(seasons, [roof])[0]
   expect (loss.sunlight, loss.new_shade) == (12_000, 1_200)

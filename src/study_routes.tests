@@ -1,6 +1,7 @@
 import json
 import server/scenarios
-import ./scenes { create, design, lawn, log_in, named, noon_sun, sign_up, wall, with_server }
+import ./samples { wall }
+import ./scenes { create, design, lawn, log_in, named, noon_sun, sign_up, with_server }
 
 with scenarios
 
@@ -10,9 +11,9 @@ test "a study lists the gardens that lose light, beside the shade that they have
     expect office.put("/sun", noon_sun).status() == 200
     shaded = create(office, "/gardens", lawn(olga, 0))
     _ = create(office, "/gardens", lawn(olga, 20))
-    _ = create(office, "/buildings", named([wall(0, 2)]))
+    _ = create(office, "/buildings", named([wall(2)]))
 
-    report = office.post("/studies", design([wall(0, 5), wall(0, 4)]))
+    report = office.post("/studies", design([wall(5), wall(4)]))
     expect report.body
       == """
         \{"passes":false,"suggested_height":3.49,"losses":[\{
@@ -28,8 +29,7 @@ test "a study lists the gardens that lose light, beside the shade that they have
 
 test "nothing is studied until there's a sun table" {
   with_server(() => {
-    expect log_in("office").post("/studies", design([wall(0, 5)])).text_at("error")
-      == "no_sun_table"
+    expect log_in("office").post("/studies", design([wall(5)])).text_at("error") == "no_sun_table"
   })
 }
 
@@ -37,8 +37,8 @@ test "the office and every role but a plain member's may study and submit" {
   with_server(() => {
     district = scenes.set_up_district()
     for client in [district.ann, district.rae, district.pam, district.office] {
-      expect client.post("/studies", design([wall(0, 1)])).status() == 200
-      expect client.post("/projects", named([wall(0, 1)])).status() == 201
+      expect client.post("/studies", design([wall(1)])).status() == 200
+      expect client.post("/projects", named([wall(1)])).status() == 201
     }
   })
 }
@@ -47,8 +47,8 @@ test "a map shows each cell's shade, and a project is never its own existing sha
   steps = each(0..=2)
   with_server(() => {
     district = scenes.set_up_district()
-    _ = create(district.office, "/buildings", named([shapes.Block { ..wall(0, 1), width: 2 }]))
-    path = district.submit([shapes.Block { ..wall(0, 2), width: 3 }])
+    _ = create(district.office, "/buildings", named([shapes.Block { ..wall(1), width: 2 }]))
+    path = district.submit([shapes.Block { ..wall(2), width: 3 }])
     if steps >= 1 { expect district.review(path, "recommend").status() == 200 }
     if steps == 2 {
       expect district.office.post("{path}/completion", "").status() == 200
@@ -66,7 +66,7 @@ test "a map for a day uses only that day's rows" {
   with_server(() => {
     district = scenes.set_up_district()
     district.set_sun(scenes.seasons)
-    map = "{district.submit([wall(0, 6)])}/shade/{district.olgas_lawn}"
+    map = "{district.submit([wall(6)])}/shade/{district.olgas_lawn}"
     for (query, minutes, shaded_rows) in [
       ("", 600, 6),
       ("?day=March", 120, 6),
@@ -89,7 +89,7 @@ test "a loss shows each day's figures, which aren't judged" {
   with_server(() => {
     district = scenes.set_up_district()
     district.set_sun(scenes.seasons)
-    report = district.ann.post("/studies", design([wall(0, 6)]))
+    report = district.ann.post("/studies", design([wall(6)]))
     expect report.json_at("losses.0.percent_lost") == "6.00" and report.json_at("passes") == "true"
     expect report.json_at("losses.0.days.March")
       == `{"sunlight_before":12000,"new_shade":3600,"percent_lost":30.00,"percent_lost_alone":30.00}`

@@ -1,16 +1,13 @@
 import ./ray_model { SmallBlock, SmallPlot }
+import ./samples { square, wall }
 import ./sun { Position }
 
-const lawn = Plot { x: 0, y: 0, width: 10, depth: 10 }
-const noon = Ray.of(Position { azimuth: 180, altitude: 45, minutes: 60 })
+const noon = Ray.of(samples.noon)
 
-// It stands along the lawn's south edge, and shades one row for each meter of height.
-fn wall(height: shapes.Length) -> Block { Block { x: 0, y: -1, width: 10, depth: 1, height } }
-
-expect open_sky([lawn], [noon, noon]) == 100 * 120
+expect open_sky([square], [noon, noon]) == 100 * 120
 
 fn taken_from_lawn(rays: [Ray], standing: [Block], added: [Block]) -> Int {
-  taken([lawn], rays, Skyline(standing), Skyline(added))
+  taken([square], rays, Skyline(standing), Skyline(added))
 }
 
 expect taken_from_lawn([noon], [], [wall(3)]) == 30 * 60
@@ -66,9 +63,9 @@ test "the total agrees with visiting every cell" (
 test "a cell is sunlit if it gets just enough minutes, whenever those are" {
   overhead = Ray { ..noon, north: 0, minutes: 30 }
   rays = [overhead, noon, overhead]
-  expect sunlit(lawn, rays, 60, Skyline([wall(3), wall(2)])) == 100
-  expect sunlit(lawn, rays, each(61, 120), Skyline([wall(3), wall(2)])) == 70
-  expect sunlit(lawn, rays, 121, Skyline([])) == 0
+  expect sunlit(square, rays, 60, Skyline([wall(3), wall(2)])) == 100
+  expect sunlit(square, rays, each(61, 120), Skyline([wall(3), wall(2)])) == 70
+  expect sunlit(square, rays, 121, Skyline([])) == 0
 }
 
 // Visits every cell. A positive margin settles each grazing line toward more shade.
