@@ -3,7 +3,9 @@
 import tasks
 import server/scenarios { Reply, day, move_clock, set_disk_fault, stored_rows, wait }
 import ./samples { wall }
-import ./scenes { District, create, design, named, set_up_district, with_server }
+import ./scenes {
+  District, advice, create, design, exception, named, refusal, set_up_district, with_server,
+}
 
 with scenarios
 
@@ -72,9 +74,9 @@ fn District.prepare(self, change: Change) -> scenarios.Call {
     :submit => (@ann, Text("/projects"), named([wall(1)]))
     :revise => (@ann, "{path}/revisions", design([wall(1, x: 20)]))
     :reassess => (@ann, "{path}/reassessment", "")
-    :review => (@rae, "{path}/review", `{"version":1,"decision":"recommend","reason":"Fine."}`)
-    :grant => (@pam, "{path}/exception", scenes.exception(5, @olgas_lawn, 50))
-    :refuse => (@pam, "{path}/refusal", `{"version":1,"reason":"Too dark."}`)
+    :review => (@rae, "{path}/review", advice("recommend"))
+    :grant => (@pam, "{path}/exception", exception(5, @olgas_lawn, 50).body())
+    :refuse => (@pam, "{path}/refusal", refusal())
   }
 
   client.with_header("idempotency-key", "once").new_request("POST", target, body)

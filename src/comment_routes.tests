@@ -1,15 +1,11 @@
-import json
 import server/scenarios { Reply, TestClient, day, move_clock }
 import ./samples { wall }
-import ./scenes { design, lawn, set_up_district, with_server }
+import ./scenes { comment_on, design, lawn, set_up_district, with_server }
 
 with scenarios
 
 fn comment(owner: TestClient, path: Str, garden: Str) -> Reply {
-  owner.post(
-    "{path}/comments",
-    json.object().put("garden", garden).put("text", "Our beans!").finish(),
-  )
+  owner.post("{path}/comments", comment_on(garden))
 }
 
 test "an affected owner is told, and can comment until the period closes" {
@@ -44,8 +40,7 @@ test "a former owner can't comment" {
   with_server(() => {
     district = set_up_district()
     path = district.submit([wall(5)])
-    expect district.office.put("/gardens/{district.olgas_lawn}", lawn(district.pat, 0)).status()
-      == 200
+    district.save_lawn(owner: district.pat)
     expect district.olga.get("/notices").int_at("items.size") == 0
     expect comment(district.olga, path, district.olgas_lawn).status() == 403
   })

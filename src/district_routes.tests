@@ -1,10 +1,7 @@
 import tasks
 import server/scenarios { anonymous, kill, start }
-import ./samples { wall }
-import ./scenes {
-  create, lawn, log_in, named, noon_sun, seasons, sign_up, sun_table, with_server, half_in_march,
-  with_standards,
-}
+import ./samples { half_in_march, wall }
+import ./scenes { create, lawn, log_in, named, noon_sun, seasons, sign_up, sun_table, with_server }
 import ./sun { Minutes, Position }
 
 with scenarios
@@ -95,6 +92,11 @@ test "a garden needs a real owner, and plots that are apart and not too large" {
   })
 }
 
+// It takes the standards as they're written, so they can be ones that no `Standard` could hold.
+fn with_standards(garden: Str, standards: Str) -> Text {
+  "{garden.trim_suffix("}")},\"standards\":{standards}}"
+}
+
 test "a garden shows its standards, until it's saved without them" {
   with_server(() => {
     (office, olga) = (log_in("office"), sign_up("olga"))
@@ -132,7 +134,7 @@ test "a garden has at most four standards, each of some minutes for some of its 
 test "a standard needs its day and its minutes in the sun table, which then has to keep them" {
   with_server(() => {
     office = log_in("office")
-    garden = with_standards(lawn(office, 0), half_in_march)
+    garden = scenes.garden(office, standards: [half_in_march])
     expect office.post("/gardens", garden).text_at("error") == "bad_standard"
     expect office.put("/sun", sun_table(seasons)).status() == 200
     path = "/gardens/{create(office, "/gardens", garden)}"
@@ -163,7 +165,7 @@ test "a standard and a table without its day are never both saved" {
   with_server(() => {
     office = log_in("office")
     expect office.put("/sun", sun_table(seasons)).status() == 200
-    garden = with_standards(lawn(office, 0), half_in_march)
+    garden = scenes.garden(office, standards: [half_in_march])
     (added, replaced) = simulate(
       only: [],
       () => tasks.all(() => office.post("/gardens", garden), () => office.put("/sun", noon_sun)),

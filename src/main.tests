@@ -2,8 +2,12 @@
 import server/access_test { Customer }
 import server/request_search
 import server/scenarios { wait }
+import ./district { Standard }
 import ./samples { wall }
-import ./scenes { District, appoint, create, design, lawn, log_in, named, sign_up }
+import ./scenes {
+  advice, appoint, comment_on, create, design, exception, log_in, named, refusal, sign_up,
+}
+import ./shapes { Plot }
 import ./sun { Position }
 
 with scenarios
@@ -26,24 +30,26 @@ fn set_up_customer(name: Str) -> Customer {
     == 200
 
   x = 100 * office.get("/gardens").int_at("items.size")
-  standards = `{"March":{"minutes":60,"percent":10},"June":{"minutes":1,"percent":10}}`
-  one_plot = scenes.with_standards(lawn(member, x), standards)
-  garden = create(office, "/gardens", one_plot)
-  two_plots = one_plot.replace("[", `[{"x":-50,"y":0,"width":1,"depth":1},`)
+  standards: List<Standard> = [
+    Standard { day: "March", minutes: 60, percent: 10 },
+    Standard { day: "June", minutes: 1, percent: 10 },
+  ]
+
+  (plot, corner) = (Plot { ..samples.square, x }, Plot { x: -50, y: 0, width: 1, depth: 1 })
+  garden = create(office, "/gardens", scenes.garden(member, [plot], standards: standards))
+  two_plots = scenes.garden(member, [corner, plot], standards: standards)
   expect office.put("/gardens/{garden}", two_plots).status() == 200
   _ = create(office, "/buildings", named([wall(1, x)]))
 
   paths = List.filled_by(4, _ => "/projects/{create(member, "/projects", named([wall(5, x)]))}")
-  comment = `{"text":"Our beans!","garden":"ID"}`.replace("ID", garden)
-  expect member.post("{paths[0]}/comments", comment).status() == 200
+  expect member.post("{paths[0]}/comments", comment_on(garden)).status() == 200
   wait(2s)
   for path in paths[..3] {
-    body = `{"version":1,"decision":"recommend","reason":"Fine."}`
-    expect reviewer.post("{path}/review", body).status() == 200
+    expect reviewer.post("{path}/review", advice("recommend")).status() == 200
   }
 
-  expect panel.post("{paths[0]}/refusal", `{"version":1,"reason":"Too dark."}`).status() == 200
-  expect panel.post("{paths[1]}/exception", scenes.exception(5, garden, 50)).status() == 200
+  expect panel.post("{paths[0]}/refusal", refusal()).status() == 200
+  expect panel.post("{paths[1]}/exception", exception(5, garden, 50).body()).status() == 200
   expect office.post("{paths[1]}/completion", "").status() == 200
   expect member.post("{paths[3]}/revisions", design([wall(9, x)])).status() == 200
 
@@ -51,13 +57,11 @@ fn set_up_customer(name: Str) -> Customer {
   later = List.filled_by(2, _ => "/projects/{create(member, "/projects", named([wall(7, x)]))}")
   wait(2s)
   for path in later {
-    body = `{"version":1,"decision":"recommend","reason":"Fine."}`
-    expect reviewer.post("{path}/review", body).status() == 200
+    expect reviewer.post("{path}/review", advice("recommend")).status() == 200
   }
 
-  areas = `,"min_sunlit":{"ID":{"March":5,"June":5}}}`.replace("ID", garden)
-  limits = scenes.exception(6, garden, 30).trim_suffix("}") + areas
-  expect panel.post("{later[0]}/exception", limits).status() == 200
+  limits = exception(6, garden, 30).with_areas(garden, [("March", 5), ("June", 5)])
+  expect panel.post("{later[0]}/exception", limits.body()).status() == 200
 
   stranger = sign_up("{name}-stranger")
   Customer {

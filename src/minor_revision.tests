@@ -2,13 +2,13 @@
 import json
 import tasks
 import server/scenarios { Reply, TestClient, day, kill, move_clock, start }
+import ./district { Standard }
 import ./samples { wall }
-import ./scenes { District, design, lawn, log_in, with_server }
+import ./scenes { Case, District, advice, comment_on, design, exception, lawn, log_in, with_server }
 import ./shapes { Block, Length }
+import ./sun { Position }
 
 with scenarios
-
-data Case { district: District, path: Text }
 
 // Ann has submitted a wall, and any period is still open.
 fn with_wall(height: Length, scene: fn(Case)) {
@@ -27,17 +27,8 @@ fn after_comment(scene: fn(Case)) {
   })
 }
 
-fn Case.shown(self) -> Reply { @district.ann.get(@path) }
-
-fn Case.revise(self, blocks: List<Block>) -> Reply {
-  @district.ann.post("{@path}/revisions", design(blocks))
-}
-
-fn Case.recommend(self) -> Reply { @district.review(@path, "recommend") }
-
 fn Case.comment(self) -> Reply {
-  body = json.object().put("garden", @district.olgas_lawn).put("text", "Our beans!")
-  @district.olga.post("{@path}/comments", body.finish())
+  @district.olga.post("{@path}/comments", comment_on(@district.olgas_lawn))
 }
 
 // A project's status, whether it's minor, and the share that it takes of Olga's sunlight.
@@ -66,8 +57,7 @@ test "a minor revision goes straight back to review, as a new version" {
     expect case.district.olga.get("/notices").int_at("items.size") == 0
     expect case.district.olga.get("{case.path}/history").json_at("items.1.action.minor") == "true"
 
-    first = `{"version":1,"decision":"recommend","reason":"Fine."}`
-    refused = case.district.rae.post("{case.path}/review", first)
+    refused = case.district.rae.post("{case.path}/review", advice("recommend", version: 1))
     expect refused.status() == 409 and refused.text_at("error") == "wrong_version"
     expect case.recommend().text_at("status") == "before_panel"
   })
@@ -126,8 +116,7 @@ test "a design that's trimmed to the panel's limits is approved without waiting"
   (height, status): (Length, Str) = each((6, "approved"), (6.1, "before_panel"))
   after_comment(case => {
     expect case.recommend().text_at("status") == "before_panel"
-    limits = scenes.exception(6, case.district.olgas_lawn, 60)
-    granted = case.district.pam.post("{case.path}/exception", limits)
+    granted = case.district.grant(case.path, exception(6, case.district.olgas_lawn, 60))
     expect granted.text_at("status") == "over_limits"
 
     expect summary(case.revise([wall(height)])) == ("in_review", true, "60.00")
@@ -142,7 +131,7 @@ test "a design that's trimmed to the panel's limits is approved without waiting"
 test "a reassessment of a minor revision counts the base design's period" {
   after_comment(case => {
     periods = case.revise([wall(6)]).json_at("comment_periods")
-    expect case.district.office.put("/sun", scenes.noon_sun.replace("60", "120")).status() == 200
+    case.district.set_sun([Position { ..samples.noon, minutes: 120 }])
     expect case.recommend().text_at("error") == "study_outdated"
 
     reassessed = case.district.ann.post("{case.path}/reassessment", "")
@@ -203,8 +192,7 @@ fn revisions_asked(project: Reply) -> List<Int> {
 }
 
 fn Case.comment_on_pats_lawn(self, owner: TestClient) -> Reply {
-  body = json.object().put("garden", @district.pats_lawn).put("text", "Our roses!")
-  owner.post("{@path}/comments", body.finish())
+  owner.post("{@path}/comments", comment_on(@district.pats_lawn))
 }
 
 test "the neighbors are asked too, when a minor revision makes a loss significant" {
@@ -228,7 +216,7 @@ test "a new owner with a small loss gets a period, and their neighbor's stays as
     case = Case { district, path: district.submit([wall(6.2), shed]) }
     olgas_period = case.shown().json_at("comment_periods.0")
     move_clock(day * 5)
-    expect district.office.put("/gardens/{district.pats_lawn}", lawn(cy, 20)).status() == 200
+    district.save_garden(district.pats_lawn, lawn(cy, 20))
 
     revised = case.revise([wall(6.2), shed])
     expect revisions_asked(revised) == [1, 2]
@@ -241,8 +229,7 @@ test "a new owner with a small loss gets a period, and their neighbor's stays as
 test "a new owner gets a period even if the design passes" {
   with_wall(1.2, case => {
     district = case.district
-    expect district.office.put("/gardens/{district.olgas_lawn}", lawn(district.pat, 0)).status()
-      == 200
+    district.save_lawn(owner: district.pat)
     expect summary(case.revise([wall(1.2)])) == ("commenting", true, "10.00")
     expect district.pat.get("/notices").int_at("items.0.comment_periods.0.revision") == 2
   })
@@ -261,14 +248,14 @@ test "a minor revision is no way around a new owner, or a new standard" {
   after_comment(case => {
     (district, march) = (case.district, scenes.seasons[0])
     district.set_sun([march])
-    standard = `{"March":{"minutes":60,"percent":50}}`
-    (owner, garden) = if each(true, false) {
-      (district.pat, lawn(district.pat, 0))
+    standard = Standard { day: "March", minutes: 60, percent: 50 }
+    (owner, standards): (TestClient, List<Standard>) = if each(true, false) {
+      (district.pat, [])
     } else {
-      (district.olga, scenes.with_standards(lawn(district.olga, 0), standard))
+      (district.olga, [standard])
     }
 
-    expect district.office.put("/gardens/{district.olgas_lawn}", garden).status() == 200
+    district.save_lawn(owner, standards: standards)
     expect summary(case.revise([wall(6.2)])) == ("commenting", true, "60.00")
     expect owner.get("/notices").int_at("items.0.comment_periods.0.revision") == 2
   })

@@ -8,7 +8,9 @@ import ./office_model {
   Lawn, Layout, Limits, Office, Owner, Quarters, Refused, Rows, Standard, Walls,
 }
 import ./samples { square, wall }
-import ./scenes { District, design, lawn, named, set_up_district }
+import ./scenes {
+  District, NewException, comment_on, design, lawn, named, refusal, set_up_district,
+}
 import ./shapes { Block, Meters, Plot }
 import ./sun { Position }
 
@@ -102,8 +104,8 @@ fn Trial.submit(edit self, walls: Walls) {
   @office.submit(walls)
 }
 
-// Saves a lawn as the model has it. Under a new name, its plots are in another order too.
-fn Trial.save_lawn(self, at: Lawn, name: Str = "Lawn") {
+// Sends the server a lawn as the model has it. Under a new name, its plots are in another order.
+fn Trial.send_lawn(self, at: Lawn, name: Str = "Lawn") {
   whole = Plot { ..square, x: 20 * at }
   var plots: List<Plot> = match @office.layouts[at] {
     :whole => [whole]
@@ -111,19 +113,19 @@ fn Trial.save_lawn(self, at: Lawn, name: Str = "Lawn") {
   }
 
   if name != "Lawn" { plots.reverse() }
-  owner = scenes.id_of(@client(@office.tenures[at].owner))
-  var body = json.object().put("name", name).put("owner", owner).put("plots", plots).finish()
+  var standards = List<district.Standard>()
   if @office.standards[at] is some(standard) {
-    target = json.object().put("minutes", standard.minutes).put("percent", 10 * standard.rows)
-    body = scenes.with_standards(body, json.object().object("March", target).finish())
+    percent = Percent.units(1_000 * standard.rows)
+    standards.push(district.Standard { day: "March", minutes: standard.minutes, percent })
   }
 
-  expect @district.office.put("/gardens/{@garden(at)}", body).status() == 200
+  owner = @client(@office.tenures[at].owner)
+  @district.save_garden(@garden(at), scenes.garden(owner, plots, name, standards: standards))
 }
 
 fn Trial.hand_over(edit self, at: Lawn, owner: Owner) {
   @office.hand_over(at, owner)
-  @save_lawn(at)
+  @send_lawn(at)
 }
 
 fn Trial.set_standard(edit self, at: Lawn, wish: Wish?) {
@@ -132,7 +134,7 @@ fn Trial.set_standard(edit self, at: Lawn, wish: Wish?) {
     rows: 10 - it.dark_rows,
   })
 
-  @save_lawn(at)
+  @send_lawn(at)
 }
 
 const noon = Position { ..samples.noon, day: "March" }
@@ -141,7 +143,7 @@ const noon = Position { ..samples.noon, day: "March" }
 // nothing.
 fn Trial.touch_up(self, step: Step) {
   (office, owner) = (@district.office, @client(@office.tenures[step.lawn].owner))
-  @save_lawn(step.lawn, name: "Lawn {step.max_height}")
+  @send_lawn(step.lawn, name: "Lawn {step.max_height}")
   @district.set_sun(List.filled(2, Position { ..noon, minutes: 30 }))
   _ = scenes.create(office, "/gardens", lawn(owner, 900))
   _ = scenes.create(office, "/buildings", named([wall(1, x: 900)]))
@@ -170,8 +172,7 @@ fn nudged(height: Quarters, by: Nudge) -> Quarters {
 fn Trial.take_step(edit self, step: Step) {
   at = if step.is_for_latest { @paths.size - 1 } else { @paths.size - 2 }
   (path, district) = (@paths[at], @district)
-  decision =
-    json.object().put("version", district.pam.get(path).int_at("version")).put("reason", "So.")
+  version = district.pam.get(path).int_at("version")
   match if step.follows_on { next_for(@office, at, step.is_slight) } else { step.kind } {
     :submit => @submit(step.walls)
     :revise => @revise(at, step.walls)
@@ -201,26 +202,26 @@ fn Trial.take_step(edit self, step: Step) {
 
       now = Moment.from_ms(Clock.now().ms())  // A change is timed to the millisecond.
       march = Map.of_pairs([(Text("March"), 10 * limits.rows)])
-      body = decision
-        .put("max_height", limits.height)
-        .put("max_percent_lost", Map.of(limits.lawns, named => (@garden(named), limits.percent)))
-        .put("min_sunlit", Map.of(limits.sunlit_lawns, named => (@garden(named), march)))
-        .put("lapses_at", step.lapses_in.map(hours => now + 1h * hours))
-        .finish()
-      expect_same(district.pam.post("{path}/exception", body), () => @office.grant(at, limits))
+      percent = Percent.units(100 * limits.percent)
+      sent = NewException {
+        version,
+        max_height: Meters.units(100 * limits.height),
+        max_percent_lost: Map.of(limits.lawns, named => (@garden(named), percent)),
+        min_sunlit: Map.of(limits.sunlit_lawns, named => (@garden(named), march)),
+        lapses_at: some(step.lapses_in.map(hours => now + 1h * hours)),
+      }
+
+      expect_same(district.grant(path, sent), () => @office.grant(at, limits))
     }
     :refuse =>
-      expect_same(district.pam.post("{path}/refusal", decision.finish()), () => @office.refuse(at))
+      expect_same(district.pam.post("{path}/refusal", refusal(version)), () => @office.refuse(at))
     :complete =>
       expect_same(district.office.post("{path}/completion", ""), () => @office.complete(at))
     :withdraw => expect_same(district.ann.post("{path}/withdrawal", ""), () => @office.withdraw(at))
-    :comment => {
-      body = json.object().put("garden", @garden(step.lawn)).put("text", "Our beans!").finish()
-      expect_same(
-        @client(step.owner).post("{path}/comments", body),
-        () => @office.comment(at, step.lawn, step.owner),
-      )
-    }
+    :comment => expect_same(
+      @client(step.owner).post("{path}/comments", comment_on(@garden(step.lawn))),
+      () => @office.comment(at, step.lawn, step.owner),
+    )
     :hand_over => @hand_over(step.lawn, step.owner)
     :lend => {
       lender = @office.tenures[step.lawn].owner
@@ -230,7 +231,7 @@ fn Trial.take_step(edit self, step: Step) {
     :set_standard => @set_standard(step.lawn, step.wish)
     :redraw => {
       @office.layouts[step.lawn] = step.layout
-      @save_lawn(step.lawn)
+      @send_lawn(step.lawn)
     }
     :touch_up => @touch_up(step)
     :pass_time => {

@@ -1,8 +1,11 @@
 import tasks
+import time
 import server/scenarios { Reply, TestClient, day, move_clock }
+import ./district { Percent }
 import ./samples { wall }
 import ./scenes {
-  District, appoint, create, design, lawn, log_in, named, set_up_district, with_server,
+  District, NewException, advice, appoint, comment_on, create, design, exception, lawn, log_in,
+  named, refusal, set_up_district, with_server,
 }
 
 with scenarios
@@ -71,7 +74,7 @@ test "only a reviewer reviews, and not their own project or one that shades thei
   with_server(() => {
     district = set_up_district()
     path = district.submit([wall(1)])
-    body = `{"version":1,"decision":"recommend","reason":"Fine."}`
+    body = advice("recommend")
     for other in [district.pat, district.office] {
       expect other.post("{path}/review", body).status() == 403
     }
@@ -140,24 +143,14 @@ test "of two projects reviewed at once, the second isn't approved as if the firs
   })
 }
 
-// A project of 5 meters, which takes half of Olga's sunlight.
-fn District.before_panel(self) -> Text {
-  path = @submit([wall(5)])
-  move_clock(day * 21)
-  expect @review(path, "recommend").text_at("status") == "before_panel"
-  path
-}
-
 test "a garden's new name doesn't cost a project its recommendation" {
   with_server(() => {
     district = set_up_district()
     path = district.before_panel()
-    renamed = lawn(district.olga, 0).replace("Lawn", "Elm Lawn")
-    expect district.office.put("/gardens/{district.olgas_lawn}", renamed).status() == 200
+    district.save_lawn(name: "Elm Lawn")
 
     expect district.ann.post("{path}/reassessment", "").text_at("status") == "before_panel"
-    expect district.pam.post("{path}/exception", scenes.exception(5, district.olgas_lawn, 50))
-        .text_at("status")
+    expect district.grant(path, exception(5, district.olgas_lawn, 50)).text_at("status")
       == "approved"
   })
 }
@@ -166,17 +159,16 @@ test "the panel sets limits, and a revision that meets them is approved after co
   with_server(() => {
     district = set_up_district()
     path = district.before_panel()
-    limits = scenes.exception(4, district.olgas_lawn, 40)
-    expect district.rae.post("{path}/exception", limits).status() == 403
-    mistyped = limits.replace(`:40`, `:40,"lawn":0`)
-    expect district.pam.post("{path}/exception", mistyped).text_at("error") == "unknown_garden"
-    expect district.pam.post("{path}/exception", limits).text_at("status") == "over_limits"
+    limits = exception(4, district.olgas_lawn, 40)
+    expect district.rae.post("{path}/exception", limits.body()).status() == 403
+    mistyped = limits.with_share("lawn", 0)
+    expect district.grant(path, mistyped).text_at("error") == "unknown_garden"
+    expect district.grant(path, limits).text_at("status") == "over_limits"
     expect rows_in_shade() == 0
 
     expect district.ann.post("{path}/revisions", design([wall(4)])).text_at("status")
       == "commenting"
-    move_clock(day * 21)
-    approved = District { ..district, rae: log_in("rae") }.review(path, "recommend")
+    approved = district.review_after_period(path, "recommend")
     expect approved.text_at("status") == "approved"
     expect approved.text_at("lapses_at") == approved.text_at("exception.lapses_at")
     expect rows_in_shade() == 4
@@ -187,11 +179,19 @@ test "an exception is saved as the panel gave it, and lapses when they say" {
   with_server(() => {
     district = set_up_district()
     path = district.before_panel()
-    limits = scenes.exception(6, district.olgas_lawn, 55).trim_suffix("}")
-    past = district.pam.post("{path}/exception", limits + `,"lapses_at":"2027-03-22T00:00:00Z"}`)
+    limits = exception(6, district.olgas_lawn, 55)
+    past = district.grant(path, NewException {
+      ..limits,
+      lapses_at: some(time.parse("2027-03-22T00:00:00Z")),
+    })
+
     expect past.text_at("error") == "already_lapsed"
 
-    granted = district.pam.post("{path}/exception", limits + `,"lapses_at":"2027-03-23T09:00:00Z"}`)
+    granted = district.grant(path, NewException {
+      ..limits,
+      lapses_at: some(time.parse("2027-03-23T09:00:00Z")),
+    })
+
     expect granted.json_at("exception.max_height") == "6.00"
     expect granted.json_at("exception.max_percent_lost.{district.olgas_lawn}") == "55.00"
     expect district.ann.get("{path}/history").json_at("items.2.action.exception")
@@ -205,11 +205,11 @@ test "an exception is saved as the panel gave it, and lapses when they say" {
 }
 
 test "a design is held back by either of the panel's limits alone" {
-  (height, percent): (shapes.Length, Int) = (each(4.99, 5), each(49, 50))
+  (height, percent): (shapes.Length, Percent) = (each(4.99, 5), each(49, 50))
   with_server(() => {
     district = set_up_district()
-    limits = scenes.exception(height, district.olgas_lawn, percent)
-    expect district.pam.post("{district.before_panel()}/exception", limits).text_at("status")
+    limits = exception(height, district.olgas_lawn, percent)
+    expect district.grant(district.before_panel(), limits).text_at("status")
       == if height == 5 and percent == 50 { "approved" } else { "over_limits" }
   })
 }
@@ -221,16 +221,14 @@ test "no decision is taken on a version that has been revised since it was read"
     expect district.ann.post("{path}/revisions", design([wall(5)])).status() == 200
     move_clock(day * 21)
     for decision in ["recommend", "return"] {
-      body = `{"version":1,"decision":"WORD","reason":"Fine."}`.replace("WORD", decision)
+      body = advice(decision, version: 1)
       expect district.rae.post("{path}/review", body).text_at("error") == "wrong_version"
     }
 
     expect district.review(path, "recommend").text_at("status") == "before_panel"
-    limits = scenes.exception(5, district.olgas_lawn, 50)
-    expect district.pam.post("{path}/exception", limits).text_at("error") == "wrong_version"
-    expect district.pam.post("{path}/refusal", `{"version":1,"reason":"Too dark."}`)
-        .text_at("error")
-      == "wrong_version"
+    limits = exception(5, district.olgas_lawn, 50)
+    expect district.grant(path, limits).text_at("error") == "wrong_version"
+    expect district.pam.post("{path}/refusal", refusal()).text_at("error") == "wrong_version"
   })
 }
 
@@ -242,8 +240,8 @@ test "when the panel's members grant and refuse at once, only one decision stand
     (granted, refused) = simulate(
       only: [],
       () => tasks.all(
-        () => district.pam.post("{path}/exception", scenes.exception(5, district.olgas_lawn, 50)),
-        () => district.pat.post("{path}/refusal", `{"version":1,"reason":"Too dark."}`),
+        () => district.grant(path, exception(5, district.olgas_lawn, 50)),
+        () => district.pat.post("{path}/refusal", refusal()),
       ),
     )
 
@@ -256,9 +254,7 @@ test "a refusal is final" {
   with_server(() => {
     district = set_up_district()
     path = district.before_panel()
-    expect district.pam.post("{path}/refusal", `{"version":1,"reason":"Too dark."}`)
-        .text_at("status")
-      == "refused"
+    expect district.pam.post("{path}/refusal", refusal()).text_at("status") == "refused"
     expect district.ann.post("{path}/revisions", design([wall(1)])).text_at("error")
       == "wrong_stage"
   })
@@ -267,7 +263,7 @@ test "a refusal is final" {
 test "an exception that's sent again is still reported as granted once its garden has gone" {
   with_server(() => {
     district = set_up_district()
-    (path, limits) = (district.before_panel(), scenes.exception(5, district.olgas_lawn, 50))
+    (path, limits) = (district.before_panel(), exception(5, district.olgas_lawn, 50).body())
     pam = district.pam.with_header("idempotency-key", "school")
     expect pam.post("{path}/exception", limits).status() == 200
     expect district.office.delete("/gardens/{district.olgas_lawn}").status() == 204
@@ -288,7 +284,7 @@ fn figures(project: Reply) -> List<Text> {
 }
 
 test "a design can't hide behind an unbuilt approval" {
-  limit = each("29.99", "30")
+  limit: Percent = each(29.99, 30)
   with_server(() => {
     district = set_up_district()
     _ = district.approved(2)
@@ -301,18 +297,17 @@ test "a design can't hide behind an unbuilt approval" {
 
     move_clock(day * 21)
     expect district.review(path, "recommend").text_at("status") == "before_panel"
-    limits = scenes.exception(9, district.olgas_lawn, 30).replace(":30}", ":{limit}}")
-    expect district.pam.post("{path}/exception", limits).text_at("status")
-      == if limit == "30" { "approved" } else { "over_limits" }
+    limits = exception(9, district.olgas_lawn, limit)
+    expect district.grant(path, limits).text_at("status")
+      == if limit == 30 { "approved" } else { "over_limits" }
   })
 }
 
 test "a copy of a design doesn't shed its exception's limits" {
   with_server(() => {
     district = set_up_district()
-    limits = scenes.exception(5, district.olgas_lawn, 50)
-    expect district.pam.post("{district.before_panel()}/exception", limits).text_at("status")
-      == "approved"
+    limits = exception(5, district.olgas_lawn, 50)
+    expect district.grant(district.before_panel(), limits).text_at("status") == "approved"
 
     shown = district.ann.get(district.submit([wall(5)]))
     expect shown.text_at("status") == "commenting"
@@ -391,37 +386,28 @@ test "an exception can't name a garden that the study doesn't list, or outlast a
     far_lawn = create(district.office, "/gardens", lawn(district.pam, 100))
     path = district.before_panel()
     history = district.ann.get("{path}/history").body
-    limits = scenes.exception(5, district.olgas_lawn, 50)
+    limits = exception(5, district.olgas_lawn, 50)
 
-    too_wide =
-      district.pam.post("{path}/exception", limits.replace(":50}", ":50,\"{far_lawn}\":100}"))
+    too_wide = district.grant(path, limits.with_share(far_lawn, 100))
     expect too_wide.status() == 400 and too_wide.text_at("error") == "unknown_garden"
-    too_long = district.pam.post("{path}/exception", lapsing(limits, day * 1_096))
+    too_long = district.grant(path, NewException { ..limits, lapses_at: Clock.now() + day * 1_096 })
     expect too_long.status() == 400 and too_long.text_at("error") == "too_long"
     expect district.ann.get(path).text_at("status") == "before_panel"
     expect district.ann.get("{path}/history").body == history
 
-    expect district.pam.post("{path}/exception", lapsing(limits, day * 1_094)).text_at("status")
+    expect district.grant(path, NewException { ..limits, lapses_at: Clock.now() + day * 1_094 })
+        .text_at("status")
       == "approved"
   })
-}
-
-// The body for the same exception, lapsing this long from now.
-fn lapsing(limits: Str, length: Duration) -> Text {
-  "{limits.trim_suffix("}")},\"lapses_at\":\"{Clock.now() + length}\"}"
-}
-
-fn District.give_olgas_lawn_to(self, owner: TestClient) {
-  expect @office.put("/gardens/{@olgas_lawn}", lawn(owner, 0)).status() == 200
 }
 
 test "an owner who gets their garden back gets a full new period" {
   with_server(() => {
     district = set_up_district()
     path = district.submit([wall(5)])
-    district.give_olgas_lawn_to(district.pat)
+    district.save_lawn(owner: district.pat)
     move_clock(day * 21)
-    district.give_olgas_lawn_to(district.olga)
+    district.save_lawn(owner: district.olga)
     refused = district.review(path, "recommend")
     expect refused.status() == 409 and refused.text_at("error") == "study_outdated"
 
@@ -429,7 +415,7 @@ test "an owner who gets their garden back gets a full new period" {
     expect reassessed.text_at("status") == "commenting"
     move_clock(day * 21 - 1m)
     expect log_in("ann").post("{path}/reassessment", "").body == reassessed.body
-    comment = `{"garden":"ID","text":"Our beans!"}`.replace("ID", district.olgas_lawn)
+    comment = comment_on(district.olgas_lawn)
     expect log_in("olga").post("{path}/comments", comment).text_at("status") == "commenting"
   })
 }
@@ -437,9 +423,9 @@ test "an owner who gets their garden back gets a full new period" {
 test "saving a garden with its present owner is no handover" {
   with_server(() => {
     district = set_up_district()
-    district.give_olgas_lawn_to(district.pat)
+    district.save_lawn(owner: district.pat)
     path = district.submit([wall(5)])
-    district.give_olgas_lawn_to(district.pat)
+    district.save_lawn(owner: district.pat)
     move_clock(day * 21)
     expect district.review(path, "recommend").text_at("status") == "before_panel"
   })
@@ -454,9 +440,9 @@ test "the applicant role gives no say in anyone else's project" {
       ("reassessment", Text(""), "not_applicant"),
       ("withdrawal", "", "not_applicant"),
       ("revisions", design([wall(1)]), "not_applicant"),
-      ("review", `{"version":1,"decision":"recommend","reason":"Fine."}`, "wrong_role"),
-      ("exception", scenes.exception(5, district.olgas_lawn, 50), "wrong_role"),
-      ("refusal", `{"version":1,"reason":"Too dark."}`, "wrong_role"),
+      ("review", advice("recommend"), "wrong_role"),
+      ("exception", exception(5, district.olgas_lawn, 50).body(), "wrong_role"),
+      ("refusal", refusal(), "wrong_role"),
     ] {
       expect district.pat.post("{path}/{route}", body).text_at("error") == code
     }

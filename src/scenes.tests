@@ -1,9 +1,10 @@
 // What the scenario tests share. They run the real server on a simulated network, disk and clock.
-import json
-import server/scenarios { Reply, TestClient, anonymous, as_user }
-import ./samples { noon, square }
-import ./shapes { Block, Length, Plot }
+import json { Json }
+import server/scenarios { Reply, TestClient, anonymous, as_user, day, move_clock }
+import ./district { Percent, Standard }
 import ./main
+import ./samples { noon, square, wall }
+import ./shapes { Block, Length, Plot }
 import ./sun { Position }
 
 pub fn with_server(scene: fn()) {
@@ -39,19 +40,29 @@ pub fn sun_table(positions: List<Position>) -> Text {
 
 pub fn id_of(member: TestClient) -> Text { member.get("/me").text_at("id") }
 
-// A garden of 10 by 10 meters, whose southwest corner is at (x, 0).
-pub fn lawn(owner: TestClient, x: Int) -> Text {
-  plots: List<Plot> = [Plot { ..square, x }]
-  json.object().put("name", "Lawn").put("owner", id_of(owner)).put("plots", plots).finish()
+// The body for a garden.
+pub fn garden(
+  owner: TestClient,
+  plots: List<Plot> = [square],
+  name: Str = "Lawn",
+  allowance: Percent? = none,
+  standards: List<Standard> = [],
+) -> Text {
+  var body = json.object().put("name", name).put("owner", id_of(owner)).put("plots", plots)
+  if allowance is some(percent) { body = body.put("allowance", percent) }
+  if standards.is_empty() { return body.finish() }
+
+  var days = json.object()
+  for standard in standards {
+    target = json.object().put("minutes", standard.minutes).put("percent", standard.percent)
+    days = days.object(standard.day, target)
+  }
+
+  body.object("standards", days).finish()
 }
 
-// The same garden, with these standards.
-pub fn with_standards(garden: Str, standards: Str) -> Text {
-  "{garden.trim_suffix("}")},\"standards\":{standards}}"
-}
-
-// Under `seasons`, a cell misses this if it's in any shade at all.
-pub const half_in_march = `{"March":{"minutes":120,"percent":50}}`
+// The body for a garden of 10 by 10 meters, whose southwest corner is at (x, 0).
+pub fn lawn(owner: TestClient, x: Int) -> Text { garden(owner, [Plot { ..square, x }]) }
 
 // The body for a building or a project.
 pub fn named(blocks: List<Block>) -> Text {
@@ -60,6 +71,53 @@ pub fn named(blocks: List<Block>) -> Text {
 
 // The body for a study or a revision.
 pub fn design(blocks: List<Block>) -> Text { json.object().put("blocks", blocks).finish() }
+
+// The body for a comment.
+pub fn comment_on(garden_id: Str) -> Text {
+  json.object().put("garden", garden_id).put("text", "Our beans!").finish()
+}
+
+// The body for a review.
+pub fn advice(decision: Str, version: Int = 1) -> Text {
+  body = json.object().put("version", version).put("decision", decision)
+  body.put("reason", "See my notes.").finish()
+}
+
+// The body for a refusal.
+pub fn refusal(version: Int = 1) -> Text {
+  json.object().put("version", version).put("reason", "Too dark.").finish()
+}
+
+// What the panel sends for an exception. A field that's none is left out, and `some(none)` is null.
+pub data NewException {
+  version: Int = 1,
+  reason: Text = "It's a school.",
+  max_height: Length,
+  max_percent_lost: Map<Text, Percent>,
+  min_sunlit: Map<Text, Map<Text, Int>>? = none,
+  lapses_at: Moment?? = none,
+}
+
+pub NewException is Json
+
+// An exception to the first version of a project, which names one garden.
+pub fn exception(max_height: Length, garden_id: Str, max_percent_lost: Percent) -> NewException {
+  NewException { max_height, max_percent_lost: Map() }.with_share(garden_id, max_percent_lost)
+}
+
+pub fn NewException.with_share(take self, garden_id: Str, percent: Percent) -> NewException {
+  @max_percent_lost[garden_id] = percent
+  self
+}
+
+// Names a garden in `min_sunlit`, with the cells that have to stay sunlit on each of these days.
+pub fn NewException.with_areas(take self, garden_id: Str, days: [(Str, Int)]) -> NewException {
+  var gardens = @min_sunlit else Map()
+  gardens[garden_id] = Map.of(days, ((name, cells)) => (Text(name), cells))
+  NewException { ..self, min_sunlit: gardens }
+}
+
+pub fn NewException.body(self) -> Text { json.encode(self) }
 
 // Posts something new, and returns its id.
 pub fn create(client: TestClient, path: Str, body: Str) -> Text {
@@ -110,6 +168,22 @@ pub fn District.set_sun(self, positions: List<Position>) {
   expect @office.put("/sun", sun_table(positions)).status() == 200
 }
 
+pub fn District.save_garden(self, id: Str, body: Str) {
+  expect @office.put("/gardens/{id}", body).status() == 200
+}
+
+// Has the office save Olga's lawn. Whatever isn't given is as it was at first.
+pub fn District.save_lawn(
+  self,
+  owner: TestClient? = none,
+  plots: List<Plot> = [square],
+  name: Str = "Lawn",
+  allowance: Percent? = none,
+  standards: List<Standard> = [],
+) {
+  @save_garden(@olgas_lawn, garden(owner else @olga, plots, name, allowance, standards))
+}
+
 // Has Ann submit a project, and returns its path.
 pub fn District.submit(self, blocks: List<Block>) -> Text {
   "/projects/{create(@ann, "/projects", named(blocks))}"
@@ -117,16 +191,34 @@ pub fn District.submit(self, blocks: List<Block>) -> Text {
 
 // Has Rae read the project and review it.
 pub fn District.review(self, path: Str, decision: Str) -> Reply {
-  body = json.object().put("version", @rae.get(path).int_at("version")).put("decision", decision)
-  @rae.post("{path}/review", body.put("reason", "See my notes.").finish())
+  @rae.post("{path}/review", advice(decision, @rae.get(path).int_at("version")))
 }
 
-// The body for an exception to the first version of a project.
-pub fn exception(max_height: Length, garden: Str, max_percent_lost: Int) -> Text {
-  json.object()
-    .put("version", 1)
-    .put("reason", "It's a school.")
-    .put("max_height", max_height)
-    .object("max_percent_lost", json.object().put(garden, max_percent_lost))
-    .finish()
+// The same, once 21 days have passed. A session doesn't last for two periods, so Rae logs in again.
+pub fn District.review_after_period(self, path: Str, decision: Str) -> Reply {
+  move_clock(day * 21)
+  District { ..self, rae: log_in("rae") }.review(path, decision)
 }
+
+// Submits a wall beside Olga's lawn, has it sent to the panel, and returns its path.
+pub fn District.before_panel(self, height: Length = 5) -> Text {
+  path = @submit([wall(height)])
+  expect @review_after_period(path, "recommend").text_at("status") == "before_panel"
+  path
+}
+
+// Has Pam send an exception.
+pub fn District.grant(self, path: Str, limits: NewException) -> Reply {
+  @pam.post("{path}/exception", limits.body())
+}
+
+// A district, with the path of one of Ann's projects.
+pub data Case { district: District, path: Text }
+
+pub fn Case.shown(self) -> Reply { @district.ann.get(@path) }
+
+pub fn Case.revise(self, blocks: List<Block>) -> Reply {
+  @district.ann.post("{@path}/revisions", design(blocks))
+}
+
+pub fn Case.recommend(self) -> Reply { @district.review(@path, "recommend") }

@@ -1,11 +1,9 @@
 // Takes the real server through a review of designs beside a garden that has a standard.
-import json
 import tasks
 import server/scenarios { Reply, day, move_clock }
-import ./samples { wall }
+import ./samples { half_in_march, wall }
 import ./scenes {
-  District, create, design, half_in_march, lawn, log_in, named, seasons, with_server,
-  with_standards,
+  District, NewException, create, design, exception, log_in, named, seasons, with_server,
 }
 import ./shapes { Length }
 import ./sun { Position }
@@ -17,13 +15,8 @@ with scenarios
 fn protected_district() -> District {
   district = scenes.set_up_district()
   district.set_sun(seasons)
-  district.save_lawn(half_in_march)
+  district.save_lawn(standards: [half_in_march])
   district
-}
-
-fn District.save_lawn(self, standards: Str, allowance: Int = 20) {
-  garden = with_standards(lawn(@olga, 0), "{standards},\"allowance\":{allowance}")
-  expect @office.put("/gardens/{@olgas_lawn}", garden).status() == 200
 }
 
 fn District.submitted(self, blocks: List<Block>) -> Reply { @ann.get(@submit(blocks)) }
@@ -71,12 +64,12 @@ test "a cell's minutes needn't be consecutive, and the area that's needed is rou
     district.set_sun([Position { ..noon, azimuth: 90 }, noon, Position { ..noon, azimuth: 270 }])
     blocks: List<Block> = [wall(6), Block { x: 10, y: 0, width: 5, depth: 10, height: 5 }]
 
-    district.save_lawn(half_in_march.replace("50", "70"), allowance: 100)
+    district.save_lawn(allowance: 100, standards: [Standard { ..half_in_march, percent: 70 }])
     enough = district.submitted(blocks)
     expect areas(enough) == [100, 70, 100, 70]
     expect_pass(enough)
 
-    district.save_lawn(half_in_march.replace("50", "70.01"), allowance: 100)
+    district.save_lawn(allowance: 100, standards: [Standard { ..half_in_march, percent: 70.01 }])
     short = district.submitted(blocks)
     expect loss(short, "standards.March.needed") == "71"
     expect_breach(short, suggested_height: "5.49")
@@ -126,10 +119,10 @@ test "nor can two that are reviewed at once" {
 test "an approval that was given before a standard stands" {
   with_server(() => {
     district = protected_district()
-    district.save_lawn(`{}`)
+    district.save_lawn(standards: [])
     path = district.submit([wall(6)])
     approved = district.review(path, "recommend")
-    district.save_lawn(half_in_march)
+    district.save_lawn(standards: [half_in_march])
     expect district.ann.get(path).body == approved.body
     expect district.office.post("{path}/completion", "").text_at("status") == "built"
   })
@@ -138,13 +131,13 @@ test "an approval that was given before a standard stands" {
 test "a new standard outdates a study, and its breach opens a full new period" {
   with_server(() => {
     district = protected_district()
-    district.save_lawn(`{}`, allowance: 5)
+    district.save_lawn(allowance: 5, standards: [])
     path = district.submit([wall(6)])
     first = district.ann.get(path)
     expect loss(first, "significant") == "true" and loss(first, "standards") == `{}`
 
     move_clock(day * 21)
-    district.save_lawn(half_in_march, allowance: 5)
+    district.save_lawn(allowance: 5, standards: [half_in_march])
     refused = district.review(path, "recommend")
     expect refused.status() == 409 and refused.text_at("error") == "study_outdated"
 
@@ -163,40 +156,30 @@ test "a new standard outdates a study, and its breach opens a full new period" {
 }
 
 test "the order of a garden's standards doesn't outdate a study" {
-  (march, june) = (`"March":{"minutes":1,"percent":50}`, `"June":{"minutes":480,"percent":100}`)
+  march = Standard { day: "March", minutes: 1, percent: 50 }
+  june = Standard { day: "June", minutes: 480, percent: 100 }
   with_server(() => {
     district = protected_district()
-    district.save_lawn("\{{march},{june}}")
+    district.save_lawn(standards: [march, june])
     path = district.submit([wall(6)])
-    district.save_lawn("\{{june},{march}}")
+    district.save_lawn(standards: [june, march])
     expect district.review(path, "recommend").text_at("status") == "approved"
   })
 }
 
-// Submits a wall, and has it recommended once Olga's period has closed.
-fn District.before_panel(self, height: Length) -> Text {
-  path = @submit([wall(height)])
-  move_clock(day * 21)
-  expect @review(path, "recommend").text_at("status") == "before_panel"
-  path
-}
+// An exception for 9 meters and 10% of Olga's sunlight.
+fn District.limits(self) -> NewException { exception(9, @olgas_lawn, 10) }
 
-// Has Pam allow 9 meters and 10% of Olga's sunlight. In `min_sunlit`, LAWN stands for her lawn's
-// id.
-fn District.grant(self, path: Str, min_sunlit: Str) -> Reply {
-  limits = scenes.exception(9, @olgas_lawn, 10).trim_suffix("}")
-  @pam.post(
-    "{path}/exception",
-    "{limits},\"min_sunlit\":{min_sunlit.replace("LAWN", @olgas_lawn)}}",
-  )
+// Has Pam grant that, if this many of the lawn's cells stay sunlit in March.
+fn District.grant_area(self, path: Str, cells: Int) -> Reply {
+  @grant(path, @limits().with_areas(@olgas_lawn, [("March", cells)]))
 }
 
 // Revises the project to a wall, and returns its status once that's been recommended.
 fn District.revise_and_recommend(self, path: Str, height: Length) -> Text {
   expect_breach(log_in("ann").post("{path}/revisions", design([wall(height)])), "5.49")
   expect log_in("olga").get("/notices").int_at("items.size") == 1
-  move_clock(day * 21)
-  District { ..self, rae: log_in("rae") }.review(path, "recommend").text_at("status")
+  @review_after_period(path, "recommend").text_at("status")
 }
 
 test "an exception names each breached standard, and no garden or day that the study doesn't show" {
@@ -204,28 +187,30 @@ test "an exception names each breached standard, and no garden or day that the s
     district = protected_district()
     path = district.before_panel(6)
     history = district.ann.get("{path}/history").body
-    unnamed = district.pam.post("{path}/exception", scenes.exception(9, district.olgas_lawn, 10))
+    (limits, olgas) = (district.limits(), district.olgas_lawn)
+    unnamed = district.grant(path, limits)
     expect unnamed.status() == 409 and unnamed.text_at("error") == "missing_limit"
 
     // The share is within the allowance, but the breach makes it significant.
-    no_share = `{"version":1,"reason":"So.","max_height":9,"max_percent_lost":{},`
-      + `"min_sunlit":{"LAWN":{"March":40}}}`.replace("LAWN", district.olgas_lawn)
-    expect district.pam.post("{path}/exception", no_share).text_at("error") == "missing_limit"
+    in_march = limits.with_areas(olgas, [("March", 40)])
+    no_share = NewException { ..in_march, max_percent_lost: Map() }
+    expect district.grant(path, no_share).text_at("error") == "missing_limit"
 
-    for (min_sunlit, status, code) in [
-      (`{"LAWN":{}}`, 409, "missing_limit"),
-      (`{"LAWN":{"March":40,"June":40}}`, 400, "unknown_day"),
-      (`{"LAWN":{"march":40}}`, 400, "unknown_day"),
-      (`{"LAWN":{"March":40},"PATS":{}}`, 400, "unknown_garden"),
-      (`{"LAWN":{"June":40},"lawn":{"March":40}}`, 400, "unknown_garden"),
+    in_june = limits.with_areas(olgas, [("June", 40)])
+    for (sent, status, code) in [
+      (limits.with_areas(olgas, []), 409, "missing_limit"),
+      (limits.with_areas(olgas, [("March", 40), ("June", 40)]), 400, "unknown_day"),
+      (limits.with_areas(olgas, [("march", 40)]), 400, "unknown_day"),
+      (in_march.with_areas(district.pats_lawn, []), 400, "unknown_garden"),
+      (in_june.with_areas("lawn", [("March", 40)]), 400, "unknown_garden"),
     ] {
-      refused = district.grant(path, min_sunlit.replace("PATS", district.pats_lawn))
+      refused = district.grant(path, sent)
       expect refused.status() == status and refused.text_at("error") == code
     }
 
-    for cells in ["-1", "100001", "40.5"] {
-      expect district.grant(path, `{"LAWN":{"March":40}}`.replace("40", cells)).status() == 400
-    }
+    for cells in [-1, 100_001] { expect district.grant_area(path, cells).status() == 400 }
+    half_a_cell = in_march.body().replace(`"March":40`, `"March":40.5`)
+    expect district.pam.post("{path}/exception", half_a_cell).status() == 400
 
     expect district.ann.get("{path}/history").body == history
   })
@@ -235,15 +220,14 @@ test "an unknown garden or day comes before any conflict" {
   with_server(() => {
     district = protected_district()
     path = district.submit([wall(6)])
-    expect district.grant(path, `{"LAWN":{"March":40}}`).text_at("error") == "wrong_stage"
-    expect district.grant(path, `{"LAWN":{"June":40}}`).text_at("error") == "unknown_day"
+    expect district.grant_area(path, 40).text_at("error") == "wrong_stage"
+    in_june = district.limits().with_areas(district.olgas_lawn, [("June", 40)])
+    expect district.grant(path, in_june).text_at("error") == "unknown_day"
 
     expect district.office.delete("/gardens/{district.olgas_lawn}").status() == 204
-    removed =
-      `{"version":1,"reason":"So.","max_height":9,"max_percent_lost":{},"min_sunlit":{"LAWN":{}}}`
-    expect district.pam.post("{path}/exception", removed.replace("LAWN", district.olgas_lawn))
-        .text_at("error")
-      == "unknown_garden"
+    no_share = NewException { max_height: 9, max_percent_lost: Map() }
+    removed = no_share.with_areas(district.olgas_lawn, [])
+    expect district.grant(path, removed).text_at("error") == "unknown_garden"
   })
 }
 
@@ -253,7 +237,7 @@ test "an exception approves a breach only down to its area, and a copy doesn't s
     district = protected_district()
     path = district.before_panel(6)
     study = district.ann.get(path).json_at("study")
-    granted = district.grant(path, `{"LAWN":{"March":40}}`.replace("40", "{cells}"))
+    granted = district.grant_area(path, cells)
     expect granted.text_at("status") == if cells <= 40 { "approved" } else { "over_limits" }
     expect granted.int_at("exception.min_sunlit.{district.olgas_lawn}.March") == cells
     expect granted.json_at("study") == study
@@ -273,7 +257,7 @@ test "a revision that leaves the exception's area is approved after comment, wit
   with_server(() => {
     district = protected_district()
     path = district.before_panel(7)
-    expect district.grant(path, `{"LAWN":{"March":40}}`).text_at("status") == "over_limits"
+    expect district.grant_area(path, 40).text_at("status") == "over_limits"
     expect district.revise_and_recommend(path, height) == status
   })
 }
@@ -282,8 +266,8 @@ test "an exception's area outlasts an edit of its standard" {
   with_server(() => {
     district = protected_district()
     path = district.before_panel(7)
-    expect district.grant(path, `{"LAWN":{"March":40}}`).text_at("status") == "over_limits"
-    district.save_lawn(`{"March":{"minutes":61,"percent":45}}`)
+    expect district.grant_area(path, 40).text_at("status") == "over_limits"
+    district.save_lawn(standards: [Standard { day: "March", minutes: 61, percent: 45 }])
     expect district.revise_and_recommend(path, 6) == "approved"
   })
 }
@@ -291,10 +275,11 @@ test "an exception's area outlasts an edit of its standard" {
 test "a standard that's set after an exception applies in full" {
   with_server(() => {
     district = protected_district()
-    district.save_lawn(`{}`, allowance: 5)
+    district.save_lawn(allowance: 5, standards: [])
     path = district.before_panel(10)
-    expect district.grant(path, `{}`).text_at("status") == "over_limits"
-    district.save_lawn(half_in_march, allowance: 20)
+    no_area = NewException { ..district.limits(), min_sunlit: Map() }
+    expect district.grant(path, no_area).text_at("status") == "over_limits"
+    district.save_lawn(allowance: 20, standards: [half_in_march])
     expect district.revise_and_recommend(path, 6) == "before_panel"
   })
 }
@@ -305,7 +290,7 @@ test "an exception has room for four standards in each of 3,000 gardens" {
   gardens = Map.of_pairs(List.filled_by(3_000, i => (i.zero_pad(32), days)))
   with_server(() => {
     district = protected_district()
-    expect district.grant(district.before_panel(6), json.encode(gardens)).text_at("error")
-      == "unknown_garden"
+    largest = NewException { ..district.limits(), min_sunlit: gardens }
+    expect district.grant(district.before_panel(6), largest).text_at("error") == "unknown_garden"
   })
 }
