@@ -166,7 +166,7 @@ test "a minor revision opens a period for a larger share than its owner was aske
   })
 }
 
-test "so do the same blocks, once the building that they hid behind has gone" {
+test "the same blocks open a period again, once the building that they hid behind has gone" {
   with_server(() => {
     district = scenes.set_up_district()
     neighbor = scenes.create(district.office, "/buildings", scenes.named([wall(7)]))

@@ -333,7 +333,7 @@ test "the server agrees with a plain model of the review" (
   expect_agreement(wishes, first, second, steps)
 }
 
-test "they agree that an owner runs out of comments, even across a minor revision" {
+test "the server and the model both run out of comments, even across a minor revision" {
   comment = Step {
     kind: :comment,
     follows_on: false,

@@ -54,14 +54,14 @@ test "a revision that reaches a new garden opens a period, however little it tak
   expect project.commenters(50) == ["pat"]
 }
 
-test "so does one that comes back to a garden that the last revision spared" {
+test "a revision that comes back to a garden that the last one spared opens a period" {
   var project = submitted([loss("olga", 50)])
   project.revise_on(30, [])
   project.revise_on(31, [loss("olga", 1)])
   expect project.commenters(51) == ["olga"]
 }
 
-test "so does new shade where there was none, but not a loss that stays in an approval's shade" {
+test "new shade where there was none opens a period, and a loss in an approval's shade doesn't" {
   hidden = Loss { ..loss("olga", 5), new_shade: 0 }
   var project = submitted([hidden])
   project.revise_on(1, [Loss { ..hidden, percent_lost_alone: 20 }])
@@ -176,7 +176,7 @@ test "a garden's new owner gets a period of their own" {
   expect project.commenters(49) == ["pat"]
 }
 
-test "so does one who has it back, however little the design takes" {
+test "an owner who has their garden back gets a new period, however little the design takes" {
   first = loss("olga", each(1, 50))
   var project = submitted([first])
   again = project.redesigned([Loss { ..first, handovers: 2 }])
@@ -223,7 +223,7 @@ test "a minor revision leaves a period as it was, open or closed, up to the shar
   expect project.periods == periods
 }
 
-test "it opens one for each larger share, either way, if any loss is significant" {
+test "a minor revision opens a period for each larger share, if any loss is significant" {
   olgas_percent = each(20, 21)
   larger = each(loss("pat", 6), Loss { ..loss("pat", 5), percent_lost_alone: 5.01 })
   var project = submitted([loss("olga", 50), loss("pat", 5)])
@@ -232,14 +232,14 @@ test "it opens one for each larger share, either way, if any loss is significant
   expect project.commenters(50) == expected
 }
 
-test "it still opens one for a garden that gets shade where it had none" {
+test "a minor revision opens a period for a garden that gets shade where it had none" {
   hidden = Loss { ..loss("pat", 5), new_shade: 0 }
   var project = submitted(each([loss("olga", 50)], [loss("olga", 50), hidden]))
   project.adjust_on(30, [loss("olga", 50), loss("pat", 1)])
   expect project.commenters(50) == ["pat"]
 }
 
-test "and for every owner who has had no period since the base design, if a loss is significant" {
+test "a minor revision with a significant loss asks each owner not asked since the base design" {
   var project = submitted([loss("olga", each(20, 50)), loss("pat", 5)])
   project.revise_on(30, [loss("olga", 20), loss("pat", 5)])
   project.adjust_on(31, [loss("olga", 21), loss("pat", 5)])
@@ -249,14 +249,14 @@ test "and for every owner who has had no period since the base design, if a loss
   expect project.commenters(60) == []
 }
 
-test "and for a new owner, however small their loss" {
+test "a minor revision opens a period for a new owner, however small their loss" {
   first = loss("olga", each(1, 21))
   var project = submitted([first])
   project.adjust_on(30, [Loss { ..first, owner: each("olga", "pat"), handovers: 2 }])
   expect project.is_open_for_comment(day(50))
 }
 
-test "and for a breach that's new to its owner, or worse than they were asked about" {
+test "a minor revision opens a period for a breach that's worse than its owner was asked about" {
   (found, is_asked) = each(
     (leaving(40, 45), false),
     (leaving(39, 45), true),

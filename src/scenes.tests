@@ -200,6 +200,13 @@ pub fn District.review_after_period(self, path: Str, decision: Str) -> Reply {
   District { ..self, rae: log_in("rae") }.review(path, decision)
 }
 
+// Submits a wall that passes, has it approved, and returns its path.
+pub fn District.approved(self, height: Length) -> Text {
+  path = @submit([wall(height)])
+  expect @review(path, "recommend").text_at("status") == "approved"
+  path
+}
+
 // Submits a wall beside Olga's lawn, has it sent to the panel, and returns its path.
 pub fn District.before_panel(self, height: Length = 5) -> Text {
   path = @submit([wall(height)])
@@ -210,6 +217,11 @@ pub fn District.before_panel(self, height: Length = 5) -> Text {
 // Has Pam send an exception.
 pub fn District.grant(self, path: Str, limits: NewException) -> Reply {
   @pam.post("{path}/exception", limits.body())
+}
+
+// The existing shade that a new study finds on Olga's lawn, in rows of 10 cells.
+pub fn rows_in_shade() -> Int {
+  log_in("ann").post("/studies", design([wall(10)])).int_at("losses.0.existing_shade") / 600
 }
 
 // A district, with the path of one of Ann's projects.

@@ -104,7 +104,7 @@ test "designs that would each pass can't add up to a breach" {
   })
 }
 
-test "nor can two that are reviewed at once" {
+test "two designs that are reviewed at once can't add up to a breach" {
   with_server(() => {
     district = protected_district()
     west = Block { ..wall(6), width: 5 }
