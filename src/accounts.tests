@@ -53,6 +53,24 @@ test "a new office takes the place of the old one, which keeps none of its power
   })
 }
 
+test "a short password replaces no office, and one that's replaced keeps its own projects" {
+  with_server(() => {
+    first = scenes.set_up_district().office
+    path = "/projects/{create(first, "/projects", named([wall(1)]))}"
+
+    restart_as("office2", "short")
+    expect first.get("/me").json_at("office") == "true"
+    expect anonymous().post("/login", "name=office2&password=short", :form).status() == 401
+
+    restart_as("office2", "office2 password")
+    former = scenes.log_in("office")
+    refused = former.post("/projects", named([wall(1)]))
+    expect refused.status() == 403 and refused.text_at("error") == "not_admitted"
+    expect former.post("{path}/revisions", design([wall(2)])).int_at("revision") == 2
+    expect former.post("{path}/withdrawal", "").text_at("status") == "withdrawn"
+  })
+}
+
 // Ann signs up as a plain member, and the others only get an account by being made the office.
 type Holder = office | office2 | office3 | ann
 

@@ -42,6 +42,25 @@ test "a project that's built counts for good, and one that's withdrawn stops at 
   })
 }
 
+test "a built project is a building with its id, and stays built once the office removes that" {
+  with_server(() => {
+    district = set_up_district()
+    path = district.approved(2)
+    built = district.office.post("{path}/completion", "")
+    buildings = district.ann.get("/buildings")
+    expect buildings.int_at("items.size") == 1
+    for field in ["id", "name", "blocks"] {
+      expect buildings.json_at("items.0.{field}") == built.json_at(field)
+    }
+
+    trial = design([wall(5)])
+    expect district.ann.post("/studies", trial).int_at("losses.0.existing_shade") == 1_200
+    expect district.office.delete("/buildings/{built.text_at("id")}").status() == 204
+    expect district.ann.post("/studies", trial).int_at("losses.0.existing_shade") == 0
+    expect district.ann.get(path).text_at("status") == "built"
+  })
+}
+
 test "of two projects reviewed at once, the second isn't approved as if the first weren't there" {
   with_server(() => {
     district = set_up_district()

@@ -5,10 +5,10 @@ import server/scenarios { day, move_clock }
 import ./district { Percent }
 import ./samples { wall }
 import ./scenes {
-  NewException, appoint, create, design, exception, lawn, refusal, rows_in_shade, set_up_district,
-  with_server,
+  Case, NewException, appoint, create, design, exception, lawn, refusal, rows_in_shade,
+  set_up_district, with_server,
 }
-import ./shapes { Length }
+import ./shapes { Block, Length }
 
 with scenarios
 
@@ -71,6 +71,25 @@ test "a design is held back by either of the panel's limits alone" {
   })
 }
 
+test "a revision that passes is free of its exception, even if it's taller than the panel allowed" {
+  with_server(() => {
+    district = set_up_district()
+    case = Case { district, path: district.before_panel(7) }
+    granted = district.grant(case.path, exception(6, district.olgas_lawn, 60))
+    expect granted.text_at("status") == "over_limits"
+
+    revised = case.revise([Block { ..wall(9), width: 2 }])
+    expect revised.json_at("study.losses.0.percent_lost") == "18.00"
+    expect revised.json_at("minor") == "false" and revised.text_at("status") == "in_review"
+    for unchanged in ["comment_periods", "exception"] {
+      expect revised.json_at(unchanged) == granted.json_at(unchanged)
+    }
+
+    approved = case.recommend()
+    expect approved.text_at("status") == "approved" and approved.json_at("exception") == "null"
+  })
+}
+
 test "an exception can't name a garden that the study doesn't list, or outlast an approval term" {
   with_server(() => {
     district = set_up_district()
@@ -89,6 +108,32 @@ test "an exception can't name a garden that the study doesn't list, or outlast a
     expect district.grant(path, NewException { ..limits, lapses_at: Clock.now() + day * 1_094 })
         .text_at("status")
       == "approved"
+  })
+}
+
+test "the panel is told whether an id isn't a garden's, or is one that the study doesn't list" {
+  with_server(() => {
+    district = set_up_district()
+    (path, limits) = (district.before_panel(7), exception(6, district.olgas_lawn, 60))
+    for (id, message) in [
+      (Text("nowhere"), "max_percent_lost has an id that isn't a garden's."),
+      (district.pats_lawn, "An exception can only name gardens that the project's study lists."),
+    ] {
+      refused = district.grant(path, limits.with_share(id, 60))
+      expect refused.status() == 400 and refused.text_at("error") == "unknown_garden"
+      expect refused.text_at("message") == message
+    }
+  })
+}
+
+test "the panel can't amend an exception, or refuse the project, while it's over the limits" {
+  with_server(() => {
+    district = set_up_district()
+    (path, limits) = (district.before_panel(7), exception(6, district.olgas_lawn, 60))
+    expect district.grant(path, limits).text_at("status") == "over_limits"
+    for refused in [district.grant(path, limits), district.pam.post("{path}/refusal", refusal())] {
+      expect refused.status() == 409 and refused.text_at("error") == "wrong_stage"
+    }
   })
 }
 

@@ -70,6 +70,28 @@ test "a garden that's registered late still gets its say" {
   })
 }
 
+test "a removed garden's period holds a project up, though nobody can comment in it" {
+  with_server(() => {
+    district = set_up_district()
+    (path, olga, removed) = (district.submit([wall(6)]), district.olga, district.olgas_lawn)
+    expect district.office.delete("/gardens/{removed}").status() == 204
+    reassessed = district.ann.post("{path}/reassessment", "")
+    expect reassessed.int_at("version") == 2 and reassessed.int_at("study.losses.size") == 0
+    expect reassessed.text_at("status") == "commenting"
+
+    expect olga.get("/notices").int_at("items.size") == 0
+    comment = olga.post("{path}/comments", comment_on(removed))
+    expect comment.status() == 403 and comment.text_at("error") == "not_owner"
+    expect olga.get("{path}/shade/{removed}").status() == 404
+
+    move_clock(day * 21 - 1m)
+    refused = district.review(path, "recommend")
+    expect refused.status() == 409 and refused.text_at("error") == "comments_open"
+    move_clock(1m)
+    expect district.review(path, "recommend").text_at("status") == "approved"
+  })
+}
+
 test "a garden's new name doesn't cost a project its recommendation" {
   with_server(() => {
     district = set_up_district()
