@@ -3,76 +3,39 @@
 # the city around them is.
 import math
 import random
-import tempfile
 import time
-from contextlib import contextmanager
-from types import SimpleNamespace
 
-from service import block, build_town, call, in_days, join, log_in, register, start, sun_table
-
-MAX_SECONDS = 5
-STANDARDS = {f"Day {i}": {"minutes": 600, "percent": 70} for i in range(4)}
-
-
-@contextmanager
-def district(positions):
-    """A new server with this sun table, on which Ann is an applicant and Rae a reviewer."""
-    with tempfile.TemporaryDirectory(dir=".") as data:
-        server = start(data)
-        try:
-            office = log_in("office")
-            (ann, ann_id), (rae, rae_id), (_, owner) = map(join, ["ann", "rae", "olga"])
-            call(office, "PUT", f"/members/{ann_id}/role", {"role": "applicant"})
-            call(office, "PUT", f"/members/{rae_id}/role", {"role": "reviewer"})
-            call(office, "PUT", "/sun", {"positions": positions})
-            yield SimpleNamespace(office=office, ann=ann, rae=rae, owner=owner)
-        finally:
-            server.kill()
-            server.wait()
+from service import (FOUR_STANDARDS, block, build_town, in_days, new_district, plot, recommendation, register,
+                     timed, year)
 
 
 def quickly(label, *request):
-    began = time.monotonic()
-    reply = call(*request)
-    seconds = time.monotonic() - began
-    print(f"{label}: {seconds:.2f} s", flush=True)
-    assert seconds < MAX_SECONDS, f"{label} took {seconds:.1f} s"
-    return reply
+    return timed(label, *request, max_seconds=5)
 
 
-def plot(x, y, width, depth):
-    return {"x": x, "y": y, "width": width, "depth": depth}
+def submit(label, district, design):
+    return quickly(label, district.ann, "POST", "/projects", {"name": "Mill House", "blocks": [design]}, 201)
 
 
-def add_garden(people, plots, standards):
-    garden = {"name": "Garden", "owner": people.owner, "plots": plots, "standards": standards}
-    return call(people.office, "POST", "/gardens", garden, 201)["id"]
-
-
-def submit(label, people, design):
-    return quickly(label, people.ann, "POST", "/projects", {"name": "Mill House", "blocks": [design]}, 201)
-
-
-def recommend(label, people, project, status):
-    review = {"version": project["version"], "decision": "recommend", "reason": "Fine."}
-    return quickly(label, people.rae, "POST", f"/projects/{project['id']}/review", review, status)
+def recommend(label, district, project, status):
+    return quickly(label, district.rae, "POST", *recommendation(project), status)
 
 
 def review_beside(name, plots, new_shade, percent_lost):
     """One garden of these plots has four standards, in the town of 10,000 houses."""
-    with district(in_days(sun_table()["positions"], 4)) as people:
-        build_town(people.office)
-        add_garden(people, plots, STANDARDS)
-        project = submit(f"submit beside {name}", people, {**block(0, -30, 60, 40), "depth": 20})
+    with new_district(in_days(year(), 4)) as district:
+        build_town(district.office)
+        district.add_garden(plots, standards=FOUR_STANDARDS)
+        project = submit(f"submit beside {name}", district, {**block(0, -30, 60, 40), "depth": 20})
         [loss] = project["study"]["losses"]
         assert (loss["new_shade"], loss["percent_lost"]) == (new_shade, percent_lost), loss
         assert project["study"]["suggested_height"] == 5.51
 
-        shed = submit("submit a shed", people, block(-15, 0, 10, 3))
-        assert recommend("approve it", people, shed, 200)["status"] == "approved"
+        shed = submit("submit a shed", district, block(-15, 0, 10, 3))
+        assert recommend("approve it", district, shed, 200)["status"] == "approved"
         time.sleep(1)
-        assert recommend("review the block", people, project, 409)["error"] == "study_outdated"
-        quickly("reassess it", people.ann, "POST", f"/projects/{project['id']}/reassessment")
+        assert recommend("review the block", district, project, 409)["error"] == "study_outdated"
+        quickly("reassess it", district.ann, "POST", f"/projects/{project['id']}/reassessment")
 
 
 def houses(reach):
@@ -86,16 +49,16 @@ def is_central(house):
 
 
 def submit_beside_allotments():
-    with district(sun_table()["positions"]) as people:
+    with new_district(year()) as district:
         for i in range(200):
-            add_garden(people, [plot(10 * (i % 20), 12 * (i // 20), 10, 12)], {})
+            district.add_garden([plot(10 * (i % 20), 12 * (i // 20), 10, 12)])
         tower = block(50, -60, 50, 100)
-        register(people.office, houses(1000))
-        study = submit("submit among 2,470 houses", people, tower)["study"]
+        register(district.office, houses(1000))
+        study = submit("submit among 2,470 houses", district, tower)["study"]
         assert len(study["losses"]) == 200 and study["suggested_height"] == 7.03
 
-        register(people.office, [house for house in houses(8000) if not is_central(house)])
-        assert submit("submit among 159,970 houses", people, tower)["study"] == study
+        register(district.office, [house for house in houses(8000) if not is_central(house)])
+        assert submit("submit among 159,970 houses", district, tower)["study"] == study
 
 
 def drawn_plots(rng, shape, spacing):
@@ -121,12 +84,12 @@ def totals(study):
 def study_drawn_ground(rng):
     """The same ground is as quick to study, and loses as much, as one garden or as many. One sun is
     so low that no house in the city is too far off to cast its shadow on a garden."""
-    positions = in_days(sun_table()["positions"], 4)
+    positions = in_days(year(), 4)
     positions[0]["altitude"] = 0.01
-    with district(positions) as people:
-        register(people.office, [{**house, "height": rng.randint(6, 30)} for house in houses(8000)])
-        shed = submit("submit a shed in the city", people, block(-15, 0, 10, 3))
-        assert recommend("approve it", people, shed, 200)["status"] == "approved"
+    with new_district(positions) as district:
+        register(district.office, [{**house, "height": rng.randint(6, 30)} for house in houses(8000)])
+        shed = submit("submit a shed in the city", district, block(-15, 0, 10, 3))
+        assert recommend("approve it", district, shed, 200)["status"] == "approved"
 
         for shape in ["scatter", "line", "ring"]:
             for spacing in [rng.randint(30, 60), rng.randint(60, 300)]:
@@ -134,11 +97,11 @@ def study_drawn_ground(rng):
                 design = {"blocks": [block(rng.randint(-30, 10), -50, 45, rng.randint(20, 100))]}
                 studies = []
                 for groups in [[plots], [[each] for each in plots]]:
-                    gardens = [add_garden(people, group, STANDARDS) for group in groups]
+                    gardens = [district.add_garden(group, standards=FOUR_STANDARDS) for group in groups]
                     label = f"study a {shape} of plots {spacing} m apart, as {len(gardens)}"
-                    studies.append(quickly(label, people.ann, "POST", "/studies", design))
+                    studies.append(quickly(label, district.ann, "POST", "/studies", design))
                     for garden in gardens:
-                        call(people.office, "DELETE", f"/gardens/{garden}", status=204)
+                        district.remove_garden(garden)
                 assert totals(studies[0]) == totals(studies[1]) and studies[0]["losses"]
 
 
