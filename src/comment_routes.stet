@@ -27,7 +27,7 @@ fn list_notices(caller: SignedIn<Text>, request: Request, wanted: Wanted) -> Lis
       comment_periods = project_view.periods(project).filter(period => {
         state.gardens.get(period.garden) is some(garden)
           and garden.owner == caller.id
-          and project.takes_comment(period.garden, caller.id, garden.handovers, now)
+          and project.takes_comment(period.garden, garden.tenure(), now)
       })
 
       if comment_periods.is_empty() { return none }
@@ -48,15 +48,15 @@ fn save_comment(edit state: State, tx: Tx, id: Str, comment: Comment) -> Respons
     == ((old state).gardens.row(comment.garden) is some(garden)
       and garden.owner == tx.user_id
       and (old state).projects.row(id) is some(found)
-      and found.is_listening(comment.garden, tx.user_id, garden.handovers, tx.now)
+      and found.is_listening(comment.garden, garden.tenure(), tx.now)
       and found.periods[comment.garden].comments < max_comments_per_period)
   claim if succeeds {
     state.history.row((id, (old state).history.count_under(id)))?.action == :commented(comment)
   }
 
-  handovers = access.own_garden(state, tx, comment.garden).handovers
+  garden = access.own_garden(state, tx, comment.garden)
   changes.act_on(edit state, tx, id, project => {
-    project.count_comment(comment.garden, tx.user_id, handovers, tx.now)
+    project.count_comment(comment.garden, garden.tenure(), tx.now)
     :commented(comment)
   })
 }

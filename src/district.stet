@@ -43,6 +43,17 @@ pub data Garden {
   standards: Standards = [],
 }
 
+// One owner's unbroken time with a garden. A garden, a loss and a period each save theirs as these
+// two fields, which is how older rows have it. Compare their `tenure()`, and never just one field.
+// The claim on each `tenure` is what lets the checks share it with the code that they check.
+pub data Tenure { owner: Str, handovers: Int }
+
+pub fn Garden.tenure(self) -> Tenure {
+  claim result.owner == @owner and result.handovers == @handovers
+
+  Tenure { owner: @owner, handovers: @handovers }
+}
+
 // Whether a sun table with these days has the day of each standard, with at least its minutes.
 pub fn Garden.has_sun_for_standards(self, minutes_by_day: Map<Text, Int>) -> Bool {
   @standards.all(standard => {

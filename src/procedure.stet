@@ -30,14 +30,14 @@ pub spec fn has_true_study(before: State, at: Moment, was: Project?, project: Pr
 }
 
 // A period opens for whoever owns the garden at that moment, on the share that the study shows. So
-// if the garden's count of handovers still matches a period's, that owner has had it throughout.
+// if the garden's tenure is still the period's, that owner has had it throughout.
 pub spec fn asks_present_owners(before: State, was: Project?, project: Project) -> Bool {
   every id, period in project.periods {
     (was is some(earlier)
         and earlier.periods.get(id) is some(old_period)
         and is_same_period(old_period, period))
       or (before.gardens.row(id) is some(garden)
-        and is_owners(period, garden)
+        and period.tenure() == garden.tenure()
         and any loss in project.design.study.losses {
           loss.garden == id and loss.share() == period.share
         })
@@ -47,10 +47,6 @@ pub spec fn asks_present_owners(before: State, was: Project?, project: Project) 
 // Only its count of comments may have changed.
 fn is_same_period(was: Period, period: Period) -> Bool {
   period == Period { ..was, comments: period.comments }
-}
-
-fn is_owners(period: Period, garden: Garden) -> Bool {
-  period.owner == garden.owner and period.handovers == garden.handovers
 }
 
 // Whoever decides has the role for it and no stake in the project, and every period has closed.
@@ -99,15 +95,13 @@ pub fn gives_full_periods(was: Project?, project: Project, closes_at: Moment) ->
     or project.design.study.losses.all(loss => {
       earlier.design.study.losses.any(
         old_loss => old_loss.garden == loss.garden
-          and old_loss.owner == loss.owner
-          and old_loss.handovers == loss.handovers
+          and old_loss.tenure() == loss.tenure()
           and (old_loss.new_shade > 0 or loss.new_shade == 0)
           and (not has_new_breach(old_loss.standards, loss.standards)
             or (is_minor_revision and opened_on_each_breach(earlier, loss)))
       )
         or (project.periods.get(loss.garden) is some(period)
-          and period.owner == loss.owner
-          and period.handovers == loss.handovers
+          and period.tenure() == loss.tenure()
           and period.closes_at >= closes_at)
     })
 
@@ -116,8 +110,7 @@ pub fn gives_full_periods(was: Project?, project: Project, closes_at: Moment) ->
 
 fn opened_on_each_breach(earlier: Project, loss: Loss) -> Bool {
   earlier.periods.get(loss.garden) is some(period)
-    and period.owner == loss.owner
-    and period.handovers == loss.handovers
+    and period.tenure() == loss.tenure()
     and not has_new_breach(period.standards, loss.standards)
 }
 
@@ -149,8 +142,7 @@ fn has_asked_everyone(project: Project) -> Bool {
   losses = project.design.study.losses
   not losses.any(loss => loss.is_significant()) or losses.all(loss => {
     project.periods.get(loss.garden) is some(period)
-      and period.owner == loss.owner
-      and period.handovers == loss.handovers
+      and period.tenure() == loss.tenure()
       and period.revision >= (project.minor_of?.revision else project.revision)
       and period.share >= loss.share()
   })
@@ -260,7 +252,7 @@ pub fn is_from_owner(before: State, tx: Tx, id: Str, event: Event) -> Bool {
     and garden.owner == tx.user_id
     and before.projects.get(id) is some(project)
     and project.periods.get(comment.garden) is some(period)
-    and is_owners(period, garden)
+    and period.tenure() == garden.tenure()
     and tx.now < period.closes_at
 }
 
@@ -317,7 +309,7 @@ spec fn takes_only_what_was_asked(project: Project, site: Site, now: Moment) -> 
 
 spec fn has_had_period(project: Project, now: Moment, id: Str, garden: Garden) -> Bool {
   project.periods.get(id) is some(period)
-    and is_owners(period, garden)
+    and period.tenure() == garden.tenure()
     and period.revision >= (project.minor_of?.revision else project.revision)
     and period.closes_at <= now
 }

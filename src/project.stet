@@ -2,7 +2,7 @@
 // take the time and the study as arguments, so they use no ports.
 import server/store
 import ./base_design { BaseDesign }
-import ./district { Name, Percent }
+import ./district { Name, Percent, Tenure }
 import ./exception { Exception, PlotsByGarden }
 import ./procedure
 import ./shapes { Blocks }
@@ -24,6 +24,13 @@ pub data Period {
   comments: Int = 0,
   handovers: Int = 0,             // the garden's, when the period opened
   standards: List<Finding> = [],  // as the study showed them then
+}
+
+// The garden's, when the period opened.
+pub fn Period.tenure(self) -> Tenure {
+  claim result.owner == @owner and result.handovers == @handovers
+
+  Tenure { owner: @owner, handovers: @handovers }
 }
 
 pub data Approval { at: Moment, lapses_at: Moment }
@@ -98,8 +105,7 @@ pub spec fn is_live(stage: Stage, now: Moment) -> Bool {
 // The garden's owner has been given a period for this revision, or for a later one.
 spec fn has_period_since(periods: Map<Text, Period>, loss: Loss, revision: Int) -> Bool {
   periods.get(loss.garden) is some(period)
-    and period.owner == loss.owner
-    and period.handovers == loss.handovers
+    and period.tenure() == loss.tenure()
     and period.revision >= revision
 }
 
@@ -116,8 +122,7 @@ spec fn lasts_as_long(before: Map<Text, Period>, after: Map<Text, Period>) -> Bo
 // The garden's owner can comment on this loss until `closes_at`, or later.
 spec fn has_period(periods: Map<Text, Period>, loss: Loss, closes_at: Moment) -> Bool {
   periods.get(loss.garden) is some(period)
-    and period.owner == loss.owner
-    and period.handovers == loss.handovers
+    and period.tenure() == loss.tenure()
     and period.closes_at >= closes_at
 }
 
@@ -132,8 +137,7 @@ spec fn tells_newly_affected(
   every loss in current.losses {
     (any was in earlier.losses {
       was.garden == loss.garden
-        and was.owner == loss.owner
-        and was.handovers == loss.handovers
+        and was.tenure() == loss.tenure()
         and (was.new_shade > 0 or loss.new_shade == 0)
         and standards.are_breaches_known(was.standards, loss.standards)
     }) or has_period(periods, loss, closes_at)
@@ -152,8 +156,7 @@ spec fn needs_own_period(
 ) -> Bool {
   is_news = every was in earlier.losses {
     was.garden != loss.garden
-      or was.owner != loss.owner
-      or was.handovers != loss.handovers
+      or was.tenure() != loss.tenure()
       or (was.new_shade == 0 and loss.new_shade > 0)
   }
 
@@ -195,10 +198,7 @@ spec fn opens_only_for(
 ) -> Bool {
   every garden, period in after {
     before.get(garden) == period or any loss in losses {
-      loss.garden == garden
-        and loss.owner == period.owner
-        and loss.handovers == period.handovers
-        and loss.share() == period.share
+      loss.garden == garden and loss.tenure() == period.tenure() and loss.share() == period.share
     }
   }
 }
@@ -453,7 +453,7 @@ fn is_owed_period(
   claim result == needs_own_period(earlier, loss, passes, periods, base_revision)
 
   was = earlier.losses.first_where(other => other.garden == loss.garden) else return true
-  if was.owner != loss.owner or was.handovers != loss.handovers { return true }
+  if was.tenure() != loss.tenure() { return true }
   if was.new_shade == 0 and loss.new_shade > 0 { return true }
   if passes { return false }
 
@@ -481,8 +481,7 @@ fn open_period(edit periods: Map<Text, Period>, loss: Loss, revision: Int, close
 fn affects(earlier: Study, loss: Loss) -> Bool {
   earlier.losses.any(other => {
     other.garden == loss.garden
-      and other.owner == loss.owner
-      and other.handovers == loss.handovers
+      and other.tenure() == loss.tenure()
       and (other.new_shade > 0 or loss.new_shade == 0)
       and standards.shows_each_breach(other.standards, loss.standards)
   })
@@ -492,8 +491,7 @@ fn affects(earlier: Study, loss: Loss) -> Bool {
 // revisions, and for a loss at least this large.
 fn is_consulted(periods: Map<Text, Period>, loss: Loss, base_revision: Int) -> Bool {
   periods.get(loss.garden) is some(period)
-    and period.owner == loss.owner
-    and period.handovers == loss.handovers
+    and period.tenure() == loss.tenure()
     and period.revision >= base_revision
     and period.share >= loss.share()
 }
@@ -504,36 +502,27 @@ pub fn Project.is_open_for_comment(self, now: Moment) -> Bool {
   @is_undecided() and @periods.any((_, period) => period.is_open(now))
 }
 
-// The garden's period is this owner's, from since its last handover, and neither it nor the project
-// has ended.
-pub spec fn Project.is_listening(
-  self,
-  garden: Str,
-  owner: Str,
-  handovers: Int,
-  now: Moment,
-) -> Bool {
+// The garden's period opened in this tenure, and neither it nor the project has ended.
+pub spec fn Project.is_listening(self, garden: Str, tenure: Tenure, now: Moment) -> Bool {
   is_pending(@stage)
     and @periods.get(garden) is some(period)
-    and period.owner == owner
-    and period.handovers == handovers
+    and period.tenure() == tenure
     and now < period.closes_at
 }
 
-pub fn Project.takes_comment(self, garden: Str, owner: Str, handovers: Int, now: Moment) -> Bool {
-  claim result == @is_listening(garden, owner, handovers, now)
+pub fn Project.takes_comment(self, garden: Str, tenure: Tenure, now: Moment) -> Bool {
+  claim result == @is_listening(garden, tenure, now)
 
   @is_undecided()
     and @periods.get(garden) is some(period)
-    and period.owner == owner
-    and period.handovers == handovers
+    and period.tenure() == tenure
     and period.is_open(now)
 }
 
 // The comment's text is kept in the project's history.
-pub fn Project.count_comment(edit self, garden: Str, owner: Str, handovers: Int, now: Moment) {
+pub fn Project.count_comment(edit self, garden: Str, tenure: Tenure, now: Moment) {
   claim succeeds
-    == ((old self).is_listening(garden, owner, handovers, now)
+    == ((old self).is_listening(garden, tenure, now)
       and (old @periods)[garden].comments < max_comments_per_period)
 
   // A comment is counted against its own period, and changes nothing else.
@@ -549,7 +538,7 @@ pub fn Project.count_comment(edit self, garden: Str, owner: Str, handovers: Int,
       and @periods.get(garden) == Period { ..was, comments: was.comments + 1 }
   }
 
-  if not @takes_comment(garden, owner, handovers, now) { fail Refusal.no_comment_period }
+  if not @takes_comment(garden, tenure, now) { fail Refusal.no_comment_period }
   edit period = @periods.get(garden) else panic("the period is open")
   if period.comments >= max_comments_per_period { fail Refusal.too_many_comments }
 

@@ -8,6 +8,10 @@ import ./history
 
 const period_length = 21 * 24h
 
+const olgas_first = Tenure { owner: "olga", handovers: 0 }
+const olgas_second = Tenure { owner: "olga", handovers: 2 }
+const pats_first = Tenure { owner: "pat", handovers: 0 }
+
 fn design(losses: List<Loss>, height: Length = 10) -> Design {
   Design {
     blocks: [Block { x: 0, y: 0, width: 1, depth: 1, height }],
@@ -91,15 +95,15 @@ test "a period isn't cut short when the office shortens new ones" {
 
 test "only the owner comments, in time, and not without end" {
   var project = submitted([loss("olga", 50)])
-  expect project.count_comment("olga's lawn", "pat", 0, day(1)) fails :no_comment_period
-  expect project.count_comment("pat's lawn", "pat", 0, day(1)) fails :no_comment_period
-  expect project.count_comment("olga's lawn", "olga", 0, day(21)) fails :no_comment_period
-  expect project.count_comment("olga's lawn", "olga", 2, day(1)) fails :no_comment_period
+  expect project.count_comment("olga's lawn", pats_first, day(1)) fails :no_comment_period
+  expect project.count_comment("pat's lawn", pats_first, day(1)) fails :no_comment_period
+  expect project.count_comment("olga's lawn", olgas_first, day(21)) fails :no_comment_period
+  expect project.count_comment("olga's lawn", olgas_second, day(1)) fails :no_comment_period
   for _ in 0..20 {
-    project.count_comment("olga's lawn", "olga", 0, day(21) - 1ms)
+    project.count_comment("olga's lawn", olgas_first, day(21) - 1ms)
   }
 
-  expect project.count_comment("olga's lawn", "olga", 0, day(1)) fails :too_many_comments
+  expect project.count_comment("olga's lawn", olgas_first, day(1)) fails :too_many_comments
 }
 
 test "a project has at most 100 revisions, and none once it's withdrawn" {
@@ -186,7 +190,7 @@ test "an owner who has their garden back gets a new period, however little the d
     expect project.reassess(again.study, day(50))
   }
 
-  project.count_comment("olga's lawn", "olga", 2, day(49))
+  project.count_comment("olga's lawn", olgas_second, day(49))
 }
 
 fn olgas_loss(found: List<Finding>) -> Loss { Loss { ..loss("olga", 50), standards: found } }
@@ -217,7 +221,7 @@ test "an owner is asked again about a new or a worse breach, and their neighbor 
 
 test "a minor revision leaves a period as it was, open or closed, up to the share that it's for" {
   var project = submitted([loss("olga", 50), loss("pat", 5)])
-  project.count_comment("olga's lawn", "olga", 0, day(1))
+  project.count_comment("olga's lawn", olgas_first, day(1))
   periods = project.periods
   project.adjust_on(each(2, 30), each([], [loss("olga", each(10, 50)), loss("pat", each(4, 5))]))
   expect project.periods == periods

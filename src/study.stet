@@ -2,7 +2,7 @@
 part proofs/study
 
 import server/store
-import ./district { Garden, Name, Percent }
+import ./district { Garden, Name, Percent, Tenure }
 import ./shadow { Ray }
 import ./shapes { Area, Block, Envelope, Length, Meters, Plot }
 import ./skyline { Skyline }
@@ -144,6 +144,13 @@ data LossV1 {
 } where 0 < new_shade <= sunlight
 
 pub LossV1 is store.Row
+
+// The garden's, when the study was made.
+pub fn Loss.tenure(self) -> Tenure {
+  claim result.owner == @owner and result.handovers == @handovers
+
+  Tenure { owner: @owner, handovers: @handovers }
+}
 
 pub fn Loss.percent_lost(self) -> Percent {
   claim every limit: Percent {
@@ -288,8 +295,7 @@ pub spec fn spares_all(design: [Block], site: Site) -> Bool {
 
 spec fn is_true_of(loss: Loss, design: [Block], site: Site, id: Str, garden: Garden) -> Bool {
   loss.garden == id
-    and loss.owner == garden.owner
-    and loss.handovers == garden.handovers
+    and loss.tenure() == garden.tenure()
     and loss.allowance == garden.allowance
     and loss.new_shade == shade_from(design, site, garden)
     and loss.sunlight == light_of(site, garden)
@@ -327,9 +333,7 @@ pub spec fn are_true(found: [Loss], site: Site, design: [Block]) -> Bool {
   // A proof about periods needs only this much, and would get lost in the figures.
   claim if result {
     every loss in found {
-      any (id, garden) in site.gardens {
-        loss.garden == id and loss.owner == garden.owner and loss.handovers == garden.handovers
-      }
+      any (id, garden) in site.gardens { loss.garden == id and loss.tenure() == garden.tenure() }
     }
   }
 
