@@ -2,9 +2,10 @@
 // these. They call none of Project's methods, so that one slip can't change both.
 import server/saved_state { Tx }
 import ./base_design { BaseDesign }
+import ./consultation { Period }
 import ./district { Garden }
 import ./history { Event }
-import ./project { Approval, Period, Project }
+import ./project { Approval, Project }
 import ./standards { Finding }
 import ./state { State }
 import ./study { Loss, Site }

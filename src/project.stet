@@ -1,37 +1,23 @@
 // One project's way through comment and review. Its methods are the only way to change it, and they
-// take the time and the study as arguments, so they use no ports.
+// take the time and the study as arguments, so they use no ports. Who gets a comment period is in
+// consultation.stet.
 import server/store
 import ./base_design { BaseDesign }
-import ./district { Name, Percent, Tenure }
+import ./consultation {
+  Occasion, Period, Periods, has_period, has_period_since, lasts_as_long, opens_just_needed,
+  opens_only_for, tells_newly_affected, was_asked,
+}
+import ./district { Name, Tenure }
 import ./exception { Exception, PlotsByGarden }
 import ./procedure
 import ./shapes { Blocks }
-import ./standards { Finding }
-import ./study { Loss, Study }
+import ./study { Study }
 
 pub const max_revisions = 100
 pub const max_comments_per_period = 20
 
 // A design, with the latest study of it.
 pub data Design { blocks: Blocks, study: Study }
-
-// An owner's chance to comment on what one revision takes from their garden.
-pub data Period {
-  owner: Text,
-  revision: Int,
-  share: Percent,
-  closes_at: Moment,
-  comments: Int = 0,
-  handovers: Int = 0,             // the garden's, when the period opened
-  standards: List<Finding> = [],  // as the study showed them then
-}
-
-// The garden's, when the period opened.
-pub fn Period.tenure(self) -> Tenure {
-  claim result.owner == @owner and result.handovers == @handovers
-
-  Tenure { owner: @owner, handovers: @handovers }
-}
 
 pub data Approval { at: Moment, lapses_at: Moment }
 
@@ -55,7 +41,7 @@ pub type Project {
   pub readonly revision: Int,  // The first design is revision 1.
   pub readonly version: Int,   // It goes up with each revision, and each new study of one.
   pub readonly design: Design,
-  pub readonly periods: Map<Text, Period>,  // Each garden's latest, by the garden's id.
+  pub readonly periods: Periods,
   pub readonly stage: Stage,
   pub readonly exception: Exception? = none,
   pub readonly minor_of: BaseDesign? = none,  // It's none if the present design is the base design.
@@ -102,107 +88,6 @@ pub spec fn is_live(stage: Stage, now: Moment) -> Bool {
   stage is :approved(approval) and now < approval.lapses_at
 }
 
-// The garden's owner has been given a period for this revision, or for a later one.
-spec fn has_period_since(periods: Map<Text, Period>, loss: Loss, revision: Int) -> Bool {
-  periods.get(loss.garden) is some(period)
-    and period.tenure() == loss.tenure()
-    and period.revision >= revision
-}
-
-spec fn was_asked(periods: Map<Text, Period>, loss: Loss, revision: Int) -> Bool {
-  has_period_since(periods, loss, revision) and loss.is_within(periods[loss.garden].share)
-}
-
-spec fn lasts_as_long(before: Map<Text, Period>, after: Map<Text, Period>) -> Bool {
-  every garden, was in before {
-    after.get(garden) is some(period) and period.closes_at >= was.closes_at
-  }
-}
-
-// The garden's owner can comment on this loss until `closes_at`, or later.
-spec fn has_period(periods: Map<Text, Period>, loss: Loss, closes_at: Moment) -> Bool {
-  periods.get(loss.garden) is some(period)
-    and period.tenure() == loss.tenure()
-    and period.closes_at >= closes_at
-}
-
-// A garden that the earlier study didn't list gets a period, as does one with a new owner, with new
-// shade where it had none, or with a new or a worse breach.
-spec fn tells_newly_affected(
-  earlier: Study,
-  current: Study,
-  periods: Map<Text, Period>,
-  closes_at: Moment,
-) -> Bool {
-  every loss in current.losses {
-    (any was in earlier.losses {
-      was.garden == loss.garden
-        and was.tenure() == loss.tenure()
-        and (was.new_shade > 0 or loss.new_shade == 0)
-        and standards.are_breaches_known(was.standards, loss.standards)
-    }) or has_period(periods, loss, closes_at)
-  }
-}
-
-// Even a minor revision can't go without this owner's period. The garden or its owner is new to the
-// design's shade, or the design doesn't pass, and they haven't been asked about so large a share or
-// about this breach.
-spec fn needs_own_period(
-  earlier: Study,
-  loss: Loss,
-  passes: Bool,
-  periods: Map<Text, Period>,
-  base_revision: Int,
-) -> Bool {
-  is_news = every was in earlier.losses {
-    was.garden != loss.garden
-      or was.tenure() != loss.tenure()
-      or (was.new_shade == 0 and loss.new_shade > 0)
-  }
-
-  has_had_say = was_asked(periods, loss, base_revision)
-    and (standards.are_breaches_known(periods[loss.garden].standards, loss.standards)
-      or any was in earlier.losses {
-        was.garden == loss.garden and standards.are_breaches_known(was.standards, loss.standards)
-      })
-
-  is_news or not (passes or has_had_say)
-}
-
-spec fn opens_just_needed(
-  earlier: Study,
-  current: Study,
-  before: Map<Text, Period>,
-  after: Map<Text, Period>,
-  base_revision: Int,
-  closes_at: Moment,
-) -> Bool {
-  passes = current.passes()
-  (every loss in current.losses {
-    if needs_own_period(earlier, loss, passes, before, base_revision) {
-      has_period(after, loss, closes_at)
-    }
-  })
-    and every garden, period in after {
-      before.get(garden) == period or any loss in current.losses {
-        loss.garden == garden and needs_own_period(earlier, loss, passes, before, base_revision)
-      }
-    }
-}
-
-// Each period is as it was, or is for the owner and the share in one of these losses.
-spec fn opens_only_for(
-  losses: [Loss],
-  before: Map<Text, Period>,
-  after: Map<Text, Period>,
-) -> Bool {
-  every garden, period in after {
-    before.get(garden) == period or any loss in losses {
-      loss.garden == garden and loss.tenure() == period.tenure() and loss.share() == period.share
-    }
-  }
-}
-
 pub Project is store.Row
 
 pub table Refusal    | status: u16 | message: Literal {
@@ -233,8 +118,9 @@ pub fn Project.submit(
   claim result.design.study.passes()
     or every loss in result.design.study.losses { has_period(result.periods, loss, closes_at) }
 
-  periods =
-    open_periods(Map(), design.study, design.study, revision: 1, base_revision: 1, closes_at)
+  var periods: Periods = Map()
+  occasion = Occasion { earlier: none, revision: 1, base_revision: 1, closes_at }
+  consultation.open_owed(edit periods, design.study, occasion)
   Project { name, applicant, revision: 1, version: 1, design, periods, stage: :submitted }
 }
 
@@ -285,17 +171,17 @@ pub fn Project.revise(edit self, take design: Design, closes_at: Moment) {
   if not @is_undecided() { fail Refusal.wrong_stage }
   if @revision >= max_revisions { fail Refusal.too_many_revisions }
 
-  base = @base()
-  (current, earlier, revision) = (design.study, @design.study, @revision + 1)
-  if base.admits_as_minor(design.blocks) {
-    @periods = open_owed_periods(@periods, current, earlier, revision, base.revision, closes_at)
-    @minor_of = base
-  } else {
-    @periods =
-      open_periods(@periods, current, earlier, revision, base_revision: revision, closes_at)
-    @minor_of = none
-  }
+  (base, revision) = (@base(), @revision + 1)
+  is_minor = base.admits_as_minor(design.blocks)
+  consultation.open_owed(edit @periods, design.study, Occasion {
+    earlier: @design.study,
+    is_minor_revision: is_minor,
+    revision,
+    base_revision: if is_minor { base.revision } else { revision },
+    closes_at,
+  })
 
+  @minor_of = if is_minor { base } else { none }
   @design = design
   @revision = revision
   @version += 1
@@ -338,165 +224,14 @@ pub fn Project.reassess(edit self, take fresh: Study, closes_at: Moment) -> Bool
     return false
   }
 
-  @periods = open_periods(@periods, fresh, @design.study, @revision, @base().revision, closes_at)
+  base_revision = @base().revision
+  occasion = Occasion { earlier: @design.study, revision: @revision, base_revision, closes_at }
+  consultation.open_owed(edit @periods, fresh, occasion)
   @design.study = fresh
   @version += 1
   @stage = :submitted
   true
 }
-
-// Adds the periods that a study calls for, when it takes the place of an `earlier` one. No period
-// is dropped or cut short, so a quick second revision can't undo what the first one opened.
-fn open_periods(
-  take periods: Map<Text, Period>,
-  current: Study,
-  earlier: Study,
-  revision: Int,
-  base_revision: Int,
-  closes_at: Moment,
-) -> Map<Text, Period> {
-  proved require base_revision <= revision
-  claim lasts_as_long(old periods, result)
-  claim every garden, period in result {
-    (period.revision == revision and period.closes_at >= closes_at)
-      or (old periods).get(garden) == period
-  }
-
-  claim opens_only_for(current.losses, old periods, result)
-
-  claim every loss in current.losses {
-    affects(earlier, loss) or has_period(result, loss, closes_at)
-  }
-
-  claim current.passes()
-    or every loss in current.losses { is_consulted(result, loss, base_revision) }
-  claim current.passes() or every loss in current.losses {
-    is_consulted(old periods, loss, base_revision) or has_period(result, loss, closes_at)
-  }
-
-  passes = current.passes()
-  for at, loss in current.losses {
-    invariant every i in at..current.losses.size {
-      periods.get(current.losses[i].garden) == (old periods).get(current.losses[i].garden)
-    }
-
-    invariant every i in 0..at {
-      affects(earlier, current.losses[i]) or has_period(periods, current.losses[i], closes_at)
-    }
-
-    invariant passes or every i in 0..at { is_consulted(periods, current.losses[i], base_revision) }
-    invariant passes or every i in 0..at {
-      is_consulted(old periods, current.losses[i], base_revision)
-        or has_period(periods, current.losses[i], closes_at)
-    }
-
-    if affects(earlier, loss) and (passes or is_consulted(periods, loss, base_revision)) {
-      continue
-    }
-
-    open_period(edit periods, loss, revision, closes_at)
-  }
-
-  periods
-}
-
-// A minor revision doesn't start consultation again. It only opens the periods that owners are owed
-// by NOTES.md's rules 4 and 6.
-fn open_owed_periods(
-  take periods: Map<Text, Period>,
-  current: Study,
-  earlier: Study,
-  revision: Int,
-  base_revision: Int,
-  closes_at: Moment,
-) -> Map<Text, Period> {
-  proved require base_revision <= revision
-  claim lasts_as_long(old periods, result)
-  claim opens_just_needed(earlier, current, old periods, result, base_revision, closes_at)
-  claim opens_only_for(current.losses, old periods, result)
-  claim every garden, period in result {
-    (period.revision == revision and period.closes_at >= closes_at)
-      or (old periods).get(garden) == period
-  }
-
-  claim current.passes() or every loss in current.losses { was_asked(result, loss, base_revision) }
-
-  passes = current.passes()
-  for at, loss in current.losses {
-    invariant every i in at..current.losses.size {
-      periods.get(current.losses[i].garden) == (old periods).get(current.losses[i].garden)
-    }
-
-    invariant every i in 0..at {
-      if needs_own_period(earlier, current.losses[i], passes, old periods, base_revision) {
-        has_period(periods, current.losses[i], closes_at)
-      }
-    }
-
-    invariant passes or every i in 0..at { was_asked(periods, current.losses[i], base_revision) }
-
-    if is_owed_period(earlier, loss, passes, periods, base_revision) {
-      open_period(edit periods, loss, revision, closes_at)
-    }
-  }
-
-  periods
-}
-
-fn is_owed_period(
-  earlier: Study,
-  loss: Loss,
-  passes: Bool,
-  periods: Map<Text, Period>,
-  base_revision: Int,
-) -> Bool {
-  claim result == needs_own_period(earlier, loss, passes, periods, base_revision)
-
-  was = earlier.losses.first_where(other => other.garden == loss.garden) else return true
-  if was.tenure() != loss.tenure() { return true }
-  if was.new_shade == 0 and loss.new_shade > 0 { return true }
-  if passes { return false }
-
-  period = periods.get(loss.garden) else return true
-  is_breach_known = standards.shows_each_breach(was.standards, loss.standards)
-    or standards.shows_each_breach(period.standards, loss.standards)
-  not (is_consulted(periods, loss, base_revision) and is_breach_known)
-}
-
-fn open_period(edit periods: Map<Text, Period>, loss: Loss, revision: Int, closes_at: Moment) {
-  end = max(closes_at, periods.get(loss.garden)?.closes_at else closes_at)
-  periods[loss.garden] = Period {
-    owner: loss.owner,
-    handovers: loss.handovers,
-    revision,
-    share: loss.share(),
-    standards: loss.standards,
-    closes_at: end,
-  }
-}
-
-// A garden that has changed hands is news to its owner, so it counts as unaffected. So does one
-// whose loss was all in an approval's shade, and no longer is, and one with a new or a worse
-// breach.
-fn affects(earlier: Study, loss: Loss) -> Bool {
-  earlier.losses.any(other => {
-    other.garden == loss.garden
-      and other.tenure() == loss.tenure()
-      and (other.new_shade > 0 or loss.new_shade == 0)
-      and standards.shows_each_breach(other.standards, loss.standards)
-  })
-}
-
-// Whether the present owner has been given a period for the base design or one of its minor
-// revisions, and for a loss at least this large.
-fn is_consulted(periods: Map<Text, Period>, loss: Loss, base_revision: Int) -> Bool {
-  periods.get(loss.garden) is some(period)
-    and period.tenure() == loss.tenure()
-    and period.revision >= base_revision
-    and period.share >= loss.share()
-}
-
-pub fn Period.is_open(self, now: Moment) -> Bool { now < @closes_at }
 
 pub fn Project.is_open_for_comment(self, now: Moment) -> Bool {
   @is_undecided() and @periods.any((_, period) => period.is_open(now))
