@@ -74,39 +74,46 @@ pub fn is_fairly_decided(before: State, tx: Tx, was: Project?, project: Project)
     and project.periods.all((_, period) => period.closes_at <= tx.now)
 }
 
-// A period that opens lasts until `closes_at` or later, and none is ever cut short. A garden that's
-// newly listed, has a new owner, has new shade where it had none, or has a new or a worse breach,
-// always gets one. The only exception is for a breach that a minor revision brings back.
-pub fn gives_full_periods(was: Project?, project: Project, closes_at: Moment) -> Bool {
-  earlier = was else return project.periods.all((_, period) => period.closes_at >= closes_at)
-
-  is_none_cut_short = earlier.periods.all((garden, old_period) => {
+// No period is dropped, and none has its end moved earlier.
+pub fn cuts_no_period_short(was: Project?, project: Project) -> Bool {
+  earlier = was else return true
+  earlier.periods.all((garden, old_period) => {
     project.periods.get(garden) is some(period) and period.closes_at >= old_period.closes_at
   })
+}
 
-  is_each_new_one_full = project.periods.all((garden, period) => {
+// A period that opens lasts until `closes_at` or later.
+pub fn opens_only_full_periods(was: Project?, project: Project, closes_at: Moment) -> Bool {
+  project.periods.all((garden, period) => {
     period.closes_at >= closes_at
-      or (earlier.periods.get(garden) is some(old_period) and is_same_period(old_period, period))
+      or (was is some(earlier)
+        and earlier.periods.get(garden) is some(old_period)
+        and is_same_period(old_period, period))
   })
+}
 
-  is_minor_revision = project.minor_of is not none and project.revision != earlier.revision
+// A garden that's newly listed, has a new owner, has new shade where it had none, or has a new or a
+// worse breach, gets a period until `closes_at`. The only exception is for a breach that a minor
+// revision brings back.
+pub fn asks_newly_affected(was: Project?, project: Project, closes_at: Moment) -> Bool {
+  earlier = was else return true
 
   // Comparing the studies first spares a comment or a decision the search.
-  is_each_owner_told = project.design.study == earlier.design.study
-    or project.design.study.losses.all(loss => {
-      earlier.design.study.losses.any(
-        old_loss => old_loss.garden == loss.garden
-          and old_loss.tenure() == loss.tenure()
-          and (old_loss.new_shade > 0 or loss.new_shade == 0)
-          and (not has_new_breach(old_loss.standards, loss.standards)
-            or (is_minor_revision and opened_on_each_breach(earlier, loss)))
-      )
-        or (project.periods.get(loss.garden) is some(period)
-          and period.tenure() == loss.tenure()
-          and period.closes_at >= closes_at)
-    })
+  if project.design.study == earlier.design.study { return true }
 
-  is_none_cut_short and is_each_new_one_full and is_each_owner_told
+  is_minor_revision = project.minor_of is not none and project.revision != earlier.revision
+  project.design.study.losses.all(loss => {
+    earlier.design.study.losses.any(
+      old_loss => old_loss.garden == loss.garden
+        and old_loss.tenure() == loss.tenure()
+        and (old_loss.new_shade > 0 or loss.new_shade == 0)
+        and (not has_new_breach(old_loss.standards, loss.standards)
+          or (is_minor_revision and opened_on_each_breach(earlier, loss)))
+    )
+      or (project.periods.get(loss.garden) is some(period)
+        and period.tenure() == loss.tenure()
+        and period.closes_at >= closes_at)
+  })
 }
 
 fn opened_on_each_breach(earlier: Project, loss: Loss) -> Bool {

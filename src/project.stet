@@ -165,7 +165,9 @@ pub fn Project.revise(edit self, take design: Design, closes_at: Moment) {
   }
 
   // So the proof of `State.rules` needn't work these out from the claims above.
-  claim if succeeds { procedure.gives_full_periods(old self, self, closes_at) }
+  claim if succeeds { procedure.cuts_no_period_short(old self, self) }
+  claim if succeeds { procedure.opens_only_full_periods(old self, self, closes_at) }
+  claim if succeeds { procedure.asks_newly_affected(old self, self, closes_at) }
   claim if succeeds { procedure.passes_no_owner_over(old self, self) }
 
   if not @is_undecided() { fail Refusal.wrong_stage }

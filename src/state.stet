@@ -243,18 +243,6 @@ pub State is saved_state.Stored {
     )
     proved require kept_applicant
 
-    is_approved_by_official = projects.all_new_values(
-      before.projects,
-      project => project.stage,
-      stage => {
-        stage is not :approved(_) or before.role_of(tx.user_id) is (:reviewer | :panel)
-      },
-    )
-
-    kept_official =
-      tx.keeps_rule("only a reviewer or the panel approves a project", is_approved_by_official)
-    proved require kept_official
-
     is_fair = projects.all_changes(before.projects, (_, was, now) => {
       now is some(project) and procedure.is_fairly_decided(before, tx, was, project)
     })
@@ -262,13 +250,27 @@ pub State is saved_state.Stored {
     kept_fair = tx.keeps_rule("a project is only decided at a fair hearing", is_fair)
     proved require kept_fair
 
-    closes_at = tx.now + terms.current().comment_period
-    has_periods = projects.all_changes(before.projects, (_, was, now) => {
-      now is some(project) and procedure.gives_full_periods(was, project, closes_at)
+    is_none_cut_short = projects.all_changes(before.projects, (_, was, now) => {
+      now is some(project) and procedure.cuts_no_period_short(was, project)
     })
 
-    kept_periods = tx.keeps_rule("owners get their comment periods in full", has_periods)
-    proved require kept_periods
+    kept_ends = tx.keeps_rule("no comment period is cut short", is_none_cut_short)
+    proved require kept_ends
+
+    closes_at = tx.now + terms.current().comment_period
+    is_each_full = projects.all_changes(before.projects, (_, was, now) => {
+      now is some(project) and procedure.opens_only_full_periods(was, project, closes_at)
+    })
+
+    kept_length = tx.keeps_rule("a comment period opens for the office's full term", is_each_full)
+    proved require kept_length
+
+    is_each_told = projects.all_changes(before.projects, (_, was, now) => {
+      now is some(project) and procedure.asks_newly_affected(was, project, closes_at)
+    })
+
+    kept_news = tx.keeps_rule("an owner who's newly affected gets a comment period", is_each_told)
+    proved require kept_news
 
     is_everyone_asked = projects.all_changes(before.projects, (_, was, now) => {
       now is some(project) and procedure.passes_no_owner_over(was, project)

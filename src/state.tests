@@ -145,8 +145,7 @@ test "only a reviewer or the panel approves a project" {
   now = Moment.epoch()
   approved.recommend(hearing("rae", approved, now), day(100))
   expect is_allowed(before, "rae", 0, state => state.save("mill", approved))
-  expect broken_by(before, "ann", now, approved)
-    == "only a reviewer or the panel approves a project"
+  expect broken_by(before, "ann", now, approved) == unfair
 }
 
 // A wall that takes this share of Olga's sunlight.
@@ -278,11 +277,13 @@ test "an exception keeps its gardens' plots, and approves nothing once they've b
     == if plots.is_empty() { none } else { some(off_plots) }
 }
 
-const no_full_period = "owners get their comment periods in full"
+const cut_short = "no comment period is cut short"
+const too_short = "a comment period opens for the office's full term"
+const not_asked = "an owner who's newly affected gets a comment period"
 
 test "a period that opens is of the length that the office has set" {
   now = each(day(0), day(0) + 1ms)
-  expected: Text? = if now == day(0) { none } else { no_full_period }
+  expected: Text? = if now == day(0) { none } else { too_short }
   submitted = Project.submit("Mill House", "ann", shading(50), day(21))
   expect broken_by(with_ann_admitted(), "ann", now, submitted) == expected
 
@@ -293,20 +294,20 @@ test "a period that opens is of the length that the office has set" {
 
 test "a newly affected garden can't go without a period, and a period can't be cut short" {
   slight = Project.submit("Mill House", "ann", shading(1), day(21))
-  expect broken_by(with_anns_project(), "ann", day(0), slight) == no_full_period
+  expect broken_by(with_anns_project(), "ann", day(0), slight) == not_asked
 
   var hidden = shading(1)
   hidden.study = Study { ..hidden.study, losses: [Loss { ..hidden.study.losses[0], new_shade: 0 }] }
   in_shade = district_with(Project.submit("Mill House", "ann", hidden, day(21)))
-  expect broken_by(in_shade, "ann", day(0), slight) == no_full_period
+  expect broken_by(in_shade, "ann", day(0), slight) == not_asked
 
   var revised = project_of("ann")
   revised.revise(shading(1), day(21))
   expect broken_by(with_anns_project(), "ann", day(0), revised) is none
-  expect broken_by(district_with(revised), "ann", day(0), slight) == no_full_period
+  expect broken_by(district_with(revised), "ann", day(0), slight) == cut_short
 
   long = district_with(Project.submit("Mill House", "ann", shading(50), day(22)))
-  expect broken_by(long, "ann", day(0), revised) == no_full_period
+  expect broken_by(long, "ann", day(0), revised) == cut_short
 }
 
 test "a new or a worse breach can't go without a period" {
@@ -323,7 +324,7 @@ test "a new or a worse breach can't go without a period" {
   )
   expect better.periods == worse.periods
 
-  expect broken_by(district_with(better), "ann", day(1), worse) == no_full_period
+  expect broken_by(district_with(better), "ann", day(1), worse) == not_asked
   expect broken_by(district_with(worse), "ann", day(1), better) is none
 }
 
@@ -333,7 +334,7 @@ test "not even a minor revision reaches a new garden without a period" {
   adjusted.revise(shading(2), day(21))
   expect adjusted.is_minor() and adjusted.periods.is_empty()
   expect broken_by(district_with(slight), "ann", day(0), adjusted) is none
-  expect broken_by(with_anns_project(), "ann", day(0), adjusted) == no_full_period
+  expect broken_by(with_anns_project(), "ann", day(0), adjusted) == not_asked
 }
 
 // Ann's project, after revisions to these heights. Its first design is 5 m tall.
