@@ -8,7 +8,7 @@ pub data Event is Json { at: Moment, by: Text, revision: Int, action: Action }
 
 pub type Action =
   | submitted(Drawing)
-  | revised(Redrawing)
+  | revised(RevisedDrawing)
   | reassessed
   | commented(Comment)
   | returned(Reason)
@@ -21,7 +21,7 @@ pub type Action =
 pub Action is Json { tag = :member("type") }
 
 pub data Drawing { blocks: Blocks }
-pub data Redrawing { blocks: Blocks, minor: Bool = false }
+pub data RevisedDrawing { blocks: Blocks, minor: Bool = false }
 
 pub type Words = Text where 1 <= it.char_count() <= 4_000 and not it.is_blank()
 pub data Comment { garden: Text, text: Words }

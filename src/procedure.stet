@@ -174,11 +174,11 @@ pub fn keeps_base_design(was: Project?, project: Project) -> Bool {
 }
 
 // A revision is recorded with the blocks that were saved, and says truly whether they're minor.
-pub fn is_true_redrawing(after: State, id: Str, event: Event) -> Bool {
-  :revised(redrawing) = event.action else return true
+pub fn is_true_revision(after: State, id: Str, event: Event) -> Bool {
+  :revised(drawing) = event.action else return true
   after.projects.get(id) is some(project)
-    and redrawing.blocks == project.design.blocks
-    and redrawing.minor == (project.minor_of is not none)
+    and drawing.blocks == project.design.blocks
+    and drawing.minor == (project.minor_of is not none)
 }
 
 // An approval lasts until `lapses_at`, or as long as its exception does. Until then the project can

@@ -402,7 +402,7 @@ const older_action = "wc1Hgc63oQWfYP9ui634spj7GGQZWAIAABhk"
 
 test "an older revision isn't minor, so it's the base design" {
   action = bytes.read_row<history.Action>(codec.from_base64(older_action) else panic("it's base64"))
-  expect action is some(:revised(redrawing)) and not redrawing.minor
+  expect action is some(:revised(drawing)) and not drawing.minor
 
   row = codec.from_base64(older_project) else panic("it's base64")
   var project = bytes.read_row<Project>(row) else panic("the row is readable")

@@ -6,7 +6,7 @@ import server/verbs { Verbs }
 import ./access
 import ./changes
 import ./district { Name }
-import ./history { Drawing, Event, Redrawing }
+import ./history { Drawing, Event, RevisedDrawing }
 import ./paging { Listed, PageSize, Wanted }
 import ./project { Project }
 import ./project_view { ProjectView, Status, Summary }
@@ -88,7 +88,7 @@ fn revise(caller: SignedIn<Text>, request: Request, id: Str, revision: Revision)
       changes.act_on(edit state, tx, id, project => {
         access.check_applicant(project, tx)
         project.revise(design, tx.now + terms.current().comment_period)
-        :revised(Redrawing { blocks: design.blocks, minor: project.is_minor() })
+        :revised(RevisedDrawing { blocks: design.blocks, minor: project.is_minor() })
       })
     },
   )

@@ -322,7 +322,7 @@ pub State is saved_state.Stored {
     proved require kept_history
 
     shows_minor = history.all_changes(before.history, ((id, _), _, now) => {
-      now is some(event) and procedure.is_true_redrawing(after, id, event)
+      now is some(event) and procedure.is_true_revision(after, id, event)
     })
 
     kept_minor = tx.keeps_rule("the history says truly which revisions were minor", shows_minor)

@@ -2,7 +2,7 @@
 // would notice if a rule were weakened or removed.
 import settings
 import ./district { Percent, Standard }
-import ./history { Comment, Redrawing }
+import ./history { Comment, RevisedDrawing }
 import ./project { Design, Hearing }
 import ./exception { Exception }
 import ./samples { day, leaving, square, wall }
@@ -359,7 +359,7 @@ test "the history says truly which revisions were minor" {
   (height, minor): (shapes.Length, Bool) = (each(5.5, 6), each(true, false))
   revised = revised_to([height])
   allowed = is_allowed(with_anns_project(), "ann", 0, state => {
-    action = Action.revised(Redrawing { blocks: revised.design.blocks, minor })
+    action = Action.revised(RevisedDrawing { blocks: revised.design.blocks, minor })
     state.save_project(saved_state.fake_tx("ann", day(0)), "mill", revised, action)
   })
 
