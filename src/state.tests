@@ -3,6 +3,7 @@
 import settings
 import ./district { Percent, Standard }
 import ./history { Comment, RevisedDrawing }
+import ./procedure
 import ./project { Design, Hearing }
 import ./exception { Exception }
 import ./samples { day, leaving, square, wall }
