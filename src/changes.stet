@@ -6,8 +6,9 @@ import ./history { Action }
 import ./project { Design, Project, Refusal }
 import ./project_view
 import ./shapes { Blocks }
+import ./site { Site }
 import ./state { database, State }
-import ./study { Site, Study }
+import ./study { Study }
 import ./turns
 
 // Edits a project, adds what `act` did to its history, and responds with the project. `act` returns

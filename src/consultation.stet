@@ -1,7 +1,8 @@
 // Who gets a comment period when a project has a new study.
 import ./district { Percent, Tenure }
+import ./losses { Loss }
 import ./standards { Finding }
-import ./study { Loss, Study }
+import ./study { Study }
 
 // An owner's chance to comment on what one revision takes from their garden.
 pub data Period {

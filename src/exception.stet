@@ -3,8 +3,8 @@
 import json { Json }
 import server/store
 import ./district { Cells, Percent, Plots }
+import ./losses { Loss }
 import ./shapes { Block, Length }
-import ./study { Loss }
 
 // By garden, and then by day. Each figure takes the place of what that day's standard needs.
 pub type SunlitLimits = Map<Text, Map<Text, Cells>>

@@ -5,10 +5,12 @@ import ./base_design { BaseDesign }
 import ./consultation { Period }
 import ./district { Garden }
 import ./history { Event }
+import ./losses { Loss }
 import ./project { Approval, Project }
+import ./site { Site }
 import ./standards { Finding }
 import ./state { State }
-import ./study { Loss, Site }
+import ./study
 
 // The project has been returned, recommended, granted an exception or refused.
 fn is_decision(was: Project, project: Project) -> Bool {

@@ -1,11 +1,11 @@
 import bytes
 import codec
 import ./district { Cells, Percent, Standard }
+import ./losses { Loss }
 import ./samples { day, half_in_march, leaving, loss }
 import ./shapes { Block, Length, Plot }
 import ./standards { Finding, Sunlit }
 import ./history
-import ./study { Loss }
 
 const period_length = 21 * 24h
 

@@ -1,8 +1,8 @@
 // The plain values that tests are built from. What needs a server is in scenes.tests.
 import ./district { Cells, Percent, Standard }
+import ./losses { Loss }
 import ./shapes { Block, Length, Meters, Plot }
 import ./standards { Finding, Sunlit }
-import ./study { Loss }
 import ./sun { Position }
 
 // An hour of sun from due south, under which a shadow is as long as its block is tall.

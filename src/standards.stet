@@ -3,8 +3,8 @@ part proofs/standards
 
 import ./district { Cells, Garden, Standard }
 import ./shapes { Block, Plot }
+import ./site { Scene, Site }
 import ./skyline { Skyline }
-import ./study { Scene, Site }
 import ./sunlight
 
 // A garden's sunlit cells beside the buildings and the unbuilt approvals, and beside the buildings

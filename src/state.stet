@@ -9,7 +9,8 @@ import ./project { Project }
 import ./rules
 import ./shadow { Ray }
 import ./shapes { Block }
-import ./study { Site, Study }
+import ./site { Site }
+import ./study { Study }
 import ./sun { SunTable, minutes_by_day }
 
 // The role of the planning office's account, which keeps the description of the district.

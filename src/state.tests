@@ -3,11 +3,12 @@
 import settings
 import ./district { Percent, Standard }
 import ./history { Comment, RevisedDrawing }
+import ./losses { Loss }
 import ./procedure
 import ./project { Design, Hearing }
 import ./exception { Exception }
 import ./samples { day, leaving, square, wall }
-import ./study { Loss, Study }
+import ./study { Study }
 import ./shapes { Block, Plot }
 import ./standards { Finding }
 import ./sun { Position }

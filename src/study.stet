@@ -1,190 +1,13 @@
 // A sunlight study: what a design would take from each garden, and how tall it could be and pass.
 part proofs/study
 
-import server/store
-import ./district { Garden, Name, Percent, Tenure }
-import ./shadow { Ray }
-import ./shapes { Area, Block, Envelope, Length, Meters, Plot }
+import ./district { Garden, Name, Percent }
+import ./losses { DayLoss, Loss, is_at_most, share_of }
+import ./shapes { Block, Length, Meters, Plot }
+import ./site { Scene, Site }
 import ./skyline { Skyline }
-import ./standards { Count, Finding }
+import ./standards { Count }
 import ./sunlight
-
-// Everything that a study depends on, apart from the design. Each garden is beside its id.
-pub data Site {
-  rays: List<Ray>,
-  gardens: List<(Text, Garden)>,
-  built: List<Block>,
-  approved: List<Block>,  // but not yet built
-}
-
-spec fn Site.has_day(self, day: Str) -> Bool {
-  any ray in @rays { ray.day == day }
-}
-
-// The same blocks under one day's rows of the sun table, for measuring a garden that's given apart.
-pub spec fn Site.on(self, day: Str) -> Site {
-  Site {
-    rays: @rays.filter(ray => ray.day == day),
-    gardens: [],
-    built: @built,
-    approved: @approved,
-  }
-}
-
-// A site's sun and blocks, ready for measuring. A study groups the blocks once, for all its
-// gardens.
-pub type Scene {
-  pub readonly site: ProofOnly<Site>,
-  pub readonly rays: List<Ray>,
-  pub readonly built: Skyline,
-  pub readonly approved: Skyline,
-}
-  claim @rays == @site.rays and @built.blocks == @site.built and @approved.blocks == @site.approved
-
-// It's only quick to measure these plots. Blocks that can't shade them aren't worth grouping.
-pub fn Scene.of(site: Site, plots: [Plot]) -> Scene {
-  claim result.site == site
-
-  bounds = shapes.bounds(plots)
-  Scene {
-    site: proof_only(site),
-    rays: site.rays,
-    built: Skyline.divided(site.built, around => may_reach(around, site.rays, bounds)),
-    approved: Skyline.divided(site.approved, around => may_reach(around, site.rays, bounds)),
-  }
-}
-
-fn may_reach(around: Envelope, rays: [Ray], bounds: Area?) -> Bool {
-  bounds is some(area) and rays.any(ray => shadow.may_shade(around, ray, area))
-}
-
-// The blocks that cast existing shade.
-pub fn Scene.standing(self) -> Skyline {
-  claim result.blocks == @site.built + @site.approved
-
-  @built.joined(@approved)
-}
-
-// They're in the order of their names, so that the order of the table's rows never matters.
-fn Scene.days(self) -> List<Name> {
-  claim every day: Name { result.has(day) == @site.has_day(day) }
-
-  var days = @rays.filter_map(ray => ray.day)
-  days.sort()
-  days.dedup()
-  days
-}
-
-pub fn Scene.on(self, day: Str) -> Scene {
-  claim result.site == @site.on(day)
-
-  rays = @rays.filter(ray => ray.day == day)
-  Scene { site: proof_only(@site.on(day)), rays, built: @built, approved: @approved }
-}
-
-// The largest garden gets about a quarter of this under the longest sun table.
-pub type CellMinutes = Int where 0 <= it <= 100_000_000_000_000
-
-// What a design takes from one garden.
-pub data Loss {
-  garden: Text,
-  name: Text,
-  owner: Text,
-  allowance: Percent,
-  existing_shade: CellMinutes,
-  sunlight: CellMinutes,  // what the garden gets without the design
-  new_shade: CellMinutes,
-  percent_lost_alone: Percent,  // if the buildings stood, and no unbuilt approval did
-  handovers: Int = 0,           // the garden's
-  days: List<DayLoss> = [],     // in the order of their names
-  standards: List<Finding> = [],
-} where new_shade <= sunlight and percent_lost_alone > 0
-
-// The same figures from one day's rows of the sun table. They're shown, but not judged.
-pub data DayLoss {
-  day: Name,
-  sunlight: CellMinutes,
-  new_shade: CellMinutes,
-  percent_lost_alone: Percent,
-} where new_shade <= sunlight
-
-pub fn DayLoss.percent_lost(self) -> Percent {
-  claim every limit: Percent {
-    (result <= limit) == is_at_most(limit, @new_shade, @sunlight)
-  }
-
-  share_of(@new_shade, @sunlight)
-}
-
-pub Loss is store.Row {
-  version = 2
-  fn upgrade(take old: LossV1) -> Loss {
-    Loss {
-      garden: old.garden,
-      name: old.name,
-      owner: old.owner,
-      allowance: old.allowance,
-      existing_shade: old.existing_shade,
-      sunlight: old.sunlight,
-      new_shade: old.new_shade,
-      percent_lost_alone: share_of(old.new_shade, old.sunlight),
-    }
-  }
-}
-
-// A loss that was saved before designs were also measured alone.
-data LossV1 {
-  garden: Text,
-  name: Text,
-  owner: Text,
-  allowance: Percent,
-  existing_shade: CellMinutes,
-  sunlight: CellMinutes,
-  new_shade: CellMinutes,
-} where 0 < new_shade <= sunlight
-
-pub LossV1 is store.Row
-
-// The garden's, when the study was made.
-pub fn Loss.tenure(self) -> Tenure {
-  claim result.owner == @owner and result.handovers == @handovers
-
-  Tenure { owner: @owner, handovers: @handovers }
-}
-
-pub fn Loss.percent_lost(self) -> Percent {
-  claim every limit: Percent {
-    (result <= limit) == is_at_most(limit, @new_shade, @sunlight)
-  }
-
-  share_of(@new_shade, @sunlight)
-}
-
-// The share by which the loss is judged.
-pub fn Loss.share(self) -> Percent {
-  claim every limit: Percent { (result <= limit) == @is_within(limit) }
-
-  max(@percent_lost(), @percent_lost_alone)
-}
-
-pub spec fn Loss.is_within(self, limit: Percent) -> Bool {
-  is_at_most(limit, @new_shade, @sunlight) and @percent_lost_alone <= limit
-}
-
-pub spec fn Loss.is_acceptable(self) -> Bool {
-  @is_within(@allowance) and every found in @standards { not found.is_breached() }
-}
-
-pub fn Loss.is_significant(self) -> Bool {
-  claim result == not @is_acceptable()
-
-  @share() > @allowance or @standards.any(found => found.is_breached())
-}
-
-// It's rounded up, so it's over a limit exactly when the true share is.
-fn share_of(shade: Int, light: Int) -> Percent {
-  if shade == 0 { 0 } else { Percent.units((shade * 10_000).ceil_div(light)) }
-}
 
 // `losses` has the affected gardens, which are those that lose any sunlight at all, with or without
 // the unbuilt approvals.
@@ -199,7 +22,7 @@ pub fn Study.of(site: Site, design: [Block]) -> Study {
 
   skyline = Skyline(design)
   scene = Scene.of(site, plots_at_risk(site, skyline))
-  found = losses(site, scene, skyline)
+  found = find_losses(site, scene, skyline)
   proof passing_is_sparing(found, site, design)
   Study { losses: found, suggested_height: suggested_height(site, scene, design) }
 }
@@ -264,10 +87,6 @@ spec fn shade_alone_from(design: [Block], site: Site, garden: Garden) -> Int {
 spec fn light_alone_of(site: Site, garden: Garden) -> Int {
   sunlight.exact_open_sky(garden.plots, site.rays)
     - sunlight.exactly_taken(garden.plots, site.rays, [], site.built)
-}
-
-spec fn is_at_most(limit: Percent, shade: Int, light: Int) -> Bool {
-  shade == 0 or shade * 10_000 <= limit.units * light
 }
 
 // The garden loses no more than this share of its sunlight, whether all of the approvals are built
@@ -346,7 +165,7 @@ pub spec fn are_true(found: [Loss], site: Site, design: [Block]) -> Bool {
     }
 }
 
-fn losses(site: Site, scene: Scene, design: Skyline) -> List<Loss> {
+fn find_losses(site: Site, scene: Scene, design: Skyline) -> List<Loss> {
   proved require scene.site == site
   claim are_true(result, site, design.blocks)
 
@@ -384,11 +203,11 @@ fn loss_of(scene: Scene, id: Str, garden: Garden, design: Skyline) -> Loss? {
 fn day_losses(design: Skyline, scene: Scene, garden: Garden) -> List<DayLoss> {
   claim are_true_days(result, design.blocks, scene.site, garden)
 
-  scene.days().map(day => DayLoss.of(day, design, scene.on(day), garden))
+  scene.days().map(day => day_loss(day, design, scene.on(day), garden))
 }
 
 // `scene` has only that day's rows.
-fn DayLoss.of(day: Name, design: Skyline, scene: Scene, garden: Garden) -> DayLoss {
+fn day_loss(day: Name, design: Skyline, scene: Scene, garden: Garden) -> DayLoss {
   claim result.day == day and is_true_of_day(result, design.blocks, scene.site, garden)
 
   (alone, light) = (shade_alone(design, scene, garden), Light.of(scene, garden))

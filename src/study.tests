@@ -1,6 +1,7 @@
 import ./district { Standard, StandardPercent }
 import ./ray_model { SmallBlock, SmallPlot }
 import ./samples { square, wall }
+import ./shadow { Ray }
 import ./shapes { Plot }
 import ./sun { Position }
 
@@ -40,20 +41,6 @@ test "a garden that only an approval darkens is affected, and loses 0% of nothin
   expect (loss.sunlight, loss.new_shade) == (0, 0)
   expect loss.percent_lost() == 0 and loss.percent_lost_alone == 100
   expect found.suggested_height == 2.49
-}
-
-test "a loss that was saved with one share has it for both" {
-  saved = LossV1 {
-    garden: "lawn",
-    name: "Lawn",
-    owner: "olga",
-    allowance: 20,
-    existing_shade: 2_400,
-    sunlight: 3_600,
-    new_shade: 1_200,
-  }
-
-  expect Loss.upgrade(saved) == losses_on(site([wall(4)]), [wall(6)])[0]
 }
 
 test "the suggested height stops just short of the next row of cells" {

@@ -5,11 +5,13 @@ import server/http { Request, SignedIn }
 import server/verbs { Verbs }
 import ./access
 import ./district { Percent }
+import ./losses { DayLoss, Loss }
 import ./shapes { Blocks, Length, Plot }
+import ./site { Scene }
 import ./skyline { Skyline }
 import ./standards { Finding }
 import ./state { database }
-import ./study { DayLoss, Loss, Scene, Study }
+import ./study { Study }
 import ./sunlight
 import ./turns
 
