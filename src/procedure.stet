@@ -4,13 +4,13 @@ import server/saved_state { Tx }
 import ./base_design { BaseDesign }
 import ./consultation { Period }
 import ./district { Garden }
+import ./figures
 import ./history { Event }
 import ./losses { Loss }
 import ./project { Approval, Project }
 import ./site { Site }
 import ./standards { Finding }
 import ./state { State }
-import ./study
 
 // The project has been returned, recommended, granted an exception or refused.
 fn is_decision(was: Project, project: Project) -> Bool {
@@ -26,7 +26,7 @@ pub spec fn has_true_study(before: State, at: Moment, was: Project?, project: Pr
       and earlier.design == project.design {
     not is_decision(earlier, project)
       or (before.site(at) returns site
-        and study.are_true(project.design.study.losses, site, blocks))
+        and figures.are_true(project.design.study.losses, site, blocks))
   } else {
     before.site(at) returns site and project.design.study.is_of(site, blocks)
   }
@@ -274,9 +274,9 @@ spec fn wrongs_no_owner(before: State, tx: Tx, was: Project?, project: Project) 
   if was is some(earlier) and is_decision(earlier, project) {
     before.site(tx.now) returns site and every (id, garden) in site.gardens {
       blocks = project.design.blocks
-      has_no_stake = garden.owner != tx.user_id or study.takes_nothing(blocks, site, garden)
+      has_no_stake = garden.owner != tx.user_id or figures.takes_nothing(blocks, site, garden)
       has_no_stake
-        and if not study.takes_at_most(garden.allowance, blocks, site, garden) {
+        and if not figures.takes_at_most(garden.allowance, blocks, site, garden) {
           has_had_period(project, tx.now, id, garden)
             and if project.stage is :approved(_) { is_excepted(project, site, id, garden) }
         }
@@ -310,10 +310,10 @@ spec fn keeps_every_standard(before: State, tx: Tx, was: Project?, project: Proj
 // loses light has had a period on a share at least as large as theirs.
 spec fn takes_only_what_was_asked(project: Project, site: Site, now: Moment) -> Bool {
   blocks = project.design.blocks
-  study.spares_all(blocks, site) or every (id, garden) in site.gardens {
-    study.takes_nothing(blocks, site, garden)
+  figures.spares_all(blocks, site) or every (id, garden) in site.gardens {
+    figures.takes_nothing(blocks, site, garden)
       or (has_had_period(project, now, id, garden)
-        and study.takes_at_most(project.periods[id].share, blocks, site, garden))
+        and figures.takes_at_most(project.periods[id].share, blocks, site, garden))
   }
 }
 
@@ -327,7 +327,7 @@ spec fn has_had_period(project: Project, now: Moment, id: Str, garden: Garden) -
 spec fn is_excepted(project: Project, site: Site, id: Str, garden: Garden) -> Bool {
   project.exception is some(granted)
     and granted.max_percent_lost.get(id) is some(limit)
-    and study.takes_at_most(limit, project.design.blocks, site, garden)
+    and figures.takes_at_most(limit, project.design.blocks, site, garden)
     and every block in project.design.blocks { block.height <= granted.max_height }
 }
 
@@ -356,9 +356,9 @@ pub proof fn rules_keep_to_shares(before: State, tx: Tx, was: Project, project: 
 
 proof fn asking_covers_every_garden(project: Project, site: Site, now: Moment) {
   require has_asked_everyone(project)
-  require study.are_true(project.design.study.losses, site, project.design.blocks)
+  require figures.are_true(project.design.study.losses, site, project.design.blocks)
   require every _, period in project.periods { period.closes_at <= now }
   claim takes_only_what_was_asked(project, site, now)
 
-  study.passing_is_sparing(project.design.study.losses, site, project.design.blocks)
+  figures.passing_is_sparing(project.design.study.losses, site, project.design.blocks)
 }

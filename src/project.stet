@@ -9,6 +9,7 @@ import ./consultation {
 }
 import ./district { Name, Tenure }
 import ./exception { Exception, PlotsByGarden }
+import ./figures
 import ./procedure
 import ./shapes { Blocks }
 import ./study { Study }
@@ -199,7 +200,7 @@ pub fn Project.reassess(edit self, take fresh: Study, closes_at: Moment) -> Bool
   claim opens_only_for((old fresh).losses, old @periods, @periods)
   claim if succeeds {
     result
-      != (study.are_alike((old fresh).losses, old @design.study.losses)
+      != (figures.are_alike((old fresh).losses, old @design.study.losses)
         and (old fresh).suggested_height == old @design.study.suggested_height)
   }
 
@@ -288,7 +289,7 @@ spec fn Project.is_fair(self, hearing: Hearing) -> Bool {
   hearing.member != @applicant
     and (every loss in @design.study.losses { loss.owner != hearing.member })
     and hearing.version == @version
-    and study.are_alike(hearing.study.losses, @design.study.losses)
+    and figures.are_alike(hearing.study.losses, @design.study.losses)
     and every _, period in @periods { period.closes_at <= hearing.now }
 }
 

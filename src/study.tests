@@ -1,4 +1,5 @@
-import ./district { Standard, StandardPercent }
+import ./district { Percent, Standard, StandardPercent }
+import ./height_search { cut_to }
 import ./ray_model { SmallBlock, SmallPlot }
 import ./samples { square, wall }
 import ./shadow { Ray }

@@ -1,6 +1,12 @@
-part of study
+part of figures
 
-proof fn lower_spares_too(design: [Block], site: Site, garden: Garden, low: Length, tall: Length) {
+pub proof fn lower_spares_too(
+  design: [Block],
+  site: Site,
+  garden: Garden,
+  low: Length,
+  tall: Length,
+) {
   require low <= tall
   claim if spares(lowered(design, tall), site, garden) {
     spares(lowered(design, low), site, garden)
