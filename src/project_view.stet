@@ -3,7 +3,7 @@ import json { Json }
 import ./exception { Exception }
 import ./project { Project }
 import ./shapes { Blocks }
-import ./study_routes { StudyView }
+import ./study_view { StudyView }
 
 // A project's stage, together with what the passing of time has done to it.
 pub type Status =
@@ -71,7 +71,7 @@ pub fn of(id: Str, project: Project, now: Moment) -> ProjectView {
     lapses_at: if project.stage is :approved(approval) { approval.lapses_at } else { none },
     exception: project.exception,
     blocks: project.design.blocks,
-    study: study_routes.study_view(project.design.study),
+    study: study_view.of(project.design.study),
     comment_periods: periods(project),
   }
 }

@@ -4,14 +4,12 @@ import json { Json }
 import server/http { Request, SignedIn }
 import server/verbs { Verbs }
 import ./access
-import ./district { Percent }
-import ./losses { DayLoss, Loss }
-import ./shapes { Blocks, Length, Plot }
+import ./shapes { Blocks, Plot }
 import ./site { Scene }
 import ./skyline { Skyline }
-import ./standards { Finding }
 import ./state { database }
 import ./study { Study }
+import ./study_view { StudyView }
 import ./sunlight
 import ./turns
 
@@ -23,98 +21,17 @@ pub fn add_routes(edit router: http.Router<Text>) {
   })
 }
 
-data LossView is Json {
-  garden: Text,
-  name: Text,
-  owner: Text,
-  existing_shade: Int,
-  sunlight_before: Int,
-  new_shade: Int,
-  sunlight_after: Int,
-  percent_lost: Percent,
-  percent_lost_alone: Percent,
-  allowance: Percent,
-  significant: Bool,
-  days: Map<Text, DayView>,
-  standards: Map<Text, FindingView>,
-}
+data Trial is Json { blocks: Blocks }
 
-data DayView {
-  sunlight_before: Int,
-  new_shade: Int,
-  percent_lost: Percent,
-  percent_lost_alone: Percent,
-}
-
-data FindingView {
-  minutes: Int,
-  percent: Percent,
-  needed: Int,
-  before: Int,
-  after: Int,
-  before_alone: Int,
-  after_alone: Int,
-  breached: Bool,
-}
-
-pub data StudyView { passes: Bool, suggested_height: Length?, losses: List<LossView> }
-pub StudyView is Json { writes_null = true }
-
-fn loss_view(loss: Loss) -> LossView {
-  LossView {
-    garden: loss.garden,
-    name: loss.name,
-    owner: loss.owner,
-    existing_shade: loss.existing_shade,
-    sunlight_before: loss.sunlight,
-    new_shade: loss.new_shade,
-    sunlight_after: loss.sunlight - loss.new_shade,
-    percent_lost: loss.percent_lost(),
-    percent_lost_alone: loss.percent_lost_alone,
-    allowance: loss.allowance,
-    significant: loss.is_significant(),
-    days: Map.of(loss.days, daily => (daily.day, day_view(daily))),
-    standards: Map.of(loss.standards, found => (found.standard.day, finding_view(found))),
-  }
-}
-
-fn day_view(loss: DayLoss) -> DayView {
-  DayView {
-    sunlight_before: loss.sunlight,
-    new_shade: loss.new_shade,
-    percent_lost: loss.percent_lost(),
-    percent_lost_alone: loss.percent_lost_alone,
-  }
-}
-
-fn finding_view(found: Finding) -> FindingView {
-  FindingView {
-    minutes: found.standard.minutes,
-    percent: found.standard.percent,
-    needed: found.needed,
-    before: found.before.with_approvals,
-    after: found.after.with_approvals,
-    before_alone: found.before.alone,
-    after_alone: found.after.alone,
-    breached: found.is_breached(),
-  }
-}
-
-pub fn study_view(found: Study) -> StudyView {
-  StudyView {
-    passes: found.passes(),
-    suggested_height: found.suggested_height,
-    losses: found.losses.map(loss => loss_view(loss)),
-  }
-}
-
-data Design is Json { blocks: Blocks }
-
-fn try_design(caller: SignedIn<Text>, request: Request, design: Design) -> StudyView {
+fn try_design(caller: SignedIn<Text>, request: Request, trial: Trial) -> StudyView {
   claim before turns.read(_, _, _) { access.check_admitted returned _ }
 
   access.check_admitted(database.state(), caller.id, caller.role)
-  turns.read(request, caller, (state, now) => study_view(Study.of(state.site(now), design.blocks)))
+  turns.read(
+    request,
+    caller,
+    (state, now) => study_view.of(Study.of(state.site(now), trial.blocks)),
+  )
 }
 
 // Each grid has a number of minutes for each cell, in rows from south to north.
