@@ -45,6 +45,11 @@ fn Survey.is_of(self, site: Site, blocks: Blocks) -> Bool {
 
 const max_study_attempts = 3
 
+// A private signal, which no client ever sees. A write can only be abandoned by refusing it with a
+// status, so `write_with_study` uses this one for a study that's stale, and catches it itself.
+// Nothing else may fail with it.
+const stale_study_status: u16 = 423
+
 // Makes a change that needs a study of the blocks that `choose` returns.
 //
 // A study can take seconds, and other writers wait for a change, so it's made first. It's then only
@@ -62,11 +67,11 @@ pub fn write_with_study(
     return database.write(request, caller, (state, tx) => {
       if not survey.is_of(state.site(tx.now), choose(state)) {
         tx.rollback()  // This lets the request write again.
-        fail error.new(423)
+        fail error.new(stale_study_status)
       }
 
       change(edit state, edit tx, survey.design)
-    }) catch error.Error { status: 423, .. } {
+    }) catch error.Error { status: changes.stale_study_status, .. } {
       continue
     }
   }

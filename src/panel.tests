@@ -126,6 +126,16 @@ test "the panel is told whether an id isn't a garden's, or is one that the study
   })
 }
 
+test "an exception can't name a garden that has been removed, though the study still lists it" {
+  with_server(() => {
+    district = set_up_district()
+    path = district.before_panel()
+    expect district.office.delete("/gardens/{district.olgas_lawn}").status() == 204
+    refused = district.grant(path, exception(5, district.olgas_lawn, 50))
+    expect refused.status() == 400 and refused.text_at("error") == "unknown_garden"
+  })
+}
+
 test "the panel can't amend an exception, or refuse the project, while it's over the limits" {
   with_server(() => {
     district = set_up_district()

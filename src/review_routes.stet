@@ -83,7 +83,10 @@ fn grant(caller: SignedIn<Text>, request: Request, id: Str, new: NewException) -
     caller,
     request,
     id,
-    (state, tx) => check_grant(state, tx, new),
+    (state, tx) => {
+      access.check_panel(state, tx)
+      check_gardens_exist(state, new)
+    },
     new.version,
     (project, hearing) => {
       latest = hearing.now + terms.current().approval_term
@@ -101,10 +104,10 @@ fn grant(caller: SignedIn<Text>, request: Request, id: Str, new: NewException) -
   )
 }
 
-fn check_grant(state: State, tx: Tx, new: NewException) {
-  access.check_panel(state, tx)
-
-  // A limit under a mistyped id would protect nothing.
+// `Project.grant` refuses any garden that the project's study doesn't list, but a garden that has
+// been removed stays in that study until a reassessment. Without this check, naming it would get a
+// 409, and not `unknown_garden`. This also says which field has an id that was never a garden's.
+fn check_gardens_exist(state: State, new: NewException) {
   error.check(
     new.max_percent_lost.all((garden, _) => state.gardens.has(garden)),
     "max_percent_lost has an id that isn't a garden's.",
