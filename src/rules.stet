@@ -1,5 +1,5 @@
 // The rules that `State.rules` holds every change to, by subject. Each is checked as the change is
-// saved, unless it says otherwise. Each `proved require` is also proved of every route.
+// saved, and each `proved require` is also proved of every route.
 import server/saved_state { Tx }
 import ./procedure
 import ./state { office_role, State }
@@ -96,15 +96,6 @@ pub fn keep_periods(before: State, after: State, edit tx: Tx) {
   kept_asked =
     tx.keeps_rule("owners are asked about all that a significant design takes", is_everyone_asked)
   proved require kept_asked
-
-  // This is only proved.
-  if not tx.skips_proof {
-    proved require every id: Text {
-      if projects.row(id) is some(project) {
-        procedure.asks_present_owners(before, before.projects.row(id), project)
-      }
-    }
-  }
 }
 
 // What an exception may name, and what it applies to.
@@ -128,7 +119,7 @@ pub fn keep_exceptions(before: State, after: State, edit tx: Tx) {
   proved require kept_plots
 }
 
-// A design is its applicant's, and what's saved about it is true.
+// Who changes a design, and which revisions are minor.
 pub fn keep_designs(before: State, after: State, edit tx: Tx) {
   State { projects, .. } = after
 
@@ -151,15 +142,6 @@ pub fn keep_designs(before: State, after: State, edit tx: Tx) {
 
   kept_base = tx.keeps_rule("a revision is minor just if it's near the base design", has_true_base)
   proved require kept_base
-
-  // This is only proved, since making the study again would hold up every other writer.
-  if not tx.skips_proof {
-    proved require every id: Text {
-      if projects.row(id) is some(project) {
-        procedure.has_true_study(before, tx.now, before.projects.row(id), project)
-      }
-    }
-  }
 }
 
 // The history is complete and true.

@@ -5,6 +5,7 @@ import server/store
 import ./district { Building, Garden }
 import ./exception { PlotsByGarden }
 import ./history { Action, Event }
+import ./procedure
 import ./project { Project }
 import ./rules
 import ./shadow { Ray }
@@ -190,7 +191,7 @@ pub State is saved_state.Stored {
   // Routes refuse these changes themselves. The rules are for the day that one forgets.
   fn rules(before: State, after: State, edit tx: Tx) {
     // A new table won't compile until it's listed here.
-    State { roles: _, sun: _, gardens: _, buildings: _, projects: _, history: _ } = after
+    State { roles: _, sun: _, gardens: _, buildings: _, projects, history: _ } = after
 
     rules.keep_district(before, after, edit tx)
     rules.keep_decisions(before, after, edit tx)
@@ -199,5 +200,22 @@ pub State is saved_state.Stored {
     rules.keep_designs(before, after, edit tx)
     rules.keep_history(before, after, edit tx)
     rules.keep_admission(before, after, edit tx)
+
+    // These are only proved, since making the study again would hold up every other writer. They
+    // have to stay here: a function with no `proved require` of its own can't leave those of
+    // rules.stet for the routes to prove.
+    if not tx.skips_proof {
+      proved require every id: Text {
+        if projects.row(id) is some(project) {
+          procedure.has_true_study(before, tx.now, before.projects.row(id), project)
+        }
+      }
+
+      proved require every id: Text {
+        if projects.row(id) is some(project) {
+          procedure.asks_present_owners(before, before.projects.row(id), project)
+        }
+      }
+    }
   }
 }

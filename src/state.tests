@@ -4,7 +4,6 @@ import settings
 import ./district { Percent, Standard }
 import ./history { Comment, RevisedDrawing }
 import ./losses { Loss }
-import ./procedure
 import ./project { Design, Hearing }
 import ./exception { Exception }
 import ./samples { day, leaving, square, wall }
