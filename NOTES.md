@@ -25,68 +25,59 @@
 12. A replaced office keeps none of its powers.
 
 ## Other rules
-- A design is judged with all of the unbuilt approvals standing and with none, and never with some.
+### Studies
 - A cell whose center is exactly on a shadow's edge is in shade, and so is one under a block.
-- A garden's allowance is 20%, unless the office sets another. It's for each project, and there's no
-  cap on the total of separate ones but the garden's standards.
-- A row of the sun table that has no `day` counts only in the totals. A day's name is like any other
-  name, and "March" isn't "march". Replies list days in the order of their names.
-- A loss shows every day of the table, even one on which it takes nothing. A day's shares aren't judged.
-- A garden that the design takes nothing from isn't listed, even if it falls short of a standard.
-- A garden with a standard gets 400 `bad_standard` while there's no sun table. Saving a garden without
-  `standards` removes them. A map for an empty `?day=` gets 400 `unknown_day`.
 - A percentage lost is rounded up to two places. A loss of exactly the allowance passes.
-- A study that was saved before `percent_lost_alone` shows its `percent_lost` for both. If the true
-  share is another, an undecided project needs a reassessment or a revision before it's decided.
+- An allowance is for each project. Only a garden's standards cap the total of separate ones.
 - A design gets no credit for sunlight that it gives back. A building counts until the office removes
-  it, even if the design would replace it.
+  it, even if the design would replace it. A built project becomes a building with the same id.
 - Gardens may overlap, as a playground does a park, and each is judged by itself. One garden's plots
   may not.
+- A garden that the design takes nothing from isn't listed, even if it falls short of a standard.
+- "March" and "march" are different days, and replies list days in the order of their names. A map for an
+  empty `?day=` gets 400 `unknown_day`.
+- Saving a garden without `standards` removes them.
 - A project's study, with its suggested height, is from when it was last submitted, revised or
   reassessed. Its map of cells is always of the district as it is now.
+- A study that was saved before `percent_lost_alone` shows its `percent_lost` for both. If the true
+  share is another, an undecided project needs a reassessment or a revision before it's decided.
+- If a reassessment changes any figure, even just a day's or the suggested height, the project gets a
+  new version, and one that was before the panel goes back to review. Otherwise it changes nothing, and
+  opens no period. A garden's name isn't a figure, so a study keeps the name from when it was made.
+
+### Comment periods
 - A garden is "previously unaffected" if the project's last study didn't list it, even if an earlier
   one did. One that it did list isn't, even if its owner was never told.
-- A minor revision opens a period only in the cases that README.md lists. It's still shown as minor, and
-  the period is a full new one, even if another was open.
-- A period that opened before there were minor revisions didn't record its breaches, so they're only
-  compared with the last study's.
-- The list of projects doesn't show `minor`, just as it doesn't show `revision`.
-- A reassessment opens a period for a garden that's newly listed, has new shade where it had none, or
-  has a new owner. So it does for a breach that the last study didn't show for the same day, minutes and
-  percent, or that now has a smaller `after` or `after_alone`. If any loss is significant, it also opens
-  one for each owner whose latest period wasn't for the base design, or one of its minor revisions, at so
-  large a share. One that changes no figure opens none.
-- If a reassessment changes any figure, even just a day's or the suggested height, the project gets a
-  new version, and one that was before the panel goes back to review. A garden's new name isn't such a
-  change, so a study keeps the name that the garden had when it was made. Nor is the order of the sun
-  table's rows, or of a garden's standards.
-- Every change of a garden's owner makes a new owner, even a change back. Their period starts at the
-  next reassessment or revision. Until then, nothing is decided on a project that lists the garden, and
-  they can't comment in a period from before. Saving a garden with its present owner is no handover.
-- A design can't be returned until its periods have closed, and an owner can't close one early.
-- Owners find their periods at `GET /notices`. No mail is sent. A former owner can't comment.
-- Every approval needs a reviewer. The panel decides outside this service, and one member records it.
+- A breach is new unless it was shown for the same day, minutes and percent. It's worse if it has a
+  smaller `after` or `after_alone`. A period from before there were minor revisions didn't record its
+  breaches, so it excuses none.
+- Every change of a garden's owner makes a new owner, even a change back. Saving a garden with its present
+  owner doesn't. A new owner can't comment until a reassessment or a revision opens their own period.
+- An owner can't close a period early, and no mail is sent about one.
+
+### Decisions
+- The panel decides outside this service, and one member records it.
 - A revision that passes is free of its exception, even if it's taller than the panel allowed.
-- An exception has to name each garden with a significant loss. Any other keeps its allowance. An
-  approval under an exception lapses when the exception does, which by default is one approval term
-  after it's granted.
-- An exception has to name each breached standard in `min_sunlit`. Its figure takes the place of
-  `needed`, even if it's larger, and still does if the office edits that day's standard. A standard that
-  it doesn't name applies in full. An approval that has been given stands, whatever standards come later.
+- An exception has to name each garden with a significant loss, and any other keeps its allowance. Unless
+  it has a `lapses_at`, it lapses one approval term after it's granted. An approval under it lapses when
+  it does.
+- An exception's figure in `min_sunlit` takes the place of `needed`, even if it's larger, and still does
+  if the office edits that day's standard. A standard that it doesn't name applies in full. An approval
+  that has been given stands, whatever standards come later.
 - A garden is redrawn if its list of plots has changed, even to cover the same ground. One that's been
   drawn back as it was at the grant isn't. A redrawing that changes no figure doesn't outdate a study.
 - An exception gets 400 `unknown_garden` if it names a garden that has been removed, or that the
   project's study doesn't list, 400 `unknown_day` for a day on which that study shows the garden no
   standard, and 400 `too_long` if it would last more than one approval term. They come in that order,
   and before any 409. One that was granted before these limits stands.
-- An approved project can't be revised, and a lapsed one can't be recorded as built. Either takes a
-  new project. Lapses and periods go by the machine's clock, so setting that back undoes a lapse.
-- A built project becomes a building with the same id.
+
+### Members and limits
 - Someone who's made a plain member again can still revise, reassess and withdraw their own projects.
   If they repeat an earlier submission under its `Idempotency-Key`, they get its first reply.
-- A replaced office can still log in as a plain member, and the new office may give it a role. It keeps
-  its own gardens and projects.
+- A replaced office can still log in, and the new office may give it a role. It keeps its own gardens and
+  projects.
 - Accounts and projects are never deleted, since the register refers to them.
+- The list of projects shows neither `minor` nor `revision`.
 - Sizes: 500 sun positions, 50 blocks in a design or a building, 50 plots and 100,000 m² in a garden,
   1,000 m for any length, and 100 km from the origin. Blocks are given to the centimeter, angles to a
   hundredth of a degree, and plots in whole meters. A name has up to 120 characters, and a comment or
@@ -94,5 +85,3 @@
 - Quotas: 1,000 projects for an applicant, 100 revisions for a project, and 20 comments in a period.
 - A member's studies and maps are made one at a time, including those for a submission or a decision.
   One that has waited 20 s for its turn gets 429 `too_many_studies`, and saves nothing.
-- A request that needs more than 30 s fails and saves nothing. So does one whose district changes
-  during three studies in a row, with 409 `district_changed`.
