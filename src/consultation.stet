@@ -89,6 +89,11 @@ pub fn open_owed(edit periods: Periods, current: Study, occasion: Occasion) {
 
 // Whether the garden's owner gets a new period. `passes` is about the whole design.
 fn is_owed(periods: Periods, loss: Loss, passes: Bool, occasion: Occasion) -> Bool {
+  proved require not passes or loss.is_acceptable()
+  claim if occasion.is_minor_revision and occasion.earlier is some(earlier) {
+    result == needs_own_period(earlier, loss, passes, periods, occasion.base_revision)
+  }
+
   if not passes and not is_consulted(periods, loss, occasion.base_revision) { return true }
 
   // The rest is about what has changed, so a first design that passes opens no period.
